@@ -1,0 +1,78 @@
+// Reads the game's markers. Each line begins with an id, and a later line with the same id corrects
+// an earlier one.
+import ./units { Name, Span, Time }
+
+pub type Event = start | pause | resume | stop
+
+pub data TrialMarker { event: Event, time: Time }
+
+// One instant, as the game's clock and a sensor's each read it.
+pub data ClockPoint is Ordered { game: Time, sensor: Time }
+
+// The markers that are in force.
+pub data Markers {
+  // This also has each trial whose markers were all retracted or corrected away, with an empty
+  // list.
+  trials: Map<Name, List<TrialMarker>> = Map(),
+  clocks: Map<Name, List<ClockPoint>> = Map(),
+  absences: Map<Name, List<Span>> = Map(),
+  // The numbers of the lines that couldn't be read, and haven't been corrected since.
+  damaged_lines: List<Int> = [],
+}
+
+type Marker = trial(Name, TrialMarker) | clock(Name, ClockPoint) | absent(Name, Span) | retracted
+
+pub fn parse(contents: [u8]) -> Markers {
+  var markers = Markers {}, latest = Map<Text, Marker>(), damaged = Map<Text, Int>()
+
+  // A last line with no newline is still being written, and its time may be missing some digits.
+  (whole_lines, some(_)) = contents.cut_last('\n') else return markers
+  text = whole_lines.utf8_lossy()
+  for index, line in text.lines() {
+    words = line.cut('#').0.words().list()
+    id = words.first() else continue
+    if parse_marker(words[1..]) is some(marker) {
+      if marker is :trial(name, _) { markers.trials.put(name, []) }
+      latest.put(id, marker)
+      damaged.swap_remove(id)
+    } else {
+      damaged.put(id, index + 1)
+    }
+  }
+
+  for _, marker in latest { markers.add(marker) }
+  markers.damaged_lines = damaged.values().sorted()
+  markers
+}
+
+fn Markers.add(edit self, marker: Marker) {
+  match marker {
+    :trial(name, event) => @trials.get_or_insert(name, []).push(event)
+    :clock(sensor, point) => @clocks.get_or_insert(sensor, []).push(point)
+    :absent(sensor, span) => @absences.get_or_insert(sensor, []).push(span)
+    :retracted => {}
+  }
+}
+
+fn parse_marker(words: [Str]) -> Marker? {
+  match words {
+    ["retract"] => :retracted
+    ["clock", name, game, sensor] => {
+      point = ClockPoint { game: try units.parse_time(game), sensor: try units.parse_time(sensor) }
+      :clock(try Name.of(name), point)
+    }
+    ["absent", name, from] => absence(name, try units.parse_time(from), units.max_time)
+    ["absent", name, from, to] =>
+      absence(name, try units.parse_time(from), try units.parse_time(to))
+    [event, name, time] => {
+      marker = TrialMarker { event: try Event.from_name(event), time: try units.parse_time(time) }
+      :trial(try Name.of(name), marker)
+    }
+    else => none
+  }
+}
+
+fn absence(sensor: Str, from: Time, to: Time) -> Marker? {
+  if to < from { return none }
+  :absent(try Name.of(sensor), Span { from, to })
+}
