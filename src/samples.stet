@@ -1,0 +1,58 @@
+// A sensor's samples: how they're written, and which of them belong to a trial.
+import ./clocks { SensorClock }
+import ./plans { Plan }
+import ./units { Time }
+
+// `time` is on the sensor's clock. The values are copied as they are, whatever they mean.
+pub data Sample is Ordered { time: Time, values: List<u8> }
+
+pub type Line = sample(Time, [u8]) | blank | damaged
+
+// Reads a line of a log, without its LF.
+pub fn parse_line(line: [u8]) -> Line {
+  // When a log is emptied under a writer that doesn't append, its next line follows a hole.
+  start = line.find_where(byte => byte != 0) else return :blank
+  text = line[start..].strip_suffix("\r") else line[start..]
+  if text.is_empty() or text.starts_with("#") { return :blank }
+  (digits, some(values)) = text.cut(',') else return :damaged
+  time = units.parse_time(digits) else return :damaged
+  if values.is_empty() or values.has(0) { return :damaged }
+  :sample(time, values)
+}
+
+// Returns a trial's samples in order. One that was found twice, as in a log and its copy, is kept
+// once.
+pub fn select(found: [Sample], clock: SensorClock, plan: Plan) -> List<Sample> {
+  claim every sample in found {
+    if is_in_play(clock.game_time(sample.time), plan) { result.has(sample) }
+  }
+
+  claim every sample in result {
+    found.has(sample) and is_in_play(clock.game_time(sample.time), plan)
+  }
+
+  claim every i in 1..result.size { result[i - 1] < result[i] }
+
+  var selected = found.filter(sample => plan.includes(clock.game_time(sample.time)))
+  selected.sort()
+  selected.dedup()
+  selected
+}
+
+spec fn is_in_play(time: Int, plan: Plan) -> Bool {
+  plan.start <= time
+    and time < plan.stop
+    and every pause in plan.pauses { time < pause.from or time >= pause.to }
+}
+
+// Each row is a sample's game time, its sensor time and its values.
+pub fn to_csv(selected: [Sample], clock: SensorClock) -> List<u8> {
+  var csv = List<u8>()
+  for sample in selected {
+    csv.extend("{clock.game_time(sample.time)},{sample.time},")
+    csv.extend(sample.values)
+    csv.push('\n')
+  }
+
+  csv
+}

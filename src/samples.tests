@@ -1,0 +1,33 @@
+import ./markers { ClockPoint }
+import ./units { Span }
+
+test "a line is a time, a comma and some values" {
+  expect parse_line("-12,0.5,up") == :sample(-12, "0.5,up")
+  expect parse_line("12,0.5\r") == :sample(12, "0.5")
+  expect parse_line(concat([[0, 0], "12,0.5"])) == :sample(12, "0.5")
+  expect parse_line(each("", "\r", "# time,x")) is :blank
+}
+
+test "anything else is damaged" {
+  expect parse_line(each("12", "12,", ",1", "1.5,1", " 1,1", "1000000000000000000,1")) is :damaged
+
+  // A power cut can leave zeros between parts of two lines.
+  expect parse_line(concat(["12,0.", [0, 0], "3,0.5"])) is :damaged
+}
+
+test "a trial's samples are aligned, sorted and kept once" {
+  :aligned(clock) = clocks.align([ClockPoint { game: 0, sensor: 100 }], 2, 9) else panic("aligned")
+  plan = Plan { start: 2, stop: 9, pauses: [Span { from: 4, to: 6 }] }
+  found: List<(Time, Str)> = [
+    (108, "last"),
+    (101, "early"),
+    (102, "first"),
+    (104, "paused"),
+    (106, "b"),
+    (106, "a"),
+    (106, "b"),
+    (109, "late"),
+  ]
+  selected = select(found.map(((time, text)) => Sample { time, values: text.bytes }), clock, plan)
+  expect to_csv(selected, clock) == "2,102,first\n6,106,a\n6,106,b\n8,108,last\n".bytes
+}
