@@ -14,7 +14,7 @@ pub data Markers {
   // This also has each trial whose markers were all retracted or corrected away, with an empty
   // list.
   trials: Map<Name, List<TrialMarker>> = Map(),
-  clocks: Map<Name, List<ClockPoint>> = Map(),
+  clocks: Map<Name, List<ClockPoint>> = Map(),  // sorted, with no repeats
   absences: Map<Name, List<Span>> = Map(),
   // The numbers of the lines that couldn't be read, and haven't been corrected since.
   damaged_lines: List<Int> = [],
@@ -41,6 +41,11 @@ pub fn parse(contents: [u8]) -> Markers {
   }
 
   for _, marker in latest { markers.add(marker) }
+  for _, edit points in markers.clocks {
+    points.sort()
+    points.dedup()
+  }
+
   markers.damaged_lines = damaged.values().sorted()
   markers
 }

@@ -1,0 +1,85 @@
+// Decides what a trial is made from, and whether it can be cut yet.
+import ./clocks { SensorClock }
+import ./markers { Markers }
+import ./plans { Plan, Unplanned }
+import ./units { Name, Time }
+
+// All that the markers say about one trial.
+pub data Recipe { plan: Plan, sources: List<Source> }
+
+// Only an absent sensor can be without a clock, and then none of its samples can be placed.
+pub data Source { sensor: Name, clock: SensorClock?, is_absent: Bool }
+
+// What a trial is waiting for.
+pub type Wait = markers(Unplanned) | clock(Name) | agreeing_clock(Name) | lagging(List<Name>)
+
+pub fn Wait.reason(self) -> Text {
+  match self {
+    :markers(unplanned) => unplanned.reason
+    :clock(sensor) => "a clock marker for {sensor}"
+    :agreeing_clock(sensor) => "the clock markers for {sensor} to agree"
+    :lagging(sensors) => "{sensors.map(name => Text(name)).join(", ")} to pass its end"
+  }
+}
+
+pub fn recipe(given: Markers, trial: Name, sensors: [Name]) -> Recipe {
+  claim if succeeds { result.sources.map(each => each.sensor) == sensors }
+
+  plan = plans.plan(given.trials[trial]) catch e { fail Wait.markers(e) }
+  Recipe { plan, sources: sensors.map(sensor => source(given, sensor, plan)) }
+}
+
+fn source(given: Markers, sensor: Name, plan: Plan) -> Source {
+  claim if succeeds { result.sensor == sensor }
+  claim if succeeds and result.is_absent {
+    given.absences.get(sensor) is some(spans)
+      and any span in spans { span.from <= plan.stop <= span.to }
+  }
+
+  // Only the stop matters. A sensor that's back by then is still expected to pass it.
+  is_absent = given.absences.get(sensor) is some(spans)
+    and spans.any(span => span.from <= plan.stop <= span.to)
+  match clocks.align(given.clocks.get(sensor) else [], plan.start, plan.stop) {
+    :aligned(clock) => Source { sensor, clock, is_absent }
+    :unknown if is_absent => Source { sensor, clock: none, is_absent }
+    :unknown => fail Wait.clock(sensor)
+    :conflicting => fail Wait.agreeing_clock(sensor)
+  }
+}
+
+// `reached` is the time of the sensor's latest sample, on its own clock.
+pub fn Source.has_passed(self, stop: Time, reached: Int?) -> Bool {
+  // Nothing that the sensor goes on to write can come before the stop.
+  claim if result {
+    @clock is some(clock) and reached is some(latest) and every later: Time {
+      if later >= latest { clock.game_time(later) >= stop }
+    }
+  }
+
+  // One sample at or after the stop is enough.
+  claim every latest: Time {
+    if reached == latest and @clock is some(clock) and clock.game_time(latest) >= stop { result }
+  }
+
+  clock = @clock else return false
+  prove every time: Time {
+    (clock.game_time(time) >= stop) == (time >= clock.sensor_time(stop))
+  } by {
+    clocks.edges_agree(clock, time, stop)
+  }
+
+  reached is some(latest) and latest >= clock.sensor_time(stop)
+}
+
+// Fails unless every sensor has passed the trial's end or been declared absent.
+pub fn Recipe.check_ready(self, reached: Map<Name, Int>) {
+  claim succeeds == every each in @sources {
+    each.is_absent or each.has_passed(@plan.stop, reached.get(each.sensor))
+  }
+
+  lagging = @sources.filter(each => {
+    not each.is_absent and not each.has_passed(@plan.stop, reached.get(each.sensor))
+  })
+
+  if not lagging.is_empty() { fail Wait.lagging(lagging.map(each => each.sensor)) }
+}

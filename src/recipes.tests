@@ -1,0 +1,45 @@
+const walk = "s start walk 10\ne stop walk 20\nw clock wrist 0 1000\n"
+const ankle_clock = "a clock ankle 0 0\n"
+
+// Returns what the trial is waiting for, or "nothing".
+fn waits_for(contents: Str, reached: [(Name, Int)]) -> Text {
+  recipe(markers.parse(contents), "walk", ["ankle", "wrist"])
+      .check_ready(Map.of_pairs(reached)) catch wait {
+    return wait.reason()
+  }
+
+  "nothing"
+}
+
+test "a trial waits until every sensor has a sample at or after its stop" {
+  contents = walk + ankle_clock
+  expect waits_for(contents, []) == "ankle, wrist to pass its end"
+  expect waits_for(contents, [("ankle", 20), ("wrist", 1019)]) == "wrist to pass its end"
+  expect waits_for(contents, [("ankle", 20), ("wrist", 1020)]) == "nothing"
+}
+
+test "a trial waits for its markers" {
+  reached: List<(Name, Int)> = [("ankle", 5000), ("wrist", 5000)]
+  expect waits_for("s start walk 10\n", reached) == "a stop marker"
+  expect waits_for(walk, reached) == "a clock marker for ankle"
+  expect waits_for(walk + ankle_clock + "b clock ankle 15 0\n", reached)
+    == "the clock markers for ankle to agree"
+}
+
+test "a trial doesn't wait for a sensor that's absent at its stop, or for that sensor's clock" {
+  absence = each("0", "20", "10 20", "15 99")
+  expect waits_for("{walk}{each("", ankle_clock)}x absent ankle {absence}\n", [("wrist", 1020)])
+    == "nothing"
+}
+
+test "an absence at another time excuses nothing" {
+  absence = each("21", "0 19")
+  expect waits_for("{walk}{ankle_clock}x absent ankle {absence}\n", [("wrist", 1020)])
+    == "ankle to pass its end"
+}
+
+test "clock markers may come in any order, and twice" {
+  first = markers.parse("{walk}x clock wrist 30 1031\n")
+  second = markers.parse("x clock wrist 30 1031\n{walk}y clock wrist 0 1000\n")
+  expect recipe(first, "walk", ["wrist"]) == recipe(second, "walk", ["wrist"])
+}
