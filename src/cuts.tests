@@ -1,0 +1,57 @@
+import ./markers
+
+const walk = """
+  1 start walk 10
+  2 pause walk 14
+  3 resume walk 24
+  4 stop walk 30
+  5 clock wrist 0 100
+
+  """
+
+fn cut_wrist(contents: Str, times: [Time]) -> Cut {
+  recipe = recipes.recipe(markers.parse(contents), "walk", ["wrist"])
+  reached = Map<Name, Int>.of(times, time => ("wrist", time))
+  cut("walk", recipe, reached, 4, (_, from, to) => {
+    times.filter(time => from <= time < to).map(time => Sample { time, values: "v".bytes })
+  })
+}
+
+test "a trial with steady samples is complete, and silence in a pause is no gap" {
+  made = cut_wrist(walk, [108, 110, 113, 114, 124, 128, 130])
+  expect made.files["wrist.csv"] == "10,110,v\n13,113,v\n24,124,v\n28,128,v\n".bytes
+  expect made.note == Note {
+    trial: "walk",
+    status: :complete,
+    start: 10,
+    stop: 30,
+    pauses: [Span { from: 14, to: 24 }],
+    max_gap: 4,
+    sensors: [SensorNote { sensor: "wrist", end: :passed(130), samples: 4, gaps: [] }],
+  }
+
+  expect json.decode<Note>(made.files["note.json"]) == made.note
+}
+
+test "a gap makes a trial incomplete" {
+  note = cut_wrist(walk, [110, 124, 129, 130]).note
+  expect note.status == :incomplete and note.sensors[0].gaps == [Span { from: 24, to: 29 }]
+}
+
+test "a lagging sensor stops the cut, however near the end it is" {
+  expect cut_wrist(walk, [110, 124, 128, 129]) fails :lagging(_)
+}
+
+test "an absent sensor makes a trial incomplete, even with no gap, until it passes the end" {
+  excused = "{walk}6 absent wrist 29\n"
+  note = cut_wrist(excused, [110, 124, 128]).note
+  expect note.status == :incomplete
+  expect note.sensors == [SensorNote { sensor: "wrist", end: :absent, samples: 3, gaps: [] }]
+  expect cut_wrist(excused, [110, 124, 128, 130]) == cut_wrist(walk, [110, 124, 128, 130])
+}
+
+test "an absent sensor with no clock has an empty file" {
+  made = cut_wrist("{walk}5 absent wrist 0\n", [10, 110])
+  expect made.files["wrist.csv"].is_empty()
+  expect made.note.sensors[0].gaps == [Span { from: 24, to: 30 }]
+}
