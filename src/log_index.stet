@@ -1,0 +1,134 @@
+// An index by time of one growing log. It keeps a few numbers for each block of lines, and reads
+// the samples again when a trial needs them.
+import crc
+import io
+import tasks
+import ./samples { Sample }
+import ./units { Time }
+
+const block_bytes = 64 * 1024
+
+// The earliest and the latest of some sensor times.
+pub data Extent { low: Time, high: Time }
+
+pub fn Extent.overlaps(self, from: Int, to: Int) -> Bool { @low < to and from <= @high }
+
+pub fn widen(extent: Extent?, more: Extent) -> Extent {
+  before = extent else return more
+  Extent { low: min(before.low, more.low), high: max(before.high, more.high) }
+}
+
+// Whole lines. The checksum shows whether the file still has them.
+type Block { at: Int, size: Int = 0, checksum: u32 = 0, times: Extent? = none }
+
+pub type LogIndex {
+  blocks: List<Block> = [],
+  line_count: Int = 0,
+  // The last sample's time, and not the greatest, so that the next line makes up for a wild one.
+  pub readonly last_time: Time? = none,
+}
+
+// The file no longer has what was indexed. It was emptied or edited, or it's a new file that was
+// given a deleted one's inode.
+pub data Rewritten {}
+
+// What was in the new lines.
+pub data News {
+  times: Extent? = none,
+  damaged_count: Int = 0,
+  first_damaged_line: Int? = none,
+  first_backward_line: Int? = none,
+}
+
+pub fn LogIndex.new() -> LogIndex { LogIndex {} }
+
+// Indexes the whole lines that have been added. After a failure, start again with a new index.
+pub fn LogIndex.read_on(edit self, file: io.File) -> News {
+  @check_ends(file)
+  size = file.size()
+  var news = News {}, pending = List<u8>()
+  var at = if @blocks.last() is some(block) { block.at + block.size } else { 0 }
+  while at < size {
+    if not tasks.yield_now() { fail file.error(:canceled) }
+    chunk = file.read_exact(at, min(block_bytes, size - at)) else fail Rewritten {}
+    start = at - pending.size
+    at += chunk.size
+    if chunk.find_last('\n') is some(newline) {
+      pending.extend(chunk[..newline + 1])
+      @add_lines(start, pending, edit news)
+      pending = copy chunk[newline + 1..]
+    } else if not pending.is_empty() or chunk.any(byte => byte != 0) {
+      // A hole before a line isn't kept, since it can be as long as the log ever was.
+      pending.extend(chunk)
+    }
+  }
+
+  @check_ends(file)
+  news
+}
+
+fn LogIndex.check_ends(self, file: io.File) {
+  if @blocks.first() is some(block) { _ = block.read(file) }
+  if @blocks.last() is some(block) { _ = block.read(file) }
+}
+
+fn Block.read(self, file: io.File) -> List<u8> {
+  lines = file.read_exact(@at, @size) else fail Rewritten {}
+  if crc.crc32(0, lines) != @checksum { fail Rewritten {} }
+  lines
+}
+
+// `lines` ends with a newline, and starts at the offset `at`.
+fn LogIndex.add_lines(edit self, at: Int, lines: [u8], edit news: News) {
+  var times: Extent? = none
+  for line in lines[..lines.size - 1].split('\n') {
+    @line_count += 1
+    match samples.parse_line(line) {
+      :sample(time, _) => {
+        if @last_time is some(last) and time < last {
+          news.first_backward_line = news.first_backward_line else @line_count
+        }
+
+        @last_time = time
+        times = widen(times, Extent { low: time, high: time })
+      }
+      :damaged => {
+        news.damaged_count += 1
+        news.first_damaged_line = news.first_damaged_line else @line_count
+      }
+      :blank => {}
+    }
+  }
+
+  has_room = @blocks.last() is some(last)
+    and last.at + last.size == at
+    and last.size + lines.size <= block_bytes
+  if not has_room { @blocks.push(Block { at }) }
+  edit block = @blocks[@blocks.size - 1]
+  block.size += lines.size
+  block.checksum = crc.crc32(block.checksum, lines)
+  if times is some(added) {
+    block.times = widen(block.times, added)
+    news.times = widen(news.times, added)
+  }
+}
+
+fn Block.overlaps(self, from: Int, to: Int) -> Bool {
+  @times is some(times) and times.overlaps(from, to)
+}
+
+pub fn LogIndex.overlaps(self, from: Int, to: Int) -> Bool {
+  @blocks.any(block => block.overlaps(from, to))
+}
+
+// Adds to `found` the indexed samples from one sensor time up to another.
+pub fn LogIndex.find(self, file: io.File, from: Int, to: Int, edit found: List<Sample>) {
+  for block in @blocks {
+    if not block.overlaps(from, to) { continue }
+    for line in block.read(file).split('\n') {
+      if samples.parse_line(line) is :sample(time, values) and from <= time < to {
+        found.push(Sample { time, values })
+      }
+    }
+  }
+}

@@ -1,0 +1,61 @@
+import system { FakeDisk }
+
+with Fs, Disk, FileInfo, FileControl = FakeDisk.new()
+
+fn append(bytes: [u8]) { io.open_to_write("log").add(bytes) }
+
+fn times_in(index: LogIndex, from: Int, to: Int) -> List<Int> {
+  var found = List<Sample>()
+  index.find(io.open("log"), from, to, edit found)
+  found.map(sample => Int(sample.time))
+}
+
+test "half a line waits for the rest" {
+  var index = LogIndex.new()
+  append("1,a\n2,b\n3,")
+  expect index.read_on(io.open("log")) == News { times: Extent { low: 1, high: 2 } }
+  expect index.last_time == 2 and times_in(index, 0, 9) == [1, 2]
+  append("c\n")
+  expect index.read_on(io.open("log")) == News { times: Extent { low: 3, high: 3 } }
+  expect index.last_time == 3 and times_in(index, 2, 4) == [2, 3] and index.blocks.size == 1
+}
+
+test "a search finds just its samples, at the edges of blocks too" {
+  var index = LogIndex.new()
+  append(List.filled_by(300, time => "{time},{"v".repeat(1000)}\n").join(""))
+  _ = index.read_on(io.open("log"))
+  expect index.blocks.size == 5
+  for from in 60..70 {
+    expect times_in(index, from, from + 66) == List.filled_by(66, i => from + i)
+  }
+}
+
+test "a line may be longer than a block, or follow a hole" {
+  var index = LogIndex.new()
+  append(concat([List.filled(3 * block_bytes + 5, u8(0)), "1,a\n"]))
+  append("2,{"v".repeat(2 * block_bytes)}\n3,c\n")
+  expect index.read_on(io.open("log")).damaged_count == 0
+  expect times_in(index, 0, 9) == [1, 2, 3]
+}
+
+test "damaged lines and times that go back are reported" {
+  var index = LogIndex.new()
+  append("1,a\noops\n900,b\n3,c\n4\n")
+  expect index.read_on(io.open("log")) == News {
+    times: Extent { low: 1, high: 900 },
+    damaged_count: 2,
+    first_damaged_line: 2,
+    first_backward_line: 4,
+  }
+
+  expect index.last_time == 3 and times_in(index, 0, 9) == [1, 3]
+}
+
+test "a log that's rewritten is noticed, whatever its new size" {
+  var index = LogIndex.new()
+  append("1,a\n2,b\n")
+  _ = index.read_on(io.open("log"))
+  io.save("log", each("", "3,c\n4,d\n", "3,c\n4,d\n5,e\n"))
+  expect times_in(index, 0, 9) fails Rewritten {}
+  expect index.read_on(io.open("log")) fails Rewritten {}
+}
