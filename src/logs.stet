@@ -1,0 +1,156 @@
+// Follows the sensors' logs as they grow and rotate. A log is known by its inode, so a rename
+// doesn't make it new.
+import io
+import ./log_index { Extent, LogIndex, News, Rewritten }
+import ./samples { Sample }
+import ./units { Name }
+
+// How many times to look again at logs that rotate while they're being read.
+const max_attempts = 20
+
+// The logs changed under a read. Refresh them, and try again.
+pub data Rotating {}
+
+data FileId { sensor: Name, device: Int, inode: Int }
+
+fn FileId.is_file(self, stat: io.Stat) -> Bool { @device == stat.device and @inode == stat.inode }
+
+type Listing = Map<FileId, io.Entry>
+
+// `stat` is from before the index was last brought up to date.
+type SensorLog { name: Text, stat: io.Stat, index: LogIndex }
+
+pub type Logs {
+  folder: Path,
+  sensors: List<Name>,
+  files: Map<FileId, SensorLog> = Map(),
+  new_times: Map<Name, Extent> = Map(),
+  // The files that have been warned about, because they aren't read.
+  skipped: Set<Text> = Set(),
+}
+
+pub fn Logs.new(folder: Path, sensors: [Name]) -> Logs { Logs { folder, sensors } }
+
+// Indexes what's new, and returns the time that each sensor has reached, on its own clock. All the
+// samples before that time are in the index.
+//
+// One pass can't promise that. After it has read an old log, a sensor can finish that log and begin
+// the next one, and a listing can miss a log that's being renamed. So a time only counts once
+// another whole pass has been made since it was seen, with no rotation.
+pub fn Logs.refresh(edit self) -> Map<Name, Int> {
+  var was_intact = @read_all(@list())
+  var listing = @list()
+  for _ in 0..max_attempts {
+    reached = @last_times()
+    is_intact = @read_all(listing)
+    next = @list()
+    if was_intact and is_intact and have_same_names(listing, next) { return reached }
+    (was_intact, listing) = (is_intact, next)
+  }
+
+  fail Rotating {}
+}
+
+// Returns the range of the times that each sensor's index has gained since the last call.
+pub fn Logs.take_new_times(edit self) -> Map<Name, Extent> { replace(edit @new_times, Map()) }
+
+// Returns a sensor's indexed samples from one of its times up to another, in any order.
+pub fn Logs.find(edit self, sensor: Name, from: Int, to: Int) -> List<Sample> {
+  var found = List<Sample>()
+  for id in @files.keys() {
+    if id.sensor != sensor or not @files[id].index.overlaps(from, to) { continue }
+    file = @open(id, @files[id].name) else fail Rotating {}
+    @files[id].index.find(file, from, to, edit found) catch Rewritten {} {
+      @files.swap_remove(id)
+      fail Rotating {}
+    }
+  }
+
+  found
+}
+
+fn Logs.last_times(self) -> Map<Name, Int> {
+  var times = Map<Name, Int>()
+  for id, log in @files {
+    time = log.index.last_time else continue
+    times[id.sensor] = max(times.get(id.sensor) else time, time)
+  }
+
+  times
+}
+
+fn have_same_names(a: Listing, b: Listing) -> Bool {
+  a.size == b.size and a.all((id, entry) => b.get(id) is some(other) and other.name == entry.name)
+}
+
+fn Logs.list(edit self) -> Listing {
+  var listing: Listing = Map()
+  for entry in io.list(@folder) {
+    (stem, some(ending)) = entry.name.cut('.') else continue
+    sensor = @sensors.first_where(name => name == stem) else continue
+    if not ending.contains("log") { continue }
+    if entry.stat.kind == :file and is_log_ending(ending) {
+      listing[FileId { sensor, device: entry.stat.device, inode: entry.stat.inode }] = entry
+    } else if @skipped.add(entry.name) {
+      Log.line("{entry.name} isn't a plain log, so it's skipped")
+    }
+  }
+
+  listing
+}
+
+// Rotation adds a number or a date, before or after "log". Other letters mean something like .gz.
+fn is_log_ending(ending: Str) -> Bool {
+  ending.replace("log", "").bytes.all(c => c.is_digit() or c is '.' | '-' | '_' | ':' | 'T' | 'Z')
+}
+
+// Returns false if a log has gone or been rewritten.
+fn Logs.read_all(edit self, listing: Listing) -> Bool {
+  @files.retain((id, _) => listing.has(id))
+  var is_intact = true
+  for id, entry in listing {
+    if edit @files.get(id) is some(log) and log.stat == entry.stat {
+      log.name = entry.name
+    } else if not @read_on(id, entry) {
+      is_intact = false
+    }
+  }
+
+  is_intact
+}
+
+fn Logs.read_on(edit self, id: FileId, entry: io.Entry) -> Bool {
+  file = @open(id, entry.name) else return false
+
+  // It's out of the map while it's read, so that after a failure it's indexed from the start.
+  var index = if @files.swap_remove(id) is some(log) { log.index } else { LogIndex.new() }
+  news = index.read_on(file) catch Rewritten {} { return false }
+  @files[id] = SensorLog { name: entry.name, stat: entry.stat, index }
+  if news.times is some(times) {
+    @new_times[id.sensor] = log_index.widen(@new_times.get(id.sensor), times)
+  }
+
+  warn(entry.name, news)
+  true
+}
+
+// Opens a log, even if it has been renamed. Returns none if it can't be found.
+fn Logs.open(edit self, id: FileId, last_name: Str) -> io.File? {
+  if @open_as(id, last_name) is some(file) { return file }
+  listing = @list()
+  @open_as(id, (try listing.get(id)).name)
+}
+
+fn Logs.open_as(self, id: FileId, name: Str) -> io.File? {
+  file = io.open("{@folder}/{name}") catch io.Error { reason: :missing, .. } { return none }
+  if id.is_file(file.stat()) { file } else { none }
+}
+
+fn warn(name: Str, news: News) {
+  if news.first_damaged_line is some(line) {
+    count = news.damaged_count
+    Log.line("{name}, line {line}: this isn't a sample, so it's skipped ({count} in all)")
+  }
+
+  if news.first_backward_line is some(line) { Log.line("{name}, line {line}: the time goes back") }
+}
