@@ -1,0 +1,50 @@
+import system { FakeDisk }
+import unix { FakeProcess }
+import ./markers
+import ./recipes
+import ./samples { Sample }
+
+with Fs, Disk, FileInfo, FileControl = FakeDisk.new(), Process = FakeProcess.new()
+
+// Cuts the trial "walk", in which each of these sensors has one sample.
+fn walk(sensors: [Name], values: Str) -> Cut {
+  given = markers.parse("1 start walk 0\n2 stop walk 9\n3 clock a 0 0\n4 clock b 0 0\n")
+  reached = Map<Name, Int>.of(sensors, sensor => (sensor, 9))
+  recipe = recipes.recipe(given, "walk", sensors)
+  cuts.cut("walk", recipe, reached, 9, (_, _, _) => [Sample { time: 1, values: values.bytes }])
+}
+
+test "a trial is replaced whole, and only if it differs" {
+  output = Output.open("out")
+  expect output.publish(walk(["a", "b"], "old"))
+  before = io.stat("out/trials/walk/note.json")
+  expect not output.publish(walk(["a", "b"], "old"))
+  expect io.stat("out/trials/walk/note.json") == before
+
+  expect output.publish(walk(["a"], "new"))
+  expect io.list_names("out/trials") == ["walk"]
+  expect io.list_names("out/trials/walk") == ["a.csv", "note.json"]
+  expect io.read_text("out/trials/walk/a.csv") == "1,1,new\n"
+}
+
+test "a withdrawn trial is kept in outdated/ until it's cut again" {
+  output = Output.open("out")
+  expect not output.withdraw("walk")
+  _ = output.publish(walk(["a"], "old"))
+  expect output.withdraw("walk") and output.current_trials().is_empty()
+  expect io.read_text("out/outdated/walk/a.csv") == "1,1,old\n"
+  expect output.publish(walk(["a"], "new")) and io.list_names("out/outdated").is_empty()
+}
+
+test "a full disk leaves the old trial" {
+  output = Output.open("out")
+  _ = output.publish(walk(["a"], "old"))
+  Fs.free_bytes = 0
+  expect output.publish(walk(["a"], "new")) fails _
+  expect output.has(walk(["a"], "old"))
+}
+
+test "only one watcher can have the folder" {
+  _first = Output.open("out")
+  expect Output.open("out") fails InUse {}
+}
