@@ -1,5 +1,6 @@
 // Makes the contents of a trial's folder. They depend only on the trial's recipe and its samples,
 // so comparing them with the folder shows whether a change has affected the trial.
+import crc
 import json { Json }
 import ./gaps
 import ./recipes { Recipe, Source }
@@ -16,7 +17,8 @@ pub type Status = complete | incomplete
 // `passed` has the trial's stop, on the sensor's own clock.
 pub type Ending = passed(Int) | absent
 
-pub data SensorNote { sensor: Name, end: Ending, samples: Size, gaps: List<Span> }
+// `crc32` is the checksum of the sensor's file.
+pub data SensorNote { sensor: Name, end: Ending, samples: Size, crc32: u32, gaps: List<Span> }
 
 pub data Note is Json {
   trial: Name,
@@ -73,7 +75,15 @@ pub fn cut<E>(
     }
 
     silences = plan.play().flat_map(play => gaps.find(times, play, max_gap))
-    sensors.push(SensorNote { sensor: source.sensor, end, samples: times.size, gaps: silences })
+    crc32 = crc.crc32(0, csv)
+    sensors.push(SensorNote {
+      sensor: source.sensor,
+      end,
+      samples: times.size,
+      crc32,
+      gaps: silences,
+    })
+
     files.put(samples_file(source.sensor), csv)
   }
 

@@ -20,6 +20,7 @@ fn cut_wrist(contents: Str, times: [Time]) -> Cut {
 test "a trial with steady samples is complete, and silence in a pause is no gap" {
   made = cut_wrist(walk, [108, 110, 113, 114, 124, 128, 130])
   expect made.files["wrist.csv"] == "10,110,v\n13,113,v\n24,124,v\n28,128,v\n".bytes
+  crc32 = crc.crc32(0, made.files["wrist.csv"])
   expect made.note == Note {
     trial: "walk",
     status: :complete,
@@ -27,7 +28,7 @@ test "a trial with steady samples is complete, and silence in a pause is no gap"
     stop: 30,
     pauses: [Span { from: 14, to: 24 }],
     max_gap: 4,
-    sensors: [SensorNote { sensor: "wrist", end: :passed(130), samples: 4, gaps: [] }],
+    sensors: [SensorNote { sensor: "wrist", end: :passed(130), samples: 4, crc32, gaps: [] }],
   }
 
   expect json.decode<Note>(made.files["note.json"]) == made.note
@@ -46,7 +47,8 @@ test "an absent sensor makes a trial incomplete, even with no gap, until it pass
   excused = "{walk}6 absent wrist 29\n"
   note = cut_wrist(excused, [110, 124, 128]).note
   expect note.status == :incomplete
-  expect note.sensors == [SensorNote { sensor: "wrist", end: :absent, samples: 3, gaps: [] }]
+  crc32 = crc.crc32(0, "10,110,v\n24,124,v\n28,128,v\n")
+  expect note.sensors == [SensorNote { sensor: "wrist", end: :absent, samples: 3, crc32, gaps: [] }]
   expect cut_wrist(excused, [110, 124, 128, 130]) == cut_wrist(walk, [110, 124, 128, 130])
 }
 

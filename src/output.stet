@@ -1,13 +1,17 @@
 // The output folder. A trial's folder only ever appears, moves or is replaced in one step.
+import crc
 import file_trees
 import io
+import json
 import system
-import ./cuts { Cut }
+import ./cuts { Cut, Note }
+import ./samples { Sample }
 import ./units { Name }
 
 // A trial is in outdated/ while the markers no longer describe it and it can't be cut again yet.
 const current = "trials"
 const outdated = "outdated"
+const damaged = "damaged"
 
 pub type Output { folder: io.Folder, lock: io.Lock }
 
@@ -70,4 +74,44 @@ pub fn Output.withdraw(self, trial: Name) -> Bool {
   @folder.remove_tree("{outdated}/{trial}")
   @folder.rename("{current}/{trial}", "{outdated}/{trial}")
   true
+}
+
+// The version of a trial that was saved last. Once its logs are deleted, it has the only copy of
+// its samples.
+pub type LastCut { path: Text, pub readonly note: Note }
+
+// A trial's folder isn't as it was saved.
+pub data Damaged { path: Text }
+
+pub fn Output.last_cut(self, trial: Name) -> LastCut? {
+  for shelf in [current, outdated] {
+    path = "{shelf}/{trial}"
+    if not @folder.exists(path) { continue }
+    saved = @read_saved(path, cuts.note_file)
+    note = json.decode<Note>(saved) catch _ { fail Damaged { path } }
+    return LastCut { path, note }
+  }
+
+  none
+}
+
+pub fn Output.saved_samples(self, last: LastCut, sensor: Name) -> List<Sample> {
+  noted = last.note.sensors.first_where(each => each.sensor == sensor) else return []
+  csv = @read_saved(last.path, cuts.samples_file(sensor))
+  if crc.crc32(0, csv) != noted.crc32 { fail Damaged { path: last.path } }
+  samples.from_csv(csv) else fail Damaged { path: last.path }
+}
+
+fn Output.read_saved(self, path: Str, name: Str) -> List<u8> {
+  @folder.read("{path}/{name}") catch io.Error { reason: :missing, .. } { fail Damaged { path } }
+}
+
+// Moves a damaged folder to where nothing replaces it, and returns its new path.
+pub fn Output.set_aside(self, trial: Name, found: Damaged) -> Text {
+  @folder.make_folders(damaged)
+  var number = 1
+  while @folder.exists("{damaged}/{trial}.{number}") { number += 1 }
+  path = "{damaged}/{trial}.{number}"
+  @folder.rename_new(found.path, path)
+  path
 }

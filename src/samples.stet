@@ -56,3 +56,15 @@ pub fn to_csv(selected: [Sample], clock: SensorClock) -> List<u8> {
 
   csv
 }
+
+// Reads what `to_csv` wrote. Returns none for anything else.
+pub fn from_csv(csv: [u8]) -> List<Sample>? {
+  var found = List<Sample>()
+  for row in csv.split('\n') {
+    if row.is_empty() { continue }
+    (digits, values) = (try row.cut(',').1).cut(',')
+    found.push(Sample { time: try units.parse_time(digits), values: try values })
+  }
+
+  found
+}

@@ -31,3 +31,10 @@ test "a trial's samples are aligned, sorted and kept once" {
   selected = select(found.map(((time, text)) => Sample { time, values: text.bytes }), clock, plan)
   expect to_csv(selected, clock) == "2,102,first\n6,106,a\n6,106,b\n8,108,last\n".bytes
 }
+
+test "a log's sample reads back from a trial's file" (time: Time, values: List<u8>) {
+  :aligned(clock) = clocks.align([ClockPoint { game: 0, sensor: 100 }], 2, 9) else panic("aligned")
+  :sample(_, logged) = parse_line(concat(["{time},", values.replace("\n", "")])) else return
+  sample = Sample { time, values: logged }
+  expect from_csv(to_csv([sample, sample], clock)) == [sample, sample]
+}
