@@ -1,7 +1,6 @@
 // Brings the output folder up to date with a session's markers and logs.
 import error
 import io
-import system
 import tasks
 import ./cuts { Cut, SensorNote }
 import ./logs { Logs, Rotating }
@@ -9,6 +8,7 @@ import ./markers { Markers }
 import ./output { Output }
 import ./recipes { Recipe, Wait }
 import ./units { Name }
+import ./warnings { warn }
 
 const markers_file = "markers.txt"
 
@@ -26,7 +26,16 @@ fn worst(a: Outcome, b: Outcome) -> Outcome {
   if Int(a) >= Int(b) { a } else { b }
 }
 
-pub type Cutter { session: Path, sensors: List<Name>, max_gap: Size, logs: Logs, out: Output }
+pub type Cutter {
+  session: Path,
+  sensors: List<Name>,
+  max_gap: Size,
+  logs: Logs,
+  out: Output,
+  // What was last said about each trial, so that only changes are reported.
+  states: Map<Name, Text> = Map(),
+  reported_lines: List<Int> = [],
+}
 
 pub fn Cutter.new(session: Path, take out: Output, sensors: [Name], max_gap: Size) -> Cutter {
   Cutter { session, sensors, max_gap, logs: Logs.new(session, sensors), out }
@@ -48,7 +57,8 @@ fn Cutter.round(edit self) -> Outcome {
     // One trial's failure doesn't hold up the others.
     updated = @update(trial, given, reached) catch e {
       if e is Rotating(_) or tasks.is_canceled() { fail e }
-      Log.line("{trial}: can't be cut: {e}")
+      state = "can't be cut: {e}"
+      if @enter(trial, state) { warn("{trial}: {state}") }
       :failed
     }
 
@@ -58,11 +68,14 @@ fn Cutter.round(edit self) -> Outcome {
   outcome
 }
 
-fn Cutter.read_markers(self) -> Markers {
+fn Cutter.read_markers(edit self) -> Markers {
   contents = io.read("{@session}/{markers_file}") catch io.Error { reason: :missing, .. } { [] }
   given = markers.parse(contents)
+  reported = Set.of(replace(edit @reported_lines, given.damaged_lines))
   for line in given.damaged_lines {
-    Log.line("{markers_file}, line {line}: this isn't a marker, so it's skipped")
+    if not reported.has(line) {
+      warn("{markers_file}, line {line}: this isn't a marker, so it's skipped")
+    }
   }
 
   given
@@ -86,12 +99,17 @@ fn Cutter.cut(edit self, trial: Name, recipe: Recipe, reached: Map<Name, Int>) {
   loop {
     cut = @gather(trial, recipe, reached) catch output.Damaged(found) {
       path = @out.set_aside(trial, found)
-      Log.line("{trial}: its files have been changed, so they were moved to {path}")
+      warn("{trial}: its files have been changed, so they were moved to {path}")
       continue
     }
 
-    action = if @out.publish(cut) { "cut" } else { "unchanged" }
-    return Console.print("{trial}: {action}, {cut.note.status.name}")
+    is_new = @out.publish(cut)
+    status = cut.note.status.name
+    if @enter(trial, status) or is_new {
+      Console.print("{trial}: {if is_new { "cut" } else { "unchanged" }}, {status}")
+    }
+
+    return
   }
 }
 
@@ -121,7 +139,14 @@ fn check_is_kept(noted: SensorNote, recipe: Recipe) {
   if source.clock is none { fail Wait.clock(noted.sensor) }
 }
 
-fn Cutter.withdraw(self, trial: Name, why: Str) {
+fn Cutter.withdraw(edit self, trial: Name, state: Str) {
   if @out.withdraw(trial) { Console.print("{trial}: moved to outdated/") }
-  Console.print("{trial}: {why}")
+  if @enter(trial, state) { Console.print("{trial}: {state}") }
+}
+
+// Returns false if the trial was already in this state.
+fn Cutter.enter(edit self, trial: Name, state: Str) -> Bool {
+  if @states.get(trial) == state { return false }
+  @states[trial] = state
+  true
 }

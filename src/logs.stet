@@ -4,6 +4,7 @@ import io
 import ./log_index { Extent, LogIndex, News, Rewritten }
 import ./samples { Sample }
 import ./units { Name }
+import ./warnings { warn }
 
 // How many times to look again at logs that rotate while they're being read.
 const max_attempts = 20
@@ -92,7 +93,7 @@ fn Logs.list(edit self) -> Listing {
     if entry.stat.kind == :file and is_log_ending(ending) {
       listing[FileId { sensor, device: entry.stat.device, inode: entry.stat.inode }] = entry
     } else if @skipped.add(entry.name) {
-      Log.line("{entry.name} isn't a plain log, so it's skipped")
+      warn("{entry.name} isn't a plain log, so it's skipped")
     }
   }
 
@@ -130,7 +131,7 @@ fn Logs.read_on(edit self, id: FileId, entry: io.Entry) -> Bool {
     @new_times[id.sensor] = log_index.widen(@new_times.get(id.sensor), times)
   }
 
-  warn(entry.name, news)
+  report_damage(entry.name, news)
   true
 }
 
@@ -146,11 +147,11 @@ fn Logs.open_as(self, id: FileId, name: Str) -> io.File? {
   if id.is_file(file.stat()) { file } else { none }
 }
 
-fn warn(name: Str, news: News) {
+fn report_damage(name: Str, news: News) {
   if news.first_damaged_line is some(line) {
     count = news.damaged_count
-    Log.line("{name}, line {line}: this isn't a sample, so it's skipped ({count} in all)")
+    warn("{name}, line {line}: this isn't a sample, so it's skipped ({count} in all)")
   }
 
-  if news.first_backward_line is some(line) { Log.line("{name}, line {line}: the time goes back") }
+  if news.first_backward_line is some(line) { warn("{name}, line {line}: the time goes back") }
 }

@@ -1,6 +1,7 @@
-import system { FakeDisk, FakeLog }
+import system { FakeDisk }
+import unix { FakeStderr }
 
-with Fs, Disk, FileInfo, FileControl = FakeDisk.new(), Log = FakeLog.new()
+with Fs, Disk, FileInfo, FileControl = FakeDisk.new(), Stderr = FakeStderr {}
 
 fn wrist_logs() -> Logs {
   io.make_folders("in")
@@ -61,9 +62,9 @@ test "other files are left alone, with one warning if they look like a sensor's"
   append("wrist.log", "2,a\n?\n1,b\n?\n")
   _ = logs.refresh()
   expect logs.refresh() == Map.of_pairs([("wrist", 1)]) and logs.times() == [1, 2]
-  expect Log.lines == [
-    `"wrist.log.1.gz" isn't a plain log, so it's skipped`,
-    `"wrist.log", line 2: this isn't a sample, so it's skipped (2 in all)`,
-    `"wrist.log", line 3: the time goes back`,
+  expect Stderr.bytes.utf8_lossy().lines() == [
+    "trialcut: wrist.log.1.gz isn't a plain log, so it's skipped",
+    "trialcut: wrist.log, line 2: this isn't a sample, so it's skipped (2 in all)",
+    "trialcut: wrist.log, line 3: the time goes back",
   ]
 }

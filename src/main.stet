@@ -1,9 +1,12 @@
-// trialcut SESSION OUT --sensor NAME... [--max-gap DURATION]
+// trialcut SESSION OUT --sensor NAME... [--max-gap DURATION] [--once]
 import cli
 import io
+import sockets
+import tasks
 import ./cutter { Cutter }
 import ./output { Output }
 import ./units { Name }
+import ./watch
 
 // Cuts the sensors' logs in SESSION into trials, by SESSION/markers.txt, and saves them in OUT.
 data Options {
@@ -11,6 +14,7 @@ data Options {
   out: cli.File,
   sensors: Sensors,         // a sensor that trials wait for, whose log is SESSION/NAME.log
   max_gap: MaxGap = 100ms,  // the longest silence that isn't a gap
+  once: Bool,               // cut what's ready and exit, with 3 if a trial is still waiting
 }
 
 Options is cli.Cli {
@@ -38,10 +42,21 @@ fn run(options: Options) -> u8 {
   var sensors: List<Name> = options.sensors.sorted()
   sensors.dedup()
   var trials = Cutter.new(session, out, sensors, options.max_gap.micros())
-  trials.catch_up().exit_code
+  if options.once { return trials.catch_up().exit_code }
+  watch.run(session, edit trials)
+  0
 }
 
 fn main() -> u8 {
   options = cli.read<Options>("trialcut") catch e { return cli.report(e) }
-  run(options) catch e { io.report(1, "trialcut: {e}") }
+
+  // A signal cancels the work, which then removes the draft of any trial that it's saving.
+  (exit_code, received) = sockets.until_signal([:int, :term, :hup], 5s, () => {
+    run(options) catch e {
+      if tasks.is_canceled() { 1 } else { io.report(1, "trialcut: {e}") }
+    }
+  })
+
+  if received is some(signal) { Signals.exit_with_signal(signal) }
+  exit_code
 }

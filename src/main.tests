@@ -1,8 +1,12 @@
 // These tests run the real main on a simulated machine.
 import io
-import server/scenarios { CommandResult, read_file, remove_file, run_command, write_file }
+import server/scenarios {
+  CommandResult, HostProcess, read_file, remove_file, run_command, set_disk_fault, start_command,
+  wait, write_file,
+}
 
-const once = "in out --sensor wrist --sensor ankle --max-gap 10us"
+const watching = "in out --sensor wrist --sensor ankle --max-gap 10us"
+const once = "{watching} --once"
 
 // The ankle's clock is the game's, and the wrist's is 1000 ahead.
 const two_trials = """
@@ -106,14 +110,14 @@ test "a retracted trial is withdrawn, and one that no marker names is left alone
 test "a damaged marker or a trial that can't be saved doesn't stop the others" with scenarios {
   in_session(() => {
     append("markers.txt", "m7 pasue run 55\n")
-    skipped = "\"markers.txt\", line 9: this isn't a marker, so it's skipped\n"
+    skipped = "trialcut: markers.txt, line 9: this isn't a marker, so it's skipped\n"
     expect_once(1, "walk: cut, complete\nrun: cut, complete\n", skipped)
     append("markers.txt", "m7 pause run 55\n")
     io.remove_tree("out/trials/walk") catch _ { panic("it's there") }
     write_file("out/trials/walk", "in the way")
     result = run_command(once)
     expect result.exit_code == 1 and result.stdout == "run: cut, complete\n"
-    expect result.stderr.starts_with(`"walk": can't be cut: `)
+    expect result.stderr.starts_with("trialcut: walk: can't be cut: ")
   })
 }
 
@@ -149,7 +153,7 @@ test "late samples join those whose logs are gone" with scenarios {
 test "a sensor's samples aren't dropped for want of its name or its clock" with scenarios {
   in_session(() => {
     _ = run_command(once)
-    refused = run_command("in out --sensor wrist")
+    refused = run_command("in out --sensor wrist --once")
     expect refused.exit_code == 1 and refused.stderr.contains("ankle, which no --sensor names")
     expect read_file("out/trials/walk/ankle.csv") == "10,10,v\n30,30,v\n"
     append("markers.txt", "c1 absent ankle 0\n")
@@ -164,7 +168,8 @@ test "a trial that someone has edited is set aside, and cut again from the logs"
     name = each("ankle.csv", "note.json")
     for number in 1..=2 {
       write_file("out/trials/run/{name}", "55,55,invented\n")
-      moved = "\"run\": its files have been changed, so they were moved to damaged/run.{number}\n"
+      moved =
+        "trialcut: run: its files have been changed, so they were moved to damaged/run.{number}\n"
       expect_once(0, "walk: unchanged, complete\nrun: cut, complete\n", moved)
       expect read_file("out/trials/run/ankle.csv") == "50,50,v\n60,60,v\n"
       expect read_file("out/damaged/run.{number}/{name}") == "55,55,invented\n"
@@ -180,5 +185,79 @@ test "a wrong command line is refused" with scenarios {
     expect run_command("in in --sensor wrist").exit_code == 2
     expect run_command("nowhere out --sensor wrist")
       == CommandResult { exit_code: 1, stderr: "trialcut: \"nowhere\": no such file or folder\n" }
+  })
+}
+
+// Expects the watcher to print just this within half a second of the change, which is before its
+// next poll.
+fn expect_after(watcher: HostProcess, printed: Str, change: fn()) {
+  before = watcher.stdout()
+  change()
+  wait(500ms)
+  expect watcher.stdout() == before + printed
+}
+
+fn start_watcher() -> HostProcess {
+  watcher = start_command(watching)
+  wait(1s)
+  expect watcher.stdout() == "walk: cut, complete\nrun: cut, complete\n"
+  watcher
+}
+
+test "the watcher cuts a trial as soon as its last sensor passes the end" with scenarios {
+  in_session(() => {
+    watcher = start_watcher()
+    expect_after(
+      watcher,
+      "hop: waiting for a start marker\n",
+      () => append("markers.txt", "m8 stop hop 90\n"),
+    )
+    expect_after(
+      watcher,
+      "hop: waiting for ankle, wrist to pass its end\n",
+      () => append("markers.txt", "m7 start hop 70\n"),
+    )
+    expect_after(
+      watcher,
+      "hop: waiting for wrist to pass its end\n",
+      () => append("ankle.log", log(80, 90)),
+    )
+    expect_after(watcher, "", () => append("wrist.log", "1080,v\n1090,"))
+    expect_after(watcher, "hop: cut, complete\n", () => append("wrist.log", "v\n"))
+    expect_after(watcher, "walk: cut, complete\n", () => append("markers.txt", "m4 stop walk 45\n"))
+    expect_after(watcher, "", () => wait(10s))
+    watcher.signal(:term)
+    expect watcher.wait_for_exit(1s) == 143 and watcher.stderr() == ""
+  })
+}
+
+test "the watcher waits out a full disk, and says so once" with scenarios {
+  in_session(() => {
+    watcher = start_watcher()
+    watcher.signal(:stop)
+    append("markers.txt", "m4 stop walk 45\n")
+    set_disk_fault(:full)
+    expect_after(watcher, "", () => {
+      watcher.signal(:cont)
+      wait(10s)
+    })
+
+    expect watcher.stderr().lines().size == 1 and watcher.stderr().contains("walk: can't be cut")
+    expect read_file("out/trials/walk/ankle.csv") == "10,10,v\n30,30,v\n"
+    expect_after(watcher, "walk: cut, complete\n", () => {
+      set_disk_fault(:ok)
+      wait(3s)
+    })
+  })
+}
+
+test "a second watcher is refused, and the first stops if the session goes away" with scenarios {
+  in_session(() => {
+    watcher = start_watcher()
+    refused = run_command(once)
+    expect refused.exit_code == 1 and refused.stderr.contains("another trialcut is using")
+    io.rename("in", "elsewhere") catch e { panic("can't move the session: {e}") }
+    expect watcher.wait_for_exit(5s) == 1 and watcher.stderr().contains("removed or moved")
+    expect note_of("walk") is not none
   })
 }
