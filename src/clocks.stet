@@ -20,7 +20,8 @@ pub fn align(points: [ClockPoint], start: Time, stop: Time) -> Alignment {
   if points.is_empty() { return :unknown }
   low = points[max(points.partition_point(point => point.game <= start) - 1, 0)].game
   high = points[min(points.partition_point(point => point.game < stop), points.size - 1)].game
-  nearby = points.filter(point => low <= point.game <= high)
+  first = points.partition_point(point => point.game < low)
+  nearby = points[first..points.partition_point(point => point.game <= high)]
   if nearby.is_empty() { panic("the points are sorted") }
   for i in 1..nearby.size {
     invariant every a in 0..i {

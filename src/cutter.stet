@@ -26,15 +26,21 @@ fn worst(a: Outcome, b: Outcome) -> Outcome {
   if Int(a) >= Int(b) { a } else { b }
 }
 
+// All that decides a trial's contents, apart from its samples.
+type Inputs { recipe: Recipe, has_passed: List<Bool> }
+
 pub type Cutter {
   session: Path,
   sensors: List<Name>,
   max_gap: Size,
   logs: Logs,
   out: Output,
+  marker_bytes: List<u8> = [],
+  given: Markers = Markers {},
+  // The trials that are known to be up to date, which a round skips without reading them.
+  finished: Map<Name, Inputs> = Map(),
   // What was last said about each trial, so that only changes are reported.
   states: Map<Name, Text> = Map(),
-  reported_lines: List<Int> = [],
 }
 
 pub fn Cutter.new(session: Path, take out: Output, sensors: [Name], max_gap: Size) -> Cutter {
@@ -51,11 +57,12 @@ pub fn Cutter.catch_up(edit self) -> Outcome {
 
 fn Cutter.round(edit self) -> Outcome {
   reached = @logs.refresh()
-  given = @read_markers()
-  var outcome: Outcome = if given.damaged_lines.is_empty() { :all_cut } else { :failed }
-  for trial, _ in given.trials {
+  @read_markers()
+  @reopen_trials()
+  var outcome: Outcome = if @given.damaged_lines.is_empty() { :all_cut } else { :failed }
+  for trial in @given.trials.keys() {
     // One trial's failure doesn't hold up the others.
-    updated = @update(trial, given, reached) catch e {
+    updated = @update(trial, reached) catch e {
       if e is Rotating(_) or tasks.is_canceled() { fail e }
       state = "can't be cut: {e}"
       if @enter(trial, state) { warn("{trial}: {state}") }
@@ -68,26 +75,40 @@ fn Cutter.round(edit self) -> Outcome {
   outcome
 }
 
-fn Cutter.read_markers(edit self) -> Markers {
+fn Cutter.read_markers(edit self) {
   contents = io.read("{@session}/{markers_file}") catch io.Error { reason: :missing, .. } { [] }
-  given = markers.parse(contents)
-  reported = Set.of(replace(edit @reported_lines, given.damaged_lines))
-  for line in given.damaged_lines {
+  if contents == @marker_bytes { return }
+  reported = Set.of(@given.damaged_lines)
+  @given = markers.parse(contents)
+  @marker_bytes = contents
+  for line in @given.damaged_lines {
     if not reported.has(line) {
       warn("{markers_file}, line {line}: this isn't a marker, so it's skipped")
     }
   }
-
-  given
 }
 
-fn Cutter.update(edit self, trial: Name, given: Markers, reached: Map<Name, Int>) -> Outcome {
-  if given.trials[trial].is_empty() {
+// A finished trial needs another look if its folder has gone, or if samples have come in for it.
+fn Cutter.reopen_trials(edit self) {
+  folders = @out.current_trials()
+  new_times = @logs.take_new_times()
+  @finished.retain((trial, inputs) => {
+    folders.has(trial) and not inputs.recipe.sources.any(source => {
+      plan = inputs.recipe.plan
+      source.clock is some(clock)
+        and new_times.get(source.sensor) is some(times)
+        and times.overlaps(clock.sensor_time(plan.start), clock.sensor_time(plan.stop))
+    })
+  })
+}
+
+fn Cutter.update(edit self, trial: Name, reached: Map<Name, Int>) -> Outcome {
+  if @given.trials[trial].is_empty() {
     @withdraw(trial, "retracted")
     return :all_cut
   }
 
-  @cut(trial, recipes.recipe(given, trial, @sensors), reached) catch Wait(wait) {
+  @cut(trial, recipes.recipe(@given, trial, @sensors), reached) catch Wait(wait) {
     @withdraw(trial, "waiting for {wait.reason()}")
     return :waiting
   }
@@ -96,6 +117,11 @@ fn Cutter.update(edit self, trial: Name, given: Markers, reached: Map<Name, Int>
 }
 
 fn Cutter.cut(edit self, trial: Name, recipe: Recipe, reached: Map<Name, Int>) {
+  has_passed =
+    recipe.sources.map(source => source.has_passed(recipe.plan.stop, reached.get(source.sensor)))
+  inputs = Inputs { recipe, has_passed }
+  if @finished.get(trial) == inputs { return }
+  @finished.swap_remove(trial)
   loop {
     cut = @gather(trial, recipe, reached) catch output.Damaged(found) {
       path = @out.set_aside(trial, found)
@@ -104,6 +130,7 @@ fn Cutter.cut(edit self, trial: Name, recipe: Recipe, reached: Map<Name, Int>) {
     }
 
     is_new = @out.publish(cut)
+    @finished[trial] = inputs
     status = cut.note.status.name
     if @enter(trial, status) or is_new {
       Console.print("{trial}: {if is_new { "cut" } else { "unchanged" }}, {status}")
@@ -140,6 +167,7 @@ fn check_is_kept(noted: SensorNote, recipe: Recipe) {
 }
 
 fn Cutter.withdraw(edit self, trial: Name, state: Str) {
+  @finished.swap_remove(trial)
   if @out.withdraw(trial) { Console.print("{trial}: moved to outdated/") }
   if @enter(trial, state) { Console.print("{trial}: {state}") }
 }

@@ -261,3 +261,22 @@ test "a second watcher is refused, and the first stops if the session goes away"
     expect note_of("walk") is not none
   })
 }
+
+test "the watcher looks at a finished trial again only if something has changed for it"
+    with scenarios {
+  in_session(() => {
+    watcher = start_watcher()
+
+    // It would notice this if it read the trial.
+    write_file("out/trials/walk/note.json", "edited")
+    expect_after(watcher, "", () => append("ankle.log", log(80, 200)))
+    expect_after(watcher, "", () => append("markers.txt", "m4 stop walk 40\n"))
+    expect_after(watcher, "run: cut, complete\n", () => append("ankle.log.1", "69,late\n"))
+    expect_after(watcher, "run: cut, complete\n", () => {
+      io.remove_tree("out/trials/run") catch e { panic("can't remove the trial: {e}") }
+      wait(3s)
+    })
+
+    expect note_of("walk") == "edited"
+  })
+}
