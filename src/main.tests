@@ -1,9 +1,12 @@
 // These tests run the real main on a simulated machine.
 import io
+import sim
 import server/scenarios {
   CommandResult, HostProcess, read_file, remove_file, run_command, set_disk_fault, start_command,
   wait, write_file,
 }
+
+import ./model { Folder, Kind, Sensor, Session, Stream, Trial }
 
 const watching = "in out --sensor wrist --sensor ankle --max-gap 10us"
 const once = "{watching} --once"
@@ -278,5 +281,114 @@ test "the watcher looks at a finished trial again only if something has changed 
     })
 
     expect note_of("walk") == "edited"
+  })
+}
+
+type Instant = Int where 0 <= it <= 12
+type Few = Int where 1 <= it <= 3
+
+type Step =
+  | write(Sensor, count: Few, spacing: Few)
+  | rename_log(Sensor)
+  | copy_and_empty_log(Sensor)
+  | mark(Trial, Kind, Instant)
+  | retract(Trial, Kind)
+  | set_clock(Sensor, Few)
+  | declare_absent(Sensor, Instant?)
+  | kill
+
+type Steps = List<Step> where it.size <= 25
+
+// Takes a step on the disk and in the model. `number` is different for each step.
+fn take_step(edit session: Session, step: Step, number: Int) {
+  match step {
+    :write(sensor, count, spacing) => for _ in 0..count {
+      edit times = session.streams[sensor].times
+      time = (times.last() else 0) + spacing
+      times.push(time)
+      append("{sensor.name}.log", "{time},{sensor.name}\n")
+    }
+    :rename_log(sensor) => {
+      io.rename("in/{sensor.name}.log", "in/{sensor.name}.log.{number}")
+      append("{sensor.name}.log", "")
+    }
+    :copy_and_empty_log(sensor) => {
+      io.copy_file("in/{sensor.name}.log", "in/{sensor.name}.log.{number}")
+      io.open_to_write("in/{sensor.name}.log").resize(0)
+    }
+    :mark(trial, kind, time) => {
+      session.marks[(trial, kind)] = time
+      append("markers.txt", "{trial.name}-{kind.name} {kind.name} {trial.name} {time}\n")
+    }
+    :retract(trial, kind) => {
+      session.marks.swap_remove((trial, kind))
+      append("markers.txt", "{trial.name}-{kind.name} retract\n")
+    }
+    :set_clock(sensor, offset) => {
+      session.streams[sensor].offset = offset
+      append("markers.txt", "{sensor.name}-clock clock {sensor.name} 0 {offset}\n")
+    }
+    :declare_absent(sensor, from) => {
+      session.streams[sensor].absent_from = from
+      marker = if from is some(time) { "absent {sensor.name} {time}" } else { "retract" }
+      append("markers.txt", "{sensor.name}-absence {marker}\n")
+    }
+    :kill => {}
+  }
+}
+
+fn saved_folder(trial: Trial) -> Folder? {
+  note = try note_of(trial.name)
+  files = Map<Sensor, Text>.of(Sensor.all, sensor => {
+    (sensor, read_file("out/trials/{trial.name}/{sensor.name}.csv") else "missing")
+  })
+
+  Folder { is_complete: note.contains(`"status": "complete"`), files }
+}
+
+// The note has each file's checksum, so it stands for the whole folder.
+fn version_of(trial: Trial) -> (Text?, io.Stat?) {
+  (note_of(trial.name), io.stat("out/trials/{trial.name}/note.json"))
+}
+
+// This leaves one trial cut and the other waiting.
+const opening: List<Step> = [
+  :write(:ankle, 3, 2),
+  :write(:wrist, 3, 2),
+  :set_clock(:ankle, 1),
+  :set_clock(:wrist, 2),
+  :mark(:walk, :start, 0),
+  :mark(:walk, :stop, 4),
+  :mark(:run, :start, 3),
+  :mark(:run, :stop, 7),
+]
+
+test "after every step, the watcher's trials are the model's" (steps: Steps) with scenarios {
+  set_time_limit(120s)
+  command = "in out --sensor ankle --sensor wrist --max-gap {model.max_gap}us"
+  scenarios.run(main, autostart: false, files: [("in/markers.txt", "")], () => {
+    var session = Session { streams: Map.of(Sensor.all, sensor => (sensor, Stream {})) }
+    for step in opening { take_step(edit session, step, 0) }
+    var watcher = start_command(command)
+    for number, step in steps {
+      wait(500ms)
+      before = Trial.all.map(trial => version_of(trial))
+      take_step(edit session, step, number)
+      if step is :kill {
+        watcher.signal(:kill)
+        _ = watcher.wait_for_exit(1s)
+        watcher = start_command(command)
+      }
+
+      wait(1s)
+      for at, trial in Trial.all {
+        expect saved_folder(trial) == session.folder(trial)
+        now = version_of(trial)
+        is_unaffected = step is :mark(other, _, _) | :retract(other, _) and other != trial
+        if is_unaffected or now.0 == before[at].0 { expect now == before[at] }
+      }
+
+      expect watcher.stderr() == ""
+    }
   })
 }
