@@ -2,8 +2,8 @@
 import io
 import sim
 import server/scenarios {
-  CommandResult, HostProcess, read_file, remove_file, run_command, set_disk_fault, start_command,
-  wait, write_file,
+  CommandResult, HostProcess, power_loss, read_file, remove_file, run_command, set_disk_fault,
+  start_command, wait, write_file,
 }
 
 import ./model { Folder, Kind, Sensor, Session, Stream, Trial }
@@ -234,6 +234,18 @@ test "the watcher cuts a trial as soon as its last sensor passes the end" with s
   })
 }
 
+test "the watcher rebuilds a trial as its absent sensor catches up" with scenarios {
+  in_session(() => {
+    watcher = start_watcher()
+    expect_after(watcher, "", () => append("ankle.log", log(80, 90)))
+    hop = "a1 absent wrist 75\nm7 start hop 70\nm8 stop hop 90\n"
+    expect_after(watcher, "hop: cut, incomplete\n", () => append("markers.txt", hop))
+    expect_after(watcher, "hop: cut, incomplete\n", () => append("wrist.log", log(1080, 1080)))
+    expect read_file("out/trials/hop/wrist.csv") == "70,1070,v\n80,1080,v\n"
+    expect_after(watcher, "hop: cut, complete\n", () => append("wrist.log", log(1090, 1090)))
+  })
+}
+
 test "the watcher waits out a full disk, and says so once" with scenarios {
   in_session(() => {
     watcher = start_watcher()
@@ -389,6 +401,106 @@ test "after every step, the watcher's trials are the model's" (steps: Steps) wit
       }
 
       expect watcher.stderr() == ""
+    }
+  })
+}
+
+fn files_of(trial: Str) -> List<Text?> {
+  ["note.json", "ankle.csv", "wrist.csv"].map(name => read_file("out/trials/{trial}/{name}"))
+}
+
+// With the logs deleted, a sample that the rebuild lost would be gone for good.
+test "whatever fails during a rebuild, the trial is the old one or the new one" with scenarios {
+  in_session(() => {
+    _ = run_command(once)
+    (old_walk, old_run) = (files_of("walk"), files_of("run"))
+    delete_logs()
+    append("markers.txt", "m1 start walk 15\n")
+    io.sync_tree("in")
+    is_done = simulate(() => run_command(once).exit_code == 0)
+    after_failure = files_of("walk")
+
+    expect run_command(once).exit_code == 0
+    new_walk = files_of("walk")
+    expect new_walk[1..] == ["30,30,v\n", "30,1030,v\n"] and new_walk[0] != old_walk[0]
+    expect after_failure == new_walk or (after_failure == old_walk and not is_done)
+    power_loss()
+    expect files_of("walk") == new_walk and files_of("run") == old_run
+
+    // The power cut can bring back a hidden draft, which the next run removes.
+    expect_once(0, "walk: unchanged, complete\nrun: unchanged, complete\n")
+    expect io.list_names("out/trials") == ["run", "walk"]
+  })
+}
+
+test "whatever fails while a trial is withdrawn and cut again, it keeps its samples"
+    with scenarios {
+  in_session(() => {
+    _ = run_command(once)
+    old_walk = files_of("walk")
+    delete_logs()
+    append("markers.txt", "m4 retract\n")
+    io.sync_tree("in")
+    simulate(() => {
+      _ = run_command(once)
+      write_file("in/markers.txt", two_trials)
+      _ = run_command(once)
+    })
+
+    expect files_of("walk") == old_walk or files_of("walk") == [none, none, none]
+    write_file("in/markers.txt", two_trials)
+    expect run_command(once).exit_code == 0 and files_of("walk") == old_walk
+    expect io.list_names("out/outdated").is_empty()
+  })
+}
+
+type Rotation = renamed | copied | reopened_late
+
+// The sensor writes 1060 to its old log, and 1070 to a new one.
+fn rotate_wrist(how: Rotation) {
+  append(if how is :reopened_late { "wrist.1.log" } else { "wrist.log" }, log(1060, 1060))
+  match how {
+    :renamed => {
+      io.rename("in/wrist.log.1", "in/wrist.log.2")
+      io.rename("in/wrist.log", "in/wrist.log.1")
+    }
+    :copied => {
+      io.copy_file("in/wrist.log", "in/wrist.log.2")
+      io.open_to_write("in/wrist.log").resize(0)
+    }
+    :reopened_late => {}
+  }
+
+  append("wrist.log", log(1070, 1070))
+}
+
+test "a rotation between any two file operations shortens no trial" with scenarios {
+  set_time_limit(120s)
+  (how, operation) = (each(Rotation.all), each(1..=200))
+  in_session(() => {
+    write_file("in/wrist.log.1", log(1000, 1020))
+    if how is :reopened_late {
+      write_file("in/wrist.1.log", log(1030, 1050))
+      write_file("in/wrist.log", "# a new log\n")
+    } else {
+      write_file("in/wrist.log", log(1030, 1050))
+    }
+
+    (result, rotation) = sim.pause_at_file_operation(
+      operation,
+      1m,
+      () => run_command(once),
+      _ => {
+        rotate_wrist(how) catch e { panic("can't rotate: {e}") }
+      },
+    )
+
+    if operation == 200 { expect rotation is none }  // So no operation was left out.
+    expect read_file("out/trials/walk/wrist.csv") == "10,1010,v\n30,1030,v\n"
+    if result.exit_code == 0 {
+      expect read_file("out/trials/run/wrist.csv") == "50,1050,v\n60,1060,v\n"
+    } else {
+      expect result.exit_code == 3 and note_of("run") is none
     }
   })
 }

@@ -25,13 +25,22 @@ pub fn Output.open(path: Path) -> Output {
   lock = folder.lock(0s) catch io.Error { reason: :busy, .. } { fail InUse {} }
   for shelf in [current, outdated] {
     folder.make_folders(shelf)
-
-    // A run that was killed may have left a draft, or a move that isn't on the disk yet.
-    _ = file_trees.remove_stale_trees_in(folder.subfolder(shelf))
-    folder.sync(shelf)
+    recover(folder.subfolder(shelf))
   }
 
   Output { folder, lock }
+}
+
+// A run that was killed may have left a draft, or a move that isn't on the disk yet.
+fn recover(shelf: io.Folder) {
+  // This puts back a trial that was being replaced, on a disk that can't swap two folders. It keeps
+  // any draft that it isn't sure of, but we hold the lock, so that's no other run's.
+  _ = file_trees.remove_stale_trees_in(shelf)
+  for name in shelf.list_names() {
+    if file_trees.is_unfinished(name) { shelf.remove_tree(name) }
+  }
+
+  shelf.sync()
 }
 
 pub fn Output.current_trials(self) -> Set<Text> { Set.of(@folder.list_names(current)) }
