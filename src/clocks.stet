@@ -35,7 +35,7 @@ pub fn align(points: [ClockPoint], start: Time, stop: Time) -> Alignment {
 }
 
 pub fn SensorClock.game_time(self, time: Time) -> Int {
-  next = @points.find_where(point => time < point.sensor) else @points.size
+  next = @points.partition_point(point => point.sensor <= time)
   if next == 0 { return @points[0].game + (time - @points[0].sensor) }
   a = @points[next - 1]
   b = @points.get(next) else return a.game + (time - a.sensor)
@@ -44,7 +44,7 @@ pub fn SensorClock.game_time(self, time: Time) -> Int {
 
 // Returns the earliest sensor time that's at or after this game time.
 pub fn SensorClock.sensor_time(self, time: Time) -> Int {
-  next = @points.find_where(point => time < point.game) else @points.size
+  next = @points.partition_point(point => point.game <= time)
   if next == 0 { return @points[0].sensor + (time - @points[0].game) }
   a = @points[next - 1]
   b = @points.get(next) else return a.sensor + (time - a.game)
