@@ -34,8 +34,16 @@ fn run(options: Options) -> u8 {
     return cli.report(cli.invalid("trialcut", "SESSION can't be OUT, or inside it"))
   }
 
-  out = Output.open(out_path) catch output.InUse {} {
-    return io.report(1, "trialcut: another trialcut is using {out_path.display()}")
+  out = Output.open(out_path, io.real_path(session)) catch e {
+    place = out_path.display()
+    return match e {
+      output.InUse(_) => io.report(1, "trialcut: another trialcut is using {place}")
+      output.OtherSession(_) => io.report(
+        1,
+        "trialcut: {place} is another session's. If this one has just moved, remove session.txt there",
+      )
+      io.Error(reason) => fail reason
+    }
   }
 
   // Their order on the command line mustn't change a trial's note.

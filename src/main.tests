@@ -180,6 +180,19 @@ test "a trial that someone has edited is set aside, and cut again from the logs"
   })
 }
 
+test "one session's trials aren't mixed with another's" with scenarios {
+  in_session(() => {
+    _ = run_command(once)
+    expect run_command(once.replace("in out", "./in/ out")).exit_code == 0
+    io.rename("in", "other")
+    other = once.replace("in out", "other out")
+    refused = run_command(other)
+    expect refused.exit_code == 1 and refused.stderr.contains("is another session's")
+    remove_file("out/session.txt")
+    expect run_command(other).stdout == "walk: unchanged, complete\nrun: unchanged, complete\n"
+  })
+}
+
 test "a wrong command line is refused" with scenarios {
   in_session(() => {
     expect run_command("in out").exit_code == 2

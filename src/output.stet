@@ -13,16 +13,24 @@ const current = "trials"
 const outdated = "outdated"
 const damaged = "damaged"
 
+const session_file = "session.txt"
+
 pub type Output { folder: io.Folder, lock: io.Lock }
 
 // Another watcher has the folder.
 pub data InUse {}
 
-pub fn Output.open(path: Path) -> Output {
+// The folder has another session's trials, whose samples a rebuild would mix with this one's.
+pub data OtherSession {}
+
+// `session` is the real path of the session's folder.
+pub fn Output.open(path: Path, session: Str) -> Output {
   folder = io.Folder.open_or_create(path)
 
   // The system releases the lock however this process ends, so it's never left stale.
   lock = folder.lock(0s) catch io.Error { reason: :busy, .. } { fail InUse {} }
+  if not folder.exists(session_file) { folder.save(session_file, "{session}\n") }
+  if folder.read(session_file) != "{session}\n".bytes { fail OtherSession {} }
   for shelf in [current, outdated] {
     folder.make_folders(shelf)
     recover(folder.subfolder(shelf))

@@ -15,7 +15,7 @@ fn walk(sensors: [Name], values: Str) -> Cut {
 }
 
 test "a trial is replaced whole, and only if it differs" {
-  output = Output.open("out")
+  output = Output.open("out", "in")
   expect output.publish(walk(["a", "b"], "old"))
   before = io.stat("out/trials/walk/note.json")
   expect not output.publish(walk(["a", "b"], "old"))
@@ -28,7 +28,7 @@ test "a trial is replaced whole, and only if it differs" {
 }
 
 test "a withdrawn trial is kept in outdated/ until it's cut again" {
-  output = Output.open("out")
+  output = Output.open("out", "in")
   expect not output.withdraw("walk")
   _ = output.publish(walk(["a"], "old"))
   expect output.withdraw("walk") and output.current_trials().is_empty()
@@ -37,7 +37,7 @@ test "a withdrawn trial is kept in outdated/ until it's cut again" {
 }
 
 test "a full disk leaves the old trial" {
-  output = Output.open("out")
+  output = Output.open("out", "in")
   _ = output.publish(walk(["a"], "old"))
   Fs.free_bytes = 0
   expect output.publish(walk(["a"], "new")) fails _
@@ -45,6 +45,6 @@ test "a full disk leaves the old trial" {
 }
 
 test "only one watcher can have the folder" {
-  _first = Output.open("out")
-  expect Output.open("out") fails InUse {}
+  _first = Output.open("out", "in")
+  expect Output.open("out", "in") fails InUse {}
 }
