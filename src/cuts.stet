@@ -20,7 +20,7 @@ pub type Ending = passed(Int) | absent
 // `crc32` is the checksum of the sensor's file.
 pub data SensorNote { sensor: Name, end: Ending, samples: Size, crc32: u32, gaps: List<Span> }
 
-pub data Note is Json {
+pub data Note {
   trial: Name,
   status: Status,
   start: Time,
@@ -29,6 +29,8 @@ pub data Note is Json {
   max_gap: Size,
   sensors: List<SensorNote>,
 }
+
+pub Note is Json { is_saved = true }
 
 pub data Cut { note: Note, files: Map<Text, List<u8>> }
 

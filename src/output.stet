@@ -105,7 +105,7 @@ pub fn Output.last_cut(self, trial: Name) -> LastCut? {
     path = "{shelf}/{trial}"
     if not @folder.exists(path) { continue }
     saved = @read_saved(path, cuts.note_file)
-    note = json.decode<Note>(saved) catch _ { fail Damaged { path } }
+    note = json.decode_saved<Note>(saved) catch _ { fail Damaged { path } }
     return LastCut { path, note }
   }
 
