@@ -24,17 +24,23 @@ pub fn Wait.reason(self) -> Text {
 
 pub fn recipe(given: Markers, trial: Name, sensors: [Name]) -> Recipe {
   claim if succeeds { result.sources.map(each => each.sensor) == sensors }
+  claim if succeeds {
+    every each in result.sources {
+      if each.is_absent { is_declared_absent(given, each.sensor, result.plan.stop) }
+    }
+  }
 
   plan = plans.plan(given.trials[trial]) catch e { fail Wait.markers(e) }
   Recipe { plan, sources: sensors.map(sensor => source(given, sensor, plan)) }
 }
 
+spec fn is_declared_absent(given: Markers, sensor: Name, time: Int) -> Bool {
+  given.absences.get(sensor) is some(spans) and any span in spans { span.from <= time <= span.to }
+}
+
 fn source(given: Markers, sensor: Name, plan: Plan) -> Source {
   claim if succeeds { result.sensor == sensor }
-  claim if succeeds and result.is_absent {
-    given.absences.get(sensor) is some(spans)
-      and any span in spans { span.from <= plan.stop <= span.to }
-  }
+  claim if succeeds and result.is_absent { is_declared_absent(given, sensor, plan.stop) }
 
   // Only the stop matters. A sensor that's back by then is still expected to pass it.
   is_absent = given.absences.get(sensor) is some(spans)
