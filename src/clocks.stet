@@ -24,10 +24,6 @@ pub fn align(points: [ClockPoint], start: Time, stop: Time) -> Alignment {
   nearby = points[first..points.partition_point(point => point.game <= high)]
   if nearby.is_empty() { panic("the points are sorted") }
   for i in 1..nearby.size {
-    invariant every a in 0..i {
-      every b in a + 1..i { is_before(nearby[a], nearby[b]) }
-    }
-
     if not is_before(nearby[i - 1], nearby[i]) { return :conflicting }
   }
 

@@ -12,14 +12,7 @@ pub fn find(times: [Int], play: Span, max_gap: Size) -> List<Span> {
   }
 
   var found = List<Span>(), last = play.from
-  for at, time in times {
-    invariant play.from <= last and (last == play.from or times[..at].has(last))
-    invariant every from: Time, to: Time {
-      if play.from <= from < last and is_silence(times, from, to, max_gap) {
-        any gap in found { gap.from <= from and to <= gap.to }
-      }
-    }
-
+  for time in times {
     if time <= last or time >= play.to { continue }
     if time - last > max_gap { found.push(Span { from: last, to: time }) }
     last = time

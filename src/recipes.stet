@@ -68,6 +68,8 @@ pub fn Source.has_passed(self, stop: Time, reached: Int?) -> Bool {
   }
 
   clock = @clock else return false
+
+  // The claims are about game times, and the test below is on the sensor's clock.
   prove every time: Time {
     (clock.game_time(time) >= stop) == (time >= clock.sensor_time(stop))
   } by {
