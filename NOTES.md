@@ -15,3 +15,19 @@ SPEC.md is a brief, so the file formats in README.md are this program's own. The
 4. Correcting a marker rebuilds only the trials that it affects.
 5. A trial's folder is the old version or the new one, never a mix, even after a crash or a power cut.
 6. Rotating a log never loses or doubles a sample, and deleting old logs never takes a sample out of a trial.
+
+## Other rules
+- Two lines of a sensor with the same time and the same values are one sample. With different values both are kept, in the order of their bytes.
+- A line that isn't a sample is skipped with a warning, and so is a log that's a link or is compressed. Neither changes the exit code. An unfinished last line is never a sample, even in a rotated log.
+- A line that isn't a marker is skipped with a warning, and corrects nothing. It stops counting as an error once a good line has its id.
+- A trial waits if it has two starts or two stops, if its stop isn't after its start, or if its pauses and resumes don't alternate. Pauses outside it are clipped.
+- Aligned times are rounded down. Before a sensor's first clock marker and after its last, that marker's offset is used. So a new clock marker can rebuild the trials since the one before it.
+- Clock markers whose two times don't both rise hold up only the trials that they surround.
+- An absent sensor's samples are still included, if it has a clock marker. The trial is rebuilt as it catches up.
+- A rebuild takes samples from the logs and from the trial's last cut. So a sample that a correction left out can only come back while its log exists. To get rid of samples that were wrong, mend the logs and remove the trial's folder.
+- A trial that has samples from a sensor isn't rebuilt without that sensor's `--sensor`, or without a clock marker for it.
+- Adding a `--sensor` or changing `--max-gap` applies to the trials that are already cut, too.
+- A folder in trials/ that no line of markers.txt names is left alone. One that's removed is cut again.
+- An output folder belongs to one session's path, which is in its session.txt, and to one watcher at a time. A new session at the same path needs a new output folder.
+- The watcher reports a failure once, and keeps trying. A trial that can't be saved keeps its old folder, and doesn't hold up the others. A log that can't be read holds up all of them.
+- The watcher exits with 1 if the session's folder is removed or moved.
