@@ -1,4 +1,5 @@
 // These tests run the real main on a simulated machine.
+import file_details
 import io
 import sim
 import server/scenarios {
@@ -165,6 +166,14 @@ test "a sensor's samples aren't dropped for want of its name or its clock" with 
   })
 }
 
+test "a sensor that's named later is added to the trials" with scenarios {
+  in_session(() => {
+    expect run_command("in out --sensor wrist --max-gap 10us --once").exit_code == 0
+    expect_once(0, "walk: cut, complete\nrun: cut, complete\n")
+    expect read_file("out/trials/walk/ankle.csv") == "10,10,v\n30,30,v\n"
+  })
+}
+
 test "a trial that someone has edited is set aside, and cut again from the logs" with scenarios {
   in_session(() => {
     _ = run_command(once)
@@ -206,7 +215,7 @@ test "a wrong command line is refused" with scenarios {
 
 // Expects the watcher to print just this within half a second of the change, which is before its
 // next poll.
-fn expect_after(watcher: HostProcess, printed: Str, change: fn()) {
+fn expect_after(watcher: HostProcess, printed: Str, change: fn() fails io.Error) {
   before = watcher.stdout()
   change()
   wait(500ms)
@@ -276,6 +285,28 @@ test "the watcher waits out a full disk, and says so once" with scenarios {
       set_disk_fault(:ok)
       wait(3s)
     })
+  })
+}
+
+test "the watcher can start before the markers, and waits out a log that it can't read"
+    with scenarios {
+  in_session(() => {
+    remove_file("in/markers.txt")
+    watcher = start_command(watching)
+    expect_after(watcher, "", () => wait(1s))
+    expect_after(watcher, "", () => {
+      write_file("in/wrist.log.1", "1015,v\n")
+      file_details.set_metadata(io.Folder.open_to_edit("in"), "wrist.log.1", mode: 0o200)
+      write_file("in/markers.txt", two_trials)
+      wait(10s)
+    })
+
+    expect watcher.stderr().lines().size == 1 and watcher.stderr().contains("(trying again)")
+    expect_after(watcher, "walk: cut, complete\nrun: cut, complete\n", () => {
+      file_details.set_metadata(io.Folder.open_to_edit("in"), "wrist.log.1", mode: 0o600)
+    })
+
+    expect read_file("out/trials/walk/wrist.csv") == "10,1010,v\n15,1015,v\n30,1030,v\n"
   })
 }
 

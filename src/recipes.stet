@@ -23,6 +23,8 @@ pub fn Wait.reason(self) -> Text {
 }
 
 pub fn recipe(given: Markers, trial: Name, sensors: [Name]) -> Recipe {
+  require given.trials.has(trial)
+
   claim if succeeds { result.sources.map(each => each.sensor) == sensors }
   claim if succeeds {
     every each in result.sources {
