@@ -19,6 +19,7 @@ SPEC.md is a brief, so the file formats in README.md are this program's own. The
 ## Other rules
 - Two lines of a sensor with the same time and the same values are one sample. With different values both are kept, in the order of their bytes.
 - A line that isn't a sample is skipped with a warning, and so is a log that's a link or is compressed. Neither changes the exit code. An unfinished last line is never a sample, even in a rotated log.
+- A time that goes back gets a warning if it's within a log, if NAME.log is behind another log or behind what it had before it was emptied, or if two rotated logs overlap. Rotated logs' names don't give their order, and two that begin with the same sample are taken for copies.
 - A line that isn't a marker is skipped with a warning, and corrects nothing. It stops counting as an error once a good line has its id.
 - A trial waits if it has two starts or two stops, if its stop isn't after its start, or if its pauses and resumes don't alternate. Pauses outside it are clipped.
 - Aligned times are rounded down. Before a sensor's first clock marker and after its last, that marker's offset is used. So a new clock marker can rebuild the trials since the one before it.

@@ -24,6 +24,7 @@ type Block { at: Int, size: Int = 0, checksum: u32 = 0, times: Extent? = none }
 pub type LogIndex {
   blocks: List<Block> = [],
   line_count: Int = 0,
+  pub readonly first_sample: Sample? = none,
   // The last sample's time, and not the greatest, so that the next line makes up for a wild one.
   pub readonly last_time: Time? = none,
 }
@@ -84,7 +85,8 @@ fn LogIndex.add_lines(edit self, at: Int, lines: [u8], edit news: News) {
   for line in lines[..lines.size - 1].split('\n') {
     @line_count += 1
     match samples.parse_line(line) {
-      :sample(time, _) => {
+      :sample(time, values) => {
+        if @first_sample is none { @first_sample = Sample { time, values } }
         if @last_time is some(last) and time < last {
           news.first_backward_line = news.first_backward_line else @line_count
         }

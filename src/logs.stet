@@ -2,6 +2,7 @@
 // doesn't make it new.
 import io
 import ./log_index { Extent, LogIndex, News, Rewritten }
+import ./log_order { LogEnds, Setback }
 import ./samples { Sample }
 import ./units { Name }
 import ./warnings { warn }
@@ -28,6 +29,10 @@ pub type Logs {
   new_times: Map<Name, Extent> = Map(),
   // The files that have been warned about, because they aren't read.
   skipped: Set<Text> = Set(),
+  // Each sensor's live log as it was last seen, since it may be emptied with no copy kept.
+  last_live: Map<Name, LogEnds> = Map(),
+  // The logs whose time has been reported to go back, each by its first sample.
+  gone_back: Map<Name, Set<Sample>> = Map(),
 }
 
 pub fn Logs.new(folder: Path, sensors: [Name]) -> Logs { Logs { folder, sensors } }
@@ -45,7 +50,11 @@ pub fn Logs.refresh(edit self) -> Map<Name, Int> {
     reached = @last_times()
     is_intact = @read_all(listing)
     next = @list()
-    if was_intact and is_intact and have_same_names(listing, next) { return reached }
+    if was_intact and is_intact and have_same_names(listing, next) {
+      for sensor, time in reached { @report_setbacks(sensor, time) }
+      return reached
+    }
+
     (was_intact, listing) = (is_intact, next)
   }
 
@@ -78,6 +87,37 @@ fn Logs.last_times(self) -> Map<Name, Int> {
   }
 
   times
+}
+
+// Warns once of each log whose time goes back from another's.
+fn Logs.report_setbacks(edit self, sensor: Name, reached: Int) {
+  live_name = "{sensor}.log"
+  var rotated = List<LogEnds>(), live: LogEnds? = none, latest = reached
+  for id, log in @files {
+    if id.sensor != sensor { continue }
+    ends = log.ends() else continue
+    if log.name == live_name { live = ends } else { rotated.push(ends) }
+  }
+
+  if @last_live.get(sensor) is some(earlier) {
+    rotated.push(earlier)
+    latest = max(latest, earlier.last)
+  }
+
+  setbacks = log_order.find_setbacks(rotated, live, latest)
+  if live is some(ends) { @last_live[sensor] = ends }
+  edit reported = @gone_back.get_or_insert(sensor, Set())
+  for Setback { log, from } in setbacks {
+    if reported.add(log.first) {
+      warn("{log.name}: the time goes back, from {from} in another log to {log.first.time}")
+    }
+  }
+
+  reported = Set.of(setbacks.map(setback => setback.log.first))
+}
+
+fn SensorLog.ends(self) -> LogEnds? {
+  LogEnds { name: @name, first: try @index.first_sample, last: try @index.last_time }
 }
 
 fn have_same_names(a: Listing, b: Listing) -> Bool {
@@ -126,6 +166,10 @@ fn Logs.read_on(edit self, id: FileId, entry: io.Entry) -> Bool {
   // It's out of the map while it's read, so that after a failure it's indexed from the start.
   var index = if @files.swap_remove(id) is some(log) { log.index } else { LogIndex.new() }
   news = index.read_on(file) catch Rewritten {} { return false }
+  if news.first_backward_line is not none and index.first_sample is some(first) {
+    @gone_back.get_or_insert(id.sensor, Set()).add(first)
+  }
+
   @files[id] = SensorLog { name: entry.name, stat: entry.stat, index }
   if news.times is some(times) {
     @new_times[id.sensor] = log_index.widen(@new_times.get(id.sensor), times)

@@ -68,3 +68,71 @@ test "other files are left alone, with one warning if they look like a sensor's"
     "trialcut: wrist.log, line 3: the time goes back",
   ]
 }
+
+fn warnings() -> List<Text> { Stderr.bytes.utf8_lossy().lines().map(line => Text(line)) }
+
+fn setback(name: Str, from: Int, to: Int) -> Text {
+  "trialcut: {name}: the time goes back, from {from} in another log to {to}"
+}
+
+test "a new log that begins before the last one's end gets one warning" {
+  var logs = wrist_logs()
+  first = each(5, 10, 15, 39)
+  append("wrist.log.1", "10,a\n40,a\n")
+  if each(false, true) { _ = logs.refresh() }
+  append("wrist.log", "{first},a\n")
+  expect logs.refresh()["wrist"] == 40 and warnings() == [setback("wrist.log", 40, first)]
+  append("wrist.log", "39,b\n")
+  _ = logs.refresh()
+  expect warnings().size == 1
+}
+
+test "logs that overlap get one warning, even once the sensor has caught up and rotated again" {
+  var logs = wrist_logs()
+  name = each("wrist.log", "wrist.log.1", "wrist.log.3")
+  append("wrist.log.2", "10,a\n40,a\n")
+  append(name, "15,a\n50,a\n")
+  _ = logs.refresh()
+  io.rename("in/{name}", "in/wrist.log.4")
+  append("wrist.log", "60,a\n")
+  _ = logs.refresh()
+  expect warnings() == [setback(name, 40, 15)]
+}
+
+test "a log that starts over with no copy kept gets a warning each time" {
+  var logs = wrist_logs()
+  first = each(5, 10)
+  append("wrist.log", "10,a\n")
+  for count in 1..=2 {
+    append("wrist.log", "40,a\n")
+    _ = logs.refresh()
+    io.open_to_write("in/wrist.log").resize(0)
+    _ = logs.refresh()
+    append("wrist.log", "{first},a\n")
+    expect logs.refresh()["wrist"] == first
+    expect warnings() == List.filled(count, setback("wrist.log", 40, first))
+  }
+}
+
+test "a time that goes back in a log isn't also blamed on another log" {
+  var logs = wrist_logs()
+  for lines in ["10,a\n40,a\n", "20,a\n", "21,a\n"] {
+    append("wrist.log", lines)
+    _ = logs.refresh()
+  }
+
+  expect warnings() == ["trialcut: wrist.log, line 3: the time goes back"]
+}
+
+test "copies, and logs that meet at one time, get no warning" {
+  var logs = wrist_logs()
+  append("wrist.log.1", "10,b\n20,a\n")
+  append("wrist.log.2", "10,a\n")
+  append("wrist.log", "20,b\n30,a\n40,a\n")
+  for copied in ["20,b\n", "30,a\n40,a\n"] {
+    append("wrist.log.3", copied)
+    expect logs.refresh()["wrist"] == 40
+  }
+
+  expect warnings().is_empty()
+}

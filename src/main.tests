@@ -125,6 +125,17 @@ test "a damaged marker or a trial that can't be saved doesn't stop the others" w
   })
 }
 
+test "a clock that goes back in a new log gets a warning, and its samples go where they say"
+    with scenarios {
+  in_session(() => {
+    io.rename("in/ankle.log", "in/ankle.log.1")
+    write_file("in/ankle.log", log(5, 15))
+    warning = "trialcut: ankle.log: the time goes back, from 70 in another log to 5\n"
+    expect_once(0, "walk: cut, complete\nrun: cut, complete\n", warning)
+    expect read_file("out/trials/walk/ankle.csv") == "10,10,v\n15,15,v\n30,30,v\n"
+  })
+}
+
 fn delete_logs() {
   for name in ["ankle", "wrist"] { remove_file("in/{name}.log") }
 }
@@ -540,6 +551,7 @@ test "a rotation between any two file operations shortens no trial" with scenari
     )
 
     if operation == 200 { expect rotation is none }  // So no operation was left out.
+    expect result.stderr == ""
     expect read_file("out/trials/walk/wrist.csv") == "10,1010,v\n30,1030,v\n"
     if result.exit_code == 0 {
       expect read_file("out/trials/run/wrist.csv") == "50,1050,v\n60,1060,v\n"
