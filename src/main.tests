@@ -1,13 +1,14 @@
 // These tests run the real main on a simulated machine.
 import file_details
 import io
+import json
 import sim
 import server/scenarios {
   CommandResult, HostProcess, power_loss, read_file, remove_file, run_command, set_disk_fault,
   start_command, wait, write_file,
 }
 
-import ./model { Folder, Kind, Sensor, Session, Stream, Trial }
+import ./model { Absence, Folder, Kind, Reading, Sensor, Session, Slot, Stream, Trial }
 
 const watching = "in out --sensor wrist --sensor ankle --max-gap 10us"
 const once = "{watching} --once"
@@ -351,96 +352,143 @@ test "the watcher looks at a finished trial again only if something has changed 
   })
 }
 
-type Instant = Int where 0 <= it <= 12
-type Few = Int where 1 <= it <= 3
+type Instant = Int where 0 <= it <= 30
+type Few = Int where 1 <= it <= 4
+type Shift = Int where -4 <= it <= 4
 
 type Step =
   | write(Sensor, count: Few, spacing: Few)
   | rename_log(Sensor)
   | copy_and_empty_log(Sensor)
-  | mark(Trial, Kind, Instant)
-  | retract(Trial, Kind)
-  | set_clock(Sensor, Few)
-  | declare_absent(Sensor, Instant?)
+  | delete_oldest_log(Sensor)
+  | mark(Trial, Kind, Slot, Instant)
+  | retract(Trial, Kind, Slot)
+  | set_clock(Sensor, Slot, game: Instant, ahead: Shift)
+  | retract_clock(Sensor, Slot)
+  | declare_absent(Sensor, Slot, from: Instant, length: Instant?)
+  | retract_absence(Sensor, Slot)
   | kill
 
 type Steps = List<Step> where it.size <= 25
 
-// Takes a step on the disk and in the model. `number` is different for each step.
-fn take_step(edit session: Session, step: Step, number: Int) {
+// Renumbers a sensor's rotated logs as logrotate does, and returns the name that this frees.
+fn make_room(edit session: Session, sensor: Sensor) -> Path {
+  edit logs = session.streams[sensor].logs
+  for number in reverse 1..logs.size {
+    io.rename("in/{sensor.name}.log.{number}", "in/{sensor.name}.log.{number + 1}")
+  }
+
+  logs.push([])
+  "in/{sensor.name}.log.1"
+}
+
+// Takes a step on the disk and in the model.
+fn take_step(edit session: Session, step: Step) {
   match step {
     :write(sensor, count, spacing) => for _ in 0..count {
-      edit times = session.streams[sensor].times
-      time = (times.last() else 0) + spacing
-      times.push(time)
-      append("{sensor.name}.log", "{time},{sensor.name}\n")
+      edit stream = session.streams[sensor]
+      stream.now += spacing
+      stream.logs[stream.logs.size - 1].push(stream.now)
+      append("{sensor.name}.log", "{stream.now},{sensor.name}\n")
     }
     :rename_log(sensor) => {
-      io.rename("in/{sensor.name}.log", "in/{sensor.name}.log.{number}")
+      io.rename("in/{sensor.name}.log", make_room(edit session, sensor))
       append("{sensor.name}.log", "")
     }
     :copy_and_empty_log(sensor) => {
-      io.copy_file("in/{sensor.name}.log", "in/{sensor.name}.log.{number}")
+      io.copy_file("in/{sensor.name}.log", make_room(edit session, sensor))
       io.open_to_write("in/{sensor.name}.log").resize(0)
     }
-    :mark(trial, kind, time) => {
-      session.marks[(trial, kind)] = time
-      append("markers.txt", "{trial.name}-{kind.name} {kind.name} {trial.name} {time}\n")
+    :delete_oldest_log(sensor) => {
+      if session.streams[sensor].logs.size == 1 { take_step(edit session, :rename_log(sensor)) }
+      session.streams[sensor].logs.remove(0)
+      io.remove("in/{sensor.name}.log.{session.streams[sensor].logs.size}")
     }
-    :retract(trial, kind) => {
-      session.marks.swap_remove((trial, kind))
-      append("markers.txt", "{trial.name}-{kind.name} retract\n")
+    :mark(trial, kind, slot, time) => {
+      session.marks[(trial, kind, slot)] = time
+      append("markers.txt", "{trial.name}-{kind.name}{slot} {kind.name} {trial.name} {time}\n")
     }
-    :set_clock(sensor, offset) => {
-      session.streams[sensor].offset = offset
-      append("markers.txt", "{sensor.name}-clock clock {sensor.name} 0 {offset}\n")
+    :retract(trial, kind, slot) => {
+      session.marks.swap_remove((trial, kind, slot))
+      append("markers.txt", "{trial.name}-{kind.name}{slot} retract\n")
     }
-    :declare_absent(sensor, from) => {
-      session.streams[sensor].absent_from = from
-      marker = if from is some(time) { "absent {sensor.name} {time}" } else { "retract" }
-      append("markers.txt", "{sensor.name}-absence {marker}\n")
+    :set_clock(sensor, slot, game, ahead) => {
+      session.streams[sensor].readings[slot] = Reading { game, sensor: game + ahead }
+      append("markers.txt", "{sensor.name}{slot} clock {sensor.name} {game} {game + ahead}\n")
+    }
+    :retract_clock(sensor, slot) => {
+      session.streams[sensor].readings.swap_remove(slot)
+      append("markers.txt", "{sensor.name}{slot} retract\n")
+    }
+    :declare_absent(sensor, slot, from, length) => {
+      through = length.map(span => from + span)
+      session.streams[sensor].absences[slot] = Absence { from, through }
+      range = if through is some(last) { "{from} {last}" } else { "{from}" }
+      append("markers.txt", "{sensor.name}-away{slot} absent {sensor.name} {range}\n")
+    }
+    :retract_absence(sensor, slot) => {
+      session.streams[sensor].absences.swap_remove(slot)
+      append("markers.txt", "{sensor.name}-away{slot} retract\n")
     }
     :kill => {}
   }
 }
 
-fn saved_folder(trial: Trial) -> Folder? {
-  note = try note_of(trial.name)
+fn saved_folder(shelf: Str, trial: Trial) -> Folder? {
+  note = json.decode<model.Note>(try read_file("out/{shelf}/{trial.name}/note.json"))
   files = Map<Sensor, Text>.of(Sensor.all, sensor => {
-    (sensor, read_file("out/trials/{trial.name}/{sensor.name}.csv") else "missing")
+    (sensor, read_file("out/{shelf}/{trial.name}/{sensor.name}.csv") else "missing")
   })
 
-  Folder { is_complete: note.contains(`"status": "complete"`), files }
+  Folder { note, files }
 }
 
-// The note has each file's checksum, so it stands for the whole folder.
-fn version_of(trial: Trial) -> (Text?, io.Stat?) {
-  (note_of(trial.name), io.stat("out/trials/{trial.name}/note.json"))
-}
+fn version_of(trial: Trial) -> io.Stat? { io.stat("out/trials/{trial.name}/note.json") }
 
-// This leaves one trial cut and the other waiting.
+// The walk is complete and has two pauses, the run has a gap, and the hop waits for the wrist. The
+// wrist's clock runs fast, then slow, then fast.
 const opening: List<Step> = [
+  :write(:ankle, 4, 2),
   :write(:ankle, 3, 2),
+  :write(:ankle, 1, 3),
+  :write(:ankle, 4, 2),
+  :write(:ankle, 4, 2),
+  :write(:wrist, 4, 2),
+  :write(:wrist, 4, 2),
+  :rename_log(:wrist),
+  :write(:wrist, 4, 1),
   :write(:wrist, 3, 2),
-  :set_clock(:ankle, 1),
-  :set_clock(:wrist, 2),
-  :mark(:walk, :start, 0),
-  :mark(:walk, :stop, 4),
-  :mark(:run, :start, 3),
-  :mark(:run, :stop, 7),
+  :set_clock(:ankle, 0, 0, 1),
+  :set_clock(:wrist, 0, 1, 0),
+  :set_clock(:wrist, 1, 12, 3),
+  :set_clock(:wrist, 2, 20, 0),
+  :set_clock(:wrist, 3, 26, 1),
+  :mark(:walk, :start, 0, 0),
+  :mark(:walk, :pause, 0, 3),
+  :mark(:walk, :resume, 0, 4),
+  :mark(:walk, :pause, 1, 8),
+  :mark(:walk, :resume, 1, 9),
+  :mark(:walk, :stop, 0, 12),
+  :mark(:run, :start, 0, 11),
+  :mark(:run, :stop, 0, 19),
+  :mark(:hop, :start, 0, 21),
+  :mark(:hop, :stop, 0, 27),
 ]
 
-test "after every step, the watcher's trials are the model's" (steps: Steps) with scenarios {
-  set_time_limit(120s)
+// After each step, the output has to be the model's, and a trial that's the same as before mustn't
+// have been written again.
+fn compare_with_model(steps: [Step]) {
   command = "in out --sensor ankle --sensor wrist --max-gap {model.max_gap}us"
   scenarios.run(main, autostart: false, files: [("in/markers.txt", "")], () => {
     var session = Session { streams: Map.of(Sensor.all, sensor => (sensor, Stream {})) }
-    for step in opening { take_step(edit session, step, 0) }
+    for step in opening { take_step(edit session, step) }
+    session.catch_up()
+    expect session.trials.map((_, folder) => folder.note.status) == ["complete", "incomplete"]
     var watcher = start_command(command)
-    for number, step in steps {
-      wait(500ms)
-      before = Trial.all.map(trial => version_of(trial))
-      take_step(edit session, step, number)
+    wait(500ms)
+    for step in steps {
+      (earlier, versions) = (session.trials, Trial.all.map(trial => version_of(trial)))
+      take_step(edit session, step)
       if step is :kill {
         watcher.signal(:kill)
         _ = watcher.wait_for_exit(1s)
@@ -448,16 +496,24 @@ test "after every step, the watcher's trials are the model's" (steps: Steps) wit
       }
 
       wait(1s)
+      session.catch_up()
       for at, trial in Trial.all {
-        expect saved_folder(trial) == session.folder(trial)
-        now = version_of(trial)
-        is_unaffected = step is :mark(other, _, _) | :retract(other, _) and other != trial
-        if is_unaffected or now.0 == before[at].0 { expect now == before[at] }
+        expect saved_folder("trials", trial) == session.trials.get(trial)
+        expect saved_folder("outdated", trial) == session.outdated.get(trial)
+        is_unaffected = step is :mark(other, _, _, _) | :retract(other, _, _) and other != trial
+        if is_unaffected or session.trials.get(trial) == earlier.get(trial) {
+          expect version_of(trial) == versions[at]
+        }
       }
 
       expect watcher.stderr() == ""
     }
   })
+}
+
+test "after every step, the watcher's trials are the model's" (steps: Steps) with scenarios {
+  set_time_limit(120s)
+  compare_with_model(steps)
 }
 
 fn files_of(trial: Str) -> List<Text?> {

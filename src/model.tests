@@ -1,56 +1,164 @@
-// A slow, plain model of a session, written from SPEC.md and README.md. It calls none of the
-// program's code, and works out each trial one instant at a time.
+// A slow, plain model of a session, written from SPEC.md, README.md and NOTES.md. It calls none of
+// the program's code, and works out each trial one instant at a time.
+import crc
+import json { Json }
 
 pub type Sensor = ankle | wrist
-pub type Trial = walk | run
+pub type Trial = walk | run | hop
 pub type Kind = start | pause | resume | stop
+
+// Tells apart the markers of one kind, for one trial or sensor.
+pub type Slot = Int where 0 <= it <= 3
 
 pub const max_gap = 2
 
 pub data Stream {
-  times: List<Int> = [],  // on its own clock
-  offset: Int = 0,        // how far its clock is ahead of the game's
-  absent_from: Int? = none,
+  now: Int = 0,                  // on its own clock
+  logs: List<List<Int>> = [[]],  // the times in each log that's left, with the live one last
+  readings: Map<Slot, Reading> = Map(),
+  absences: Map<Slot, Absence> = Map(),
 }
 
-// Each trial has at most one marker of each kind.
-pub data Session { streams: Map<Sensor, Stream>, marks: Map<(Trial, Kind), Int> = Map() }
+pub data Reading { game: Int, sensor: Int }
+pub data Absence { from: Int, through: Int? }
 
-pub data Folder { is_complete: Bool, files: Map<Sensor, Text> }
+pub data Session {
+  streams: Map<Sensor, Stream>,
+  marks: Map<(Trial, Kind, Slot), Int> = Map(),
+  trials: Map<Trial, Folder> = Map(),
+  outdated: Map<Trial, Folder> = Map(),
+}
 
-// Returns what the trial's folder should have, or none if it shouldn't have one.
-pub fn Session.folder(self, trial: Trial) -> Folder? {
-  start = try @marks.get((trial, :start))
-  stop = try @marks.get((trial, :stop))
-  pause = @marks.get((trial, :pause)) else 1000
-  resume = @marks.get((trial, :resume)) else 1000
-  if stop <= start or resume < pause { return none }
+pub data Folder { note: Note, files: Map<Sensor, Text> }
 
-  var folder = Folder { is_complete: true, files: Map() }
+pub data Note {
+  trial: Trial,
+  status: Text,
+  start: Int,
+  stop: Int,
+  pauses: List<Span>,
+  max_gap: Int,
+  sensors: List<SensorNote>,
+}
+
+pub Note is Json
+
+pub data SensorNote { sensor: Sensor, end: Ending, samples: Int, crc32: u32, gaps: List<Span> }
+pub type Ending = passed(Int) | absent
+pub data Span { from: Int, to: Int }
+
+// Cuts every trial afresh, or moves it to `outdated` if it has to wait.
+pub fn Session.catch_up(edit self) {
+  for trial in Trial.all {
+    last = @trials.swap_remove(trial) else @outdated.swap_remove(trial)
+    if @cut(trial, last) is some(folder) {
+      @trials[trial] = folder
+    } else if last is some(folder) {
+      @outdated[trial] = folder
+    }
+  }
+}
+
+fn Session.cut(self, trial: Trial, last: Folder?) -> Folder? {
+  [start] = @times(trial, :start) else return none
+  [stop] = @times(trial, :stop) else return none
+  if stop <= start { return none }
+  pauses = try @pauses(trial, start, stop)
+  var note = Note { trial, status: "complete", start, stop, pauses, max_gap, sensors: [] }
+  var files = Map<Sensor, Text>()
   for sensor, stream in @streams {
-    if not stream.times.any(time => time - stream.offset >= stop) {
-      if not (stream.absent_from is some(from) and from <= stop) { return none }
-      folder.is_complete = false
-    }
+    readings = stream.readings_around(start, stop)
+    if readings.any(a => readings.any(b => disagree(a, b))) { return none }
+    logged = stream.logs.flat_map(log => log)
+    saved = last?.times(sensor) else []
+    if readings.is_empty() and not saved.is_empty() { return none }
 
-    var rows = "", silence = 0
-    for now in start..stop {
-      if pause <= now < resume {
-        silence = 0
-        continue
+    var rows = "", instants = List<Int>(), end = Ending.absent
+    if not readings.is_empty() {
+      for time in Set.of(logged + saved).keys().sorted() {
+        now = game_time(readings, time)
+        if not note.is_playing(now) { continue }
+        rows.add("{now},{time},{sensor.name}\n")
+        instants.push(now)
       }
 
-      if stream.times.has(now + stream.offset) {
-        rows.add("{now},{now + stream.offset},{sensor.name}\n")
-        silence = 0
-      }
-
-      silence += 1
-      if silence > max_gap { folder.is_complete = false }
+      var own_stop = -100
+      while game_time(readings, own_stop) < stop { own_stop += 1 }
+      had_passed = last?.note.sensors[Int(sensor)].end is some(:passed(time)) and time >= own_stop
+      if had_passed or logged.any(time => time >= own_stop) { end = :passed(own_stop) }
     }
 
-    folder.files[sensor] = rows
+    if end is :absent and not stream.is_absent(stop) { return none }
+    gaps = note.gaps(instants)
+    if end is :absent or not gaps.is_empty() { note.status = "incomplete" }
+    crc32 = crc.crc32(0, rows)
+    note.sensors.push(SensorNote { sensor, end, samples: instants.size, crc32, gaps })
+    files[sensor] = rows
   }
 
-  folder
+  Folder { note, files }
+}
+
+fn Session.times(self, trial: Trial, kind: Kind) -> List<Int> {
+  @marks.filter_map((id, time) => if id.0 == trial and id.1 == kind { time } else { none }).sorted()
+}
+
+// Returns none unless the pauses and resumes alternate.
+fn Session.pauses(self, trial: Trial, start: Int, stop: Int) -> List<Span>? {
+  (pauses, resumes) = (@times(trial, :pause), @times(trial, :resume))
+  for now in pauses + resumes {
+    open = pauses.count(time => time <= now) - resumes.count(time => time <= now)
+    if open is not 0 | 1 { return none }
+  }
+
+  List
+    .filled_by(pauses.size, at => {
+      Span { from: max(pauses[at], start), to: min(resumes.get(at) else stop, stop) }
+    })
+    .filter(pause => pause.from < pause.to)
+}
+
+fn Note.is_playing(self, now: Int) -> Bool {
+  @start <= now < @stop and not @pauses.any(pause => pause.from <= now < pause.to)
+}
+
+// A silence begins at a sample or where play begins, and ends at the next sample or with the play.
+fn Note.gaps(self, instants: [Int]) -> List<Span> {
+  var gaps = List<Span>()
+  for from in @start..@stop {
+    if not @is_playing(from) or (@is_playing(from - 1) and not instants.has(from)) { continue }
+    var to = from + 1
+    while @is_playing(to) and not instants.has(to) { to += 1 }
+    if to - from > max_gap { gaps.push(Span { from, to }) }
+  }
+
+  gaps
+}
+
+fn Folder.times(self, sensor: Sensor) -> List<Int> {
+  @files[sensor].lines().map(row => row.split(',').get(1)?.to_int() else panic("a row has a time"))
+}
+
+fn Stream.is_absent(self, now: Int) -> Bool {
+  @absences.any((_, absence) => absence.from <= now <= (absence.through else now))
+}
+
+// Leaves out each reading that has another between it and the trial.
+fn Stream.readings_around(self, start: Int, stop: Int) -> List<Reading> {
+  all = @readings.values()
+  all.filter(far => {
+    not all.any(near => far.game < near.game <= start or stop <= near.game < far.game)
+  })
+}
+
+fn disagree(a: Reading, b: Reading) -> Bool { a != b and a.game <= b.game and a.sensor >= b.sensor }
+
+fn game_time(readings: [Reading], time: Int) -> Int {
+  earlier = readings.filter(reading => reading.sensor <= time)
+  later = readings.filter(reading => reading.sensor > time)
+  match (earlier.max_by(reading => reading.sensor), later.min_by(reading => reading.sensor)) {
+    (some(a), some(b)) => a.game + (time - a.sensor) * (b.game - a.game) / (b.sensor - a.sensor)
+    (some(only), none) | (none, some(only)) => time - only.sensor + only.game
+    (none, none) => panic("there's a reading")
+  }
 }
