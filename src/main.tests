@@ -2,6 +2,7 @@
 import file_details
 import io
 import json
+import random
 import sim
 import server/scenarios {
   CommandResult, HostProcess, power_loss, read_file, remove_file, run_command, set_disk_fault,
@@ -354,7 +355,7 @@ test "the watcher looks at a finished trial again only if something has changed 
 
 type Instant = Int where 0 <= it <= 30
 type Few = Int where 1 <= it <= 4
-type Shift = Int where -4 <= it <= 4
+type Shift = Int where -6 <= it <= 6
 
 type Step =
   | write(Sensor, count: Few, spacing: Few)
@@ -514,6 +515,60 @@ fn compare_with_model(steps: [Step]) {
 test "after every step, the watcher's trials are the model's" (steps: Steps) with scenarios {
   set_time_limit(120s)
   compare_with_model(steps)
+}
+
+// The larger shifts make two markers disagree.
+test "the watcher follows the model as one of several clock markers is corrected" with scenarios {
+  set_time_limit(120s)
+  original = each(opening.filter(step => step is :set_clock(:wrist, _, _, _)))
+  :set_clock(sensor, slot, game, _) = original else panic("it's a clock marker")
+  var steps = List.filled(each(0, 2), Step.delete_oldest_log(sensor))
+  for ahead in -6..=6 { steps.push(:set_clock(sensor, slot, game, ahead)) }
+  for moved in 0..=30 { steps.push(:set_clock(sensor, slot, moved, 1)) }
+  steps.extend([:retract_clock(sensor, slot), original])
+  compare_with_model(steps)
+}
+
+test "the watcher follows the model as an absence ends around a trial's stop" with scenarios {
+  var steps = List<Step>()
+  for from in 25..=28 {
+    for length in 0..=2 { steps.push(:declare_absent(:wrist, 0, from, length)) }
+  }
+
+  compare_with_model([Step.declare_absent(:wrist, 1, 0, 20)] + steps)
+}
+
+// All that's known of the wrist is then what the last note says, and a later stop is beyond that.
+test "the watcher follows the model as a stop is moved after the logs are gone" with scenarios {
+  var steps = List.filled(2, Step.delete_oldest_log(:wrist))
+  if each(false, true) { steps.push(:declare_absent(:wrist, 0, 0, none)) }
+  for stop in [13, 12, 13, 14, 12, 11, 12] { steps.extend([:mark(:walk, :stop, 0, stop), :kill]) }
+  compare_with_model(steps + [:write(:wrist, 1, 1)])
+}
+
+// Markers that are drawn freely soon leave every trial waiting. These stay near the opening's.
+fn likely_step(edit rng: random.Rng) -> Step {
+  sensor = Sensor.all[rng.below(2)]
+  shift = rng.below(5) - 2
+  match (rng.below(24), opening[rng.below(opening.size)]) {
+    (0, _) => :copy_and_empty_log(sensor)
+    (1, _) => :delete_oldest_log(sensor)
+    (2 | 3, _) => :declare_absent(sensor, 0, rng.below(31), rng.below(20))
+    (4, _) => :kill
+    (5, :mark(trial, kind, slot, _)) => :retract(trial, kind, slot)
+    (5..=8, :set_clock(owner, slot, _, _)) => :retract_clock(owner, slot)
+    (_, :mark(trial, kind, slot, time)) => :mark(trial, kind, slot, max(time + shift, 0))
+    (_, :set_clock(owner, slot, game, ahead)) => :set_clock(owner, slot, game, ahead + shift)
+    (5..=16, _) => :rename_log(sensor)
+    else => :write(sensor, 1, rng.below(3) + 1)
+  }
+}
+
+test "the watcher follows the model through a long session of corrections" (seed: u64)
+    with scenarios {
+  set_time_limit(120s)
+  var rng = random.new(seed)
+  compare_with_model(List.filled_by(40, _ => likely_step(edit rng)))
 }
 
 fn files_of(trial: Str) -> List<Text?> {
