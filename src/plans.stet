@@ -2,9 +2,18 @@
 import ./markers { Event, TrialMarker }
 import ./units { Span, Time }
 
-// The pauses are in order, and are clipped to the trial. So a correction that moves a marker around
-// outside the trial leaves its plan the same.
-pub data Plan { start: Time, stop: Time, pauses: List<Span> }
+pub type Plan { pub readonly start: Time, pub readonly stop: Time, pub readonly pauses: List<Span> }
+  claim @start < @stop
+  // The pauses are clipped to the trial. So a correction that moves a marker around outside the
+  // trial leaves its plan the same.
+  claim every pause in @pauses { @start <= pause.from < pause.to <= @stop }
+  claim are_in_order(@pauses)
+
+pub spec fn are_in_order(spans: [Span]) -> Bool {
+  every i in 0..spans.size {
+    every j in i + 1..spans.size { spans[i].to <= spans[j].from }
+  }
+}
 
 // Why markers don't make a plan. A late marker or a correction can mend any of these.
 pub table Unplanned | reason: Str {
@@ -21,10 +30,35 @@ pub fn Plan.includes(self, time: Int) -> Bool {
   @start <= time < @stop and not @pauses.any(pause => pause.has(time))
 }
 
+pub spec fn Plan.is_playing(self, time: Int) -> Bool {
+  @start <= time < @stop and every pause in @pauses { time < pause.from or time >= pause.to }
+}
+
+// Whether play goes on from one time up to a later one, with no pause.
+pub spec fn Plan.plays_through(self, from: Int, to: Int) -> Bool {
+  @start <= from < to <= @stop and every pause in @pauses { to <= pause.from or pause.to <= from }
+}
+
 // Returns the stretches of play around the pauses, some of which may be empty.
 pub fn Plan.play(self) -> List<Span> {
+  claim every time: Int {
+    @is_playing(time) == any span in result { span.has(time) }
+  }
+
+  claim are_in_order(result)
+
+  // Only a pause ends a stretch, so no silence is split between two.
+  claim every first: Int, last: Int {
+    if @plays_through(first, last) {
+      any span in result { span.from <= first and last <= span.to }
+    }
+  }
+
   var spans = List<Span>(), from = @start
-  for pause in @pauses {
+  for at, pause in @pauses {
+    invariant from == if at == 0 { @start } else { @pauses[at - 1].to }
+    invariant every span in spans { span.from == span.to or @plays_through(span.from, span.to) }
+
     spans.push(Span { from, to: pause.from })
     from = pause.to
   }
@@ -35,6 +69,17 @@ pub fn Plan.play(self) -> List<Span> {
 
 // The markers may be in any order.
 pub fn plan(trial: [TrialMarker]) -> Plan {
+  claim if succeeds {
+    is_only_time(trial, :start, result.start) and is_only_time(trial, :stop, result.stop)
+  }
+
+  // A time is left out just when more pauses than resumes have come by then.
+  claim if succeeds {
+    every time in result.start..result.stop {
+      result.is_playing(time) == (count_by(trial, :pause, time) <= count_by(trial, :resume, time))
+    }
+  }
+
   start = match times_of(trial, :start) {
     [] => fail Unplanned.no_start
     [only] => only
@@ -54,12 +99,34 @@ pub fn plan(trial: [TrialMarker]) -> Plan {
   Plan { start, stop, pauses }
 }
 
+spec fn is_only_time(trial: [TrialMarker], event: Event, time: Int) -> Bool {
+  trial.filter(marker => marker.event == event) is [only] and only.time == time
+}
+
+spec fn count_by(trial: [TrialMarker], event: Event, time: Int) -> Int {
+  trial.count(marker => marker.event == event and marker.time <= time)
+}
+
 fn times_of(trial: [TrialMarker], event: Event) -> List<Time> {
+  claim result.is_sorted()
+  claim every time: Int {
+    result.count(each => each <= time) == count_by(trial, event, time)
+  }
+
   trial.filter(marker => marker.event == event).map(marker => marker.time).sorted()
 }
 
 // Both lists are sorted, and their times have to alternate. The last pause may never end.
 fn pair_up(pauses: [Time], resumes: [Time]) -> List<Span> {
+  proved require pauses.is_sorted() and resumes.is_sorted()
+  claim if succeeds { are_in_order(result) }
+  claim if succeeds {
+    every time in -units.max_time..units.max_time {
+      result.any(span => span.has(time))
+        == (pauses.count(each => each <= time) > resumes.count(each => each <= time))
+    }
+  }
+
   if resumes.size > pauses.size { fail Unplanned.no_pause }
   var spans = List<Span>()
   for index, from in pauses {

@@ -24,11 +24,11 @@ pub fn parse_line(line: [u8]) -> Line {
 // once.
 pub fn select(found: [Sample], clock: SensorClock, plan: Plan) -> List<Sample> {
   claim every sample in found {
-    if is_in_play(clock.game_time(sample.time), plan) { result.has(sample) }
+    if plan.is_playing(clock.game_time(sample.time)) { result.has(sample) }
   }
 
   claim every sample in result {
-    found.has(sample) and is_in_play(clock.game_time(sample.time), plan)
+    found.has(sample) and plan.is_playing(clock.game_time(sample.time))
   }
 
   claim every i in 1..result.size { result[i - 1] < result[i] }
@@ -37,12 +37,6 @@ pub fn select(found: [Sample], clock: SensorClock, plan: Plan) -> List<Sample> {
   selected.sort()
   selected.dedup()
   selected
-}
-
-spec fn is_in_play(time: Int, plan: Plan) -> Bool {
-  plan.start <= time
-    and time < plan.stop
-    and every pause in plan.pauses { time < pause.from or time >= pause.to }
 }
 
 // Each row is a sample's game time, its sensor time and its values.

@@ -1,5 +1,4 @@
 import ./markers { ClockPoint }
-import ./units { Span }
 
 test "a line is a time, a comma and some values" {
   expect parse_line("-12,0.5,up") == :sample(-12, "0.5,up")
@@ -17,7 +16,8 @@ test "anything else is damaged" {
 
 test "a trial's samples are aligned, sorted and kept once" {
   :aligned(clock) = clocks.align([ClockPoint { game: 0, sensor: 100 }], 2, 9) else panic("aligned")
-  plan = Plan { start: 2, stop: 9, pauses: [Span { from: 4, to: 6 }] }
+  given = markers.parse("a start t 2\nb pause t 4\nc resume t 6\nd stop t 9\n")
+  plan = plans.plan(given.trials["t"])
   found: List<(Time, Str)> = [
     (108, "last"),
     (101, "early"),
