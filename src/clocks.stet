@@ -53,3 +53,10 @@ pub fn SensorClock.sensor_time(self, time: Time) -> Int {
 pub proof fn edges_agree(clock: SensorClock, sample: Time, edge: Time) {
   claim (clock.game_time(sample) >= edge) == (sample >= clock.sensor_time(edge))
 }
+
+// However a clock drifts, aligning never puts a later sample before an earlier one.
+pub proof fn keeps_order(clock: SensorClock, earlier: Time, later: Time) {
+  require earlier <= later
+
+  claim clock.game_time(earlier) <= clock.game_time(later)
+}

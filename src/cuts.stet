@@ -72,11 +72,11 @@ pub fn cut<E>(
       selected =
         samples.select(find(source.sensor, clock.sensor_time(plan.start), stop), clock, plan)
       csv = samples.to_csv(selected, clock)
-      times = selected.map(sample => clock.game_time(sample.time))
+      times = samples.game_times(selected, clock)
       if source.has_passed(plan.stop, reached.get(source.sensor)) { end = :passed(stop) }
     }
 
-    silences = plan.play().flat_map(play => gaps.find(times, play, max_gap))
+    silences = gaps.in_trial(times, plan, max_gap)
     crc32 = crc.crc32(0, csv)
     sensors.push(SensorNote {
       sensor: source.sensor,

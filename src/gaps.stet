@@ -1,15 +1,49 @@
 // Finds where a sensor was silent during play.
+import ./plans { Plan }
 import ./units { Span, Time }
 
-// Returns each stretch of `play` that's longer than `max_gap` and has no sample. A gap runs from
-// the sample before it to the sample after it, or from or to the edge of `play`. `times` is sorted.
-pub fn find(times: [Int], play: Span, max_gap: Size) -> List<Span> {
-  // No long silence is left out.
-  claim every from: Time, to: Time {
-    if play.from <= from and to <= play.to and is_silence(times, from, to, max_gap) {
-      any gap in result { gap.from <= from and to <= gap.to }
-    }
+// `times` are the game times of a sensor's samples.
+pub fn in_trial(times: [Int], plan: Plan, max_gap: Size) -> List<Span> {
+  proved require times.is_sorted()
+  claim are_the_gaps(result, times, plan, max_gap)
+
+  stretches = plan.play()
+  var found = List<Span>()
+  for at, play in stretches {
+    invariant every gap in found { is_gap(gap.from, gap.to, times, plan, max_gap) }
+    invariant every i in 0..at { has_every_silence(found, times, stretches[i], max_gap) }
+
+    found.append(find(times, play, max_gap))
   }
+
+  found
+}
+
+// Every long silence during play is inside one of the gaps, and each of them is such a silence.
+pub spec fn are_the_gaps(gaps: [Span], times: [Int], plan: Plan, max_gap: Int) -> Bool {
+  (every gap in gaps { is_gap(gap.from, gap.to, times, plan, max_gap) })
+    and every from: Time, to: Time {
+      if is_gap(from, to, times, plan, max_gap) { is_covered(from, to, gaps) }
+    }
+}
+
+spec fn is_gap(from: Int, to: Int, times: [Int], plan: Plan, max_gap: Int) -> Bool {
+  plan.plays_through(from, to) and is_silence(times, from, to, max_gap)
+}
+
+spec fn is_covered(from: Int, to: Int, gaps: [Span]) -> Bool {
+  any gap in gaps { gap.from <= from and to <= gap.to }
+}
+
+// Returns each stretch of `play` that's longer than `max_gap` and has no sample. A gap runs from
+// the sample before it to the sample after it, or from or to the edge of `play`.
+fn find(times: [Int], play: Span, max_gap: Size) -> List<Span> {
+  proved require times.is_sorted()
+  claim every gap in result {
+    play.from <= gap.from and gap.to <= play.to and is_silence(times, gap.from, gap.to, max_gap)
+  }
+
+  claim has_every_silence(result, times, play, max_gap)
 
   var found = List<Span>(), last = play.from
   for time in times {
@@ -20,6 +54,14 @@ pub fn find(times: [Int], play: Span, max_gap: Size) -> List<Span> {
 
   if play.to - last > max_gap { found.push(Span { from: last, to: play.to }) }
   found
+}
+
+spec fn has_every_silence(gaps: [Span], times: [Int], play: Span, max_gap: Int) -> Bool {
+  every from: Time, to: Time {
+    if play.from <= from and to <= play.to and is_silence(times, from, to, max_gap) {
+      is_covered(from, to, gaps)
+    }
+  }
 }
 
 spec fn is_silence(times: [Int], from: Int, to: Int, max_gap: Int) -> Bool {

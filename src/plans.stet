@@ -45,6 +45,7 @@ pub fn Plan.play(self) -> List<Span> {
     @is_playing(time) == any span in result { span.has(time) }
   }
 
+  claim every span in result { span.from == span.to or @plays_through(span.from, span.to) }
   claim are_in_order(result)
 
   // Only a pause ends a stretch, so no silence is split between two.

@@ -39,6 +39,19 @@ pub fn select(found: [Sample], clock: SensorClock, plan: Plan) -> List<Sample> {
   selected
 }
 
+pub fn game_times(selected: [Sample], clock: SensorClock) -> List<Int> {
+  proved require every i in 1..selected.size { selected[i - 1] < selected[i] }
+  claim result.is_sorted()
+
+  prove every i in 1..selected.size {
+    clock.game_time(selected[i - 1].time) <= clock.game_time(selected[i].time)
+  } by {
+    clocks.keeps_order(clock, selected[i - 1].time, selected[i].time)
+  }
+
+  selected.map(sample => clock.game_time(sample.time))
+}
+
 // Each row is a sample's game time, its sensor time and its values.
 pub fn to_csv(selected: [Sample], clock: SensorClock) -> List<u8> {
   var csv = List<u8>()
