@@ -1,11 +1,10 @@
 // Makes the contents of a trial's folder. They depend only on the trial's recipe and its samples,
 // so comparing them with the folder shows whether a change has affected the trial.
-import crc
 import json { Json }
-import ./gaps
-import ./recipes { Recipe, Source }
+import ./recipes { Recipe }
 import ./samples { Sample }
 import ./plans { Plan }
+import ./tracks { SensorNote }
 import ./units { Name, Span, Time }
 
 pub const note_file = "note.json"
@@ -13,12 +12,6 @@ pub const note_file = "note.json"
 pub fn samples_file(sensor: Name) -> Text { "{sensor}.csv" }
 
 pub type Status = complete | incomplete
-
-// `passed` has the trial's stop, on the sensor's own clock.
-pub type Ending = passed(Int) | absent
-
-// `crc32` is the checksum of the sensor's file.
-pub data SensorNote { sensor: Name, end: Ending, samples: Size, crc32: u32, gaps: List<Span> }
 
 pub data Note {
   trial: Name,
@@ -56,6 +49,24 @@ pub fn cut<E>(
     }
   }
 
+  claim if succeeds {
+    result.note.trial == trial
+      and result.note.start == recipe.plan.start
+      and result.note.stop == recipe.plan.stop
+      and result.note.pauses == recipe.plan.pauses
+      and result.note.max_gap == max_gap
+  }
+
+  claim if succeeds { result.files.get(note_file) == result.note.to_json() }
+
+  // Each sensor's file, and its part of the note, are made from what `find` returned for it.
+  claim if succeeds {
+    every i, source in recipe.sources {
+      result.files.get(samples_file(source.sensor)) is some(csv)
+        and tracks.is_track(result.note.sensors[i], csv, source, recipe.plan, max_gap)
+    }
+  }
+
   recipe.check_ready(reached)
   plan = recipe.plan
   var files = Map<Text, List<u8>>(), sensors = List<SensorNote>()
@@ -66,33 +77,22 @@ pub fn cut<E>(
         == recipe.sources[i].has_passed(plan.stop, reached.get(recipe.sources[i].sensor))
     }
 
-    var csv = List<u8>(), times = List<Int>(), end = Ending.absent
-    if source.clock is some(clock) {
-      stop = clock.sensor_time(plan.stop)
-      selected =
-        samples.select(find(source.sensor, clock.sensor_time(plan.start), stop), clock, plan)
-      csv = samples.to_csv(selected, clock)
-      times = samples.game_times(selected, clock)
-      if source.has_passed(plan.stop, reached.get(source.sensor)) { end = :passed(stop) }
+    invariant every i, done in sensors {
+      files.get(samples_file(recipe.sources[i].sensor)) is some(saved)
+        and tracks.is_track(done, saved, recipe.sources[i], plan, max_gap)
     }
 
-    silences = gaps.in_trial(times, plan, max_gap)
-    crc32 = crc.crc32(0, csv)
-    sensors.push(SensorNote {
-      sensor: source.sensor,
-      end,
-      samples: times.size,
-      crc32,
-      gaps: silences,
-    })
-
+    (noted, csv) = tracks.cut(source, plan, reached.get(source.sensor), max_gap, find)
+    sensors.push(noted)
     files.put(samples_file(source.sensor), csv)
   }
 
   note = write_note(trial, plan, max_gap, sensors)
-  files.put(note_file, (json.pretty(json.encode(note)) + "\n").into_bytes())
+  files.put(note_file, note.to_json())
   Cut { note, files }
 }
+
+fn Note.to_json(self) -> List<u8> { (json.pretty(json.encode(self)) + "\n").into_bytes() }
 
 fn write_note(trial: Name, plan: Plan, max_gap: Size, take sensors: List<SensorNote>) -> Note {
   is_complete = sensors.all(each => each.end is :passed(_) and each.gaps.is_empty())

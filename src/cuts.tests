@@ -1,3 +1,4 @@
+import crc
 import ./markers
 
 const walk = """

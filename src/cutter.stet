@@ -2,11 +2,12 @@
 import error
 import io
 import tasks
-import ./cuts { Cut, SensorNote }
+import ./cuts { Cut }
 import ./logs { Logs, Rotating }
 import ./markers { Markers }
 import ./output { Output }
 import ./recipes { Recipe, Wait }
+import ./tracks { SensorNote }
 import ./units { Name }
 import ./warnings { warn }
 
@@ -42,8 +43,11 @@ pub type Cutter {
   // What was last said about each trial, so that only changes are reported.
   states: Map<Name, Text> = Map(),
 }
+  claim units.are_distinct(@sensors)
 
 pub fn Cutter.new(session: Path, take out: Output, sensors: [Name], max_gap: Size) -> Cutter {
+  proved require units.are_distinct(sensors)
+
   Cutter { session, sensors, max_gap, logs: Logs.new(session, sensors), out }
 }
 

@@ -5,7 +5,9 @@ import ./plans { Plan, Unplanned }
 import ./units { Name, Time }
 
 // All that the markers say about one trial.
-pub data Recipe { plan: Plan, sources: List<Source> }
+pub type Recipe { pub readonly plan: Plan, pub readonly sources: List<Source> }
+  // Otherwise one sensor's file would replace another's.
+  claim units.are_distinct(@sources.map(each => each.sensor))
 
 // Only an absent sensor can be without a clock, and then none of its samples can be placed.
 pub data Source { sensor: Name, clock: SensorClock?, is_absent: Bool }
@@ -24,6 +26,7 @@ pub fn Wait.reason(self) -> Text {
 
 pub fn recipe(given: Markers, trial: Name, sensors: [Name]) -> Recipe {
   require given.trials.has(trial)
+  proved require units.are_distinct(sensors)
 
   claim if succeeds { result.sources.map(each => each.sensor) == sensors }
   claim if succeeds {

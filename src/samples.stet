@@ -23,20 +23,22 @@ pub fn parse_line(line: [u8]) -> Line {
 // Returns a trial's samples in order. One that was found twice, as in a log and its copy, is kept
 // once.
 pub fn select(found: [Sample], clock: SensorClock, plan: Plan) -> List<Sample> {
-  claim every sample in found {
-    if plan.is_playing(clock.game_time(sample.time)) { result.has(sample) }
-  }
-
-  claim every sample in result {
-    found.has(sample) and plan.is_playing(clock.game_time(sample.time))
-  }
-
-  claim every i in 1..result.size { result[i - 1] < result[i] }
+  claim is_selection(result, found, clock, plan)
 
   var selected = found.filter(sample => plan.includes(clock.game_time(sample.time)))
   selected.sort()
   selected.dedup()
   selected
+}
+
+pub spec fn is_selection(kept: [Sample], found: [Sample], clock: SensorClock, plan: Plan) -> Bool {
+  (every each in found {
+    if plan.is_playing(clock.game_time(each.time)) { kept.has(each) }
+  })
+    and (every each in kept {
+      found.has(each) and plan.is_playing(clock.game_time(each.time))
+    })
+    and every i in 1..kept.size { kept[i - 1] < kept[i] }
 }
 
 pub fn game_times(selected: [Sample], clock: SensorClock) -> List<Int> {
@@ -54,14 +56,24 @@ pub fn game_times(selected: [Sample], clock: SensorClock) -> List<Int> {
 
 // Each row is a sample's game time, its sensor time and its values.
 pub fn to_csv(selected: [Sample], clock: SensorClock) -> List<u8> {
+  claim result == rows(selected, clock)
+
   var csv = List<u8>()
-  for sample in selected {
+  for at, sample in selected {
+    invariant csv == rows(selected[..at], clock)
+
     csv.extend("{clock.game_time(sample.time)},{sample.time},")
     csv.extend(sample.values)
     csv.push('\n')
   }
 
   csv
+}
+
+pub spec fn rows(selected: [Sample], clock: SensorClock) -> [u8] {
+  sample = selected.last() else return []
+  times = signed_decimal(clock.game_time(sample.time)) + [','] + signed_decimal(sample.time)
+  rows(selected[..selected.size - 1], clock) + times + [','] + sample.values + ['\n']
 }
 
 // Reads what `to_csv` wrote. Returns none for anything else.

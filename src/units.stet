@@ -18,3 +18,9 @@ pub type Name = Text where is_name(it), "must be 1 to 100 letters, digits, - or 
 fn is_name(text: Str) -> Bool {
   1 <= text.size <= 100 and text.bytes.all(c => c.is_letter() or c.is_digit() or c is '-' | '_')
 }
+
+pub spec fn are_distinct(names: [Name]) -> Bool {
+  every i in 0..names.size {
+    every j in i + 1..names.size { names[i] != names[j] }
+  }
+}

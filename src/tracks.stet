@@ -1,0 +1,102 @@
+// A track is one sensor's part of a trial: its file of samples, and what the note says of it.
+import crc
+import ./clocks { SensorClock }
+import ./gaps
+import ./plans { Plan }
+import ./recipes { Source }
+import ./samples { Sample }
+import ./units { Name, Span, Time }
+
+// `passed` has the trial's stop, on the sensor's own clock.
+pub type Ending = passed(Int) | absent
+
+// `crc32` is the checksum of the sensor's file.
+pub data SensorNote { sensor: Name, end: Ending, samples: Size, crc32: u32, gaps: List<Span> }
+
+// Returns the sensor's note and its file.
+pub fn cut<E>(
+  source: Source,
+  plan: Plan,
+  reached: Int?,
+  max_gap: Size,
+  find: fn(Name, Int, Int) -> List<Sample> fails E,
+) -> (SensorNote, List<u8>) {
+  claim if succeeds { is_track(result.0, result.1, source, plan, max_gap) }
+  claim if succeeds {
+    (result.0.end is :passed(_)) == source.has_passed(plan.stop, reached)
+  }
+
+  var csv = List<u8>(), times = List<Int>(), end = Ending.absent
+  if source.clock is some(clock) {
+    (start, stop) = (clock.sensor_time(plan.start), clock.sensor_time(plan.stop))
+    prove every time: Time {
+      (start <= time < stop) == (plan.start <= clock.game_time(time) < plan.stop)
+    } by {
+      clocks.edges_agree(clock, time, plan.start)
+      clocks.edges_agree(clock, time, plan.stop)
+    }
+
+    selected = samples.select(search(source.sensor, start, stop, find), clock, plan)
+    csv = samples.to_csv(selected, clock)
+    times = samples.game_times(selected, clock)
+    if source.has_passed(plan.stop, reached) { end = :passed(stop) }
+  }
+
+  silences = gaps.in_trial(times, plan, max_gap)
+  crc32 = crc.crc32(0, csv)
+  (SensorNote { sensor: source.sensor, end, samples: times.size, crc32, gaps: silences }, csv)
+}
+
+// A claim can't name the calls of `find` itself.
+fn search<E>(
+  sensor: Name,
+  from: Int,
+  to: Int,
+  find: fn(Name, Int, Int) -> List<Sample> fails E,
+) -> List<Sample> {
+  find(sensor, from, to)
+}
+
+// The note and the file are made from a search for this sensor's samples over the whole trial.
+pub spec fn is_track(
+  noted: SensorNote,
+  csv: [u8],
+  source: Source,
+  plan: Plan,
+  max_gap: Int,
+) -> Bool {
+  noted.sensor == source.sensor
+    and if source.clock is some(clock) {
+      any search(sensor, from, to, _) returned found {
+        sensor == source.sensor
+          and spans_trial(from, to, clock, plan)
+          and is_made_from(noted, csv, found, clock, plan, max_gap)
+      }
+    } else {
+      csv.is_empty() and noted.samples == 0 and gaps.are_the_gaps(noted.gaps, [], plan, max_gap)
+    }
+}
+
+spec fn spans_trial(from: Int, to: Int, clock: SensorClock, plan: Plan) -> Bool {
+  opaque
+  every time: Time {
+    (from <= time < to) == (plan.start <= clock.game_time(time) < plan.stop)
+  }
+}
+
+spec fn is_made_from(
+  noted: SensorNote,
+  csv: [u8],
+  found: [Sample],
+  clock: SensorClock,
+  plan: Plan,
+  max_gap: Int,
+) -> Bool {
+  opaque
+  any kept: List<Sample> {
+    samples.is_selection(kept, found, clock, plan)
+      and csv == samples.rows(kept, clock)
+      and noted.samples == kept.size
+      and gaps.are_the_gaps(noted.gaps, kept.map(each => clock.game_time(each.time)), plan, max_gap)
+  }
+}
