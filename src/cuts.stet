@@ -49,6 +49,11 @@ pub fn cut<E>(
     }
   }
 
+  // A later cut trusts these times, so none may be ahead of its sensor.
+  claim if succeeds {
+    every noted in result.note.sensors { is_within(noted, reached) }
+  }
+
   claim if succeeds {
     result.note.trial == trial
       and result.note.start == recipe.plan.start
@@ -72,6 +77,7 @@ pub fn cut<E>(
   var files = Map<Text, List<u8>>(), sensors = List<SensorNote>()
   for at, source in recipe.sources {
     invariant sensors.size == at
+    invariant every done in sensors { is_within(done, reached) }
     invariant every i, done in sensors {
       (done.end is :passed(_))
         == recipe.sources[i].has_passed(plan.stop, reached.get(recipe.sources[i].sensor))
@@ -90,6 +96,33 @@ pub fn cut<E>(
   note = write_note(trial, plan, max_gap, sensors)
   files.put(note_file, note.to_json())
   Cut { note, files }
+}
+
+spec fn is_within(noted: SensorNote, reached: Map<Name, Int>) -> Bool {
+  :passed(time) = noted.end else return true
+  reached.get(noted.sensor) is some(latest) and time <= latest
+}
+
+pub spec fn Note.shows_passed(self, sensor: Name, time: Int) -> Bool {
+  any noted in @sensors {
+    noted.sensor == sensor and noted.end is :passed(end) and time <= end
+  }
+}
+
+// Returns how far each sensor is known to have got, from its logs or from this note.
+pub fn Note.furthest_times(self, logged: Map<Name, Int>) -> Map<Name, Int> {
+  claim every sensor, time in result { logged.get(sensor) == time or @shows_passed(sensor, time) }
+  claim every sensor, time in logged { result.get(sensor) is some(known) and time <= known }
+  claim every noted in @sensors { is_within(noted, result) }
+
+  var furthest = logged
+  for noted in @sensors {
+    if noted.end is :passed(time) {
+      furthest[noted.sensor] = max(furthest.get(noted.sensor) else time, time)
+    }
+  }
+
+  furthest
 }
 
 fn Note.to_json(self) -> List<u8> { (json.pretty(json.encode(self)) + "\n").into_bytes() }

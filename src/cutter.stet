@@ -6,9 +6,9 @@ import ./cuts { Cut }
 import ./logs { Logs, Rotating }
 import ./markers { Markers }
 import ./output { Output }
-import ./recipes { Recipe, Wait }
+import ./recipes { Recipe, Source, Wait }
 import ./tracks { SensorNote }
-import ./units { Name }
+import ./units { Name, Time }
 import ./warnings { warn }
 
 const markers_file = "markers.txt"
@@ -146,20 +146,33 @@ fn Cutter.cut(edit self, trial: Name, recipe: Recipe, reached: Map<Name, Int>) {
 
 // The trial's last cut counts as one more log, so that deleting old logs takes nothing from it.
 fn Cutter.gather(edit self, trial: Name, recipe: Recipe, reached: Map<Name, Int>) -> Cut {
-  last = @out.last_cut(trial)
-  var known = reached
-  for noted in last?.note.sensors else [] {
-    check_is_kept(noted, recipe)
-    if noted.end is :passed(time) {
-      known[noted.sensor] = max(known.get(noted.sensor) else time, time)
+  // A sensor that isn't absent has passed the stop, as have all of a complete trial's.
+  claim if succeeds {
+    every source in recipe.sources {
+      (source.is_absent and result.note.status == :incomplete)
+        or is_seen_past(source, trial, recipe.plan.stop, reached)
     }
   }
 
+  last = @out.last_cut(trial)
+  for noted in last?.note.sensors else [] { check_is_kept(noted, recipe) }
+  known = last?.note.furthest_times(reached) else reached
   cuts.cut(trial, recipe, known, @max_gap, (sensor, from, to) => {
     var found = @logs.find(sensor, from, to)
     if last is some(saved) { found.append(@out.saved_samples(saved, sensor)) }
     found
   })
+}
+
+// The sensor's logs show that it has passed the stop, or else this trial's last note does.
+spec fn is_seen_past(source: Source, trial: Name, stop: Time, reached: Map<Name, Int>) -> Bool {
+  source.has_passed(stop, reached.get(source.sensor))
+    or any Output.last_cut(_, name) returned saved {
+      name == trial
+        and saved is some(earlier)
+        and source.clock is some(clock)
+        and earlier.note.shows_passed(source.sensor, clock.sensor_time(stop))
+    }
 }
 
 // Refuses a recipe that would drop all of a sensor's samples.

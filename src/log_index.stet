@@ -79,10 +79,31 @@ fn Block.read(self, file: io.File) -> List<u8> {
   lines
 }
 
-// `lines` ends with a newline, and starts at the offset `at`.
+// `lines` starts at the offset `at`.
 fn LogIndex.add_lines(edit self, at: Int, lines: [u8], edit news: News) {
+  proved require lines.last() == '\n'
+
+  // Only a whole line that's a sample moves the time on.
+  claim @last_time == old @last_time or any line in lines[..lines.size - 1].parts('\n') {
+    samples.parse_line(line) is :sample(time, _) and @last_time == time
+  }
+
+  // No search skips a sample's block, and no finished trial misses the news of it.
+  claim every line in lines[..lines.size - 1].parts('\n') {
+    if samples.parse_line(line) is :sample(time, _) {
+      covers(@blocks[@blocks.size - 1].times, time) and covers(news.times, time)
+    }
+  }
+
   var times: Extent? = none
+  spec all_lines = lines[..lines.size - 1].parts('\n')
   for line in lines[..lines.size - 1].split('\n') {
+    invariant _rest.remaining().size <= all_lines.size
+    invariant _rest.remaining() == all_lines[all_lines.size - _rest.remaining().size..]
+    invariant every i in 0..all_lines.size - _rest.remaining().size {
+      if samples.parse_line(all_lines[i]) is :sample(time, _) { covers(times, time) }
+    }
+
     @line_count += 1
     match samples.parse_line(line) {
       :sample(time, values) => {
@@ -113,6 +134,10 @@ fn LogIndex.add_lines(edit self, at: Int, lines: [u8], edit news: News) {
     block.times = widen(block.times, added)
     news.times = widen(news.times, added)
   }
+}
+
+spec fn covers(extent: Extent?, time: Int) -> Bool {
+  extent is some(times) and times.low <= time <= times.high
 }
 
 fn Block.overlaps(self, from: Int, to: Int) -> Bool {

@@ -44,6 +44,18 @@ pub fn Logs.new(folder: Path, sensors: [Name]) -> Logs { Logs { folder, sensors 
 // the next one, and a listing can miss a log that's being renamed. So a time only counts once
 // another whole pass has been made since it was seen, with no rotation.
 pub fn Logs.refresh(edit self) -> Map<Name, Int> {
+  claim if succeeds {
+    last Logs.last_times returned seen and identical(seen, result)
+  }
+
+  claim if succeeds {
+    after Logs.last_times returned _ { Logs.read_all returned true }
+  }
+
+  claim if succeeds {
+    last Logs.read_all returned true and last have_same_names returned true
+  }
+
   var was_intact = @read_all(@list())
   var listing = @list()
   for _ in 0..max_attempts {
@@ -80,6 +92,17 @@ pub fn Logs.find(edit self, sensor: Name, from: Int, to: Int) -> List<Sample> {
 }
 
 fn Logs.last_times(self) -> Map<Name, Int> {
+  // Each time ends one of that sensor's own logs, and none of them ends later.
+  claim every sensor, time in result {
+    any id, log in @files {
+      id.sensor == sensor and log.index.last_time is some(end) and end == time
+    }
+  }
+
+  claim every id, log in @files {
+    if log.index.last_time is some(end) { result.get(id.sensor) is some(time) and end <= time }
+  }
+
   var times = Map<Name, Int>()
   for id, log in @files {
     time = log.index.last_time else continue

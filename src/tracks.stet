@@ -26,6 +26,10 @@ pub fn cut<E>(
     (result.0.end is :passed(_)) == source.has_passed(plan.stop, reached)
   }
 
+  claim if succeeds and result.0.end is :passed(time) {
+    reached is some(latest) and time <= latest and source.has_passed(plan.stop, time)
+  }
+
   var csv = List<u8>(), times = List<Int>(), end = Ending.absent
   if source.clock is some(clock) {
     (start, stop) = (clock.sensor_time(plan.start), clock.sensor_time(plan.stop))
