@@ -60,6 +60,11 @@ pub fn Cutter.catch_up(edit self) -> Outcome {
 }
 
 fn Cutter.round(edit self) -> Outcome {
+  // Trials are judged by this round's look at the logs.
+  claim before Cutter.gather(_, _, _, times) {
+    last Logs.refresh returned seen and identical(seen, times)
+  }
+
   reached = @logs.refresh()
   @read_markers()
   @reopen_trials()
@@ -107,6 +112,9 @@ fn Cutter.reopen_trials(edit self) {
 }
 
 fn Cutter.update(edit self, trial: Name, reached: Map<Name, Int>) -> Outcome {
+  // A trial that has to wait keeps no folder that could still say "complete".
+  claim if succeeds and result == :waiting { Output.withdraw(_, trial) returned _ }
+
   if @given.trials[trial].is_empty() {
     @withdraw(trial, "retracted")
     return :all_cut
@@ -121,6 +129,11 @@ fn Cutter.update(edit self, trial: Name, reached: Map<Name, Int>) -> Outcome {
 }
 
 fn Cutter.cut(edit self, trial: Name, recipe: Recipe, reached: Map<Name, Int>) {
+  // What's saved is just what `gather` made, so its claims hold of the folder.
+  claim before Output.publish(_, saved) {
+    saved.note.trial == trial and last Cutter.gather returned made and identical(made, saved)
+  }
+
   has_passed =
     recipe.sources.map(source => source.has_passed(recipe.plan.stop, reached.get(source.sensor)))
   inputs = Inputs { recipe, has_passed }
@@ -146,6 +159,8 @@ fn Cutter.cut(edit self, trial: Name, recipe: Recipe, reached: Map<Name, Int>) {
 
 // The trial's last cut counts as one more log, so that deleting old logs takes nothing from it.
 fn Cutter.gather(edit self, trial: Name, recipe: Recipe, reached: Map<Name, Int>) -> Cut {
+  claim if succeeds { last cuts.cut returned made and identical(made, result) }
+
   // A sensor that isn't absent has passed the stop, as have all of a complete trial's.
   claim if succeeds {
     every source in recipe.sources {

@@ -8,6 +8,10 @@ import ./output { Output }
 import ./units { Name }
 import ./watch
 
+// Nothing gets around the claims on how a trial is cut and saved.
+claim never uses Output.publish except [Cutter.cut]
+claim never uses Output.replace except [Output.publish]
+
 // Cuts the sensors' logs in SESSION into trials, by SESSION/markers.txt, and saves them in OUT.
 data Options {
   session: cli.File,

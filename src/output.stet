@@ -57,6 +57,21 @@ pub fn Output.current_trials(self) -> Set<Text> { Set.of(@folder.list_names(curr
 pub fn Output.publish(self, cut: Cut) -> Bool {
   claim before Output.replace(_, _) { Output.has returned false }
 
+  // A trial is only written as a whole tree, and never a file at a time.
+  claim never uses files except [
+    io.Folder.read,
+    io.Folder.subfolder,
+    io.Folder.remove_tree,
+    file_trees.save_tree_in_with,
+    file_trees.TreeWriter.add_file,
+  ]
+
+  // The outdated version may have the only copy of its samples until the new one is in place.
+  claim before io.Folder.remove_tree(_, path, _) {
+    path == "{outdated}/{cut.note.trial}"
+      and (Output.has returned true or Output.replace returned _)
+  }
+
   is_new = not @has(cut)
   if is_new { @replace(cut) }
   @folder.remove_tree("{outdated}/{cut.note.trial}")
