@@ -59,3 +59,27 @@ test "a log that's rewritten is noticed, whatever its new size" {
   expect times_in(index, 0, 9) fails Rewritten {}
   expect index.read_on(io.open("log")) fails Rewritten {}
 }
+
+// Five blocks of samples, from this time on.
+fn long_log(from: Int) -> Text {
+  List.filled_by(300, i => "{from + i},{"v".repeat(1000)}\n").join("")
+}
+
+test "a change at either end of a long log is noticed" {
+  var index = LogIndex.new()
+  append(long_log(100))
+  _ = index.read_on(io.open("log"))
+  io.open_to_write("log").write_at(each(4, long_log(100).size - 2), "w")
+  expect index.read_on(io.open("log")) fails Rewritten {}
+}
+
+test "a search goes on past a hole, and past blocks of later times" {
+  var index = LogIndex.new()
+  append("1,a\n")
+  _ = index.read_on(io.open("log"))
+  append(concat([List.filled(2 * block_bytes, u8(0)), "2,b\n"]))
+  _ = index.read_on(io.open("log"))
+  append("{long_log(100)}3,c\n")
+  _ = index.read_on(io.open("log"))
+  expect times_in(index, 0, 9) == [1, 2, 3]
+}

@@ -1,4 +1,5 @@
 import system { FakeDisk }
+import tasks
 import unix { FakeStderr }
 
 with Fs, Disk, FileInfo, FileControl = FakeDisk.new(), Stderr = FakeStderr {}
@@ -135,4 +136,47 @@ test "copies, and logs that meet at one time, get no warning" {
   }
 
   expect warnings().is_empty()
+}
+
+test "a rotated log can have a number or a date, before or after its ending" {
+  var logs = wrist_logs()
+  append(each("wrist.log.12", "wrist.2027_01_07.log", "wrist.log-2027-01-07T09:30:00Z"), "1,a\n")
+  expect logs.refresh()["wrist"] == 1 and warnings().is_empty()
+}
+
+test "a folder with a log's name is skipped" {
+  var logs = wrist_logs()
+  io.make_folders("in/wrist.log.1")
+  expect logs.refresh().is_empty()
+  expect warnings() == ["trialcut: wrist.log.1 isn't a plain log, so it's skipped"]
+}
+
+test "a log that's emptied and filled to the same size is read again" {
+  var logs = wrist_logs()
+  append("wrist.log", "1,a\n")
+  _ = logs.refresh()
+  _ = tasks.sleep(1s)
+  io.open_to_write("in/wrist.log").write_at(0, "2,b\n")
+  expect logs.refresh()["wrist"] == 2
+}
+
+test "a listed log isn't mistaken for the new one that has taken its name" {
+  var logs = wrist_logs()
+  append("wrist.log", "1,a\n")
+  listing = logs.list()
+  io.rename("in/wrist.log", "in/wrist.log.1")
+  append("wrist.log", "2,b\n")
+  expect logs.read_all(listing) and logs.times() == [1]
+}
+
+test "a pass doesn't count if a log came, went or was renamed during it" {
+  var logs = wrist_logs()
+  append("wrist.log", "1,a\n")
+  listing = logs.list()
+  append("wrist.log.1", "")
+  expect not have_same_names(listing, logs.list())
+  io.rename("in/wrist.log", "in/wrist.log.1")
+  expect not have_same_names(listing, logs.list())
+  io.remove("in/wrist.log.1")
+  expect not logs.read_all(listing)
 }
