@@ -179,6 +179,17 @@ test "a sensor's samples aren't dropped for want of its name or its clock" with 
   })
 }
 
+test "a sensor can be left out only of the trials that have none of its samples" with scenarios {
+  in_session(() => {
+    write_file("in/ankle.log", "10,v\n70,v\n")
+    _ = run_command(once)
+    result = run_command("in out --sensor wrist --max-gap 10us --once")
+    expect result.exit_code == 1 and result.stdout == "run: cut, complete\n"
+    expect read_file("out/trials/walk/ankle.csv") == "10,10,v\n"
+    expect read_file("out/trials/run/ankle.csv") is none
+  })
+}
+
 test "a sensor that's named later is added to the trials" with scenarios {
   in_session(() => {
     expect run_command("in out --sensor wrist --max-gap 10us --once").exit_code == 0
@@ -278,6 +289,27 @@ test "the watcher rebuilds a trial as its absent sensor catches up" with scenari
     expect_after(watcher, "hop: cut, incomplete\n", () => append("wrist.log", log(1080, 1080)))
     expect read_file("out/trials/hop/wrist.csv") == "70,1070,v\n80,1080,v\n"
     expect_after(watcher, "hop: cut, complete\n", () => append("wrist.log", log(1090, 1090)))
+  })
+}
+
+test "the watcher adds a late sample at a trial's first instant" with scenarios {
+  in_session(() => {
+    watcher = start_watcher()
+    expect_after(watcher, "run: cut, complete\n", () => append("wrist.log.1", "1050,late\n"))
+    expect read_file("out/trials/run/wrist.csv") == "50,1050,late\n50,1050,v\n60,1060,v\n"
+  })
+}
+
+test "the watcher undoes a correction that was saved by a rebuild that then failed" with scenarios {
+  in_session(() => {
+    watcher = start_watcher()
+    io.make_folders("out/outdated/walk")
+    file_details.set_metadata(io.Folder.open_to_edit("out"), "outdated", mode: 0o500)
+    expect_after(watcher, "", () => append("markers.txt", "m4 stop walk 15\n"))
+    expect watcher.stderr().contains("walk: can't be cut")
+    expect read_file("out/trials/walk/ankle.csv") == "10,10,v\n"
+    expect_after(watcher, "", () => append("markers.txt", "m4 stop walk 40\n"))
+    expect read_file("out/trials/walk/ankle.csv") == "10,10,v\n30,30,v\n"
   })
 }
 

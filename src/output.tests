@@ -36,6 +36,27 @@ test "a withdrawn trial is kept in outdated/ until it's cut again" {
   expect output.publish(walk(["a"], "new")) and io.list_names("out/outdated").is_empty()
 }
 
+// A crash can come between saving a trial and removing its outdated version.
+test "a trial's folder counts before an outdated one that was left behind" {
+  output = Output.open("out", "in")
+  made = walk(["a"], "new")
+  _ = output.publish(made)
+  io.make_folders("out/outdated/walk")
+  for name, contents in walk(["a"], "old").files { io.save("out/outdated/walk/{name}", contents) }
+  expect output.last_cut("walk")?.note == made.note
+  expect output.withdraw("walk") and output.last_cut("walk")?.note == made.note
+}
+
+test "a folder that lacks a file is damaged" {
+  output = Output.open("out", "in")
+  _ = output.publish(walk(["a"], "old"))
+  last = output.last_cut("walk") else panic("it was just saved")
+  io.remove("out/trials/walk/a.csv")
+  expect output.saved_samples(last, "a") fails Damaged { path: "trials/walk" }
+  io.remove("out/trials/walk/note.json")
+  expect output.last_cut("walk") fails Damaged { path: "trials/walk" }
+}
+
 test "a full disk leaves the old trial" {
   output = Output.open("out", "in")
   _ = output.publish(walk(["a"], "old"))
