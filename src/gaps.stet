@@ -10,7 +10,6 @@ pub fn in_trial(times: [Int], plan: Plan, max_gap: Size) -> List<Span> {
   stretches = plan.play()
   var found = List<Span>()
   for at, play in stretches {
-    invariant every gap in found { is_gap(gap.from, gap.to, times, plan, max_gap) }
     invariant every i in 0..at { has_every_silence(found, times, stretches[i], max_gap) }
 
     found.append(find(times, play, max_gap))

@@ -78,6 +78,7 @@ pub fn Source.has_passed(self, stop: Time, reached: Int?) -> Bool {
   prove every time: Time {
     (clock.game_time(time) >= stop) == (time >= clock.sensor_time(stop))
   } by {
+    // Rounding never moves a sample across the stop.
     clocks.edges_agree(clock, time, stop)
   }
 

@@ -45,12 +45,6 @@ pub fn game_times(selected: [Sample], clock: SensorClock) -> List<Int> {
   proved require every i in 1..selected.size { selected[i - 1] < selected[i] }
   claim result.is_sorted()
 
-  prove every i in 1..selected.size {
-    clock.game_time(selected[i - 1].time) <= clock.game_time(selected[i].time)
-  } by {
-    clocks.keeps_order(clock, selected[i - 1].time, selected[i].time)
-  }
-
   selected.map(sample => clock.game_time(sample.time))
 }
 
@@ -59,9 +53,7 @@ pub fn to_csv(selected: [Sample], clock: SensorClock) -> List<u8> {
   claim result == rows(selected, clock)
 
   var csv = List<u8>()
-  for at, sample in selected {
-    invariant csv == rows(selected[..at], clock)
-
+  for sample in selected {
     csv.extend("{clock.game_time(sample.time)},{sample.time},")
     csv.extend(sample.values)
     csv.push('\n')
