@@ -51,17 +51,27 @@ Times are whole microseconds, of up to 18 digits. A trial's or a sensor's name i
 | outdated/TRIAL/ | The last version of a trial that was retracted, or that a correction has made wait again. |
 | damaged/TRIAL.N/ | A trial's folder that didn't match its checksums, and was set aside. |
 
-A gap is more than `--max-gap` of play with no sample. A rebuild swaps in a whole new folder, so keep your own files elsewhere. To read one version of a trial, open its folder once and read the files through that.
+A gap is more than `--max-gap` of play with no sample and no pause. A rebuild swaps in a whole new folder, so keep your own files elsewhere. To read one version of a trial, open its folder once and read the files through that.
 
 An hour of three 1 kHz sensors is cut into 600 trials in about 3 s, with 13 MB of memory. A trial is held in memory while it's cut, at about 120 bytes for a short sample.
 
 ## What's proved
-- Of the samples that were found for a trial, it keeps exactly those whose aligned time is from its start up to its stop and outside its pauses, in order and once each.
-- A trial is cut only if every sensor has passed its stop or has a marker that declares it absent then.
-- It's marked complete exactly when every sensor has passed its stop and the note lists no gap. Nothing that such a sensor goes on to write, in time order, can be aligned to before the stop.
-- The search for gaps reports every silence that's longer than the limit, in each stretch of play that it's given.
+These are about the calls that succeed. That a good session does get its trials cut, and without a panic, is only tested.
+
+| Proved | Where the proof stops, and only tests go on |
+|-|-|
+| **A trial's times.** It runs from its one start marker up to its one stop marker, and leaves out just the times by which more pauses than resumes have come. Its pauses are in order and inside it. | Reading and correcting markers, giving each trial its own, and refusing pauses and resumes that don't alternate. |
+| **Its samples.** A cut asks for each sensor's samples over exactly the trial's times. The sensor's CSV has a row for each one found that's in play, in order and once each, and nothing else. The note has their count. A sensor with no clock has an empty file. | Finding the samples, in the logs and in the last cut. |
+| **Its gaps.** Every silence in play that's longer than the limit is inside a gap in the note, and every gap there is such a silence. | That the gaps are in order and listed once, the checksums, and the note's JSON. |
+| **Alignment** keeps samples in order, and its rounding moves none across a trial's edge. | Which clock markers are used, and the value of an aligned time. |
+| **Waiting.** A trial is cut only if every sensor has passed its stop or has a marker that declares it absent then. It's marked complete exactly when every sensor has passed and there's no gap. Nothing that such a sensor goes on to write, in time order, can be aligned to before the stop. | Moving a trial to outdated/ when it has to wait again. The proof only shows that the move is asked for. |
+| **"Passed"** rests on the last sample indexed in one of that sensor's logs, or on the trial's last note, and no note is made with a time that's ahead of both. Only a whole line that's a sample moves a log's time, and that time counts only after another pass over the logs. | Reading the logs' bytes, telling a sample from other lines, reading the note back, and that the second pass is enough to miss no sample in a rotation. |
+| **Saving.** Only a cut that was made as above is published, and it's written only by the library call that saves a whole folder. | That the swap survives a crash or a power cut, and that just the affected trials are rebuilt. That includes comparing a cut with its folder, and the watcher's skipping of trials that nothing has changed for. |
 
 ## What's only tested
-That's everything that feeds those decisions or uses them: reading and correcting markers, pairing pauses, the value of an aligned time, finding the samples and how far each sensor has got, and writing the files. So is the rule that only affected trials are rebuilt, and each whole.
+That's the second column, and the warnings, the exit codes and the output folder's lock.
 
-src/main.tests compares the running watcher with a plain model, rotates the logs before each file operation in turn, and injects kills, power cuts and disk errors. test/live.py runs the built program beside real writers, and test/large.sh runs it on an hour of logs. At run time, whatever is read again from a log or an earlier cut is checked against its checksum.
+src/main.tests compares the running watcher's files and notes with a plain model's, and checks that an unchanged trial isn't written again. It does so under drift, with several pauses, absences that end, corrected markers, kills, and logs that rotate or are deleted. It also rotates the logs before each file operation in turn, and injects power cuts and disk errors. test/live.py runs the built program beside real writers, and test/large.sh runs it on an hour of logs.
+
+## What's checked at run time
+Samples that are read again, from a log or an earlier cut, are checked against their checksum. note.json has no checksum of its own, so an edit that leaves it well formed is believed.
