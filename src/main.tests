@@ -157,6 +157,20 @@ test "deleting the logs changes no trial, and a correction still finds its sampl
   })
 }
 
+test "a resume that comes after its pause gets back the samples whose logs are gone"
+    with scenarios {
+  in_session(() => {
+    _ = run_command(once)
+    delete_logs()
+    append("markers.txt", "m7 pause run 52\n")
+    expect_once(0, "walk: unchanged, complete\nrun: cut, complete\n")
+    expect read_file("out/trials/run/ankle.csv") == "50,50,v\n"
+    append("markers.txt", "m8 resume run 58\n")
+    expect_once(0, "walk: unchanged, complete\nrun: cut, complete\n")
+    expect read_file("out/trials/run/ankle.csv") == "50,50,v\n60,60,v\n"
+  })
+}
+
 test "late samples join those whose logs are gone" with scenarios {
   in_session(() => {
     _ = run_command(once)
