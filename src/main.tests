@@ -171,6 +171,34 @@ test "a resume that comes after its pause gets back the samples whose logs are g
   })
 }
 
+test "with the logs gone, taking back any two mistakes restores the trials" with scenarios {
+  set_time_limit(120s)
+  mistakes = [
+    "m1 start walk 35",
+    "m4 stop walk 15",
+    "m2 pause walk 5",
+    "m3 retract",
+    "m4 retract",
+    "c1 clock ankle 0 15",
+    "c1 clock ankle 0 -500",
+    "c1 absent ankle 0",
+  ]
+
+  made = [each(mistakes), each(mistakes)]
+  in_session(() => {
+    _ = run_command(once)
+    original = (files_of("walk"), files_of("run"))
+    write_file("in/ankle.log", log(500, 500))
+    write_file("in/wrist.log", log(1500, 1500))
+    for lines in [made[0], made[1], two_trials] {
+      append("markers.txt", "{lines}\n")
+      expect run_command(once).stderr == ""
+    }
+
+    expect (files_of("walk"), files_of("run")) == original
+  })
+}
+
 test "late samples join those whose logs are gone" with scenarios {
   in_session(() => {
     _ = run_command(once)

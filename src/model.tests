@@ -27,6 +27,8 @@ pub data Session {
   marks: Map<(Trial, Kind, Slot), Int> = Map(),
   trials: Map<Trial, Folder> = Map(),
   outdated: Map<Trial, Folder> = Map(),
+  // The times that a trial had when it was last cut, and that were in no log by then.
+  only_copies: Map<(Trial, Sensor), List<Int>> = Map(),
 }
 
 pub data Folder { note: Note, files: Map<Sensor, Text> }
@@ -53,10 +55,19 @@ pub fn Session.catch_up(edit self) {
     last = @trials.swap_remove(trial) else @outdated.swap_remove(trial)
     if @cut(trial, last) is some(folder) {
       @trials[trial] = folder
+      for sensor in Sensor.all {
+        logged = @streams[sensor].logs.flat_map(log => log)
+        unlogged = @saved(trial, sensor, last).filter(time => not logged.has(time))
+        @only_copies[(trial, sensor)] = Set.of(unlogged).keys()
+      }
     } else if last is some(folder) {
       @outdated[trial] = folder
     }
   }
+}
+
+fn Session.saved(self, trial: Trial, sensor: Sensor, last: Folder?) -> List<Int> {
+  (last?.times(sensor) else []) + (@only_copies.get((trial, sensor)) else [])
 }
 
 fn Session.cut(self, trial: Trial, last: Folder?) -> Folder? {
@@ -70,7 +81,7 @@ fn Session.cut(self, trial: Trial, last: Folder?) -> Folder? {
     readings = stream.readings_around(start, stop)
     if readings.any(a => readings.any(b => disagree(a, b))) { return none }
     logged = stream.logs.flat_map(log => log)
-    saved = last?.times(sensor) else []
+    saved = @saved(trial, sensor, last)
     if readings.is_empty() and not saved.is_empty() { return none }
 
     var rows = "", instants = List<Int>(), end = Ending.absent
