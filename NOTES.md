@@ -16,6 +16,7 @@ SPEC.md is a brief, so the file formats in README.md are this program's own. The
 4. Correcting a marker rebuilds only the trials that it affects.
 5. A trial's folder is the old version or the new one, never a mix, even after a crash or a power cut.
 6. Rotating a log never loses or doubles a sample, and deleting old logs never takes a sample out of a trial.
+7. A rebuild never destroys the only copy of a sample.
 
 ## Other rules
 - Two lines of a sensor with the same time and the same values are one sample. With different values both are kept, in the order of their bytes.
@@ -26,7 +27,7 @@ SPEC.md is a brief, so the file formats in README.md are this program's own. The
 - Aligned times are rounded down. Before a sensor's first clock marker and after its last, that marker's offset is used. So a new clock marker can rebuild the trials since the one before it.
 - Clock markers whose two times don't both rise hold up only the trials that they surround.
 - An absent sensor's samples are still included, if it has a clock marker. The trial is rebuilt as it catches up.
-- A rebuild takes samples from the logs and from the trial's last cut. So a sample that a correction left out can only come back while its log exists. To get rid of samples that were wrong, mend the logs and remove the trial's folder.
+- A rebuild takes samples from the logs and from the trial's own last cut and spares, but not from another trial's. A sample that's left out while a log has it isn't kept as a spare, so it can only come back while that log exists. To get rid of samples that were wrong, mend the logs and remove the trial's folder.
 - A trial that has samples from a sensor isn't rebuilt without that sensor's `--sensor`, or without a clock marker for it.
 - Adding a `--sensor` or changing `--max-gap` applies to the trials that are already cut, too.
 - A folder in trials/ that no line of markers.txt names is left alone. One that's removed is cut again.

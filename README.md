@@ -48,6 +48,7 @@ Times are whole microseconds, of up to 18 digits. A trial's or a sensor's name i
 |-|-|
 | trials/TRIAL/SENSOR.csv | `GAME_TIME,SENSOR_TIME,VALUES` for each sample, in order, with no header. |
 | trials/TRIAL/note.json | The start, stop and pauses. For each sensor, whether it passed the end or was absent, its gaps in game time, and its file's count and CRC-32. `status` is `complete` if every sensor passed the end with no gap, and otherwise `incomplete`. |
+| trials/TRIAL/SENSOR.spare | Only there if a correction left out samples that no log had any more. They aren't part of the trial, but a later correction can bring them back. It's in a log's format. |
 | outdated/TRIAL/ | The last version of a trial that was retracted, or that a correction has made wait again. |
 | damaged/TRIAL.N/ | A trial's folder that didn't match its checksums, and was set aside. |
 

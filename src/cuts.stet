@@ -25,7 +25,8 @@ pub data Note {
 
 pub Note is Json { is_saved = true }
 
-pub data Cut { note: Note, files: Map<Text, List<u8>> }
+// The spares are saved with the files, but aren't part of the trial.
+pub data Cut { note: Note, files: Map<Text, List<u8>>, spares: Map<Name, List<Sample>> = Map() }
 
 // `find` returns a sensor's samples from one of its own times up to another, in any order.
 pub fn cut<E>(

@@ -7,7 +7,7 @@ import ./logs { Logs, Rotating }
 import ./markers { Markers }
 import ./output { Output }
 import ./recipes { Recipe, Source, Wait }
-import ./tracks { SensorNote }
+import ./samples { Sample }
 import ./units { Name, Time }
 import ./warnings { warn }
 
@@ -159,7 +159,9 @@ fn Cutter.cut(edit self, trial: Name, recipe: Recipe, reached: Map<Name, Int>) {
 
 // The trial's last cut counts as one more log, so that deleting old logs takes nothing from it.
 fn Cutter.gather(edit self, trial: Name, recipe: Recipe, reached: Map<Name, Int>) -> Cut {
-  claim if succeeds { last cuts.cut returned made and identical(made, result) }
+  claim if succeeds {
+    last cuts.cut returned made and identical(result, Cut { ..made, spares: result.spares })
+  }
 
   // A sensor that isn't absent has passed the stop, as have all of a complete trial's.
   claim if succeeds {
@@ -170,13 +172,44 @@ fn Cutter.gather(edit self, trial: Name, recipe: Recipe, reached: Map<Name, Int>
   }
 
   last = @out.last_cut(trial)
-  for noted in last?.note.sensors else [] { check_is_kept(noted, recipe) }
+  if last is some(earlier) {
+    for noted in earlier.note.sensors {
+      if noted.samples > 0 or @out.has_spares(earlier, noted.sensor) {
+        check_is_kept(noted.sensor, recipe)
+      }
+    }
+  }
+
   known = last?.note.furthest_times(reached) else reached
-  cuts.cut(trial, recipe, known, @max_gap, (sensor, from, to) => {
+  var spares = Map<Name, List<Sample>>()
+  cut = cuts.cut(trial, recipe, known, @max_gap, (sensor, from, to) => {
     var found = @logs.find(sensor, from, to)
-    if last is some(saved) { found.append(@out.saved_samples(saved, sensor)) }
+    if last is some(earlier) {
+      saved = @out.saved_samples(earlier, sensor)
+      spares[sensor] = @find_spares(saved, sensor, recipe)
+      found.append(saved)
+    }
+
     found
   })
+
+  Cut { ..cut, spares }
+}
+
+fn Cutter.find_spares(edit self, saved: [Sample], sensor: Name, recipe: Recipe) -> List<Sample> {
+  // No sample's only copy is destroyed. It's still in the trial, or a spare, or in a log.
+  claim if succeeds {
+    every sample in saved {
+      recipe.includes(sensor, sample.time)
+        or result.has(sample)
+        or any Logs.find(_, name, _, _) returned found { name == sensor and found.has(sample) }
+    }
+  }
+
+  left_out = saved.filter(sample => not recipe.includes(sensor, sample.time)).sorted()
+  if left_out.is_empty() { return [] }
+  logged = Set.of(@logs.find(sensor, left_out[0].time, left_out[left_out.size - 1].time + 1))
+  left_out.filter(sample => not logged.has(sample))
 }
 
 // The sensor's logs show that it has passed the stop, or else this trial's last note does.
@@ -191,11 +224,10 @@ spec fn is_seen_past(source: Source, trial: Name, stop: Time, reached: Map<Name,
 }
 
 // Refuses a recipe that would drop all of a sensor's samples.
-fn check_is_kept(noted: SensorNote, recipe: Recipe) {
-  if noted.samples == 0 { return }
-  source = recipe.sources.first_where(each => each.sensor == noted.sensor)
-    else fail error.other("it has samples from {noted.sensor}, which no --sensor names")
-  if source.clock is none { fail Wait.clock(noted.sensor) }
+fn check_is_kept(sensor: Name, recipe: Recipe) {
+  source = recipe.sources.first_where(each => each.sensor == sensor)
+    else fail error.other("it has samples from {sensor}, which no --sensor names")
+  if source.clock is none { fail Wait.clock(sensor) }
 }
 
 fn Cutter.withdraw(edit self, trial: Name, state: Str) {

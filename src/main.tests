@@ -199,6 +199,36 @@ test "with the logs gone, taking back any two mistakes restores the trials" with
   })
 }
 
+// Leaves the run with no samples. The ankle's at 50 is the only one that no log has.
+fn make_a_spare() {
+  _ = run_command(once)
+  write_file("in/ankle.log", log(60, 70))
+  append("markers.txt", "m7 pause run 50\n")
+  expect_once(0, "walk: unchanged, complete\nrun: cut, complete\n")
+}
+
+test "a sample is kept as a spare if no log has it, until the trial takes it back" with scenarios {
+  in_session(() => {
+    make_a_spare()
+    expect read_file("out/trials/run/ankle.spare") == "# crc32 4147097760\n50,v\n"
+    expect read_file("out/trials/run/wrist.spare") is none
+    expect_once(0, "walk: unchanged, complete\nrun: unchanged, complete\n")
+    refused = run_command("in out --sensor wrist --once")
+    expect refused.stderr.contains("run: can't be cut: it has samples from ankle")
+    append("markers.txt", "m7 retract\n")
+    expect_once(0, "walk: unchanged, complete\nrun: cut, complete\n")
+    expect io.list_names("out/trials/run") == ["ankle.csv", "note.json", "wrist.csv"]
+  })
+}
+
+test "a trial whose spares have been edited is set aside" with scenarios {
+  in_session(() => {
+    make_a_spare()
+    io.append_lines("out/trials/run/ankle.spare", "55,invented\n")
+    expect run_command(once).stderr.contains("moved to damaged/run.1")
+  })
+}
+
 test "late samples join those whose logs are gone" with scenarios {
   in_session(() => {
     _ = run_command(once)
@@ -670,6 +700,8 @@ test "whatever fails during a rebuild, the trial is the old one or the new one" 
     // The power cut can bring back a hidden draft, which the next run removes.
     expect_once(0, "walk: unchanged, complete\nrun: unchanged, complete\n")
     expect io.list_names("out/trials") == ["run", "walk"]
+    append("markers.txt", "m1 start walk 10\n")
+    expect run_command(once).exit_code == 0 and files_of("walk") == old_walk
   })
 }
 

@@ -6,6 +6,7 @@ import json
 import system
 import ./cuts { Cut, Note }
 import ./samples { Sample }
+import ./spares
 import ./units { Name }
 
 // A trial is in outdated/ while the markers no longer describe it and it can't be cut again yet.
@@ -97,6 +98,10 @@ fn Output.replace(self, cut: Cut) {
 
   file_trees.save_tree_in_with(@folder.subfolder(current), cut.note.trial, options, tree => {
     for name, contents in cut.files { tree.add_file(name, add => add(contents)) }
+    for sensor, kept in cut.spares {
+      if kept.is_empty() { continue }
+      tree.add_file(spares.file_name(sensor), add => add(spares.to_file(kept)))
+    }
   })
 }
 
@@ -127,11 +132,22 @@ pub fn Output.last_cut(self, trial: Name) -> LastCut? {
   none
 }
 
+// Returns the sensor's samples in the last cut, and its spares.
 pub fn Output.saved_samples(self, last: LastCut, sensor: Name) -> List<Sample> {
   noted = last.note.sensors.first_where(each => each.sensor == sensor) else return []
   csv = @read_saved(last.path, cuts.samples_file(sensor))
   if crc.crc32(0, csv) != noted.crc32 { fail Damaged { path: last.path } }
-  samples.from_csv(csv) else fail Damaged { path: last.path }
+  var saved = samples.from_csv(csv) else fail Damaged { path: last.path }
+  if @has_spares(last, sensor) {
+    file = @read_saved(last.path, spares.file_name(sensor))
+    saved.append(spares.from_file(file) else fail Damaged { path: last.path })
+  }
+
+  saved
+}
+
+pub fn Output.has_spares(self, last: LastCut, sensor: Name) -> Bool {
+  @folder.exists("{last.path}/{spares.file_name(sensor)}")
 }
 
 fn Output.read_saved(self, path: Str, name: Str) -> List<u8> {

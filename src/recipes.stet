@@ -85,6 +85,13 @@ pub fn Source.has_passed(self, stop: Time, reached: Int?) -> Bool {
   reached is some(latest) and latest >= clock.sensor_time(stop)
 }
 
+// Whether the trial has a place for a sample at this time on the sensor's clock.
+pub fn Recipe.includes(self, sensor: Name, time: Time) -> Bool {
+  @sources.any(each => {
+    each.sensor == sensor and each.clock is some(clock) and @plan.includes(clock.game_time(time))
+  })
+}
+
 // Fails unless every sensor has passed the trial's end or been declared absent.
 pub fn Recipe.check_ready(self, reached: Map<Name, Int>) {
   claim succeeds == every each in @sources {

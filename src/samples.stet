@@ -72,10 +72,14 @@ pub spec fn rows(selected: [Sample], clock: SensorClock) -> [u8] {
 pub fn from_csv(csv: [u8]) -> List<Sample>? {
   var found = List<Sample>()
   for row in csv.split('\n') {
-    if row.is_empty() { continue }
-    (digits, values) = (try row.cut(',').1).cut(',')
-    found.push(Sample { time: try units.parse_time(digits), values: try values })
+    if not row.is_empty() { found.push(try parse_saved(try row.cut(',').1)) }
   }
 
   found
+}
+
+// Reads a `TIME,VALUES` that this program wrote, so every byte of the values is kept.
+pub fn parse_saved(text: [u8]) -> Sample? {
+  (digits, values) = text.cut(',')
+  Sample { time: try units.parse_time(digits), values: try values }
 }
