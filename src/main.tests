@@ -438,6 +438,34 @@ test "a second watcher is refused, and the first stops if the session goes away"
   })
 }
 
+// The first session is day/in. The next has the same trials, and other values.
+fn in_two_sessions(scene: fn()) {
+  scenarios.run(main, autostart: false, () => {
+    write_file("day/in/markers.txt", two_trials)
+    write_file("day/in/ankle.log", log(0, 70))
+    write_file("next/in/markers.txt", two_trials.replace("stop run 70", "stop run 55"))
+    write_file("next/in/ankle.log", log(0, 70).replace("v", "next"))
+    scene()
+  })
+}
+
+// No event tells the watcher of this, since it only watches the session's own folder.
+fn swap_sessions() {
+  io.rename("day", "yesterday") catch e { panic("can't move the session: {e}") }
+  io.rename("next", "day") catch e { panic("can't move the session: {e}") }
+}
+
+test "the watcher stops if its path comes to lead to another session" with scenarios {
+  in_two_sessions(() => {
+    watcher = start_command("day/in out --sensor ankle")
+    wait(1s)
+    swap_sessions()
+    wait(3s)
+    expect read_file("out/trials/run/ankle.csv") == "50,50,v\n60,60,v\n"
+    expect watcher.wait_for_exit(1s) == 1 and watcher.stderr().contains("removed or moved")
+  })
+}
+
 test "the watcher looks at a finished trial again only if something has changed for it"
     with scenarios {
   in_session(() => {
