@@ -466,6 +466,31 @@ test "the watcher stops if its path comes to lead to another session" with scena
   })
 }
 
+test "a session that's replaced between any two file operations is never mixed with the next"
+    with scenarios {
+  set_time_limit(120s)
+  operation = each(1..=150)
+  in_two_sessions(() => {
+    (result, swapped) = sim.pause_at_file_operation(
+      operation,
+      1m,
+      () => run_command("day/in out --sensor ankle --once"),
+      _ => swap_sessions(),
+    )
+
+    if operation == 150 { expect swapped is none }  // So no operation was left out.
+    (walk, run) = (files_of("walk")[1], files_of("run")[1])
+    if result.exit_code != 0 {
+      expect result.exit_code == 1 and result.stderr.contains("removed or moved")
+      expect run is none and (walk is none or walk == "10,10,v\n30,30,v\n")
+    } else if walk == "10,10,v\n30,30,v\n" {
+      expect run == "50,50,v\n60,60,v\n"
+    } else {
+      expect walk == "10,10,next\n30,30,next\n" and run == "50,50,next\n"
+    }
+  })
+}
+
 test "the watcher looks at a finished trial again only if something has changed for it"
     with scenarios {
   in_session(() => {
