@@ -30,8 +30,17 @@ fn worst(a: Outcome, b: Outcome) -> Outcome {
 // All that decides a trial's contents, apart from its samples.
 type Inputs { recipe: Recipe, has_passed: List<Bool> }
 
+// The session's path no longer leads to the folder that it did at the start.
+pub data SessionGone {}
+
+pub SessionGone is Shown {
+  fn text(self) -> LogLine { "the session's folder was removed or moved" }
+}
+
 pub type Cutter {
   session: Path,
+  // It's kept open so that no other folder can be given its inode.
+  session_folder: io.Folder,
   sensors: List<Name>,
   max_gap: Size,
   logs: Logs,
@@ -45,10 +54,16 @@ pub type Cutter {
 }
   claim units.are_distinct(@sensors)
 
-pub fn Cutter.new(session: Path, take out: Output, sensors: [Name], max_gap: Size) -> Cutter {
+pub fn Cutter.new(
+  session: Path,
+  take session_folder: io.Folder,
+  take out: Output,
+  sensors: [Name],
+  max_gap: Size,
+) -> Cutter {
   proved require units.are_distinct(sensors)
 
-  Cutter { session, sensors, max_gap, logs: Logs.new(session, sensors), out }
+  Cutter { session, session_folder, sensors, max_gap, logs: Logs.new(session, sensors), out }
 }
 
 pub fn Cutter.catch_up(edit self) -> Outcome {
@@ -65,8 +80,15 @@ fn Cutter.round(edit self) -> Outcome {
     last Logs.refresh returned seen and identical(seen, times)
   }
 
-  reached = @logs.refresh()
+  reached = @logs.refresh() catch e {
+    @check_session()
+    fail e
+  }
+
   @read_markers()
+
+  // This comes after the reads, since they go by the path.
+  @check_session()
   @reopen_trials()
   var outcome: Outcome = if @given.damaged_lines.is_empty() { :all_cut } else { :failed }
   for trial in @given.trials.keys() {
@@ -82,6 +104,11 @@ fn Cutter.round(edit self) -> Outcome {
   }
 
   outcome
+}
+
+fn Cutter.check_session(self) {
+  (some(opened), some(now)) = (@session_folder.stat(), io.stat(@session)) else fail SessionGone {}
+  if not now.is_same_file(opened) { fail SessionGone {} }
 }
 
 fn Cutter.read_markers(edit self) {

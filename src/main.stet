@@ -33,7 +33,9 @@ type MaxGap = Duration where it > 0s, "must be more than 0"
 
 fn run(options: Options) -> u8 {
   (session, out_path) = (options.session.path(), options.out.path())
-  _ = io.Folder.open_to_read(session)  // A mistyped session shouldn't leave an output folder.
+
+  // This comes first, so that a mistyped session leaves no output folder.
+  session_folder = io.Folder.open_to_read(session)
   if io.exists(out_path) and io.is_within(session, out_path) {
     return cli.report(cli.invalid("trialcut", "SESSION can't be OUT, or inside it"))
   }
@@ -53,7 +55,7 @@ fn run(options: Options) -> u8 {
   // Their order on the command line mustn't change a trial's note.
   var sensors: List<Name> = options.sensors.sorted()
   sensors.dedup()
-  var trials = Cutter.new(session, out, sensors, options.max_gap.micros())
+  var trials = Cutter.new(session, session_folder, out, sensors, options.max_gap.micros())
   if options.once { return trials.catch_up().exit_code }
   watch.run(session, edit trials)
   0

@@ -469,7 +469,7 @@ test "the watcher stops if its path comes to lead to another session" with scena
 test "a session that's replaced between any two file operations is never mixed with the next"
     with scenarios {
   set_time_limit(120s)
-  operation = each(1..=150)
+  operation = each(1..=250)
   in_two_sessions(() => {
     (result, swapped) = sim.pause_at_file_operation(
       operation,
@@ -478,7 +478,7 @@ test "a session that's replaced between any two file operations is never mixed w
       _ => swap_sessions(),
     )
 
-    if operation == 150 { expect swapped is none }  // So no operation was left out.
+    if operation == 250 { expect swapped is none }  // So no operation was left out.
     (walk, run) = (files_of("walk")[1], files_of("run")[1])
     if result.exit_code != 0 {
       expect result.exit_code == 1 and result.stderr.contains("removed or moved")

@@ -1,8 +1,7 @@
 // The loop that keeps the trials up to date while a session goes on.
-import error
 import file_watch
 import tasks
-import ./cutter { Cutter }
+import ./cutter { Cutter, SessionGone }
 import ./warnings { warn }
 
 // Sensors write all the time, so changes are left to collect for this long between rounds.
@@ -21,7 +20,11 @@ pub fn run(session: Path, edit trials: Cutter) {
   var last_failure: Text? = none
   loop {
     var failure: Text? = none
-    _ = trials.catch_up() catch e { failure = "{e}" }
+    _ = trials.catch_up() catch e {
+      if e is SessionGone(_) { fail e }
+      failure = "{e}"
+    }
+
     if tasks.is_canceled() { return }
     if failure is some(message) and failure != last_failure { warn("{message} (trying again)") }
 
@@ -31,8 +34,6 @@ pub fn run(session: Path, edit trials: Cutter) {
     // A round looks at every file, so it doesn't matter which ones changed, or if events were lost.
     seen = tasks.limit_waits(poll_interval, () => changes.next_skipping(is_subfolder)) else []
     if tasks.is_canceled() { return }
-    if seen.any(change => change.kind is :watch_ended) {
-      fail error.other("the session's folder was removed or moved")
-    }
+    if seen.any(change => change.kind is :watch_ended) { fail SessionGone {} }
   }
 }
