@@ -138,6 +138,20 @@ test "a clock that goes back in a new log gets a warning, and its samples go whe
   })
 }
 
+// The ankle dies just after it has begun a line with "3", and carries on from 40.
+test "a torn line doesn't let a lagging sensor's short trial be complete" with scenarios {
+  in_session(() => {
+    write_file("in/ankle.log", "{log(0, 30)}3{log(40, 40)}")
+    _ = run_command(once)
+    append("ankle.log", log(50, 60))
+    result = run_command(once)
+    expect note_of("run") is none
+    expect result.exit_code == 3 and result.stdout.ends_with("waiting for ankle to pass its end\n")
+    append("ankle.log", "65,v\n70,v\n")
+    expect run_command(once).stdout == "walk: unchanged, complete\nrun: cut, complete\n"
+  })
+}
+
 fn delete_logs() {
   for name in ["ankle", "wrist"] { remove_file("in/{name}.log") }
 }
