@@ -378,6 +378,32 @@ test "the watcher rebuilds a trial as its absent sensor catches up" with scenari
   })
 }
 
+test "wherever a wild time comes, no trial is complete while its sensor is still in it"
+    with scenarios {
+  set_time_limit(120s)
+  (wild_before, is_rotated, is_absent) = (each(0..15) * 5, each(false, true), each(false, true))
+  in_session(() => {
+    write_file("in/ankle.log", "")
+    if is_absent { append("markers.txt", "a1 absent ankle 0\n") }
+    _watcher = start_command(watching)
+    for time in 0..=70 by 5 {
+      if time == wild_before {
+        append("ankle.log", "9999,v\n")
+        if is_rotated { io.rename("in/ankle.log", "in/ankle.log.1") }
+        wait(1s)
+      }
+
+      append("ankle.log", "{time},v\n")
+      wait(1s)
+      for (trial, start, stop) in [("walk", 10, 40), ("run", 50, 70)] {
+        is_complete = note_of(trial) is some(note) and note.contains(`"status": "complete"`)
+        expect is_complete == (time >= stop)
+        if start <= time < stop { expect (note_of(trial) is not none) == is_absent }
+      }
+    }
+  })
+}
+
 test "the watcher adds a late sample at a trial's first instant" with scenarios {
   in_session(() => {
     watcher = start_watcher()
