@@ -3,11 +3,11 @@
 ## Open questions
 SPEC.md is a brief, so the file formats in README.md are this program's own. These choices are the ones that the owner may want to change.
 
-- **Can a sensor's clock restart during a session?** We assume not. A sensor has passed a time once one of its logs ends with a sample at or after it, or if the trial's last note says so. If its clock does go back, the watcher warns, and puts each sample where its time says, even in a trial that's already cut.
+- **Can a sensor's clock restart during a session?** We assume not. A sensor has passed a time once one of its logs ends with a sample at or after it, or if the trial's last note says so. Neither counts while NAME.log ends during the trial, since that time may have been garbled. If its clock does go back, the watcher warns, and puts each sample where its time says, even in a trial that's already cut.
 - **Who declares a sensor absent?** The game or the operator does, with a marker. No timeout does, since a timeout can't tell a slow sensor from a dead one.
 - **What if a correction makes a finished trial wait again,** as when its stop moves past a lagging sensor? Its folder would be too short and still say "complete", so it moves to outdated/ until the trial can be cut.
 - **Is a pause with no resume a mistake?** We take it that the player quit while paused, so it lasts until the stop. If the resume was only late, the trial is rebuilt.
-- **Does a silence carry on across a pause?** We assume not, so each stretch of play is measured alone. A stretch that's no longer than `--max-gap` can have no sample, and the trial still be complete.
+- **Does a silence carry on across a pause?** We assume not, so each stretch of play is measured alone. A stretch that's no longer than `--max-gap` can have no sample, and the trial still be complete, as long as the sensor has a sample in another stretch.
 
 ## Rules that must always hold
 1. A trial has exactly the available samples from its start up to its stop, and none from its pauses.

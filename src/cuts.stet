@@ -47,6 +47,7 @@ pub fn cut<E>(
     (result.note.status == :complete) == every i, source in recipe.sources {
       source.has_passed(recipe.plan.stop, reached.get(source.sensor))
         and result.note.sensors[i].gaps.is_empty()
+        and (result.note.sensors[i].samples > 0 or not recipe.plan.has_play())
     }
   }
 
@@ -129,7 +130,11 @@ pub fn Note.furthest_times(self, logged: Map<Name, Int>) -> Map<Name, Int> {
 fn Note.to_json(self) -> List<u8> { (json.pretty(json.encode(self)) + "\n").into_bytes() }
 
 fn write_note(trial: Name, plan: Plan, max_gap: Size, take sensors: List<SensorNote>) -> Note {
-  is_complete = sensors.all(each => each.end is :passed(_) and each.gaps.is_empty())
+  // A sensor can miss all of the play and have no gap, if each stretch of it is short.
+  is_complete = sensors.all(each => {
+    each.end is :passed(_) and each.gaps.is_empty() and (each.samples > 0 or not plan.has_play())
+  })
+
   status: Status = if is_complete { :complete } else { :incomplete }
   Note { trial, status, start: plan.start, stop: plan.stop, pauses: plan.pauses, max_gap, sensors }
 }

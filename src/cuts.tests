@@ -40,6 +40,12 @@ test "a gap makes a trial incomplete" {
   expect note.status == :incomplete and note.sensors[0].gaps == [Span { from: 24, to: 29 }]
 }
 
+test "a sensor that missed all of the play makes a trial incomplete, even with no gap" {
+  note = cut_wrist("{walk}3 resume walk 26\n", [130]).note
+  expect note.status == :incomplete and note.sensors[0].gaps.is_empty()
+  expect cut_wrist("{walk}2 pause walk 10\n3 retract\n", [130]).note.status == :complete
+}
+
 test "a lagging sensor stops the cut, however near the end it is" {
   expect cut_wrist(walk, [110, 124, 128, 129]) fails :lagging(_)
 }

@@ -76,8 +76,9 @@ pub fn Cutter.catch_up(edit self) -> Outcome {
 
 fn Cutter.round(edit self) -> Outcome {
   // Trials are judged by this round's look at the logs.
-  claim before Cutter.gather(_, _, _, times) {
-    last Logs.refresh returned seen and identical(seen, times)
+  claim before Cutter.gather(_, _, _, times, ends) {
+    (last Logs.refresh returned seen and identical(seen, times))
+      and (last Logs.live_times returned now and identical(now, ends))
   }
 
   reached = @logs.refresh() catch e {
@@ -85,6 +86,7 @@ fn Cutter.round(edit self) -> Outcome {
     fail e
   }
 
+  live = @logs.live_times()
   @read_markers()
 
   // This comes after the reads, since they go by the path.
@@ -93,7 +95,7 @@ fn Cutter.round(edit self) -> Outcome {
   var outcome: Outcome = if @given.damaged_lines.is_empty() { :all_cut } else { :failed }
   for trial in @given.trials.keys() {
     // One trial's failure doesn't hold up the others.
-    updated = @update(trial, reached) catch e {
+    updated = @update(trial, reached, live) catch e {
       if e is Rotating(_) or tasks.is_canceled() { fail e }
       state = "can't be cut: {e}"
       if @enter(trial, state) { warn("{trial}: {state}") }
@@ -138,7 +140,12 @@ fn Cutter.reopen_trials(edit self) {
   })
 }
 
-fn Cutter.update(edit self, trial: Name, reached: Map<Name, Int>) -> Outcome {
+fn Cutter.update(
+  edit self,
+  trial: Name,
+  reached: Map<Name, Int>,
+  live: Map<Name, Time>,
+) -> Outcome {
   // A trial that has to wait keeps no folder that could still say "complete".
   claim if succeeds and result == :waiting { Output.withdraw(_, trial) returned _ }
 
@@ -147,7 +154,7 @@ fn Cutter.update(edit self, trial: Name, reached: Map<Name, Int>) -> Outcome {
     return :all_cut
   }
 
-  @cut(trial, recipes.recipe(@given, trial, @sensors), reached) catch Wait(wait) {
+  @cut(trial, recipes.recipe(@given, trial, @sensors), reached, live) catch Wait(wait) {
     @withdraw(trial, "waiting for {wait.reason()}")
     return :waiting
   }
@@ -155,19 +162,26 @@ fn Cutter.update(edit self, trial: Name, reached: Map<Name, Int>) -> Outcome {
   :all_cut
 }
 
-fn Cutter.cut(edit self, trial: Name, recipe: Recipe, reached: Map<Name, Int>) {
+fn Cutter.cut(
+  edit self,
+  trial: Name,
+  recipe: Recipe,
+  reached: Map<Name, Int>,
+  live: Map<Name, Time>,
+) {
   // What's saved is just what `gather` made, so its claims hold of the folder.
   claim before Output.publish(_, saved) {
     saved.note.trial == trial and last Cutter.gather returned made and identical(made, saved)
   }
 
+  progress = recipe.progress(reached, live)
   has_passed =
-    recipe.sources.map(source => source.has_passed(recipe.plan.stop, reached.get(source.sensor)))
+    recipe.sources.map(source => source.has_passed(recipe.plan.stop, progress.get(source.sensor)))
   inputs = Inputs { recipe, has_passed }
   if @finished.get(trial) == inputs { return }
   @finished.swap_remove(trial)
   loop {
-    cut = @gather(trial, recipe, reached) catch output.Damaged(found) {
+    cut = @gather(trial, recipe, reached, live) catch output.Damaged(found) {
       path = @out.set_aside(trial, found)
       warn("{trial}: its files have been changed, so they were moved to {path}")
       continue
@@ -185,7 +199,13 @@ fn Cutter.cut(edit self, trial: Name, recipe: Recipe, reached: Map<Name, Int>) {
 }
 
 // The trial's last cut counts as one more log, so that deleting old logs takes nothing from it.
-fn Cutter.gather(edit self, trial: Name, recipe: Recipe, reached: Map<Name, Int>) -> Cut {
+fn Cutter.gather(
+  edit self,
+  trial: Name,
+  recipe: Recipe,
+  reached: Map<Name, Int>,
+  live: Map<Name, Time>,
+) -> Cut {
   claim if succeeds {
     last cuts.cut returned made and identical(result, Cut { ..made, spares: result.spares })
   }
@@ -198,6 +218,11 @@ fn Cutter.gather(edit self, trial: Name, recipe: Recipe, reached: Map<Name, Int>
     }
   }
 
+  // Whatever else says so, a trial isn't complete while a sensor's live log ends during it.
+  claim if succeeds and result.note.status == :complete {
+    every source in recipe.sources { not source.is_during(recipe.plan, live.get(source.sensor)) }
+  }
+
   last = @out.last_cut(trial)
   if last is some(earlier) {
     for noted in earlier.note.sensors {
@@ -207,7 +232,7 @@ fn Cutter.gather(edit self, trial: Name, recipe: Recipe, reached: Map<Name, Int>
     }
   }
 
-  known = last?.note.furthest_times(reached) else reached
+  known = recipe.progress(last?.note.furthest_times(reached) else reached, live)
   var spares = Map<Name, List<Sample>>()
   cut = cuts.cut(trial, recipe, known, @max_gap, (sensor, from, to) => {
     var found = @logs.find(sensor, from, to)

@@ -4,7 +4,7 @@ import io
 import ./log_index { Extent, LogIndex, News, Rewritten }
 import ./log_order { LogEnds, Setback }
 import ./samples { Sample }
-import ./units { Name }
+import ./units { Name, Time }
 import ./warnings { warn }
 
 // How many times to look again at logs that rotate while they're being read.
@@ -73,6 +73,20 @@ pub fn Logs.refresh(edit self) -> Map<Name, Int> {
   fail Rotating {}
 }
 
+// Returns the time that each sensor's NAME.log ends with, if it has a sample.
+pub fn Logs.live_times(self) -> Map<Name, Time> {
+  var times = Map<Name, Time>()
+  for id, log in @files {
+    if log.name == live_name(id.sensor) and log.index.last_time is some(time) {
+      times[id.sensor] = time
+    }
+  }
+
+  times
+}
+
+fn live_name(sensor: Name) -> Text { "{sensor}.log" }
+
 // Returns the range of the times that each sensor's index has gained since the last call.
 pub fn Logs.take_new_times(edit self) -> Map<Name, Extent> { replace(edit @new_times, Map()) }
 
@@ -114,12 +128,11 @@ fn Logs.last_times(self) -> Map<Name, Int> {
 
 // Warns once of each log whose time goes back from another's.
 fn Logs.report_setbacks(edit self, sensor: Name, reached: Int) {
-  live_name = "{sensor}.log"
   var rotated = List<LogEnds>(), live: LogEnds? = none, latest = reached
   for id, log in @files {
     if id.sensor != sensor { continue }
     ends = log.ends() else continue
-    if log.name == live_name { live = ends } else { rotated.push(ends) }
+    if log.name == live_name(sensor) { live = ends } else { rotated.push(ends) }
   }
 
   if @last_live.get(sensor) is some(earlier) {

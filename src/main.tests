@@ -133,7 +133,9 @@ test "a clock that goes back in a new log gets a warning, and its samples go whe
     io.rename("in/ankle.log", "in/ankle.log.1")
     write_file("in/ankle.log", log(5, 15))
     warning = "trialcut: ankle.log: the time goes back, from 70 in another log to 5\n"
-    expect_once(0, "walk: cut, complete\nrun: cut, complete\n", warning)
+    expect_once(3, "walk: waiting for ankle to pass its end\nrun: cut, complete\n", warning)
+    append("ankle.log", log(45, 45))
+    expect_once(0, "walk: cut, complete\nrun: unchanged, complete\n", warning)
     expect read_file("out/trials/walk/ankle.csv") == "10,10,v\n15,15,v\n30,30,v\n"
   })
 }

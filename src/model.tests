@@ -101,7 +101,8 @@ fn Session.cut(self, trial: Trial, last: Folder?) -> Folder? {
 
     if end is :absent and not stream.is_absent(stop) { return none }
     gaps = note.gaps(instants)
-    if end is :absent or not gaps.is_empty() { note.status = "incomplete" }
+    missed_all = instants.is_empty() and pauses.sum(pause => pause.to - pause.from) < stop - start
+    if end is :absent or not gaps.is_empty() or missed_all { note.status = "incomplete" }
     crc32 = crc.crc32(0, rows)
     note.sensors.push(SensorNote { sensor, end, samples: instants.size, crc32, gaps })
     files[sensor] = rows

@@ -68,6 +68,8 @@ pub fn Plan.play(self) -> List<Span> {
   spans
 }
 
+pub fn Plan.has_play(self) -> Bool { @play().any(span => span.from < span.to) }
+
 // The markers may be in any order.
 pub fn plan(trial: [TrialMarker]) -> Plan {
   claim if succeeds {

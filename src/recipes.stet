@@ -85,6 +85,27 @@ pub fn Source.has_passed(self, stop: Time, reached: Int?) -> Bool {
   reached is some(latest) and latest >= clock.sensor_time(stop)
 }
 
+// Whether this time on the sensor's clock is between the trial's start and its stop.
+pub fn Source.is_during(self, plan: Plan, time: Time?) -> Bool {
+  @clock is some(clock) and time is some(own) and plan.start <= clock.game_time(own) < plan.stop
+}
+
+// Returns how far each sensor has got, as far as this trial goes. One whose live log ends during
+// the trial is still writing it, so a later time that it seemed to reach was garbled.
+pub fn Recipe.progress(self, furthest: Map<Name, Int>, live: Map<Name, Time>) -> Map<Name, Int> {
+  claim every each in @sources {
+    result.get(each.sensor)
+      == if each.is_during(@plan, live.get(each.sensor)) { none } else { furthest.get(each.sensor) }
+  }
+
+  var times = furthest
+  times.retain((sensor, _) => {
+    not @sources.any(each => each.sensor == sensor and each.is_during(@plan, live.get(sensor)))
+  })
+
+  times
+}
+
 // Whether the trial has a place for a sample at this time on the sensor's clock.
 pub fn Recipe.includes(self, sensor: Name, time: Time) -> Bool {
   @sources.any(each => {
