@@ -56,6 +56,18 @@ test "a damaged line is reported until it's corrected, and corrects nothing" {
   expect parse("{contents}a stop t 6\n").damaged_lines.is_empty()
 }
 
+test "the first marker can be corrected in a file that begins with a byte-order mark" {
+  expect events("\u{feff}a stop t 5\na stop t 9\n", "t") == [(:stop, 9)]
+}
+
+test "a correction counts after the zeros that a power cut left" {
+  expect parse(concat(["a pause t 5\n", [0, 0], "a retract\n"])).trials["t"].is_empty()
+}
+
+test "two ids in Latin-1 aren't taken for one" {
+  expect parse(concat([[0xe8], " pause t 5\n", [0xe9], " pause t 9\n"])).trials["t"].size == 2
+}
+
 test "any bytes can be read" (contents: List<u8>) {
   expect parse(contents).damaged_lines.size <= contents.count(byte => byte == '\n')
 }

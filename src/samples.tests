@@ -4,6 +4,7 @@ test "a line is a time, a comma and some values" {
   expect parse_line("-12,0.5,up") == :sample(-12, "0.5,up")
   expect parse_line("12,0.5\r") == :sample(12, "0.5")
   expect parse_line(concat([[0, 0], "12,0.5"])) == :sample(12, "0.5")
+  expect parse_line("\u{feff}12,0.5") == :sample(12, "0.5")
   expect parse_line(each("", "\r", "# time,x")) is :blank
 }
 
