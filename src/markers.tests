@@ -68,6 +68,23 @@ test "two ids in Latin-1 aren't taken for one" {
   expect parse(concat([[0xe8], " pause t 5\n", [0xe9], " pause t 9\n"])).trials["t"].size == 2
 }
 
+fn id_from(bytes: [u8]) -> List<u8> {
+  concat(["m", bytes.filter(byte => not byte.is_space() and byte is not 0 | '#')])
+}
+
+test "a line corrects another just when their ids have the same bytes" (a: List<u8>, b: List<u8>) {
+  (first, second) = (id_from(a), id_from(each(a, b, a.map(byte => byte ^ 1))))
+  unseen = ["", "\u{feff}", "\u{0}\u{0}", "\u{0}\u{feff}"]
+  markers = parse(concat([each(unseen), first, " stop t 1\n", each(unseen), second, " retract\n"]))
+  expect markers.damaged_lines.is_empty() and markers.trials["t"].is_empty() == (first == second)
+}
+
+test "zeros anywhere inside a line make it damaged" {
+  line = "m1 stop t 12"
+  at = each(1..=line.size)
+  expect parse("{line[..at]}\u{0}{line[at..]}\n") == Markers { damaged_lines: [1] }
+}
+
 test "any bytes can be read" (contents: List<u8>) {
   expect parse(contents).damaged_lines.size <= contents.count(byte => byte == '\n')
 }
