@@ -1,5 +1,6 @@
 // Reads the game's markers. Each line begins with an id, and a later line with the same id corrects
 // an earlier one.
+import ./lines
 import ./units { Name, Span, Time }
 
 pub type Event = start | pause | resume | stop
@@ -22,21 +23,23 @@ pub data Markers {
 
 type Marker = trial(Name, TrialMarker) | clock(Name, ClockPoint) | absent(Name, Span) | retracted
 
+// Ids are compared as bytes, since the game needn't write UTF-8.
+type Id = List<u8>
+
 pub fn parse(contents: [u8]) -> Markers {
-  var markers = Markers {}, latest = Map<Text, Marker>(), damaged = Map<Text, Int>()
+  var markers = Markers {}, latest = Map<Id, Marker>(), damaged = Map<Id, Int>()
 
   // A last line with no newline is still being written, and its time may be missing some digits.
   (whole_lines, some(_)) = contents.cut_last('\n') else return markers
-  text = whole_lines.utf8_lossy()
-  for index, line in text.lines() {
-    words = line.cut('#').0.words().list()
-    id = words.first() else continue
-    if parse_marker(words[1..]) is some(marker) {
+  for index, line in whole_lines.split('\n').list() {
+    text = lines.content(line).cut('#').0
+    id = text.words().first() else continue
+    if not id.has(0) and parse_marker(text.utf8_lossy().words().list()[1..]) is some(marker) {
       if marker is :trial(name, _) { markers.trials.put(name, []) }
       latest.put(id, marker)
       damaged.swap_remove(id)
     } else {
-      damaged.put(id, index + 1)
+      damaged.put(id.cut(0).0, index + 1)  // A correction couldn't name an id with zeros.
     }
   }
 

@@ -1,5 +1,6 @@
 // A sensor's samples: how they're written, and which of them belong to a trial.
 import ./clocks { SensorClock }
+import ./lines
 import ./plans { Plan }
 import ./units { Time }
 
@@ -10,9 +11,7 @@ pub type Line = sample(Time, [u8]) | blank | damaged
 
 // Reads a line of a log, without its LF.
 pub fn parse_line(line: [u8]) -> Line {
-  // When a log is emptied under a writer that doesn't append, its next line follows a hole.
-  start = line.find_where(byte => byte != 0) else return :blank
-  text = line[start..].strip_suffix("\r") else line[start..]
+  text = lines.content(line)
   if text.is_empty() or text.starts_with("#") { return :blank }
   (digits, some(values)) = text.cut(',') else return :damaged
   time = units.parse_time(digits) else return :damaged
