@@ -414,6 +414,16 @@ test "the watcher adds a late sample at a trial's first instant" with scenarios 
   })
 }
 
+test "the watcher still withdraws a trial after outdated/ has been tidied away" with scenarios {
+  in_session(() => {
+    watcher = start_watcher()
+    io.remove("out/outdated")
+    withdrawn = "run: moved to outdated/\nrun: waiting for ankle, wrist to pass its end\n"
+    expect_after(watcher, withdrawn, () => append("markers.txt", "m6 stop run 90\n"))
+    expect note_of("run") is none
+  })
+}
+
 test "the watcher undoes a correction that was saved by a rebuild that then failed" with scenarios {
   in_session(() => {
     watcher = start_watcher()
