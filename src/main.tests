@@ -424,6 +424,30 @@ test "the watcher still withdraws a trial after outdated/ has been tidied away" 
   })
 }
 
+fn output_paths() -> List<Text> { io.walk("out", _ => true).map(entry => entry.name) }
+
+test "the watcher puts back whatever is removed from the top of its folder" with scenarios {
+  is_removed = List.filled_by(3, _ => each(false, true))
+  in_session(() => {
+    watcher = start_watcher()
+    paths = output_paths()
+    for at, name in io.list_names("out") {
+      if is_removed[at] { io.remove_tree("out/{name}") }
+    }
+
+    wait(3s)
+    expect output_paths() == paths and watcher.stderr() == ""
+  })
+}
+
+test "the watcher stops if its whole output folder is removed" with scenarios {
+  in_session(() => {
+    watcher = start_watcher()
+    io.remove_tree("out")
+    expect watcher.wait_for_exit(5s) == 1 and watcher.stderr().contains("output folder was removed")
+  })
+}
+
 test "the watcher undoes a correction that was saved by a rebuild that then failed" with scenarios {
   in_session(() => {
     watcher = start_watcher()
