@@ -33,4 +33,4 @@ SPEC.md is a brief, so the file formats in README.md are this program's own. The
 - A folder in trials/ that no line of markers.txt names is left alone. One that's removed is cut again.
 - An output folder belongs to one session's path, which is in its session.txt, and to one watcher at a time. A new session at the same path needs a new output folder.
 - The watcher reports a failure once, and keeps trying. A trial that can't be saved keeps its old folder, and doesn't hold up the others. A log that can't be read holds up all of them.
-- The watcher exits with 1 if the session's folder is removed or moved, or if SESSION comes to name another folder, as when it's a link that's changed.
+- The watcher exits with 1 if the session's folder is removed or moved, or if SESSION comes to name another folder, as when it's a link that's changed. It also does if OUT is removed, but it makes trials/, outdated/ and session.txt again.

@@ -91,6 +91,7 @@ fn Cutter.round(edit self) -> Outcome {
 
   // This comes after the reads, since they go by the path.
   @check_session()
+  @out.prepare()
   @reopen_trials()
   var outcome: Outcome = if @given.damaged_lines.is_empty() { :all_cut } else { :failed }
   for trial in @given.trials.keys() {

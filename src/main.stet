@@ -48,7 +48,7 @@ fn run(options: Options) -> u8 {
         1,
         "trialcut: {place} is another session's. If this one has just moved, remove session.txt there",
       )
-      io.Error(reason) => fail reason
+      else => fail e
     }
   }
 

@@ -16,7 +16,7 @@ const damaged = "damaged"
 
 const session_file = "session.txt"
 
-pub type Output { folder: io.Folder, lock: io.Lock }
+pub type Output { folder: io.Folder, lock: io.Lock, session_line: Text }
 
 // Another watcher has the folder.
 pub data InUse {}
@@ -24,20 +24,37 @@ pub data InUse {}
 // The folder has another session's trials, whose samples a rebuild would mix with this one's.
 pub data OtherSession {}
 
+// The lock went with the folder, so another watcher may have its path by now.
+pub data OutputGone {}
+
+pub OutputGone is Shown {
+  fn text(self) -> LogLine { "the output folder was removed" }
+}
+
 // `session` is the real path of the session's folder.
 pub fn Output.open(path: Path, session: Str) -> Output {
   folder = io.Folder.open_or_create(path)
 
   // The system releases the lock however this process ends, so it's never left stale.
   lock = folder.lock(0s) catch io.Error { reason: :busy, .. } { fail InUse {} }
-  if not folder.exists(session_file) { folder.save(session_file, "{session}\n") }
-  if folder.read(session_file) != "{session}\n".bytes { fail OtherSession {} }
-  for shelf in [current, outdated] {
-    folder.make_folders(shelf)
-    recover(folder.subfolder(shelf))
-  }
+  output = Output { folder, lock, session_line: "{session}\n" }
+  output.prepare()
+  if output.folder.read(session_file) != output.session_line.bytes { fail OtherSession {} }
+  output.folder.sync()  // A run may have been killed just after it made the shelves.
+  for shelf in [current, outdated] { recover(output.folder.subfolder(shelf)) }
+  output
+}
 
-  Output { folder, lock }
+// Makes what the folder lacks, since someone may tidy it at any time.
+pub fn Output.prepare(self) {
+  {
+    if not @folder.exists(session_file) { @folder.save(session_file, @session_line) }
+    for shelf in [current, outdated] {
+      if not @folder.exists(shelf) { @folder.make_folders(shelf) }
+    }
+  } catch io.Error { reason: :missing, .. } {
+    fail OutputGone {}
+  }
 }
 
 // A run that was killed may have left a draft, or a move that isn't on the disk yet.
