@@ -144,6 +144,13 @@ test "a rotated log can have a number or a date, before or after its ending" {
   expect logs.refresh()["wrist"] == 1 and warnings().is_empty()
 }
 
+test "a log that's rotated to a name with a date before the dot gets a warning" {
+  var logs = wrist_logs()
+  append("wrist-20270107.log", "1,a\n")
+  _ = logs.refresh()
+  expect warnings().size == 1
+}
+
 test "a folder with a log's name is skipped" {
   var logs = wrist_logs()
   io.make_folders("in/wrist.log.1")
