@@ -151,6 +151,23 @@ test "a log that's rotated to a name with a date before the dot gets a warning" 
   expect warnings().size == 1
 }
 
+test "wherever a log's name gets a number or a date, it's either read or warned of" {
+  var logs = wrist_logs()
+  stamp = each("", ".", "-", "_") + each("2", "2027-01-07T09:30:00Z") + each("", "-")
+  name = each("{stamp}wrist.log", "wrist{stamp}.log", "wrist.log{stamp}", "wrist{stamp}")
+  append(name, "1,a\n")
+  _ = logs.refresh()
+  is_read = logs.refresh().has("wrist")
+  expect warnings().count(warning => warning.contains(name)) == if is_read { 0 } else { 1 }
+}
+
+test "one sensor's log isn't taken for another's rotated one" {
+  io.make_folders("in")
+  var logs = Logs.new("in", ["wrist", "wrist-2"])
+  append("wrist-2.log", "1,a\n")
+  expect logs.refresh() == Map.of_pairs([("wrist-2", 1)]) and warnings().is_empty()
+}
+
 test "a folder with a log's name is skipped" {
   var logs = wrist_logs()
   io.make_folders("in/wrist.log.1")
