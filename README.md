@@ -31,7 +31,7 @@ kill $!
 ## The session's folder
 Times are whole microseconds, of up to 18 digits. A trial's or a sensor's name is up to 100 ASCII letters, digits, `-` or `_`. A line counts once its newline has been written. CR LF and a byte-order mark are fine.
 
-**NAME.log** has a sensor's samples in time order, one `TIME,VALUES` to a line, on the sensor's own clock. The values are copied as they are, and a line that begins with `#` is a comment. Rotate a log between lines, by renaming it or by copying and emptying it, to a name with a number or a date, such as wrist.log.1, wrist.1.log or wrist.log-20270107. Compressed logs aren't read, so keep a log as it is until its trials are cut.
+**NAME.log** has a sensor's samples in time order, one `TIME,VALUES` to a line, on the sensor's own clock. The values are copied as they are, and a line that begins with `#` is a comment. Rotate a log between lines, by renaming it or by copying and emptying it, to a name with a number or a date after its first dot, such as wrist.log.1, wrist.1.log or wrist.log-20270107. A name such as wrist-2.log could be another sensor's, so it's skipped with a warning. Compressed logs aren't read, so keep a log as it is until its trials are cut.
 
 **markers.txt** is only ever added to. Markers can come in any order, and each begins with an id, which is any word. **To correct a marker, write it again with the same id.** `#` begins a comment.
 

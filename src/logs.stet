@@ -163,17 +163,29 @@ fn have_same_names(a: Listing, b: Listing) -> Bool {
 fn Logs.list(edit self) -> Listing {
   var listing: Listing = Map()
   for entry in io.list(@folder) {
-    (stem, some(ending)) = entry.name.cut('.') else continue
-    sensor = @sensors.first_where(name => name == stem) else continue
-    if not ending.contains("log") { continue }
-    if entry.stat.kind == :file and is_log_ending(ending) {
-      listing[FileId { sensor, device: entry.stat.device, inode: entry.stat.inode }] = entry
-    } else if @skipped.add(entry.name) {
-      warn("{entry.name} isn't a plain log, so it's skipped")
+    if @sensors.first_where(name => is_named_for(name, entry.name)) is some(sensor) {
+      if entry.stat.kind == :file and is_log_ending(entry.name.trim_prefix(sensor)) {
+        listing[FileId { sensor, device: entry.stat.device, inode: entry.stat.inode }] = entry
+      } else if @skipped.add(entry.name) {
+        warn("{entry.name} isn't a plain log, so it's skipped")
+      }
+    } else if entry.stat.kind == :file
+        and @sensors.first_where(name => may_be_log_of(name, entry.name)) is some(sensor)
+        and @skipped.add(entry.name) {
+      warn("{entry.name} is skipped. If it's {sensor}'s, give it a name such as {sensor}.log.1")
     }
   }
 
   listing
+}
+
+fn is_named_for(sensor: Name, file_name: Str) -> Bool {
+  file_name.cut('.') is (stem, some(ending)) and stem == sensor and ending.contains("log")
+}
+
+// A name such as wrist-2.log could be a rotated log, or else another sensor's.
+fn may_be_log_of(sensor: Name, file_name: Str) -> Bool {
+  file_name.cut_text(sensor) is (start, some(end)) and is_log_ending(start + end)
 }
 
 // Rotation adds a number or a date, before or after "log". Other letters mean something like .gz.

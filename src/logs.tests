@@ -65,6 +65,7 @@ test "other files are left alone, with one warning if they look like a sensor's"
   expect logs.refresh() == Map.of_pairs([("wrist", 1)]) and logs.times() == [1, 2]
   expect Stderr.bytes.utf8_lossy().lines() == [
     "trialcut: wrist.log.1.gz isn't a plain log, so it's skipped",
+    "trialcut: wrist2.log is skipped. If it's wrist's, give it a name such as wrist.log.1",
     "trialcut: wrist.log, line 2: this isn't a sample, so it's skipped (2 in all)",
     "trialcut: wrist.log, line 3: the time goes back",
   ]
