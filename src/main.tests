@@ -319,6 +319,7 @@ test "a wrong command line is refused" with scenarios {
     expect run_command("in out").exit_code == 2
     expect run_command("in out --sensor ../wrist").exit_code == 2
     expect run_command("in out --sensor wrist --max-gap 0s").exit_code == 2
+    expect run_command("in out --sensor wrist --max-gap 99999999h").exit_code == 2
     expect run_command("in in --sensor wrist").exit_code == 2
     expect run_command("nowhere out --sensor wrist")
       == CommandResult { exit_code: 1, stderr: "trialcut: \"nowhere\": no such file or folder\n" }
