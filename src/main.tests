@@ -326,6 +326,19 @@ test "a wrong command line is refused" with scenarios {
   })
 }
 
+test "a --max-gap of any size is either refused or in the note" with scenarios {
+  micros = (1 << each(1..=62)) + each(0, 1)
+  in_session(() => {
+    result = run_command("in out --sensor ankle --max-gap {micros}us --once")
+    if micros <= 1 << 56 {
+      expect result.exit_code == 0
+      expect note_of("run") is some(note) and note.contains("\"max_gap\": {micros},")
+    } else {
+      expect result.exit_code == 2
+    }
+  })
+}
+
 // Expects the watcher to print just this within half a second of the change, which is before its
 // next poll.
 fn expect_after(watcher: HostProcess, printed: Str, change: fn() fails io.Error) {
