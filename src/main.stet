@@ -29,7 +29,9 @@ Options is cli.Cli {
 }
 
 type Sensors = List<Name> where it.size > 0
-type MaxGap = Duration where it > 0s, "must be more than 0"
+
+type MaxGap = Duration
+  where it > 0s, "must be more than 0", it.micros() <= Size.largest(), "is too long"
 
 fn run(options: Options) -> u8 {
   (session, out_path) = (options.session.path(), options.out.path())
