@@ -27,7 +27,10 @@ pub table Unplanned | reason: Str {
 }
 
 pub fn Plan.includes(self, time: Int) -> Bool {
-  @start <= time < @stop and not @pauses.any(pause => pause.has(time))
+  claim result == @is_playing(time)
+
+  next = @pauses.partition_point(pause => pause.to <= time)
+  @start <= time < @stop and not (@pauses.get(next) is some(pause) and pause.has(time))
 }
 
 pub spec fn Plan.is_playing(self, time: Int) -> Bool {
