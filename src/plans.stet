@@ -71,7 +71,13 @@ pub fn Plan.play(self) -> List<Span> {
   spans
 }
 
-pub fn Plan.has_play(self) -> Bool { @play().any(span => span.from < span.to) }
+pub fn Plan.has_play(self) -> Bool {
+  claim result == any time: Int { @is_playing(time) }
+
+  stretches = @play()
+  prove every span in stretches { span.from == span.to or @is_playing(span.from) }
+  stretches.any(span => span.from < span.to)
+}
 
 // The markers may be in any order.
 pub fn plan(trial: [TrialMarker]) -> Plan {
