@@ -31,7 +31,7 @@ kill $!
 ## The session's folder
 Times are whole microseconds, of up to 18 digits. A trial's or a sensor's name is up to 100 ASCII letters, digits, `-` or `_`. A line counts once its newline has been written. CR LF and a byte-order mark are fine.
 
-**NAME.log** has a sensor's samples in time order, one `TIME,VALUES` to a line, on the sensor's own clock. The values are copied as they are, and a line that begins with `#` is a comment. Rotate a log between lines, by renaming it or by copying and emptying it, to a name with a number or a date after its first dot, such as wrist.log.1, wrist.1.log or wrist.log-20270107. A name such as wrist-2.log could be another sensor's, so it's skipped with a warning. Compressed logs aren't read, so keep a log as it is until its trials are cut.
+**NAME.log** has a sensor's samples in time order, one `TIME,VALUES` to a line, on the sensor's own clock. The values are copied as they are, and a line that begins with `#` is a comment. Rotate a log between lines, by renaming it or by copying and emptying it, to a name with a number or a date after its first dot, such as wrist.log.1, wrist.1.log or wrist.log-20270107. A name such as wrist-2.log could be another sensor's, so it's skipped with a warning. Compressed logs aren't read, so keep a log as it is until its trials are cut, and no correction will make them longer.
 
 **markers.txt** is only ever added to. Markers can come in any order, and each begins with an id, which is any word. **To correct a marker, write it again with the same id.** `#` begins a comment.
 
@@ -47,7 +47,7 @@ Times are whole microseconds, of up to 18 digits. A trial's or a sensor's name i
 | Path | Contents |
 |-|-|
 | trials/TRIAL/SENSOR.csv | `GAME_TIME,SENSOR_TIME,VALUES` for each sample, in order, with no header. |
-| trials/TRIAL/note.json | The start, stop and pauses. For each sensor, whether it passed the end or was absent, its gaps in game time, and its file's count and CRC-32. `status` is `complete` if every sensor passed the end with no gap, and otherwise `incomplete`. |
+| trials/TRIAL/note.json | The start, stop and pauses. For each sensor, whether it passed the end or was absent, its gaps in game time, and its file's count and CRC-32. `status` is `complete` if every sensor passed the end, has no gap and, unless it was all paused, has a sample. Otherwise it's `incomplete`. |
 | trials/TRIAL/SENSOR.spare | Only there if a correction left out samples that no log had any more. They aren't part of the trial, but a later correction can bring them back. It's in a log's format. |
 | outdated/TRIAL/ | The last version of a trial that was retracted, or that a correction has made wait again. |
 | damaged/TRIAL.N/ | A trial's folder that didn't match its checksums, and was set aside. |
@@ -65,14 +65,15 @@ These are about the calls that succeed. That a good session does get its trials 
 | **Its samples.** A cut asks for each sensor's samples over exactly the trial's times. The sensor's CSV has a row for each one found that's in play, in order and once each, and nothing else. The note has their count. A sensor with no clock has an empty file. | Finding the samples, in the logs and in the last cut. |
 | **Its gaps.** Every silence in play that's longer than the limit is inside a gap in the note, and every gap there is such a silence. | That the gaps are in order and listed once, the checksums, and the note's JSON. |
 | **Alignment** keeps samples in order, and its rounding moves none across a trial's edge. | Which clock markers are used, and the value of an aligned time. |
-| **Waiting.** A trial is cut only if every sensor has passed its stop or has a marker that declares it absent then. It's marked complete exactly when every sensor has passed and there's no gap. Nothing that such a sensor goes on to write, in time order, can be aligned to before the stop. | Moving a trial to outdated/ when it has to wait again. The proof only shows that the move is asked for. |
+| **Waiting.** A trial is cut only if every sensor has passed its stop or has a marker that declares it absent then. It's marked complete exactly when every sensor has passed, has no gap, and has a sample if there was any play. It's never marked complete while a sensor's NAME.log ends during it. Nothing that a sensor writes after it has passed, in time order, can be aligned to before the stop. | Finding where NAME.log ends. Moving a trial to outdated/ when it has to wait again. The proof only shows that the move is asked for. |
 | **"Passed"** rests on the last sample indexed in one of that sensor's logs, or on the trial's last note, and no note is made with a time that's ahead of both. Only a whole line that's a sample moves a log's time, and that time counts only after another pass over the logs. | Reading the logs' bytes, telling a sample from other lines, reading the note back, and that the second pass is enough to miss no sample in a rotation. |
-| **Saving.** Only a cut that was made as above is published, and it's written only by the library call that saves a whole folder. | That the swap survives a crash or a power cut, and that just the affected trials are rebuilt. That includes comparing a cut with its folder, and the watcher's skipping of trials that nothing has changed for. |
+| **Spares.** Of the samples saved with a trial, each one that a rebuild leaves out is either found in a log or picked as a spare. | That every rebuild looks for spares, saves them and reads them back. |
+| **Saving.** Only a cut that was made as above is published, and it's written only by the library call that saves a whole folder. | That the folder gets all of the cut's files, that the swap survives a crash or a power cut, and that just the affected trials are rebuilt. That includes comparing a cut with its folder, and the watcher's skipping of trials that nothing has changed for. |
 
 ## What's only tested
-That's the second column, and the warnings, the exit codes and the output folder's lock.
+That's the second column, and the warnings, the exit codes, the output folder's lock, and keeping two sessions apart.
 
-src/main.tests compares the running watcher's files and notes with a plain model's, and checks that an unchanged trial isn't written again. It does so under drift, with several pauses, absences that end, corrected markers, kills, and logs that rotate or are deleted. It also rotates the logs before each file operation in turn, and injects power cuts and disk errors. test/live.py runs the built program beside real writers, and test/large.sh runs it on an hour of logs.
+src/main.tests compares the running watcher's files and notes with a plain model's, and checks that an unchanged trial isn't written again. It does so under drift, with several pauses, absences that end, corrected markers, kills, and logs that rotate or are deleted. It also rotates the logs, or replaces the session, before each file operation in turn, and injects garbled times, power cuts and disk errors. test/live.py runs the built program beside real writers, and test/large.sh runs it on an hour of logs.
 
 ## What's checked at run time
 Samples that are read again, from a log or an earlier cut, are checked against their checksum. note.json has no checksum of its own, so an edit that leaves it well formed is believed.
