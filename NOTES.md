@@ -3,7 +3,7 @@
 ## Open questions
 SPEC.md is a brief, so the file formats in README.md are this program's own. These choices are the ones that the owner may want to change.
 
-- **Can a sensor's clock restart during a session?** We assume not. If it does, each sample goes where its time says, so trials on both sides of the restart get both runs' samples, and can still be complete. The watcher only warns, once the log's time goes back. The alternative is to hold up that sensor's trials, or to have a marker that begins a new run.
+- **Can a sensor's clock restart during a session?** We assume not. If it does, each sample goes where its time says, so trials on both sides of the restart get both runs' samples, and can still be complete. The watcher only warns, once the log's time goes back, and can miss that between two rotated logs that don't overlap. The alternative is to hold up that sensor's trials, or to have a marker that begins a new run.
 - **Can a sample's time be garbled?** A sensor has passed a time once one of its logs ends with a sample at or after it, or if the trial's last note says so, unless NAME.log ends during the trial. So a time that jumps ahead gets trials cut early, with their gaps noted. While it's the last line, or NAME.log is empty, a trial that's short by up to `--max-gap` can be complete. The alternative is to wait for two samples after the stop.
 - **Will the lab reuse a session's path?** We assume that it then uses a new output folder. Otherwise, trials with the same name get both sessions' samples, with no warning. The alternative is to refuse a markers.txt that doesn't begin as it did.
 - **Should a trial take samples from another trial's folder?** It doesn't. So if the edge between two trials moves after their logs are gone, the longer one gets a gap. Copying the other's SENSOR.spare into the session, as a rotated log, fills it.
