@@ -4,15 +4,7 @@
 SPEC.md is a brief, so the file formats in README.md are this program's own. These choices are the ones that the owner may want to change.
 
 - **Can a sensor's clock restart during a session?** We assume not. If it does, each sample goes where its time says, so trials on both sides of the restart get both runs' samples, and can still be complete. The watcher only warns, once the log's time goes back, and can miss that between two rotated logs that don't overlap. The alternative is to hold up that sensor's trials, or to have a marker that begins a new run.
-- **Can a sample's time be garbled?** A sensor has passed a time once one of its logs ends with a sample at or after it, or if the trial's last note says so, unless NAME.log ends during the trial. So a time that jumps ahead gets trials cut early, with their gaps noted. While it's the last line, or NAME.log is empty, a trial that's short by up to `--max-gap` can be complete. The alternative is to wait for two samples after the stop.
 - **Will the lab reuse a session's path?** We assume that it then uses a new output folder. Otherwise, trials with the same name get both sessions' samples, with no warning. The alternative is to refuse a markers.txt that doesn't begin as it did.
-- **Should a trial take samples from another trial's folder?** It doesn't. So if the edge between two trials moves after their logs are gone, the longer one gets a gap. Copying the other's SENSOR.spare into the session, as a rotated log, fills it.
-- **Can a sensor write the same time and values twice?** We assume not, and keep one, which is how a log and its copy are merged. A sensor with a coarse clock would lose its repeats. With different values both are kept, in the order of their bytes.
-- **Does note.json need a checksum?** It has none. With a sensor's logs gone, an edit to its `passed` time is believed.
-- **Who declares a sensor absent?** The game or the operator does, with a marker. No timeout does, since a timeout can't tell a slow sensor from a dead one.
-- **What if a correction makes a finished trial wait again,** as when its stop moves past a lagging sensor? Its folder would be too short and still say "complete", so it moves to outdated/ until the trial can be cut.
-- **Is a pause with no resume a mistake?** We take it that the player quit while paused, so it lasts until the stop. If the resume was only late, the trial is rebuilt.
-- **Does a silence carry on across a pause?** We assume not, so each stretch of play is measured alone. A complete trial can lack up to `--max-gap` of samples on each side of a pause, or all of a stretch that short. The alternative is to add up the play on both sides.
 
 ## Rules that must always hold
 1. A trial has exactly the available samples from its start up to its stop, and none from its pauses.
@@ -27,10 +19,11 @@ SPEC.md is a brief, so the file formats in README.md are this program's own. The
 - A line that isn't a sample is skipped with a warning, and so is a log that's a link or is compressed. Neither changes the exit code. An unfinished last line is never a sample, even in a rotated log.
 - A time that goes back gets a warning if it's within a log, if NAME.log is behind another log or behind what it had before it was emptied, or if two rotated logs overlap. Rotated logs' names don't give their order, and two that begin with the same sample are taken for copies.
 - A line that isn't a marker is skipped with a warning, and corrects nothing. It stops counting as an error once a good line has its id.
-- A trial waits if it has two starts or two stops, if its stop isn't after its start, or if its pauses and resumes don't alternate. Pauses outside it are clipped.
+- A trial waits if it has two starts or two stops, if its stop isn't after its start, or if its pauses and resumes don't alternate. Pauses outside it are clipped, and one with no resume lasts until the stop.
+- A sensor has passed a trial's stop once one of its logs ends with a sample at or after it, or if the trial's last note says so, unless NAME.log ends during the trial.
 - Aligned times are rounded down. Before a sensor's first clock marker and after its last, that marker's offset is used. So a new clock marker can rebuild the trials since the one before it.
 - Clock markers whose two times don't both rise hold up only the trials that they surround.
-- An absent sensor's samples are still included, if it has a clock marker. The trial is rebuilt as it catches up.
+- Only a marker declares a sensor absent, and no timeout does. An absent sensor's samples are still included, if it has a clock marker. The trial is rebuilt as it catches up.
 - A rebuild takes samples from the logs and from the trial's own last cut and spares, but not from another trial's. A sample that's left out while a log has it isn't kept as a spare, so it can only come back while that log exists. To get rid of samples that were wrong, mend the logs and remove the trial's folder.
 - If one of a trial's files is damaged, its whole folder is set aside, and it's cut again from the logs alone.
 - A trial that has samples from a sensor isn't rebuilt without that sensor's `--sensor`, or without a clock marker for it.

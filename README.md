@@ -56,6 +56,12 @@ A gap is more than `--max-gap` of play with no sample and no pause. A rebuild sw
 
 An hour of three 1 kHz sensors is cut into 600 trials in about 3 s, with 13 MB of memory. A trial is held in memory while it's cut, at about 120 bytes for a short sample.
 
+## Limits
+- **Identical lines are one sample,** which is how a log and its copy are merged. So a sensor with a coarse clock loses its repeats. Lines with the same time and different values are all kept, in the order of their bytes.
+- **Silence on both sides of a pause isn't added up.** Each stretch of play is measured alone, so a complete trial can lack up to `--max-gap` of samples on each side of a pause, or all of a stretch that short.
+- **A garbled last line can make a trial complete too early,** since one sample at or after the stop is enough to pass it. While a time that jumps ahead is the last that the sensor wrote, a trial that's short by up to `--max-gap` can be complete.
+- **A trial takes no samples from another's folder.** If the edge between two moves after their logs are gone, the longer one gets a gap. To fill it, copy the other's SENSOR.spare into the session as a rotated log.
+
 ## What's proved
 These are about the calls that succeed. That a good session does get its trials cut, and without a panic, is only tested.
 
