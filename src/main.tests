@@ -314,6 +314,79 @@ test "one session's trials aren't mixed with another's" with scenarios {
   })
 }
 
+// One trial, t, from one sensor, w.
+const one_trial = "c clock w 0 0\na start t 100\nb stop t 200\n"
+const first_run = "100,a\n120,a\n140,a\n160,a\n180,a\n200,a\n"
+const second_run = "105,b\n125,b\n145,b\n165,b\n185,b\n205,b\n"
+const first_rows = "100,100,a\n120,120,a\n140,140,a\n160,160,a\n180,180,a\n"
+const t_is_cut = CommandResult { exit_code: 0, stdout: "t: cut, complete\n" }
+const t_clashes = "t: waiting for the samples from w to agree\n"
+
+// Writes these files in the session's folder, and runs once.
+fn cut_with(files: [(Str, Str)]) -> CommandResult {
+  for (name, contents) in files { write_file("in/{name}", contents) }
+  run_command("in out --sensor w --once")
+}
+
+fn after_first_run(scene: fn()) {
+  scenarios.run(main, autostart: false, () => {
+    expect cut_with([("markers.txt", one_trial), ("w.log", first_run)]) == t_is_cut
+    expect read_file("out/trials/t/w.csv") == first_rows
+    scene()
+  })
+}
+
+test "a restarted clock holds up a finished trial until its log is taken away" with scenarios {
+  after_first_run(() => {
+    note = note_of("t")
+    expect cut_with([("w.log", "5,b\n25,b\n45,b\n65,b\n85,b\n{second_run}")])
+      == CommandResult { exit_code: 3, stdout: "t: moved to outdated/\n{t_clashes}" }
+    expect read_file("out/outdated/t/w.csv") == first_rows
+    expect read_file("out/outdated/t/note.json") == note and note_of("t") is none
+    expect cut_with([("w.log", "220,a\n")]) == t_is_cut
+    expect read_file("out/trials/t/w.csv") == first_rows
+  })
+}
+
+test "two runs in one log hold up only the trial that has both" with scenarios {
+  scenarios.run(main, autostart: false, () => {
+    result = cut_with([
+      ("markers.txt", "{one_trial}d start u 0\ne stop u 100\n"),
+      ("w.log", "0,a\n20,a\n40,a\n60,a\n80,a\n{first_run}{second_run}"),
+    ])
+
+    expect result.exit_code == 3 and result.stdout == "{t_clashes}u: cut, complete\n"
+  })
+}
+
+test "a rotation, a copy and a stray line are no clash" with scenarios {
+  scenarios.run(main, autostart: false, () => {
+    result = cut_with([
+      ("markers.txt", one_trial),
+      ("w.log.3", "100,a\n110,a\n120,a\n120,b\n"),
+      ("w.log.2", "100,a\n110,a\n"),
+      ("w.log", "120,c\n120,d\n170,stray\n140,a\n180,a\n200,a\n"),
+    ])
+
+    expect result.exit_code == 0 and result.stdout == t_is_cut.stdout
+    expect read_file("out/trials/t/w.csv")?.lines().size == 9
+  })
+}
+
+test "a clash comes after a lagging sensor, and outlasts its being declared absent" with scenarios {
+  scenarios.run(main, autostart: false, () => {
+    lagging = cut_with([
+      ("markers.txt", one_trial),
+      ("w.log.1", "100,a\n120,a\n140,a\n"),
+      ("w.log", "100,b\n120,b\n140,b\n"),
+    ])
+
+    expect lagging.stdout == "t: waiting for w to pass its end\n"
+    absent = cut_with([("markers.txt", "{one_trial}x absent w 0\n")])
+    expect absent.exit_code == 3 and absent.stdout == t_clashes
+  })
+}
+
 test "a wrong command line is refused" with scenarios {
   in_session(() => {
     expect run_command("in out").exit_code == 2
