@@ -682,6 +682,10 @@ type Step =
   | rename_log(Sensor)
   | copy_and_empty_log(Sensor)
   | delete_oldest_log(Sensor)
+  | copy_log(Sensor)
+  | empty_log(Sensor)
+  | restart_clock(Sensor, Instant)
+  | remove_outdated(Trial)
   | mark(Trial, Kind, Slot, Instant)
   | retract(Trial, Kind, Slot)
   | set_clock(Sensor, Slot, game: Instant, ahead: Shift)
@@ -709,8 +713,9 @@ fn take_step(edit session: Session, step: Step) {
     :write(sensor, count, spacing) => for _ in 0..count {
       edit stream = session.streams[sensor]
       stream.now += spacing
-      stream.logs[stream.logs.size - 1].push(stream.now)
-      append("{sensor.name}.log", "{stream.now},{sensor.name}\n")
+      values = "{sensor.name}{stream.restarts}"
+      stream.logs[stream.logs.size - 1].push(model.Sample { time: stream.now, values })
+      append("{sensor.name}.log", "{stream.now},{values}\n")
     }
     :rename_log(sensor) => {
       io.rename("in/{sensor.name}.log", make_room(edit session, sensor))
@@ -724,6 +729,25 @@ fn take_step(edit session: Session, step: Step) {
       if session.streams[sensor].logs.size == 1 { take_step(edit session, :rename_log(sensor)) }
       session.streams[sensor].logs.remove(0)
       io.remove("in/{sensor.name}.log.{session.streams[sensor].logs.size}")
+    }
+    :copy_log(sensor) => {
+      io.copy_file("in/{sensor.name}.log", make_room(edit session, sensor))
+      edit logs = session.streams[sensor].logs
+      logs[logs.size - 1] = logs[logs.size - 2]
+    }
+    :empty_log(sensor) => {
+      edit logs = session.streams[sensor].logs
+      logs[logs.size - 1].clear()
+      io.open_to_write("in/{sensor.name}.log").resize(0)
+    }
+    :restart_clock(sensor, time) => {
+      session.streams[sensor].now = time
+      session.streams[sensor].restarts += 1
+    }
+    :remove_outdated(trial) => if session.outdated.swap_remove(trial) is not none {
+      session.only_copies.retain((id, _) => id.0 != trial)
+      io.remove_tree("out/outdated/{trial.name}")
+      wait(2s)  // Only the watcher's poll sees this.
     }
     :mark(trial, kind, slot, time) => {
       session.marks[(trial, kind, slot)] = time
@@ -827,7 +851,10 @@ fn compare_with_model(steps: [Step]) {
         }
       }
 
-      expect watcher.stderr() == ""
+      restarted = Sensor.all.filter(sensor => session.streams[sensor].restarts > 0)
+      expect watcher.stderr().lines().all(line => {
+        line.contains("the time goes back") and restarted.any(sensor => line.contains(sensor.name))
+      })
     }
   })
 }
@@ -889,6 +916,32 @@ test "the watcher follows the model through a long session of corrections" (seed
   set_time_limit(120s)
   var rng = random.new(seed)
   compare_with_model(List.filled_by(40, _ => likely_step(edit rng)))
+}
+
+// The sensor logs the times of several trials again, and may get a new log first.
+fn reboot(edit rng: random.Rng, sensor: Sensor) -> List<Step> {
+  var steps: List<Step> = [:restart_clock(sensor, rng.below(12))]
+  if rng.below(3) > 0 { steps.push(:rename_log(sensor)) }
+  steps + List.filled(rng.below(4) + 1, Step.write(sensor, 4, rng.below(3) + 1))
+}
+
+test "the watcher follows the model as sensors reboot, and their logs come and go" (seed: u64)
+    with scenarios {
+  set_time_limit(120s)
+  var rng = random.new(seed), steps = List<Step>()
+  while steps.size < 30 {
+    sensor = Sensor.all[rng.below(2)]
+    match rng.below(10) {
+      0 | 1 => steps.append(reboot(edit rng, sensor))
+      2 | 3 => steps.push(:empty_log(sensor))
+      4 => steps.push(:delete_oldest_log(sensor))
+      5 => steps.push(:copy_log(sensor))
+      6 => steps.push(:remove_outdated(Trial.all[rng.below(3)]))
+      else => steps.push(likely_step(edit rng))
+    }
+  }
+
+  compare_with_model(steps)
 }
 
 fn files_of(trial: Str) -> List<Text?> {

@@ -12,9 +12,12 @@ pub type Slot = Int where 0 <= it <= 3
 
 pub const max_gap = 2
 
+pub data Sample is Ordered { time: Int, values: Text }
+
 pub data Stream {
-  now: Int = 0,                  // on its own clock
-  logs: List<List<Int>> = [[]],  // the times in each log that's left, with the live one last
+  now: Int = 0,  // on its own clock
+  restarts: Int = 0,
+  logs: List<List<Sample>> = [[]],  // each log that's left, with the live one last
   readings: Map<Slot, Reading> = Map(),
   absences: Map<Slot, Absence> = Map(),
 }
@@ -27,8 +30,8 @@ pub data Session {
   marks: Map<(Trial, Kind, Slot), Int> = Map(),
   trials: Map<Trial, Folder> = Map(),
   outdated: Map<Trial, Folder> = Map(),
-  // The times that a trial had when it was last cut, and that were in no log by then.
-  only_copies: Map<(Trial, Sensor), List<Int>> = Map(),
+  // The samples that a trial had when it was last cut, and that were in no log by then.
+  only_copies: Map<(Trial, Sensor), List<Sample>> = Map(),
 }
 
 pub data Folder { note: Note, files: Map<Sensor, Text> }
@@ -57,7 +60,7 @@ pub fn Session.catch_up(edit self) {
       @trials[trial] = folder
       for sensor in Sensor.all {
         logged = @streams[sensor].logs.flat_map(log => log)
-        unlogged = @saved(trial, sensor, last).filter(time => not logged.has(time))
+        unlogged = @saved(trial, sensor, last).filter(sample => not logged.has(sample))
         @only_copies[(trial, sensor)] = Set.of(unlogged).keys()
       }
     } else if last is some(folder) {
@@ -66,8 +69,8 @@ pub fn Session.catch_up(edit self) {
   }
 }
 
-fn Session.saved(self, trial: Trial, sensor: Sensor, last: Folder?) -> List<Int> {
-  (last?.times(sensor) else []) + (@only_copies.get((trial, sensor)) else [])
+fn Session.saved(self, trial: Trial, sensor: Sensor, last: Folder?) -> List<Sample> {
+  (last?.samples(sensor) else []) + (@only_copies.get((trial, sensor)) else [])
 }
 
 fn Session.cut(self, trial: Trial, last: Folder?) -> Folder? {
@@ -86,17 +89,23 @@ fn Session.cut(self, trial: Trial, last: Folder?) -> Folder? {
 
     var rows = "", instants = List<Int>(), end = Ending.absent
     if not readings.is_empty() {
-      for time in Set.of(logged + saved).keys().sorted() {
+      counted = (logged + saved).filter(each => note.is_playing(game_time(readings, each.time)))
+      sources = stream.sources(saved, counted)
+      if sources.any(a => sources.any(b => clash(a, b))) { return none }
+      for Sample { time, values } in Set.of(logged + saved).keys().sorted() {
         now = game_time(readings, time)
         if not note.is_playing(now) { continue }
-        rows.add("{now},{time},{sensor.name}\n")
+        rows.add("{now},{time},{values}\n")
         instants.push(now)
       }
 
       var own_stop = -100
       while game_time(readings, own_stop) < stop { own_stop += 1 }
       had_passed = last?.note.sensors[Int(sensor)].end is some(:passed(time)) and time >= own_stop
-      if had_passed or logged.any(time => time >= own_stop) { end = :passed(own_stop) }
+      has_passed = stream.logs.any(log => log.last() is some(sample) and sample.time >= own_stop)
+      is_still_writing = stream.logs[stream.logs.size - 1].last() is some(latest)
+        and start <= game_time(readings, latest.time) < stop
+      if (had_passed or has_passed) and not is_still_writing { end = :passed(own_stop) }
     }
 
     if end is :absent and not stream.is_absent(stop) { return none }
@@ -109,6 +118,34 @@ fn Session.cut(self, trial: Trial, last: Folder?) -> Folder? {
   }
 
   Folder { note, files }
+}
+
+// Only the `counted` samples are in a source.
+fn Stream.sources(self, saved: [Sample], counted: [Sample]) -> List<List<Sample>> {
+  var sources = List<List<Sample>>()
+  for log in @logs {
+    var stretch = List<Sample>()
+    for sample in log.filter(each => counted.has(each)) {
+      if stretch.any(earlier => earlier.time > sample.time) {
+        sources.push(replace(edit stretch, []))
+      }
+
+      stretch.push(sample)
+    }
+
+    sources.push(stretch)
+  }
+
+  sources + [saved.filter(each => counted.has(each) and not @logs.any(log => log.has(each)))]
+}
+
+pub fn clash(a: [Sample], b: [Sample]) -> Bool {
+  inner = (a + b).filter(sample => surrounds(a, sample.time) and surrounds(b, sample.time))
+  inner.any(sample => not a.has(sample)) and inner.any(sample => not b.has(sample))
+}
+
+fn surrounds(source: [Sample], time: Int) -> Bool {
+  source.any(sample => sample.time < time) and source.any(sample => sample.time > time)
 }
 
 fn Session.times(self, trial: Trial, kind: Kind) -> List<Int> {
@@ -147,8 +184,11 @@ fn Note.gaps(self, instants: [Int]) -> List<Span> {
   gaps
 }
 
-fn Folder.times(self, sensor: Sensor) -> List<Int> {
-  @files[sensor].lines().map(row => row.split(',').get(1)?.to_int() else panic("a row has a time"))
+fn Folder.samples(self, sensor: Sensor) -> List<Sample> {
+  @files[sensor].lines().map(row => {
+    fields = row.split(',').list()
+    Sample { time: fields[1].to_int() else panic("a row has a time"), values: fields[2] }
+  })
 }
 
 fn Stream.is_absent(self, now: Int) -> Bool {
