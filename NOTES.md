@@ -3,7 +3,7 @@
 ## Open questions
 SPEC.md is a brief, so the file formats in README.md are this program's own. These choices are the ones that the owner may want to change.
 
-- **Can a sensor's clock restart during a session?** We assume not. If it does, each sample goes where its time says, so trials on both sides of the restart get both runs' samples, and can still be complete. The watcher only warns, once the log's time goes back, and can miss that between two rotated logs that don't overlap. The alternative is to hold up that sensor's trials, or to have a marker that begins a new run.
+- **Does a line that a trial leaves out end a source?** We take it that it doesn't: a log's stretches are found among the trial's own samples. That finds every clash that the other reading does, and also one that a garbled time would have hidden by splitting a source.
 - **Will the lab reuse a session's path?** We assume that it then uses a new output folder. Otherwise, trials with the same name get both sessions' samples, with no warning. The alternative is to refuse a markers.txt that doesn't begin as it did.
 
 ## Rules that must always hold
@@ -14,6 +14,8 @@ SPEC.md is a brief, so the file formats in README.md are this program's own. The
 5. A trial's folder is the old version or the new one, never a mix, even after a crash or a power cut.
 6. Rotating a log never loses or doubles a sample, and deleting old logs never takes a sample out of a trial.
 7. A rebuild never destroys the only copy of a sample.
+8. No trial is ever cut from two sources that clash, and a clash destroys no saved sample.
+9. A sensor that writes in time order never has a clash, however its logs are rotated, copied or deleted.
 
 ## Other rules
 - A line that isn't a sample is skipped with a warning, and so is a log that's a link or is compressed. Neither changes the exit code. An unfinished last line is never a sample, even in a rotated log.
@@ -21,6 +23,7 @@ SPEC.md is a brief, so the file formats in README.md are this program's own. The
 - A line that isn't a marker is skipped with a warning, and corrects nothing. It stops counting as an error once a good line has its id.
 - A trial waits if it has two starts or two stops, if its stop isn't after its start, or if its pauses and resumes don't alternate. Pauses outside it are clipped, and one with no resume lasts until the stop.
 - A sensor has passed a trial's stop once one of its logs ends with a sample at or after it, or if the trial's last note says so, unless NAME.log ends during the trial.
+- If several of a trial's sensors have a clash, its line names the first by name.
 - Aligned times are rounded down. Before a sensor's first clock marker and after its last, that marker's offset is used. So a new clock marker can rebuild the trials since the one before it.
 - Clock markers whose two times don't both rise hold up only the trials that they surround.
 - Only a marker declares a sensor absent, and no timeout does. An absent sensor's samples are still included, if it has a clock marker. The trial is rebuilt as it catches up.

@@ -49,12 +49,22 @@ Times are whole microseconds, of up to 18 digits. A trial's or a sensor's name i
 | trials/TRIAL/SENSOR.csv | `GAME_TIME,SENSOR_TIME,VALUES` for each sample, in order, with no header. |
 | trials/TRIAL/note.json | The start, stop and pauses. For each sensor, whether it passed the end or was absent, its gaps in game time, and its file's count and CRC-32. `status` is `complete` if every sensor passed the end, has no gap and, unless it was all paused, has a sample. Otherwise it's `incomplete`. |
 | trials/TRIAL/SENSOR.spare | Only there if a correction left out samples that no log had any more. They aren't part of the trial, but a later correction can bring them back. It's in a log's format. |
-| outdated/TRIAL/ | The last version of a trial that was retracted, or that a correction has made wait again. |
+| outdated/TRIAL/ | The last version of a trial that was retracted, or that a correction or a clash has made wait again. |
 | damaged/TRIAL.N/ | A trial's folder that didn't match its checksums, and was set aside. |
 
 A gap is more than `--max-gap` of play with no sample and no pause. A rebuild swaps in a whole new folder, so keep your own files elsewhere. To read one version of a trial, open its folder once and read the files through that.
 
 An hour of three 1 kHz sensors is cut into 600 trials in about 3 s, with 13 MB of memory. A trial is held in memory while it's cut, at about 120 bytes for a short sample.
+
+## When a sensor restarts its clock
+A sensor that reboots may log a trial's times twice. Its *sources* for a trial are each longest stretch of one log in which time doesn't go back, and, as one more, the trial's saved samples and spares that no log has. Only the samples that the trial would contain count. Two sources *clash* if each has a sample that the other lacks, at a time strictly after both their first times and strictly before both their last. A rotation, a copy or a restored log is no clash, nor, with no log deleted, is one stray line.
+
+A trial with a clash waits, even if the sensor is declared absent, and its folder moves to outdated/ unchanged. Unless it has another reason to wait, the line is `reach: waiting for the samples from wrist to agree`. Take the intruding log or its lines away, and the trial is cut again. If the samples that you don't want are already in outdated/TRIAL, move that away too.
+
+The rule misses these, and such a trial can be complete:
+- **A trial that gets only the wrong run's samples,** as when the right run's log was deleted before the first cut, or the trial was cut before the right run reached its times.
+- **Runs that don't overlap in the trial, or barely do,** as when one has its first half and the other its second, or one has samples at only two times. An absent sensor's trial is rebuilt as samples come, so it can take in a new run's first few before they clash, and it keeps them.
+- **Runs that can't be told apart,** because one has all of the other's lines where they overlap, or because both were already saved in the trial and their logs are gone.
 
 ## Limits
 - **Identical lines are one sample,** which is how a log and its copy are merged. So a sensor with a coarse clock loses its repeats. Lines with the same time and different values are all kept, in the order of their bytes.

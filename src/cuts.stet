@@ -1,6 +1,7 @@
 // Makes the contents of a trial's folder. They depend only on the trial's recipe and its samples,
 // so comparing them with the folder shows whether a change has affected the trial.
 import json { Json }
+import ./clashes { Series }
 import ./recipes { Recipe }
 import ./samples { Sample }
 import ./plans { Plan }
@@ -34,7 +35,7 @@ pub fn cut<E>(
   recipe: Recipe,
   reached: Map<Name, Int>,
   max_gap: Size,
-  find: fn(Name, Int, Int) -> List<Sample> fails E | recipes.Wait,
+  find: fn(Name, Int, Int) -> List<Series> fails E | recipes.Wait,
 ) -> Cut fails E | recipes.Wait {
   claim if succeeds {
     every source in recipe.sources {

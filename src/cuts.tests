@@ -14,7 +14,8 @@ fn cut_wrist(contents: Str, times: [Time]) -> Cut {
   recipe = recipes.recipe(markers.parse(contents), "walk", ["wrist"])
   reached = Map<Name, Int>.of(times, time => ("wrist", time))
   cut("walk", recipe, reached, 4, (_, from, to) => {
-    times.filter(time => from <= time < to).map(time => Sample { time, values: "v".bytes })
+    log = times.map(time => Sample { time, values: "v".bytes })
+    clashes.split([log], [], time => from <= time < to)
   })
 }
 

@@ -2,6 +2,7 @@
 import error
 import io
 import tasks
+import ./clashes
 import ./cuts { Cut }
 import ./logs { Logs, Rotating }
 import ./markers { Markers }
@@ -236,14 +237,14 @@ fn Cutter.gather(
   known = recipe.progress(last?.note.furthest_times(reached) else reached, live)
   var spares = Map<Name, List<Sample>>()
   cut = cuts.cut(trial, recipe, known, @max_gap, (sensor, from, to) => {
-    var found = @logs.find(sensor, from, to)
+    logged = @logs.find(sensor, from, to)
+    var saved = List<Sample>()
     if last is some(earlier) {
       saved = @out.saved_samples(earlier, sensor)
       spares[sensor] = @find_spares(saved, sensor, recipe)
-      found.append(saved)
     }
 
-    found
+    clashes.split(logged, saved, time => recipe.includes(sensor, time))
   })
 
   Cut { ..cut, spares }
@@ -255,13 +256,16 @@ fn Cutter.find_spares(edit self, saved: [Sample], sensor: Name, recipe: Recipe) 
     every sample in saved {
       recipe.includes(sensor, sample.time)
         or result.has(sample)
-        or any Logs.find(_, name, _, _) returned found { name == sensor and found.has(sample) }
+        or any Logs.find(_, name, _, _) returned found {
+          name == sensor and found.flatten().has(sample)
+        }
     }
   }
 
   left_out = saved.filter(sample => not recipe.includes(sensor, sample.time)).sorted()
   if left_out.is_empty() { return [] }
-  logged = Set.of(@logs.find(sensor, left_out[0].time, left_out[left_out.size - 1].time + 1))
+  by_log = @logs.find(sensor, left_out[0].time, left_out[left_out.size - 1].time + 1)
+  logged = Set.of(by_log.flatten())
   left_out.filter(sample => not logged.has(sample))
 }
 

@@ -90,19 +90,23 @@ fn live_name(sensor: Name) -> Text { "{sensor}.log" }
 // Returns the range of the times that each sensor's index has gained since the last call.
 pub fn Logs.take_new_times(edit self) -> Map<Name, Extent> { replace(edit @new_times, Map()) }
 
-// Returns a sensor's indexed samples from one of its times up to another, in any order.
-pub fn Logs.find(edit self, sensor: Name, from: Int, to: Int) -> List<Sample> {
-  var found = List<Sample>()
+// Returns a sensor's indexed samples from one of its times up to another. Each log has a list of
+// its own, in the order of its lines.
+pub fn Logs.find(edit self, sensor: Name, from: Int, to: Int) -> List<List<Sample>> {
+  var by_log = List<List<Sample>>()
   for id in @files.keys() {
     if id.sensor != sensor or not @files[id].index.overlaps(from, to) { continue }
     file = @open(id, @files[id].name) else fail Rotating {}
+    var found = List<Sample>()
     @files[id].index.find(file, from, to, edit found) catch Rewritten {} {
       @files.swap_remove(id)
       fail Rotating {}
     }
+
+    by_log.push(found)
   }
 
-  found
+  by_log
 }
 
 fn Logs.last_times(self) -> Map<Name, Int> {

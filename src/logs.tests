@@ -12,7 +12,7 @@ fn wrist_logs() -> Logs {
 fn append(name: Str, bytes: [u8]) { io.open_to_write("in/{name}").add(bytes) }
 
 fn Logs.times(edit self) -> List<Int> {
-  @find("wrist", 0, 100).map(sample => Int(sample.time)).sorted()
+  @find("wrist", 0, 100).flatten().map(sample => Int(sample.time)).sorted()
 }
 
 test "a sensor with no samples has reached nothing" {

@@ -1,5 +1,6 @@
 import system { FakeDisk }
 import unix { FakeProcess }
+import ./clashes
 import ./markers
 import ./recipes
 import ./samples { Sample }
@@ -11,7 +12,8 @@ fn walk(sensors: [Name], values: Str) -> Cut {
   given = markers.parse("1 start walk 0\n2 stop walk 9\n3 clock a 0 0\n4 clock b 0 0\n")
   reached = Map<Name, Int>.of(sensors, sensor => (sensor, 9))
   recipe = recipes.recipe(given, "walk", sensors)
-  cuts.cut("walk", recipe, reached, 9, (_, _, _) => [Sample { time: 1, values: values.bytes }])
+  sample = Sample { time: 1, values: values.bytes }
+  cuts.cut("walk", recipe, reached, 9, (_, _, _) => clashes.split([], [sample], _ => true))
 }
 
 test "a trial is replaced whole, and only if it differs" {

@@ -13,7 +13,12 @@ pub type Recipe { pub readonly plan: Plan, pub readonly sources: List<Source> }
 pub data Source { sensor: Name, clock: SensorClock?, is_absent: Bool }
 
 // What a trial is waiting for.
-pub type Wait = markers(Unplanned) | clock(Name) | agreeing_clock(Name) | lagging(List<Name>)
+pub type Wait =
+  | markers(Unplanned)
+  | clock(Name)
+  | agreeing_clock(Name)
+  | lagging(List<Name>)
+  | agreeing_samples(Name)
 
 pub fn Wait.reason(self) -> Text {
   match self {
@@ -21,6 +26,7 @@ pub fn Wait.reason(self) -> Text {
     :clock(sensor) => "a clock marker for {sensor}"
     :agreeing_clock(sensor) => "the clock markers for {sensor} to agree"
     :lagging(sensors) => "{sensors.map(name => Text(name)).join(", ")} to pass its end"
+    :agreeing_samples(sensor) => "the samples from {sensor} to agree"
   }
 }
 

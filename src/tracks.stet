@@ -1,9 +1,10 @@
 // A track is one sensor's part of a trial: its file of samples, and what the note says of it.
 import crc
+import ./clashes { Series }
 import ./clocks { SensorClock }
 import ./gaps
 import ./plans { Plan }
-import ./recipes { Source }
+import ./recipes { Source, Wait }
 import ./samples { Sample }
 import ./units { Name, Span, Time }
 
@@ -19,8 +20,8 @@ pub fn cut<E>(
   plan: Plan,
   reached: Int?,
   max_gap: Size,
-  find: fn(Name, Int, Int) -> List<Sample> fails E,
-) -> (SensorNote, List<u8>) {
+  find: fn(Name, Int, Int) -> List<Series> fails E | Wait,
+) -> (SensorNote, List<u8>) fails E | Wait {
   claim if succeeds { is_track(result.0, result.1, source, plan, max_gap) }
   claim if succeeds {
     (result.0.end is :passed(_)) == source.has_passed(plan.stop, reached)
@@ -40,7 +41,9 @@ pub fn cut<E>(
       clocks.edges_agree(clock, time, plan.stop)
     }
 
-    selected = samples.select(search(source.sensor, start, stop, find), clock, plan)
+    found = clashes.merge(search(source.sensor, start, stop, find))
+      else fail Wait.agreeing_samples(source.sensor)
+    selected = samples.select(found, clock, plan)
     csv = samples.to_csv(selected, clock)
     times = samples.game_times(selected, clock)
     if source.has_passed(plan.stop, reached) { end = :passed(stop) }
@@ -56,8 +59,8 @@ fn search<E>(
   sensor: Name,
   from: Int,
   to: Int,
-  find: fn(Name, Int, Int) -> List<Sample> fails E,
-) -> List<Sample> {
+  find: fn(Name, Int, Int) -> List<Series> fails E,
+) -> List<Series> {
   find(sensor, from, to)
 }
 
@@ -74,7 +77,14 @@ pub spec fn is_track(
       any search(sensor, from, to, _) returned found {
         sensor == source.sensor
           and spans_trial(from, to, clock, plan)
-          and is_made_from(noted, csv, found, clock, plan, max_gap)
+          and is_made_from(
+            noted,
+            csv,
+            found.flat_map(series => series.samples),
+            clock,
+            plan,
+            max_gap,
+          )
       }
     } else {
       csv.is_empty() and noted.samples == 0 and gaps.are_the_gaps(noted.gaps, [], plan, max_gap)
