@@ -128,16 +128,19 @@ fn Cutter.read_markers(edit self) {
   }
 }
 
-// A finished trial needs another look if its folder has gone, or if samples have come in for it.
+// A finished trial needs another look if its folder has gone, or if the logs have gained or lost
+// samples for it. A loss can make a clash, by joining two logs' samples in the saved series.
 fn Cutter.reopen_trials(edit self) {
   folders = @out.current_trials()
-  new_times = @logs.take_new_times()
+  changed_times = @logs.take_changed_times()
   @finished.retain((trial, inputs) => {
     folders.has(trial) and not inputs.recipe.sources.any(source => {
       plan = inputs.recipe.plan
       source.clock is some(clock)
-        and new_times.get(source.sensor) is some(times)
-        and times.overlaps(clock.sensor_time(plan.start), clock.sensor_time(plan.stop))
+        and changed_times.get(source.sensor) is some(changes)
+        and changes.any(
+          times => times.overlaps(clock.sensor_time(plan.start), clock.sensor_time(plan.stop))
+        )
     })
   })
 }

@@ -144,6 +144,15 @@ fn Block.overlaps(self, from: Int, to: Int) -> Bool {
   @times is some(times) and times.overlaps(from, to)
 }
 
+pub fn LogIndex.times(self) -> Extent? {
+  var all: Extent? = none
+  for block in @blocks {
+    if block.times is some(times) { all = widen(all, times) }
+  }
+
+  all
+}
+
 pub fn LogIndex.overlaps(self, from: Int, to: Int) -> Bool {
   @blocks.any(block => block.overlaps(from, to))
 }

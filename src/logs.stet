@@ -26,7 +26,7 @@ pub type Logs {
   folder: Path,
   sensors: List<Name>,
   files: Map<FileId, SensorLog> = Map(),
-  new_times: Map<Name, Extent> = Map(),
+  changed_times: Map<FileId, Extent> = Map(),
   // The files that have been warned about, because they aren't read.
   skipped: Set<Text> = Set(),
   // Each sensor's live log as it was last seen, since it may be emptied with no copy kept.
@@ -87,8 +87,24 @@ pub fn Logs.live_times(self) -> Map<Name, Time> {
 
 fn live_name(sensor: Name) -> Text { "{sensor}.log" }
 
-// Returns the range of the times that each sensor's index has gained since the last call.
-pub fn Logs.take_new_times(edit self) -> Map<Name, Extent> { replace(edit @new_times, Map()) }
+// Returns the range of the times that each of a sensor's logs has gained or lost since the last
+// call. One range for them all would span the session whenever its oldest log was deleted.
+pub fn Logs.take_changed_times(edit self) -> Map<Name, List<Extent>> {
+  var by_sensor = Map<Name, List<Extent>>()
+  for id, times in @changed_times { by_sensor.get_or_insert(id.sensor, []).push(times) }
+  @changed_times.clear()
+  by_sensor
+}
+
+fn Logs.note_change(edit self, id: FileId, times: Extent?) {
+  if times is some(changed) {
+    @changed_times[id] = log_index.widen(@changed_times.get(id), changed)
+  }
+}
+
+fn Logs.forget(edit self, id: FileId) {
+  if @files.swap_remove(id) is some(log) { @note_change(id, log.index.times()) }
+}
 
 // Returns a sensor's indexed samples from one of its times up to another. Each log has a list of
 // its own, in the order of its lines.
@@ -99,7 +115,7 @@ pub fn Logs.find(edit self, sensor: Name, from: Int, to: Int) -> List<List<Sampl
     file = @open(id, @files[id].name) else fail Rotating {}
     var found = List<Sample>()
     @files[id].index.find(file, from, to, edit found) catch Rewritten {} {
-      @files.swap_remove(id)
+      @forget(id)
       fail Rotating {}
     }
 
@@ -199,7 +215,10 @@ fn is_log_ending(ending: Str) -> Bool {
 
 // Returns false if a log has gone or been rewritten.
 fn Logs.read_all(edit self, listing: Listing) -> Bool {
-  @files.retain((id, _) => listing.has(id))
+  for id in @files.keys() {
+    if not listing.has(id) { @forget(id) }
+  }
+
   var is_intact = true
   for id, entry in listing {
     if edit @files.get(id) is some(log) and log.stat == entry.stat {
@@ -217,16 +236,18 @@ fn Logs.read_on(edit self, id: FileId, entry: io.Entry) -> Bool {
 
   // It's out of the map while it's read, so that after a failure it's indexed from the start.
   var index = if @files.swap_remove(id) is some(log) { log.index } else { LogIndex.new() }
-  news = index.read_on(file) catch Rewritten {} { return false }
+  news = index.read_on(file) catch e {
+    @note_change(id, index.times())
+    if e is Rewritten(_) { return false }
+    fail e
+  }
+
   if news.first_backward_line is not none and index.first_sample is some(first) {
     @gone_back.get_or_insert(id.sensor, Set()).add(first)
   }
 
   @files[id] = SensorLog { name: entry.name, stat: entry.stat, index }
-  if news.times is some(times) {
-    @new_times[id.sensor] = log_index.widen(@new_times.get(id.sensor), times)
-  }
-
+  @note_change(id, news.times)
   report_damage(entry.name, news)
   true
 }

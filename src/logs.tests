@@ -26,13 +26,31 @@ test "a renamed log isn't read again, and can still grow" {
   var logs = wrist_logs()
   append("wrist.log", "1,a\n")
   expect logs.refresh()["wrist"] == 1
-  _ = logs.take_new_times()
+  _ = logs.take_changed_times()
   io.rename("in/wrist.log", "in/wrist.log.1")
   expect logs.times() == [1]
   append("wrist.log.1", "2,b\n")
   append("wrist.log", "3,c\n")
   expect logs.refresh()["wrist"] == 3 and logs.times() == [1, 2, 3]
-  expect logs.take_new_times()["wrist"] == Extent { low: 2, high: 3 }
+  expect logs.take_changed_times()["wrist"].sorted_by(times => times.low)
+    == [Extent { low: 2, high: 2 }, Extent { low: 3, high: 3 }]
+}
+
+test "a log's times count as changed when it's deleted or emptied" {
+  var logs = wrist_logs()
+  append("wrist.log", "1,a\n5,b\n")
+  _ = logs.refresh()
+  _ = logs.take_changed_times()
+  if each(false, true) {
+    io.remove("in/wrist.log")
+  } else {
+    io.open_to_write("in/wrist.log").resize(0)
+  }
+
+  if each(false, true) { expect logs.times() fails Rotating {} }
+  _ = logs.refresh()
+  expect logs.take_changed_times()["wrist"] == [Extent { low: 1, high: 5 }]
+  expect logs.take_changed_times().is_empty()
 }
 
 test "a log that's copied and emptied is indexed again" {

@@ -501,6 +501,20 @@ test "the watcher adds a late sample at a trial's first instant" with scenarios 
   })
 }
 
+const run_clashes = "run: moved to outdated/\nrun: waiting for the samples from ankle to agree\n"
+
+test "the watcher sees a clash that only shows once two short logs are deleted" with scenarios {
+  in_session(() => {
+    write_file("in/ankle.log", log(80, 80))
+    write_file("in/ankle.log.1", log(0, 50) + "54,v\n")
+    write_file("in/ankle.log.2", log(60, 70))
+    write_file("in/ankle.log.3", "52,b\n56,b\n62,b\n")
+    watcher = start_watcher()
+    expect_after(watcher, "", () => io.remove("in/ankle.log.1"))
+    expect_after(watcher, run_clashes, () => io.remove("in/ankle.log.2"))
+  })
+}
+
 test "the watcher still withdraws a trial after outdated/ has been tidied away" with scenarios {
   in_session(() => {
     watcher = start_watcher()
