@@ -4,6 +4,7 @@ import io
 import tasks
 import ./clashes
 import ./cuts { Cut }
+import ./log_index { Extent }
 import ./logs { Logs, Rotating }
 import ./markers { Markers }
 import ./output { Output }
@@ -31,6 +32,8 @@ fn worst(a: Outcome, b: Outcome) -> Outcome {
 // All that decides a trial's contents, apart from its samples.
 type Inputs { recipe: Recipe, has_passed: List<Bool> }
 
+type Clash { inputs: Inputs, sensor: Name }
+
 // The session's path no longer leads to the folder that it did at the start.
 pub data SessionGone {}
 
@@ -50,6 +53,10 @@ pub type Cutter {
   given: Markers = Markers {},
   // The trials that are known to be up to date, which a round skips without reading them.
   finished: Map<Name, Inputs> = Map(),
+  // These aren't read again either, since one reboot can make most of a session's trials clash.
+  clashing: Map<Name, Clash> = Map(),
+  // The trials that had a folder, current or outdated, as this round began.
+  saved_trials: Set<Text> = Set(),
   // What was last said about each trial, so that only changes are reported.
   states: Map<Name, Text> = Map(),
 }
@@ -128,20 +135,27 @@ fn Cutter.read_markers(edit self) {
   }
 }
 
-// A finished trial needs another look if its folder has gone, or if the logs have gained or lost
-// samples for it. A loss can make a clash, by joining two logs' samples in the saved series.
+// A trial needs another look if its folder has gone, or if the logs have gained or lost samples for
+// it. A loss can end a clash, or make one by joining two logs' samples in the saved series.
 fn Cutter.reopen_trials(edit self) {
   folders = @out.current_trials()
-  changed_times = @logs.take_changed_times()
-  @finished.retain((trial, inputs) => {
-    folders.has(trial) and not inputs.recipe.sources.any(source => {
-      plan = inputs.recipe.plan
-      source.clock is some(clock)
-        and changed_times.get(source.sensor) is some(changes)
-        and changes.any(
-          times => times.overlaps(clock.sensor_time(plan.start), clock.sensor_time(plan.stop))
-        )
-    })
+  had_folder = replace(edit @saved_trials, @out.outdated_trials().union(folders))
+  changes = @logs.take_changed_times()
+  @finished.retain(
+    (trial, inputs) => folders.has(trial) and not is_affected(inputs.recipe, changes)
+  )
+  @clashing.retain((trial, clash) => {
+    @saved_trials.has(trial) == had_folder.has(trial)
+      and not is_affected(clash.inputs.recipe, changes)
+  })
+}
+
+fn is_affected(recipe: Recipe, changes: Map<Name, List<Extent>>) -> Bool {
+  recipe.sources.any(source => {
+    clock = source.clock else return false
+    changed = changes.get(source.sensor) else return false
+    (start, stop) = (clock.sensor_time(recipe.plan.start), clock.sensor_time(recipe.plan.stop))
+    changed.any(times => times.overlaps(start, stop))
   })
 }
 
@@ -184,9 +198,16 @@ fn Cutter.cut(
     recipe.sources.map(source => source.has_passed(recipe.plan.stop, progress.get(source.sensor)))
   inputs = Inputs { recipe, has_passed }
   if @finished.get(trial) == inputs { return }
+  if @clashing.get(trial) is some(clash) and clash.inputs == inputs {
+    fail Wait.agreeing_samples(clash.sensor)
+  }
+
   @finished.swap_remove(trial)
+  @clashing.swap_remove(trial)
   loop {
-    cut = @gather(trial, recipe, reached, live) catch output.Damaged(found) {
+    cut = @gather(trial, recipe, reached, live) catch e {
+      if e is Wait(:agreeing_samples(sensor)) { @clashing[trial] = Clash { inputs, sensor } }
+      output.Damaged(found) = e else fail e
       path = @out.set_aside(trial, found)
       warn("{trial}: its files have been changed, so they were moved to {path}")
       continue

@@ -501,6 +501,7 @@ test "the watcher adds a late sample at a trial's first instant" with scenarios 
   })
 }
 
+const intruder = "52,b\n56,b\n62,b\n"
 const run_clashes = "run: moved to outdated/\nrun: waiting for the samples from ankle to agree\n"
 
 test "the watcher sees a clash that only shows once two short logs are deleted" with scenarios {
@@ -508,10 +509,53 @@ test "the watcher sees a clash that only shows once two short logs are deleted" 
     write_file("in/ankle.log", log(80, 80))
     write_file("in/ankle.log.1", log(0, 50) + "54,v\n")
     write_file("in/ankle.log.2", log(60, 70))
-    write_file("in/ankle.log.3", "52,b\n56,b\n62,b\n")
+    write_file("in/ankle.log.3", intruder)
     watcher = start_watcher()
     expect_after(watcher, "", () => io.remove("in/ankle.log.1"))
     expect_after(watcher, run_clashes, () => io.remove("in/ankle.log.2"))
+  })
+}
+
+// The run has a sample between its first and its last, or nothing could clash with it.
+const busy_ankle = "{log(0, 50)}55,v\n{log(60, 70)}"
+
+type Remedy = delete_log | rename_log | empty_log | mend_log | pause_trial
+
+test "the watcher cuts a trial again as soon as its clash is gone" with scenarios {
+  remedy = each(Remedy.all)
+  in_session(() => {
+    write_file("in/ankle.log", busy_ankle)
+    watcher = start_watcher()
+    original = files_of("run")
+    expect_after(watcher, run_clashes, () => append("ankle.log.1", intruder))
+    expect_after(watcher, "run: cut, complete\n", () => match remedy {
+      :delete_log => io.remove("in/ankle.log.1")
+      :rename_log => io.rename("in/ankle.log.1", "in/intruder")
+      :empty_log => io.open_to_write("in/ankle.log.1").resize(0)
+      :mend_log => io.save("in/ankle.log.1", "0,v\n")
+      :pause_trial => append("markers.txt", "m7 pause run 51\n")
+    })
+
+    if remedy is not :pause_trial { expect files_of("run") == original }
+  })
+}
+
+test "the watcher doesn't keep reading a trial with a clash, but sees its folder go"
+    with scenarios {
+  in_session(() => {
+    write_file("in/ankle.log", busy_ankle)
+    watcher = start_watcher()
+    expect_after(watcher, run_clashes, () => io.save("in/ankle.log", "{intruder}70,b\n"))
+
+    // It would notice this if it read the trial.
+    write_file("out/outdated/run/note.json", "edited")
+    expect_after(watcher, "", () => append("ankle.log", log(80, 200)))
+    expect_after(watcher, "run: cut, complete\n", () => {
+      io.remove_tree("out/outdated/run")
+      wait(3s)
+    })
+
+    expect read_file("out/trials/run/ankle.csv") == "52,52,b\n56,56,b\n62,62,b\n"
   })
 }
 

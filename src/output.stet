@@ -71,6 +71,8 @@ fn recover(shelf: io.Folder) {
 
 pub fn Output.current_trials(self) -> Set<Text> { Set.of(@folder.list_names(current)) }
 
+pub fn Output.outdated_trials(self) -> Set<Text> { Set.of(@folder.list_names(outdated)) }
+
 // Returns false, and leaves the trial's folder alone, if it already has these contents.
 pub fn Output.publish(self, cut: Cut) -> Bool {
   claim before Output.replace(_, _) { Output.has returned false }
