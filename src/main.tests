@@ -387,6 +387,23 @@ test "a clash comes after a lagging sensor, and outlasts its being declared abse
   })
 }
 
+test "a new session at the old path is refused, and added markers aren't" with scenarios {
+  after_first_run(() => {
+    refused = cut_with([
+      ("markers.txt", "c clock w 0 0\na start t 300\nb stop t 400\n"),
+      ("w.log", "300,c\n320,c\n340,c\n360,c\n380,c\n400,c\n"),
+    ])
+
+    expect refused.exit_code == 1
+      and refused.stdout == ""
+      and refused.stderr.contains("markers.txt")
+    expect read_file("out/trials/t/w.csv") == first_rows
+    expect cut_with([("markers.txt", "{one_trial}b stop t 160\n"), ("w.log", "220,a\n")])
+      == t_is_cut
+    expect read_file("out/trials/t/w.csv") == "100,100,a\n120,120,a\n140,140,a\n"
+  })
+}
+
 test "a wrong command line is refused" with scenarios {
   in_session(() => {
     expect run_command("in out").exit_code == 2
