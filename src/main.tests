@@ -729,6 +729,72 @@ test "a session that's replaced between any two file operations is never mixed w
   })
 }
 
+const markers_refusal = "trialcut: markers.txt is missing, or no longer begins with the lines that were read from it. Use a new OUT or, if the edit was meant, remove out/session.txt and run again\n"
+
+fn output_state() -> List<(Text, io.Stat, List<u8>)> {
+  out = io.Folder.open_to_read("out")
+  out.walk("", _ => true).map(entry => {
+    contents: List<u8> = if entry.stat.kind is :file { out.read(entry.name) } else { [] }
+    (entry.name, entry.stat, contents)
+  })
+}
+
+type MarkersEdit = cut_short | change_byte | insert_line | remove_file
+
+test "an edit to the markers is refused just if it's in the whole lines, and OUT stays as it was"
+    with scenarios {
+  set_time_limit(120s)
+  (how, is_watching) = (each(MarkersEdit.all), each(false, true))
+  (whole, unfinished) = ("{one_trial}#\n", "#?")
+  text = whole + unfinished
+  at = if how is :remove_file { 0 } else { each(0..text.size) }
+  after_first_run(() => {
+    watcher = start_command("in out --sensor w")
+    wait(1s)
+    append("markers.txt", text[one_trial.size..])
+    wait(1s)
+    watcher.signal(if is_watching { :stop } else { :kill })
+    wait(1s)
+
+    // A run that went on would put this back, and rebuild the trial.
+    io.remove("out/outdated")
+    append("w.log.1", "100,late\n")
+    before = output_state()
+    match how {
+      :cut_short => write_file("in/markers.txt", text[..at])
+      :change_byte => write_file("in/markers.txt", "{text[..at]}!{text[at + 1..]}")
+      :insert_line => write_file("in/markers.txt", "{text[..at]}\t\n{text[at..]}")
+      :remove_file => remove_file("in/markers.txt")
+    }
+
+    if is_watching { watcher.signal(:cont) }
+    next = if is_watching { watcher } else { start_command("in out --sensor w") }
+    wait(3s)
+    if at < whole.size {
+      expect next.stderr() == markers_refusal and next.wait_for_exit(1s) == 1
+      expect output_state() == before
+    } else {
+      expect next.stderr() == "" and read_file("out/trials/t/w.csv")?.contains("late") == true
+    }
+  })
+}
+
+test "whatever fails, OUT remembers the markers that it has used, and refuses no restart"
+    with scenarios {
+  after_first_run(() => {
+    corrected = "{one_trial}b stop t 160\n"
+    write_file("in/markers.txt", corrected)
+    io.sync_tree("in")
+    is_done = simulate(() => cut_with([]).exit_code == 0)
+    power_loss()
+    if is_done or read_file("out/trials/t/w.csv") != first_rows {
+      expect cut_with([("markers.txt", one_trial)]).stderr == markers_refusal
+    }
+
+    expect cut_with([("markers.txt", corrected)]).exit_code == 0
+  })
+}
+
 test "the watcher looks at a finished trial again only if something has changed for it"
     with scenarios {
   in_session(() => {
