@@ -4,7 +4,6 @@
 SPEC.md is a brief, so the file formats in README.md are this program's own. These choices are the ones that the owner may want to change.
 
 - **Does a line that a trial leaves out end a source?** We take it that it doesn't: a log's stretches are found among the trial's own samples. That finds every clash that the other reading does, and also one that a garbled time would have hidden by splitting a source.
-- **Will the lab reuse a session's path?** We assume that it then uses a new output folder. Otherwise, trials with the same name get both sessions' samples, with no warning. The alternative is to refuse a markers.txt that doesn't begin as it did.
 
 ## Rules that must always hold
 1. A trial has exactly the available samples from its start up to its stop, and none from its pauses.
@@ -16,6 +15,7 @@ SPEC.md is a brief, so the file formats in README.md are this program's own. The
 7. A rebuild never destroys the only copy of a sample.
 8. No trial is ever cut from two sources that clash, and a clash destroys no saved sample.
 9. A sensor that writes in time order never has a clash, however its logs are rotated, copied or deleted.
+10. A run that's refused for its markers changes nothing in OUT.
 
 ## Other rules
 - A line that isn't a sample is skipped with a warning, and so is a log that's a link or is compressed. Neither changes the exit code. An unfinished last line is never a sample, even in a rotated log.
@@ -33,5 +33,7 @@ SPEC.md is a brief, so the file formats in README.md are this program's own. The
 - Adding a `--sensor` or changing `--max-gap` applies to the trials that are already cut, too.
 - A folder in trials/ that no line of markers.txt names is left alone. One that's removed is cut again.
 - An output folder belongs to one session's path, which is in its session.txt, and to one watcher at a time.
+- A missing markers.txt is only refused once a whole line of it has been read, so the watcher can start before the game. A session.txt that has just the path remembers no lines yet.
+- While session.txt can't be brought up to date, no trial is saved, but one that has to wait still moves to outdated/.
 - The watcher reports a failure once, and keeps trying. A trial that can't be saved keeps its old folder, and doesn't hold up the others. A log that can't be read holds up all of them.
-- The watcher exits with 1 if the session's folder is removed or moved, or if SESSION comes to name another folder, as when it's a link that's changed. It also does if OUT is removed, but it makes trials/, outdated/ and session.txt again.
+- The watcher exits with 1 if the session's folder is removed or moved, or if SESSION comes to name another folder, as when it's a link that's changed. It also does if OUT is removed, but it makes trials/, outdated/ and session.txt again, with the lines that it has read.

@@ -3,7 +3,7 @@ Watches a folder of growing, rotating sensor logs, and cuts them into game trial
 
     trialcut SESSION OUT --sensor NAME [--sensor NAME ...] [--max-gap 100ms] [--once]
 
-It runs until it gets a signal, and prints a line whenever a trial's state changes. With `--once` it cuts what's ready, and exits with 0, or with 3 if a trial is still waiting. 1 means a failure or a marker that can't be read, and 2 a wrong command line.
+It runs until it gets a signal, and prints a line whenever a trial's state changes. With `--once` it cuts what's ready, and exits with 0, or with 3 if a trial is still waiting. 1 means a failure, a marker that can't be read or a markers.txt that's refused, and 2 a wrong command line.
 
 ## Try it
 Build it with `stet build`, which writes tmp/main. Then, in bash:
@@ -51,6 +51,7 @@ Times are whole microseconds, of up to 18 digits. A trial's or a sensor's name i
 | trials/TRIAL/SENSOR.spare | Only there if a correction left out samples that no log had any more. They aren't part of the trial, but a later correction can bring them back. It's in a log's format. |
 | outdated/TRIAL/ | The last version of a trial that was retracted, or that a correction or a clash has made wait again. |
 | damaged/TRIAL.N/ | A trial's folder that didn't match its checksums, and was set aside. |
+| session.txt | The session's path, and then the whole lines of markers.txt that have been read. |
 
 A gap is more than `--max-gap` of play with no sample and no pause. A rebuild swaps in a whole new folder, so keep your own files elsewhere. To read one version of a trial, open its folder once and read the files through that.
 
@@ -65,6 +66,13 @@ The rule misses these, and such a trial can be complete:
 - **A trial that gets only the wrong run's samples,** as when the right run's log was deleted before the first cut, or the trial was cut before the right run reached its times.
 - **Runs that don't overlap in the trial, or barely do,** as when one has its first half and the other its second, or one has samples at only two times. An absent sensor's trial is rebuilt as samples come, so it can take in a new run's first few before they clash, and it keeps them.
 - **Runs that can't be told apart,** because one has all of the other's lines where they overlap, or because both were already saved in the trial and their logs are gone.
+
+## When a session's path is used again
+Give each session a new OUT. If markers.txt no longer begins with exactly the whole lines that OUT remembers, or is now missing, trialcut exits with 1 and changes nothing in OUT, at the start or while watching. If the edit was meant, remove OUT/session.txt and run again, which accepts markers.txt as it stands. Do that too if a power cut has cost markers.txt its last lines. Added lines, a changed unfinished last line and a restart after a kill are never refused.
+
+The rule misses a new session in these cases. A trial with the same name then keeps its old samples among the new ones, unless they clash.
+- **Its markers.txt begins with all of the old one's lines,** as when a script writes the same markers every day, or only the logs were replaced.
+- **OUT remembers no lines,** because session.txt was removed, or only a trialcut from before this rule has used it.
 
 ## Limits
 - **Identical lines are one sample,** which is how a log and its copy are merged. So a sensor with a coarse clock loses its repeats. Lines with the same time and different values are all kept, in the order of their bytes.

@@ -13,8 +13,6 @@ import ./samples { Sample }
 import ./units { Name, Time }
 import ./warnings { warn }
 
-const markers_file = "markers.txt"
-
 // How many times to start again because logs rotated while a trial was being read.
 const max_attempts = 20
 
@@ -90,16 +88,14 @@ fn Cutter.round(edit self) -> Outcome {
   }
 
   reached = @logs.refresh() catch e {
+    // A log that can't be read mustn't hide that the session has been replaced.
     @check_session()
+    @read_markers()
     fail e
   }
 
   live = @logs.live_times()
   @read_markers()
-
-  // This comes after the reads, since they go by the path.
-  @check_session()
-  @out.prepare()
   @reopen_trials()
   var outcome: Outcome = if @given.damaged_lines.is_empty() { :all_cut } else { :failed }
   for trial in @given.trials.keys() {
@@ -114,6 +110,8 @@ fn Cutter.round(edit self) -> Outcome {
     outcome = worst(outcome, updated)
   }
 
+  // A trial that couldn't be saved has already said why.
+  if outcome != :failed { @out.check_remembered() }
   outcome
 }
 
@@ -123,14 +121,20 @@ fn Cutter.check_session(self) {
 }
 
 fn Cutter.read_markers(edit self) {
-  contents = io.read("{@session}/{markers_file}") catch io.Error { reason: :missing, .. } { [] }
+  contents = io.read("{@session}/{markers.file_name}") catch io.Error { reason: :missing, .. } {
+    []
+  }
+
+  // This comes after the reads, since they go by the path.
+  @check_session()
+  @out.accept(contents)
   if contents == @marker_bytes { return }
   reported = Set.of(@given.damaged_lines)
   @given = markers.parse(contents)
   @marker_bytes = contents
   for line in @given.damaged_lines {
     if not reported.has(line) {
-      warn("{markers_file}, line {line}: this isn't a marker, so it's skipped")
+      warn("{markers.file_name}, line {line}: this isn't a marker, so it's skipped")
     }
   }
 }

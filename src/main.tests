@@ -108,6 +108,7 @@ test "a retracted trial is withdrawn, and one that no marker names is left alone
   in_session(() => {
     _ = run_command(once)
     write_file("in/markers.txt", "m5 start run 50\nm5 retract\n")
+    remove_file("out/session.txt")
     expect_once(0, "run: moved to outdated/\nrun: retracted\n")
     expect note_of("run") is none and note_of("walk") is not none
   })
@@ -779,6 +780,72 @@ test "an edit to the markers is refused just if it's in the whole lines, and OUT
   })
 }
 
+test "a refusal leaves even a killed run's draft, and removing session.txt accepts the edit"
+    with scenarios {
+  set_time_limit(120s)
+  operation = each(1..=220)
+  after_first_run(() => {
+    append("markers.txt", "b stop t 160\n")
+    (_, killed) = sim.pause_at_file_operation(operation, 1m, () => cut_with([]), id => sim.kill(id))
+    if operation == 220 { expect killed is none }  // So no operation was left out.
+    before = output_state()
+    expect cut_with([("markers.txt", one_trial.replace("200", "140"))])
+      == CommandResult { exit_code: 1, stderr: markers_refusal }
+    expect output_state() == before
+    remove_file("out/session.txt")
+    expect cut_with([]) == t_is_cut and io.list_names("out/trials") == ["t"]
+    expect cut_with([("markers.txt", one_trial)]).stderr == markers_refusal
+  })
+}
+
+test "an OUT that only has its session's path opens, and remembers from then on" with scenarios {
+  after_first_run(() => {
+    saved = read_file("out/session.txt") else panic("it was just made")
+    write_file("out/session.txt", "{saved.cut('\n').0}\n")
+    expect cut_with([]) == CommandResult { exit_code: 0, stdout: "t: unchanged, complete\n" }
+    expect cut_with([("markers.txt", "")]).stderr == markers_refusal
+  })
+}
+
+test "the watcher still refuses an edit if session.txt was removed, or a log can't be read"
+    with scenarios {
+  in_session(() => {
+    watcher = start_watcher()
+    if each(false, true) {
+      remove_file("out/session.txt")
+    } else {
+      write_file("in/wrist.log.1", "")
+      file_details.set_metadata(io.Folder.open_to_edit("in"), "wrist.log.1", mode: 0o200)
+    }
+
+    wait(3s)
+    write_file("in/markers.txt", one_trial)
+    expect watcher.wait_for_exit(5s) == 1 and watcher.stderr().ends_with(markers_refusal)
+    expect_once(1, "", markers_refusal)
+  })
+}
+
+test "while session.txt can't be saved, a trial is withdrawn but not rebuilt" with scenarios {
+  in_session(() => {
+    watcher = start_watcher()
+    file_details.set_metadata(io.Folder.open_to_edit("out"), "session.txt", mode: 0o400)
+    expect_after(watcher, "", () => append("markers.txt", "# a comment\n"))
+    expect watcher.stderr().contains("session.txt") and watcher.stderr().contains("(trying again)")
+    withdrawn = "run: moved to outdated/\nrun: waiting for ankle, wrist to pass its end\n"
+    expect_after(
+      watcher,
+      withdrawn,
+      () => append("markers.txt", "m4 stop walk 45\nm6 stop run 90\n"),
+    )
+    expect_after(watcher, "walk: cut, complete\n", () => {
+      file_details.set_metadata(io.Folder.open_to_edit("out"), "session.txt", mode: 0o600)
+      wait(3s)
+    })
+
+    expect read_file("out/session.txt")?.ends_with("m6 stop run 90\n") == true
+  })
+}
+
 test "whatever fails, OUT remembers the markers that it has used, and refuses no restart"
     with scenarios {
   after_first_run(() => {
@@ -1123,14 +1190,15 @@ test "whatever fails while a trial is withdrawn and cut again, it keeps its samp
     delete_logs()
     append("markers.txt", "m4 retract\n")
     io.sync_tree("in")
+    restored = "{two_trials}m4 retract\nm4 stop walk 40\n"
     simulate(() => {
       _ = run_command(once)
-      write_file("in/markers.txt", two_trials)
+      write_file("in/markers.txt", restored)
       _ = run_command(once)
     })
 
     expect files_of("walk") == old_walk or files_of("walk") == [none, none, none]
-    write_file("in/markers.txt", two_trials)
+    write_file("in/markers.txt", restored)
     expect run_command(once).exit_code == 0 and files_of("walk") == old_walk
     expect io.list_names("out/outdated").is_empty()
   })

@@ -3,6 +3,8 @@
 import ./lines
 import ./units { Name, Span, Time }
 
+pub const file_name = "markers.txt"
+
 pub type Event = start | pause | resume | stop
 
 pub data TrialMarker { event: Event, time: Time }
@@ -26,12 +28,15 @@ type Marker = trial(Name, TrialMarker) | clock(Name, ClockPoint) | absent(Name, 
 // Ids are compared as bytes, since the game needn't write UTF-8.
 type Id = List<u8>
 
+// A last line with no newline is still being written, and its time may be missing some digits.
+pub fn whole_lines(contents: [u8]) -> [u8] {
+  newline = contents.find_last('\n') else return []
+  contents[..newline + 1]
+}
+
 pub fn parse(contents: [u8]) -> Markers {
   var markers = Markers {}, latest = Map<Id, Marker>(), damaged = Map<Id, Int>()
-
-  // A last line with no newline is still being written, and its time may be missing some digits.
-  (whole_lines, some(_)) = contents.cut_last('\n') else return markers
-  for index, line in whole_lines.split('\n').list() {
+  for index, line in whole_lines(contents).split('\n').list() {
     text = lines.content(line).cut('#').0
     id = text.words().first() else continue
     if not id.has(0) and parse_marker(text.utf8_lossy().words().list()[1..]) is some(marker) {

@@ -5,6 +5,7 @@ import io
 import json
 import system
 import ./cuts { Cut, Note }
+import ./markers
 import ./samples { Sample }
 import ./spares
 import ./units { Name }
@@ -14,15 +15,36 @@ const current = "trials"
 const outdated = "outdated"
 const damaged = "damaged"
 
+// It has the session's path, and then the whole lines of markers.txt that have been read.
 const session_file = "session.txt"
 
-pub type Output { folder: io.Folder, lock: io.Lock, session_line: Text }
+pub type Output {
+  folder: io.Folder,
+  lock: io.Lock,
+  session_line: List<u8>,
+  marker_lines: List<u8>,
+  // Why session.txt may not have all of those lines yet.
+  save_failure: io.Error? = none,
+  is_recovered: Bool = false,
+}
 
 // Another watcher has the folder.
 pub data InUse {}
 
 // The folder has another session's trials, whose samples a rebuild would mix with this one's.
 pub data OtherSession {}
+
+// markers.txt has lost or changed a line, so this may be a new session at the old one's path.
+pub data MarkersChanged { session_file: Text }
+
+pub MarkersChanged is Shown {
+  fn text(self) -> LogLine {
+    system.unquoted_line(
+      "{markers.file_name} is missing, or no longer begins with the lines that were read from it. "
+        + "Use a new OUT or, if the edit was meant, remove {@session_file} and run again"
+    )
+  }
+}
 
 // The lock went with the folder, so another watcher may have its path by now.
 pub data OutputGone {}
@@ -31,30 +53,60 @@ pub OutputGone is Shown {
   fn text(self) -> LogLine { "the output folder was removed" }
 }
 
-// `session` is the real path of the session's folder.
+// `session` is the real path of the session's folder. Call `accept` before anything else.
 pub fn Output.open(path: Path, session: Str) -> Output {
   folder = io.Folder.open_or_create(path)
 
   // The system releases the lock however this process ends, so it's never left stale.
   lock = folder.lock(0s) catch io.Error { reason: :busy, .. } { fail InUse {} }
-  output = Output { folder, lock, session_line: "{session}\n" }
-  output.prepare()
-  if output.folder.read(session_file) != output.session_line.bytes { fail OtherSession {} }
-  output.folder.sync()  // A run may have been killed just after it made the shelves.
-  for shelf in [current, outdated] { recover(output.folder.subfolder(shelf)) }
+  session_line = "{session}\n".into_bytes()
+  saved = folder.read(session_file) catch io.Error { reason: :missing, .. } { session_line }
+  marker_lines = saved.strip_prefix(session_line) else fail OtherSession {}
+  var output = Output { folder, lock, session_line, marker_lines }
+
+  // No markers can be refused then, so a new folder that can't be written is reported at once.
+  if output.marker_lines.is_empty() { output.prepare() }
   output
 }
 
+// Refuses the contents of markers.txt, or else remembers them and gets the folder ready.
+pub fn Output.accept(edit self, contents: [u8]) {
+  if not contents.starts_with(@marker_lines) {
+    fail MarkersChanged { session_file: @folder.name_of(session_file) }
+  }
+
+  @prepare()
+  lines = markers.whole_lines(contents)
+  if lines == @marker_lines and @save_failure is none { return }
+  @marker_lines = lines
+  @save_failure = none
+
+  // The failure is put off, since even on a full disk a trial that has to wait must be withdrawn.
+  @save_session() catch e { @save_failure = e }
+}
+
+// Fails unless session.txt has all of the lines that were accepted.
+pub fn Output.check_remembered(self) {
+  if @save_failure is some(e) { fail e }
+}
+
+fn Output.save_session(self) { @folder.save(session_file, @session_line + @marker_lines) }
+
 // Makes what the folder lacks, since someone may tidy it at any time.
-pub fn Output.prepare(self) {
+fn Output.prepare(edit self) {
   {
-    if not @folder.exists(session_file) { @folder.save(session_file, @session_line) }
+    if not @folder.exists(session_file) { @save_session() }
     for shelf in [current, outdated] {
       if not @folder.exists(shelf) { @folder.make_folders(shelf) }
     }
   } catch io.Error { reason: :missing, .. } {
     fail OutputGone {}
   }
+
+  if @is_recovered { return }
+  @folder.sync()  // A run may have been killed just after it saved session.txt or made the shelves.
+  for shelf in [current, outdated] { recover(@folder.subfolder(shelf)) }
+  @is_recovered = true
 }
 
 // A run that was killed may have left a draft, or a move that isn't on the disk yet.
@@ -109,6 +161,7 @@ fn Output.has(self, cut: Cut) -> Bool {
 }
 
 fn Output.replace(self, cut: Cut) {
+  @check_remembered()
   options = system.TreeOptions {
     max_total_bytes: Size.largest(),
     mode: 0o666,

@@ -2,7 +2,7 @@
 import file_watch
 import tasks
 import ./cutter { Cutter, SessionGone }
-import ./output { OutputGone }
+import ./output { MarkersChanged, OutputGone }
 import ./warnings { warn }
 
 // Sensors write all the time, so changes are left to collect for this long between rounds.
@@ -14,7 +14,7 @@ const poll_interval = 2s
 
 fn is_subfolder(_path: [u8], is_folder: Bool) -> Bool { is_folder }
 
-// Runs until the task is canceled, or the session's folder or the output folder goes away.
+// Runs until the task is canceled, the markers are refused, or either folder goes away.
 pub fn run(session: Path, edit trials: Cutter) {
   // The watch begins before the first round, so that no change can fall between the two.
   var changes = file_watch.watch_tree_filtered(session, [], is_subfolder)
@@ -22,7 +22,7 @@ pub fn run(session: Path, edit trials: Cutter) {
   loop {
     var failure: Text? = none
     _ = trials.catch_up() catch e {
-      if e is SessionGone(_) | OutputGone(_) { fail e }
+      if e is SessionGone(_) | OutputGone(_) | MarkersChanged(_) { fail e }
       failure = "{e}"
     }
 
