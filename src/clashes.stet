@@ -48,39 +48,133 @@ fn add_series(edit all: List<Series>, take samples: List<Sample>) {
 
 // Returns all of their samples, or none if two of them clash.
 pub fn merge(take all: List<Series>) -> List<Sample>? {
+  claim (result is not none) == all_agree(old all)
+  claim if result is some(merged) {
+    every sample: Sample {
+      merged.has(sample) == any series in old all { series.samples.has(sample) }
+    }
+  }
+
   all.sort_by(series => (series.first(), series.last()))
   all.dedup()
+  prove every series: Series { all.has(series) == (old all).has(series) }
   if has_clash(all) { return none }
   var merged = List<Sample>()
-  for series in take all { merged.append(take series.samples) }
+  spec sorted = all
+  for at, series in take all {
+    invariant every sample: Sample {
+      merged.has(sample) == any i in 0..at { sorted[i].samples.has(sample) }
+    }
+
+    merged.append(take series.samples)
+  }
+
   merged
 }
 
 // A log whose time often goes back has many series, so only those that overlap are compared.
 fn has_clash(all: [Series]) -> Bool {
+  proved require every i in 0..all.size {
+    every j in i..all.size { all[i].first() <= all[j].first() }
+  }
+
+  claim result == not all_agree(all)
+
+  prove every a in all {
+    every b in all {
+      if are_clashing(a.samples, b.samples) {
+        a.samples.size >= 3 and b.first() < a.last() and a != b
+      }
+    }
+  }
+
   for i, series in all {
+    invariant every j in 0..i {
+      every other in all { not are_clashing(all[j].samples, other.samples) }
+    }
+
     if series.samples.size < 3 { continue }  // It has no sample between its ends.
-    for other in all[i + 1..] {
-      if other.first() >= series.last() { break }
-      if clash(series, other) { return true }
+    for j in i + 1..all.size {
+      invariant every k in 0..j { not are_clashing(series.samples, all[k].samples) }
+
+      if all[j].first() >= series.last() { break }
+      if clash(series, all[j]) { return true }
     }
   }
 
   false
 }
 
+pub spec fn all_agree(all: [Series]) -> Bool {
+  every a in all {
+    every b in all { not are_clashing(a.samples, b.samples) }
+  }
+}
+
+spec fn are_clashing(a: [Sample], b: [Sample]) -> Bool { intrudes(a, b) and intrudes(b, a) }
+
+spec fn intrudes(a: [Sample], b: [Sample]) -> Bool {
+  any sample in a {
+    not b.has(sample) and surrounds(a, sample.time) and surrounds(b, sample.time)
+  }
+}
+
+spec fn surrounds(series: [Sample], time: Int) -> Bool {
+  (any sample in series { sample.time < time }) and any sample in series { sample.time > time }
+}
+
+// However a sensor's logs are rotated, copied or deleted, each has an unbroken part of what it
+// wrote. If that's in time order, no log clashes with another, or with what was saved from them.
+pub proof fn in_order_never_clashes(
+  written: [Sample],
+  from: Int,
+  to: Int,
+  log: [Sample],
+  other: [Sample],
+) {
+  require every i in 0..written.size {
+    every j in i..written.size { written[i].time <= written[j].time }
+  }
+
+  require 0 <= from <= to <= written.size
+  require every sample in log {
+    any i in from..to { written[i] == sample }
+  }
+
+  require every sample in other { written.has(sample) }
+
+  // The log's series only leaves out samples that the trial does.
+  require every i in from..to { log.has(written[i]) or not other.has(written[i]) }
+
+  claim not are_clashing(log, other)
+}
+
 fn clash(a: Series, b: Series) -> Bool {
+  claim result == are_clashing(a.samples, b.samples)
+
   (from, to) = (max(a.first(), b.first()), min(a.last(), b.last()))
+  prove every time: Int {
+    (surrounds(a.samples, time) and surrounds(b.samples, time)) == (from < time < to)
+  }
+
   (ours, theirs) = (a.between(from, to), b.between(from, to))
+  prove intrudes(a.samples, b.samples) == any sample in ours { not b.samples.has(sample) }
+  prove intrudes(b.samples, a.samples) == any sample in theirs { not a.samples.has(sample) }
   ours.any(sample => not b.has(sample)) and theirs.any(sample => not a.has(sample))
 }
 
 // Returns the samples strictly between two times.
 fn Series.between(self, from: Time, to: Time) -> [Sample] {
+  claim every sample: Sample {
+    result.has(sample) == (@samples.has(sample) and from < sample.time < to)
+  }
+
   later = @samples[@samples.partition_point(sample => sample.time <= from)..]
   later[..later.partition_point(sample => sample.time < to)]
 }
 
 fn Series.has(self, sample: Sample) -> Bool {
+  claim result == @samples.has(sample)
+
   @samples.get(@samples.partition_point(each => each < sample)) == sample
 }

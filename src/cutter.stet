@@ -87,6 +87,9 @@ fn Cutter.round(edit self) -> Outcome {
       and (last Logs.live_times returned now and identical(now, ends))
   }
 
+  // No trial is touched until this round's markers have been accepted.
+  claim before Cutter.update(_, _, _, _) { last Output.accept returned _ }
+
   reached = @logs.refresh() catch e {
     // A log that can't be read mustn't hide that the session has been replaced.
     @check_session()

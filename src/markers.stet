@@ -30,6 +30,9 @@ type Id = List<u8>
 
 // A last line with no newline is still being written, and its time may be missing some digits.
 pub fn whole_lines(contents: [u8]) -> [u8] {
+  claim contents.starts_with(result) and not contents[result.size..].has('\n')
+  claim result.is_empty() or result.last() == '\n'
+
   newline = contents.find_last('\n') else return []
   contents[..newline + 1]
 }

@@ -71,6 +71,14 @@ pub fn Output.open(path: Path, session: Str) -> Output {
 
 // Refuses the contents of markers.txt, or else remembers them and gets the folder ready.
 pub fn Output.accept(edit self, contents: [u8]) {
+  claim (fails MarkersChanged) == not contents.starts_with(old @marker_lines)
+  claim if fails MarkersChanged {
+    Output.prepare never called and Output.save_session never called
+  }
+
+  claim never uses files except [Output.prepare, Output.save_session]
+  claim if succeeds { @marker_lines == markers.whole_lines(contents) }
+
   if not contents.starts_with(@marker_lines) {
     fail MarkersChanged { session_file: @folder.name_of(session_file) }
   }

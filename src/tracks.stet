@@ -64,7 +64,8 @@ fn search<E>(
   find(sensor, from, to)
 }
 
-// The note and the file are made from a search for this sensor's samples over the whole trial.
+// The note and the file are made from a search for this sensor's samples over the whole trial,
+// which found no clash.
 pub spec fn is_track(
   noted: SensorNote,
   csv: [u8],
@@ -77,6 +78,7 @@ pub spec fn is_track(
       any search(sensor, from, to, _) returned found {
         sensor == source.sensor
           and spans_trial(from, to, clock, plan)
+          and clashes.all_agree(found)
           and is_made_from(
             noted,
             csv,
