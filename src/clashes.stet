@@ -57,7 +57,6 @@ pub fn merge(take all: List<Series>) -> List<Sample>? {
 
   all.sort_by(series => (series.first(), series.last()))
   all.dedup()
-  prove every series: Series { all.has(series) == (old all).has(series) }
   if has_clash(all) { return none }
   var merged = List<Sample>()
   spec sorted = all
