@@ -1,5 +1,6 @@
 // Keeps two recordings out of one trial, as when a sensor restarts its clock and logs the same
 // times again.
+import ./log_index { Extent }
 import ./samples { Sample }
 import ./units { Time }
 
@@ -9,6 +10,20 @@ pub type Series { pub readonly samples: List<Sample> }
 
 fn Series.first(self) -> Time { @samples[0].time }
 fn Series.last(self) -> Time { @samples[@samples.size - 1].time }
+
+// Only the samples between a series' ends can clash. A series with none sorts before the others.
+fn Series.inner_times(self) -> Extent {
+  claim every sample in @samples {
+    if @first() < sample.time < @last() { result.low <= sample.time <= result.high }
+  }
+
+  inner = @between(@first(), @last())
+  if inner.is_empty() {
+    return Extent { low: -units.max_time, high: -units.max_time }
+  }
+
+  Extent { low: inner[0].time, high: inner[inner.size - 1].time }
+}
 
 // Makes a series of each stretch of a log in which time doesn't go back, and one more of the saved
 // samples that no log has. A sample that the trial doesn't include is as if it weren't there.
@@ -55,7 +70,7 @@ pub fn merge(take all: List<Series>) -> List<Sample>? {
     }
   }
 
-  all.sort_by(series => (series.first(), series.last()))
+  all.sort_by(series => (series.inner_times().low, series.first(), series.last()))
   all.dedup()
   if has_clash(all) { return none }
   var merged = List<Sample>()
@@ -71,37 +86,60 @@ pub fn merge(take all: List<Series>) -> List<Sample>? {
   merged
 }
 
-// A log whose time often goes back has many series, so only those that overlap are compared.
+// Each stray line makes one more series, which may overlap all the others with its stray end. So
+// two are only compared if each may have inner samples between the other's ends.
 fn has_clash(all: [Series]) -> Bool {
   proved require every i in 0..all.size {
-    every j in i..all.size { all[i].first() <= all[j].first() }
+    every j in i..all.size { all[i].inner_times().low <= all[j].inner_times().low }
   }
 
   claim result == not all_agree(all)
 
   prove every a in all {
-    every b in all {
-      if are_clashing(a.samples, b.samples) {
-        a.samples.size >= 3 and b.first() < a.last() and a != b
-      }
-    }
+    every b in all { may_clash(a, b) or not are_clashing(a.samples, b.samples) }
+  } by {
+    clash_needs_overlap(a, b)
   }
 
+  earliest = earliest_times(all)
   for i, series in all {
     invariant every j in 0..i {
       every other in all { not are_clashing(all[j].samples, other.samples) }
     }
 
-    if series.samples.size < 3 { continue }  // It has no sample between its ends.
+    latest = series.inner_times().high
     for j in i + 1..all.size {
       invariant every k in 0..j { not are_clashing(series.samples, all[k].samples) }
 
-      if all[j].first() >= series.last() { break }
+      if all[j].inner_times().low >= series.last() or earliest[j] >= latest { break }
       if clash(series, all[j]) { return true }
     }
   }
 
   false
+}
+
+spec fn may_clash(a: Series, b: Series) -> Bool {
+  a != b and b.inner_times().low < a.last() and b.first() < a.inner_times().high
+}
+
+proof fn clash_needs_overlap(a: Series, b: Series) {
+  claim may_clash(a, b) or not are_clashing(a.samples, b.samples)
+
+  prove every time: Int { surrounds(a.samples, time) == (a.first() < time < a.last()) }
+  prove every time: Int { surrounds(b.samples, time) == (b.first() < time < b.last()) }
+}
+
+// For each series, returns the earliest time in it or in any that follows it.
+fn earliest_times(all: [Series]) -> List<Time> {
+  claim result.size == all.size
+  claim every i in 0..all.size {
+    every j in i..all.size { result[i] <= all[j].first() }
+  }
+
+  var times = all.map(series => series.first())
+  for i in reverse 1..all.size { times[i - 1] = min(times[i - 1], times[i]) }
+  times
 }
 
 pub spec fn all_agree(all: [Series]) -> Bool {
@@ -164,6 +202,7 @@ fn clash(a: Series, b: Series) -> Bool {
 
 // Returns the samples strictly between two times.
 fn Series.between(self, from: Time, to: Time) -> [Sample] {
+  claim result.is_sorted()
   claim every sample: Sample {
     result.has(sample) == (@samples.has(sample) and from < sample.time < to)
   }
