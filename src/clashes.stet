@@ -142,6 +142,8 @@ fn earliest_times(all: [Series]) -> List<Time> {
   times
 }
 
+pub spec fn samples_in(all: [Series]) -> [Sample] { all.flat_map(series => series.samples) }
+
 pub spec fn all_agree(all: [Series]) -> Bool {
   every a in all {
     every b in all { not are_clashing(a.samples, b.samples) }

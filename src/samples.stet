@@ -21,13 +21,13 @@ pub fn parse_line(line: [u8]) -> Line {
 
 // Returns a trial's samples in order. One that was found twice, as in a log and its copy, is kept
 // once.
-pub fn select(found: [Sample], clock: SensorClock, plan: Plan) -> List<Sample> {
-  claim is_selection(result, found, clock, plan)
+pub fn select(take found: List<Sample>, clock: SensorClock, plan: Plan) -> List<Sample> {
+  claim is_selection(result, old found, clock, plan)
 
-  var selected = found.filter(sample => plan.includes(clock.game_time(sample.time)))
-  selected.sort()
-  selected.dedup()
-  selected
+  found.retain(sample => plan.includes(clock.game_time(sample.time)))
+  found.sort()
+  found.dedup()
+  found
 }
 
 pub spec fn is_selection(kept: [Sample], found: [Sample], clock: SensorClock, plan: Plan) -> Bool {

@@ -41,9 +41,11 @@ pub fn cut<E>(
       clocks.edges_agree(clock, time, plan.stop)
     }
 
-    found = clashes.merge(search(source.sensor, start, stop, find))
-      else fail Wait.agreeing_samples(source.sensor)
-    selected = samples.select(found, clock, plan)
+    found = search(source.sensor, start, stop, find)
+    spec all_found = clashes.samples_in(found)
+    merged = clashes.merge(found) else fail Wait.agreeing_samples(source.sensor)
+    selected = samples.select(merged, clock, plan)
+    prove samples.is_selection(selected, all_found, clock, plan)
     csv = samples.to_csv(selected, clock)
     times = samples.game_times(selected, clock)
     if source.has_passed(plan.stop, reached) { end = :passed(stop) }
@@ -79,14 +81,7 @@ pub spec fn is_track(
         sensor == source.sensor
           and spans_trial(from, to, clock, plan)
           and clashes.all_agree(found)
-          and is_made_from(
-            noted,
-            csv,
-            found.flat_map(series => series.samples),
-            clock,
-            plan,
-            max_gap,
-          )
+          and is_made_from(noted, csv, clashes.samples_in(found), clock, plan, max_gap)
       }
     } else {
       csv.is_empty() and noted.samples == 0 and gaps.are_the_gaps(noted.gaps, [], plan, max_gap)
