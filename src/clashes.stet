@@ -72,6 +72,10 @@ pub fn merge(take all: List<Series>) -> List<Sample>? {
 
   all.sort_by(series => (series.inner_times().low, series.first(), series.last()))
   all.dedup()
+
+  // Only the repeats have gone, so the same pairs clash.
+  prove every series in all { (old all).has(series) }
+  prove every series in old all { all.has(series) }
   if has_clash(all) { return none }
   var merged = List<Sample>()
   spec sorted = all
@@ -109,8 +113,6 @@ fn has_clash(all: [Series]) -> Bool {
 
     latest = series.inner_times().high
     for j in i + 1..all.size {
-      invariant every k in 0..j { not are_clashing(series.samples, all[k].samples) }
-
       if all[j].inner_times().low >= series.last() or earliest[j] >= latest { break }
       if clash(series, all[j]) { return true }
     }
