@@ -99,7 +99,7 @@ These are about the calls that succeed. That a good session does get its trials 
 ## What's only tested
 That's the second column, and the warnings, the exit codes, the output folder's lock, and telling sessions apart by their paths.
 
-src/main.tests compares the running watcher's files and notes with a plain model's, and checks that an unchanged trial isn't written again. It does so under drift, with several pauses, absences that end, corrected markers, kills, sensors that reboot, and logs that are rotated, copied or deleted. It also rotates the logs, or replaces the session, before each file operation in turn, edits markers.txt at each byte, and injects garbled times, power cuts and disk errors. test/live.py runs the built program beside real writers, and test/large.sh runs it on an hour of logs.
+src/main.tests compares the running watcher's files and notes with a plain model's, and checks that an unchanged trial isn't written again. It does so under drift, with several pauses, absences that end, corrected markers, kills, sensors that reboot, and logs that are rotated, copied or deleted. It also rotates the logs, or replaces the session, before each file operation in turn, edits markers.txt at each byte, and injects garbled times, power cuts and disk errors. test/live.py runs the built program beside real writers, test/large.sh runs it on an hour of logs, and test/strays.sh on a log with 100,000 stray lines.
 
 ## What's checked at run time
 Samples that are read again, from a log or an earlier cut, are checked against their checksum. note.json has no checksum of its own, so an edit that leaves it well formed is believed.

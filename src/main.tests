@@ -955,7 +955,6 @@ fn take_step(edit session: Session, step: Step) {
     :remove_outdated(trial) => if session.outdated.swap_remove(trial) is not none {
       session.only_copies.retain((id, _) => id.0 != trial)
       io.remove_tree("out/outdated/{trial.name}")
-      wait(2s)  // Only the watcher's poll sees this.
     }
     :mark(trial, kind, slot, time) => {
       session.marks[(trial, kind, slot)] = time
@@ -1041,14 +1040,20 @@ fn compare_with_model(steps: [Step]) {
     wait(500ms)
     for step in steps {
       (earlier, versions) = (session.trials, Trial.all.map(trial => version_of(trial)))
+
+      // Once a clock has restarted, a cut made halfway through a step can take in samples that
+      // clash by its end. The model only sees whole steps, so the watcher mustn't see more.
+      restarted = Sensor.all.filter(sensor => session.streams[sensor].restarts > 0)
+      if not restarted.is_empty() { watcher.signal(:stop) }
       take_step(edit session, step)
+      watcher.signal(:cont)
       if step is :kill {
         watcher.signal(:kill)
         _ = watcher.wait_for_exit(1s)
         watcher = start_command(command)
       }
 
-      wait(1s)
+      wait(if step is :remove_outdated(_) { 3s } else { 1s })  // Only a poll sees OUT change.
       session.catch_up()
       for at, trial in Trial.all {
         expect saved_folder("trials", trial) == session.trials.get(trial)
@@ -1059,7 +1064,6 @@ fn compare_with_model(steps: [Step]) {
         }
       }
 
-      restarted = Sensor.all.filter(sensor => session.streams[sensor].restarts > 0)
       expect watcher.stderr().lines().all(line => {
         line.contains("the time goes back") and restarted.any(sensor => line.contains(sensor.name))
       })
@@ -1133,9 +1137,7 @@ fn reboot(edit rng: random.Rng, sensor: Sensor) -> List<Step> {
   steps + List.filled(rng.below(4) + 1, Step.write(sensor, 4, rng.below(3) + 1))
 }
 
-test "the watcher follows the model as sensors reboot, and their logs come and go" (seed: u64)
-    with scenarios {
-  set_time_limit(120s)
+fn steps_with_reboots(seed: u64) -> List<Step> {
   var rng = random.new(seed), steps = List<Step>()
   while steps.size < 30 {
     sensor = Sensor.all[rng.below(2)]
@@ -1149,7 +1151,18 @@ test "the watcher follows the model as sensors reboot, and their logs come and g
     }
   }
 
-  compare_with_model(steps)
+  steps
+}
+
+test "the watcher follows the model as sensors reboot, and their logs come and go" (seed: u64)
+    with scenarios {
+  set_time_limit(120s)
+  compare_with_model(steps_with_reboots(seed))
+}
+
+test "the watcher follows the model when one write both frees a trial and holds it up"
+    with scenarios {
+  compare_with_model(steps_with_reboots(631165736))
 }
 
 fn files_of(trial: Str) -> List<Text?> {
