@@ -88,7 +88,8 @@ fn Cutter.round(edit self) -> Outcome {
   }
 
   // No trial is touched until this round's markers have been accepted.
-  claim before Cutter.update(_, _, _, _) { last Output.accept returned _ }
+  claim before Output.publish(_, _) { last Output.accept returned _ }
+  claim before Output.withdraw(_, _) { last Output.accept returned _ }
 
   reached = @logs.refresh() catch e {
     // A log that can't be read mustn't hide that the session has been replaced.
