@@ -81,7 +81,7 @@ The rule misses a new session in these cases. A trial with the same name then ke
 - **A trial takes no samples from another's folder.** If the edge between two moves after their logs are gone, the longer one gets a gap. To fill it, copy the other's SENSOR.spare into the session as a rotated log.
 
 ## What's proved
-These are about the calls that succeed. That a good session does get its trials cut, and without a panic, is only tested.
+Apart from the markers' refusal, these are about the calls that succeed. That a good session does get its trials cut, and without a panic, is only tested.
 
 | Proved | Where the proof stops, and only tests go on |
 |-|-|
@@ -92,7 +92,7 @@ These are about the calls that succeed. That a good session does get its trials 
 | **Waiting.** A trial is cut only if every sensor has passed its stop or has a marker that declares it absent then. It's marked complete exactly when every sensor has passed, has no gap, and has a sample if there was any play. It's never marked complete while a sensor's NAME.log ends during it. Nothing that a sensor writes after it has passed, in time order, can be aligned to before the stop. | Finding where NAME.log ends. Moving a trial to outdated/ when it has to wait again. The proof only shows that the move is asked for. |
 | **"Passed"** rests on the last sample indexed in one of that sensor's logs, or on the trial's last note, and no note is made with a time that's ahead of both. Only a whole line that's a sample moves a log's time, and that time counts only after another pass over the logs. | Reading the logs' bytes, telling a sample from other lines, reading the note back, and that the second pass is enough to miss no sample in a rotation. |
 | **Spares.** Of the samples saved with a trial, each one that a rebuild leaves out is either found in a log or picked as a spare. | That every rebuild looks for spares, saves them and reads them back. |
-| **Clashes.** No trial is cut if two of the sources found for a sensor clash, and sources are refused only if two of them do. An unbroken part of what a sensor wrote in time order clashes with no other samples that it wrote. | Dividing the logs and the saved samples into sources, and so that an orderly sensor's logs are such parts. That the folder moves unchanged, and that the watcher sees a clash come and go. |
+| **Clashes.** No trial is cut if two of the sources found for a sensor clash, and comparing them never finds a clash that isn't there. An unbroken part of what a sensor wrote in time order clashes with no other samples that it wrote. | Dividing the logs and the saved samples into sources, and so that an orderly sensor's logs are such parts. That the folder moves unchanged, and that the watcher sees a clash come and go. |
 | **Edited markers.** The markers are refused exactly when they don't begin with the remembered lines, and the check that refuses them writes nothing. Otherwise their whole lines become the remembered ones. A round cuts or withdraws no trial before that check has passed. | Reading markers.txt, saving session.txt before any trial and reading it back, and that the rest of a refused run leaves OUT alone. |
 | **Saving.** Only a cut that was made as above is published, and it's written only by the library call that saves a whole folder. | That the folder gets all of the cut's files, that the swap survives a crash or a power cut, and that just the affected trials are rebuilt. That includes comparing a cut with its folder, and the watcher's skipping of trials that nothing has changed for. |
 
