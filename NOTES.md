@@ -3,7 +3,7 @@
 ## Open questions
 SPEC.md is a brief, so the file formats in README.md are this program's own. These choices are the ones that the owner may want to change.
 
-- **Does a line that a trial leaves out end a source?** We take it that it doesn't: a log's stretches are found among the trial's own samples. That finds every clash that the other reading does, and also one that a garbled time would have hidden by splitting a source.
+- **Is a plain `--max-gap` that's given twice a mistake?** We take it that it isn't, since it names no sensor and has always been allowed: the last one counts. So does the last `--join`.
 
 ## Rules that must always hold
 1. A trial has exactly the available samples from its start up to its stop, and none from its pauses.
@@ -16,6 +16,9 @@ SPEC.md is a brief, so the file formats in README.md are this program's own. The
 8. No trial is ever cut from two sources that clash, and a clash destroys no saved sample.
 9. A sensor that writes in time order never has a clash, however its logs are rotated, copied or deleted.
 10. A run that's refused for its markers changes nothing in OUT.
+11. A sensor's cells in a row of the joined table are empty, or are its nearest sample in that stretch of play. No value is carried into a gap or across a pause.
+12. Every row of the table has as many cells as its header, whatever a sensor writes.
+13. `--join` and `--columns` change no file but the table. Without them or a sensor's own limit, a trial's files have no trace of them, and a trial that was cut before they existed isn't rebuilt.
 
 ## Other rules
 - A line that isn't a sample is skipped with a warning, and so is a log that's a link or is compressed. Neither changes the exit code. An unfinished last line is never a sample, even in a rotated log.
@@ -23,6 +26,7 @@ SPEC.md is a brief, so the file formats in README.md are this program's own. The
 - A line that isn't a marker is skipped with a warning, and corrects nothing. It stops counting as an error once a good line has its id.
 - A trial waits if it has two starts or two stops, if its stop isn't after its start, or if its pauses and resumes don't alternate. Pauses outside it are clipped, and one with no resume lasts until the stop.
 - A sensor has passed a trial's stop once one of its logs ends with a sample at or after it, or if the trial's last note says so, unless NAME.log ends during the trial.
+- A line that a trial leaves out doesn't end a source.
 - If several of a trial's sensors have a clash, its line names the first by name.
 - Aligned times are rounded down. Before a sensor's first clock marker and after its last, that marker's offset is used. So a new clock marker can rebuild the trials since the one before it.
 - Clock markers whose two times don't both rise hold up only the trials that they surround.
@@ -30,7 +34,13 @@ SPEC.md is a brief, so the file formats in README.md are this program's own. The
 - A rebuild takes samples from the logs and from the trial's own last cut and spares, but not from another trial's. A sample that's left out while a log has it isn't kept as a spare, so it can only come back while that log exists. To get rid of samples that were wrong, mend the logs and remove the trial's folder.
 - If one of a trial's files is damaged, its whole folder is set aside, and it's cut again from the logs alone.
 - A trial that has samples from a sensor isn't rebuilt without that sensor's `--sensor`, or without a clock marker for it.
-- Adding a `--sensor` or changing `--max-gap` applies to the trials that are already cut, too.
+- Adding a `--sensor`, or adding, changing or dropping `--max-gap`, `--join` or `--columns`, applies to the trials that are already cut, too. It rebuilds just those whose files would differ.
+- A sensor's own gap limit has the same range as the plain one. Giving it twice is refused even if both are the same.
+- Column names are compared exactly, so `x` and `X` differ, and `Time` is allowed.
+- A sensor with no samples and no named columns has just its `time` column. A trial with no rows has just the header.
+- A pause that's resumed at the same instant doesn't end a stretch of play.
+- A table that's edited or removed under a running watcher is made again when something changes for its trial, or by the next run. A link or a folder in its place counts as an edit.
+- A trial whose table has too many cells keeps its old folder. If it also has a reason to wait, it waits instead.
 - A folder in trials/ that no line of markers.txt names is left alone. One that's removed is cut again.
 - An output folder belongs to one session's path, which is in its session.txt, and to one watcher at a time.
 - A missing markers.txt is only refused once a whole line of it has been read, so the watcher can start before the game. A session.txt that has just the path remembers no lines yet.
