@@ -2,6 +2,7 @@
 // so comparing them with the folder shows whether a change has affected the trial.
 import json { Json }
 import ./clashes { Series }
+import ./gaps { Limits }
 import ./recipes { Recipe }
 import ./samples { Sample }
 import ./plans { Plan }
@@ -34,7 +35,7 @@ pub fn cut<E>(
   trial: Name,
   recipe: Recipe,
   reached: Map<Name, Int>,
-  max_gap: Size,
+  limits: Limits,
   find: fn(Name, Int, Int) -> List<Series> fails E | recipes.Wait,
 ) -> Cut fails E | recipes.Wait {
   claim if succeeds {
@@ -62,7 +63,7 @@ pub fn cut<E>(
       and result.note.start == recipe.plan.start
       and result.note.stop == recipe.plan.stop
       and result.note.pauses == recipe.plan.pauses
-      and result.note.max_gap == max_gap
+      and result.note.max_gap == limits.plain
   }
 
   claim if succeeds { result.files.get(note_file) == result.note.to_json() }
@@ -71,7 +72,7 @@ pub fn cut<E>(
   claim if succeeds {
     every i, source in recipe.sources {
       result.files.get(samples_file(source.sensor)) is some(csv)
-        and tracks.is_track(result.note.sensors[i], csv, source, recipe.plan, max_gap)
+        and tracks.is_track(result.note.sensors[i], csv, source, recipe.plan, limits)
     }
   }
 
@@ -88,15 +89,15 @@ pub fn cut<E>(
 
     invariant every i, done in sensors {
       files.get(samples_file(recipe.sources[i].sensor)) is some(saved)
-        and tracks.is_track(done, saved, recipe.sources[i], plan, max_gap)
+        and tracks.is_track(done, saved, recipe.sources[i], plan, limits)
     }
 
-    (noted, csv) = tracks.cut(source, plan, reached.get(source.sensor), max_gap, find)
+    (noted, csv) = tracks.cut(source, plan, reached.get(source.sensor), limits, find)
     sensors.push(noted)
     files.put(samples_file(source.sensor), csv)
   }
 
-  note = write_note(trial, plan, max_gap, sensors)
+  note = write_note(trial, plan, limits.plain, sensors)
   files.put(note_file, note.to_json())
   Cut { note, files }
 }

@@ -4,6 +4,7 @@ import io
 import tasks
 import ./clashes
 import ./cuts { Cut }
+import ./gaps { Limits }
 import ./log_index { Extent }
 import ./logs { Logs, Rotating }
 import ./markers { Markers }
@@ -44,7 +45,7 @@ pub type Cutter {
   // It's kept open so that no other folder can be given its inode.
   session_folder: io.Folder,
   sensors: List<Name>,
-  max_gap: Size,
+  limits: Limits,
   logs: Logs,
   out: Output,
   marker_bytes: List<u8> = [],
@@ -65,11 +66,11 @@ pub fn Cutter.new(
   take session_folder: io.Folder,
   take out: Output,
   sensors: [Name],
-  max_gap: Size,
+  limits: Limits,
 ) -> Cutter {
   proved require units.are_distinct(sensors)
 
-  Cutter { session, session_folder, sensors, max_gap, logs: Logs.new(session, sensors), out }
+  Cutter { session, session_folder, sensors, limits, logs: Logs.new(session, sensors), out }
 }
 
 pub fn Cutter.catch_up(edit self) -> Outcome {
@@ -268,7 +269,7 @@ fn Cutter.gather(
 
   known = recipe.progress(last?.note.furthest_times(reached) else reached, live)
   var spares = Map<Name, List<Sample>>()
-  cut = cuts.cut(trial, recipe, known, @max_gap, (sensor, from, to) => {
+  cut = cuts.cut(trial, recipe, known, copy @limits, (sensor, from, to) => {
     logged = @logs.find(sensor, from, to)
     var saved = List<Sample>()
     if last is some(earlier) {

@@ -1,6 +1,11 @@
 // Finds where a sensor was silent during play.
 import ./plans { Plan }
-import ./units { Span, Time }
+import ./units { Name, Span, Time }
+
+// The longest silence that isn't a gap. `plain` covers the sensors that don't have their own.
+pub data Limits { plain: Size, own: Map<Name, Size> = Map() }
+
+pub fn Limits.for_sensor(self, sensor: Name) -> Size { @own.get(sensor) else @plain }
 
 // `times` are the game times of a sensor's samples.
 pub fn in_trial(times: [Int], plan: Plan, max_gap: Size) -> List<Span> {

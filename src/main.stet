@@ -1,10 +1,11 @@
-// trialcut SESSION OUT --sensor NAME... [--max-gap DURATION] [--once]
+// trialcut SESSION OUT --sensor NAME... [--max-gap [NAME=]DURATION]... [--once]
 import cli
 import io
 import sockets
 import tasks
 import ./cutter { Cutter }
 import ./output { Output }
+import ./sensor_options { MaxGap }
 import ./units { Name }
 import ./watch
 
@@ -16,30 +17,34 @@ claim never uses Output.replace except [Output.publish]
 data Options {
   session: cli.File,
   out: cli.File,
-  sensors: Sensors,         // a sensor that trials wait for, whose log is SESSION/NAME.log
-  max_gap: MaxGap = 100ms,  // the longest silence that isn't a gap
-  once: Bool,               // cut what's ready and exit, with 3 if a trial is still waiting
+  sensors: Sensors,        // a sensor that trials wait for, whose log is SESSION/NAME.log
+  max_gaps: List<MaxGap>,  // the longest silence that isn't a gap (100ms by default), or NAME's own
+  once: Bool,              // cut what's ready and exit, with 3 if a trial is still waiting
 }
 
 Options is cli.Cli {
   session as "SESSION"
   out as "OUT"
   sensors as "--sensor NAME"
-  max_gap as "--max-gap DURATION"
+  max_gaps as "--max-gap [NAME=]DURATION"
 }
 
 type Sensors = List<Name> where it.size > 0
 
-type MaxGap = Duration
-  where it > 0s, "must be more than 0", it.micros() <= Size.largest(), "is too long"
+fn refuse(message: LogLine) -> u8 { cli.report(cli.invalid("trialcut", message)) }
 
 fn run(options: Options) -> u8 {
   (session, out_path) = (options.session.path(), options.out.path())
 
+  // Their order on the command line mustn't change a trial's note.
+  var sensors: List<Name> = options.sensors.sorted()
+  sensors.dedup()
+  limits = sensor_options.gap_limits(options.max_gaps, sensors) catch e { return refuse(e.message) }
+
   // This comes first, so that a mistyped session leaves no output folder.
   session_folder = io.Folder.open_to_read(session)
   if io.exists(out_path) and io.is_within(session, out_path) {
-    return cli.report(cli.invalid("trialcut", "SESSION can't be OUT, or inside it"))
+    return refuse("SESSION can't be OUT, or inside it")
   }
 
   out = Output.open(out_path, io.real_path(session)) catch e {
@@ -54,10 +59,7 @@ fn run(options: Options) -> u8 {
     }
   }
 
-  // Their order on the command line mustn't change a trial's note.
-  var sensors: List<Name> = options.sensors.sorted()
-  sensors.dedup()
-  var trials = Cutter.new(session, session_folder, out, sensors, options.max_gap.micros())
+  var trials = Cutter.new(session, session_folder, out, sensors, limits)
   if options.once { return trials.catch_up().exit_code }
   watch.run(session, edit trials)
   0

@@ -9,6 +9,7 @@ import server/scenarios {
   start_command, wait, write_file,
 }
 
+import ./cuts
 import ./model { Absence, Folder, Kind, Reading, Sensor, Session, Slot, Stream, Trial }
 
 const watching = "in out --sensor wrist --sensor ankle --max-gap 10us"
@@ -427,6 +428,54 @@ test "a --max-gap of any size is either refused or in the note" with scenarios {
     } else {
       expect result.exit_code == 2
     }
+  })
+}
+
+// Runs once, for the sensors w and h.
+fn cut_both(options: Str) -> CommandResult {
+  run_command("in out --sensor w --sensor h --once {options}")
+}
+
+fn printed(stdout: Str) -> CommandResult { CommandResult { exit_code: 0, stdout } }
+
+fn own_limits(trial: Str) -> List<Size?> {
+  note = json.decode_saved<cuts.Note>(note_of(trial) else panic("{trial} has no note"))
+  note.sensors.map(noted => noted.max_gap)
+}
+
+test "a sensor can have its own gap limit, which is in the note if it differs" with scenarios {
+  scenarios.run(main, autostart: false, () => {
+    write_file("in/markers.txt", "c clock w 0 0\nd clock h 0 0\na start t 0\nb stop t 100\n")
+    append("markers.txt", "e start u 100\nf stop u 200\n")
+    write_file("in/w.log", "0,a\n20,a\n40,a\n60,a\n80,a\n100,a\n120,a\n180,a\n200,a\n")
+    write_file("in/h.log", "0,60\n90,61\n180,62\n270,63\n")
+    expect cut_both("--max-gap 20us --max-gap h=90us")
+      == printed("t: cut, complete\nu: cut, incomplete\n")
+    expect own_limits("t") == [90, none]
+    expect cut_both("--max-gap 1s --max-gap h=0.09ms --max-gap w=20us --max-gap 20us")
+      == printed("t: unchanged, complete\nu: unchanged, incomplete\n")
+    expect cut_both("--max-gap h=89us") == printed("t: cut, incomplete\nu: cut, complete\n")
+    expect cut_both("--max-gap h=100ms") == printed("t: cut, complete\nu: cut, complete\n")
+    expect note_of("t")?.count("max_gap") == 1
+  })
+}
+
+test "a bad gap limit is refused before OUT is made" with scenarios {
+  (limits, complaint) = each(
+    ("heart=1500ms", "--max-gap is given for heart, which no --sensor names"),
+    ("h=1s --max-gap h=1s", "--max-gap is given twice for h"),
+    ("h=0s", "must be more than 0"),
+    ("h=99999999h", "is too long"),
+    (
+      each("h=", "=1s", "h", "h=5", "h=-1s", "h=1.5us", "1.5us", "h=w=1s", "h.x=1s"),
+      "a length of time",
+    ),
+  )
+
+  in_session(() => {
+    result = cut_both("--max-gap {limits}")
+    expect result.exit_code == 2 and result.stdout == "" and result.stderr.contains(complaint)
+    expect not io.exists("out")
   })
 }
 

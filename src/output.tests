@@ -1,6 +1,7 @@
 import system { FakeDisk }
 import unix { FakeProcess }
 import ./clashes
+import ./gaps { Limits }
 import ./markers
 import ./recipes
 import ./samples { Sample }
@@ -13,7 +14,13 @@ fn walk(sensors: [Name], values: Str) -> Cut {
   reached = Map<Name, Int>.of(sensors, sensor => (sensor, 9))
   recipe = recipes.recipe(given, "walk", sensors)
   sample = Sample { time: 1, values: values.bytes }
-  cuts.cut("walk", recipe, reached, 9, (_, _, _) => clashes.split([], [sample], _ => true))
+  cuts.cut(
+    "walk",
+    recipe,
+    reached,
+    Limits { plain: 9 },
+    (_, _, _) => clashes.split([], [sample], _ => true),
+  )
 }
 
 test "a trial is replaced whole, and only if it differs" {

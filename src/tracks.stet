@@ -2,7 +2,7 @@
 import crc
 import ./clashes { Series }
 import ./clocks { SensorClock }
-import ./gaps
+import ./gaps { Limits }
 import ./plans { Plan }
 import ./recipes { Source, Wait }
 import ./samples { Sample }
@@ -11,18 +11,24 @@ import ./units { Name, Span, Time }
 // `passed` has the trial's stop, on the sensor's own clock.
 pub type Ending = passed(Int) | absent
 
-// `crc32` is the checksum of the sensor's file.
-pub data SensorNote { sensor: Name, end: Ending, samples: Size, crc32: u32, gaps: List<Span> }
+pub data SensorNote {
+  sensor: Name,
+  end: Ending,
+  samples: Size,
+  crc32: u32,             // of the sensor's file
+  max_gap: Size? = none,  // only if it differs from the trial's
+  gaps: List<Span>,
+}
 
 // Returns the sensor's note and its file.
 pub fn cut<E>(
   source: Source,
   plan: Plan,
   reached: Int?,
-  max_gap: Size,
+  limits: Limits,
   find: fn(Name, Int, Int) -> List<Series> fails E | Wait,
 ) -> (SensorNote, List<u8>) fails E | Wait {
-  claim if succeeds { is_track(result.0, result.1, source, plan, max_gap) }
+  claim if succeeds { is_track(result.0, result.1, source, plan, limits) }
   claim if succeeds {
     (result.0.end is :passed(_)) == source.has_passed(plan.stop, reached)
   }
@@ -51,9 +57,17 @@ pub fn cut<E>(
     if source.has_passed(plan.stop, reached) { end = :passed(stop) }
   }
 
-  silences = gaps.in_trial(times, plan, max_gap)
-  crc32 = crc.crc32(0, csv)
-  (SensorNote { sensor: source.sensor, end, samples: times.size, crc32, gaps: silences }, csv)
+  max_gap = limits.for_sensor(source.sensor)
+  noted = SensorNote {
+    sensor: source.sensor,
+    end,
+    samples: times.size,
+    crc32: crc.crc32(0, csv),
+    max_gap: if max_gap == limits.plain { none } else { max_gap },
+    gaps: gaps.in_trial(times, plan, max_gap),
+  }
+
+  (noted, csv)
 }
 
 // A claim can't name the calls of `find` itself.
@@ -73,9 +87,12 @@ pub spec fn is_track(
   csv: [u8],
   source: Source,
   plan: Plan,
-  max_gap: Int,
+  limits: Limits,
 ) -> Bool {
+  max_gap = limits.own.get(source.sensor) else limits.plain
   noted.sensor == source.sensor
+    and (noted.max_gap else limits.plain) == max_gap
+    and noted.max_gap != limits.plain
     and if source.clock is some(clock) {
       any search(sensor, from, to, _) returned found {
         sensor == source.sensor
