@@ -3,10 +3,11 @@
 import json { Json }
 import ./clashes { Series }
 import ./gaps { Limits }
+import ./joins { Layout, Table }
 import ./recipes { Recipe }
 import ./samples { Sample }
 import ./plans { Plan }
-import ./tracks { SensorNote }
+import ./tracks { SensorNote, Track }
 import ./units { Name, Span, Time }
 
 pub const note_file = "note.json"
@@ -28,7 +29,12 @@ pub data Note {
 pub Note is Json { is_saved = true }
 
 // The spares are saved with the files, but aren't part of the trial.
-pub data Cut { note: Note, files: Map<Text, List<u8>>, spares: Map<Name, List<Sample>> = Map() }
+pub data Cut {
+  note: Note,
+  files: Map<Text, List<u8>>,
+  joined: Table?,
+  spares: Map<Name, List<Sample>> = Map(),
+}
 
 // `find` returns a sensor's samples from one of its own times up to another, in any order.
 pub fn cut<E>(
@@ -36,6 +42,7 @@ pub fn cut<E>(
   recipe: Recipe,
   reached: Map<Name, Int>,
   limits: Limits,
+  join: Layout?,
   find: fn(Name, Int, Int) -> List<Series> fails E | recipes.Wait,
 ) -> Cut fails E | recipes.Wait {
   claim if succeeds {
@@ -78,7 +85,7 @@ pub fn cut<E>(
 
   recipe.check_ready(reached)
   plan = recipe.plan
-  var files = Map<Text, List<u8>>(), sensors = List<SensorNote>()
+  var files = Map<Text, List<u8>>(), sensors = List<SensorNote>(), to_join = List<Track>()
   for at, source in recipe.sources {
     invariant sensors.size == at
     invariant every done in sensors { is_within(done, reached) }
@@ -92,14 +99,19 @@ pub fn cut<E>(
         and tracks.is_track(done, saved, recipe.sources[i], plan, limits)
     }
 
-    (noted, csv) = tracks.cut(source, plan, reached.get(source.sensor), limits, find)
-    sensors.push(noted)
+    (track, csv) = tracks.cut(source, plan, reached.get(source.sensor), limits, find)
+    sensors.push(track.note)
+    if join is not none { to_join.push(track) }
     files.put(samples_file(source.sensor), csv)
   }
 
   note = write_note(trial, plan, limits.plain, sensors)
   files.put(note_file, note.to_json())
-  Cut { note, files }
+  Cut {
+    note,
+    files,
+    joined: if join is some(layout) { Table.new(plan, layout, to_join) } else { none },
+  }
 }
 
 spec fn is_within(noted: SensorNote, reached: Map<Name, Int>) -> Bool {

@@ -13,7 +13,7 @@ const walk = """
 fn cut_wrist(contents: Str, times: [Time]) -> Cut {
   recipe = recipes.recipe(markers.parse(contents), "walk", ["wrist"])
   reached = Map<Name, Int>.of(times, time => ("wrist", time))
-  cut("walk", recipe, reached, Limits { plain: 4 }, (_, from, to) => {
+  cut("walk", recipe, reached, Limits { plain: 4 }, none, (_, from, to) => {
     log = times.map(time => Sample { time, values: "v".bytes })
     clashes.split([log], [], time => from <= time < to)
   })

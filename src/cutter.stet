@@ -5,6 +5,7 @@ import tasks
 import ./clashes
 import ./cuts { Cut }
 import ./gaps { Limits }
+import ./joins { Layout }
 import ./log_index { Extent }
 import ./logs { Logs, Rotating }
 import ./markers { Markers }
@@ -46,6 +47,7 @@ pub type Cutter {
   session_folder: io.Folder,
   sensors: List<Name>,
   limits: Limits,
+  join: Layout?,
   logs: Logs,
   out: Output,
   marker_bytes: List<u8> = [],
@@ -67,10 +69,11 @@ pub fn Cutter.new(
   take out: Output,
   sensors: [Name],
   limits: Limits,
+  join: Layout?,
 ) -> Cutter {
   proved require units.are_distinct(sensors)
 
-  Cutter { session, session_folder, sensors, limits, logs: Logs.new(session, sensors), out }
+  Cutter { session, session_folder, sensors, limits, join, logs: Logs.new(session, sensors), out }
 }
 
 pub fn Cutter.catch_up(edit self) -> Outcome {
@@ -269,7 +272,7 @@ fn Cutter.gather(
 
   known = recipe.progress(last?.note.furthest_times(reached) else reached, live)
   var spares = Map<Name, List<Sample>>()
-  cut = cuts.cut(trial, recipe, known, copy @limits, (sensor, from, to) => {
+  cut = cuts.cut(trial, recipe, known, copy @limits, copy @join, (sensor, from, to) => {
     logged = @logs.find(sensor, from, to)
     var saved = List<Sample>()
     if last is some(earlier) {

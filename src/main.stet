@@ -1,9 +1,10 @@
-// trialcut SESSION OUT --sensor NAME... [--max-gap [NAME=]DURATION]... [--once]
+// trialcut SESSION OUT --sensor NAME... [--max-gap [NAME=]DURATION]... [--join STEP] [--once]
 import cli
 import io
 import sockets
 import tasks
 import ./cutter { Cutter }
+import ./joins { Layout }
 import ./output { Output }
 import ./sensor_options { MaxGap }
 import ./units { Name }
@@ -17,9 +18,10 @@ claim never uses Output.replace except [Output.publish]
 data Options {
   session: cli.File,
   out: cli.File,
-  sensors: Sensors,        // a sensor that trials wait for, whose log is SESSION/NAME.log
+  sensors: Sensors,  // a sensor that trials wait for, whose log is SESSION/NAME.log
   max_gaps: List<MaxGap>,  // the longest silence that isn't a gap (100ms by default), or NAME's own
-  once: Bool,              // cut what's ready and exit, with 3 if a trial is still waiting
+  join: JoinStep?,  // add a table of all the sensors to each trial, with a row for every STEP
+  once: Bool,  // cut what's ready and exit, with 3 if a trial is still waiting
 }
 
 Options is cli.Cli {
@@ -27,9 +29,12 @@ Options is cli.Cli {
   out as "OUT"
   sensors as "--sensor NAME"
   max_gaps as "--max-gap [NAME=]DURATION"
+  join as "--join STEP"
 }
 
 type Sensors = List<Name> where it.size > 0
+
+type JoinStep = Duration where it > 0s, "must be more than 0"
 
 fn refuse(message: LogLine) -> u8 { cli.report(cli.invalid("trialcut", message)) }
 
@@ -40,6 +45,7 @@ fn run(options: Options) -> u8 {
   var sensors: List<Name> = options.sensors.sorted()
   sensors.dedup()
   limits = sensor_options.gap_limits(options.max_gaps, sensors) catch e { return refuse(e.message) }
+  join = options.join.map(step => Layout { step: step.micros() })
 
   // This comes first, so that a mistyped session leaves no output folder.
   session_folder = io.Folder.open_to_read(session)
@@ -59,7 +65,7 @@ fn run(options: Options) -> u8 {
     }
   }
 
-  var trials = Cutter.new(session, session_folder, out, sensors, limits)
+  var trials = Cutter.new(session, session_folder, out, sensors, limits, join)
   if options.once { return trials.catch_up().exit_code }
   watch.run(session, edit trials)
   0

@@ -479,6 +479,88 @@ test "a bad gap limit is refused before OUT is made" with scenarios {
   })
 }
 
+const two_rates: List<(Text, Text)> = [
+  (
+    "markers.txt",
+    "c clock w 0 0\nd clock h 0 1000\na start t 100\nb stop t 200\np pause t 150\nr resume t 170\n",
+  ),
+  ("w.log", "98,0,0\n104,1,2\n116,3,4\n124,5,6\n169,9,9,9\n195,7\n200,8,8\n"),
+  ("h.log", "1149,60\n1210,61\n"),
+]
+
+fn with_two_rates(scene: fn()) {
+  scenarios.run(main, autostart: false, () => {
+    for (name, contents) in two_rates { write_file("in/{name}", contents) }
+    scene()
+  })
+}
+
+const table_path = "out/trials/t/t.joined.csv"
+const t_is_unchanged = CommandResult { exit_code: 0, stdout: "t: unchanged, complete\n" }
+
+const full_table = """
+  time,h.time,h.1,w.time,w.1,w.2
+  100,149,60,104,1,2
+  120,149,60,116,3,4
+  140,149,60,124,5,6
+  180,,,195,7,
+
+  """
+
+// All the files in t's folder, apart from its table.
+fn other_files() -> List<(Text, Text?)> {
+  names = io.list_names("out/trials/t").filter(name => name != "t.joined.csv")
+  names.map(name => (name, read_file("out/trials/t/{name}")))
+}
+
+test "--join adds a table and changes no other file, even if the logs are gone" with scenarios {
+  with_two_rates(() => {
+    expect cut_both("") == t_is_cut and read_file(table_path) is none
+    original = other_files()
+    if each(false, true) {
+      for name in ["w", "h"] { remove_file("in/{name}.log") }
+    }
+
+    expect cut_both("--join 20us") == t_is_cut
+    expect read_file(table_path) == full_table and other_files() == original
+    expect cut_both("--join 20us") == t_is_unchanged
+
+    // Both of these have just the row for the start.
+    expect cut_both("--join 50us") == t_is_cut
+    expect cut_both("--join 99999999h") == t_is_unchanged
+
+    expect cut_both("") == t_is_cut
+    expect read_file(table_path) is none and other_files() == original
+  })
+}
+
+type TableEdit = overwrite | change_byte | add_row | cut_short | remove | make_folder
+
+test "an edited or missing table is made again, and isn't damage" with scenarios {
+  with_two_rates(() => {
+    _ = cut_both("--join 20us")
+    remove_file(table_path)
+    match each(TableEdit.all) {
+      :overwrite => write_file(table_path, "edited\n")
+      :change_byte => write_file(table_path, full_table.replace("7", "8"))
+      :add_row => write_file(table_path, "{full_table}200,,,,,\n")
+      :cut_short => write_file(table_path, full_table.trim_end())
+      :remove => {}
+      :make_folder => write_file("{table_path}/inside", "")
+    }
+
+    expect cut_both("--join 20us") == t_is_cut
+    expect read_file(table_path) == full_table and not io.exists("out/damaged")
+  })
+}
+
+test "a step has to be a positive whole number of microseconds" with scenarios {
+  step = each("0s", "-1ms", "1.5us", "999ns", "20", "soon", "", "9999999999h")
+  with_two_rates(() => {
+    expect cut_both("--join={step}").exit_code == 2 and not io.exists("out")
+  })
+}
+
 // Expects the watcher to print just this within half a second of the change, which is before its
 // next poll.
 fn expect_after(watcher: HostProcess, printed: Str, change: fn() fails io.Error) {

@@ -5,6 +5,7 @@ import io
 import json
 import system
 import ./cuts { Cut, Note }
+import ./joins
 import ./markers
 import ./samples { Sample }
 import ./spares
@@ -140,6 +141,9 @@ pub fn Output.publish(self, cut: Cut) -> Bool {
   // A trial is only written as a whole tree, and never a file at a time.
   claim never uses files except [
     io.Folder.read,
+    io.Folder.stat,
+    io.Folder.open,
+    io.File.read_exact,
     io.Folder.subfolder,
     io.Folder.remove_tree,
     file_trees.save_tree_in_with,
@@ -165,7 +169,27 @@ fn Output.has(self, cut: Cut) -> Bool {
     if saved != contents { return false }
   }
 
-  true
+  @has_table(cut)
+}
+
+data Differs {}
+
+// Whether the trial's folder has just the cut's table, or neither of them has one.
+fn Output.has_table(self, cut: Cut) -> Bool {
+  path = "{current}/{cut.note.trial}/{joins.file_name(cut.note.trial)}"
+  stat = @folder.stat(path) else return cut.joined is none
+  joined = cut.joined else return false
+  if stat.kind != :file { return false }
+  file = @folder.open(path)
+  var at = 0
+  joined.write(chunk => {
+    if file.read_exact(at, chunk.size) != chunk { fail Differs {} }
+    at += chunk.size
+  }) catch Differs {} {
+    return false
+  }
+
+  at == stat.size
 }
 
 fn Output.replace(self, cut: Cut) {
@@ -178,6 +202,10 @@ fn Output.replace(self, cut: Cut) {
 
   file_trees.save_tree_in_with(@folder.subfolder(current), cut.note.trial, options, tree => {
     for name, contents in cut.files { tree.add_file(name, add => add(contents)) }
+    if cut.joined is some(joined) {
+      tree.add_file(joins.file_name(cut.note.trial), add => joined.write(add))
+    }
+
     for sensor, kept in cut.spares {
       if kept.is_empty() { continue }
       tree.add_file(spares.file_name(sensor), add => add(spares.to_file(kept)))

@@ -19,6 +19,7 @@ fn walk(sensors: [Name], values: Str) -> Cut {
     recipe,
     reached,
     Limits { plain: 9 },
+    none,
     (_, _, _) => clashes.split([], [sample], _ => true),
   )
 }

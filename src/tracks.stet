@@ -20,24 +20,31 @@ pub data SensorNote {
   gaps: List<Span>,
 }
 
-// Returns the sensor's note and its file.
+// `times` are the samples' game times.
+pub type Track {
+  pub readonly note: SensorNote,
+  pub readonly samples: List<Sample>,
+  pub readonly times: List<Int>,
+}
+
+// Returns the sensor's track and its file.
 pub fn cut<E>(
   source: Source,
   plan: Plan,
   reached: Int?,
   limits: Limits,
   find: fn(Name, Int, Int) -> List<Series> fails E | Wait,
-) -> (SensorNote, List<u8>) fails E | Wait {
-  claim if succeeds { is_track(result.0, result.1, source, plan, limits) }
+) -> (Track, List<u8>) fails E | Wait {
+  claim if succeeds { is_track(result.0.note, result.1, source, plan, limits) }
   claim if succeeds {
-    (result.0.end is :passed(_)) == source.has_passed(plan.stop, reached)
+    (result.0.note.end is :passed(_)) == source.has_passed(plan.stop, reached)
   }
 
-  claim if succeeds and result.0.end is :passed(time) {
+  claim if succeeds and result.0.note.end is :passed(time) {
     reached is some(latest) and time <= latest and source.has_passed(plan.stop, time)
   }
 
-  var csv = List<u8>(), times = List<Int>(), end = Ending.absent
+  var csv = List<u8>(), selected = List<Sample>(), times = List<Int>(), end = Ending.absent
   if source.clock is some(clock) {
     (start, stop) = (clock.sensor_time(plan.start), clock.sensor_time(plan.stop))
     prove every time: Time {
@@ -58,7 +65,7 @@ pub fn cut<E>(
   }
 
   max_gap = limits.for_sensor(source.sensor)
-  noted = SensorNote {
+  note = SensorNote {
     sensor: source.sensor,
     end,
     samples: times.size,
@@ -67,7 +74,7 @@ pub fn cut<E>(
     gaps: gaps.in_trial(times, plan, max_gap),
   }
 
-  (noted, csv)
+  (Track { note, samples: selected, times }, csv)
 }
 
 // A claim can't name the calls of `find` itself.

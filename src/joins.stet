@@ -1,0 +1,88 @@
+// Joins a trial's tracks in one table, with a row for every step of play.
+import ./csv_lines { Cell }
+import ./nearest
+import ./plans { Plan }
+import ./tracks { Track }
+import ./units { Name, Span, Time }
+
+// How much of a table is held in memory. All of it can be far larger than its samples.
+const chunk_bytes = 64 * 1024
+
+pub fn file_name(trial: Name) -> Text { "{trial}.joined.csv" }
+
+// Microseconds from one row to the next.
+pub type Step = Int where it > 0
+
+pub data Layout { step: Step }
+
+pub type Table { plan: Plan, step: Step, parts: List<Part> }
+
+// One sensor's columns: its time, and then one for each name.
+type Part { track: Track, names: List<Text> }
+
+pub fn Table.new(plan: Plan, layout: Layout, take joined: List<Track>) -> Table {
+  var parts = List<Part>()
+  for track in take joined { parts.push(Part.new(track)) }
+  Table { plan, step: layout.step, parts }
+}
+
+fn Part.new(take track: Track) -> Part {
+  var names = List<Text>()
+  for sample in track.samples {
+    width = sample.values.split(',').count()
+    while names.size < width { names.push("{names.size + 1}") }
+  }
+
+  Part { track, names }
+}
+
+// Passes the table's file to `add`, a piece at a time.
+pub fn Table.write<E>(self, add: fn([u8]) fails E) {
+  var chunk = List<u8>()
+  csv_lines.add_line(edit chunk, @header())
+  for play in @plan.play() {
+    for steps in @steps_before(play.from)..@steps_before(play.to) {
+      if chunk.size >= chunk_bytes {
+        add(chunk)
+        chunk.clear()
+      }
+
+      csv_lines.add_line(edit chunk, @row(play, @plan.start + steps * @step))
+    }
+  }
+
+  add(chunk)
+}
+
+// How many rows would come before this time, if there were no pauses.
+fn Table.steps_before(self, time: Time) -> Int { (time - @plan.start).ceil_div(@step) }
+
+fn Table.header(self) -> List<Cell> {
+  var cells: List<Cell> = [copy "time".bytes]
+  for part in @parts {
+    sensor = part.track.note.sensor
+    cells.push("{sensor}.time".into_bytes())
+    for name in part.names { cells.push("{sensor}.{name}".into_bytes()) }
+  }
+
+  cells
+}
+
+fn Table.row(self, play: Span, time: Time) -> List<Cell> {
+  var cells: List<Cell> = [time_cell(time)]
+  for part in @parts { cells.append(part.cells(play, time)) }
+  cells
+}
+
+fn Part.cells(self, play: Span, time: Time) -> List<Cell> {
+  var cells = List<Cell>()
+  if nearest.choose(@track.times, @track.note.gaps, play, time) is some(chosen) {
+    cells.push(time_cell(@track.times[chosen]))
+    for value in @track.samples[chosen].values.split(',') { cells.push(value) }
+  }
+
+  cells.grow_to(1 + @names.size, [])
+  cells
+}
+
+fn time_cell(time: Int) -> Cell { "{time}".into_bytes() }
