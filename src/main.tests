@@ -534,6 +534,18 @@ test "--join adds a table and changes no other file, even if the logs are gone" 
   })
 }
 
+test "a new table leaves the spares as they are, even once a log has them again" with scenarios {
+  in_session(() => {
+    make_a_spare()
+    spare = read_file("out/trials/run/ankle.spare")
+    if each(false, true) { write_file("in/ankle.log.1", log(50, 50)) }
+    for command in ["{once} --join 5us", once] {
+      expect run_command(command) == printed("walk: cut, complete\nrun: cut, complete\n")
+      expect read_file("out/trials/run/ankle.spare") == spare
+    }
+  })
+}
+
 type TableEdit = overwrite | change_byte | add_row | cut_short | remove | make_folder
 
 test "an edited or missing table is made again, and isn't damage" with scenarios {

@@ -136,11 +136,14 @@ pub fn Output.outdated_trials(self) -> Set<Text> { Set.of(@folder.list_names(out
 
 // Returns false, and leaves the trial's folder alone, if it already has these contents.
 pub fn Output.publish(self, cut: Cut) -> Bool {
-  claim before Output.replace(_, _) { Output.has returned false }
+  claim before Output.replace(_, _, _) {
+    Output.has returned false or Output.has_table returned false
+  }
 
   // A trial is only written as a whole tree, and never a file at a time.
   claim never uses files except [
     io.Folder.read,
+    io.Folder.exists,
     io.Folder.stat,
     io.Folder.open,
     io.File.read_exact,
@@ -153,15 +156,20 @@ pub fn Output.publish(self, cut: Cut) -> Bool {
   // The outdated version may have the only copy of its samples until the new one is in place.
   claim before io.Folder.remove_tree(_, path, _) {
     path == "{outdated}/{cut.note.trial}"
-      and (Output.has returned true or Output.replace returned _)
+      and ((Output.has returned true and Output.has_table returned true)
+        or Output.replace returned _)
   }
 
-  is_new = not @has(cut)
-  if is_new { @replace(cut) }
+  has_files = @has(cut)
+  is_new = not (has_files and @has_table(cut))
+
+  // A change to the table alone mustn't drop a spare, even one that's in a log again.
+  if is_new { @replace(cut, keeps_spares: has_files) }
   @folder.remove_tree("{outdated}/{cut.note.trial}")
   is_new
 }
 
+// Whether the trial's folder has the cut's samples and note.
 fn Output.has(self, cut: Cut) -> Bool {
   for name, contents in cut.files {
     path = "{current}/{cut.note.trial}/{name}"
@@ -169,7 +177,7 @@ fn Output.has(self, cut: Cut) -> Bool {
     if saved != contents { return false }
   }
 
-  @has_table(cut)
+  true
 }
 
 data Differs {}
@@ -192,7 +200,7 @@ fn Output.has_table(self, cut: Cut) -> Bool {
   at == stat.size
 }
 
-fn Output.replace(self, cut: Cut) {
+fn Output.replace(self, cut: Cut, keeps_spares: Bool) {
   @check_remembered()
   options = system.TreeOptions {
     max_total_bytes: Size.largest(),
@@ -207,8 +215,13 @@ fn Output.replace(self, cut: Cut) {
     }
 
     for sensor, kept in cut.spares {
-      if kept.is_empty() { continue }
-      tree.add_file(spares.file_name(sensor), add => add(spares.to_file(kept)))
+      name = spares.file_name(sensor)
+      old_path = "{current}/{cut.note.trial}/{name}"
+      if keeps_spares and @folder.exists(old_path) {
+        tree.add_file(name, add => add(@folder.read(old_path)))
+      } else if not kept.is_empty() {
+        tree.add_file(name, add => add(spares.to_file(kept)))
+      }
     }
   })
 }
