@@ -13,7 +13,8 @@ pub fn file_name(trial: Name) -> Text { "{trial}.joined.csv" }
 // Microseconds from one row to the next.
 pub type Step = Int where it > 0
 
-pub data Layout { step: Step }
+// `columns` has the names that were given for each sensor's first values.
+pub data Layout { step: Step, columns: Map<Name, List<Name>> = Map() }
 
 pub type Table { plan: Plan, step: Step, parts: List<Part> }
 
@@ -22,12 +23,16 @@ type Part { track: Track, names: List<Text> }
 
 pub fn Table.new(plan: Plan, layout: Layout, take joined: List<Track>) -> Table {
   var parts = List<Part>()
-  for track in take joined { parts.push(Part.new(track)) }
+  for track in take joined {
+    given = layout.columns.get(track.note.sensor) else []
+    parts.push(Part.new(track, given))
+  }
+
   Table { plan, step: layout.step, parts }
 }
 
-fn Part.new(take track: Track) -> Part {
-  var names = List<Text>()
+fn Part.new(take track: Track, given: [Name]) -> Part {
+  var names = given.map(name => Text(name))
   for sample in track.samples {
     width = sample.values.split(',').count()
     while names.size < width { names.push("{names.size + 1}") }

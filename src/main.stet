@@ -1,12 +1,12 @@
-// trialcut SESSION OUT --sensor NAME... [--max-gap [NAME=]DURATION]... [--join STEP] [--once]
+// trialcut SESSION OUT --sensor NAME... [--max-gap [NAME=]DURATION]...
+//   [--join STEP [--columns NAME=A,B]...] [--once]
 import cli
 import io
 import sockets
 import tasks
 import ./cutter { Cutter }
-import ./joins { Layout }
 import ./output { Output }
-import ./sensor_options { MaxGap }
+import ./sensor_options { Columns, JoinStep, MaxGap }
 import ./units { Name }
 import ./watch
 
@@ -21,6 +21,7 @@ data Options {
   sensors: Sensors,  // a sensor that trials wait for, whose log is SESSION/NAME.log
   max_gaps: List<MaxGap>,  // the longest silence that isn't a gap (100ms by default), or NAME's own
   join: JoinStep?,  // add a table of all the sensors to each trial, with a row for every STEP
+  columns: List<Columns>,  // what the table calls a sensor's first values
   once: Bool,  // cut what's ready and exit, with 3 if a trial is still waiting
 }
 
@@ -30,11 +31,10 @@ Options is cli.Cli {
   sensors as "--sensor NAME"
   max_gaps as "--max-gap [NAME=]DURATION"
   join as "--join STEP"
+  columns as "--columns NAME=A,B"
 }
 
 type Sensors = List<Name> where it.size > 0
-
-type JoinStep = Duration where it > 0s, "must be more than 0"
 
 fn refuse(message: LogLine) -> u8 { cli.report(cli.invalid("trialcut", message)) }
 
@@ -45,7 +45,9 @@ fn run(options: Options) -> u8 {
   var sensors: List<Name> = options.sensors.sorted()
   sensors.dedup()
   limits = sensor_options.gap_limits(options.max_gaps, sensors) catch e { return refuse(e.message) }
-  join = options.join.map(step => Layout { step: step.micros() })
+  join = sensor_options.table_layout(options.join, options.columns, sensors) catch e {
+    return refuse(e.message)
+  }
 
   // This comes first, so that a mistyped session leaves no output folder.
   session_folder = io.Folder.open_to_read(session)

@@ -573,6 +573,60 @@ test "a step has to be a positive whole number of microseconds" with scenarios {
   })
 }
 
+test "the table has named columns, leaves a gap empty, and follows the options" with scenarios {
+  joined = "--max-gap h=60us --join 20us --columns w=x,y"
+  named = full_table.replace("w.1,w.2", "w.x,w.y")
+  with_two_rates(() => {
+    expect cut_both("--max-gap 25us {joined}") == printed("t: cut, incomplete\n")
+    expect read_file(table_path) == """
+      time,h.time,h.1,w.time,w.x,w.y
+      100,149,60,104,1,2
+      120,149,60,116,3,4
+      140,149,60,,,
+      180,,,195,7,
+
+      """
+
+    write_file("in/w.log", "220,8,8\n")
+    write_file("in/h.log", "1270,62\n")
+    reordered = "--columns w=x,y --join 20us --max-gap h=60us --max-gap w=25us --max-gap 25us"
+    expect run_command("in out {reordered} --sensor h --sensor w --once")
+      == printed("t: unchanged, incomplete\n")
+    expect cut_both("--max-gap 26us {joined}") == t_is_cut and read_file(table_path) == named
+    write_file(table_path, "edited\n")
+    expect cut_both("--max-gap 26us {joined}") == t_is_cut and read_file(table_path) == named
+    expect cut_both("--max-gap 26us --max-gap h=60us") == t_is_cut and read_file(table_path) is none
+  })
+}
+
+test "values past the named ones are numbered, and named columns need no samples" with scenarios {
+  with_two_rates(() => {
+    append("markers.txt", "x absent y 0\ny absent z 0\n")
+    _ = cut_both("--sensor y --sensor z --join 1s --columns w=x --columns z=a,A,Time,b-_1")
+    expect read_file(table_path) == """
+      time,h.time,h.1,w.time,w.x,w.2,y.time,z.time,z.a,z.A,z.Time,z.b-_1
+      100,149,60,104,1,2,,,,,,
+
+      """
+  })
+}
+
+test "bad columns are refused before OUT is made" with scenarios {
+  malformed = ["w", "w=", "=x", "w=x,", "w=x,y,x", "w=time", "w=1", "w=_x", "w=x.y", "w=x=y", "w=é"]
+  (columns, complaint) = each(
+    ("w=x", "--columns needs --join"),
+    ("heart=x --join 1s", "--columns is given for heart, which no --sensor names"),
+    ("w=x --columns w=x --join 1s", "--columns is given twice for w"),
+    ("w={"x".repeat(101)} --join 1s", "--columns has to be like"),
+    ("{each(malformed)} --join 1s", "--columns has to be like"),
+  )
+
+  with_two_rates(() => {
+    result = cut_both("--columns {columns}")
+    expect result.exit_code == 2 and result.stderr.contains(complaint) and not io.exists("out")
+  })
+}
+
 // Expects the watcher to print just this within half a second of the change, which is before its
 // next poll.
 fn expect_after(watcher: HostProcess, printed: Str, change: fn() fails io.Error) {

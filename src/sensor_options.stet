@@ -1,6 +1,7 @@
-// The values of the options that can be given for each sensor.
+// Reads the options that can differ from sensor to sensor: the gap limits and the table's layout.
 import cli
 import ./gaps { Limits }
+import ./joins { Layout }
 import ./units { Name }
 
 // What's wrong with a command line whose options are each well formed.
@@ -52,6 +53,37 @@ pub fn gap_limits(given: [MaxGap], sensors: [Name]) -> Limits {
   }
 
   limits
+}
+
+pub type JoinStep = Duration where it > 0s, "must be more than 0"
+
+// `NAME=A,B,...`
+pub data Columns { sensor: Name, names: List<Name> }
+
+pub Columns is Shown {
+  fn text(self) -> Text { "{@sensor}={@names.map(name => Text(name)).join(",")}" }
+}
+
+pub Columns is FromText {
+  misfit = "has to be like wrist=x,y, with names that begin with a letter, differ and aren't time"
+
+  fn read(text: Str) -> Columns? {
+    (sensor, list) = text.cut('=')
+    var names = List<Name>()
+    for word in (try list).split(',') {
+      name = try Name.of(word)
+      if not name[0].is_letter() or name == "time" or names.has(name) { return none }
+      names.push(name)
+    }
+
+    Columns { sensor: try Name.of(sensor), names }
+  }
+}
+
+pub fn table_layout(join: JoinStep?, given: [Columns], sensors: [Name]) -> Layout? {
+  if join is none and not given.is_empty() { fail Misuse { message: "--columns needs --join" } }
+  check_sensors("--columns", given.map(each => each.sensor), sensors)
+  Layout { step: (try join).micros(), columns: Map.of(given, each => (each.sensor, each.names)) }
 }
 
 fn check_sensors(option: LogLine, named: [Name], sensors: [Name]) {
