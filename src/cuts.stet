@@ -44,7 +44,7 @@ pub fn cut<E>(
   limits: Limits,
   join: Layout?,
   find: fn(Name, Int, Int) -> List<Series> fails E | recipes.Wait,
-) -> Cut fails E | recipes.Wait {
+) -> Cut fails E | recipes.Wait | joins.TooManyCells {
   claim if succeeds {
     every source in recipe.sources {
       source.is_absent or source.has_passed(recipe.plan.stop, reached.get(source.sensor))

@@ -5,6 +5,8 @@ import ./plans { Plan }
 import ./tracks { Track }
 import ./units { Name, Span, Time }
 
+const max_cells = 50_000_000  // below the header
+
 // How much of a table is held in memory. All of it can be far larger than its samples.
 const chunk_bytes = 64 * 1024
 
@@ -21,6 +23,14 @@ pub type Table { plan: Plan, step: Step, parts: List<Part> }
 // One sensor's columns: its time, and then one for each name.
 type Part { track: Track, names: List<Text> }
 
+pub data TooManyCells {}
+
+pub TooManyCells is Shown {
+  fn text(self) -> LogLine {
+    "its table would have over {max_cells} cells. Check its markers, or give --join a longer step"
+  }
+}
+
 pub fn Table.new(plan: Plan, layout: Layout, take joined: List<Track>) -> Table {
   var parts = List<Part>()
   for track in take joined {
@@ -28,7 +38,10 @@ pub fn Table.new(plan: Plan, layout: Layout, take joined: List<Track>) -> Table 
     parts.push(Part.new(track, given))
   }
 
-  Table { plan, step: layout.step, parts }
+  made = Table { plan, step: layout.step, parts }
+  rows = plan.play().sum(play => made.steps_before(play.to) - made.steps_before(play.from))
+  if rows > max_cells / made.header().size { fail TooManyCells {} }
+  made
 }
 
 fn Part.new(take track: Track, given: [Name]) -> Part {

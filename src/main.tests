@@ -627,6 +627,31 @@ test "bad columns are refused before OUT is made" with scenarios {
   })
 }
 
+test "a table with too many cells fails its trial, and no other" with scenarios {
+  scenarios.run(main, autostart: false, () => {
+    write_file("in/markers.txt", "c clock w 0 0\na start t 100\nb stop t 900000000000000000\n")
+    write_file("in/w.log", "0,a\n50,b\n100,c\n")
+    command = "in out --sensor w --join 20us --once"
+    expect run_command(command)
+      == CommandResult { exit_code: 3, stdout: "t: waiting for w to pass its end\n" }
+    append("markers.txt", "x absent w 1000\ne start u 0\nf stop u 100\n")
+    result = run_command(command)
+    expect result.exit_code == 1 and result.stdout == "u: cut, complete\n"
+    expect result.stderr.starts_with("trialcut: t: can't be cut")
+      and result.stderr.contains("cells")
+  })
+}
+
+test "a trial whose table grows too large keeps its old folder" with scenarios {
+  with_two_rates(() => {
+    _ = cut_both("--join 20us")
+    original = other_files()
+    append("markers.txt", "a start t -999999999999999999\n")
+    expect cut_both("--join 1us").exit_code == 1
+    expect read_file(table_path) == full_table and other_files() == original
+  })
+}
+
 // Expects the watcher to print just this within half a second of the change, which is before its
 // next poll.
 fn expect_after(watcher: HostProcess, printed: Str, change: fn() fails io.Error) {
