@@ -5,7 +5,7 @@ import tasks
 import ./clashes
 import ./cuts { Cut }
 import ./gaps { Limits }
-import ./joins { Layout }
+import ./joins { Layout, TooManyCells }
 import ./log_index { Extent }
 import ./logs { Logs, Rotating }
 import ./markers { Markers }
@@ -32,7 +32,10 @@ fn worst(a: Outcome, b: Outcome) -> Outcome {
 // All that decides a trial's contents, apart from its samples.
 type Inputs { recipe: Recipe, has_passed: List<Bool> }
 
-type Clash { inputs: Inputs, sensor: Name }
+// Why a trial can't be cut until its inputs or its samples change.
+type Obstacle = clash(sensor: Name) | too_many_cells
+
+type Blocked { inputs: Inputs, obstacle: Obstacle }
 
 // The session's path no longer leads to the folder that it did at the start.
 pub data SessionGone {}
@@ -54,8 +57,8 @@ pub type Cutter {
   given: Markers = Markers {},
   // The trials that are known to be up to date, which a round skips without reading them.
   finished: Map<Name, Inputs> = Map(),
-  // These aren't read again either, since one reboot can make most of a session's trials clash.
-  clashing: Map<Name, Clash> = Map(),
+  // These aren't read again either, since one reboot or a short step can block most trials.
+  blocked: Map<Name, Blocked> = Map(),
   // The trials that had a folder, current or outdated, as this round began.
   saved_trials: Set<Text> = Set(),
   // What was last said about each trial, so that only changes are reported.
@@ -156,9 +159,9 @@ fn Cutter.reopen_trials(edit self) {
   @finished.retain(
     (trial, inputs) => folders.has(trial) and not is_affected(inputs.recipe, changes)
   )
-  @clashing.retain((trial, clash) => {
+  @blocked.retain((trial, blocked) => {
     @saved_trials.has(trial) == had_folder.has(trial)
-      and not is_affected(clash.inputs.recipe, changes)
+      and not is_affected(blocked.inputs.recipe, changes)
   })
 }
 
@@ -210,15 +213,23 @@ fn Cutter.cut(
     recipe.sources.map(source => source.has_passed(recipe.plan.stop, progress.get(source.sensor)))
   inputs = Inputs { recipe, has_passed }
   if @finished.get(trial) == inputs { return }
-  if @clashing.get(trial) is some(clash) and clash.inputs == inputs {
-    fail Wait.agreeing_samples(clash.sensor)
+  if @blocked.get(trial) is some(blocked) and blocked.inputs == inputs {
+    match blocked.obstacle {
+      :clash(sensor) => fail Wait.agreeing_samples(sensor)
+      :too_many_cells => fail TooManyCells {}
+    }
   }
 
   @finished.swap_remove(trial)
-  @clashing.swap_remove(trial)
+  @blocked.swap_remove(trial)
   loop {
     cut = @gather(trial, recipe, reached, live) catch e {
-      if e is Wait(:agreeing_samples(sensor)) { @clashing[trial] = Clash { inputs, sensor } }
+      if e is Wait(:agreeing_samples(sensor)) {
+        @blocked[trial] = Blocked { inputs, obstacle: :clash(sensor) }
+      } else if e is TooManyCells(_) {
+        @blocked[trial] = Blocked { inputs, obstacle: :too_many_cells }
+      }
+
       output.Damaged(found) = e else fail e
       path = @out.set_aside(trial, found)
       warn("{trial}: its files have been changed, so they were moved to {path}")

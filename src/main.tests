@@ -799,6 +799,22 @@ test "the watcher doesn't keep reading a trial with a clash, but sees its folder
   })
 }
 
+test "the watcher reports too many cells once, and waits for the trial to change" with scenarios {
+  with_two_rates(() => {
+    watcher = start_command("in out --sensor w --sensor h --join 20us")
+    expect_after(watcher, t_is_cut.stdout, () => wait(1s))
+    note = note_of("t") else panic("it was just cut")
+    expect_after(watcher, "", () => append("markers.txt", "a start t -9000000000\n"))
+
+    // It would notice this if it read the trial.
+    write_file("out/trials/t/note.json", "edited")
+    expect_after(watcher, "", () => wait(10s))
+    write_file("out/trials/t/note.json", note)
+    expect_after(watcher, t_is_unchanged.stdout, () => append("markers.txt", "a start t 100\n"))
+    expect watcher.stderr().lines().size == 1 and watcher.stderr().contains("cells")
+  })
+}
+
 test "the watcher still withdraws a trial after outdated/ has been tidied away" with scenarios {
   in_session(() => {
     watcher = start_watcher()
