@@ -1122,6 +1122,15 @@ test "the watcher looks at a finished trial again only if something has changed 
 type Instant = Int where 0 <= it <= 30
 type Few = Int where 1 <= it <= 4
 type Shift = Int where -6 <= it <= 6
+type UpToThree = Int where 0 <= it <= 3
+
+table OddValues   | written: Str {
+  pair            | "1,2"
+  wide            | "1, 2,,4"
+  empty           | ","
+  quoted          | `"a,b"`
+  carriage_return | "a\rb"
+}
 
 type Step =
   | write(Sensor, count: Few, spacing: Few)
@@ -1139,6 +1148,10 @@ type Step =
   | declare_absent(Sensor, Slot, from: Instant, length: Instant?)
   | retract_absence(Sensor, Slot)
   | kill
+  | write_odd(Sensor, spacing: UpToThree, values: OddValues)
+  | set_join(Few?)
+  | set_max_gap(Sensor, Few?)
+  | set_columns(Sensor, count: UpToThree)
 
 type Steps = List<Step> where it.size <= 25
 
@@ -1153,16 +1166,22 @@ fn make_room(edit session: Session, sensor: Sensor) -> Path {
   "in/{sensor.name}.log.1"
 }
 
+fn write_sample(edit session: Session, sensor: Sensor, spacing: Int, values: Str) {
+  edit stream = session.streams[sensor]
+  stream.now += spacing
+  stream.logs[stream.logs.size - 1].push(model.Sample { time: stream.now, values })
+  append("{sensor.name}.log", "{stream.now},{values}\n")
+}
+
 // Takes a step on the disk and in the model.
 fn take_step(edit session: Session, step: Step) {
   match step {
     :write(sensor, count, spacing) => for _ in 0..count {
-      edit stream = session.streams[sensor]
-      stream.now += spacing
-      values = "{sensor.name}{stream.restarts}"
-      stream.logs[stream.logs.size - 1].push(model.Sample { time: stream.now, values })
-      append("{sensor.name}.log", "{stream.now},{values}\n")
+      values = "{sensor.name}{session.streams[sensor].restarts}"
+      write_sample(edit session, sensor, spacing, values)
     }
+    :write_odd(sensor, spacing, values) =>
+      write_sample(edit session, sensor, spacing, values.written)
     :rename_log(sensor) => {
       io.rename("in/{sensor.name}.log", make_room(edit session, sensor))
       append("{sensor.name}.log", "")
@@ -1221,7 +1240,25 @@ fn take_step(edit session: Session, step: Step) {
       append("markers.txt", "{sensor.name}-away{slot} retract\n")
     }
     :kill => {}
+    :set_join(length) => session.join = length
+    :set_max_gap(sensor, limit) => session.streams[sensor].own_max_gap = limit
+    :set_columns(sensor, count) => {
+      session.streams[sensor].columns = List.filled_by(count, at => "c{at}")
+    }
   }
+}
+
+fn command_for(session: Session) -> Text {
+  var command = "in out --sensor ankle --sensor wrist --max-gap {model.max_gap}us"
+  if session.join is some(step) { command.add(" --join {step}us") }
+  for sensor, stream in session.streams {
+    if stream.own_max_gap is some(limit) { command.add(" --max-gap {sensor.name}={limit}us") }
+    if session.join is not none and not stream.columns.is_empty() {
+      command.add(" --columns {sensor.name}={stream.columns.join(",")}")
+    }
+  }
+
+  command
 }
 
 fn saved_folder(shelf: Str, trial: Trial) -> Folder? {
@@ -1230,7 +1267,7 @@ fn saved_folder(shelf: Str, trial: Trial) -> Folder? {
     (sensor, read_file("out/{shelf}/{trial.name}/{sensor.name}.csv") else "missing")
   })
 
-  Folder { note, files }
+  Folder { note, files, joined: read_file("out/{shelf}/{trial.name}/{trial.name}.joined.csv") }
 }
 
 fn version_of(trial: Trial) -> io.Stat? { io.stat("out/trials/{trial.name}/note.json") }
@@ -1268,13 +1305,12 @@ const opening: List<Step> = [
 // After each step, the output has to be the model's, and a trial that's the same as before mustn't
 // have been written again.
 fn compare_with_model(steps: [Step]) {
-  command = "in out --sensor ankle --sensor wrist --max-gap {model.max_gap}us"
   scenarios.run(main, autostart: false, files: [("in/markers.txt", "")], () => {
     var session = Session { streams: Map.of(Sensor.all, sensor => (sensor, Stream {})) }
     for step in opening { take_step(edit session, step) }
     session.catch_up()
     expect session.trials.map((_, folder) => folder.note.status) == ["complete", "incomplete"]
-    var watcher = start_command(command)
+    var watcher = start_command(command_for(session))
     wait(500ms)
     for step in steps {
       (earlier, versions) = (session.trials, Trial.all.map(trial => version_of(trial)))
@@ -1285,10 +1321,10 @@ fn compare_with_model(steps: [Step]) {
       if not restarted.is_empty() { watcher.signal(:stop) }
       take_step(edit session, step)
       watcher.signal(:cont)
-      if step is :kill {
+      if step is :kill | :set_join(_) | :set_max_gap(_, _) | :set_columns(_, _) {
         watcher.signal(:kill)
         _ = watcher.wait_for_exit(1s)
-        watcher = start_command(command)
+        watcher = start_command(command_for(session))
       }
 
       wait(if step is :remove_outdated(_) { 3s } else { 1s })  // Only a poll sees OUT change.
@@ -1403,6 +1439,30 @@ test "the watcher follows the model when one write both frees a trial and holds 
   compare_with_model(steps_with_reboots(631165736))
 }
 
+test "the watcher's tables follow the model through corrections and new options" (seed: u64)
+    with scenarios {
+  set_time_limit(120s)
+  var rng = random.new(seed), steps: List<Step> = [:set_join(1)]
+  while steps.size < 30 {
+    sensor = Sensor.all[rng.below(2)]
+    match rng.below(12) {
+      0 => steps.push(:set_join(Few.of(rng.below(5))))
+      1 | 2 => steps.push(:set_max_gap(sensor, Few.of(rng.below(5))))
+      3 => steps.push(:set_columns(sensor, rng.below(4)))
+      // The sensors have passed most trials, so it takes a stray line to add to one.
+      4..=6 => steps.extend([
+        :restart_clock(sensor, rng.below(27)),
+        :write_odd(sensor, 0, OddValues.all[rng.below(OddValues.all.size)]),
+        :restart_clock(sensor, 30),
+        :write(sensor, 1, 4),
+      ])
+      else => steps.push(likely_step(edit rng))
+    }
+  }
+
+  compare_with_model(steps)
+}
+
 fn files_of(trial: Str) -> List<Text?> {
   ["note.json", "ankle.csv", "wrist.csv"].map(name => read_file("out/trials/{trial}/{name}"))
 }
@@ -1430,6 +1490,26 @@ test "whatever fails during a rebuild, the trial is the old one or the new one" 
     expect io.list_names("out/trials") == ["run", "walk"]
     append("markers.txt", "m1 start walk 10\n")
     expect run_command(once).exit_code == 0 and files_of("walk") == old_walk
+  })
+}
+
+test "whatever fails as a table is added, changed or dropped, it goes with the rest of its folder"
+    with scenarios {
+  (earlier, later) = each(("", "--join 20us"), ("--join 20us", "--join 20us"), ("--join 20us", ""))
+  with_two_rates(() => {
+    _ = cut_both(earlier)
+    old_folder = (other_files(), read_file(table_path))
+    for name in ["w", "h"] { remove_file("in/{name}.log") }
+    append("markers.txt", "a start t 110\n")
+    io.sync_tree("in")
+    is_done = simulate(() => cut_both(later).exit_code == 0)
+    power_loss()
+    after_failure = (other_files(), read_file(table_path))
+
+    expect cut_both(later).exit_code == 0 and not io.exists("out/damaged")
+    new_folder = (other_files(), read_file(table_path))
+    expect new_folder.0 != old_folder.0 and new_folder.1 != old_folder.1
+    expect after_failure == new_folder or (after_failure == old_folder and not is_done)
   })
 }
 

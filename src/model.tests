@@ -20,6 +20,8 @@ pub data Stream {
   logs: List<List<Sample>> = [[]],  // each log that's left, with the live one last
   readings: Map<Slot, Reading> = Map(),
   absences: Map<Slot, Absence> = Map(),
+  own_max_gap: Int? = none,
+  columns: List<Text> = [],
 }
 
 pub data Reading { game: Int, sensor: Int }
@@ -27,6 +29,7 @@ pub data Absence { from: Int, through: Int? }
 
 pub data Session {
   streams: Map<Sensor, Stream>,
+  join: Int? = none,
   marks: Map<(Trial, Kind, Slot), Int> = Map(),
   trials: Map<Trial, Folder> = Map(),
   outdated: Map<Trial, Folder> = Map(),
@@ -34,7 +37,7 @@ pub data Session {
   only_copies: Map<(Trial, Sensor), List<Sample>> = Map(),
 }
 
-pub data Folder { note: Note, files: Map<Sensor, Text> }
+pub data Folder { note: Note, files: Map<Sensor, Text>, joined: Text? }
 
 pub data Note {
   trial: Trial,
@@ -48,7 +51,15 @@ pub data Note {
 
 pub Note is Json
 
-pub data SensorNote { sensor: Sensor, end: Ending, samples: Int, crc32: u32, gaps: List<Span> }
+pub data SensorNote {
+  sensor: Sensor,
+  end: Ending,
+  samples: Int,
+  crc32: u32,
+  max_gap: Int?,
+  gaps: List<Span>,
+}
+
 pub type Ending = passed(Int) | absent
 pub data Span { from: Int, to: Int }
 
@@ -109,15 +120,69 @@ fn Session.cut(self, trial: Trial, last: Folder?) -> Folder? {
     }
 
     if end is :absent and not stream.is_absent(stop) { return none }
-    gaps = note.gaps(instants)
+    limit = stream.own_max_gap else max_gap
+    gaps = note.gaps(instants, limit)
     missed_all = instants.is_empty() and pauses.sum(pause => pause.to - pause.from) < stop - start
     if end is :absent or not gaps.is_empty() or missed_all { note.status = "incomplete" }
     crc32 = crc.crc32(0, rows)
-    note.sensors.push(SensorNote { sensor, end, samples: instants.size, crc32, gaps })
+    own = if limit == max_gap { none } else { some(limit) }
+    note.sensors.push(SensorNote { sensor, end, samples: instants.size, crc32, max_gap: own, gaps })
     files[sensor] = rows
   }
 
-  Folder { note, files }
+  Folder { note, files, joined: @join.map(step => @joined(note, files, step)) }
+}
+
+fn Session.joined(self, note: Note, files: Map<Sensor, Text>, step: Int) -> Text {
+  instants = List
+    .filled_by(note.stop - note.start, at => note.start + at)
+    .filter(now => (now - note.start) % step == 0 and note.is_playing(now))
+  var header = "time", lines = instants.map(now => "{now}")
+  for noted in note.sensors {
+    rows = read_rows(files[noted.sensor])
+    names = @streams[noted.sensor].columns
+    width = max(names.size, rows.map(row => row.values.size).max() else 0)
+    header.add(",{noted.sensor.name}.time")
+    for at in 0..width {
+      header.add(",{noted.sensor.name}.{names.get(at) else "{at + 1}"}")
+    }
+
+    for line, now in instants {
+      chosen = note.choose(rows, noted.gaps, now)
+      lines[line].add(if chosen is some(row) { ",{row.game}" } else { "," })
+      for at in 0..width { lines[line].add(",{quote(chosen?.values.get(at) else "")}") }
+    }
+  }
+
+  ([header] + lines).map(line => "{line}\n").join("")
+}
+
+fn Note.choose(self, rows: [Row], gaps: [Span], now: Int) -> Row? {
+  if gaps.any(gap => gap.from <= now <= gap.to) and rows.all(row => row.game != now) { return none }
+  var best: Row? = none
+  for row in rows {
+    if @pauses.any(pause => (row.game < pause.from) != (now < pause.from)) { continue }
+    if best is some(other) and (other.game - now).abs() <= (row.game - now).abs() { continue }
+    best = row
+  }
+
+  best
+}
+
+fn quote(cell: Str) -> Text {
+  if cell.has('"') or cell.has('\r') { "\"{cell.replace("\"", "\"\"")}\"" } else { cell }
+}
+
+// A line of a sensor's file.
+data Row { game: Int, time: Int, values: List<Text> }
+
+fn read_rows(file: Str) -> List<Row> {
+  file.lines().map(line => {
+    fields = line.split(',').map(field => Text(field))
+    (some(game), some(time)) =
+      (fields[0].to_int(), fields[1].to_int()) else panic("a row has two times")
+    Row { game, time, values: fields[2..] }
+  })
 }
 
 // Only the `counted` samples are in a source.
@@ -172,23 +237,20 @@ fn Note.is_playing(self, now: Int) -> Bool {
 }
 
 // A silence begins at a sample or where play begins, and ends at the next sample or with the play.
-fn Note.gaps(self, instants: [Int]) -> List<Span> {
+fn Note.gaps(self, instants: [Int], limit: Int) -> List<Span> {
   var gaps = List<Span>()
   for from in @start..@stop {
     if not @is_playing(from) or (@is_playing(from - 1) and not instants.has(from)) { continue }
     var to = from + 1
     while @is_playing(to) and not instants.has(to) { to += 1 }
-    if to - from > max_gap { gaps.push(Span { from, to }) }
+    if to - from > limit { gaps.push(Span { from, to }) }
   }
 
   gaps
 }
 
 fn Folder.samples(self, sensor: Sensor) -> List<Sample> {
-  @files[sensor].lines().map(row => {
-    fields = row.split(',').list()
-    Sample { time: fields[1].to_int() else panic("a row has a time"), values: fields[2] }
-  })
+  read_rows(@files[sensor]).map(row => Sample { time: row.time, values: row.values.join(",") })
 }
 
 fn Stream.is_absent(self, now: Int) -> Bool {
