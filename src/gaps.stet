@@ -11,6 +11,7 @@ pub fn Limits.for_sensor(self, sensor: Name) -> Size { @own.get(sensor) else @pl
 pub fn in_trial(times: [Int], plan: Plan, max_gap: Size) -> List<Span> {
   proved require times.is_sorted()
   claim are_the_gaps(result, times, plan, max_gap)
+  claim are_sorted(result)
 
   stretches = plan.play()
   var found = List<Span>()
@@ -21,6 +22,10 @@ pub fn in_trial(times: [Int], plan: Plan, max_gap: Size) -> List<Span> {
   }
 
   found
+}
+
+pub spec fn are_sorted(gaps: [Span]) -> Bool {
+  plans.are_in_order(gaps) and every gap in gaps { gap.from < gap.to }
 }
 
 // Every long silence during play is inside one of the gaps, and each of them is such a silence.
@@ -48,6 +53,7 @@ fn find(times: [Int], play: Span, max_gap: Size) -> List<Span> {
   }
 
   claim has_every_silence(result, times, play, max_gap)
+  claim are_sorted(result)
 
   var found = List<Span>(), last = play.from
   for time in times {

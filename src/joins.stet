@@ -22,6 +22,7 @@ pub type Table { plan: Plan, step: Step, parts: List<Part> }
 
 // One sensor's columns: its time, and then one for each name.
 type Part { track: Track, names: List<Text> }
+  claim every sample in @track.samples { sample.values.split(',').count() <= @names.size }
 
 pub data TooManyCells {}
 
@@ -75,7 +76,11 @@ pub fn Table.write<E>(self, add: fn([u8]) fails E) {
 // How many rows would come before this time, if there were no pauses.
 fn Table.steps_before(self, time: Time) -> Int { (time - @plan.start).ceil_div(@step) }
 
+spec fn Table.width(self) -> Int { 1 + @parts.sum(part => 1 + part.names.size) }
+
 fn Table.header(self) -> List<Cell> {
+  claim result.size == @width()
+
   var cells: List<Cell> = [copy "time".bytes]
   for part in @parts {
     sensor = part.track.note.sensor
@@ -87,12 +92,18 @@ fn Table.header(self) -> List<Cell> {
 }
 
 fn Table.row(self, play: Span, time: Time) -> List<Cell> {
+  proved require play.has(time)
+  claim result.size == @width()
+
   var cells: List<Cell> = [time_cell(time)]
   for part in @parts { cells.append(part.cells(play, time)) }
   cells
 }
 
 fn Part.cells(self, play: Span, time: Time) -> List<Cell> {
+  proved require play.has(time)
+  claim result.size == 1 + @names.size
+
   var cells = List<Cell>()
   if nearest.choose(@track.times, @track.note.gaps, play, time) is some(chosen) {
     cells.push(time_cell(@track.times[chosen]))

@@ -26,6 +26,8 @@ pub type Track {
   pub readonly samples: List<Sample>,
   pub readonly times: List<Int>,
 }
+  claim @times.size == @samples.size and @times.is_sorted()
+  claim gaps.are_sorted(@note.gaps)
 
 // Returns the sensor's track and its file.
 pub fn cut<E>(
@@ -36,6 +38,7 @@ pub fn cut<E>(
   find: fn(Name, Int, Int) -> List<Series> fails E | Wait,
 ) -> (Track, List<u8>) fails E | Wait {
   claim if succeeds { is_track(result.0.note, result.1, source, plan, limits) }
+  claim if succeeds { result.0.has_rows_of(result.1, source) }
   claim if succeeds {
     (result.0.note.end is :passed(_)) == source.has_passed(plan.stop, reached)
   }
@@ -75,6 +78,13 @@ pub fn cut<E>(
   }
 
   (Track { note, samples: selected, times }, csv)
+}
+
+// The track has just the samples and the game times that are in the sensor's file.
+pub spec fn Track.has_rows_of(self, csv: [u8], source: Source) -> Bool {
+  clock = source.clock else return @samples.is_empty()
+  csv == samples.rows(@samples, clock)
+    and @times == @samples.map(each => clock.game_time(each.time))
 }
 
 // A claim can't name the calls of `find` itself.
