@@ -4,7 +4,7 @@ import json { Json }
 import ./clashes { Series }
 import ./gaps { Limits }
 import ./joins { Layout, Table }
-import ./recipes { Recipe }
+import ./recipes { Recipe, Source }
 import ./samples { Sample }
 import ./plans { Plan }
 import ./tracks { SensorNote, Track }
@@ -83,6 +83,16 @@ pub fn cut<E>(
     }
   }
 
+  // The table is made from the same samples and gaps as those files and the note.
+  claim if succeeds { (result.joined is none) == (join is none) }
+  claim if succeeds and result.joined is some(joined) {
+    joined.plan == recipe.plan
+      and joined.joined_tracks().size == recipe.sources.size
+      and every i, track in joined.joined_tracks() {
+        track.note == result.note.sensors[i] and is_in_files(track, recipe.sources[i], result.files)
+      }
+  }
+
   recipe.check_ready(reached)
   plan = recipe.plan
   var files = Map<Text, List<u8>>(), sensors = List<SensorNote>(), to_join = List<Track>()
@@ -99,6 +109,11 @@ pub fn cut<E>(
         and tracks.is_track(done, saved, recipe.sources[i], plan, limits)
     }
 
+    invariant to_join.size == if join is none { 0 } else { at }
+    invariant every i, done in to_join {
+      done.note == sensors[i] and is_in_files(done, recipe.sources[i], files)
+    }
+
     (track, csv) = tracks.cut(source, plan, reached.get(source.sensor), limits, find)
     sensors.push(track.note)
     if join is not none { to_join.push(track) }
@@ -112,6 +127,10 @@ pub fn cut<E>(
     files,
     joined: if join is some(layout) { Table.new(plan, layout, to_join) } else { none },
   }
+}
+
+spec fn is_in_files(track: Track, source: Source, files: Map<Text, List<u8>>) -> Bool {
+  files.get(samples_file(source.sensor)) is some(csv) and track.has_rows_of(csv, source)
 }
 
 spec fn is_within(noted: SensorNote, reached: Map<Name, Int>) -> Bool {

@@ -18,7 +18,7 @@ pub type Step = Int where it > 0
 // `columns` has the names that were given for each sensor's first values.
 pub data Layout { step: Step, columns: Map<Name, List<Name>> = Map() }
 
-pub type Table { plan: Plan, step: Step, parts: List<Part> }
+pub type Table { pub readonly plan: Plan, step: Step, parts: List<Part> }
 
 // One sensor's columns: its time, and then one for each name.
 type Part { track: Track, names: List<Text> }
@@ -33,6 +33,8 @@ pub TooManyCells is Shown {
 }
 
 pub fn Table.new(plan: Plan, layout: Layout, take joined: List<Track>) -> Table {
+  claim if succeeds { result.plan == plan and result.joined_tracks() == old joined }
+
   var parts = List<Part>()
   for track in take joined {
     given = layout.columns.get(track.note.sensor) else []
@@ -44,6 +46,8 @@ pub fn Table.new(plan: Plan, layout: Layout, take joined: List<Track>) -> Table 
   if rows > max_cells / made.header().size { fail TooManyCells {} }
   made
 }
+
+pub spec fn Table.joined_tracks(self) -> [Track] { @parts.map(part => part.track) }
 
 fn Part.new(take track: Track, given: [Name]) -> Part {
   var names = given.map(name => Text(name))
@@ -57,6 +61,8 @@ fn Part.new(take track: Track, given: [Name]) -> Part {
 
 // Passes the table's file to `add`, a piece at a time.
 pub fn Table.write<E>(self, add: fn([u8]) fails E) {
+  claim before csv_lines.add_line(_, cells) { cells.size == @width() }
+
   var chunk = List<u8>()
   csv_lines.add_line(edit chunk, @header())
   for play in @plan.play() {
@@ -92,8 +98,10 @@ fn Table.header(self) -> List<Cell> {
 }
 
 fn Table.row(self, play: Span, time: Time) -> List<Cell> {
-  proved require play.has(time)
+  proved require play.has(time) and @plan.is_stretch(play)
+  proved require (time - @plan.start) % @step == 0
   claim result.size == @width()
+  claim result == [signed_decimal(time)] + @parts.flat_map(part => part.cells(play, time))
 
   var cells: List<Cell> = [time_cell(time)]
   for part in @parts { cells.append(part.cells(play, time)) }
@@ -103,15 +111,37 @@ fn Table.row(self, play: Span, time: Time) -> List<Cell> {
 fn Part.cells(self, play: Span, time: Time) -> List<Cell> {
   proved require play.has(time)
   claim result.size == 1 + @names.size
+  claim @are_cells_for(result, play, time)
 
   var cells = List<Cell>()
   if nearest.choose(@track.times, @track.note.gaps, play, time) is some(chosen) {
     cells.push(time_cell(@track.times[chosen]))
-    for value in @track.samples[chosen].values.split(',') { cells.push(value) }
+    values = @track.samples[chosen].values
+    for value in values.split(',') {
+      invariant cells + _rest.remaining()
+        == [signed_decimal(@track.times[chosen])] + values.parts(',')
+
+      cells.push(value)
+    }
   }
 
   cells.grow_to(1 + @names.size, [])
   cells
+}
+
+// The cells are all empty, or else have the nearest sample's time and values, and then empty ones.
+spec fn Part.are_cells_for(self, cells: [Cell], play: Span, time: Time) -> Bool {
+  if nearest.is_uncovered(@track.times, @track.note.gaps, play, time) {
+    return every cell in cells { cell.is_empty() }
+  }
+
+  any chosen, sample in @track.samples {
+    values = sample.values.parts(',')
+    nearest.is_nearest(chosen, @track.times, play, time)
+      and cells.size > values.size
+      and cells[0] == signed_decimal(@track.times[chosen])
+      and every i in 1..cells.size { cells[i] == (values.get(i - 1) else []) }
+  }
 }
 
 fn time_cell(time: Int) -> Cell { "{time}".into_bytes() }

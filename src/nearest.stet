@@ -1,5 +1,6 @@
 // Chooses which of a sensor's samples stands for an instant of play.
-import ./gaps { are_sorted }
+import ./gaps { are_sorted, are_the_gaps }
+import ./plans { Plan }
 import ./units { Span, Time }
 
 // Returns a position in `times`, which are the samples' game times. `play` is the stretch of play
@@ -36,6 +37,24 @@ pub spec fn is_nearest(chosen: Int, times: [Int], play: Span, time: Int) -> Bool
       (times[chosen] - time).abs() < (other - time).abs()
         or ((times[chosen] - time).abs() == (other - time).abs() and chosen <= i)
     }
+  }
+}
+
+// No value is carried across a pause, or further than the sensor's gap limit.
+pub proof fn never_fills_a_dropout(
+  times: [Int],
+  gaps: [Span],
+  plan: Plan,
+  max_gap: Size,
+  play: Span,
+  time: Time,
+) {
+  require times.is_sorted() and are_sorted(gaps) and are_the_gaps(gaps, times, plan, max_gap)
+  require plan.is_stretch(play) and play.has(time)
+
+  claim if choose(times, gaps, play, time) is some(chosen) {
+    (first, last) = (min(time, times[chosen]), max(time, times[chosen]))
+    last - first <= max_gap and every instant in first..=last { plan.is_playing(instant) }
   }
 }
 

@@ -42,13 +42,18 @@ pub spec fn Plan.plays_through(self, from: Int, to: Int) -> Bool {
   @start <= from < to <= @stop and every pause in @pauses { to <= pause.from or pause.to <= from }
 }
 
+// Whether this is a whole stretch of play, from the start or a resume to a pause or the stop.
+pub spec fn Plan.is_stretch(self, span: Span) -> Bool {
+  @plays_through(span.from, span.to) and not @is_playing(span.from - 1) and not @is_playing(span.to)
+}
+
 // Returns the stretches of play around the pauses, some of which may be empty.
 pub fn Plan.play(self) -> List<Span> {
   claim every time: Int {
     @is_playing(time) == any span in result { span.has(time) }
   }
 
-  claim every span in result { span.from == span.to or @plays_through(span.from, span.to) }
+  claim every span in result { span.from == span.to or @is_stretch(span) }
   claim are_in_order(result)
 
   // Only a pause ends a stretch, so no silence is split between two.
@@ -61,7 +66,7 @@ pub fn Plan.play(self) -> List<Span> {
   var spans = List<Span>(), from = @start
   for at, pause in @pauses {
     invariant from == if at == 0 { @start } else { @pauses[at - 1].to }
-    invariant every span in spans { span.from == span.to or @plays_through(span.from, span.to) }
+    invariant every span in spans { span.from == span.to or @is_stretch(span) }
 
     spans.push(Span { from, to: pause.from })
     from = pause.to
