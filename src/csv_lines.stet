@@ -4,7 +4,22 @@
 pub type Cell = List<u8>
 
 pub fn add_line(edit out: List<u8>, cells: [Cell]) {
+  // Whatever the cells hold, a reader sees one more line, with just that many.
+  claim if not ends_in_quotes(old out) and cells.size > 0 {
+    not ends_in_quotes(out)
+      and unquoted(out, ',') == unquoted(old out, ',') + cells.size - 1
+      and unquoted(out, '\n') == unquoted(old out, '\n') + 1
+      and unquoted(out, '\r') == unquoted(old out, '\r')
+  }
+
   for at, cell in cells {
+    invariant if not ends_in_quotes(old out) {
+      not ends_in_quotes(out)
+        and unquoted(out, ',') == unquoted(old out, ',') + max(at - 1, 0)
+        and unquoted(out, '\n') == unquoted(old out, '\n')
+        and unquoted(out, '\r') == unquoted(old out, '\r')
+    }
+
     if at > 0 { out.push(',') }
     add_cell(edit out, cell)
   }
@@ -13,12 +28,48 @@ pub fn add_line(edit out: List<u8>, cells: [Cell]) {
 }
 
 fn add_cell(edit out: List<u8>, cell: [u8]) {
-  if not cell.any(byte => byte is '"' | '\r' | ',' | '\n') { return out.extend(cell) }
+  claim if not ends_in_quotes(old out) { not ends_in_quotes(out) and has_same_breaks(out, old out) }
+
+  if not cell.any(byte => byte is '"' | '\r' | ',' | '\n') {
+    proof plain_adds_no_break(out, cell)
+    return out.extend(cell)
+  }
+
   out.push('"')
   for byte in cell {
+    invariant if not ends_in_quotes(old out) {
+      ends_in_quotes(out) and has_same_breaks(out, old out)
+    }
+
     if byte == '"' { out.push('"') }
     out.push(byte)
   }
 
   out.push('"')
+}
+
+spec fn ends_in_quotes(text: [u8]) -> Bool {
+  last = text.last() else return false
+  ends_in_quotes(text[..text.size - 1]) != (last == '"')
+}
+
+// How many times this byte comes outside quotes.
+spec fn unquoted(text: [u8], byte: u8) -> Int {
+  last = text.last() else return 0
+  rest = text[..text.size - 1]
+  unquoted(rest, byte) + if last == byte and not ends_in_quotes(rest) { 1 } else { 0 }
+}
+
+spec fn has_same_breaks(a: [u8], b: [u8]) -> Bool {
+  unquoted(a, ',') == unquoted(b, ',')
+    and unquoted(a, '\n') == unquoted(b, '\n')
+    and unquoted(a, '\r') == unquoted(b, '\r')
+}
+
+proof fn plain_adds_no_break(text: [u8], cell: [u8]) {
+  require every byte in cell { byte is not '"' | '\r' | ',' | '\n' }
+
+  claim ends_in_quotes(text + cell) == ends_in_quotes(text) and has_same_breaks(text + cell, text)
+
+  if cell.size > 0 { plain_adds_no_break(text, cell[..cell.size - 1]) }
 }
