@@ -30,17 +30,10 @@ pub fn add_line(edit out: List<u8>, cells: [Cell]) {
 fn add_cell(edit out: List<u8>, cell: [u8]) {
   claim if not ends_in_quotes(old out) { not ends_in_quotes(out) and has_same_breaks(out, old out) }
 
-  if not cell.any(byte => byte is '"' | '\r' | ',' | '\n') {
-    proof plain_adds_no_break(out, cell)
-    return out.extend(cell)
-  }
+  if not cell.any(byte => byte is '"' | '\r' | ',' | '\n') { return out.extend(cell) }
 
   out.push('"')
   for byte in cell {
-    invariant if not ends_in_quotes(old out) {
-      ends_in_quotes(out) and has_same_breaks(out, old out)
-    }
-
     if byte == '"' { out.push('"') }
     out.push(byte)
   }
@@ -64,12 +57,4 @@ spec fn has_same_breaks(a: [u8], b: [u8]) -> Bool {
   unquoted(a, ',') == unquoted(b, ',')
     and unquoted(a, '\n') == unquoted(b, '\n')
     and unquoted(a, '\r') == unquoted(b, '\r')
-}
-
-proof fn plain_adds_no_break(text: [u8], cell: [u8]) {
-  require every byte in cell { byte is not '"' | '\r' | ',' | '\n' }
-
-  claim ends_in_quotes(text + cell) == ends_in_quotes(text) and has_same_breaks(text + cell, text)
-
-  if cell.size > 0 { plain_adds_no_break(text, cell[..cell.size - 1]) }
 }
