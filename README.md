@@ -1,7 +1,8 @@
 # trialcut
 Watches a folder of growing, rotating sensor logs, and cuts them into game trials by the game's markers. A trial is cut once every sensor has passed its end or been declared absent. It's rebuilt when a late marker, a correction or a late sample affects it.
 
-    trialcut SESSION OUT --sensor NAME [--sensor NAME ...] [--max-gap 100ms] [--once]
+    trialcut SESSION OUT --sensor NAME [--sensor NAME ...] [--max-gap 100ms] [--max-gap NAME=2s ...]
+      [--join STEP [--columns NAME=x,y ...]] [--once]
 
 It runs until it gets a signal, and prints a line whenever a trial's state changes. With `--once` it cuts what's ready, and exits with 0, or with 3 if a trial is still waiting. 1 means a failure, a marker that can't be read or a markers.txt that's refused, and 2 a wrong command line.
 
@@ -47,15 +48,34 @@ Times are whole microseconds, of up to 18 digits. A trial's or a sensor's name i
 | Path | Contents |
 |-|-|
 | trials/TRIAL/SENSOR.csv | `GAME_TIME,SENSOR_TIME,VALUES` for each sample, in order, with no header. |
-| trials/TRIAL/note.json | The start, stop and pauses. For each sensor, whether it passed the end or was absent, its gaps in game time, and its file's count and CRC-32. `status` is `complete` if every sensor passed the end, has no gap and, unless it was all paused, has a sample. Otherwise it's `incomplete`. |
+| trials/TRIAL/note.json | The start, stop and pauses. For each sensor, whether it passed the end or was absent, its gaps in game time, its file's count and CRC-32, and its own `max_gap` if that differs from the plain one. `status` is `complete` if every sensor passed the end, has no gap and, unless it was all paused, has a sample. Otherwise it's `incomplete`. |
+| trials/TRIAL/TRIAL.joined.csv | With `--join`, all the sensors in one table. |
 | trials/TRIAL/SENSOR.spare | Only there if a correction left out samples that no log had any more. They aren't part of the trial, but a later correction can bring them back. It's in a log's format. |
 | outdated/TRIAL/ | The last version of a trial that was retracted, or that a correction or a clash has made wait again. |
 | damaged/TRIAL.N/ | A trial's folder that didn't match its checksums, and was set aside. |
 | session.txt | The session's path, and then the whole lines of markers.txt that have been read. |
 
-A gap is more than `--max-gap` of play with no sample and no pause. A rebuild swaps in a whole new folder, so keep your own files elsewhere. To read one version of a trial, open its folder once and read the files through that.
+A gap is more than `--max-gap` of play with no sample and no pause. `--max-gap heart=1500ms` gives one sensor its own limit, and the plain form covers the others. A rebuild swaps in a whole new folder, so keep your own files elsewhere. To read one version of a trial, open its folder once and read the files through that.
 
 An hour of three 1 kHz sensors is cut into 600 trials in about 3 s, with 13 MB of memory. A trial is held in memory while it's cut, at about 120 bytes for a short sample.
+
+## The joined table
+`--join 20us --columns w=x,y` gives each trial a table like this. The trial runs from 100 to 200, and is paused from 150 to 170. w has a gap from 124 to 150, and h has no sample after the pause.
+
+    time,h.time,h.1,w.time,w.x,w.y
+    100,149,60,104,1,2
+    120,149,60,116,3,4
+    140,149,60,,,
+    180,,,195,7,
+
+- **Rows.** There's one for the start and for every STEP after it, up to but not including the stop. Paused times are left out, and don't shift later rows. STEP is a positive whole number of microseconds.
+- **Columns.** `time` is the row's game time. Then each sensor, in the note's order, has its chosen sample's game time, and enough columns for its widest sample in the trial. They're numbered from 1, and `--columns` names the first of them. Named columns appear even with no samples. Their names are like sensors' names, but begin with a letter, differ, and aren't `time`.
+- **The chosen sample** is the nearest by game time in the same stretch of play. A tie goes to the first in the sensor's file, and nothing is interpolated. The sensor's cells are all empty if that stretch has no sample, or if the row is in one of its gaps, ends included, and no sample has exactly that time.
+- **Values** are split at every comma and copied, and a short sample is padded with empty cells. A cell with a double quote or a CR goes in double quotes, with its own doubled. Lines end in LF.
+
+Adding, changing or dropping these options rebuilds just the trials whose files would differ, even if their logs are gone. So a run without `--join` removes the tables. An edited or missing table isn't damage, and the next run makes it again. It's a wrong command line to give a limit or columns twice for one sensor or for one that no `--sensor` names, or `--columns` without `--join`.
+
+A trial whose table would have over 50,000,000 cells below its header fails, like one that can't be saved. A table of that size takes about 4 s, and is never in memory all at once.
 
 ## When a sensor restarts its clock
 A sensor that reboots may log a trial's times twice. Its *sources* for a trial are each longest stretch of one log in which time doesn't go back, and, as one more, the trial's saved samples and spares that no log has. Only the samples that the trial would contain count. Two sources *clash* if each has a sample that the other lacks, at a time strictly after both their first times and strictly before both their last. A rotation, a copy or a restored log is no clash, nor, with no log deleted, is one stray line.
@@ -87,7 +107,9 @@ Apart from the markers' refusal, these are about the calls that succeed. That a 
 |-|-|
 | **A trial's times.** It runs from its one start marker up to its one stop marker, and leaves out just the times by which more pauses than resumes have come. Its pauses are in order and inside it. | Reading and correcting markers, giving each trial its own, and refusing pauses and resumes that don't alternate. |
 | **Its samples.** A cut asks for each sensor's samples over exactly the trial's times. The sensor's CSV has a row for each one found that's in play, in order and once each, and nothing else. The note has their count. A sensor with no clock has an empty file. | Finding the samples, in the logs and in the last cut. |
-| **Its gaps.** Every silence in play that's longer than the limit is inside a gap in the note, and every gap there is such a silence. | That the gaps are in order and listed once, the checksums, and the note's JSON. |
+| **Its gaps.** Every silence in play that's longer than the sensor's limit is inside a gap in the note, and every gap there is such a silence. They're in order, and don't overlap. The note gives a sensor's limit just if it differs from the plain one. | Reading the limits from the command line, the checksums, and the note's JSON. |
+| **The table's cells.** The table is made from the same samples and gaps as the trial's files. Each row is in play, and a whole number of steps from the start. A sensor's cells are all empty just when the rule above says so, and otherwise are the time and values of its nearest sample in that stretch, with a tie going to the first. No value is carried across a pause, or further than the sensor's gap limit. | That no row is missing, repeated or out of order, that the step is the one given, the columns' names, that there are no more columns than needed, and the limit on cells. |
+| **The table's shape.** Every row has as many cells as the header. Whatever bytes they hold, it's written as one line with just that many cells. | That a quoted cell reads back as the same bytes, and passing the lines on to the file. |
 | **Alignment** keeps samples in order, and its rounding moves none across a trial's edge. | Which clock markers are used, and the value of an aligned time. |
 | **Waiting.** A trial is cut only if every sensor has passed its stop or has a marker that declares it absent then. It's marked complete exactly when every sensor has passed, has no gap, and has a sample if there was any play. It's never marked complete while a sensor's NAME.log ends during it. Nothing that a sensor writes after it has passed, in time order, can be aligned to before the stop. | Finding where NAME.log ends. Moving a trial to outdated/ when it has to wait again. The proof only shows that the move is asked for. |
 | **"Passed"** rests on the last sample indexed in one of that sensor's logs, or on the trial's last note, and no note is made with a time that's ahead of both. Only a whole line that's a sample moves a log's time, and that time counts only after another pass over the logs. | Reading the logs' bytes, telling a sample from other lines, reading the note back, and that the second pass is enough to miss no sample in a rotation. |
@@ -99,7 +121,7 @@ Apart from the markers' refusal, these are about the calls that succeed. That a 
 ## What's only tested
 That's the second column, and the warnings, the exit codes, the output folder's lock, and telling sessions apart by their paths.
 
-src/main.tests compares the running watcher's files and notes with a plain model's, and checks that an unchanged trial isn't written again. It does so under drift, with several pauses, absences that end, corrected markers, kills, sensors that reboot, and logs that are rotated, copied or deleted. It also rotates the logs, or replaces the session, before each file operation in turn, edits markers.txt at each byte, and injects garbled times, power cuts and disk errors. test/live.py runs the built program beside real writers, test/large.sh runs it on an hour of logs, and test/strays.sh on a log with 100,000 stray lines.
+src/main.tests compares the running watcher's files, notes and tables with a plain model's, and checks that an unchanged trial isn't written again. It does so under drift, with several pauses, absences that end, corrected markers, changed options, kills, sensors that reboot, and logs that are rotated, copied or deleted. It also rotates the logs, or replaces the session, before each file operation in turn, edits markers.txt at each byte, and injects garbled times, power cuts and disk errors. test/live.py runs the built program beside real writers, test/large.sh runs it on an hour of logs, test/strays.sh on a log with 100,000 stray lines, and test/table.sh on the largest table.
 
 ## What's checked at run time
 Samples that are read again, from a log or an earlier cut, are checked against their checksum. note.json has no checksum of its own, so an edit that leaves it well formed is believed.
