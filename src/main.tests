@@ -1495,6 +1495,7 @@ test "whatever fails during a rebuild, the trial is the old one or the new one" 
 
 test "whatever fails as a table is added, changed or dropped, it goes with the rest of its folder"
     with scenarios {
+  set_time_limit(120s)
   (earlier, later) = each(("", "--join 20us"), ("--join 20us", "--join 20us"), ("--join 20us", ""))
   with_two_rates(() => {
     _ = cut_both(earlier)
