@@ -3,7 +3,7 @@
 ## Open questions
 SPEC.md is a brief, so the file formats in README.md are this program's own. These choices are the ones that the owner may want to change.
 
-- **Is a plain `--max-gap` that's given twice a mistake?** We take it that it isn't, since it names no sensor and has always been allowed: the last one counts. So does the last `--join`.
+- **Does a clash in a lead-in hold up its trial?** We take it that it does, by rule 8, since a sensor would otherwise be zeroed on a mix of two recordings. The lead-in's sources are compared apart from the trial's, so that a lead-in never hides a clash in the trial.
 
 ## Rules that must always hold
 1. A trial has exactly the available samples from its start up to its stop, and none from its pauses.
@@ -19,6 +19,9 @@ SPEC.md is a brief, so the file formats in README.md are this program's own. The
 11. A sensor's cells in a row of the joined table are empty, or are its nearest sample in that stretch of play. No value is carried into a gap or across a pause.
 12. Every row of the table has as many cells as its header, whatever a sensor writes.
 13. `--join` and `--columns` change no file but the table. Without them or a sensor's own limit, a trial's files have no trace of them, and a trial that was cut before they existed isn't rebuilt.
+14. A lead-in has exactly the available samples in its times, each once. Rules 4 to 9 cover it as part of its trial.
+15. A trial that's cut with a lead-in has the same SENSOR.csv files, table, gaps and status as without one.
+16. Where `--lead-in` has never been used, it changes neither the files nor the speed.
 
 ## Other rules
 - A line that isn't a sample is skipped with a warning, and so is a log that's a link or is compressed. Neither changes the exit code. An unfinished last line is never a sample, even in a rotated log.
@@ -29,12 +32,14 @@ SPEC.md is a brief, so the file formats in README.md are this program's own. The
 - A line that a trial leaves out doesn't end a source.
 - If several of a trial's sensors have a clash, its line names the first by name.
 - Aligned times are rounded down. Before a sensor's first clock marker and after its last, that marker's offset is used. So a new clock marker can rebuild the trials since the one before it.
-- Clock markers whose two times don't both rise hold up only the trials that they surround.
+- Clock markers whose two times don't both rise hold up only the trials that they surround, or whose lead-ins they do.
 - Only a marker declares a sensor absent, and no timeout does. An absent sensor's samples are still included, if it has a clock marker. The trial is rebuilt as it catches up.
 - A rebuild takes samples from the logs and from the trial's own last cut and spares, but not from another trial's. A sample that's left out while a log has it isn't kept as a spare, so it can only come back while that log exists. To get rid of samples that were wrong, mend the logs and remove the trial's folder.
-- If one of a trial's files is damaged, its whole folder is set aside, and it's cut again from the logs alone.
-- A trial that has samples from a sensor isn't rebuilt without that sensor's `--sensor`, or without a clock marker for it.
+- A lead-in's samples are part of the last cut. So a corrected start moves samples between a trial and its lead-in even if their logs are gone, and those that a shorter or dropped lead-in leaves out become spares if no log has them.
+- If one of a trial's files is damaged, even a lead-in, its whole folder is set aside, and it's cut again from the logs alone.
+- A trial that has samples from a sensor, even just in its lead-in or its spares, isn't rebuilt without that sensor's `--sensor`, or without a clock marker for it.
 - Adding a `--sensor`, or adding, changing or dropping `--max-gap`, `--join` or `--columns`, applies to the trials that are already cut, too. It rebuilds just those whose files would differ.
+- When a plain `--max-gap`, `--join` or `--lead-in` is given twice, the last counts. Every `--max-gap` and `--lead-in` has to be valid, even so.
 - A sensor's own gap limit has the same range as the plain one. Giving it twice is refused even if both are the same.
 - Column names are compared exactly, so `x` and `X` differ, and `Time` is allowed.
 - A sensor with no samples and no named columns has just its `time` column. A trial with no rows has just the header.
