@@ -3,7 +3,10 @@
 import ./markers { ClockPoint }
 import ./units { Time }
 
-// Part of a sensor's clock, for one trial. Both of the points' times rise.
+// Where a trial or a lead-in begins or ends. A lead-in can begin before any marker's game time.
+pub type Edge = Int where -3 * units.max_time <= it <= units.max_time
+
+// Part of a sensor's clock, for one trial and its lead-in. Both of the points' times rise.
 pub type SensorClock { points: List<ClockPoint> }
   claim @points.size > 0
   claim every i in 0..@points.size {
@@ -16,7 +19,7 @@ pub type Alignment = aligned(SensorClock) | unknown | conflicting
 
 // Only the points in a trial and the nearest on each side count, so that a wrong marker holds up
 // just the trials next to it. `points` is sorted, and has no repeats.
-pub fn align(points: [ClockPoint], start: Time, stop: Time) -> Alignment {
+pub fn align(points: [ClockPoint], start: Edge, stop: Time) -> Alignment {
   if points.is_empty() { return :unknown }
   low = points[max(points.partition_point(point => point.game <= start) - 1, 0)].game
   high = points[min(points.partition_point(point => point.game < stop), points.size - 1)].game
@@ -39,7 +42,7 @@ pub fn SensorClock.game_time(self, time: Time) -> Int {
 }
 
 // Returns the earliest sensor time that's at or after this game time.
-pub fn SensorClock.sensor_time(self, time: Time) -> Int {
+pub fn SensorClock.sensor_time(self, time: Edge) -> Int {
   next = @points.partition_point(point => point.game <= time)
   if next == 0 { return @points[0].sensor + (time - @points[0].game) }
   a = @points[next - 1]
@@ -50,7 +53,7 @@ pub fn SensorClock.sensor_time(self, time: Time) -> Int {
 
 // Whatever a sensor writes after it has passed a game time is no earlier than that time, and all
 // that it wrote before is earlier. So rounding never moves a sample across a trial's edge.
-pub proof fn edges_agree(clock: SensorClock, sample: Time, edge: Time) {
+pub proof fn edges_agree(clock: SensorClock, sample: Time, edge: Edge) {
   claim (clock.game_time(sample) >= edge) == (sample >= clock.sensor_time(edge))
 }
 

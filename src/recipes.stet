@@ -1,11 +1,16 @@
 // Decides what a trial is made from, and whether it can be cut yet.
-import ./clocks { SensorClock }
+import ./clocks { Edge, SensorClock }
+import ./lead_ins { LeadIn, LeadInLength }
 import ./markers { Markers }
 import ./plans { Plan, Unplanned }
 import ./units { Name, Time }
 
 // All that the markers say about one trial.
-pub type Recipe { pub readonly plan: Plan, pub readonly sources: List<Source> }
+pub type Recipe {
+  pub readonly plan: Plan,
+  pub readonly lead_in: LeadIn?,
+  pub readonly sources: List<Source>,
+}
   // Otherwise one sensor's file would replace another's.
   claim units.are_distinct(@sources.map(each => each.sensor))
 
@@ -30,7 +35,12 @@ pub fn Wait.reason(self) -> Text {
   }
 }
 
-pub fn recipe(given: Markers, trial: Name, sensors: [Name]) -> Recipe {
+pub fn recipe(
+  given: Markers,
+  trial: Name,
+  sensors: [Name],
+  lead_in_length: LeadInLength? = none,
+) -> Recipe {
   require given.trials.has(trial)
   proved require units.are_distinct(sensors)
 
@@ -42,21 +52,23 @@ pub fn recipe(given: Markers, trial: Name, sensors: [Name]) -> Recipe {
   }
 
   plan = plans.plan(given.trials[trial]) catch e { fail Wait.markers(e) }
-  Recipe { plan, sources: sensors.map(sensor => source(given, sensor, plan)) }
+  lead_in = lead_in_length.map(length => LeadIn.new(plan.start, length))
+  from = lead_in?.from else plan.start
+  Recipe { plan, lead_in, sources: sensors.map(sensor => source(given, sensor, from, plan.stop)) }
 }
 
 spec fn is_declared_absent(given: Markers, sensor: Name, time: Int) -> Bool {
   given.absences.get(sensor) is some(spans) and any span in spans { span.from <= time <= span.to }
 }
 
-fn source(given: Markers, sensor: Name, plan: Plan) -> Source {
+fn source(given: Markers, sensor: Name, from: Edge, stop: Time) -> Source {
   claim if succeeds { result.sensor == sensor }
-  claim if succeeds and result.is_absent { is_declared_absent(given, sensor, plan.stop) }
+  claim if succeeds and result.is_absent { is_declared_absent(given, sensor, stop) }
 
   // Only the stop matters. A sensor that's back by then is still expected to pass it.
-  is_absent = given.absences.get(sensor) is some(spans)
-    and spans.any(span => span.from <= plan.stop <= span.to)
-  match clocks.align(given.clocks.get(sensor) else [], plan.start, plan.stop) {
+  is_absent =
+    given.absences.get(sensor) is some(spans) and spans.any(span => span.from <= stop <= span.to)
+  match clocks.align(given.clocks.get(sensor) else [], from, stop) {
     :aligned(clock) => Source { sensor, clock, is_absent }
     :unknown if is_absent => Source { sensor, clock: none, is_absent }
     :unknown => fail Wait.clock(sensor)
@@ -112,11 +124,15 @@ pub fn Recipe.progress(self, furthest: Map<Name, Int>, live: Map<Name, Time>) ->
   times
 }
 
-// Whether the trial has a place for a sample at this time on the sensor's clock.
+// Whether the trial or its lead-in has a place for a sample at this time on the sensor's clock.
 pub fn Recipe.includes(self, sensor: Name, time: Time) -> Bool {
   @sources.any(each => {
-    each.sensor == sensor and each.clock is some(clock) and @plan.includes(clock.game_time(time))
+    each.sensor == sensor and each.clock is some(clock) and @has_place(clock.game_time(time))
   })
+}
+
+fn Recipe.has_place(self, game_time: Int) -> Bool {
+  @plan.includes(game_time) or (@lead_in is some(lead_in) and lead_in.includes(game_time))
 }
 
 // Fails unless every sensor has passed the trial's end or been declared absent.

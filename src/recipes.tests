@@ -43,3 +43,19 @@ test "clock markers may come in any order, and twice" {
   second = markers.parse("x clock wrist 30 1031\n{walk}y clock wrist 0 1000\n")
   expect recipe(first, "walk", ["wrist"]) == recipe(second, "walk", ["wrist"])
 }
+
+fn with_lead_in(contents: Str, length: LeadInLength) -> Recipe {
+  recipe(markers.parse(contents), "walk", ["wrist"], length)
+}
+
+test "a lead-in is placed by the clock markers around it, and no pause takes from it" {
+  made = with_lead_in("{walk}x clock wrist 10 1100\np pause walk 0\nr resume walk 15\n", 4us)
+  time = each(1050..1120)
+  expect made.includes("wrist", time) == (1060 <= time < 1100 or 1105 <= time < 1110)
+}
+
+test "clock markers that disagree hold up a trial just if its lead-in reaches between them" {
+  contents = "{walk}x clock wrist 5 900\n"
+  expect with_lead_in(contents, 5us).lead_in == LeadIn { from: 5, start: 10 }
+  expect with_lead_in(contents, 6us) fails :agreeing_clock("wrist")
+}
