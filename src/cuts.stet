@@ -4,6 +4,7 @@ import json { Json }
 import ./clashes { Series }
 import ./gaps { Limits }
 import ./joins { Layout, Table }
+import ./lead_ins { LeadInNote }
 import ./recipes { Recipe, Source }
 import ./samples { Sample }
 import ./plans { Plan }
@@ -24,6 +25,8 @@ pub data Note {
   pauses: List<Span>,
   max_gap: Size,
   sensors: List<SensorNote>,
+  lead_in: Int? = none,
+  lead_in_files: List<LeadInNote>? = none,
 }
 
 pub Note is Json { is_saved = true }
@@ -96,6 +99,7 @@ pub fn cut<E>(
   recipe.check_ready(reached)
   plan = recipe.plan
   var files = Map<Text, List<u8>>(), sensors = List<SensorNote>(), to_join = List<Track>()
+  var lead_in_files = List<LeadInNote>()
   for at, source in recipe.sources {
     invariant sensors.size == at
     invariant every done in sensors { is_within(done, reached) }
@@ -118,9 +122,19 @@ pub fn cut<E>(
     sensors.push(track.note)
     if join is not none { to_join.push(track) }
     files.put(samples_file(source.sensor), csv)
+    if recipe.lead_in is some(lead_in) {
+      (noted, rows) = lead_in.cut(source, find)
+      lead_in_files.push(noted)
+      files.put(lead_ins.file_name(source.sensor), rows)
+    }
   }
 
-  note = write_note(trial, plan, limits.plain, sensors)
+  var note = write_note(trial, plan, limits.plain, sensors)
+  if recipe.lead_in is some(lead_in) {
+    note.lead_in = lead_in.length()
+    note.lead_in_files = lead_in_files
+  }
+
   files.put(note_file, note.to_json())
   Cut {
     note,

@@ -10,8 +10,8 @@ const walk = """
 
   """
 
-fn cut_wrist(contents: Str, times: [Time]) -> Cut {
-  recipe = recipes.recipe(markers.parse(contents), "walk", ["wrist"])
+fn cut_wrist(contents: Str, times: [Time], lead_in: lead_ins.LeadInLength? = none) -> Cut {
+  recipe = recipes.recipe(markers.parse(contents), "walk", ["wrist"], lead_in)
   reached = Map<Name, Int>.of(times, time => ("wrist", time))
   cut("walk", recipe, reached, Limits { plain: 4 }, none, (_, from, to) => {
     log = times.map(time => Sample { time, values: "v".bytes })
@@ -64,4 +64,25 @@ test "an absent sensor with no clock has an empty file" {
   made = cut_wrist("{walk}5 absent wrist 0\n", [10, 110])
   expect made.files["wrist.csv"].is_empty()
   expect made.note.sensors[0].gaps == [Span { from: 24, to: 30 }]
+}
+
+test "a lead-in has the samples up to the start, in order and once each" {
+  made = cut_wrist(walk, [104, 109, 105, 105, 110, 130], 5us)
+  rows = "5,105,v\n9,109,v\n"
+  expect made.files["wrist.lead-in.csv"] == rows.bytes and made.note.lead_in == 5
+  expect made.note.lead_in_files
+    == [LeadInNote { sensor: "wrist", samples: 2, crc32: crc.crc32(0, rows) }]
+}
+
+test "a lead-in is empty with no samples or no clock, and its silence is no gap" {
+  (contents, length) = each((walk, 1us), ("{walk}5 absent wrist 0\n", 1h))
+  times: List<Time> = [8, 108, 110, 113, 124, 128, 130]
+  made = cut_wrist(contents, times, length)
+  expect made.files["wrist.lead-in.csv"].is_empty()
+  expect Note { ..made.note, lead_in: none, lead_in_files: none } == cut_wrist(contents, times).note
+}
+
+test "without a lead-in, the files have no trace of one" {
+  files = cut_wrist(walk, [108, 110, 130]).files
+  expect files.keys() == ["wrist.csv", "note.json"] and not files["note.json"].contains("lead")
 }
