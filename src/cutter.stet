@@ -6,6 +6,7 @@ import ./clashes
 import ./cuts { Cut }
 import ./gaps { Limits }
 import ./joins { Layout, TooManyCells }
+import ./lead_ins { LeadInLength }
 import ./log_index { Extent }
 import ./logs { Logs, Rotating }
 import ./markers { Markers }
@@ -51,6 +52,7 @@ pub type Cutter {
   sensors: List<Name>,
   limits: Limits,
   join: Layout?,
+  lead_in: LeadInLength?,
   logs: Logs,
   out: Output,
   marker_bytes: List<u8> = [],
@@ -73,10 +75,20 @@ pub fn Cutter.new(
   sensors: [Name],
   limits: Limits,
   join: Layout?,
+  lead_in: LeadInLength?,
 ) -> Cutter {
   proved require units.are_distinct(sensors)
 
-  Cutter { session, session_folder, sensors, limits, join, logs: Logs.new(session, sensors), out }
+  Cutter {
+    session,
+    session_folder,
+    sensors,
+    limits,
+    join,
+    lead_in,
+    logs: Logs.new(session, sensors),
+    out,
+  }
 }
 
 pub fn Cutter.catch_up(edit self) -> Outcome {
@@ -166,10 +178,11 @@ fn Cutter.reopen_trials(edit self) {
 }
 
 fn is_affected(recipe: Recipe, changes: Map<Name, List<Extent>>) -> Bool {
+  from = recipe.lead_in?.from else recipe.plan.start
   recipe.sources.any(source => {
     clock = source.clock else return false
     changed = changes.get(source.sensor) else return false
-    (start, stop) = (clock.sensor_time(recipe.plan.start), clock.sensor_time(recipe.plan.stop))
+    (start, stop) = (clock.sensor_time(from), clock.sensor_time(recipe.plan.stop))
     changed.any(times => times.overlaps(start, stop))
   })
 }
@@ -188,7 +201,7 @@ fn Cutter.update(
     return :all_cut
   }
 
-  @cut(trial, recipes.recipe(@given, trial, @sensors), reached, live) catch Wait(wait) {
+  @cut(trial, recipes.recipe(@given, trial, @sensors, @lead_in), reached, live) catch Wait(wait) {
     @withdraw(trial, "waiting for {wait.reason()}")
     return :waiting
   }
@@ -291,7 +304,8 @@ fn Cutter.gather(
       spares[sensor] = @find_spares(saved, sensor, recipe)
     }
 
-    clashes.split(logged, saved, time => recipe.includes(sensor, time))
+    // The trial and its lead-in are asked for apart, so each has its own sources.
+    clashes.split(logged, saved, time => from <= time < to and recipe.includes(sensor, time))
   })
 
   Cut { ..cut, spares }

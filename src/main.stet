@@ -1,10 +1,11 @@
 // trialcut SESSION OUT --sensor NAME... [--max-gap [NAME=]DURATION]...
-//   [--join STEP [--columns NAME=A,B]...] [--once]
+//   [--join STEP [--columns NAME=A,B]...] [--lead-in DURATION] [--once]
 import cli
 import io
 import sockets
 import tasks
 import ./cutter { Cutter }
+import ./lead_ins { LeadInLength }
 import ./output { Output }
 import ./sensor_options { Columns, JoinStep, MaxGap }
 import ./units { Name }
@@ -22,6 +23,8 @@ data Options {
   max_gaps: List<MaxGap>,  // the longest silence that isn't a gap (100ms by default), or NAME's own
   join: JoinStep?,  // add a table of all the sensors to each trial, with a row for every STEP
   columns: List<Columns>,  // what the table calls a sensor's first values
+  // also keep the samples from this long before each trial. The last counts
+  lead_ins: List<LeadInLength>,
   once: Bool,  // cut what's ready and exit, with 3 if a trial is still waiting
 }
 
@@ -32,6 +35,7 @@ Options is cli.Cli {
   max_gaps as "--max-gap [NAME=]DURATION"
   join as "--join STEP"
   columns as "--columns NAME=A,B"
+  lead_ins as "--lead-in DURATION"
 }
 
 type Sensors = List<Name> where it.size > 0
@@ -67,7 +71,8 @@ fn run(options: Options) -> u8 {
     }
   }
 
-  var trials = Cutter.new(session, session_folder, out, sensors, limits, join)
+  var trials =
+    Cutter.new(session, session_folder, out, sensors, limits, join, options.lead_ins.last())
   if options.once { return trials.catch_up().exit_code }
   watch.run(session, edit trials)
   0

@@ -1119,6 +1119,124 @@ test "the watcher looks at a finished trial again only if something has changed 
   })
 }
 
+const back_to_back =
+  "c clock w 100 1100\na start t 100\nb stop t 200\nd start u 200\ne stop u 300\n"
+
+const resting_run = "1060,a\n1080,b\n1100,c\n1180,d\n1200,e\n1300,f\n"
+const resting_rows = "60,1060,a\n80,1080,b\n"
+const both_are_cut = "t: cut, complete\nu: cut, complete\n"
+const just_t_is_cut = "t: cut, complete\nu: unchanged, complete\n"
+const neither_is_cut = "t: unchanged, complete\nu: unchanged, complete\n"
+
+fn with_back_to_back(scene: fn()) {
+  scenarios.run(main, autostart: false, () => {
+    write_file("in/markers.txt", back_to_back)
+    write_file("in/w.log", resting_run)
+    scene()
+  })
+}
+
+fn cut_w(options: Str) -> CommandResult { run_command("in out --sensor w --once {options}") }
+
+fn lead_in_of(trial: Str) -> Text? { read_file("out/trials/{trial}/w.lead-in.csv") }
+
+test "a lead-in follows late samples and clock markers, and goes with its option" with scenarios {
+  with_back_to_back(() => {
+    expect cut_w("--lead-in 60us") == printed(both_are_cut)
+    expect lead_in_of("t") == resting_rows and lead_in_of("u") == "180,1180,d\n"
+    expect note_of("t") is some(note) and note.contains(`"lead_in": 60,`)
+
+    write_file("in/w.log.2", "1039,y\n")
+    expect cut_w("--lead-in 60us") == printed(neither_is_cut)
+    write_file("in/w.log.1", "1040,z\n")
+    expect cut_w("--lead-in 60us") == printed(just_t_is_cut)
+    expect lead_in_of("t") == "40,1040,z\n{resting_rows}"
+
+    append("markers.txt", "k clock w 0 900\n")
+    expect cut_w("--lead-in 60us") == printed(just_t_is_cut)
+    expect lead_in_of("t") == "69,1039,y\n70,1040,z\n80,1060,a\n90,1080,b\n"
+
+    expect cut_w("") == printed(both_are_cut)
+    for trial in ["t", "u"] {
+      expect io.list_names("out/trials/{trial}") == ["note.json", "w.csv"]
+    }
+  })
+}
+
+test "a long, silent lead-in is empty, and adds no gap and no row to the table" with scenarios {
+  scenarios.run(main, autostart: false, () => {
+    write_file("in/markers.txt", one_trial)
+    write_file("in/w.log", "100,a\n150,b\n200,c\n")
+    expect cut_w("--max-gap 50us --lead-in 1h --join 50us") == t_is_cut and lead_in_of("t") == ""
+    expect read_file(table_path) == "time,w.time,w.1\n100,100,a\n150,150,b\n"
+  })
+}
+
+test "clock markers that disagree around a lead-in hold up its trial" with scenarios {
+  with_back_to_back(() => {
+    append("markers.txt", "k clock w 0 2000\n")
+    stdout = "t: waiting for the clock markers for w to agree\nu: cut, complete\n"
+    expect cut_w("--lead-in 60us") == CommandResult { exit_code: 3, stdout }
+  })
+}
+
+test "a lead-in has to be a positive whole number of microseconds" with scenarios {
+  length = each("0s", "-1ms", "1.5us", "999ns", "20", "w=1s", "", "9999999999h", "0s --lead-in 1s")
+  with_back_to_back(() => {
+    result = cut_w("--lead-in={length}")
+    expect result.exit_code == 2 and result.stdout == "" and result.stderr.contains("lead-in")
+    expect not io.exists("out")
+  })
+}
+
+test "the last --lead-in counts, and a new length rebuilds even with the same samples"
+    with scenarios {
+  with_back_to_back(() => {
+    _ = cut_w("--lead-in 60us")
+    expect cut_w("--lead-in 1s --lead-in 0.06ms") == printed(neither_is_cut)
+    expect cut_w("--lead-in 60us --lead-in 61us") == printed(both_are_cut)
+  })
+}
+
+test "the longest lead-in is exact, even before the earliest time of a marker" with scenarios {
+  (earliest, length) = (-999_999_999_999_999_999, 1 << 60)
+  scenarios.run(main, autostart: false, () => {
+    write_file("in/markers.txt", "a start t {earliest}\nb stop t 0\nx absent w 0\n")
+    append("markers.txt", "c clock w {earliest} {-earliest}\n")
+    first = -earliest - length
+    write_file("in/w.log", "{first - 1},a\n{first},b\n")
+    expect cut_w("--lead-in {length}us") == printed("t: cut, incomplete\n")
+    expect lead_in_of("t") == "{earliest - length},{first},b\n"
+    expect note_of("t") is some(note) and note.contains("\"lead_in\": {length},")
+    expect cut_w("--lead-in {length}us") == printed("t: unchanged, incomplete\n")
+  })
+}
+
+test "the watcher sees a late sample in a lead-in, and a clash there come and go" with scenarios {
+  with_back_to_back(() => {
+    write_file("in/w.log", "1050,z\n{resting_run}")
+    watcher = start_command("in out --sensor w --lead-in 60us")
+    expect_after(watcher, both_are_cut, () => wait(1s))
+    expect_after(watcher, "", () => append("w.log.1", "1039,x\n"))
+    expect_after(watcher, t_is_cut.stdout, () => append("w.log.1", "1040,y\n"))
+    rows = "40,1040,y\n50,1050,z\n{resting_rows}"
+    expect lead_in_of("t") == rows
+
+    withdrawn = "t: moved to outdated/\n{t_clashes}"
+    expect_after(watcher, withdrawn, () => append("w.log.2", "1055,r\n1065,r\n1075,r\n"))
+    expect read_file("out/outdated/t/w.lead-in.csv") == rows
+    expect_after(watcher, t_is_cut.stdout, () => io.remove("in/w.log.2"))
+    expect lead_in_of("t") == rows
+  })
+}
+
+test "a stray line in a lead-in hides no clash in its trial" with scenarios {
+  after_first_run(() => {
+    write_file("in/w.log.1", "105,b\n125,b\n90,stray\n145,b\n")
+    expect cut_w("--lead-in 60us").stdout == "t: moved to outdated/\n{t_clashes}"
+  })
+}
+
 type Instant = Int where 0 <= it <= 30
 type Few = Int where 1 <= it <= 4
 type Shift = Int where -6 <= it <= 6
