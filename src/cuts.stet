@@ -31,6 +31,10 @@ pub data Note {
 
 pub Note is Json { is_saved = true }
 
+pub fn Note.lead_in_file(self, sensor: Name) -> LeadInNote? {
+  (try @lead_in_files).first_where(each => each.sensor == sensor)
+}
+
 // The spares are saved with the files, but aren't part of the trial.
 pub data Cut {
   note: Note,

@@ -288,7 +288,8 @@ fn Cutter.gather(
   last = @out.last_cut(trial)
   if last is some(earlier) {
     for noted in earlier.note.sensors {
-      if noted.samples > 0 or @out.has_spares(earlier, noted.sensor) {
+      has_lead_in = earlier.note.lead_in_file(noted.sensor) is some(file) and file.samples > 0
+      if noted.samples > 0 or has_lead_in or @out.has_spares(earlier, noted.sensor) {
         check_is_kept(noted.sensor, recipe)
       }
     }

@@ -1237,6 +1237,99 @@ test "a stray line in a lead-in hides no clash in its trial" with scenarios {
   })
 }
 
+fn with_only_saved_lead_ins(scene: fn()) {
+  with_back_to_back(() => {
+    expect cut_w("--lead-in 60us") == printed(both_are_cut)
+    remove_file("in/w.log")
+    scene()
+  })
+}
+
+test "deleting the logs changes no lead-in, and a shorter or dropped one leaves spares"
+    with scenarios {
+  with_only_saved_lead_ins(() => {
+    original = other_files()
+    expect cut_w("--lead-in 60us") == printed(neither_is_cut)
+    expect cut_w(each("", "--lead-in 20us")) == printed(both_are_cut)
+    expect read_file("out/trials/t/w.spare") is some(spares) and spares.contains("\n1060,a\n")
+    expect cut_w("--lead-in 60us") == printed(both_are_cut) and other_files() == original
+  })
+}
+
+test "with the logs gone, a corrected start moves samples to and from the lead-in" with scenarios {
+  with_only_saved_lead_ins(() => {
+    append("markers.txt", "a start t 80\n")
+    expect cut_w("--lead-in 60us") == printed(just_t_is_cut) and lead_in_of("t") == "60,1060,a\n"
+    expect read_file("out/trials/t/w.csv") == "80,1080,b\n100,1100,c\n180,1180,d\n"
+    append("markers.txt", "a start t 101\n")
+    expect cut_w("--lead-in 60us") == printed(just_t_is_cut)
+    expect lead_in_of("t") == "{resting_rows}100,1100,c\n"
+  })
+}
+
+test "a reboot that logs only a lead-in's times clashes with what was saved" with scenarios {
+  with_only_saved_lead_ins(() => {
+    write_file("in/w.log", "1070,late\n")
+    expect cut_w("--lead-in 60us") == printed(just_t_is_cut)
+    original = other_files()
+    write_file("in/w.log", "1045,r\n1065,r\n1085,r\n")
+    stdout = "t: moved to outdated/\n{t_clashes}u: unchanged, complete\n"
+    expect cut_w("--lead-in 60us") == CommandResult { exit_code: 3, stdout }
+    expect cut_w("") == printed(both_are_cut)
+    remove_file("in/w.log")
+    expect cut_w("--lead-in 60us") == printed(both_are_cut) and other_files() == original
+  })
+}
+
+test "a trial whose lead-in is edited or missing is set aside" with scenarios {
+  with_back_to_back(() => {
+    _ = cut_w("--lead-in 60us")
+    remove_file("out/trials/t/w.lead-in.csv")
+    if each(false, true) {
+      write_file("out/trials/t/w.lead-in.csv", "70,1070,invented\n")
+    }
+
+    result = cut_w("--lead-in 60us")
+    expect result.stdout == just_t_is_cut and result.stderr.contains("moved to damaged/t.1")
+    expect lead_in_of("t") == resting_rows
+  })
+}
+
+test "a lead-in's samples aren't dropped for want of their sensor's name or clock" with scenarios {
+  after_first_run(() => {
+    append("markers.txt", "d clock h 0 0\nx absent h 0\n")
+    write_file("in/h.log", "90,only\n")
+    expect cut_both("--lead-in 60us") == printed("t: cut, incomplete\n")
+    remove_file("in/h.log")
+    option = each("", "--lead-in 60us")
+    refused = cut_w(option)
+    expect refused.exit_code == 1 and refused.stderr.contains("h, which no --sensor names")
+    append("markers.txt", "d retract\n")
+    expect cut_both(option).stdout == "t: moved to outdated/\nt: waiting for a clock marker for h\n"
+    expect read_file("out/outdated/t/h.lead-in.csv") == "90,90,only\n"
+  })
+}
+
+test "whatever fails as a lead-in is shortened or dropped, none of its samples is lost"
+    with scenarios {
+  set_time_limit(120s)
+  later = each("", "--lead-in 20us")
+  after_first_run(() => {
+    write_file("in/w.log", "60,a\n80,b\n")
+    expect cut_w("--lead-in 60us") == t_is_cut
+    old_folder = other_files()
+    remove_file("in/w.log")
+    io.sync_tree("in")
+    is_done = simulate(() => cut_w(later).exit_code == 0)
+    power_loss()
+    after_failure = other_files()
+
+    expect cut_w(later).exit_code == 0 and other_files() != old_folder
+    expect after_failure == other_files() or (after_failure == old_folder and not is_done)
+    expect cut_w("--lead-in 60us") == t_is_cut and other_files() == old_folder
+  })
+}
+
 type Instant = Int where 0 <= it <= 30
 type Few = Int where 1 <= it <= 4
 type Shift = Int where -6 <= it <= 6

@@ -6,6 +6,7 @@ import json
 import system
 import ./cuts { Cut, Note }
 import ./joins
+import ./lead_ins
 import ./markers
 import ./samples { Sample }
 import ./spares
@@ -253,18 +254,26 @@ pub fn Output.last_cut(self, trial: Name) -> LastCut? {
   none
 }
 
-// Returns the sensor's samples in the last cut, and its spares.
+// Returns the sensor's samples in the last cut, with its lead-in and its spares.
 pub fn Output.saved_samples(self, last: LastCut, sensor: Name) -> List<Sample> {
   noted = last.note.sensors.first_where(each => each.sensor == sensor) else return []
-  csv = @read_saved(last.path, cuts.samples_file(sensor))
-  if crc.crc32(0, csv) != noted.crc32 { fail Damaged { path: last.path } }
-  var saved = samples.from_csv(csv) else fail Damaged { path: last.path }
+  var saved = @read_samples(last.path, cuts.samples_file(sensor), noted.crc32)
+  if last.note.lead_in_file(sensor) is some(lead_in) {
+    saved.append(@read_samples(last.path, lead_ins.file_name(sensor), lead_in.crc32))
+  }
+
   if @has_spares(last, sensor) {
     file = @read_saved(last.path, spares.file_name(sensor))
     saved.append(spares.from_file(file) else fail Damaged { path: last.path })
   }
 
   saved
+}
+
+fn Output.read_samples(self, path: Str, name: Str, crc32: u32) -> List<Sample> {
+  csv = @read_saved(path, name)
+  if crc.crc32(0, csv) != crc32 { fail Damaged { path } }
+  samples.from_csv(csv) else fail Damaged { path }
 }
 
 pub fn Output.has_spares(self, last: LastCut, sensor: Name) -> Bool {
