@@ -1363,6 +1363,7 @@ type Step =
   | set_join(Few?)
   | set_max_gap(Sensor, Few?)
   | set_columns(Sensor, count: UpToThree)
+  | set_lead_in(Instant)  // 0 drops the option
 
 type Steps = List<Step> where it.size <= 25
 
@@ -1451,6 +1452,7 @@ fn take_step(edit session: Session, step: Step) {
       append("markers.txt", "{sensor.name}-away{slot} retract\n")
     }
     :kill => {}
+    :set_lead_in(length) => session.lead_in = if length > 0 { length } else { none }
     :set_join(length) => session.join = length
     :set_max_gap(sensor, limit) => session.streams[sensor].own_max_gap = limit
     :set_columns(sensor, count) => {
@@ -1462,6 +1464,7 @@ fn take_step(edit session: Session, step: Step) {
 fn command_for(session: Session) -> Text {
   var command = "in out --sensor ankle --sensor wrist --max-gap {model.max_gap}us"
   if session.join is some(step) { command.add(" --join {step}us") }
+  if session.lead_in is some(length) { command.add(" --lead-in {length}us") }
   for sensor, stream in session.streams {
     if stream.own_max_gap is some(limit) { command.add(" --max-gap {sensor.name}={limit}us") }
     if session.join is not none and not stream.columns.is_empty() {
@@ -1478,7 +1481,17 @@ fn saved_folder(shelf: Str, trial: Trial) -> Folder? {
     (sensor, read_file("out/{shelf}/{trial.name}/{sensor.name}.csv") else "missing")
   })
 
-  Folder { note, files, joined: read_file("out/{shelf}/{trial.name}/{trial.name}.joined.csv") }
+  var lead_ins = Map<Sensor, Text>()
+  for sensor in Sensor.all {
+    lead_ins[sensor] = read_file("out/{shelf}/{trial.name}/{sensor.name}.lead-in.csv") else continue
+  }
+
+  Folder {
+    note,
+    files,
+    lead_ins,
+    joined: read_file("out/{shelf}/{trial.name}/{trial.name}.joined.csv"),
+  }
 }
 
 fn version_of(trial: Trial) -> io.Stat? { io.stat("out/trials/{trial.name}/note.json") }
@@ -1532,7 +1545,7 @@ fn compare_with_model(steps: [Step]) {
       if not restarted.is_empty() { watcher.signal(:stop) }
       take_step(edit session, step)
       watcher.signal(:cont)
-      if step is :kill | :set_join(_) | :set_max_gap(_, _) | :set_columns(_, _) {
+      if step is :kill | :set_join(_) | :set_max_gap(_, _) | :set_columns(_, _) | :set_lead_in(_) {
         watcher.signal(:kill)
         _ = watcher.wait_for_exit(1s)
         watcher = start_command(command_for(session))
@@ -1566,7 +1579,8 @@ test "the watcher follows the model as one of several clock markers is corrected
   set_time_limit(120s)
   original = each(opening.filter(step => step is :set_clock(:wrist, _, _, _)))
   :set_clock(sensor, slot, game, _) = original else panic("it's a clock marker")
-  var steps = List.filled(each(0, 2), Step.delete_oldest_log(sensor))
+  var steps = List.filled(each(0, 1), Step.set_lead_in(12))
+  steps.append(List.filled(each(0, 2), Step.delete_oldest_log(sensor)))
   for ahead in -6..=6 { steps.push(:set_clock(sensor, slot, game, ahead)) }
   for moved in 0..=30 { steps.push(:set_clock(sensor, slot, moved, 1)) }
   steps.extend([:retract_clock(sensor, slot), original])
@@ -1668,6 +1682,28 @@ test "the watcher's tables follow the model through corrections and new options"
         :write(sensor, 1, 4),
       ])
       else => steps.push(likely_step(edit rng))
+    }
+  }
+
+  compare_with_model(steps)
+}
+
+test "the watcher's lead-ins follow the model through corrections, reboots and new lengths" (
+  seed: u64,
+) with scenarios {
+  set_time_limit(120s)
+  var rng = random.new(~seed)
+
+  // This lets the hop be cut. Its lead-in can reach back over the other trials and two clock
+  // markers.
+  var steps: List<Step> = [:write(:wrist, 4, 2), :set_join(2), :set_lead_in(rng.below(30) + 1)]
+  for step in steps_with_reboots(seed) {
+    steps.push(step)
+    match rng.below(12) {
+      0 => steps.push(:set_lead_in(0))
+      1 | 2 => steps.push(:set_lead_in(rng.below(31)))
+      3..=6 => steps.push(likely_step(edit rng))
+      else => {}
     }
   }
 

@@ -30,6 +30,7 @@ pub data Absence { from: Int, through: Int? }
 pub data Session {
   streams: Map<Sensor, Stream>,
   join: Int? = none,
+  lead_in: Int? = none,
   marks: Map<(Trial, Kind, Slot), Int> = Map(),
   trials: Map<Trial, Folder> = Map(),
   outdated: Map<Trial, Folder> = Map(),
@@ -37,7 +38,7 @@ pub data Session {
   only_copies: Map<(Trial, Sensor), List<Sample>> = Map(),
 }
 
-pub data Folder { note: Note, files: Map<Sensor, Text>, joined: Text? }
+pub data Folder { note: Note, files: Map<Sensor, Text>, lead_ins: Map<Sensor, Text>, joined: Text? }
 
 pub data Note {
   trial: Trial,
@@ -47,6 +48,8 @@ pub data Note {
   pauses: List<Span>,
   max_gap: Int,
   sensors: List<SensorNote>,
+  lead_in: Int? = none,
+  lead_in_files: List<LeadInNote> = [],
 }
 
 pub Note is Json
@@ -60,6 +63,7 @@ pub data SensorNote {
   gaps: List<Span>,
 }
 
+pub data LeadInNote { sensor: Sensor, samples: Int, crc32: u32 }
 pub type Ending = passed(Int) | absent
 pub data Span { from: Int, to: Int }
 
@@ -90,7 +94,8 @@ fn Session.cut(self, trial: Trial, last: Folder?) -> Folder? {
   if stop <= start { return none }
   pauses = try @pauses(trial, start, stop)
   var note = Note { trial, status: "complete", start, stop, pauses, max_gap, sensors: [] }
-  var files = Map<Sensor, Text>()
+  note.lead_in = @lead_in
+  var files = Map<Sensor, Text>(), lead_ins = Map<Sensor, Text>()
   for sensor, stream in @streams {
     readings = stream.readings_around(start, stop)
     if readings.any(a => readings.any(b => disagree(a, b))) { return none }
@@ -128,9 +133,34 @@ fn Session.cut(self, trial: Trial, last: Folder?) -> Folder? {
     own = if limit == max_gap { none } else { some(limit) }
     note.sensors.push(SensorNote { sensor, end, samples: instants.size, crc32, max_gap: own, gaps })
     files[sensor] = rows
+    if @lead_in is some(length) {
+      file = try stream.lead_in(saved, start - length, start)
+      note.lead_in_files.push(LeadInNote {
+        sensor,
+        samples: file.lines().size,
+        crc32: crc.crc32(0, file),
+      })
+
+      lead_ins[sensor] = file
+    }
   }
 
-  Folder { note, files, joined: @join.map(step => @joined(note, files, step)) }
+  Folder { note, files, lead_ins, joined: @join.map(step => @joined(note, files, step)) }
+}
+
+// Returns none if the clock markers disagree, or the sources clash. Unlike the program, this aligns
+// a lead-in by markers of its own, so the model's trial can't depend on it.
+fn Stream.lead_in(self, saved: [Sample], from: Int, start: Int) -> Text? {
+  readings = @readings_around(from, start)
+  if readings.is_empty() { return "" }
+  if readings.any(a => readings.any(b => disagree(a, b))) { return none }
+  counted = (@logs.flat_map(log => log) + saved).filter(
+    each => from <= game_time(readings, each.time) < start
+  )
+  sources = @sources(saved, counted)
+  if sources.any(a => sources.any(b => clash(a, b))) { return none }
+  kept = Set.of(counted).keys().sorted()
+  kept.map(each => "{game_time(readings, each.time)},{each.time},{each.values}\n").join("")
 }
 
 fn Session.joined(self, note: Note, files: Map<Sensor, Text>, step: Int) -> Text {
@@ -250,7 +280,8 @@ fn Note.gaps(self, instants: [Int], limit: Int) -> List<Span> {
 }
 
 fn Folder.samples(self, sensor: Sensor) -> List<Sample> {
-  read_rows(@files[sensor]).map(row => Sample { time: row.time, values: row.values.join(",") })
+  rows = read_rows(@files[sensor]) + read_rows(@lead_ins.get(sensor) else "")
+  rows.map(row => Sample { time: row.time, values: row.values.join(",") })
 }
 
 fn Stream.is_absent(self, now: Int) -> Bool {
