@@ -100,6 +100,22 @@ pub fn cut<E>(
       }
   }
 
+  // With a lead-in, every sensor has a file for it, and the note gives its length.
+  claim if succeeds {
+    if recipe.lead_in is some(lead_in) {
+      result.note.lead_in is some(length)
+        and length == lead_in.start - lead_in.from
+        and result.note.lead_in_files is some(noted)
+        and noted.size == recipe.sources.size
+        and every i, source in recipe.sources {
+          result.files.get(lead_ins.file_name(source.sensor)) is some(csv)
+            and lead_in.is_file(noted[i], csv, source)
+        }
+    } else {
+      result.note.lead_in is none and result.note.lead_in_files is none
+    }
+  }
+
   recipe.check_ready(reached)
   plan = recipe.plan
   var files = Map<Text, List<u8>>(), sensors = List<SensorNote>(), to_join = List<Track>()
@@ -120,6 +136,13 @@ pub fn cut<E>(
     invariant to_join.size == if join is none { 0 } else { at }
     invariant every i, done in to_join {
       done.note == sensors[i] and is_in_files(done, recipe.sources[i], files)
+    }
+
+    invariant lead_in_files.size == if recipe.lead_in is none { 0 } else { at }
+    invariant every i, done in lead_in_files {
+      files.get(lead_ins.file_name(recipe.sources[i].sensor)) is some(saved)
+        and recipe.lead_in is some(lead_in)
+        and lead_in.is_file(done, saved, recipe.sources[i])
     }
 
     (track, csv) = tracks.cut(source, plan, reached.get(source.sensor), limits, find)

@@ -51,6 +51,16 @@ pub fn recipe(
     }
   }
 
+  claim if succeeds {
+    if lead_in_length is some(length) {
+      result.lead_in is some(lead_in)
+        and lead_in.start == result.plan.start
+        and lead_in.from == result.plan.start - length.micros()
+    } else {
+      result.lead_in is none
+    }
+  }
+
   plan = plans.plan(given.trials[trial]) catch e { fail Wait.markers(e) }
   lead_in = lead_in_length.map(length => LeadIn.new(plan.start, length))
   from = lead_in?.from else plan.start

@@ -88,7 +88,7 @@ pub spec fn Track.has_rows_of(self, csv: [u8], source: Source) -> Bool {
 }
 
 // A claim can't name the calls of `find` itself.
-fn search<E>(
+pub fn search<E>(
   sensor: Name,
   from: Int,
   to: Int,
