@@ -20,6 +20,8 @@ pub type Alignment = aligned(SensorClock) | unknown | conflicting
 // Only the points in a trial and the nearest on each side count, so that a wrong marker holds up
 // just the trials next to it. `points` is sorted, and has no repeats.
 pub fn align(points: [ClockPoint], start: Edge, stop: Time) -> Alignment {
+  claim if points.is_sorted() and result is :aligned(clock) { clock.surrounds(points, start, stop) }
+
   if points.is_empty() { return :unknown }
   low = points[max(points.partition_point(point => point.game <= start) - 1, 0)].game
   high = points[min(points.partition_point(point => point.game < stop), points.size - 1)].game
@@ -31,6 +33,14 @@ pub fn align(points: [ClockPoint], start: Edge, stop: Time) -> Alignment {
   }
 
   :aligned(SensorClock { points: nearby })
+}
+
+// The clock has an unbroken run of the points, which reaches both of these times if any point does.
+spec fn SensorClock.surrounds(self, points: [ClockPoint], start: Int, stop: Int) -> Bool {
+  (low, high) = (@points[0].game, @points[@points.size - 1].game)
+  (every point in @points { points.has(point) }) and every point in points {
+    @points.has(point) or point.game < low <= start or stop <= high < point.game
+  }
 }
 
 pub fn SensorClock.game_time(self, time: Time) -> Int {
@@ -62,4 +72,83 @@ pub proof fn keeps_order(clock: SensorClock, earlier: Time, later: Time) {
   require earlier <= later
 
   claim clock.game_time(earlier) <= clock.game_time(later)
+}
+
+// The markers that a lead-in adds to a clock move neither the trial's edges nor its samples.
+pub proof fn lead_in_moves_nothing(
+  points: [ClockPoint],
+  from: Edge,
+  start: Time,
+  stop: Time,
+  wide: SensorClock,
+  own: SensorClock,
+  sample: Time,
+) {
+  require points.is_sorted() and from <= start < stop
+  require align(points, from, stop) == :aligned(wide)
+    and align(points, start, stop) == :aligned(own)
+
+  claim wide.sensor_time(start) == own.sensor_time(start)
+  claim wide.sensor_time(stop) == own.sensor_time(stop)
+  claim if start <= own.game_time(sample) < stop { wide.game_time(sample) == own.game_time(sample) }
+
+  same_sensor_time(points, start, own, wide)
+  same_sensor_time(points, stop, own, wide)
+  if start <= own.game_time(sample) < stop { same_game_time(points, sample, own, wide) }
+}
+
+proof fn same_sensor_time(points: [ClockPoint], edge: Time, a: SensorClock, b: SensorClock) {
+  require a.surrounds(points, edge, edge) and b.surrounds(points, edge, edge)
+
+  claim a.sensor_time(edge) == b.sensor_time(edge)
+
+  i = a.points.partition_point(point => point.game <= edge)
+  j = b.points.partition_point(point => point.game <= edge)
+  same_neighbors(points, edge, edge, a, i, b, j)
+}
+
+proof fn same_game_time(points: [ClockPoint], sample: Time, a: SensorClock, b: SensorClock) {
+  require a.surrounds(points, a.game_time(sample), a.game_time(sample) + 1)
+  require b.surrounds(points, a.game_time(sample), a.game_time(sample) + 1)
+
+  claim a.game_time(sample) == b.game_time(sample)
+
+  time = a.game_time(sample)
+  i = a.points.partition_point(point => point.sensor <= sample)
+  j = b.points.partition_point(point => point.game <= time)
+  same_neighbors(points, time, time + 1, a, i, b, j)
+  prove j == b.points.partition_point(point => point.sensor <= sample)
+}
+
+// `next` is where the clock's points pass this game time.
+spec fn SensorClock.passes_at(self, next: Int, time: Int) -> Bool {
+  0 <= next <= @points.size
+    and (next == 0 or @points[next - 1].game <= time)
+    and (next == @points.size or time < @points[next].game)
+}
+
+proof fn same_neighbors(
+  points: [ClockPoint],
+  time: Int,
+  to: Int,
+  a: SensorClock,
+  i: Int,
+  b: SensorClock,
+  j: Int,
+) {
+  require time <= to and a.surrounds(points, time, to) and b.surrounds(points, time, to)
+  require a.passes_at(i, time) and b.passes_at(j, time)
+
+  claim (i == 0) == (j == 0)
+  claim if i > 0 and j > 0 { a.points[i - 1] == b.points[j - 1] }
+  claim if i == 0 or a.points[i - 1].game < to { a.points.get(i) == b.points.get(j) }
+
+  if i > 0 { prove b.points.has(a.points[i - 1]) }
+  if j > 0 { prove a.points.has(b.points[j - 1]) }
+  prove (i == 0) == (j == 0)
+  if i > 0 { prove a.points[i - 1] == b.points[j - 1] }
+  if i == 0 or a.points[i - 1].game < to {
+    if i < a.points.size { prove b.points.has(a.points[i]) }
+    if j < b.points.size { prove a.points.has(b.points[j]) }
+  }
 }

@@ -142,6 +142,12 @@ pub fn Recipe.includes(self, sensor: Name, time: Time) -> Bool {
 }
 
 fn Recipe.has_place(self, game_time: Int) -> Bool {
+  // These are the times that a cut saves, so every other saved sample has to be a spare or in a
+  // log.
+  claim result
+    == (@plan.is_playing(game_time)
+      or (@lead_in is some(before) and before.from <= game_time < before.start))
+
   @plan.includes(game_time) or (@lead_in is some(lead_in) and lead_in.includes(game_time))
 }
 
