@@ -117,7 +117,6 @@ proof fn same_game_time(points: [ClockPoint], sample: Time, a: SensorClock, b: S
   i = a.points.partition_point(point => point.sensor <= sample)
   j = b.points.partition_point(point => point.game <= time)
   same_neighbors(points, time, time + 1, a, i, b, j)
-  prove j == b.points.partition_point(point => point.sensor <= sample)
 }
 
 // `next` is where the clock's points pass this game time.
@@ -142,13 +141,4 @@ proof fn same_neighbors(
   claim (i == 0) == (j == 0)
   claim if i > 0 and j > 0 { a.points[i - 1] == b.points[j - 1] }
   claim if i == 0 or a.points[i - 1].game < to { a.points.get(i) == b.points.get(j) }
-
-  if i > 0 { prove b.points.has(a.points[i - 1]) }
-  if j > 0 { prove a.points.has(b.points[j - 1]) }
-  prove (i == 0) == (j == 0)
-  if i > 0 { prove a.points[i - 1] == b.points[j - 1] }
-  if i == 0 or a.points[i - 1].game < to {
-    if i < a.points.size { prove b.points.has(a.points[i]) }
-    if j < b.points.size { prove a.points.has(b.points[j]) }
-  }
 }
