@@ -25,7 +25,9 @@ awk 'BEGIN {
 }' >> session/markers.txt
 
 ulimit -n 64
-cut_trials() { "$PROGRAM" session out --sensor wrist --sensor ankle --sensor hip --once > printed; }
+cut_trials() {
+  "$PROGRAM" session out --sensor wrist --sensor ankle --sensor hip --once "$@" > printed
+}
 
 cut_trials
 test "$(grep -c ': cut, complete$' printed)" = 600
@@ -35,3 +37,8 @@ echo 'e7 stop t7 48000000' >> session/markers.txt
 cut_trials
 test "$(grep -v unchanged printed)" = 't7: cut, complete'
 test "$(wc -l < out/trials/t7/hip.csv)" = 6000
+
+cut_trials --lead-in 2s
+test "$(grep -c ': cut, complete$' printed)" = 600
+test "$(cat out/trials/*/hip.csv | wc -l)" = 3001000
+test "$(cat out/trials/*/hip.lead-in.csv | wc -l)" = 1198000
