@@ -2,7 +2,7 @@
 Watches a folder of growing, rotating sensor logs, and cuts them into game trials by the game's markers. A trial is cut once every sensor has passed its end or been declared absent. It's rebuilt when a late marker, a correction or a late sample affects it.
 
     trialcut SESSION OUT --sensor NAME [--sensor NAME ...] [--max-gap 100ms] [--max-gap NAME=2s ...]
-      [--join STEP [--columns NAME=x,y ...]] [--once]
+      [--join STEP [--columns NAME=x,y ...]] [--lead-in DURATION] [--once]
 
 It runs until it gets a signal, and prints a line whenever a trial's state changes. With `--once` it cuts what's ready, and exits with 0, or with 3 if a trial is still waiting. 1 means a failure, a marker that can't be read or a markers.txt that's refused, and 2 a wrong command line.
 
@@ -48,9 +48,10 @@ Times are whole microseconds, of up to 18 digits. A trial's or a sensor's name i
 | Path | Contents |
 |-|-|
 | trials/TRIAL/SENSOR.csv | `GAME_TIME,SENSOR_TIME,VALUES` for each sample, in order, with no header. |
-| trials/TRIAL/note.json | The start, stop and pauses. For each sensor, whether it passed the end or was absent, its gaps in game time, its file's count and CRC-32, and its own `max_gap` if that differs from the plain one. `status` is `complete` if every sensor passed the end, has no gap and, unless it was all paused, has a sample. Otherwise it's `incomplete`. |
+| trials/TRIAL/note.json | The start, stop and pauses. For each sensor, whether it passed the end or was absent, its gaps in game time, its file's count and CRC-32, and its own `max_gap` if that differs from the plain one. `status` is `complete` if every sensor passed the end, has no gap and, unless it was all paused, has a sample. Otherwise it's `incomplete`. With `--lead-in`, `lead_in` is its length in microseconds, and `lead_in_files` has each of those files' count and CRC-32. |
+| trials/TRIAL/SENSOR.lead-in.csv | With `--lead-in`, the samples just before the start, in the form and order of SENSOR.csv. |
 | trials/TRIAL/TRIAL.joined.csv | With `--join`, all the sensors in one table. |
-| trials/TRIAL/SENSOR.spare | Only there if a correction left out samples that no log had any more. They aren't part of the trial, but a later correction can bring them back. It's in a log's format. |
+| trials/TRIAL/SENSOR.spare | Only there if a correction, or a shorter or dropped lead-in, left out samples that no log had any more. They aren't part of the trial, but a later correction can bring them back. It's in a log's format. |
 | outdated/TRIAL/ | The last version of a trial that was retracted, or that a correction or a clash has made wait again. |
 | damaged/TRIAL.N/ | A trial's folder that didn't match its checksums, and was set aside. |
 | session.txt | The session's path, and then the whole lines of markers.txt that have been read. |
@@ -77,14 +78,25 @@ Adding, changing or dropping these options rebuilds just the trials whose files 
 
 A trial whose table would have over 50,000,000 cells below its header fails, like one that can't be saved. A table of that size takes about 4 s, and is never in memory all at once.
 
+## Lead-ins
+To zero a sensor on the rest before a trial, add `--lead-in 2s`. Each sensor's SENSOR.lead-in.csv then has the samples whose game times run from 2 s before the start up to, but not including, the start. The length is a positive whole number of microseconds.
+
+- They're aligned by the clock markers around them. If those disagree, the trial waits.
+- Pauses and other trials take nothing out of a lead-in.
+- With no such samples, or no clock, the file is empty. Silence in a lead-in isn't a gap, and a lead-in changes no SENSOR.csv, table or status.
+- Its samples are looked after like the trial's own. They outlast their logs, an edited or missing file is damage, and a clash among them holds up the trial.
+
+Adding, changing or dropping the option rebuilds the trials, so a run without it removes these files. A late sample or a marker that changes a lead-in rebuilds its trial.
+
 ## When a sensor restarts its clock
-A sensor that reboots may log a trial's times twice. Its *sources* for a trial are each longest stretch of one log in which time doesn't go back, and, as one more, the trial's saved samples and spares that no log has. Only the samples that the trial would contain count. Two sources *clash* if each has a sample that the other lacks, at a time strictly after both their first times and strictly before both their last. A rotation, a copy or a restored log is no clash, nor, with no log deleted, is one stray line.
+A sensor that reboots may log a trial's times twice. Its *sources* for a trial are each longest stretch of one log in which time doesn't go back, and, as one more, the trial's saved samples and spares that no log has. Only the samples that the trial would contain count. A lead-in has sources of its own, which are compared apart from the trial's. Two sources *clash* if each has a sample that the other lacks, at a time strictly after both their first times and strictly before both their last. A rotation, a copy or a restored log is no clash, nor, with no log deleted, is one stray line.
 
 A trial with a clash waits, even if the sensor is declared absent, and its folder moves to outdated/ unchanged. Unless it has another reason to wait, the line is `reach: waiting for the samples from wrist to agree`. Take the intruding log or its lines away, and the trial is cut again. If the samples that you don't want are already in outdated/TRIAL, move that away too.
 
 The rule misses these, and such a trial can be complete:
 - **A trial that gets only the wrong run's samples,** as when the right run's log was deleted before the first cut, or the trial was cut before the right run reached its times.
 - **Runs that don't overlap in the trial, or barely do,** as when one has its first half and the other its second, or one has samples at only two times. An absent sensor's trial is rebuilt as samples come, so it can take in a new run's first few before they clash, and it keeps them.
+- **A new run's first samples in a lead-in.** They look like late samples, so a lead-in can take in the first few before they clash, and it keeps them, even if the sensor isn't absent.
 - **Runs that can't be told apart,** because one has all of the other's lines where they overlap, or because both were already saved in the trial and their logs are gone.
 
 ## When a session's path is used again
@@ -107,13 +119,14 @@ Apart from the markers' refusal, these are about the calls that succeed. That a 
 |-|-|
 | **A trial's times.** It runs from its one start marker up to its one stop marker, and leaves out just the times by which more pauses than resumes have come. Its pauses are in order and inside it. | Reading and correcting markers, giving each trial its own, and refusing pauses and resumes that don't alternate. |
 | **Its samples.** A cut asks for each sensor's samples over exactly the trial's times. The sensor's CSV has a row for each one found that's in play, in order and once each, and nothing else. The note has their count. A sensor with no clock has an empty file. | Finding the samples, in the logs and in the last cut. |
+| **Its lead-in.** It runs from the given length before the start up to the start, and a cut asks for each sensor's samples over exactly those times. The sensor's lead-in file has a row for each one found in them, in order and once each, and nothing else. It's empty with no clock, and isn't made from sources that clash. The note has the length and the counts. The clock markers that a lead-in adds move neither the trial's edges nor its samples' game times. | Reading the length from the command line, and finding the samples, in the logs and in the last cut. That the same samples are found for the trial as without a lead-in, and so that its files, table, gaps and status are the same. That clock markers that disagree around it hold up the trial. |
 | **Its gaps.** Every silence in play that's longer than the sensor's limit is inside a gap in the note, and every gap there is such a silence. They're in order, and don't overlap. The note gives a sensor's limit just if it differs from the plain one. | Reading the limits from the command line, the checksums, and the note's JSON. |
 | **The table's cells.** The table is made from the same samples and gaps as the trial's files. Each row is in play, and a whole number of steps from the start. A sensor's cells are all empty just when the rule above says so, and otherwise are the time and values of its nearest sample in that stretch, with a tie going to the first. No value is carried across a pause, or further than the sensor's gap limit. | That no row is missing, repeated or out of order, that the step is the one given, the columns' names, that there are no more columns than needed, and the limit on cells. |
 | **The table's shape.** Every row has as many cells as the header. Whatever bytes they hold, it's written as one line with just that many cells. | That a quoted cell reads back as the same bytes, and passing the lines on to the file. |
 | **Alignment** keeps samples in order, and its rounding moves none across a trial's edge. | Which clock markers are used, and the value of an aligned time. |
 | **Waiting.** A trial is cut only if every sensor has passed its stop or has a marker that declares it absent then. It's marked complete exactly when every sensor has passed, has no gap, and has a sample if there was any play. It's never marked complete while a sensor's NAME.log ends during it. Nothing that a sensor writes after it has passed, in time order, can be aligned to before the stop. | Finding where NAME.log ends. Moving a trial to outdated/ when it has to wait again. The proof only shows that the move is asked for. |
 | **"Passed"** rests on the last sample indexed in one of that sensor's logs, or on the trial's last note, and no note is made with a time that's ahead of both. Only a whole line that's a sample moves a log's time, and that time counts only after another pass over the logs. | Reading the logs' bytes, telling a sample from other lines, reading the note back, and that the second pass is enough to miss no sample in a rotation. |
-| **Spares.** Of the samples saved with a trial, each one that a rebuild leaves out is either found in a log or picked as a spare. | That every rebuild looks for spares, saves them and reads them back. |
+| **Spares.** Of the samples saved with a trial, each one that a rebuild leaves out of both the trial and its lead-in is either found in a log or picked as a spare. | That every rebuild looks for spares, saves them and reads them back. |
 | **Clashes.** No trial is cut if two of the sources found for a sensor clash, and comparing them never finds a clash that isn't there. An unbroken part of what a sensor wrote in time order clashes with no other samples that it wrote. | Dividing the logs and the saved samples into sources, and so that an orderly sensor's logs are such parts. That the folder moves unchanged, and that the watcher sees a clash come and go. |
 | **Edited markers.** The markers are refused exactly when they don't begin with the remembered lines, and the check that refuses them writes nothing. Otherwise their whole lines become the remembered ones. A round cuts or withdraws no trial before that check has passed. | Reading markers.txt, saving session.txt before any trial and reading it back, and that the rest of a refused run leaves OUT alone. |
 | **Saving.** Only a cut that was made as above is published, and it's written only by the library call that saves a whole folder. | That the folder gets all of the cut's files, that the swap survives a crash or a power cut, and that just the affected trials are rebuilt. That includes comparing a cut with its folder, and the watcher's skipping of trials that nothing has changed for. |
@@ -121,7 +134,7 @@ Apart from the markers' refusal, these are about the calls that succeed. That a 
 ## What's only tested
 That's the second column, and the warnings, the exit codes, the output folder's lock, and telling sessions apart by their paths.
 
-src/main.tests compares the running watcher's files, notes and tables with a plain model's, and checks that an unchanged trial isn't written again. It does so under drift, with several pauses, absences that end, corrected markers, changed options, kills, sensors that reboot, and logs that are rotated, copied or deleted. It also rotates the logs, or replaces the session, before each file operation in turn, edits markers.txt at each byte, and injects garbled times, power cuts and disk errors. test/live.py runs the built program beside real writers, test/large.sh runs it on an hour of logs, test/strays.sh on a log with 100,000 stray lines, and test/table.sh on the largest table.
+src/main.tests compares the running watcher's files, lead-ins, notes and tables with a plain model's, and checks that an unchanged trial isn't written again. It does so under drift, with several pauses, absences that end, corrected markers, changed options, kills, sensors that reboot, and logs that are rotated, copied or deleted. It also rotates the logs, or replaces the session, before each file operation in turn, edits markers.txt at each byte, and injects garbled times, power cuts and disk errors. test/live.py runs the built program beside real writers, test/large.sh runs it on an hour of logs, test/strays.sh on a log with 100,000 stray lines, and test/table.sh on the largest table.
 
 ## What's checked at run time
 Samples that are read again, from a log or an earlier cut, are checked against their checksum. note.json has no checksum of its own, so an edit that leaves it well formed is believed.
