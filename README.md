@@ -88,6 +88,8 @@ To zero a sensor on the rest before a trial, add `--lead-in 2s`. Each sensor's S
 
 Adding, changing or dropping the option rebuilds the trials, so a run without it removes these files. A late sample or a marker that changes a lead-in rebuilds its trial.
 
+A lead-in is held in memory with its trial, so one of a whole hour, from three 1 kHz sensors, takes up to 1 GB and 8 s for each trial.
+
 ## When a sensor restarts its clock
 A sensor that reboots may log a trial's times twice. Its *sources* for a trial are each longest stretch of one log in which time doesn't go back, and, as one more, the trial's saved samples and spares that no log has. Only the samples that the trial would contain count. A lead-in has sources of its own, which are compared apart from the trial's. Two sources *clash* if each has a sample that the other lacks, at a time strictly after both their first times and strictly before both their last. A rotation, a copy or a restored log is no clash, nor, with no log deleted, is one stray line.
 
