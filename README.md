@@ -115,20 +115,22 @@ The rule misses a new session in these cases. A trial with the same name then ke
 - **A trial takes no samples from another's folder.** If the edge between two moves after their logs are gone, the longer one gets a gap. To fill it, copy the other's SENSOR.spare into the session as a rotated log.
 
 ## What's proved
-Apart from the markers' refusal, these are about the calls that succeed. That a good session does get its trials cut, and without a panic, is only tested.
+The proofs say what's true of a trial that gets cut. That a good session does get its trials cut, and without a panic, is only tested. So are two jobs that several rules rest on:
+- **Finding the samples,** in the logs and in the trial's last cut. The rules below cover the samples that were *found*.
+- **Reading the options,** such as the gap limits and the lead-in's length, and passing them on to the cut.
 
 | Proved | Where the proof stops, and only tests go on |
 |-|-|
 | **A trial's times.** It runs from its one start marker up to its one stop marker, and leaves out just the times by which more pauses than resumes have come. Its pauses are in order and inside it. | Reading and correcting markers, giving each trial its own, and refusing pauses and resumes that don't alternate. |
-| **Its samples.** A cut asks for each sensor's samples over exactly the trial's times. The sensor's CSV has a row for each one found that's in play, in order and once each, and nothing else. The note has their count. A sensor with no clock has an empty file. | Finding the samples, in the logs and in the last cut. |
-| **Its lead-in.** It runs from the given length before the start up to the start, and a cut asks for each sensor's samples over exactly those times. The sensor's lead-in file has a row for each one found in them, in order and once each, and nothing else. It's empty with no clock, and isn't made from sources that clash. The note has the length and the counts. The clock markers that a lead-in adds move neither the trial's edges nor its samples' game times. | Reading the length from the command line, and finding the samples, in the logs and in the last cut. That the same samples are found for the trial as without a lead-in, and so that its files, table, gaps and status are the same. That clock markers that disagree around it hold up the trial. |
-| **Its gaps.** Every silence in play that's longer than the sensor's limit is inside a gap in the note, and every gap there is such a silence. They're in order, and don't overlap. The note gives a sensor's limit just if it differs from the plain one. | Reading the limits from the command line, the checksums, and the note's JSON. |
+| **Its samples.** A cut asks for each sensor's samples over exactly the trial's times. The sensor's CSV has a row for each one found that's in play, in order and once each, and nothing else. The note has their count. A sensor with no clock has an empty file. | Finding the samples. |
+| **Its lead-in.** It runs from the given length before the start up to the start, and a cut asks for each sensor's samples over exactly those times. The sensor's lead-in file has a row for each one found in them, in order and once each, and nothing else. It's empty with no clock, and isn't made from sources that clash. The note has the length and the counts. Using the clock markers around the lead-in too moves neither the trial's edges nor its samples' game times. | That the trial's own files, table, gaps and status are the same as without a lead-in. That the trial waits if the clock markers around its lead-in disagree. |
+| **Its gaps.** Every silence in play that's longer than the sensor's limit is inside a gap in the note, and every gap there is such a silence. They're in order, and don't overlap. The note gives a sensor's limit just if it differs from the plain one. | The checksums, and the note's JSON. |
 | **The table's cells.** The table is made from the same samples and gaps as the trial's files. Each row is in play, and a whole number of steps from the start. A sensor's cells are all empty just when the rule above says so, and otherwise are the time and values of its nearest sample in that stretch, with a tie going to the first. No value is carried across a pause, or further than the sensor's gap limit. | That no row is missing, repeated or out of order, that the step is the one given, the columns' names, that there are no more columns than needed, and the limit on cells. |
 | **The table's shape.** Every row has as many cells as the header. Whatever bytes they hold, it's written as one line with just that many cells. | That a quoted cell reads back as the same bytes, and passing the lines on to the file. |
 | **Alignment** keeps samples in order, and its rounding moves none across a trial's edge. | Which clock markers are used, and the value of an aligned time. |
-| **Waiting.** A trial is cut only if every sensor has passed its stop or has a marker that declares it absent then. It's marked complete exactly when every sensor has passed, has no gap, and has a sample if there was any play. It's never marked complete while a sensor's NAME.log ends during it. Nothing that a sensor writes after it has passed, in time order, can be aligned to before the stop. | Finding where NAME.log ends. Moving a trial to outdated/ when it has to wait again. The proof only shows that the move is asked for. |
-| **"Passed"** rests on the last sample indexed in one of that sensor's logs, or on the trial's last note, and no note is made with a time that's ahead of both. Only a whole line that's a sample moves a log's time, and that time counts only after another pass over the logs. | Reading the logs' bytes, telling a sample from other lines, reading the note back, and that the second pass is enough to miss no sample in a rotation. |
-| **Spares.** Of the samples saved with a trial, each one that a rebuild leaves out of both the trial and its lead-in is either found in a log or picked as a spare. | That every rebuild looks for spares, saves them and reads them back. |
+| **Waiting.** A trial is cut only if every sensor has passed its stop or has a marker that declares it absent then. It's marked complete exactly when every sensor has passed, has no gap, and has a sample if there was any play. It's never marked complete while a sensor's NAME.log ends during it. If a sensor writes in time order, nothing that it writes after it has passed belongs in the trial. | Finding where NAME.log ends, and whether that's during the trial. Moving a trial to outdated/ when it has to wait again. The proof only shows that the move is asked for. |
+| **Passing the stop.** A sensor counts as having passed only if the last whole sample in one of its logs says so, or the trial's last note does. No note says that it got further than those do. A log's time counts only once all the logs have been read again. These times are believed even if they're garbled, so it isn't proved that the sensor really has passed. | Reading the logs' bytes, telling a sample from other lines, reading the note back, and that the second reading is enough to miss no sample in a rotation. |
+| **Spares.** A saved sample that a rebuild leaves out of both the trial and its lead-in is picked as a spare, unless it's found in a log. | Reading the saved samples back, and telling which of them are left out. That every rebuild looks for spares, and saves them. |
 | **Clashes.** No trial is cut if two of the sources found for a sensor clash, and comparing them never finds a clash that isn't there. An unbroken part of what a sensor wrote in time order clashes with no other samples that it wrote. | Dividing the logs and the saved samples into sources, and so that an orderly sensor's logs are such parts. That the folder moves unchanged, and that the watcher sees a clash come and go. |
 | **Edited markers.** The markers are refused exactly when they don't begin with the remembered lines, and the check that refuses them writes nothing. Otherwise their whole lines become the remembered ones. A round cuts or withdraws no trial before that check has passed. | Reading markers.txt, saving session.txt before any trial and reading it back, and that the rest of a refused run leaves OUT alone. |
 | **Saving.** Only a cut that was made as above is published, and it's written only by the library call that saves a whole folder. | That the folder gets all of the cut's files, that the swap survives a crash or a power cut, and that just the affected trials are rebuilt. That includes comparing a cut with its folder, and the watcher's skipping of trials that nothing has changed for. |
