@@ -86,3 +86,79 @@ README.md or NOTES.md gives each of these as a limit or a rule. I tried them, an
 - **A coarse clock loses repeats, and their order.** `100,b`, `100,a`, `100,a` is cut as a, b, with no warning.
 - **A complete trial can lack twice `--max-gap` of samples** around a pause of 1 µs.
 - **An edited note is believed.** With `lead_in_files` taken out of note.json and the logs gone, the next run emptied the lead-in, and kept no copy.
+
+## 2027-01-08, at 6febce9
+A second review of the same code, which looked where the first didn't. These went well:
+- 5,000 joined tables against a model of my own, cell by cell, through a CSV reader. They had drift, ties, pauses, gaps, odd bytes, extreme times, corrections, changed options and deleted logs.
+- About 5,000 runs with a kill, a SIGTERM, an I/O error or a full disk put in at each file call in turn, while a trial was rebuilt, withdrawn, brought back or set aside. No folder was a mix, and the next run always left the right files. I didn't try power cuts.
+- The watcher beside three writers that each renamed 1,000 logs about once a second.
+- An hour of samples as one trial, as 10,000 trials or in 7,200 logs, and with 3,600 pauses, 3.6 million gaps or 216,000 clock markers. Each took under 10 s.
+- Odd white space in markers, names such as `log` and `aux`, `nohup`, a pipe as markers.txt, and links in OUT.
+
+I found three more bugs. Run each input as above.
+
+### 1. The watcher misses a line that's mended in the middle of a log
+```sh
+mkdir s
+printf '%s\n' 'c clock w 0 0' 'a start t 30000000' 'b stop t 32000000' > s/markers.txt
+seq -f %.0f,a 0 1000 60000000 | sed 's/^31000000/31x00000/' > s/w.log
+trialcut s o --sensor w & sleep 1  # It warns that line 31001 isn't a sample.
+vim -u NONE -es -c '%s/^31x/310/' -c wq s/w.log
+echo 60001000,a >> s/w.log; sleep 5
+wc -l o/trials/t/w.csv; kill $!
+```
+**Right:** t is cut again with 2,000 samples, as it is after a restart. By rule 1, a trial has exactly the available samples.
+
+**Seen:** t stays complete with 1,999, and nothing more is printed, even once the log has grown and rotated. If the log is deleted before a restart, the sample is lost. It takes an edit that keeps the file and its size, away from both ends.
+
+A clash isn't seen to end in that way either. With the first digit of each intruding line changed to `#`, the trial stayed in outdated/ until a restart, though README.md says that it's cut again once the lines are taken away.
+
+### 2. With a sensor's logs all gone, taking back a correction withdraws a complete trial
+```sh
+mkdir s
+printf '%s\n' 'c clock w 0 0' 'a start t 1000000' 'b stop t 2000000' \
+  'd start u 2000000' 'e stop u 2900000' > s/markers.txt
+seq -f %.0f,a 0 10000 3000000 > s/w.log
+trialcut s o --sensor w --once
+rm s/w.log
+echo 'b stop t 1500000' >> s/markers.txt; trialcut s o --sensor w --once
+echo 'b stop t 2000000' >> s/markers.txt; trialcut s o --sensor w --once
+```
+**Right:** `t: cut, complete` with 100 samples, and exit 0. These are the markers of its first cut, its folder has all 100, and README.md says that a later correction can bring spares back. Even u's note says that w got to 2900000.
+
+**Seen:** `t: moved to outdated/`, `t: waiting for w to pass its end`, and exit 3. The watcher does the same. The session is over, so t waits for good unless someone makes up a log line. Declaring w absent brings back all 100, but marked incomplete.
+
+A last clock marker does it too. With `c2 clock w 3000000 3000030` in place of the two corrections, both trials move to outdated/, though t's stop moved by just 20 µs. NOTES.md's line on when a sensor has passed allows both cases, but w never lagged.
+
+### 3. Copying and emptying the log of a sensor that doesn't append turns seconds into minutes
+This is eight hours of three 1 kHz sensors, each started as `sensor > NAME.log`, and rotated once a minute in the way that test/live.py rotates its ankle. It needs 6 GB of disk.
+```sh
+mkdir s
+for x in a b c; do
+  echo "$x clock $x 0 1800000000000000" >> s/markers.txt
+  for n in $(seq 0 479); do
+    seq -f 18%011.0f000,0.12,9.81,0.33 $((n * 60000)) $((n * 60000 + 59999))
+    cp s/$x.log s/$x.log.$n; truncate -s 0 s/$x.log
+  done > s/$x.log
+done
+for n in $(seq 0 4799); do
+  echo "s$n start t$n $((n * 6000000))"; echo "e$n stop t$n $((n * 6000000 + 5000000))"
+done >> s/markers.txt
+time trialcut s o --sensor a --sensor b --sensor c --once
+```
+**Right:** about the 31 s that it takes with `done >> s/$x.log`. The logs fill the same 2.6 GB either way, and the trials' samples are the same.
+
+**Seen:** 4 min 23 s, nearly all of it CPU time. Four hours took 76 s in place of 7 s, so the time grows with about the square of the session's length.
+
+### For the owner to decide
+I tried these too, and they could hurt a user. README.md or NOTES.md gives the rule behind each but the last.
+- **Late samples from one recording can clash.** Two lines that come after the next two, as with a late packet, hold up their trial until the log is edited. So can two garbled times. And a log with just the samples missing from a trial's two gaps moves it to outdated/ instead of completing it.
+- **A late resume can lose samples that were already saved.** Cut a trial, add a pause, delete the old log and then add the resume, with a run after the pause and one at the end. The trial has 20 of its 90 samples, and no spares.
+- **A marker can be lost with no warning.** One with no newline is ignored by `--once`, which exits with 0. One that's appended to a torn line is skipped, and the warning ends once the torn line's id is written again. A pause lost like that left its samples in a complete trial.
+- **A complete trial can lack up to `--max-gap` of samples with no warning.** A rotated log that was cut short mid-line left 93 of 100. An edge that moved by 90 ms after the logs were gone left 100 of 109, without the gap that README.md promises.
+- **A trial that can't be rebuilt stays complete, with its old stop.** I saw it with a missing `--sensor` and with too many cells. There's an error, but nothing in OUT shows it.
+- **A clock marker for a rebooted sensor withdraws finished trials,** if they came after its previous marker.
+- **A game that restarts its ids retracts its earlier trials,** with exit 0.
+- **Correcting a trial's name after its log is gone gives an empty trial.** Its samples are in outdated/ under the old name, with no SENSOR.spare to copy.
+- **Adding a line to markers.txt in an editor can stop the watcher,** as if lines had been lost. It happened once in 195 saves with vim.
+- **A trial's folder that another user owns can't be rebuilt,** even if anyone may write to it. And a markers.txt that's a link to outside SESSION is refused, with advice to edit package.stet.
