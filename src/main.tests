@@ -1330,6 +1330,22 @@ test "whatever fails as a lead-in is shortened or dropped, none of its samples i
   })
 }
 
+const neighbors = "{one_trial}d start u 200\ne stop u 290\n"
+
+fn cut_neighbors() -> CommandResult { cut_w("--max-gap 30us --lead-in 80us") }
+
+test "a rotated log needs no \"log\" in its name, and its date can have a time zone"
+    with scenarios {
+  scenarios.run(main, autostart: false, () => {
+    write_file("in/markers.txt", neighbors)
+    write_file("in/w.1", log(20, 130))
+    write_file("in/w.20270107", log(140, 180))
+    write_file("in/w.log.2027-01-07T10:00:00+01:00", log(190, 240))
+    write_file("in/w.log", log(250, 300))
+    expect cut_neighbors() == printed(both_are_cut)
+  })
+}
+
 type Instant = Int where 0 <= it <= 30
 type Few = Int where 1 <= it <= 4
 type Shift = Int where -6 <= it <= 6
