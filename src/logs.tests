@@ -180,6 +180,49 @@ test "wherever a log's name gets a number or a date, it's either read or warned 
   expect warnings().count(warning => warning.contains(name)) == if is_read { 0 } else { 1 }
 }
 
+fn any_stamp() -> Text {
+  each("1", "20270107", "2027_01_07", "2027-01-07T10:00:00{each("", "Z", "+01:00", "-0500")}")
+}
+
+fn any_rotated_name() -> Text {
+  stamp = any_stamp()
+  each("wrist.{stamp}", "wrist.{stamp}.log", "wrist.log{each("", ".", "-", "_")}{stamp}")
+}
+
+test "a log is read with any number or date after its first dot" {
+  var logs = wrist_logs()
+  append(any_rotated_name(), "1,a\n")
+  expect logs.refresh().has("wrist") and warnings().is_empty()
+}
+
+test "a compressed log is skipped with a warning, whatever it was called" {
+  var logs = wrist_logs()
+  name = if each(false, true) {
+    "wrist.{any_stamp()}.Z"
+  } else {
+    "{any_rotated_name()}.{each("gz", "bz2", "xz", "zst", "lz4", "7z", "zip")}"
+  }
+
+  append(name, "1,a\n")
+  expect logs.refresh().is_empty() and warnings().size == 1
+}
+
+const name_parts: List<Text> = ["", "log", "LOG", "txt", ".", "-", "+", "Z", " ", "é"]
+
+test "a sensor's file with a digit after its dot is either read or warned of" {
+  var logs = wrist_logs()
+  name = "wrist.{each(name_parts)}{each("1", ".1", "1.")}{each(name_parts)}"
+  append(name, "1,a\n")
+  is_read = logs.refresh().has("wrist")
+  expect warnings().count(warning => warning.contains(name)) == if is_read { 0 } else { 1 }
+}
+
+test "a name with \"log\" needs no digit, and may end with a Z" {
+  var logs = wrist_logs()
+  append("wrist.{each("log.", "log.log", "_log", "logT", "log.1.Z")}", "1,a\n")
+  expect logs.refresh().has("wrist")
+}
+
 test "one sensor's log isn't taken for another's rotated one" {
   io.make_folders("in")
   var logs = Logs.new("in", ["wrist", "wrist-2"])
