@@ -32,7 +32,9 @@ kill $!
 ## The session's folder
 Times are whole microseconds, of up to 18 digits. A trial's or a sensor's name is up to 100 ASCII letters, digits, `-` or `_`. A line counts once its newline has been written. CR LF and a byte-order mark are fine.
 
-**NAME.log** has a sensor's samples in time order, one `TIME,VALUES` to a line, on the sensor's own clock. The values are copied as they are, and a line that begins with `#` is a comment. Rotate a log between lines, by renaming it or by copying and emptying it, to a name with a number or a date after its first dot, such as wrist.log.1, wrist.1.log or wrist.log-20270107. A name such as wrist-2.log could be another sensor's, so it's skipped with a warning. Compressed logs aren't read, so keep a log as it is until its trials are cut, and no correction will make them longer.
+**NAME.log** has a sensor's samples in time order, one `TIME,VALUES` to a line, on the sensor's own clock. The values are copied as they are, and a line that begins with `#` is a comment. Rotate a log between lines, by renaming it or by copying and emptying it. Compressed logs aren't read, so keep a log as it is until its trials are cut, and no correction will make them longer.
+
+**A log's name** is `NAME.` and then only the word `log`, digits and the characters `. - _ : + T Z`. If that part has no `log`, it needs a digit and can't have `.Z`. So wrist.1, wrist.log.1, wrist.1.log and wrist.log.2027-01-07T10:00:00+01:00 are read. Any other name with `log` or a digit after `NAME.`, such as wrist.1.gz, wrist.1.txt or wrist.LOG.1, is skipped with a warning. So is one such as wrist-2.log, which could be another sensor's.
 
 **markers.txt** is only ever added to. Markers can come in any order, and each begins with an id, which is any word. **To correct a marker, write it again with the same id.** `#` begins a comment.
 

@@ -200,18 +200,25 @@ fn Logs.list(edit self) -> Listing {
 }
 
 fn is_named_for(sensor: Name, file_name: Str) -> Bool {
-  file_name.cut('.') is (stem, some(ending)) and stem == sensor and ending.contains("log")
+  (stem, some(ending)) = file_name.cut('.') else return false
+  stem == sensor and (ending.contains("log") or ending.bytes.any(c => c.is_digit()))
 }
 
 // A name such as wrist-2.log could be a rotated log, or else another sensor's.
 fn may_be_log_of(sensor: Name, file_name: Str) -> Bool {
-  file_name.cut_text(sensor) is (start, some(end)) and is_log_ending(start + end)
+  file_name.cut_text(sensor) is (start, some(end)) and is_stamped(start + end)
 }
 
-// Rotation adds a number or a date, before or after "log". Other letters mean something like .gz.
+const stamp_chars = ascii_set("0123456789.-_:+TZ")
+
+// Rotation adds a number or a date, and may drop "log". Other letters mean something like .gz.
 fn is_log_ending(ending: Str) -> Bool {
-  ending.replace("log", "").bytes.all(c => c.is_digit() or c is '.' | '-' | '_' | ':' | 'T' | 'Z')
+  // A Z can end a date, but NAME.1.Z is compressed.
+  is_stamped(ending) and (ending.contains("log") or not ending.contains(".Z"))
 }
+
+// Whether the text is no more than "log" and a number or a date.
+fn is_stamped(text: Str) -> Bool { text.replace("log", "").bytes.all(c => stamp_chars.has(c)) }
 
 // Returns false if a log has gone or been rewritten.
 fn Logs.read_all(edit self, listing: Listing) -> Bool {
