@@ -1346,6 +1346,26 @@ test "a rotated log needs no \"log\" in its name, and its date can have a time z
   })
 }
 
+// Both trials are complete, and w has been seen to reach 300. Its logs are then gone.
+fn after_neighbors(scene: fn()) {
+  scenarios.run(main, autostart: false, () => {
+    write_file("in/markers.txt", neighbors)
+    write_file("in/w.log", log(20, 300))
+    expect cut_neighbors() == printed(both_are_cut)
+    write_file("in/w.log", "")
+    scene()
+  })
+}
+
+test "a log of scattered samples that a trial and a lead-in already have is no clash"
+    with scenarios {
+  after_neighbors(() => {
+    write_file("in/w.log.1", log(130, 140) + log(170, 180))
+    write_file("in/w.log", log(300, 300))
+    expect cut_neighbors() == printed(neither_is_cut)
+  })
+}
+
 type Instant = Int where 0 <= it <= 30
 type Few = Int where 1 <= it <= 4
 type Shift = Int where -6 <= it <= 6
