@@ -58,3 +58,22 @@ test "one stray line is no clash, wherever it comes and wherever the log is rota
     expect not clashes([written[..at], written[at..], written], written)
   }
 }
+
+test "a log of samples that are already saved never clashes with them" (
+  lines: List<(Instant, Run, Bool)>,
+) {
+  saved = lines.map(((time, run, _)) => sample(time, run))
+  copied = lines.filter(line => line.2).map(((time, run, _)) => sample(time, run))
+  expect not clashes([copied.sorted_by(each => each.time)], saved)
+}
+
+test "such a log still clashes with another, or once it has one new sample" {
+  saved = log(:a, [1, 2, 3, 4, 5, 6])
+  expect clashes([log(:a, [1, 3, 5]), log(:a, [2, 4, 6])], saved)
+  expect clashes([(log(:a, [1, 3, 5]) + [sample(each(0..=7), :b)]).sorted()], saved)
+}
+
+test "a new run clashes even if its first samples were saved as they came" {
+  saved = log(:a, [0, 2, 4, 6]) + log(:b, [1, 3])
+  expect clashes([log(:b, [1, 3, 5])], saved)
+}
