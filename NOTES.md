@@ -1,9 +1,7 @@
 # Notes
 
 ## Open questions
-SPEC.md is a brief, so the file formats in README.md are this program's own. These choices are the ones that the owner may want to change.
-
-- **Does a clash in a lead-in hold up its trial?** We take it that it does, by rule 8, since a sensor would otherwise be zeroed on a mix of two recordings. The lead-in's sources are compared apart from the trial's, so that a lead-in never hides a clash in the trial.
+SPEC.md is a brief, so the file formats in README.md are this program's own. No question is open.
 
 ## Rules that must always hold
 1. A trial has exactly the available samples from its start up to its stop, and none from its pauses.
@@ -22,6 +20,7 @@ SPEC.md is a brief, so the file formats in README.md are this program's own. The
 14. A lead-in has exactly the available samples in its times, each once. Rules 4 to 9 cover it as part of its trial.
 15. A trial that's cut with a lead-in has the same SENSOR.csv files, table, gaps and status as without one.
 16. Where `--lead-in` has never been used, it changes neither the files nor the speed.
+17. A log that holds only samples which a trial has already saved never clashes with those saved samples.
 
 ## Other rules
 - A line that isn't a sample is skipped with a warning, and so is a log that's a link or is compressed. Neither changes the exit code. An unfinished last line is never a sample, even in a rotated log.

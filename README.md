@@ -93,7 +93,7 @@ Adding, changing or dropping the option rebuilds the trials, so a run without it
 A lead-in is held in memory with its trial, so one of a whole hour, from three 1 kHz sensors, takes up to 1 GB and 8 s for each trial.
 
 ## When a sensor restarts its clock
-A sensor that reboots may log a trial's times twice. Its *sources* for a trial are each longest stretch of one log in which time doesn't go back, and, as one more, the trial's saved samples and spares that no log has. Only the samples that the trial would contain count. A lead-in has sources of its own, which are compared apart from the trial's. Two sources *clash* if each has a sample that the other lacks, at a time strictly after both their first times and strictly before both their last. A rotation, a copy or a restored log is no clash, nor, with no log deleted, is one stray line.
+A sensor that reboots may log a trial's times twice. Its *sources* for a trial are each longest stretch of one log in which time doesn't go back, and, as one more, the trial's saved samples and spares that no log has. Only the samples that the trial would contain count. A lead-in has sources of its own, which are compared apart from the trial's. Two sources *clash* if each has a sample that the other lacks, at a time strictly after both their first times and strictly before both their last. But a source in a log doesn't clash with the saved samples if the trial has already saved all of its samples. A rotation, a copy or a restored log is no clash, nor, with no log deleted, is one stray line.
 
 A trial with a clash waits, even if the sensor is declared absent, and its folder moves to outdated/ unchanged. Unless it has another reason to wait, the line is `reach: waiting for the samples from wrist to agree`. Take the intruding log or its lines away, and the trial is cut again. If the samples that you don't want are already in outdated/TRIAL, move that away too.
 
@@ -101,7 +101,7 @@ The rule misses these, and such a trial can be complete:
 - **A trial that gets only the wrong run's samples,** as when the right run's log was deleted before the first cut, or the trial was cut before the right run reached its times.
 - **Runs that don't overlap in the trial, or barely do,** as when one has its first half and the other its second, or one has samples at only two times. An absent sensor's trial is rebuilt as samples come, so it can take in a new run's first few before they clash, and it keeps them.
 - **A new run's first samples in a lead-in.** They look like late samples, so a lead-in can take in the first few before they clash, and it keeps them, even if the sensor isn't absent.
-- **Runs that can't be told apart,** because one has all of the other's lines where they overlap, or because both were already saved in the trial and their logs are gone.
+- **Runs that can't be told apart,** because one has all of the other's lines where they overlap, or because both were already saved in the trial before their logs, or one's, were deleted.
 
 ## When a session's path is used again
 Give each session a new OUT. If markers.txt no longer begins with exactly the whole lines that OUT remembers, or is now missing, trialcut exits with 1 and changes nothing in OUT, at the start or while watching. If the edit was meant, remove OUT/session.txt and run again, which accepts markers.txt as it stands. Do that too if a power cut has cost markers.txt its last lines. Added lines, a changed unfinished last line and a restart after a kill are never refused.

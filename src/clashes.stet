@@ -5,8 +5,13 @@ import ./samples { Sample }
 import ./units { Time }
 
 // Samples that are taken to be from one recording. README.md calls this one of a sensor's sources.
-pub type Series { pub readonly samples: List<Sample> }
+pub type Series { pub readonly samples: List<Sample>, origin: Origin }
   claim @samples.size > 0 and @samples.is_sorted()
+
+type Origin =
+  | log            // part of a log, with a sample that the trial hasn't saved
+  | log_and_saved  // part of a log, all of which the trial has saved
+  | saved          // the saved samples that no log has
 
 fn Series.first(self) -> Time { @samples[0].time }
 fn Series.last(self) -> Time { @samples[@samples.size - 1].time }
@@ -32,33 +37,39 @@ pub fn split(
   take saved: List<Sample>,
   includes: fn(Time) -> Bool,
 ) -> List<Series> {
-  var unlogged = Set<Sample>(), all = List<Series>()
+  // It has a key for each saved sample.
+  var is_logged = Map<Sample, Bool>(), all = List<Series>()
   for sample in take saved {
-    if includes(sample.time) { unlogged.put(sample) }
+    if includes(sample.time) { is_logged.put(sample, false) }
   }
 
   for log in take logs {
-    var stretch = List<Sample>()
+    var stretch = List<Sample>(), origin = Origin.log_and_saved
     for sample in take log {
       if not includes(sample.time) { continue }
       if stretch.last() is some(last) and sample.time < last.time {
-        add_series(edit all, replace(edit stretch, []))
+        add_series(edit all, replace(edit stretch, []), replace(edit origin, :log_and_saved))
       }
 
-      unlogged.swap_remove(sample)
+      if edit is_logged.get(sample) is some(logged) { logged = true } else { origin = :log }
       stretch.push(sample)
     }
 
-    add_series(edit all, stretch)
+    add_series(edit all, stretch, origin)
   }
 
-  add_series(edit all, unlogged.into_list())
+  var unlogged = List<Sample>()
+  for (sample, logged) in is_logged.into_list() {
+    if not logged { unlogged.push(sample) }
+  }
+
+  add_series(edit all, unlogged, :saved)
   all
 }
 
-fn add_series(edit all: List<Series>, take samples: List<Sample>) {
+fn add_series(edit all: List<Series>, take samples: List<Sample>, origin: Origin) {
   samples.sort()
-  if not samples.is_empty() { all.push(Series { samples }) }
+  if not samples.is_empty() { all.push(Series { samples, origin }) }
 }
 
 // Returns all of their samples, or none if two of them clash.
@@ -108,17 +119,22 @@ fn has_clash(all: [Series]) -> Bool {
   earliest = earliest_times(all)
   for i, series in all {
     invariant every j in 0..i {
-      every other in all { not are_clashing(all[j].samples, other.samples) }
+      every other in all { agree(all[j], other) }
     }
 
     latest = series.inner_times().high
     for j in i + 1..all.size {
       if all[j].inner_times().low >= series.last() or earliest[j] >= latest { break }
-      if clash(series, all[j]) { return true }
+      if not are_both_saved(series, all[j]) and clash(series, all[j]) { return true }
     }
   }
 
   false
+}
+
+// A log that only repeats saved samples is no second recording, though it leaves holes in the rest.
+fn are_both_saved(a: Series, b: Series) -> Bool {
+  (a.origin, b.origin) is (:saved, :log_and_saved) | (:log_and_saved, :saved)
 }
 
 spec fn may_clash(a: Series, b: Series) -> Bool {
@@ -148,8 +164,16 @@ pub spec fn samples_in(all: [Series]) -> [Sample] { all.flat_map(series => serie
 
 pub spec fn all_agree(all: [Series]) -> Bool {
   every a in all {
-    every b in all { not are_clashing(a.samples, b.samples) }
+    every b in all { agree(a, b) }
   }
+}
+
+spec fn agree(a: Series, b: Series) -> Bool {
+  repeats(a, b) or repeats(b, a) or not are_clashing(a.samples, b.samples)
+}
+
+spec fn repeats(log: Series, saved: Series) -> Bool {
+  log.origin == :log_and_saved and saved.origin == :saved
 }
 
 spec fn are_clashing(a: [Sample], b: [Sample]) -> Bool { intrudes(a, b) and intrudes(b, a) }

@@ -163,7 +163,7 @@ fn Cutter.read_markers(edit self) {
 }
 
 // A trial needs another look if its folder has gone, or if the logs have gained or lost samples for
-// it. A loss can end a clash, or make one by joining two logs' samples in the saved series.
+// it. A loss can end a clash.
 fn Cutter.reopen_trials(edit self) {
   folders = @out.current_trials()
   had_folder = replace(edit @saved_trials, @out.outdated_trials().union(folders))

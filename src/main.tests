@@ -744,7 +744,7 @@ test "the watcher adds a late sample at a trial's first instant" with scenarios 
 const intruder = "52,b\n56,b\n62,b\n"
 const run_clashes = "run: moved to outdated/\nrun: waiting for the samples from ankle to agree\n"
 
-test "the watcher sees a clash that only shows once two short logs are deleted" with scenarios {
+test "once two short logs are deleted, a saved intruder clashes at its next sample" with scenarios {
   in_session(() => {
     write_file("in/ankle.log", log(80, 80))
     write_file("in/ankle.log.1", log(0, 50) + "54,v\n")
@@ -752,7 +752,8 @@ test "the watcher sees a clash that only shows once two short logs are deleted" 
     write_file("in/ankle.log.3", intruder)
     watcher = start_watcher()
     expect_after(watcher, "", () => io.remove("in/ankle.log.1"))
-    expect_after(watcher, run_clashes, () => io.remove("in/ankle.log.2"))
+    expect_after(watcher, "", () => io.remove("in/ankle.log.2"))
+    expect_after(watcher, run_clashes, () => append("ankle.log.3", "66,b\n"))
   })
 }
 

@@ -106,8 +106,7 @@ fn Session.cut(self, trial: Trial, last: Folder?) -> Folder? {
     var rows = "", instants = List<Int>(), end = Ending.absent
     if not readings.is_empty() {
       counted = (logged + saved).filter(each => note.is_playing(game_time(readings, each.time)))
-      sources = stream.sources(saved, counted)
-      if sources.any(a => sources.any(b => clash(a, b))) { return none }
+      if stream.has_clash(saved, counted) { return none }
       for Sample { time, values } in Set.of(logged + saved).keys().sorted() {
         now = game_time(readings, time)
         if not note.is_playing(now) { continue }
@@ -157,8 +156,7 @@ fn Stream.lead_in(self, saved: [Sample], from: Int, start: Int) -> Text? {
   counted = (@logs.flat_map(log => log) + saved).filter(
     each => from <= game_time(readings, each.time) < start
   )
-  sources = @sources(saved, counted)
-  if sources.any(a => sources.any(b => clash(a, b))) { return none }
+  if @has_clash(saved, counted) { return none }
   kept = Set.of(counted).keys().sorted()
   kept.map(each => "{game_time(readings, each.time)},{each.time},{each.values}\n").join("")
 }
@@ -216,7 +214,7 @@ fn read_rows(file: Str) -> List<Row> {
 }
 
 // Only the `counted` samples are in a source.
-fn Stream.sources(self, saved: [Sample], counted: [Sample]) -> List<List<Sample>> {
+fn Stream.has_clash(self, saved: [Sample], counted: [Sample]) -> Bool {
   var sources = List<List<Sample>>()
   for log in @logs {
     var stretch = List<Sample>()
@@ -231,7 +229,9 @@ fn Stream.sources(self, saved: [Sample], counted: [Sample]) -> List<List<Sample>
     sources.push(stretch)
   }
 
-  sources + [saved.filter(each => counted.has(each) and not @logs.any(log => log.has(each)))]
+  unlogged = saved.filter(each => counted.has(each) and not @logs.any(log => log.has(each)))
+  sources.any(a => sources.any(b => clash(a, b)))
+    or sources.any(source => clash(source, unlogged) and not source.all(each => saved.has(each)))
 }
 
 pub fn clash(a: [Sample], b: [Sample]) -> Bool {
