@@ -1367,6 +1367,44 @@ test "a log of scattered samples that a trial and a lead-in already have is no c
   })
 }
 
+const garbled_run = "100,a\n120,b\n130140,c\n"
+const good_lines = "150,d\n170,e\n"
+const t_lags = "t: waiting for w to pass its end\n"
+
+// Writes these files and runs once, with a limit by which t has no gap if it ends at 170.
+fn cut_loosely(files: [(Str, Str)]) -> (Int, Text) {
+  for (name, contents) in files { write_file("in/{name}", contents) }
+  result = cut_w("--max-gap 50us")
+  (result.exit_code, result.stdout)
+}
+
+test "a rotation doesn't bring back a garbled time that good lines followed" with scenarios {
+  scenarios.run(main, autostart: false, () => {
+    expect cut_loosely([("markers.txt", one_trial), ("w.log", garbled_run)])
+      == (0, "t: cut, incomplete\n")
+    var stdout = "t: moved to outdated/\n{t_lags}"
+    lines = garbled_run + good_lines
+    if each(true, false) {
+      expect cut_loosely([("w.log", lines)]) == (3, stdout)
+      stdout = t_lags
+    }
+
+    expect cut_loosely([("w.log.1", lines), ("w.log", "")]) == (3, stdout)
+  })
+}
+
+test "a garbled time that ends an older log passes no trial that the newest ends in"
+    with scenarios {
+  scenarios.run(main, autostart: false, () => {
+    expect cut_loosely([
+      ("markers.txt", one_trial),
+      ("w.log.2", "20,a\n40,b\n5060,c\n"),
+      ("w.log.1", "80,d\n100,e\n120,f\n150,g\n170,h\n"),
+      ("w.log", ""),
+    ]) == (3, t_lags)
+  })
+}
+
 type Instant = Int where 0 <= it <= 30
 type Few = Int where 1 <= it <= 4
 type Shift = Int where -6 <= it <= 6
