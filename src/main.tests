@@ -1405,6 +1405,63 @@ test "a garbled time that ends an older log passes no trial that the newest ends
   })
 }
 
+type Tidying = rename | copy_and_empty | empty | delete(u8) | restart
+type Tidyings = List<Tidying> where it.size <= 6
+
+const watching_w = "in out --sensor w --max-gap 50us"
+
+// The rotated logs get names in no order.
+fn tidy(edit watcher: HostProcess, how: Tidying) {
+  rotated: Path = "in/w.log.{Random.below(1 << 40)}"
+  append("w.log", "")
+  match how {
+    :rename => io.rename("in/w.log", rotated)
+    :copy_and_empty | :empty => {
+      if how is :copy_and_empty { io.copy_file("in/w.log", rotated) }
+      io.open_to_write("in/w.log").resize(0)
+    }
+    :delete(choice) => {
+      names = io.list_names("in").filter(name => name.starts_with("w."))
+      io.remove("in/{names[Int(choice) % names.size]}")
+    }
+    :restart => {
+      watcher.signal(:kill)
+      _ = watcher.wait_for_exit(1s)
+      watcher = start_command(watching_w)
+    }
+  }
+
+  wait(1s)
+}
+
+data Written { is_garbled: Bool, then: Tidying? }
+type Writing = List<Written> where it.size <= 8
+
+test "however the logs are tidied, a trial waits while its sensor's last good line is in it" (
+  lines: Writing,
+  afterward: Tidyings,
+) with scenarios {
+  set_time_limit(120s)
+  scenarios.run(main, autostart: false, files: [("in/markers.txt", one_trial)], () => {
+    var watcher = start_command(watching_w)
+    for at, line in lines {
+      append("w.log", "{90 + 10 * at}{if line.is_garbled { "999" } else { "" }},v\n")
+      if line.then is some(how) { tidy(edit watcher, how) } else { wait(1s) }
+    }
+
+    append("w.log", "170,v\n")
+    wait(1s)
+    for how in afterward {
+      tidy(edit watcher, how)
+      expect note_of("t") is none and watcher.stdout().ends_with(t_lags)
+    }
+
+    append("w.log", "200,v\n")
+    tidy(edit watcher, :rename)
+    expect note_of("t") is not none
+  })
+}
+
 type Instant = Int where 0 <= it <= 30
 type Few = Int where 1 <= it <= 4
 type Shift = Int where -6 <= it <= 6
