@@ -21,13 +21,17 @@ SPEC.md is a brief, so the file formats in README.md are this program's own. No 
 15. A trial that's cut with a lead-in has the same SENSOR.csv files, table, gaps and status as without one.
 16. Where `--lead-in` has never been used, it changes neither the files nor the speed.
 17. A log that holds only samples which a trial has already saved never clashes with those saved samples.
+18. Once good lines have been read after a garbled time, rotating or deleting their log doesn't let it complete a trial.
+19. No trial is rebuilt merely because a sensor that had passed its end got further.
 
 ## Other rules
 - A line that isn't a sample is skipped with a warning, and so is a log that's a link or is compressed. Neither changes the exit code. An unfinished last line is never a sample, even in a rotated log.
 - A time that goes back gets a warning if it's within a log, if NAME.log is behind another log or behind what it had before it was emptied, or if two rotated logs overlap. Rotated logs' names don't give their order, and two that begin with the same sample are taken for copies.
 - A line that isn't a marker is skipped with a warning, and corrects nothing. It stops counting as an error once a good line has its id.
 - A trial waits if it has two starts or two stops, if its stop isn't after its start, or if its pauses and resumes don't alternate. Pauses outside it are clipped, and one with no resume lasts until the stop.
-- A sensor has passed a trial's stop once one of its logs ends with a sample at or after it, or if the trial's last note says so, unless NAME.log ends during the trial.
+- A sensor has passed a trial's stop once one of its logs ends with a sample at or after it, or if the trial's last note says so, unless the sensor is during the trial, as README.md says.
+- While OUT has only ever seen a sensor in rotated logs, and never seen its time go back, those logs may be late samples. So they don't overrule a note that says it has passed, as in an OUT from before last-seen.json.
+- A damaged last-seen.json gets a warning, and counts as a missing one. Removing session.txt doesn't forget where the sensors were.
 - A line that a trial leaves out doesn't end a source.
 - If several of a trial's sensors have a clash, its line names the first by name.
 - Aligned times are rounded down. Before a sensor's first clock marker and after its last, that marker's offset is used. So a new clock marker can rebuild the trials since the one before it.
@@ -48,6 +52,6 @@ SPEC.md is a brief, so the file formats in README.md are this program's own. No 
 - A folder in trials/ that no line of markers.txt names is left alone. One that's removed is cut again.
 - An output folder belongs to one session's path, which is in its session.txt, and to one watcher at a time.
 - A missing markers.txt is only refused once a whole line of it has been read, so the watcher can start before the game. A session.txt that has just the path remembers no lines yet.
-- While session.txt can't be brought up to date, no trial is saved, but one that has to wait still moves to outdated/.
+- While session.txt or last-seen.json can't be brought up to date, no trial is saved, but one that has to wait still moves to outdated/.
 - The watcher reports a failure once, and keeps trying. A trial that can't be saved keeps its old folder, and doesn't hold up the others. A log that can't be read holds up all of them.
-- The watcher exits with 1 if the session's folder is removed or moved, or if SESSION comes to name another folder, as when it's a link that's changed. It also does if OUT is removed, but it makes trials/, outdated/ and session.txt again, with the lines that it has read.
+- The watcher exits with 1 if the session's folder is removed or moved, or if SESSION comes to name another folder, as when it's a link that's changed. It also does if OUT is removed, but it makes trials/, outdated/, session.txt and last-seen.json again, with what it has read.

@@ -57,6 +57,7 @@ Times are whole microseconds, of up to 18 digits. A trial's or a sensor's name i
 | outdated/TRIAL/ | The last version of a trial that was retracted, or that a correction or a clash has made wait again. |
 | damaged/TRIAL.N/ | A trial's folder that didn't match its checksums, and was set aside. |
 | session.txt | The session's path, and then the whole lines of markers.txt that have been read. |
+| last-seen.json | Where each sensor was last seen. It's saved whenever one has moved, so up to ten times a second. |
 
 A gap is more than `--max-gap` of play with no sample and no pause. `--max-gap heart=1500ms` gives one sensor its own limit, and the plain form covers the others. A rebuild swaps in a whole new folder, so keep your own files elsewhere. To read one version of a trial, open its folder once and read the files through that.
 
@@ -92,10 +93,21 @@ Adding, changing or dropping the option rebuilds the trials, so a run without it
 
 A lead-in is held in memory with its trial, so one of a whole hour, from three 1 kHz sensors, takes up to 1 GB and 8 s for each trial.
 
+## Where a sensor is
+A sensor is at the last sample of its newest log. While that's during a trial, it hasn't passed the trial's end, whatever later time it wrote before. **The newest log is NAME.log if that has a sample, and otherwise the rotated log that begins latest,** going by the earlier of its first and last times. Of two that begin together, it's the one with more lines. Their names don't count.
+
+OUT remembers this, so rotating or deleting a log that has been read doesn't move its sensor. Nor does adding a rotated log of late samples, which end no later than the last time but one that the sensor was seen to write.
+
+If logs are rotated before trialcut has read them, and NAME.log has no sample, the rule can pick the wrong one:
+- **A trial can wait though its sensor has passed,** if a log of late samples begins after the newest does, or the newest's first time is garbled and too early.
+- **A trial can be complete too early,** if an older log has only garbled times, or if the last two times that were seen were both garbled, so that the good lines look late.
+
+The sensor's next line puts either right. If the session is over, add a copy of its last line to NAME.log.
+
 ## When a sensor restarts its clock
 A sensor that reboots may log a trial's times twice. Its *sources* for a trial are each longest stretch of one log in which time doesn't go back, and, as one more, the trial's saved samples and spares that no log has. Only the samples that the trial would contain count. A lead-in has sources of its own, which are compared apart from the trial's. Two sources *clash* if each has a sample that the other lacks, at a time strictly after both their first times and strictly before both their last. But a source in a log doesn't clash with the saved samples if the trial has already saved all of its samples. A rotation, a copy or a restored log is no clash, nor, with no log deleted, is one stray line.
 
-A trial with a clash waits, even if the sensor is declared absent, and its folder moves to outdated/ unchanged. Unless it has another reason to wait, the line is `reach: waiting for the samples from wrist to agree`. Take the intruding log or its lines away, and the trial is cut again. If the samples that you don't want are already in outdated/TRIAL, move that away too.
+A trial with a clash waits, even if the sensor is declared absent, and its folder moves to outdated/ unchanged. Unless it has another reason to wait, the line is `reach: waiting for the samples from wrist to agree`. Take the intruding log or its lines away, and the trial is cut again, unless the sensor was last seen during it. Then it waits for a later line in NAME.log. If the samples that you don't want are already in outdated/TRIAL, move that away too.
 
 The rule misses these, and such a trial can be complete:
 - **A trial that gets only the wrong run's samples,** as when the right run's log was deleted before the first cut, or the trial was cut before the right run reached its times.

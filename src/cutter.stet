@@ -11,6 +11,7 @@ import ./log_index { Extent }
 import ./logs { Logs, Rotating }
 import ./markers { Markers }
 import ./output { Output }
+import ./places { Places }
 import ./recipes { Recipe, Source, Wait }
 import ./samples { Sample }
 import ./units { Name, Time }
@@ -54,6 +55,7 @@ pub type Cutter {
   join: Layout?,
   lead_in: LeadInLength?,
   logs: Logs,
+  places: Places,
   out: Output,
   marker_bytes: List<u8> = [],
   given: Markers = Markers {},
@@ -87,6 +89,7 @@ pub fn Cutter.new(
     join,
     lead_in,
     logs: Logs.new(session, sensors),
+    places: out.saved_places,
     out,
   }
 }
@@ -103,7 +106,7 @@ fn Cutter.round(edit self) -> Outcome {
   // Trials are judged by this round's look at the logs.
   claim before Cutter.gather(_, _, _, times, ends) {
     (last Logs.refresh returned seen and identical(seen, times))
-      and (last Logs.live_times returned now and identical(now, ends))
+      and (last Places.latest_times returned now and identical(now, ends))
   }
 
   // No trial is touched until this round's markers have been accepted.
@@ -117,13 +120,15 @@ fn Cutter.round(edit self) -> Outcome {
     fail e
   }
 
-  live = @logs.live_times()
+  @places.update(@logs.outlines())
+  latest = @places.latest_times()
   @read_markers()
+  @out.remember(@places)
   @reopen_trials()
   var outcome: Outcome = if @given.damaged_lines.is_empty() { :all_cut } else { :failed }
   for trial in @given.trials.keys() {
     // One trial's failure doesn't hold up the others.
-    updated = @update(trial, reached, live) catch e {
+    updated = @update(trial, reached, latest) catch e {
       if e is Rotating(_) or tasks.is_canceled() { fail e }
       state = "can't be cut: {e}"
       if @enter(trial, state) { warn("{trial}: {state}") }
@@ -191,7 +196,7 @@ fn Cutter.update(
   edit self,
   trial: Name,
   reached: Map<Name, Int>,
-  live: Map<Name, Time>,
+  latest: Map<Name, Time>,
 ) -> Outcome {
   // A trial that has to wait keeps no folder that could still say "complete".
   claim if succeeds and result == :waiting { Output.withdraw(_, trial) returned _ }
@@ -201,7 +206,7 @@ fn Cutter.update(
     return :all_cut
   }
 
-  @cut(trial, recipes.recipe(@given, trial, @sensors, @lead_in), reached, live) catch Wait(wait) {
+  @cut(trial, recipes.recipe(@given, trial, @sensors, @lead_in), reached, latest) catch Wait(wait) {
     @withdraw(trial, "waiting for {wait.reason()}")
     return :waiting
   }
@@ -214,14 +219,14 @@ fn Cutter.cut(
   trial: Name,
   recipe: Recipe,
   reached: Map<Name, Int>,
-  live: Map<Name, Time>,
+  latest: Map<Name, Time>,
 ) {
   // What's saved is just what `gather` made, so its claims hold of the folder.
   claim before Output.publish(_, saved) {
     saved.note.trial == trial and last Cutter.gather returned made and identical(made, saved)
   }
 
-  progress = recipe.progress(reached, live)
+  progress = recipe.progress(reached, latest)
   has_passed =
     recipe.sources.map(source => source.has_passed(recipe.plan.stop, progress.get(source.sensor)))
   inputs = Inputs { recipe, has_passed }
@@ -236,7 +241,7 @@ fn Cutter.cut(
   @finished.swap_remove(trial)
   @blocked.swap_remove(trial)
   loop {
-    cut = @gather(trial, recipe, reached, live) catch e {
+    cut = @gather(trial, recipe, reached, latest) catch e {
       if e is Wait(:agreeing_samples(sensor)) {
         @blocked[trial] = Blocked { inputs, obstacle: :clash(sensor) }
       } else if e is TooManyCells(_) {
@@ -266,7 +271,7 @@ fn Cutter.gather(
   trial: Name,
   recipe: Recipe,
   reached: Map<Name, Int>,
-  live: Map<Name, Time>,
+  latest: Map<Name, Time>,
 ) -> Cut {
   claim if succeeds {
     last cuts.cut returned made and identical(result, Cut { ..made, spares: result.spares })
@@ -280,9 +285,9 @@ fn Cutter.gather(
     }
   }
 
-  // Whatever else says so, a trial isn't complete while a sensor's live log ends during it.
+  // Whatever else says so, a trial isn't complete while a sensor's place is during it.
   claim if succeeds and result.note.status == :complete {
-    every source in recipe.sources { not source.is_during(recipe.plan, live.get(source.sensor)) }
+    every source in recipe.sources { not source.is_during(recipe.plan, latest.get(source.sensor)) }
   }
 
   last = @out.last_cut(trial)
@@ -295,7 +300,7 @@ fn Cutter.gather(
     }
   }
 
-  known = recipe.progress(last?.note.furthest_times(reached) else reached, live)
+  known = recipe.progress(last?.note.furthest_times(reached) else reached, latest)
   var spares = Map<Name, List<Sample>>()
   cut = cuts.cut(trial, recipe, known, copy @limits, copy @join, (sensor, from, to) => {
     logged = @logs.find(sensor, from, to)

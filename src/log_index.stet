@@ -3,6 +3,7 @@
 import crc
 import io
 import tasks
+import ./places { Outline }
 import ./samples { Sample }
 import ./units { Time }
 
@@ -27,6 +28,8 @@ pub type LogIndex {
   pub readonly first_sample: Sample? = none,
   // The last sample's time, and not the greatest, so that the next line makes up for a wild one.
   pub readonly last_time: Time? = none,
+  previous_time: Time? = none,
+  goes_back: Bool = false,
 }
 
 // The file no longer has what was indexed. It was emptied or edited, or it's a new file that was
@@ -110,8 +113,10 @@ fn LogIndex.add_lines(edit self, at: Int, lines: [u8], edit news: News) {
         if @first_sample is none { @first_sample = Sample { time, values } }
         if @last_time is some(last) and time < last {
           news.first_backward_line = news.first_backward_line else @line_count
+          @goes_back = true
         }
 
+        if @last_time != time { @previous_time = @last_time }
         @last_time = time
         times = widen(times, Extent { low: time, high: time })
       }
@@ -142,6 +147,17 @@ spec fn covers(extent: Extent?, time: Int) -> Bool {
 
 fn Block.overlaps(self, from: Int, to: Int) -> Bool {
   @times is some(times) and times.overlaps(from, to)
+}
+
+// Returns none if the log has no sample.
+pub fn LogIndex.outline(self) -> Outline? {
+  Outline {
+    first: try @first_sample?.time,
+    previous: @previous_time,
+    last: try @last_time,
+    lines: @line_count,
+    goes_back: @goes_back,
+  }
 }
 
 pub fn LogIndex.times(self) -> Extent? {

@@ -3,6 +3,7 @@
 import io
 import ./log_index { Extent, LogIndex, News, Rewritten }
 import ./log_order { LogEnds, Setback }
+import ./places { Outlines }
 import ./samples { Sample }
 import ./units { Name, Time }
 import ./warnings { warn }
@@ -73,16 +74,19 @@ pub fn Logs.refresh(edit self) -> Map<Name, Int> {
   fail Rotating {}
 }
 
-// Returns the time that each sensor's NAME.log ends with, if it has a sample.
-pub fn Logs.live_times(self) -> Map<Name, Time> {
-  var times = Map<Name, Time>()
+pub fn Logs.outlines(self) -> Map<Name, Outlines> {
+  var by_sensor = Map<Name, Outlines>()
   for id, log in @files {
-    if log.name == live_name(id.sensor) and log.index.last_time is some(time) {
-      times[id.sensor] = time
+    outline = log.index.outline() else continue
+    edit found = by_sensor.get_or_insert(id.sensor, Outlines {})
+    if log.name == live_name(id.sensor) {
+      found.live = outline
+    } else {
+      found.rotated.push(outline)
     }
   }
 
-  times
+  by_sensor
 }
 
 fn live_name(sensor: Name) -> Text { "{sensor}.log" }

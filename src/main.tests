@@ -829,7 +829,7 @@ test "the watcher still withdraws a trial after outdated/ has been tidied away" 
 fn output_paths() -> List<Text> { io.walk("out", _ => true).map(entry => entry.name) }
 
 test "the watcher puts back whatever is removed from the top of its folder" with scenarios {
-  is_removed = List.filled_by(3, _ => each(false, true))
+  is_removed = List.filled_by(4, _ => each(false, true))
   in_session(() => {
     watcher = start_watcher()
     paths = output_paths()
@@ -947,7 +947,7 @@ test "the watcher stops if its path comes to lead to another session" with scena
 test "a session that's replaced between any two file operations is never mixed with the next"
     with scenarios {
   set_time_limit(120s)
-  operation = each(1..=250)
+  operation = each(1..=280)
   in_two_sessions(() => {
     (result, swapped) = sim.pause_at_file_operation(
       operation,
@@ -956,7 +956,7 @@ test "a session that's replaced between any two file operations is never mixed w
       _ => swap_sessions(),
     )
 
-    if operation == 250 { expect swapped is none }  // So no operation was left out.
+    if operation == 280 { expect swapped is none }  // So no operation was left out.
     (walk, run) = (files_of("walk")[1], files_of("run")[1])
     if result.exit_code != 0 {
       expect result.exit_code == 1 and result.stderr.contains("removed or moved")
@@ -1022,11 +1022,11 @@ test "an edit to the markers is refused just if it's in the whole lines, and OUT
 test "a refusal leaves even a killed run's draft, and removing session.txt accepts the edit"
     with scenarios {
   set_time_limit(120s)
-  operation = each(1..=220)
+  operation = each(1..=240)
   after_first_run(() => {
     append("markers.txt", "b stop t 160\n")
     (_, killed) = sim.pause_at_file_operation(operation, 1m, () => cut_with([]), id => sim.kill(id))
-    if operation == 220 { expect killed is none }  // So no operation was left out.
+    if operation == 240 { expect killed is none }  // So no operation was left out.
     before = output_state()
     expect cut_with([("markers.txt", one_trial.replace("200", "140"))])
       == CommandResult { exit_code: 1, stderr: markers_refusal }
@@ -1462,6 +1462,67 @@ test "however the logs are tidied, a trial waits while its sensor's last good li
   })
 }
 
+test "an OUT that remembers no places still takes late samples, and sees a garbled time"
+    with scenarios {
+  after_first_run(() => {
+    remove_file("out/last-seen.json")
+    if each(false, true) {
+      expect cut_with([("w.log", ""), ("w.log.1", "150,late\n")]) == t_is_cut
+      expect cut_with([]) == t_is_unchanged
+    } else {
+      expect cut_with([("w.log", ""), ("w.log.1", "{first_run}190,a\n")]).stdout.ends_with(t_lags)
+    }
+  })
+}
+
+test "a damaged last-seen.json is reported, and made again" with scenarios {
+  after_first_run(() => {
+    saved = read_file("out/last-seen.json")
+    write_file("out/last-seen.json", "edited")
+    result = cut_with([])
+    expect result.exit_code == 0 and result.stderr.contains("last-seen.json is damaged")
+    expect read_file("out/last-seen.json") == saved
+  })
+}
+
+test "a watcher writes nothing while no sensor moves" with scenarios {
+  in_session(() => {
+    _watcher = start_watcher()
+    before = output_state()
+    io.rename("in/ankle.log", "in/ankle.log.1")
+    wait(10s)
+    expect output_state() == before
+  })
+}
+
+test "while last-seen.json can't be saved, good lines still withdraw a trial" with scenarios {
+  in_session(() => {
+    watcher = start_watcher()
+    file_details.set_metadata(io.Folder.open_to_edit("out"), "last-seen.json", mode: 0o400)
+    lags = "run: waiting for ankle to pass its end\n"
+    expect_after(watcher, "run: moved to outdated/\n{lags}", () => append("ankle.log", "65,v\n"))
+    expect watcher.stderr().contains("last-seen.json")
+    expect_after(watcher, "", () => io.remove("in/ankle.log"))
+    file_details.set_metadata(io.Folder.open_to_edit("out"), "last-seen.json", mode: 0o600)
+    wait(3s)
+    watcher.signal(:kill)
+    _ = watcher.wait_for_exit(1s)
+    expect_once(3, "walk: unchanged, complete\n{lags}")
+  })
+}
+
+test "whatever fails, a trial that good lines have withdrawn stays so without their log"
+    with scenarios {
+  after_first_run(() => {
+    append("w.log", "190,a\n")
+    io.sync_tree("in")
+    is_done = simulate(() => cut_with([]).exit_code == 3)
+    power_loss()
+    if not is_done { expect cut_with([]).exit_code == 3 }
+    expect cut_with([("w.log", "")]) == CommandResult { exit_code: 3, stdout: t_lags }
+  })
+}
+
 type Instant = Int where 0 <= it <= 30
 type Few = Int where 1 <= it <= 4
 type Shift = Int where -6 <= it <= 6
@@ -1513,6 +1574,7 @@ fn make_room(edit session: Session, sensor: Sensor) -> Path {
 fn write_sample(edit session: Session, sensor: Sensor, spacing: Int, values: Str) {
   edit stream = session.streams[sensor]
   stream.now += spacing
+  stream.last_written = stream.now
   stream.logs[stream.logs.size - 1].push(model.Sample { time: stream.now, values })
   append("{sensor.name}.log", "{stream.now},{values}\n")
 }
@@ -1937,7 +1999,7 @@ fn rotate_wrist(how: Rotation) {
 
 test "a rotation between any two file operations shortens no trial" with scenarios {
   set_time_limit(120s)
-  (how, operation) = (each(Rotation.all), each(1..=200))
+  (how, operation) = (each(Rotation.all), each(1..=230))
   in_session(() => {
     write_file("in/wrist.log.1", log(1000, 1020))
     if how is :reopened_late {
@@ -1956,7 +2018,7 @@ test "a rotation between any two file operations shortens no trial" with scenari
       },
     )
 
-    if operation == 200 { expect rotation is none }  // So no operation was left out.
+    if operation == 230 { expect rotation is none }  // So no operation was left out.
     expect result.stderr == ""
     expect read_file("out/trials/walk/wrist.csv") == "10,1010,v\n30,1030,v\n"
     if result.exit_code == 0 {

@@ -18,6 +18,7 @@ pub data Stream {
   now: Int = 0,  // on its own clock
   restarts: Int = 0,
   logs: List<List<Sample>> = [[]],  // each log that's left, with the live one last
+  last_written: Int? = none,
   readings: Map<Slot, Reading> = Map(),
   absences: Map<Slot, Absence> = Map(),
   own_max_gap: Int? = none,
@@ -118,8 +119,8 @@ fn Session.cut(self, trial: Trial, last: Folder?) -> Folder? {
       while game_time(readings, own_stop) < stop { own_stop += 1 }
       had_passed = last?.note.sensors[Int(sensor)].end is some(:passed(time)) and time >= own_stop
       has_passed = stream.logs.any(log => log.last() is some(sample) and sample.time >= own_stop)
-      is_still_writing = stream.logs[stream.logs.size - 1].last() is some(latest)
-        and start <= game_time(readings, latest.time) < stop
+      is_still_writing =
+        stream.last_written is some(latest) and start <= game_time(readings, latest) < stop
       if (had_passed or has_passed) and not is_still_writing { end = :passed(own_stop) }
     }
 

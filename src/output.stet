@@ -8,9 +8,11 @@ import ./cuts { Cut, Note }
 import ./joins
 import ./lead_ins
 import ./markers
+import ./places { Places }
 import ./samples { Sample }
 import ./spares
 import ./units { Name }
+import ./warnings { warn }
 
 // A trial is in outdated/ while the markers no longer describe it and it can't be cut again yet.
 const current = "trials"
@@ -20,12 +22,16 @@ const damaged = "damaged"
 // It has the session's path, and then the whole lines of markers.txt that have been read.
 const session_file = "session.txt"
 
+// It has each sensor's place. That's in no trial's note, since it changes after the trial is cut.
+const places_file = "last-seen.json"
+
 pub type Output {
   folder: io.Folder,
   lock: io.Lock,
   session_line: List<u8>,
   marker_lines: List<u8>,
-  // Why session.txt may not have all of those lines yet.
+  pub readonly saved_places: Places,
+  // Why session.txt or last-seen.json may not be up to date.
   save_failure: io.Error? = none,
   is_recovered: Bool = false,
 }
@@ -64,11 +70,20 @@ pub fn Output.open(path: Path, session: Str) -> Output {
   session_line = "{session}\n".into_bytes()
   saved = folder.read(session_file) catch io.Error { reason: :missing, .. } { session_line }
   marker_lines = saved.strip_prefix(session_line) else fail OtherSession {}
-  var output = Output { folder, lock, session_line, marker_lines }
+  saved_places = read_places(folder)
+  var output = Output { folder, lock, session_line, marker_lines, saved_places }
 
   // No markers can be refused then, so a new folder that can't be written is reported at once.
   if output.marker_lines.is_empty() { output.prepare() }
   output
+}
+
+fn read_places(folder: io.Folder) -> Places {
+  saved = folder.read(places_file) catch io.Error { reason: :missing, .. } { return Places {} }
+  json.decode_saved<Places>(saved) catch _ {
+    warn("{places_file} is damaged, so where the sensors were last seen is forgotten")
+    Places {}
+  }
 }
 
 // Refuses the contents of markers.txt, or else remembers them and gets the folder ready.
@@ -95,7 +110,21 @@ pub fn Output.accept(edit self, contents: [u8]) {
   @save_session() catch e { @save_failure = e }
 }
 
-// Fails unless session.txt has all of the lines that were accepted.
+// Call it after `accept`. A failure is put off in the same way.
+pub fn Output.remember(edit self, places: Places) {
+  @save_places(places) catch e { @save_failure = @save_failure else e }
+}
+
+fn Output.save_places(edit self, places: Places) {
+  if places.sensors.is_empty() or (places == @saved_places and @folder.exists(places_file)) {
+    return
+  }
+
+  @folder.save(places_file, json.pretty(json.encode(places)) + "\n")
+  @saved_places = places
+}
+
+// Fails unless the accepted lines and the sensors' places have been saved.
 pub fn Output.check_remembered(self) {
   if @save_failure is some(e) { fail e }
 }

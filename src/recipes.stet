@@ -118,17 +118,21 @@ pub fn Source.is_during(self, plan: Plan, time: Time?) -> Bool {
   @clock is some(clock) and time is some(own) and plan.start <= clock.game_time(own) < plan.stop
 }
 
-// Returns how far each sensor has got, as far as this trial goes. One whose live log ends during
+// Returns how far each sensor has got, as far as this trial goes. One whose latest line is during
 // the trial is still writing it, so a later time that it seemed to reach was garbled.
-pub fn Recipe.progress(self, furthest: Map<Name, Int>, live: Map<Name, Time>) -> Map<Name, Int> {
+pub fn Recipe.progress(self, furthest: Map<Name, Int>, latest: Map<Name, Time>) -> Map<Name, Int> {
   claim every each in @sources {
     result.get(each.sensor)
-      == if each.is_during(@plan, live.get(each.sensor)) { none } else { furthest.get(each.sensor) }
+      == if each.is_during(@plan, latest.get(each.sensor)) {
+        none
+      } else {
+        furthest.get(each.sensor)
+      }
   }
 
   var times = furthest
   times.retain((sensor, _) => {
-    not @sources.any(each => each.sensor == sensor and each.is_during(@plan, live.get(sensor)))
+    not @sources.any(each => each.sensor == sensor and each.is_during(@plan, latest.get(sensor)))
   })
 
   times
