@@ -1367,6 +1367,23 @@ test "a log of scattered samples that a trial and a lead-in already have is no c
   })
 }
 
+fn sample_count(trial: Str) -> Int? { read_file("out/trials/{trial}/w.csv")?.lines().size }
+
+test "with its logs gone, a sensor is where it was last seen" with scenarios {
+  after_neighbors(() => {
+    append("markers.txt", "b stop t 150\n")
+    expect cut_neighbors() == printed(just_t_is_cut)
+    append("markers.txt", "b stop t 200\n")
+    if each(false, true) { expect cut_neighbors() == printed(just_t_is_cut) }
+    append("markers.txt", "k clock w 300 303\n")
+    expect cut_neighbors() == printed(both_are_cut)
+    expect sample_count("t") == 9 and sample_count("u") == 8
+
+    append("markers.txt", "e stop u 298\n")  // That's 301 on w's clock.
+    expect cut_neighbors().stdout.ends_with("u: waiting for w to pass its end\n")
+  })
+}
+
 const garbled_run = "100,a\n120,b\n130140,c\n"
 const good_lines = "150,d\n170,e\n"
 const t_lags = "t: waiting for w to pass its end\n"
