@@ -1807,11 +1807,14 @@ test "the watcher follows the model as an absence ends around a trial's stop" wi
   compare_with_model([Step.declare_absent(:wrist, 1, 0, 20)] + steps)
 }
 
-// All that's known of the wrist is then what the last note says, and a later stop is beyond that.
+// The wrist was last seen at 25, in game time.
 test "the watcher follows the model as a stop is moved after the logs are gone" with scenarios {
   var steps = List.filled(2, Step.delete_oldest_log(:wrist))
   if each(false, true) { steps.push(:declare_absent(:wrist, 0, 0, none)) }
-  for stop in [13, 12, 13, 14, 12, 11, 12] { steps.extend([:mark(:walk, :stop, 0, stop), :kill]) }
+  for stop in [13, 12, 13, 14, 12, 11, 12, 25, 26, 12] {
+    steps.extend([:mark(:walk, :stop, 0, stop), :kill])
+  }
+
   compare_with_model(steps + [:write(:wrist, 1, 1)])
 }
 
@@ -1838,6 +1841,19 @@ test "the watcher follows the model through a long session of corrections" (seed
   set_time_limit(120s)
   var rng = random.new(seed)
   compare_with_model(List.filled_by(40, _ => likely_step(edit rng)))
+}
+
+test "the watcher follows the model through corrections after all the logs are gone" (seed: u64)
+    with scenarios {
+  set_time_limit(120s)
+  var rng = random.new(seed)
+  var steps = Sensor.all.flat_map(sensor => List.filled(2, Step.delete_oldest_log(sensor)))
+  while steps.size < 25 {
+    step = likely_step(edit rng)
+    if step is not :write(_, _, _) { steps.push(step) }
+  }
+
+  compare_with_model(steps)
 }
 
 // The sensor logs the times of several trials again, and may get a new log first.

@@ -119,6 +119,7 @@ fn Session.cut(self, trial: Trial, last: Folder?) -> Folder? {
       while game_time(readings, own_stop) < stop { own_stop += 1 }
       had_passed = last?.note.sensors[Int(sensor)].end is some(:passed(time)) and time >= own_stop
       has_passed = stream.logs.any(log => log.last() is some(sample) and sample.time >= own_stop)
+        or (logged.is_empty() and stream.last_written is some(seen) and seen >= own_stop)
       is_still_writing =
         stream.last_written is some(latest) and start <= game_time(readings, latest) < stop
       if (had_passed or has_passed) and not is_still_writing { end = :passed(own_stop) }
