@@ -1,7 +1,9 @@
 # Notes
 
 ## Open questions
-SPEC.md is a brief, so the file formats in README.md are this program's own. No question is open.
+SPEC.md is a brief, so the file formats in README.md are this program's own. These choices are the ones that the owner may want to change.
+
+- **Should where a sensor was last seen also count while only older logs, or late samples, are left?** We take it that it only counts while no log has a sample. So a later stop can wait until those logs are removed too.
 
 ## Rules that must always hold
 1. A trial has exactly the available samples from its start up to its stop, and none from its pauses.
@@ -29,7 +31,7 @@ SPEC.md is a brief, so the file formats in README.md are this program's own. No 
 - A time that goes back gets a warning if it's within a log, if NAME.log is behind another log or behind what it had before it was emptied, or if two rotated logs overlap. Rotated logs' names don't give their order, and two that begin with the same sample are taken for copies.
 - A line that isn't a marker is skipped with a warning, and corrects nothing. It stops counting as an error once a good line has its id.
 - A trial waits if it has two starts or two stops, if its stop isn't after its start, or if its pauses and resumes don't alternate. Pauses outside it are clipped, and one with no resume lasts until the stop.
-- A sensor has passed a trial's stop once one of its logs ends with a sample at or after it, or if the trial's last note says so, unless the sensor is during the trial, as README.md says.
+- A sensor has passed a trial's stop once one of its logs ends with a sample at or after it, if it was last seen there and no log has a sample, or if the trial's last note says so, unless the sensor is during the trial, as README.md says.
 - While OUT has only ever seen a sensor in rotated logs, and never seen its time go back, those logs may be late samples. So they don't overrule a note that says it has passed, as in an OUT from before last-seen.json.
 - A damaged last-seen.json gets a warning, and counts as a missing one. Removing session.txt doesn't forget where the sensors were.
 - A line that a trial leaves out doesn't end a source.

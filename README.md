@@ -96,7 +96,7 @@ A lead-in is held in memory with its trial, so one of a whole hour, from three 1
 ## Where a sensor is
 A sensor is at the last sample of its newest log. While that's during a trial, it hasn't passed the trial's end, whatever later time it wrote before. **The newest log is NAME.log if that has a sample, and otherwise the rotated log that begins latest,** going by the earlier of its first and last times. Of two that begin together, it's the one with more lines. Their names don't count.
 
-OUT remembers this, so rotating or deleting a log that has been read doesn't move its sensor. Nor does adding a rotated log of late samples, which end no later than the last time but one that the sensor was seen to write.
+OUT remembers this, so rotating or deleting a log that has been read doesn't move its sensor. Nor does adding a rotated log of late samples, which end no later than the last time but one that the sensor was seen to write. While none of its logs has a sample, a sensor has passed just the stops up to where it was last seen, so a finished session's markers can still be corrected. An OUT from before last-seen.json only knows that it passed the stop in each trial's note.
 
 If logs are rotated before trialcut has read them, and NAME.log has no sample, the rule can pick the wrong one:
 - **A trial can wait though its sensor has passed,** if a log of late samples begins after the newest does, or the newest's first time is garbled and too early.

@@ -105,21 +105,27 @@ pub fn Cutter.catch_up(edit self) -> Outcome {
 fn Cutter.round(edit self) -> Outcome {
   // Trials are judged by this round's look at the logs.
   claim before Cutter.gather(_, _, _, times, ends) {
-    (last Logs.refresh returned seen and identical(seen, times))
+    (last Places.reached returned seen and identical(seen, times))
       and (last Places.latest_times returned now and identical(now, ends))
+  }
+
+  // A place only counts as reached if it's from an earlier round, so the logs have been read since.
+  claim before Places.reached(known, times) {
+    identical(known, old @places) and last Logs.refresh returned seen and identical(seen, times)
   }
 
   // No trial is touched until this round's markers have been accepted.
   claim before Output.publish(_, _) { last Output.accept returned _ }
   claim before Output.withdraw(_, _) { last Output.accept returned _ }
 
-  reached = @logs.refresh() catch e {
+  logged = @logs.refresh() catch e {
     // A log that can't be read mustn't hide that the session has been replaced.
     @check_session()
     @read_markers()
     fail e
   }
 
+  reached = @places.reached(logged)
   @places.update(@logs.outlines())
   latest = @places.latest_times()
   @read_markers()

@@ -109,3 +109,19 @@ pub fn Places.latest_times(self) -> Map<Name, Time> {
 
   times
 }
+
+// Returns the times that the sensors have reached. One whose logs give none is at its place.
+pub fn Places.reached(self, logged: Map<Name, Int>) -> Map<Name, Int> {
+  claim every sensor, time in logged { result.get(sensor) == time }
+  claim every sensor, _ in @sensors { result.has(sensor) }
+  claim every sensor, time in result {
+    logged.has(sensor) or (@sensors.get(sensor) is some(place) and place.log.last == time)
+  }
+
+  var times = logged
+  for sensor, place in @sensors {
+    if not times.has(sensor) { times[sensor] = place.time() }
+  }
+
+  times
+}
