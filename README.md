@@ -126,7 +126,42 @@ The rule misses a new session in these cases. A trial with the same name then ke
 - **Identical lines are one sample,** which is how a log and its copy are merged. So a sensor with a coarse clock loses its repeats. Lines with the same time and different values are all kept, in the order of their bytes.
 - **Silence on both sides of a pause isn't added up.** Each stretch of play is measured alone, so a complete trial can lack up to `--max-gap` of samples on each side of a pause, or all of a stretch that short.
 - **A garbled last line can make a trial complete too early,** since one sample at or after the stop is enough to pass it. While a time that jumps ahead is the last that the sensor wrote, a trial that's short by up to `--max-gap` can be complete.
-- **A trial takes no samples from another's folder.** If the edge between two moves after their logs are gone, the longer one gets a gap. To fill it, copy the other's SENSOR.spare into the session as a rotated log.
+- **A trial takes no samples from another's folder.** If the edge between two moves after their logs are gone, the longer one gets a gap. The next section fills it.
+
+## Filling a gap from a neighboring trial
+Here the edge between t and u moves after their log is gone, so t gets a gap. Run these in bash.
+
+```sh
+mkdir -p tmp/edge
+seq -f '%.0f,a' 0 10000 9000000 > tmp/edge/w.log
+printf '%s\n' 'c clock w 0 0' 'a start t 3000000' 'b stop t 6000000' \
+  'd start u 6000000' 'e stop u 9000000' > tmp/edge/markers.txt
+tmp/main tmp/edge tmp/edge-out --sensor w --lead-in 2s --once
+rm tmp/edge/w.log
+printf '%s\n' 'b stop t 6500000' 'd start u 6500000' >> tmp/edge/markers.txt
+tmp/main tmp/edge tmp/edge-out --sensor w --lead-in 2s --once  # t: cut, incomplete
+```
+
+Once both have been cut with the new edge, this makes a log of the samples that the other trial has saved and the longer one lacks. It works with or without lead-ins. For your own session, change just the first line.
+
+```sh
+session=tmp/edge out=tmp/edge-out sensor=w longer=t other=u
+saved() {
+  local files=$out/trials/$1/$sensor
+  cut -d, -f2- "$files.csv"
+  [ ! -e "$files.lead-in.csv" ] || cut -d, -f2- "$files.lead-in.csv"
+  [ ! -e "$files.spare" ] || tail -n +2 "$files.spare"
+}
+fill=$session/$sensor.log.$(date +%s%N)
+saved "$other" | LC_ALL=C grep -avxFf <(saved "$longer") | sort -t, -k1,1n > "$fill"
+```
+
+Run trialcut with the same options, or let the watcher cut the trial. Then remove that log, before you make any other correction.
+
+```sh
+tmp/main tmp/edge tmp/edge-out --sensor w --lead-in 2s --once  # t: cut, complete
+rm "$fill"
+```
 
 ## What's proved
 The proofs say what's true of a trial that gets cut. That a good session does get its trials cut, and without a panic, is only tested. So are two jobs that several rules rest on:

@@ -30,8 +30,8 @@ for lead_in in '' '--lead-in 200ms' '--lead-in 2s' '--lead-in 1m'; do
       mkdir tmp/edge
       mark() { printf '%s\n' "$@" >> tmp/edge/markers.txt; }
       mark_pauses() {
-        for pause in 't 45' 't 50' 'u 75' 'u 80'; do
-          mark "p${pause#* } pause ${pause}00000" "r${pause#* } resume ${pause}90000"
+        for pause in {t,u}' '{45,50,75,80}; do
+          mark "p${pause/ /} pause ${pause}00000" "r${pause/ /} resume ${pause}90000"
         done
       }
       write_log() { seq -f '%.0f,a' 0 10000 11000000 > tmp/edge/w.log; }
@@ -47,14 +47,19 @@ for lead_in in '' '--lead-in 200ms' '--lead-in 2s' '--lead-in 1m'; do
       mark_pauses
       cut_into tmp/edge-out
 
-      blocks 2 | bash -eu
+      names='longer=t other=u'
+      [ $edge -gt 6000000 ] || names='longer=u other=t'
+      blocks 2 | sed "1s/longer=t other=u/$names/" | bash -eu
       cut_into tmp/edge-out
       grep -qx 'v: unchanged, complete' printed
 
       rm tmp/edge/w.*
       write_log
       cut_into whole-out
-      diff -r -x w.spare whole-out/trials tmp/edge-out/trials
+      # No folder has what was paused before the logs went, so a lead-in that moves can lack it.
+      skipped=(-x w.spare)
+      [ $pauses_come = after ] || skipped+=(-x w.lead-in.csv -x note.json)
+      diff -r "${skipped[@]}" whole-out/trials tmp/edge-out/trials
     done
   done
 done
