@@ -83,3 +83,31 @@ test "a search goes on past a hole, and past blocks of later times" {
   _ = index.read_on(io.open("log"))
   expect times_in(index, 0, 9) == [1, 2, 3]
 }
+
+type Row = Int where 0 <= it < 300
+
+// The other blocks are spoiled, so reading one would fail the search.
+test "whatever times are garbled, a search reads only blocks with a sample within a second of it" (
+  garbled: List<(Row, Time)>,
+  wanted: Row,
+) {
+  var times = List.filled_by(300, row => 1_800_000_000_000_000 + row * 100_000)
+  (from, to) = (times[wanted], times[wanted] + 500_000)
+  for (row, time) in garbled { times[row] = time }
+  lines = times.map(time => "{time},{"v".repeat(1000)}\n")
+  append(lines.join(""))
+  var index = LogIndex.new()
+  _ = index.read_on(io.open("log"))
+
+  var far_blocks = copy index.blocks, at = 0
+  for row, line in lines {
+    if from - 1_000_000 < times[row] < to + 1_000_000 {
+      far_blocks.retain(block => not (block.at <= at < block.at + block.size))
+    }
+
+    at += line.size
+  }
+
+  for block in far_blocks { io.open_to_write("log").write_at(block.at, "#") }
+  expect times_in(index, from, to) == times.filter(time => from <= time < to)
+}

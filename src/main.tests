@@ -1120,6 +1120,21 @@ test "the watcher looks at a finished trial again only if something has changed 
   })
 }
 
+test "a garbled time doesn't make the watcher look at the finished trials again" with scenarios {
+  garbled = "{each(-5_000_000, 5_000_000)},v\n"
+  writes: List<Text> = each(["80,v\n{garbled}90,v\n"], ["80,v\n{garbled}", "90,v\n"])
+  in_session(() => {
+    io.rename("in/ankle.log", "in/ankle.log.1")
+    watcher = start_watcher()
+    if each(false, true) { expect_after(watcher, "", () => io.remove("in/ankle.log.1")) }
+
+    // It would notice this if it read the trial.
+    write_file("out/trials/walk/note.json", "edited")
+    for lines in writes { expect_after(watcher, "", () => append("ankle.log", lines)) }
+    expect_after(watcher, "", () => io.remove("in/ankle.log"))
+  })
+}
+
 const back_to_back =
   "c clock w 100 1100\na start t 100\nb stop t 200\nd start u 200\ne stop u 300\n"
 
