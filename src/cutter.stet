@@ -31,8 +31,24 @@ fn worst(a: Outcome, b: Outcome) -> Outcome {
   if Int(a) >= Int(b) { a } else { b }
 }
 
+// Where a sensor is, as far as one trial goes.
+type Standing = behind | during | passed
+
 // All that decides a trial's contents, apart from its samples.
-type Inputs { recipe: Recipe, has_passed: List<Bool> }
+type Inputs { recipe: Recipe, standings: List<Standing> }
+
+// Whether a trial that was cut from these inputs would be the same now. Its note keeps a sensor's
+// passing, so it doesn't matter if the sensor then seems to be behind, as after a garbled time.
+fn Inputs.still_hold(self, now: Inputs) -> Bool {
+  if @recipe != now.recipe { return false }
+  for at, standing in now.standings {
+    if standing != @standings[at] and (@standings[at], standing) is not (:passed, :behind) {
+      return false
+    }
+  }
+
+  true
+}
 
 // Why a trial can't be cut until its inputs or its samples change.
 type Obstacle = clash(sensor: Name) | too_many_cells
@@ -232,11 +248,13 @@ fn Cutter.cut(
     saved.note.trial == trial and last Cutter.gather returned made and identical(made, saved)
   }
 
-  progress = recipe.progress(reached, latest)
-  has_passed =
-    recipe.sources.map(source => source.has_passed(recipe.plan.stop, progress.get(source.sensor)))
-  inputs = Inputs { recipe, has_passed }
-  if @finished.get(trial) == inputs { return }
+  standings = recipe.sources.map(source => {
+    if source.is_during(recipe.plan, latest.get(source.sensor)) { return Standing.during }
+    if source.has_passed(recipe.plan.stop, reached.get(source.sensor)) { :passed } else { :behind }
+  })
+
+  inputs = Inputs { recipe, standings }
+  if @finished.get(trial) is some(earlier) and earlier.still_hold(inputs) { return }
   if @blocked.get(trial) is some(blocked) and blocked.inputs == inputs {
     match blocked.obstacle {
       :clash(sensor) => fail Wait.agreeing_samples(sensor)

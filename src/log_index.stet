@@ -2,6 +2,7 @@
 // the samples again when a trial needs them.
 import crc
 import io
+import sorted { SortedMap }
 import tasks
 import ./places { Outline }
 import ./samples { Sample }
@@ -14,16 +15,21 @@ pub data Extent { low: Time, high: Time }
 
 pub fn Extent.overlaps(self, from: Int, to: Int) -> Bool { @low < to and from <= @high }
 
-pub fn widen(extent: Extent?, more: Extent) -> Extent {
+fn widen(extent: Extent?, more: Extent) -> Extent {
   before = extent else return more
   Extent { low: min(before.low, more.low), high: max(before.high, more.high) }
 }
 
 // Whole lines. The checksum shows whether the file still has them.
-type Block { at: Int, size: Int = 0, checksum: u32 = 0, times: Extent? = none }
+type Block { at: Int, size: Int = 0, checksum: u32 = 0 }
+
+fn second_of(time: Int) -> Int { time.floor_div(1_000_000) }
 
 pub type LogIndex {
   blocks: List<Block> = [],
+  // For a second and a block's position, the times that the block has in that second. One extent
+  // for a whole block would span the session as soon as one of its times was garbled.
+  extents: SortedMap<(Int, Int), Extent> = SortedMap.new(),
   line_count: Int = 0,
   pub readonly first_sample: Sample? = none,
   // The last sample's time, and not the greatest, so that the next line makes up for a wild one.
@@ -31,6 +37,7 @@ pub type LogIndex {
   previous_time: Time? = none,
   goes_back: Bool = false,
 }
+  claim @extents.is_valid()
 
 // The file no longer has what was indexed. It was emptied or edited, or it's a new file that was
 // given a deleted one's inode.
@@ -38,7 +45,7 @@ pub data Rewritten {}
 
 // What was in the new lines.
 pub data News {
-  times: Extent? = none,
+  times: List<Extent> = [],
   damaged_count: Int = 0,
   first_damaged_line: Int? = none,
   first_backward_line: Int? = none,
@@ -94,17 +101,18 @@ fn LogIndex.add_lines(edit self, at: Int, lines: [u8], edit news: News) {
   // No search skips a sample's block, and no finished trial misses the news of it.
   claim every line in lines[..lines.size - 1].parts('\n') {
     if samples.parse_line(line) is :sample(time, _) {
-      covers(@blocks[@blocks.size - 1].times, time) and covers(news.times, time)
+      covers(@extents.get((second_of(time), @blocks.size - 1)), time)
+        and any times in news.times { covers(times, time) }
     }
   }
 
-  var times: Extent? = none
+  var runs = List<Extent>()
   spec all_lines = lines[..lines.size - 1].parts('\n')
   for line in lines[..lines.size - 1].split('\n') {
     invariant _rest.remaining().size <= all_lines.size
     invariant _rest.remaining() == all_lines[all_lines.size - _rest.remaining().size..]
     invariant every i in 0..all_lines.size - _rest.remaining().size {
-      if samples.parse_line(all_lines[i]) is :sample(time, _) { covers(times, time) }
+      if samples.parse_line(all_lines[i]) is :sample(time, _) { is_in_run(runs, time) }
     }
 
     @line_count += 1
@@ -118,7 +126,7 @@ fn LogIndex.add_lines(edit self, at: Int, lines: [u8], edit news: News) {
 
         if @last_time != time { @previous_time = @last_time }
         @last_time = time
-        times = widen(times, Extent { low: time, high: time })
+        add_to_runs(edit runs, time)
       }
       :damaged => {
         news.damaged_count += 1
@@ -135,18 +143,45 @@ fn LogIndex.add_lines(edit self, at: Int, lines: [u8], edit news: News) {
   edit block = @blocks[@blocks.size - 1]
   block.size += lines.size
   block.checksum = crc.crc32(block.checksum, lines)
-  if times is some(added) {
-    block.times = widen(block.times, added)
-    news.times = widen(news.times, added)
+  @add_runs(runs)
+  news.times.extend(runs)
+}
+
+// A run is the extent of some samples in a row that are all in one second.
+fn add_to_runs(edit runs: List<Extent>, time: Time) {
+  claim is_in_run(runs, time)
+  claim every other: Int {
+    if is_in_run(old runs, other) { is_in_run(runs, other) }
+  }
+
+  added = Extent { low: time, high: time }
+  if runs.last() is some(run) and second_of(run.low) == second_of(time) {
+    runs[runs.size - 1] = widen(run, added)
+  } else {
+    runs.push(added)
+  }
+}
+
+spec fn is_in_run(runs: [Extent], time: Int) -> Bool {
+  any run in runs { covers(run, time) and second_of(run.low) == second_of(time) }
+}
+
+// Files the runs under the last block.
+fn LogIndex.add_runs(edit self, runs: [Extent]) {
+  claim every time: Int {
+    if is_in_run(runs, time) {
+      covers(@extents.get((second_of(time), @blocks.size - 1)), time)
+    }
+  }
+
+  for run in runs {
+    key = (second_of(run.low), @blocks.size - 1)
+    _ = @extents.put(key, widen(@extents.get(key), run))
   }
 }
 
 spec fn covers(extent: Extent?, time: Int) -> Bool {
   extent is some(times) and times.low <= time <= times.high
-}
-
-fn Block.overlaps(self, from: Int, to: Int) -> Bool {
-  @times is some(times) and times.overlaps(from, to)
 }
 
 // Returns none if the log has no sample.
@@ -160,24 +195,27 @@ pub fn LogIndex.outline(self) -> Outline? {
   }
 }
 
-pub fn LogIndex.times(self) -> Extent? {
-  var all: Extent? = none
-  for block in @blocks {
-    if block.times is some(times) { all = widen(all, times) }
+pub fn LogIndex.times(self) -> List<Extent> { @extents.values() }
+
+pub fn LogIndex.overlaps(self, from: Int, to: Int) -> Bool { not @blocks_in(from, to).is_empty() }
+
+// Returns the positions, in order, of the blocks that may have a sample from one time up to
+// another.
+fn LogIndex.blocks_in(self, from: Int, to: Int) -> List<Int> {
+  var positions = List<Int>()
+  for entry in @extents.iter().at_least((second_of(from), 0)).less_than((second_of(to) + 1, 0)) {
+    if entry.value.overlaps(from, to) { positions.push(entry.key.1) }
   }
 
-  all
-}
-
-pub fn LogIndex.overlaps(self, from: Int, to: Int) -> Bool {
-  @blocks.any(block => block.overlaps(from, to))
+  positions.sort()
+  positions.dedup()
+  positions
 }
 
 // Adds to `found` the indexed samples from one sensor time up to another.
 pub fn LogIndex.find(self, file: io.File, from: Int, to: Int, edit found: List<Sample>) {
-  for block in @blocks {
-    if not block.overlaps(from, to) { continue }
-    for line in block.read(file).split('\n') {
+  for position in @blocks_in(from, to) {
+    for line in @blocks[position].read(file).split('\n') {
       if samples.parse_line(line) is :sample(time, values) and from <= time < to {
         found.push(Sample { time, values })
       }

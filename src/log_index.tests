@@ -13,10 +13,10 @@ fn times_in(index: LogIndex, from: Int, to: Int) -> List<Int> {
 test "half a line waits for the rest" {
   var index = LogIndex.new()
   append("1,a\n2,b\n3,")
-  expect index.read_on(io.open("log")) == News { times: Extent { low: 1, high: 2 } }
+  expect index.read_on(io.open("log")) == News { times: [Extent { low: 1, high: 2 }] }
   expect index.last_time == 2 and times_in(index, 0, 9) == [1, 2]
   append("c\n")
-  expect index.read_on(io.open("log")) == News { times: Extent { low: 3, high: 3 } }
+  expect index.read_on(io.open("log")) == News { times: [Extent { low: 3, high: 3 }] }
   expect index.last_time == 3 and times_in(index, 2, 4) == [2, 3] and index.blocks.size == 1
 }
 
@@ -42,7 +42,7 @@ test "damaged lines and times that go back are reported" {
   var index = LogIndex.new()
   append("1,a\noops\n900,b\n3,c\n4\n")
   expect index.read_on(io.open("log")) == News {
-    times: Extent { low: 1, high: 900 },
+    times: [Extent { low: 1, high: 900 }],
     damaged_count: 2,
     first_damaged_line: 2,
     first_backward_line: 4,

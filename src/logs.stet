@@ -27,7 +27,7 @@ pub type Logs {
   folder: Path,
   sensors: List<Name>,
   files: Map<FileId, SensorLog> = Map(),
-  changed_times: Map<FileId, Extent> = Map(),
+  changed_times: Map<Name, Set<Extent>> = Map(),
   // The files that have been warned about, because they aren't read.
   skipped: Set<Text> = Set(),
   // Each sensor's live log as it was last seen, since it may be emptied with no copy kept.
@@ -91,19 +91,16 @@ pub fn Logs.outlines(self) -> Map<Name, Outlines> {
 
 fn live_name(sensor: Name) -> Text { "{sensor}.log" }
 
-// Returns the range of the times that each of a sensor's logs has gained or lost since the last
-// call. One range for them all would span the session whenever its oldest log was deleted.
+// Returns the ranges of the times that each sensor's logs have gained or lost since the last call.
 pub fn Logs.take_changed_times(edit self) -> Map<Name, List<Extent>> {
   var by_sensor = Map<Name, List<Extent>>()
-  for id, times in @changed_times { by_sensor.get_or_insert(id.sensor, []).push(times) }
-  @changed_times.clear()
+  for sensor, times in @changed_times { by_sensor[sensor] = times.keys() }
+  @changed_times = Map()
   by_sensor
 }
 
-fn Logs.note_change(edit self, id: FileId, times: Extent?) {
-  if times is some(changed) {
-    @changed_times[id] = log_index.widen(@changed_times.get(id), changed)
-  }
+fn Logs.note_change(edit self, id: FileId, times: [Extent]) {
+  @changed_times.get_or_insert(id.sensor, Set()).extend(times)
 }
 
 fn Logs.forget(edit self, id: FileId) {
