@@ -177,17 +177,18 @@ The proofs say what's true of a trial that gets cut. That a good session does ge
 | **The table's cells.** The table is made from the same samples and gaps as the trial's files. Each row is in play, and a whole number of steps from the start. A sensor's cells are all empty just when the rule above says so, and otherwise are the time and values of its nearest sample in that stretch, with a tie going to the first. No value is carried across a pause, or further than the sensor's gap limit. | That no row is missing, repeated or out of order, that the step is the one given, the columns' names, that there are no more columns than needed, and the limit on cells. |
 | **The table's shape.** Every row has as many cells as the header. Whatever bytes they hold, it's written as one line with just that many cells. | That a quoted cell reads back as the same bytes, and passing the lines on to the file. |
 | **Alignment** keeps samples in order, and its rounding moves none across a trial's edge. | Which clock markers are used, and the value of an aligned time. |
-| **Waiting.** A trial is cut only if every sensor has passed its stop or has a marker that declares it absent then. It's marked complete exactly when every sensor has passed, has no gap, and has a sample if there was any play. It's never marked complete while a sensor's NAME.log ends during it. If a sensor writes in time order, nothing that it writes after it has passed belongs in the trial. | Finding where NAME.log ends, and whether that's during the trial. Moving a trial to outdated/ when it has to wait again. The proof only shows that the move is asked for. |
-| **Passing the stop.** A sensor counts as having passed only if the last whole sample in one of its logs says so, or the trial's last note does. No note says that it got further than those do. A log's time counts only once all the logs have been read again. These times are believed even if they're garbled, so it isn't proved that the sensor really has passed. | Reading the logs' bytes, telling a sample from other lines, reading the note back, and that the second reading is enough to miss no sample in a rotation. |
+| **Waiting.** A trial is cut only if every sensor has passed its stop or has a marker that declares it absent then. It's marked complete exactly when every sensor has passed, has no gap, and has a sample if there was any play. It's never marked complete while a sensor is found to be during it. If a sensor writes in time order, nothing that it writes after it has passed belongs in the trial. | Finding where the sensor is, and whether that's during the trial. Moving a trial to outdated/ when it has to wait again. The proof only shows that the move is asked for. |
+| **Passing the stop.** A sensor counts as having passed only if the last whole sample in one of its logs says so, or the trial's last note does, or, if its logs have no sample, where it was last seen does. No note says that it got further than those do. A log's time counts only once all the logs have been read again. These times are believed even if they're garbled, so it isn't proved that the sensor really has passed. | Reading the logs' bytes, telling a sample from other lines, reading the note back, keeping track of where it was last seen, and that the second reading is enough to miss no sample in a rotation. |
+| **Where a sensor is.** The rule puts it at the end of NAME.log if that has a sample, and otherwise where it was or at the end of one of its logs. With no sample in NAME.log, renaming, copying or deleting the logs that were last read doesn't move it. | Which rotated log is newest, giving the rule each sensor's logs in every round, and saving last-seen.json and reading it back. |
 | **Spares.** A saved sample that a rebuild leaves out of both the trial and its lead-in is picked as a spare, unless it's found in a log. | Reading the saved samples back, and telling which of them are left out. That every rebuild looks for spares, and saves them. |
-| **Clashes.** No trial is cut if two of the sources found for a sensor clash, and comparing them never finds a clash that isn't there. An unbroken part of what a sensor wrote in time order clashes with no other samples that it wrote. | Dividing the logs and the saved samples into sources, and so that an orderly sensor's logs are such parts. That the folder moves unchanged, and that the watcher sees a clash come and go. |
+| **Clashes.** No trial is cut if two of the sources found for a sensor clash, and comparing them never finds a clash that isn't there. An unbroken part of what a sensor wrote in time order clashes with no other samples that it wrote. | Dividing the logs and the saved samples into sources, and so that an orderly sensor's logs are such parts. Telling which sources are already saved, and so can't clash with the saved samples. That the folder moves unchanged, and that the watcher sees a clash come and go. |
 | **Edited markers.** The markers are refused exactly when they don't begin with the remembered lines, and the check that refuses them writes nothing. Otherwise their whole lines become the remembered ones. A round cuts or withdraws no trial before that check has passed. | Reading markers.txt, saving session.txt before any trial and reading it back, and that the rest of a refused run leaves OUT alone. |
 | **Saving.** Only a cut that was made as above is published, and it's written only by the library call that saves a whole folder. | That the folder gets all of the cut's files, that the swap survives a crash or a power cut, and that just the affected trials are rebuilt. That includes comparing a cut with its folder, and the watcher's skipping of trials that nothing has changed for. |
 
 ## What's only tested
-That's the second column, and the warnings, the exit codes, the output folder's lock, and telling sessions apart by their paths.
+That's the second column, and the logs' names, the warnings, the exit codes, the output folder's lock, and telling sessions apart by their paths.
 
-src/main.tests compares the running watcher's files, lead-ins, notes and tables with a plain model's, and checks that an unchanged trial isn't written again. It does so under drift, with several pauses, absences that end, corrected markers, changed options, kills, sensors that reboot, and logs that are rotated, copied or deleted. It also rotates the logs, or replaces the session, before each file operation in turn, edits markers.txt at each byte, and injects garbled times, power cuts and disk errors. test/live.py runs the built program beside real writers, test/large.sh runs it on an hour of logs, test/strays.sh on a log with 100,000 stray lines, and test/table.sh on the largest table.
+src/main.tests compares the running watcher's files, lead-ins, notes and tables with a plain model's, and checks that an unchanged trial isn't written again. It does so under drift, with several pauses, absences that end, corrected markers, changed options, kills, sensors that reboot, and logs that are rotated, copied or deleted. It also rotates the logs, or replaces the session, before each file operation in turn, edits markers.txt at each byte, and injects garbled times, power cuts and disk errors. test/live.py runs the built program beside real writers, test/large.sh runs it on an hour of logs, test/strays.sh on a log with 100,000 stray lines, test/garbled.sh on two hours with garbled times, and test/table.sh on the largest table. test/fill.sh runs the commands above for filling a gap.
 
 ## What's checked at run time
 Samples that are read again, from a log or an earlier cut, are checked against their checksum. note.json has no checksum of its own, so an edit that leaves it well formed is believed.

@@ -130,22 +130,22 @@ fn Cutter.round(edit self) -> Outcome {
     identical(known, old @places) and last Logs.refresh returned seen and identical(seen, times)
   }
 
-  // No trial is touched until this round's markers have been accepted.
+  // No trial or saved place is touched until this round's markers have been accepted.
   claim before Output.publish(_, _) { last Output.accept returned _ }
   claim before Output.withdraw(_, _) { last Output.accept returned _ }
+  claim before Output.remember(_, _) { last Output.accept returned _ }
 
   logged = @logs.refresh() catch e {
-    // A log that can't be read mustn't hide that the session has been replaced.
+    // A log that can't be read mustn't hide that the session has been replaced, or what the other
+    // logs have shown.
     @check_session()
-    @read_markers()
+    @take_stock()
     fail e
   }
 
   reached = @places.reached(logged)
-  @places.update(@logs.outlines())
+  @take_stock()
   latest = @places.latest_times()
-  @read_markers()
-  @out.remember(@places)
   @reopen_trials()
   var outcome: Outcome = if @given.damaged_lines.is_empty() { :all_cut } else { :failed }
   for trial in @given.trials.keys() {
@@ -163,6 +163,13 @@ fn Cutter.round(edit self) -> Outcome {
   // A trial that couldn't be saved has already said why.
   if outcome != :failed { @out.check_remembered() }
   outcome
+}
+
+// Brings the sensors' places and the markers up to date, and has OUT remember both.
+fn Cutter.take_stock(edit self) {
+  @places.update(@logs.outlines())
+  @read_markers()
+  @out.remember(@places)
 }
 
 fn Cutter.check_session(self) {
@@ -360,7 +367,8 @@ fn Cutter.find_spares(edit self, saved: [Sample], sensor: Name, recipe: Recipe) 
   left_out.filter(sample => not logged.has(sample))
 }
 
-// The sensor's logs show that it has passed the stop, or else this trial's last note does.
+// The sensor's logs or its place show that it has passed the stop, or else this trial's last note
+// does.
 spec fn is_seen_past(source: Source, trial: Name, stop: Time, reached: Map<Name, Int>) -> Bool {
   source.has_passed(stop, reached.get(source.sensor))
     or any Output.last_cut(_, name) returned saved {

@@ -1543,6 +1543,18 @@ test "while last-seen.json can't be saved, good lines still withdraw a trial" wi
   })
 }
 
+test "good lines are remembered even while another log can't be read" with scenarios {
+  in_session(() => {
+    watcher = start_watcher()
+    write_file("in/wrist.log.1", "")
+    file_details.set_metadata(io.Folder.open_to_edit("in"), "wrist.log.1", mode: 0o200)
+    expect_after(watcher, "", () => append("ankle.log", "65,v\n"))
+    expect_after(watcher, "", () => io.remove("in/ankle.log"))
+    withdrawn = "run: moved to outdated/\nrun: waiting for ankle to pass its end\n"
+    expect_after(watcher, withdrawn, () => io.remove("in/wrist.log.1"))
+  })
+}
+
 test "whatever fails, a trial that good lines have withdrawn stays so without their log"
     with scenarios {
   after_first_run(() => {

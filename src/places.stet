@@ -102,6 +102,10 @@ pub fn Places.update(edit self, outlines: Map<Name, Outlines>) {
 
 // Returns the time that each sensor wrote last, where that's sure.
 pub fn Places.latest_times(self) -> Map<Name, Time> {
+  claim every sensor, place in @sensors {
+    if place.is_sure { result.get(sensor) == place.log.last }
+  }
+
   var times = Map<Name, Time>()
   for sensor, place in @sensors {
     if place.is_sure { times[sensor] = place.time() }
