@@ -109,7 +109,6 @@ fn LogIndex.add_lines(edit self, at: Int, lines: [u8], edit news: News) {
   var runs = List<Extent>()
   spec all_lines = lines[..lines.size - 1].parts('\n')
   for line in lines[..lines.size - 1].split('\n') {
-    invariant _rest.remaining().size <= all_lines.size
     invariant _rest.remaining() == all_lines[all_lines.size - _rest.remaining().size..]
     invariant every i in 0..all_lines.size - _rest.remaining().size {
       if samples.parse_line(all_lines[i]) is :sample(time, _) { is_in_run(runs, time) }
