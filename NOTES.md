@@ -4,6 +4,7 @@
 SPEC.md is a brief, so the file formats in README.md are this program's own. These choices are the ones that the owner may want to change.
 
 - **Should where a sensor was last seen also count while only older logs, or late samples, are left?** We take it that it only counts while no log has a sample. So a later stop can wait until those logs are removed too.
+- **Should deleting a rebooted sensor's log free the trial that it had got into?** We take it that it doesn't, by rule 18, since those lines look like good ones after a garbled time. The trial waits for a later line in NAME.log.
 
 ## Rules that must always hold
 1. A trial has exactly the available samples from its start up to its stop, and none from its pauses.

@@ -125,7 +125,7 @@ The rule misses a new session in these cases. A trial with the same name then ke
 ## Limits
 - **Identical lines are one sample,** which is how a log and its copy are merged. So a sensor with a coarse clock loses its repeats. Lines with the same time and different values are all kept, in the order of their bytes.
 - **Silence on both sides of a pause isn't added up.** Each stretch of play is measured alone, so a complete trial can lack up to `--max-gap` of samples on each side of a pause, or all of a stretch that short.
-- **A garbled last line can make a trial complete too early,** since one sample at or after the stop is enough to pass it. While a time that jumps ahead is the last that the sensor wrote, a trial that's short by up to `--max-gap` can be complete.
+- **A garbled last line can make a trial complete too early,** since one sample at or after the stop is enough to pass it. While a time that jumps ahead is the last that the sensor wrote, a trial that's short by up to `--max-gap` can be complete. Such a time can also get a trial that the sensor hasn't begun cut as incomplete, until the sensor reaches it.
 - **A trial takes no samples from another's folder.** If the edge between two moves after their logs are gone, the longer one gets a gap. The next section fills it.
 
 ## Filling a gap from a neighboring trial
