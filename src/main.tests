@@ -2088,3 +2088,77 @@ test "a rotation between any two file operations shortens no trial" with scenari
     }
   })
 }
+
+test "a trial is cut, completed, mended, withdrawn and retracted" with scenarios {
+  scenarios.run(main, autostart: false, () => {
+    rows = "100,100,a\n150,150,b\n"
+    absent = cut_with([
+      ("markers.txt", "{one_trial}x absent w 150\n"),
+      ("w.log", "100,a\n150,b\n"),
+      ("w.1.txt", "170,z\n"),
+    ])
+
+    stderr = "trialcut: w.1.txt isn't a plain log, so it's skipped\n"
+    expect absent == CommandResult { exit_code: 0, stdout: "t: cut, incomplete\n", stderr }
+    expect read_file("out/trials/t/w.csv") == rows
+
+    append("markers.txt", "x retract\n")
+    expect cut_with([("w.log.1", "100,a\n150,b\n"), ("w.log", "200,c\n300,d\n")])
+      == CommandResult { ..t_is_cut, stderr }
+    expect read_file("out/trials/t/w.csv") == rows
+
+    write_file("out/trials/t/w.csv", "100,100,edited\n")
+    moved = "trialcut: t: its files have been changed, so they were moved to damaged/t.1\n"
+    expect cut_with([]) == CommandResult { ..t_is_cut, stderr: stderr + moved }
+    expect read_file("out/trials/t/w.csv") == rows
+
+    // w was last seen at 300, but the only log that's left ends before the new stop.
+    append("markers.txt", "b stop t 250\n")
+    expect cut_with([("w.log", "")])
+      == CommandResult { exit_code: 3, stdout: "t: moved to outdated/\n{t_lags}", stderr }
+    expect note_of("t") is none
+
+    append("markers.txt", "a retract\nb retract\n")
+    expect cut_with([]) == CommandResult { exit_code: 0, stdout: "t: retracted\n", stderr }
+    expect note_of("t") is none and read_file("out/outdated/t/w.csv") == rows
+    expect read_file("out/damaged/t.1/w.csv") == "100,100,edited\n"
+  })
+}
+
+test "deleting a rebooted sensor's log doesn't free a trial that it was last seen during"
+    with scenarios {
+  scenarios.run(main, autostart: false, () => {
+    rebooted = cut_with([
+      ("markers.txt", one_trial),
+      ("w.log.1", "100,a\n150,a\n200,a\n"),
+      ("w.log", "5,b\n105,b\n125,b\n"),
+    ])
+
+    stderr = "trialcut: w.log: the time goes back, from 200 in another log to 5\n"
+    expect rebooted == CommandResult { exit_code: 3, stdout: t_lags, stderr }
+    expect cut_with([("w.log", "")]) == CommandResult { exit_code: 3, stdout: t_lags }
+  })
+}
+
+test "a damaged marker decides the exit code, even while a trial waits" with scenarios {
+  scenarios.run(main, autostart: false, () => {
+    result = cut_with([
+      ("markers.txt", "{one_trial}p pasue t 150\nd start u 0\ne start u 10\nf stop u 100\n"),
+      ("w.log", "100,a\n150,b\n200,c\n"),
+    ])
+
+    expect result == CommandResult {
+      exit_code: 1,
+      stdout: "t: cut, complete\nu: waiting for all but one of its starts to be retracted\n",
+      stderr: "trialcut: markers.txt, line 4: this isn't a marker, so it's skipped\n",
+    }
+  })
+}
+
+test "last-seen.json keeps the names that existing output folders have" with scenarios {
+  after_first_run(() => {
+    outline = `{"first":100,"previous":180,"last":200,"lines":6,"goes_back":false}`
+    saved = `{"sensors":{"w":{"log":` + outline + `,"previous":180,"overtaken":[],"is_sure":true}}}`
+    expect read_file("out/last-seen.json") == json.pretty(saved) + "\n"
+  })
+}
