@@ -5,7 +5,8 @@ import ./clashes { Series }
 import ./gaps { Limits }
 import ./joins { Layout, Table }
 import ./lead_ins { LeadInNote }
-import ./recipes { Recipe, Source }
+import ./progress { Inputs }
+import ./recipes { Source }
 import ./samples { Sample }
 import ./plans { Plan }
 import ./tracks { SensorNote, Track }
@@ -46,30 +47,28 @@ pub data Cut {
 // `find` returns a sensor's samples from one of its own times up to another, in any order.
 pub fn cut<E>(
   trial: Name,
-  recipe: Recipe,
-  reached: Map<Name, Int>,
+  inputs: Inputs,
   limits: Limits,
   join: Layout?,
   find: fn(Name, Int, Int) -> List<Series> fails E | recipes.Wait,
 ) -> Cut fails E | recipes.Wait | joins.TooManyCells {
+  spec recipe = inputs.recipe
   claim if succeeds {
-    every source in recipe.sources {
-      source.is_absent or source.has_passed(recipe.plan.stop, reached.get(source.sensor))
-    }
+    every i, source in recipe.sources { source.is_absent or inputs.standings[i] is :passed(_) }
   }
 
   claim if succeeds { result.note.sensors.size == recipe.sources.size }
   claim if succeeds {
-    (result.note.status == :complete) == every i, source in recipe.sources {
-      source.has_passed(recipe.plan.stop, reached.get(source.sensor))
-        and result.note.sensors[i].gaps.is_empty()
-        and (result.note.sensors[i].samples > 0 or not recipe.plan.has_play())
+    (result.note.status == :complete) == every i, noted in result.note.sensors {
+      inputs.standings[i] is :passed(_)
+        and noted.gaps.is_empty()
+        and (noted.samples > 0 or not recipe.plan.has_play())
     }
   }
 
   // A later cut trusts these times, so none may be ahead of its sensor.
   claim if succeeds {
-    every noted in result.note.sensors { is_within(noted, reached) }
+    every i, noted in result.note.sensors { tracks.is_ending(noted.end, inputs.standings[i]) }
   }
 
   claim if succeeds {
@@ -116,18 +115,13 @@ pub fn cut<E>(
     }
   }
 
-  recipe.check_ready(reached)
-  plan = recipe.plan
+  inputs.check_ready()
+  plan = inputs.recipe.plan
   var files = Map<Text, List<u8>>(), sensors = List<SensorNote>(), to_join = List<Track>()
   var lead_in_files = List<LeadInNote>()
-  for at, source in recipe.sources {
+  for at, source in inputs.recipe.sources {
     invariant sensors.size == at
-    invariant every done in sensors { is_within(done, reached) }
-    invariant every i, done in sensors {
-      (done.end is :passed(_))
-        == recipe.sources[i].has_passed(plan.stop, reached.get(recipe.sources[i].sensor))
-    }
-
+    invariant every i, done in sensors { tracks.is_ending(done.end, inputs.standings[i]) }
     invariant every i, done in sensors {
       files.get(samples_file(recipe.sources[i].sensor)) is some(saved)
         and tracks.is_track(done, saved, recipe.sources[i], plan, limits)
@@ -145,11 +139,11 @@ pub fn cut<E>(
         and lead_in.is_file(done, saved, recipe.sources[i])
     }
 
-    (track, csv) = tracks.cut(source, plan, reached.get(source.sensor), limits, find)
+    (track, csv) = tracks.cut(source, plan, inputs.standings[at], limits, find)
     sensors.push(track.note)
     if join is not none { to_join.push(track) }
     files.put(samples_file(source.sensor), csv)
-    if recipe.lead_in is some(lead_in) {
+    if inputs.recipe.lead_in is some(lead_in) {
       (noted, rows) = lead_in.cut(source, find)
       lead_in_files.push(noted)
       files.put(lead_ins.file_name(source.sensor), rows)
@@ -157,7 +151,7 @@ pub fn cut<E>(
   }
 
   var note = write_note(trial, plan, limits.plain, sensors)
-  if recipe.lead_in is some(lead_in) {
+  if inputs.recipe.lead_in is some(lead_in) {
     note.lead_in = lead_in.length()
     note.lead_in_files = lead_in_files
   }
@@ -174,31 +168,17 @@ spec fn is_in_files(track: Track, source: Source, files: Map<Text, List<u8>>) ->
   files.get(samples_file(source.sensor)) is some(csv) and track.has_rows_of(csv, source)
 }
 
-spec fn is_within(noted: SensorNote, reached: Map<Name, Int>) -> Bool {
-  :passed(time) = noted.end else return true
-  reached.get(noted.sensor) is some(latest) and time <= latest
-}
-
 pub spec fn Note.shows_passed(self, sensor: Name, time: Int) -> Bool {
   any noted in @sensors {
     noted.sensor == sensor and noted.end is :passed(end) and time <= end
   }
 }
 
-// Returns how far each sensor is known to have got, from its logs or from this note.
-pub fn Note.furthest_times(self, logged: Map<Name, Int>) -> Map<Name, Int> {
-  claim every sensor, time in result { logged.get(sensor) == time or @shows_passed(sensor, time) }
-  claim every sensor, time in logged { result.get(sensor) is some(known) and time <= known }
-  claim every noted in @sensors { is_within(noted, result) }
+// Whether the sensor had passed this time on its own clock when the note was written.
+pub fn Note.has_passed(self, sensor: Name, time: Int) -> Bool {
+  claim result == @shows_passed(sensor, time)
 
-  var furthest = logged
-  for noted in @sensors {
-    if noted.end is :passed(time) {
-      furthest[noted.sensor] = max(furthest.get(noted.sensor) else time, time)
-    }
-  }
-
-  furthest
+  @sensors.any(noted => noted.sensor == sensor and noted.end is :passed(end) and end >= time)
 }
 
 fn Note.to_json(self) -> List<u8> { (json.pretty(json.encode(self)) + "\n").into_bytes() }

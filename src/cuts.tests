@@ -12,8 +12,8 @@ const walk = """
 
 fn cut_wrist(contents: Str, times: [Time], lead_in: lead_ins.LeadInLength? = none) -> Cut {
   recipe = recipes.recipe(markers.parse(contents), "walk", ["wrist"], lead_in)
-  reached = Map<Name, Int>.of(times, time => ("wrist", time))
-  cut("walk", recipe, reached, Limits { plain: 4 }, none, (_, from, to) => {
+  inputs = progress.having_reached(times.map(time => (Name("wrist"), time))).judge(recipe)
+  cut("walk", inputs, Limits { plain: 4 }, none, (_, from, to) => {
     log = times.map(time => Sample { time, values: "v".bytes })
     clashes.split([log], [], time => from <= time < to)
   })

@@ -12,6 +12,7 @@ import ./logs { Logs, Rotating }
 import ./markers { Markers }
 import ./output { Output }
 import ./places { Places }
+import ./progress { Inputs, Progress }
 import ./recipes { Recipe, Source, Wait }
 import ./samples { Sample }
 import ./units { Name, Time }
@@ -29,25 +30,6 @@ pub table Outcome | exit_code: u8 {
 
 fn worst(a: Outcome, b: Outcome) -> Outcome {
   if Int(a) >= Int(b) { a } else { b }
-}
-
-// Where a sensor is, as far as one trial goes.
-type Standing = behind | during | passed
-
-// All that decides a trial's contents, apart from its samples.
-type Inputs { recipe: Recipe, standings: List<Standing> }
-
-// Whether a trial that was cut from these inputs would be the same now. Its note keeps a sensor's
-// passing, so it doesn't matter if the sensor then seems to be behind, as after a garbled time.
-fn Inputs.still_hold(self, now: Inputs) -> Bool {
-  if @recipe != now.recipe { return false }
-  for at, standing in now.standings {
-    if standing != @standings[at] and (@standings[at], standing) is not (:passed, :behind) {
-      return false
-    }
-  }
-
-  true
 }
 
 // Why a trial can't be cut until its inputs or its samples change.
@@ -120,14 +102,15 @@ pub fn Cutter.catch_up(edit self) -> Outcome {
 
 fn Cutter.round(edit self) -> Outcome {
   // Trials are judged by this round's look at the logs.
-  claim before Cutter.gather(_, _, _, times, ends) {
-    (last Places.reached returned seen and identical(seen, times))
-      and (last Places.latest_times returned now and identical(now, ends))
+  claim before Cutter.gather(_, _, inputs) {
+    last Progress.judge returned judged and identical(judged, inputs)
   }
 
+  claim before Progress.judge(used, _) { last Progress.new returned now and identical(now, used) }
+
   // A place only counts as reached if it's from an earlier round, so the logs have been read since.
-  claim before Places.reached(known, times) {
-    identical(known, old @places) and last Logs.refresh returned seen and identical(seen, times)
+  claim before Progress.new(ends, earlier, _) {
+    identical(earlier, old @places) and last Logs.refresh returned seen and identical(seen, ends)
   }
 
   // No trial or saved place is touched until this round's markers have been accepted.
@@ -135,7 +118,7 @@ fn Cutter.round(edit self) -> Outcome {
   claim before Output.withdraw(_, _) { last Output.accept returned _ }
   claim before Output.remember(_, _) { last Output.accept returned _ }
 
-  logged = @logs.refresh() catch e {
+  log_ends = @logs.refresh() catch e {
     // A log that can't be read mustn't hide that the session has been replaced, or what the other
     // logs have shown.
     @check_session()
@@ -143,14 +126,14 @@ fn Cutter.round(edit self) -> Outcome {
     fail e
   }
 
-  reached = @places.reached(logged)
+  earlier_places = @places
   @take_stock()
-  latest = @places.latest_times()
+  progress = Progress.new(log_ends, earlier_places, @places)
   @reopen_trials()
   var outcome: Outcome = if @given.damaged_lines.is_empty() { :all_cut } else { :failed }
   for trial in @given.trials.keys() {
     // One trial's failure doesn't hold up the others.
-    updated = @update(trial, reached, latest) catch e {
+    updated = @update(trial, progress) catch e {
       if e is Rotating(_) or tasks.is_canceled() { fail e }
       state = "can't be cut: {e}"
       if @enter(trial, state) { warn("{trial}: {state}") }
@@ -221,12 +204,7 @@ fn is_affected(recipe: Recipe, changes: Map<Name, List<Extent>>) -> Bool {
   })
 }
 
-fn Cutter.update(
-  edit self,
-  trial: Name,
-  reached: Map<Name, Int>,
-  latest: Map<Name, Time>,
-) -> Outcome {
+fn Cutter.update(edit self, trial: Name, progress: Progress) -> Outcome {
   // A trial that has to wait keeps no folder that could still say "complete".
   claim if succeeds and result == :waiting { Output.withdraw(_, trial) returned _ }
 
@@ -235,7 +213,7 @@ fn Cutter.update(
     return :all_cut
   }
 
-  @cut(trial, recipes.recipe(@given, trial, @sensors, @lead_in), reached, latest) catch Wait(wait) {
+  @cut(trial, progress.judge(recipes.recipe(@given, trial, @sensors, @lead_in))) catch Wait(wait) {
     @withdraw(trial, "waiting for {wait.reason()}")
     return :waiting
   }
@@ -243,24 +221,12 @@ fn Cutter.update(
   :all_cut
 }
 
-fn Cutter.cut(
-  edit self,
-  trial: Name,
-  recipe: Recipe,
-  reached: Map<Name, Int>,
-  latest: Map<Name, Time>,
-) {
+fn Cutter.cut(edit self, trial: Name, take inputs: Inputs) {
   // What's saved is just what `gather` made, so its claims hold of the folder.
   claim before Output.publish(_, saved) {
     saved.note.trial == trial and last Cutter.gather returned made and identical(made, saved)
   }
 
-  standings = recipe.sources.map(source => {
-    if source.is_during(recipe.plan, latest.get(source.sensor)) { return Standing.during }
-    if source.has_passed(recipe.plan.stop, reached.get(source.sensor)) { :passed } else { :behind }
-  })
-
-  inputs = Inputs { recipe, standings }
   if @finished.get(trial) is some(earlier) and earlier.still_hold(inputs) { return }
   if @blocked.get(trial) is some(blocked) and blocked.inputs == inputs {
     match blocked.obstacle {
@@ -272,7 +238,7 @@ fn Cutter.cut(
   @finished.swap_remove(trial)
   @blocked.swap_remove(trial)
   loop {
-    cut = @gather(trial, recipe, reached, latest) catch e {
+    cut = @gather(trial, inputs) catch e {
       if e is Wait(:agreeing_samples(sensor)) {
         @blocked[trial] = Blocked { inputs, obstacle: :clash(sensor) }
       } else if e is TooManyCells(_) {
@@ -297,30 +263,24 @@ fn Cutter.cut(
 }
 
 // The trial's last cut counts as one more log, so that deleting old logs takes nothing from it.
-fn Cutter.gather(
-  edit self,
-  trial: Name,
-  recipe: Recipe,
-  reached: Map<Name, Int>,
-  latest: Map<Name, Time>,
-) -> Cut {
+fn Cutter.gather(edit self, trial: Name, inputs: Inputs) -> Cut {
   claim if succeeds {
     last cuts.cut returned made and identical(result, Cut { ..made, spares: result.spares })
   }
 
   // A sensor that isn't absent has passed the stop, as have all of a complete trial's.
   claim if succeeds {
-    every source in recipe.sources {
+    every i, source in inputs.recipe.sources {
       (source.is_absent and result.note.status == :incomplete)
-        or is_seen_past(source, trial, recipe.plan.stop, reached)
+        or inputs.standings[i] is :passed(_)
+        or is_noted_past(source, trial, inputs.recipe.plan.stop)
     }
   }
 
   // Whatever else says so, a trial isn't complete while a sensor's place is during it.
-  claim if succeeds and result.note.status == :complete {
-    every source in recipe.sources { not source.is_during(recipe.plan, latest.get(source.sensor)) }
-  }
+  claim if succeeds and result.note.status == :complete { not inputs.standings.has(:during) }
 
+  recipe = inputs.recipe
   last = @out.last_cut(trial)
   if last is some(earlier) {
     for noted in earlier.note.sensors {
@@ -331,9 +291,9 @@ fn Cutter.gather(
     }
   }
 
-  known = recipe.progress(last?.note.furthest_times(reached) else reached, latest)
+  known = if last is some(earlier) { inputs.with_note(earlier.note) } else { inputs }
   var spares = Map<Name, List<Sample>>()
-  cut = cuts.cut(trial, recipe, known, copy @limits, copy @join, (sensor, from, to) => {
+  cut = cuts.cut(trial, known, copy @limits, copy @join, (sensor, from, to) => {
     logged = @logs.find(sensor, from, to)
     var saved = List<Sample>()
     if last is some(earlier) {
@@ -367,16 +327,14 @@ fn Cutter.find_spares(edit self, saved: [Sample], sensor: Name, recipe: Recipe) 
   left_out.filter(sample => not logged.has(sample))
 }
 
-// The sensor's logs or its place show that it has passed the stop, or else this trial's last note
-// does.
-spec fn is_seen_past(source: Source, trial: Name, stop: Time, reached: Map<Name, Int>) -> Bool {
-  source.has_passed(stop, reached.get(source.sensor))
-    or any Output.last_cut(_, name) returned saved {
-      name == trial
-        and saved is some(earlier)
-        and source.clock is some(clock)
-        and earlier.note.shows_passed(source.sensor, clock.sensor_time(stop))
-    }
+// The trial's last note shows that the sensor has passed the stop.
+spec fn is_noted_past(source: Source, trial: Name, stop: Time) -> Bool {
+  any Output.last_cut(_, name) returned saved {
+    name == trial
+      and saved is some(earlier)
+      and source.clock is some(clock)
+      and earlier.note.shows_passed(source.sensor, clock.sensor_time(stop))
+  }
 }
 
 // Refuses a recipe that would drop all of a sensor's samples.

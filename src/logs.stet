@@ -38,19 +38,22 @@ pub type Logs {
 
 pub fn Logs.new(folder: Path, sensors: [Name]) -> Logs { Logs { folder, sensors } }
 
-// Indexes what's new, and returns the time that each sensor has reached, on its own clock. All the
-// samples before that time are in the index.
+// For each sensor that has a sample, the greatest of the times that its logs end with.
+pub type FurthestEnds = Map<Name, Time>
+
+// Indexes what's new. All of a sensor's samples before the time that's returned for it are in the
+// index.
 //
 // One pass can't promise that. After it has read an old log, a sensor can finish that log and begin
 // the next one, and a listing can miss a log that's being renamed. So a time only counts once
 // another whole pass has been made since it was seen, with no rotation.
-pub fn Logs.refresh(edit self) -> Map<Name, Int> {
+pub fn Logs.refresh(edit self) -> FurthestEnds {
   claim if succeeds {
-    last Logs.last_times returned seen and identical(seen, result)
+    last Logs.furthest_ends returned seen and identical(seen, result)
   }
 
   claim if succeeds {
-    after Logs.last_times returned _ { Logs.read_all returned true }
+    after Logs.furthest_ends returned _ { Logs.read_all returned true }
   }
 
   claim if succeeds {
@@ -60,12 +63,12 @@ pub fn Logs.refresh(edit self) -> Map<Name, Int> {
   var was_intact = @read_all(@list())
   var listing = @list()
   for _ in 0..max_attempts {
-    reached = @last_times()
+    ends = @furthest_ends()
     is_intact = @read_all(listing)
     next = @list()
     if was_intact and is_intact and have_same_names(listing, next) {
-      for sensor, time in reached { @report_setbacks(sensor, time) }
-      return reached
+      for sensor, end in ends { @report_setbacks(sensor, end) }
+      return ends
     }
 
     (was_intact, listing) = (is_intact, next)
@@ -126,7 +129,7 @@ pub fn Logs.find(edit self, sensor: Name, from: Int, to: Int) -> List<List<Sampl
   by_log
 }
 
-fn Logs.last_times(self) -> Map<Name, Int> {
+fn Logs.furthest_ends(self) -> FurthestEnds {
   // Each time ends one of that sensor's own logs, and none of them ends later.
   claim every sensor, time in result {
     any id, log in @files {
@@ -138,18 +141,18 @@ fn Logs.last_times(self) -> Map<Name, Int> {
     if log.index.last_time is some(end) { result.get(id.sensor) is some(time) and end <= time }
   }
 
-  var times = Map<Name, Int>()
+  var ends: FurthestEnds = Map()
   for id, log in @files {
     time = log.index.last_time else continue
-    times[id.sensor] = max(times.get(id.sensor) else time, time)
+    ends[id.sensor] = max(ends.get(id.sensor) else time, time)
   }
 
-  times
+  ends
 }
 
 // Warns once of each log whose time goes back from another's.
-fn Logs.report_setbacks(edit self, sensor: Name, reached: Int) {
-  var rotated = List<LogEnds>(), live: LogEnds? = none, latest = reached
+fn Logs.report_setbacks(edit self, sensor: Name, furthest_end: Time) {
+  var rotated = List<LogEnds>(), live: LogEnds? = none, reached = furthest_end
   for id, log in @files {
     if id.sensor != sensor { continue }
     ends = log.ends() else continue
@@ -158,10 +161,10 @@ fn Logs.report_setbacks(edit self, sensor: Name, reached: Int) {
 
   if @last_live.get(sensor) is some(earlier) {
     rotated.push(earlier)
-    latest = max(latest, earlier.last)
+    reached = max(reached, earlier.last)
   }
 
-  setbacks = log_order.find_setbacks(rotated, live, latest)
+  setbacks = log_order.find_setbacks(rotated, live, reached)
   if live is some(ends) { @last_live[sensor] = ends }
   edit reported = @gone_back.get_or_insert(sensor, Set())
   for Setback { log, from } in setbacks {

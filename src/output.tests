@@ -3,6 +3,7 @@ import unix { FakeProcess }
 import ./clashes
 import ./gaps { Limits }
 import ./markers
+import ./progress
 import ./recipes
 import ./samples { Sample }
 
@@ -11,13 +12,12 @@ with Fs, Disk, FileInfo, FileControl = FakeDisk.new(), Process = FakeProcess.new
 // Cuts the trial "walk", in which each of these sensors has one sample.
 fn walk(sensors: [Name], values: Str) -> Cut {
   given = markers.parse("1 start walk 0\n2 stop walk 9\n3 clock a 0 0\n4 clock b 0 0\n")
-  reached = Map<Name, Int>.of(sensors, sensor => (sensor, 9))
   recipe = recipes.recipe(given, "walk", sensors)
+  inputs = progress.having_reached([("a", 9), ("b", 9)]).judge(recipe)
   sample = Sample { time: 1, values: values.bytes }
   cuts.cut(
     "walk",
-    recipe,
-    reached,
+    inputs,
     Limits { plain: 9 },
     none,
     (_, _, _) => clashes.split([], [sample], _ => true),

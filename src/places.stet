@@ -99,33 +99,3 @@ pub fn Places.update(edit self, outlines: Map<Name, Outlines>) {
     if follow(@sensors.get(sensor), logs) is some(place) { @sensors[sensor] = place }
   }
 }
-
-// Returns the time that each sensor wrote last, where that's sure.
-pub fn Places.latest_times(self) -> Map<Name, Time> {
-  claim every sensor, place in @sensors {
-    if place.is_sure { result.get(sensor) == place.log.last }
-  }
-
-  var times = Map<Name, Time>()
-  for sensor, place in @sensors {
-    if place.is_sure { times[sensor] = place.time() }
-  }
-
-  times
-}
-
-// Returns the times that the sensors have reached. One whose logs give none is at its place.
-pub fn Places.reached(self, logged: Map<Name, Int>) -> Map<Name, Int> {
-  claim every sensor, time in logged { result.get(sensor) == time }
-  claim every sensor, _ in @sensors { result.has(sensor) }
-  claim every sensor, time in result {
-    logged.has(sensor) or (@sensors.get(sensor) is some(place) and place.log.last == time)
-  }
-
-  var times = logged
-  for sensor, place in @sensors {
-    if not times.has(sensor) { times[sensor] = place.time() }
-  }
-
-  times
-}

@@ -86,18 +86,18 @@ fn source(given: Markers, sensor: Name, from: Edge, stop: Time) -> Source {
   }
 }
 
-// `reached` is the time of the sensor's latest sample, on its own clock.
+// Whether a sensor that has reached this time on its own clock has passed the stop.
 pub fn Source.has_passed(self, stop: Time, reached: Int?) -> Bool {
   // Nothing that the sensor goes on to write can come before the stop.
   claim if result {
-    @clock is some(clock) and reached is some(latest) and every later: Time {
-      if later >= latest { clock.game_time(later) >= stop }
+    @clock is some(clock) and reached is some(time) and every later: Time {
+      if later >= time { clock.game_time(later) >= stop }
     }
   }
 
   // One sample at or after the stop is enough.
-  claim every latest: Time {
-    if reached == latest and @clock is some(clock) and clock.game_time(latest) >= stop { result }
+  claim every time: Time {
+    if reached == time and @clock is some(clock) and clock.game_time(time) >= stop { result }
   }
 
   clock = @clock else return false
@@ -110,32 +110,12 @@ pub fn Source.has_passed(self, stop: Time, reached: Int?) -> Bool {
     clocks.edges_agree(clock, time, stop)
   }
 
-  reached is some(latest) and latest >= clock.sensor_time(stop)
+  reached is some(time) and time >= clock.sensor_time(stop)
 }
 
 // Whether this time on the sensor's clock is between the trial's start and its stop.
 pub fn Source.is_during(self, plan: Plan, time: Time?) -> Bool {
   @clock is some(clock) and time is some(own) and plan.start <= clock.game_time(own) < plan.stop
-}
-
-// Returns how far each sensor has got, as far as this trial goes. One whose latest line is during
-// the trial is still writing it, so a later time that it seemed to reach was garbled.
-pub fn Recipe.progress(self, furthest: Map<Name, Int>, latest: Map<Name, Time>) -> Map<Name, Int> {
-  claim every each in @sources {
-    result.get(each.sensor)
-      == if each.is_during(@plan, latest.get(each.sensor)) {
-        none
-      } else {
-        furthest.get(each.sensor)
-      }
-  }
-
-  var times = furthest
-  times.retain((sensor, _) => {
-    not @sources.any(each => each.sensor == sensor and each.is_during(@plan, latest.get(sensor)))
-  })
-
-  times
 }
 
 // Whether the trial or its lead-in has a place for a sample at this time on the sensor's clock.
@@ -153,17 +133,4 @@ fn Recipe.has_place(self, game_time: Int) -> Bool {
       or (@lead_in is some(before) and before.from <= game_time < before.start))
 
   @plan.includes(game_time) or (@lead_in is some(lead_in) and lead_in.includes(game_time))
-}
-
-// Fails unless every sensor has passed the trial's end or been declared absent.
-pub fn Recipe.check_ready(self, reached: Map<Name, Int>) {
-  claim succeeds == every each in @sources {
-    each.is_absent or each.has_passed(@plan.stop, reached.get(each.sensor))
-  }
-
-  lagging = @sources.filter(each => {
-    not each.is_absent and not each.has_passed(@plan.stop, reached.get(each.sensor))
-  })
-
-  if not lagging.is_empty() { fail Wait.lagging(lagging.map(each => each.sensor)) }
 }

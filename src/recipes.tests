@@ -1,10 +1,13 @@
+import ./progress
+
 const walk = "s start walk 10\ne stop walk 20\nw clock wrist 0 1000\n"
 const ankle_clock = "a clock ankle 0 0\n"
 
 // Returns what the trial is waiting for, or "nothing".
-fn waits_for(contents: Str, reached: [(Name, Int)]) -> Text {
-  recipe(markers.parse(contents), "walk", ["ankle", "wrist"])
-      .check_ready(Map.of_pairs(reached)) catch wait {
+fn waits_for(contents: Str, reached: [(Name, Time)]) -> Text {
+  progress.having_reached(reached)
+      .judge(recipe(markers.parse(contents), "walk", ["ankle", "wrist"]))
+      .check_ready() catch wait {
     return wait.reason()
   }
 
@@ -19,7 +22,7 @@ test "a trial waits until every sensor has a sample at or after its stop" {
 }
 
 test "a trial waits for its markers" {
-  reached: List<(Name, Int)> = [("ankle", 5000), ("wrist", 5000)]
+  reached: List<(Name, Time)> = [("ankle", 5000), ("wrist", 5000)]
   expect waits_for("s start walk 10\n", reached) == "a stop marker"
   expect waits_for(walk, reached) == "a clock marker for ankle"
   expect waits_for(walk + ankle_clock + "b clock ankle 15 0\n", reached)

@@ -4,6 +4,7 @@ import ./clashes { Series }
 import ./clocks { SensorClock }
 import ./gaps { Limits }
 import ./plans { Plan }
+import ./progress { Standing }
 import ./recipes { Source, Wait }
 import ./samples { Sample }
 import ./units { Name, Span, Time }
@@ -33,21 +34,15 @@ pub type Track {
 pub fn cut<E>(
   source: Source,
   plan: Plan,
-  reached: Int?,
+  standing: Standing,
   limits: Limits,
   find: fn(Name, Int, Int) -> List<Series> fails E | Wait,
 ) -> (Track, List<u8>) fails E | Wait {
   claim if succeeds { is_track(result.0.note, result.1, source, plan, limits) }
   claim if succeeds { result.0.has_rows_of(result.1, source) }
-  claim if succeeds {
-    (result.0.note.end is :passed(_)) == source.has_passed(plan.stop, reached)
-  }
+  claim if succeeds { is_ending(result.0.note.end, standing) }
 
-  claim if succeeds and result.0.note.end is :passed(time) {
-    reached is some(latest) and time <= latest and source.has_passed(plan.stop, time)
-  }
-
-  var csv = List<u8>(), selected = List<Sample>(), times = List<Int>(), end = Ending.absent
+  var csv = List<u8>(), selected = List<Sample>(), times = List<Int>()
   if source.clock is some(clock) {
     (start, stop) = (clock.sensor_time(plan.start), clock.sensor_time(plan.stop))
     prove every time: Time {
@@ -64,13 +59,12 @@ pub fn cut<E>(
     prove samples.is_selection(selected, all_found, clock, plan)
     csv = samples.to_csv(selected, clock)
     times = samples.game_times(selected, clock)
-    if source.has_passed(plan.stop, reached) { end = :passed(stop) }
   }
 
   max_gap = limits.for_sensor(source.sensor)
   note = SensorNote {
     sensor: source.sensor,
-    end,
+    end: if standing is :passed(stop) { :passed(stop) } else { :absent },
     samples: times.size,
     crc32: crc.crc32(0, csv),
     max_gap: if max_gap == limits.plain { none } else { max_gap },
@@ -78,6 +72,11 @@ pub fn cut<E>(
   }
 
   (Track { note, samples: selected, times }, csv)
+}
+
+// The note says that the sensor passed just if it did, and gives the same time.
+pub spec fn is_ending(end: Ending, standing: Standing) -> Bool {
+  if standing is :passed(stop) { end is :passed(noted) and noted == stop } else { end == :absent }
 }
 
 // The track has just the samples and the game times that are in the sensor's file.
