@@ -34,7 +34,7 @@ pub type LogIndex {
   pub readonly first_sample: Sample? = none,
   // The last sample's time, and not the greatest, so that the next line makes up for a wild one.
   pub readonly last_time: Time? = none,
-  previous_time: Time? = none,
+  next_to_last_time: Time? = none,
   goes_back: Bool = false,
 }
   claim @extents.is_valid()
@@ -123,7 +123,7 @@ fn LogIndex.add_lines(edit self, at: Int, lines: [u8], edit news: News) {
           @goes_back = true
         }
 
-        if @last_time != time { @previous_time = @last_time }
+        if @last_time != time { @next_to_last_time = @last_time }
         @last_time = time
         add_to_runs(edit runs, time)
       }
@@ -187,7 +187,7 @@ spec fn covers(extent: Extent?, time: Int) -> Bool {
 pub fn LogIndex.outline(self) -> Outline? {
   Outline {
     first: try @first_sample?.time,
-    previous: @previous_time,
+    next_to_last: @next_to_last_time,
     last: try @last_time,
     lines: @line_count,
     goes_back: @goes_back,

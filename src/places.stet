@@ -6,10 +6,19 @@ import ./units { Name, Time }
 // What tells a log from the others, whatever it's called or copied to.
 pub data Outline {
   first: Time,
-  previous: Time?,  // the time that came before `last`
+  next_to_last: Time?,  // the last time in the log that differs from `last`
   last: Time,
   lines: Int,
   goes_back: Bool,
+}
+
+pub Outline is Json { next_to_last as "previous" }
+
+// Whether the log could have been finished by this time. A last time that's later doesn't rule that
+// out by itself, since it may be garbled.
+fn Outline.may_end_by(self, time: Time) -> Bool {
+  if @last <= time { return true }
+  @first <= time and (@next_to_last else @first) <= time
 }
 
 // One sensor's logs that have a sample. `live` is NAME.log.
@@ -18,8 +27,9 @@ pub data Outlines { live: Outline? = none, rotated: List<Outline> = [] }
 pub data Place {
   // The sensor's newest log, which ends at its place.
   log: Outline,
-  // The time that it wrote before that. If the last was garbled, good lines follow on from this.
-  previous: Time?,
+  // The time that it wrote before that, in any log. If the last was garbled, good lines follow on
+  // from this.
+  time_before: Time?,
   // The older logs that would pass for newer, as one does that has only a garbled time.
   overtaken: Set<Outline>,
   // It's false while only rotated logs in time order have been seen. Those may be late samples,
@@ -27,19 +37,20 @@ pub data Place {
   is_sure: Bool,
 }
 
+pub Place is Json { time_before as "previous" }
+
 pub data Places { sensors: Map<Name, Place> = Map() }
 
 pub Places is Json { is_saved = true }
 
 pub fn Place.time(self) -> Time { @log.last }
 
-// Whether the sensor wrote this rotated log's end after it was here. The log's last time isn't
-// enough, since that may be garbled.
+// Whether the sensor wrote this rotated log's end after it was here.
 fn Place.is_followed_by(self, log: Outline) -> Bool {
+  if log == @log or @overtaken.has(log) { return false }
   has_grown = log.first == @log.first and log.lines > @log.lines
-  reached = min(max(log.first, log.previous else log.first), log.last)
-  is_older = @previous is some(time) and reached <= time
-  (has_grown or not is_older) and log != @log and not @overtaken.has(log)
+  is_older = @time_before is some(time) and log.may_end_by(time)
+  has_grown or not is_older
 }
 
 // Returns where a sensor is, given where it was and the logs that it has now.
@@ -55,26 +66,22 @@ pub fn follow(earlier: Place?, logs: Outlines) -> Place? {
   }
 
   log = logs.live else newest(logs.rotated, earlier) else return earlier
-  var others = logs.rotated.map(each => each.last)
-  if earlier is some(place) {
-    others.extend([place.time(), place.previous else place.time()])
-  }
-
-  previous = if log.previous is some(time) and time < log.last {
-    log.previous
-  } else {
-    others.filter(time => time < log.last).max()
-  }
-
-  has_gone_back = others.any(time => time > log.last) or logs.rotated.any(each => each.goes_back)
+  others = other_times(logs.rotated, earlier)
   place = Place {
     log,
-    previous,
+    time_before: time_before_end(log, others),
     overtaken: Set(),
-    is_sure: logs.live is not none or has_gone_back or earlier?.is_sure == true,
+    is_sure: logs.live is not none
+      or earlier?.is_sure == true
+      or has_gone_back(log, others, logs.rotated),
   }
 
-  Place { ..place, overtaken: Set.of(logs.rotated.filter(each => place.is_followed_by(each))) }
+  place.overtaking(logs.rotated)
+}
+
+// Returns this place, which none of these logs can then be taken to follow.
+fn Place.overtaking(self, rotated: [Outline]) -> Place {
+  Place { ..self, overtaken: Set.of(rotated.filter(log => @is_followed_by(log))) }
 }
 
 // Names don't give the logs' order, so the newest is taken to be the one that begins latest. A log
@@ -83,6 +90,26 @@ fn newest(rotated: [Outline], earlier: Place?) -> Outline? {
   rotated
     .filter(log => earlier?.is_followed_by(log) else true)
     .max_by(log => (min(log.first, log.last), log.lines, -log.last))
+}
+
+// The times that end the rotated logs, and the last two that the sensor was seen to write.
+fn other_times(rotated: [Outline], earlier: Place?) -> List<Time> {
+  var times = rotated.map(log => log.last)
+  if earlier is some(place) {
+    times.extend([place.time(), place.time_before else place.time()])
+  }
+
+  times
+}
+
+// The newest log's own time counts, unless it has just one, or ends by going back.
+fn time_before_end(log: Outline, others: [Time]) -> Time? {
+  if log.next_to_last is some(time) and time < log.last { return time }
+  others.filter(time => time < log.last).max()
+}
+
+fn has_gone_back(log: Outline, others: [Time], rotated: [Outline]) -> Bool {
+  others.any(time => time > log.last) or rotated.any(each => each.goes_back)
 }
 
 // Once a sensor's logs have been read, renaming, copying or deleting any of them leaves its place

@@ -1,7 +1,13 @@
 fn outline(times: [Time]) -> Outline? {
   last = try times.last()
-  previous = times.last_where(time => time != last)
-  Outline { first: times[0], previous, last, lines: times.size, goes_back: not times.is_sorted() }
+  next_to_last = times.last_where(time => time != last)
+  Outline {
+    first: times[0],
+    next_to_last,
+    last,
+    lines: times.size,
+    goes_back: not times.is_sorted(),
+  }
 }
 
 fn look(earlier: Place?, rotated: [List<Time>], live: [Time] = []) -> Place? {

@@ -7,9 +7,9 @@ pub fn having_reached(ends: [(Name, Time)]) -> Progress {
 }
 
 fn w_at(time: Time, is_sure: Bool = true) -> Places {
-  log = Outline { first: time, previous: none, last: time, lines: 1, goes_back: false }
+  log = Outline { first: time, next_to_last: none, last: time, lines: 1, goes_back: false }
   Places {
-    sensors: Map.of_pairs([("w", Place { log, previous: none, overtaken: Set(), is_sure })]),
+    sensors: Map.of_pairs([("w", Place { log, time_before: none, overtaken: Set(), is_sure })]),
   }
 }
 
