@@ -12,8 +12,34 @@ import server/scenarios {
 import ./cuts
 import ./model { Absence, Folder, Kind, Reading, Sensor, Session, Slot, Stream, Trial }
 
-const watching = "in out --sensor wrist --sensor ankle --max-gap 10us"
-const once = "{watching} --once"
+// Runs the scene on an empty machine that has the program.
+fn on_machine(scene: fn()) { scenarios.run(main, autostart: false, scene) }
+
+// The options that name each session's sensors.
+const limbs = "--sensor wrist --sensor ankle --max-gap 10us"
+const just_w = "--sensor w"
+const w_and_h = "--sensor w --sensor h"
+
+// Writes these files in the session's folder, and runs once.
+fn cut(sensors: Str, options: Str = "", files: [(Str, Str)] = []) -> CommandResult {
+  for (name, contents) in files { write_file("in/{name}", contents) }
+  run_command("in out {sensors} --once {options}")
+}
+
+fn start_watching(sensors: Str, options: Str = "") -> HostProcess {
+  start_command("in out {sensors} {options}")
+}
+
+fn without_warnings(result: CommandResult) -> CommandResult {
+  CommandResult { ..result, stderr: "" }
+}
+
+// The files in the trial's folder, by name. It's empty if there's no folder.
+fn files_of(trial: Str, apart_from: Str = "") -> Map<Text, Text> {
+  if not io.exists("out/trials/{trial}") { return Map() }
+  names = io.list_names("out/trials/{trial}").filter(name => name != apart_from)
+  Map.of(names, name => (name, io.read_text("out/trials/{trial}/{name}")))
+}
 
 // The ankle's clock is the game's, and the wrist's is 1000 ahead.
 const two_trials = """
@@ -36,7 +62,7 @@ fn log(from: Int, through: Int) -> Text {
 }
 
 fn in_session(scene: fn()) {
-  scenarios.run(main, autostart: false, () => {
+  on_machine(() => {
     write_file("in/markers.txt", two_trials)
     write_file("in/ankle.log", log(0, 70))
     write_file("in/wrist.log", log(1000, 1070))
@@ -51,7 +77,7 @@ fn append(name: Str, lines: Str) {
 fn note_of(trial: Str) -> Text? { read_file("out/trials/{trial}/note.json") }
 
 fn expect_once(exit_code: Int, stdout: Str, stderr: Str = "") {
-  expect run_command(once) == CommandResult { exit_code, stdout, stderr }
+  expect cut(limbs) == CommandResult { exit_code, stdout, stderr }
 }
 
 test "each trial gets a folder of aligned samples and a note" with scenarios {
@@ -80,7 +106,7 @@ test "a lagging sensor holds a trial until it's declared absent, and may still c
 
 test "a correction rebuilds only the trials that it affects" with scenarios {
   in_session(() => {
-    _ = run_command(once)
+    _ = cut(limbs)
     append("markers.txt", "m3 resume walk 31\n")
     expect_once(0, "walk: cut, complete\nrun: unchanged, complete\n")
     expect read_file("out/trials/walk/ankle.csv") == "10,10,v\n"
@@ -93,7 +119,7 @@ test "a correction rebuilds only the trials that it affects" with scenarios {
 
 test "a stop that's moved past a lagging sensor withdraws the trial" with scenarios {
   in_session(() => {
-    _ = run_command(once)
+    _ = cut(limbs)
     append("markers.txt", "m6 stop run 80\n")
     append("ankle.log", log(80, 80))
     withdrawn = "run: moved to outdated/\nrun: waiting for wrist to pass its end\n"
@@ -107,7 +133,7 @@ test "a stop that's moved past a lagging sensor withdraws the trial" with scenar
 
 test "a retracted trial is withdrawn, and one that no marker names is left alone" with scenarios {
   in_session(() => {
-    _ = run_command(once)
+    _ = cut(limbs)
     write_file("in/markers.txt", "m5 start run 50\nm5 retract\n")
     remove_file("out/session.txt")
     expect_once(0, "run: moved to outdated/\nrun: retracted\n")
@@ -123,7 +149,7 @@ test "a damaged marker or a trial that can't be saved doesn't stop the others" w
     append("markers.txt", "m7 pause run 55\n")
     io.remove_tree("out/trials/walk") catch _ { panic("it's there") }
     write_file("out/trials/walk", "in the way")
-    result = run_command(once)
+    result = cut(limbs)
     expect result.exit_code == 1 and result.stdout == "run: cut, complete\n"
     expect result.stderr.starts_with("trialcut: walk: can't be cut: ")
   })
@@ -146,13 +172,13 @@ test "a clock that goes back in a new log gets a warning, and its samples go whe
 test "a torn line doesn't let a lagging sensor's short trial be complete" with scenarios {
   in_session(() => {
     write_file("in/ankle.log", "{log(0, 30)}3{log(40, 40)}")
-    _ = run_command(once)
+    _ = cut(limbs)
     append("ankle.log", log(50, 60))
-    result = run_command(once)
+    result = cut(limbs)
     expect note_of("run") is none
     expect result.exit_code == 3 and result.stdout.ends_with("waiting for ankle to pass its end\n")
     append("ankle.log", "65,v\n70,v\n")
-    expect run_command(once).stdout == "walk: unchanged, complete\nrun: cut, complete\n"
+    expect cut(limbs).stdout == "walk: unchanged, complete\nrun: cut, complete\n"
   })
 }
 
@@ -162,13 +188,13 @@ fn delete_logs() {
 
 test "deleting the logs changes no trial, and a correction still finds its samples" with scenarios {
   in_session(() => {
-    _ = run_command(once)
+    _ = cut(limbs)
     delete_logs()
     expect_once(0, "walk: unchanged, complete\nrun: unchanged, complete\n")
 
     // The trial goes by way of outdated/, and its new start is before the samples that are left.
     append("markers.txt", "m1 retract\n")
-    expect run_command(once).exit_code == 3 and note_of("walk") is none
+    expect cut(limbs).exit_code == 3 and note_of("walk") is none
     append("markers.txt", "m1 start walk -5\n")
     expect_once(0, "walk: cut, incomplete\nrun: unchanged, complete\n")
     expect read_file("out/trials/walk/wrist.csv") == "10,1010,v\n30,1030,v\n"
@@ -178,7 +204,7 @@ test "deleting the logs changes no trial, and a correction still finds its sampl
 test "a resume that comes after its pause gets back the samples whose logs are gone"
     with scenarios {
   in_session(() => {
-    _ = run_command(once)
+    _ = cut(limbs)
     delete_logs()
     append("markers.txt", "m7 pause run 52\n")
     expect_once(0, "walk: unchanged, complete\nrun: cut, complete\n")
@@ -204,13 +230,13 @@ test "with the logs gone, taking back any two mistakes restores the trials" with
 
   made = [each(mistakes), each(mistakes)]
   in_session(() => {
-    _ = run_command(once)
+    _ = cut(limbs)
     original = (files_of("walk"), files_of("run"))
     write_file("in/ankle.log", log(500, 500))
     write_file("in/wrist.log", log(1500, 1500))
     for lines in [made[0], made[1], two_trials] {
       append("markers.txt", "{lines}\n")
-      expect run_command(once).stderr == ""
+      expect cut(limbs).stderr == ""
     }
 
     expect (files_of("walk"), files_of("run")) == original
@@ -219,7 +245,7 @@ test "with the logs gone, taking back any two mistakes restores the trials" with
 
 // Leaves the run with no samples. The ankle's at 50 is the only one that no log has.
 fn make_a_spare() {
-  _ = run_command(once)
+  _ = cut(limbs)
   write_file("in/ankle.log", log(60, 70))
   append("markers.txt", "m7 pause run 50\n")
   expect_once(0, "walk: unchanged, complete\nrun: cut, complete\n")
@@ -231,7 +257,7 @@ test "a sample is kept as a spare if no log has it, until the trial takes it bac
     expect read_file("out/trials/run/ankle.spare") == "# crc32 4147097760\n50,v\n"
     expect read_file("out/trials/run/wrist.spare") is none
     expect_once(0, "walk: unchanged, complete\nrun: unchanged, complete\n")
-    refused = run_command("in out --sensor wrist --once")
+    refused = cut("--sensor wrist")
     expect refused.stderr.contains("run: can't be cut: it has samples from ankle")
     append("markers.txt", "m7 retract\n")
     expect_once(0, "walk: unchanged, complete\nrun: cut, complete\n")
@@ -243,13 +269,13 @@ test "a trial whose spares have been edited is set aside" with scenarios {
   in_session(() => {
     make_a_spare()
     io.append_lines("out/trials/run/ankle.spare", "55,invented\n")
-    expect run_command(once).stderr.contains("moved to damaged/run.1")
+    expect cut(limbs).stderr.contains("moved to damaged/run.1")
   })
 }
 
 test "late samples join those whose logs are gone" with scenarios {
   in_session(() => {
-    _ = run_command(once)
+    _ = cut(limbs)
     delete_logs()
     write_file("in/ankle.log.7", "55,late\n")
     expect_once(0, "walk: unchanged, complete\nrun: cut, complete\n")
@@ -259,12 +285,12 @@ test "late samples join those whose logs are gone" with scenarios {
 
 test "a sensor's samples aren't dropped for want of its name or its clock" with scenarios {
   in_session(() => {
-    _ = run_command(once)
-    refused = run_command("in out --sensor wrist --once")
+    _ = cut(limbs)
+    refused = cut("--sensor wrist")
     expect refused.exit_code == 1 and refused.stderr.contains("ankle, which no --sensor names")
     expect read_file("out/trials/walk/ankle.csv") == "10,10,v\n30,30,v\n"
     append("markers.txt", "c1 absent ankle 0\n")
-    expect run_command(once).stdout.contains("walk: waiting for a clock marker for ankle")
+    expect cut(limbs).stdout.contains("walk: waiting for a clock marker for ankle")
     expect read_file("out/outdated/walk/ankle.csv") == "10,10,v\n30,30,v\n"
   })
 }
@@ -272,8 +298,8 @@ test "a sensor's samples aren't dropped for want of its name or its clock" with 
 test "a sensor can be left out only of the trials that have none of its samples" with scenarios {
   in_session(() => {
     write_file("in/ankle.log", "10,v\n70,v\n")
-    _ = run_command(once)
-    result = run_command("in out --sensor wrist --max-gap 10us --once")
+    _ = cut(limbs)
+    result = cut("--sensor wrist", "--max-gap 10us")
     expect result.exit_code == 1 and result.stdout == "run: cut, complete\n"
     expect read_file("out/trials/walk/ankle.csv") == "10,10,v\n"
     expect read_file("out/trials/run/ankle.csv") is none
@@ -282,7 +308,7 @@ test "a sensor can be left out only of the trials that have none of its samples"
 
 test "a sensor that's named later is added to the trials" with scenarios {
   in_session(() => {
-    expect run_command("in out --sensor wrist --max-gap 10us --once").exit_code == 0
+    expect cut("--sensor wrist", "--max-gap 10us").exit_code == 0
     expect_once(0, "walk: cut, complete\nrun: cut, complete\n")
     expect read_file("out/trials/walk/ankle.csv") == "10,10,v\n30,30,v\n"
   })
@@ -290,7 +316,7 @@ test "a sensor that's named later is added to the trials" with scenarios {
 
 test "a trial that someone has edited is set aside, and cut again from the logs" with scenarios {
   in_session(() => {
-    _ = run_command(once)
+    _ = cut(limbs)
     name = each("ankle.csv", "note.json")
     for number in 1..=2 {
       write_file("out/trials/run/{name}", "55,55,invented\n")
@@ -305,10 +331,10 @@ test "a trial that someone has edited is set aside, and cut again from the logs"
 
 test "one session's trials aren't mixed with another's" with scenarios {
   in_session(() => {
-    _ = run_command(once)
-    expect run_command(once.replace("in out", "./in/ out")).exit_code == 0
+    _ = cut(limbs)
+    expect run_command("./in/ out {limbs} --once").exit_code == 0
     io.rename("in", "other")
-    other = once.replace("in out", "other out")
+    other = "other out {limbs} --once"
     refused = run_command(other)
     expect refused.exit_code == 1 and refused.stderr.contains("is another session's")
     remove_file("out/session.txt")
@@ -324,15 +350,9 @@ const first_rows = "100,100,a\n120,120,a\n140,140,a\n160,160,a\n180,180,a\n"
 const t_is_cut = CommandResult { exit_code: 0, stdout: "t: cut, complete\n" }
 const t_clashes = "t: waiting for the samples from w to agree\n"
 
-// Writes these files in the session's folder, and runs once.
-fn cut_with(files: [(Str, Str)]) -> CommandResult {
-  for (name, contents) in files { write_file("in/{name}", contents) }
-  run_command("in out --sensor w --once")
-}
-
 fn after_first_run(scene: fn()) {
-  scenarios.run(main, autostart: false, () => {
-    expect cut_with([("markers.txt", one_trial), ("w.log", first_run)]) == t_is_cut
+  on_machine(() => {
+    expect cut(just_w, files: [("markers.txt", one_trial), ("w.log", first_run)]) == t_is_cut
     expect read_file("out/trials/t/w.csv") == first_rows
     scene()
   })
@@ -341,18 +361,18 @@ fn after_first_run(scene: fn()) {
 test "a restarted clock holds up a finished trial until its log is taken away" with scenarios {
   after_first_run(() => {
     note = note_of("t")
-    expect cut_with([("w.log", "5,b\n25,b\n45,b\n65,b\n85,b\n{second_run}")])
-      == CommandResult { exit_code: 3, stdout: "t: moved to outdated/\n{t_clashes}" }
+    expect cut(just_w, files: [("w.log", "5,b\n25,b\n45,b\n65,b\n85,b\n{second_run}")])
+      == printed("t: moved to outdated/\n{t_clashes}", exit_code: 3)
     expect read_file("out/outdated/t/w.csv") == first_rows
     expect read_file("out/outdated/t/note.json") == note and note_of("t") is none
-    expect cut_with([("w.log", "220,a\n")]) == t_is_cut
+    expect cut(just_w, files: [("w.log", "220,a\n")]) == t_is_cut
     expect read_file("out/trials/t/w.csv") == first_rows
   })
 }
 
 test "two runs in one log hold up only the trial that has both" with scenarios {
-  scenarios.run(main, autostart: false, () => {
-    result = cut_with([
+  on_machine(() => {
+    result = cut(just_w, files: [
       ("markers.txt", "{one_trial}d start u 0\ne stop u 100\n"),
       ("w.log", "0,a\n20,a\n40,a\n60,a\n80,a\n{first_run}{second_run}"),
     ])
@@ -362,8 +382,8 @@ test "two runs in one log hold up only the trial that has both" with scenarios {
 }
 
 test "a rotation, a copy and a stray line are no clash" with scenarios {
-  scenarios.run(main, autostart: false, () => {
-    result = cut_with([
+  on_machine(() => {
+    result = cut(just_w, files: [
       ("markers.txt", one_trial),
       ("w.log.3", "100,a\n110,a\n120,a\n120,b\n"),
       ("w.log.2", "100,a\n110,a\n"),
@@ -376,22 +396,22 @@ test "a rotation, a copy and a stray line are no clash" with scenarios {
 }
 
 test "a clash comes after a lagging sensor, and outlasts its being declared absent" with scenarios {
-  scenarios.run(main, autostart: false, () => {
-    lagging = cut_with([
+  on_machine(() => {
+    lagging = cut(just_w, files: [
       ("markers.txt", one_trial),
       ("w.log.1", "100,a\n120,a\n140,a\n"),
       ("w.log", "100,b\n120,b\n140,b\n"),
     ])
 
     expect lagging.stdout == "t: waiting for w to pass its end\n"
-    absent = cut_with([("markers.txt", "{one_trial}x absent w 0\n")])
+    absent = cut(just_w, files: [("markers.txt", "{one_trial}x absent w 0\n")])
     expect absent.exit_code == 3 and absent.stdout == t_clashes
   })
 }
 
 test "a new session at the old path is refused, and added markers aren't" with scenarios {
   after_first_run(() => {
-    refused = cut_with([
+    refused = cut(just_w, files: [
       ("markers.txt", "c clock w 0 0\na start t 300\nb stop t 400\n"),
       ("w.log", "300,c\n320,c\n340,c\n360,c\n380,c\n400,c\n"),
     ])
@@ -400,7 +420,7 @@ test "a new session at the old path is refused, and added markers aren't" with s
       and refused.stdout == ""
       and refused.stderr.contains("markers.txt")
     expect read_file("out/trials/t/w.csv") == first_rows
-    expect cut_with([("markers.txt", "{one_trial}b stop t 160\n"), ("w.log", "220,a\n")])
+    expect cut(just_w, files: [("markers.txt", "{one_trial}b stop t 160\n"), ("w.log", "220,a\n")])
       == t_is_cut
     expect read_file("out/trials/t/w.csv") == "100,100,a\n120,120,a\n140,140,a\n"
   })
@@ -421,7 +441,7 @@ test "a wrong command line is refused" with scenarios {
 test "a --max-gap of any size is either refused or in the note" with scenarios {
   micros = (1 << each(1..=62)) + each(0, 1)
   in_session(() => {
-    result = run_command("in out --sensor ankle --max-gap {micros}us --once")
+    result = cut("--sensor ankle", "--max-gap {micros}us")
     if micros <= 1 << 56 {
       expect result.exit_code == 0
       expect note_of("run") is some(note) and note.contains("\"max_gap\": {micros},")
@@ -431,12 +451,7 @@ test "a --max-gap of any size is either refused or in the note" with scenarios {
   })
 }
 
-// Runs once, for the sensors w and h.
-fn cut_both(options: Str) -> CommandResult {
-  run_command("in out --sensor w --sensor h --once {options}")
-}
-
-fn printed(stdout: Str) -> CommandResult { CommandResult { exit_code: 0, stdout } }
+fn printed(stdout: Str, exit_code: Int = 0) -> CommandResult { CommandResult { exit_code, stdout } }
 
 fn own_limits(trial: Str) -> List<Size?> {
   note = json.decode_saved<cuts.Note>(note_of(trial) else panic("{trial} has no note"))
@@ -444,18 +459,18 @@ fn own_limits(trial: Str) -> List<Size?> {
 }
 
 test "a sensor can have its own gap limit, which is in the note if it differs" with scenarios {
-  scenarios.run(main, autostart: false, () => {
+  on_machine(() => {
     write_file("in/markers.txt", "c clock w 0 0\nd clock h 0 0\na start t 0\nb stop t 100\n")
     append("markers.txt", "e start u 100\nf stop u 200\n")
     write_file("in/w.log", "0,a\n20,a\n40,a\n60,a\n80,a\n100,a\n120,a\n180,a\n200,a\n")
     write_file("in/h.log", "0,60\n90,61\n180,62\n270,63\n")
-    expect cut_both("--max-gap 20us --max-gap h=90us")
+    expect cut(w_and_h, "--max-gap 20us --max-gap h=90us")
       == printed("t: cut, complete\nu: cut, incomplete\n")
     expect own_limits("t") == [90, none]
-    expect cut_both("--max-gap 1s --max-gap h=0.09ms --max-gap w=20us --max-gap 20us")
+    expect cut(w_and_h, "--max-gap 1s --max-gap h=0.09ms --max-gap w=20us --max-gap 20us")
       == printed("t: unchanged, complete\nu: unchanged, incomplete\n")
-    expect cut_both("--max-gap h=89us") == printed("t: cut, incomplete\nu: cut, complete\n")
-    expect cut_both("--max-gap h=100ms") == printed("t: cut, complete\nu: cut, complete\n")
+    expect cut(w_and_h, "--max-gap h=89us") == printed("t: cut, incomplete\nu: cut, complete\n")
+    expect cut(w_and_h, "--max-gap h=100ms") == printed("t: cut, complete\nu: cut, complete\n")
     expect note_of("t")?.count("max_gap") == 1
   })
 }
@@ -473,7 +488,7 @@ test "a bad gap limit is refused before OUT is made" with scenarios {
   )
 
   in_session(() => {
-    result = cut_both("--max-gap {limits}")
+    result = cut(w_and_h, "--max-gap {limits}")
     expect result.exit_code == 2 and result.stdout == "" and result.stderr.contains(complaint)
     expect not io.exists("out")
   })
@@ -489,13 +504,14 @@ const two_rates: List<(Text, Text)> = [
 ]
 
 fn with_two_rates(scene: fn()) {
-  scenarios.run(main, autostart: false, () => {
+  on_machine(() => {
     for (name, contents) in two_rates { write_file("in/{name}", contents) }
     scene()
   })
 }
 
-const table_path = "out/trials/t/t.joined.csv"
+const table_file = "t.joined.csv"
+const table_path = "out/trials/t/{table_file}"
 const t_is_unchanged = CommandResult { exit_code: 0, stdout: "t: unchanged, complete\n" }
 
 const full_table = """
@@ -507,30 +523,24 @@ const full_table = """
 
   """
 
-// All the files in t's folder, apart from its table.
-fn other_files() -> List<(Text, Text?)> {
-  names = io.list_names("out/trials/t").filter(name => name != "t.joined.csv")
-  names.map(name => (name, read_file("out/trials/t/{name}")))
-}
-
 test "--join adds a table and changes no other file, even if the logs are gone" with scenarios {
   with_two_rates(() => {
-    expect cut_both("") == t_is_cut and read_file(table_path) is none
-    original = other_files()
+    expect cut(w_and_h) == t_is_cut and read_file(table_path) is none
+    original = files_of("t", apart_from: table_file)
     if each(false, true) {
       for name in ["w", "h"] { remove_file("in/{name}.log") }
     }
 
-    expect cut_both("--join 20us") == t_is_cut
-    expect read_file(table_path) == full_table and other_files() == original
-    expect cut_both("--join 20us") == t_is_unchanged
+    expect cut(w_and_h, "--join 20us") == t_is_cut
+    expect read_file(table_path) == full_table and files_of("t", apart_from: table_file) == original
+    expect cut(w_and_h, "--join 20us") == t_is_unchanged
 
     // Both of these have just the row for the start.
-    expect cut_both("--join 50us") == t_is_cut
-    expect cut_both("--join 99999999h") == t_is_unchanged
+    expect cut(w_and_h, "--join 50us") == t_is_cut
+    expect cut(w_and_h, "--join 99999999h") == t_is_unchanged
 
-    expect cut_both("") == t_is_cut
-    expect read_file(table_path) is none and other_files() == original
+    expect cut(w_and_h) == t_is_cut
+    expect read_file(table_path) is none and files_of("t", apart_from: table_file) == original
   })
 }
 
@@ -539,8 +549,8 @@ test "a new table leaves the spares as they are, even once a log has them again"
     make_a_spare()
     spare = read_file("out/trials/run/ankle.spare")
     if each(false, true) { write_file("in/ankle.log.1", log(50, 50)) }
-    for command in ["{once} --join 5us", once] {
-      expect run_command(command) == printed("walk: cut, complete\nrun: cut, complete\n")
+    for option in ["--join 5us", ""] {
+      expect cut(limbs, option) == printed("walk: cut, complete\nrun: cut, complete\n")
       expect read_file("out/trials/run/ankle.spare") == spare
     }
   })
@@ -550,7 +560,7 @@ type TableEdit = overwrite | change_byte | add_row | cut_short | remove | make_f
 
 test "an edited or missing table is made again, and isn't damage" with scenarios {
   with_two_rates(() => {
-    _ = cut_both("--join 20us")
+    _ = cut(w_and_h, "--join 20us")
     remove_file(table_path)
     match each(TableEdit.all) {
       :overwrite => write_file(table_path, "edited\n")
@@ -561,7 +571,7 @@ test "an edited or missing table is made again, and isn't damage" with scenarios
       :make_folder => write_file("{table_path}/inside", "")
     }
 
-    expect cut_both("--join 20us") == t_is_cut
+    expect cut(w_and_h, "--join 20us") == t_is_cut
     expect read_file(table_path) == full_table and not io.exists("out/damaged")
   })
 }
@@ -569,7 +579,7 @@ test "an edited or missing table is made again, and isn't damage" with scenarios
 test "a step has to be a positive whole number of microseconds" with scenarios {
   step = each("0s", "-1ms", "1.5us", "999ns", "20", "soon", "", "9999999999h")
   with_two_rates(() => {
-    expect cut_both("--join={step}").exit_code == 2 and not io.exists("out")
+    expect cut(w_and_h, "--join={step}").exit_code == 2 and not io.exists("out")
   })
 }
 
@@ -577,7 +587,7 @@ test "the table has named columns, leaves a gap empty, and follows the options" 
   joined = "--max-gap h=60us --join 20us --columns w=x,y"
   named = full_table.replace("w.1,w.2", "w.x,w.y")
   with_two_rates(() => {
-    expect cut_both("--max-gap 25us {joined}") == printed("t: cut, incomplete\n")
+    expect cut(w_and_h, "--max-gap 25us {joined}") == printed("t: cut, incomplete\n")
     expect read_file(table_path) == """
       time,h.time,h.1,w.time,w.x,w.y
       100,149,60,104,1,2
@@ -592,17 +602,18 @@ test "the table has named columns, leaves a gap empty, and follows the options" 
     reordered = "--columns w=x,y --join 20us --max-gap h=60us --max-gap w=25us --max-gap 25us"
     expect run_command("in out {reordered} --sensor h --sensor w --once")
       == printed("t: unchanged, incomplete\n")
-    expect cut_both("--max-gap 26us {joined}") == t_is_cut and read_file(table_path) == named
+    expect cut(w_and_h, "--max-gap 26us {joined}") == t_is_cut and read_file(table_path) == named
     write_file(table_path, "edited\n")
-    expect cut_both("--max-gap 26us {joined}") == t_is_cut and read_file(table_path) == named
-    expect cut_both("--max-gap 26us --max-gap h=60us") == t_is_cut and read_file(table_path) is none
+    expect cut(w_and_h, "--max-gap 26us {joined}") == t_is_cut and read_file(table_path) == named
+    expect cut(w_and_h, "--max-gap 26us --max-gap h=60us") == t_is_cut
+      and read_file(table_path) is none
   })
 }
 
 test "values past the named ones are numbered, and named columns need no samples" with scenarios {
   with_two_rates(() => {
     append("markers.txt", "x absent y 0\ny absent z 0\n")
-    _ = cut_both("--sensor y --sensor z --join 1s --columns w=x --columns z=a,A,Time,b-_1")
+    _ = cut(w_and_h, "--sensor y --sensor z --join 1s --columns w=x --columns z=a,A,Time,b-_1")
     expect read_file(table_path) == """
       time,h.time,h.1,w.time,w.x,w.2,y.time,z.time,z.a,z.A,z.Time,z.b-_1
       100,149,60,104,1,2,,,,,,
@@ -622,20 +633,18 @@ test "bad columns are refused before OUT is made" with scenarios {
   )
 
   with_two_rates(() => {
-    result = cut_both("--columns {columns}")
+    result = cut(w_and_h, "--columns {columns}")
     expect result.exit_code == 2 and result.stderr.contains(complaint) and not io.exists("out")
   })
 }
 
 test "a table with too many cells fails its trial, and no other" with scenarios {
-  scenarios.run(main, autostart: false, () => {
+  on_machine(() => {
     write_file("in/markers.txt", "c clock w 0 0\na start t 100\nb stop t 900000000000000000\n")
     write_file("in/w.log", "0,a\n50,b\n100,c\n")
-    command = "in out --sensor w --join 20us --once"
-    expect run_command(command)
-      == CommandResult { exit_code: 3, stdout: "t: waiting for w to pass its end\n" }
+    expect cut(just_w, "--join 20us") == printed("t: waiting for w to pass its end\n", exit_code: 3)
     append("markers.txt", "x absent w 1000\ne start u 0\nf stop u 100\n")
-    result = run_command(command)
+    result = cut(just_w, "--join 20us")
     expect result.exit_code == 1 and result.stdout == "u: cut, complete\n"
     expect result.stderr.starts_with("trialcut: t: can't be cut")
       and result.stderr.contains("cells")
@@ -644,11 +653,11 @@ test "a table with too many cells fails its trial, and no other" with scenarios 
 
 test "a trial whose table grows too large keeps its old folder" with scenarios {
   with_two_rates(() => {
-    _ = cut_both("--join 20us")
-    original = other_files()
+    _ = cut(w_and_h, "--join 20us")
+    original = files_of("t", apart_from: table_file)
     append("markers.txt", "a start t -999999999999999999\n")
-    expect cut_both("--join 1us").exit_code == 1
-    expect read_file(table_path) == full_table and other_files() == original
+    expect cut(w_and_h, "--join 1us").exit_code == 1
+    expect read_file(table_path) == full_table and files_of("t", apart_from: table_file) == original
   })
 }
 
@@ -662,7 +671,7 @@ fn expect_after(watcher: HostProcess, printed: Str, change: fn() fails io.Error)
 }
 
 fn start_watcher() -> HostProcess {
-  watcher = start_command(watching)
+  watcher = start_watching(limbs)
   wait(1s)
   expect watcher.stdout() == "walk: cut, complete\nrun: cut, complete\n"
   watcher
@@ -714,7 +723,7 @@ test "wherever a wild time comes, no trial is complete while its sensor is still
   in_session(() => {
     write_file("in/ankle.log", "")
     if is_absent { append("markers.txt", "a1 absent ankle 0\n") }
-    _watcher = start_command(watching)
+    _watcher = start_watching(limbs)
     for time in 0..=70 by 5 {
       if time == wild_before {
         append("ankle.log", "9999,v\n")
@@ -802,7 +811,7 @@ test "the watcher doesn't keep reading a trial with a clash, but sees its folder
 
 test "the watcher reports too many cells once, and waits for the trial to change" with scenarios {
   with_two_rates(() => {
-    watcher = start_command("in out --sensor w --sensor h --join 20us")
+    watcher = start_watching(w_and_h, "--join 20us")
     expect_after(watcher, t_is_cut.stdout, () => wait(1s))
     note = note_of("t") else panic("it was just cut")
     expect_after(watcher, "", () => append("markers.txt", "a start t -9000000000\n"))
@@ -887,7 +896,7 @@ test "the watcher can start before the markers, and waits out a log that it can'
     with scenarios {
   in_session(() => {
     remove_file("in/markers.txt")
-    watcher = start_command(watching)
+    watcher = start_watching(limbs)
     expect_after(watcher, "", () => wait(1s))
     expect_after(watcher, "", () => {
       write_file("in/wrist.log.1", "1015,v\n")
@@ -908,7 +917,7 @@ test "the watcher can start before the markers, and waits out a log that it can'
 test "a second watcher is refused, and the first stops if the session goes away" with scenarios {
   in_session(() => {
     watcher = start_watcher()
-    refused = run_command(once)
+    refused = cut(limbs)
     expect refused.exit_code == 1 and refused.stderr.contains("another trialcut is using")
     io.rename("in", "elsewhere") catch e { panic("can't move the session: {e}") }
     expect watcher.wait_for_exit(5s) == 1 and watcher.stderr().contains("removed or moved")
@@ -918,7 +927,7 @@ test "a second watcher is refused, and the first stops if the session goes away"
 
 // The first session is day/in. The next has the same trials, and other values.
 fn in_two_sessions(scene: fn()) {
-  scenarios.run(main, autostart: false, () => {
+  on_machine(() => {
     write_file("day/in/markers.txt", two_trials)
     write_file("day/in/ankle.log", log(0, 70))
     write_file("next/in/markers.txt", two_trials.replace("stop run 70", "stop run 55"))
@@ -957,7 +966,7 @@ test "a session that's replaced between any two file operations is never mixed w
     )
 
     if operation == 280 { expect swapped is none }  // So no operation was left out.
-    (walk, run) = (files_of("walk")[1], files_of("run")[1])
+    (walk, run) = (read_file("out/trials/walk/ankle.csv"), read_file("out/trials/run/ankle.csv"))
     if result.exit_code != 0 {
       expect result.exit_code == 1 and result.stderr.contains("removed or moved")
       expect run is none and (walk is none or walk == "10,10,v\n30,30,v\n")
@@ -989,7 +998,7 @@ test "an edit to the markers is refused just if it's in the whole lines, and OUT
   text = whole + unfinished
   at = if how is :remove_file { 0 } else { each(0..text.size) }
   after_first_run(() => {
-    watcher = start_command("in out --sensor w")
+    watcher = start_watching(just_w)
     wait(1s)
     append("markers.txt", text[one_trial.size..])
     wait(1s)
@@ -1008,7 +1017,7 @@ test "an edit to the markers is refused just if it's in the whole lines, and OUT
     }
 
     if is_watching { watcher.signal(:cont) }
-    next = if is_watching { watcher } else { start_command("in out --sensor w") }
+    next = if is_watching { watcher } else { start_watching(just_w) }
     wait(3s)
     if at < whole.size {
       expect next.stderr() == markers_refusal and next.wait_for_exit(1s) == 1
@@ -1025,15 +1034,15 @@ test "a refusal leaves even a killed run's draft, and removing session.txt accep
   operation = each(1..=240)
   after_first_run(() => {
     append("markers.txt", "b stop t 160\n")
-    (_, killed) = sim.pause_at_file_operation(operation, 1m, () => cut_with([]), id => sim.kill(id))
+    (_, killed) = sim.pause_at_file_operation(operation, 1m, () => cut(just_w), id => sim.kill(id))
     if operation == 240 { expect killed is none }  // So no operation was left out.
     before = output_state()
-    expect cut_with([("markers.txt", one_trial.replace("200", "140"))])
+    expect cut(just_w, files: [("markers.txt", one_trial.replace("200", "140"))])
       == CommandResult { exit_code: 1, stderr: markers_refusal }
     expect output_state() == before
     remove_file("out/session.txt")
-    expect cut_with([]) == t_is_cut and io.list_names("out/trials") == ["t"]
-    expect cut_with([("markers.txt", one_trial)]).stderr == markers_refusal
+    expect cut(just_w) == t_is_cut and io.list_names("out/trials") == ["t"]
+    expect cut(just_w, files: [("markers.txt", one_trial)]).stderr == markers_refusal
   })
 }
 
@@ -1041,8 +1050,8 @@ test "an OUT that only has its session's path opens, and remembers from then on"
   after_first_run(() => {
     saved = read_file("out/session.txt") else panic("it was just made")
     write_file("out/session.txt", "{saved.cut('\n').0}\n")
-    expect cut_with([]) == CommandResult { exit_code: 0, stdout: "t: unchanged, complete\n" }
-    expect cut_with([("markers.txt", "")]).stderr == markers_refusal
+    expect cut(just_w) == t_is_unchanged
+    expect cut(just_w, files: [("markers.txt", "")]).stderr == markers_refusal
   })
 }
 
@@ -1091,13 +1100,13 @@ test "whatever fails, OUT remembers the markers that it has used, and refuses no
     corrected = "{one_trial}b stop t 160\n"
     write_file("in/markers.txt", corrected)
     io.sync_tree("in")
-    is_done = simulate(() => cut_with([]).exit_code == 0)
+    is_done = simulate(() => cut(just_w).exit_code == 0)
     power_loss()
     if is_done or read_file("out/trials/t/w.csv") != first_rows {
-      expect cut_with([("markers.txt", one_trial)]).stderr == markers_refusal
+      expect cut(just_w, files: [("markers.txt", one_trial)]).stderr == markers_refusal
     }
 
-    expect cut_with([("markers.txt", corrected)]).exit_code == 0
+    expect cut(just_w, files: [("markers.txt", corrected)]).exit_code == 0
   })
 }
 
@@ -1145,34 +1154,32 @@ const just_t_is_cut = "t: cut, complete\nu: unchanged, complete\n"
 const neither_is_cut = "t: unchanged, complete\nu: unchanged, complete\n"
 
 fn with_back_to_back(scene: fn()) {
-  scenarios.run(main, autostart: false, () => {
+  on_machine(() => {
     write_file("in/markers.txt", back_to_back)
     write_file("in/w.log", resting_run)
     scene()
   })
 }
 
-fn cut_w(options: Str) -> CommandResult { run_command("in out --sensor w --once {options}") }
-
 fn lead_in_of(trial: Str) -> Text? { read_file("out/trials/{trial}/w.lead-in.csv") }
 
 test "a lead-in follows late samples and clock markers, and goes with its option" with scenarios {
   with_back_to_back(() => {
-    expect cut_w("--lead-in 60us") == printed(both_are_cut)
+    expect cut(just_w, "--lead-in 60us") == printed(both_are_cut)
     expect lead_in_of("t") == resting_rows and lead_in_of("u") == "180,1180,d\n"
     expect note_of("t") is some(note) and note.contains(`"lead_in": 60,`)
 
     write_file("in/w.log.2", "1039,y\n")
-    expect cut_w("--lead-in 60us") == printed(neither_is_cut)
+    expect cut(just_w, "--lead-in 60us") == printed(neither_is_cut)
     write_file("in/w.log.1", "1040,z\n")
-    expect cut_w("--lead-in 60us") == printed(just_t_is_cut)
+    expect cut(just_w, "--lead-in 60us") == printed(just_t_is_cut)
     expect lead_in_of("t") == "40,1040,z\n{resting_rows}"
 
     append("markers.txt", "k clock w 0 900\n")
-    expect cut_w("--lead-in 60us") == printed(just_t_is_cut)
+    expect cut(just_w, "--lead-in 60us") == printed(just_t_is_cut)
     expect lead_in_of("t") == "69,1039,y\n70,1040,z\n80,1060,a\n90,1080,b\n"
 
-    expect cut_w("") == printed(both_are_cut)
+    expect cut(just_w) == printed(both_are_cut)
     for trial in ["t", "u"] {
       expect io.list_names("out/trials/{trial}") == ["note.json", "w.csv"]
     }
@@ -1180,10 +1187,11 @@ test "a lead-in follows late samples and clock markers, and goes with its option
 }
 
 test "a long, silent lead-in is empty, and adds no gap and no row to the table" with scenarios {
-  scenarios.run(main, autostart: false, () => {
+  on_machine(() => {
     write_file("in/markers.txt", one_trial)
     write_file("in/w.log", "100,a\n150,b\n200,c\n")
-    expect cut_w("--max-gap 50us --lead-in 1h --join 50us") == t_is_cut and lead_in_of("t") == ""
+    expect cut(just_w, "--max-gap 50us --lead-in 1h --join 50us") == t_is_cut
+      and lead_in_of("t") == ""
     expect read_file(table_path) == "time,w.time,w.1\n100,100,a\n150,150,b\n"
   })
 }
@@ -1192,14 +1200,14 @@ test "clock markers that disagree around a lead-in hold up its trial" with scena
   with_back_to_back(() => {
     append("markers.txt", "k clock w 0 2000\n")
     stdout = "t: waiting for the clock markers for w to agree\nu: cut, complete\n"
-    expect cut_w("--lead-in 60us") == CommandResult { exit_code: 3, stdout }
+    expect cut(just_w, "--lead-in 60us") == printed(stdout, exit_code: 3)
   })
 }
 
 test "a lead-in has to be a positive whole number of microseconds" with scenarios {
   length = each("0s", "-1ms", "1.5us", "999ns", "20", "w=1s", "", "9999999999h", "0s --lead-in 1s")
   with_back_to_back(() => {
-    result = cut_w("--lead-in={length}")
+    result = cut(just_w, "--lead-in={length}")
     expect result.exit_code == 2 and result.stdout == "" and result.stderr.contains("lead-in")
     expect not io.exists("out")
   })
@@ -1208,30 +1216,30 @@ test "a lead-in has to be a positive whole number of microseconds" with scenario
 test "the last --lead-in counts, and a new length rebuilds even with the same samples"
     with scenarios {
   with_back_to_back(() => {
-    _ = cut_w("--lead-in 60us")
-    expect cut_w("--lead-in 1s --lead-in 0.06ms") == printed(neither_is_cut)
-    expect cut_w("--lead-in 60us --lead-in 61us") == printed(both_are_cut)
+    _ = cut(just_w, "--lead-in 60us")
+    expect cut(just_w, "--lead-in 1s --lead-in 0.06ms") == printed(neither_is_cut)
+    expect cut(just_w, "--lead-in 60us --lead-in 61us") == printed(both_are_cut)
   })
 }
 
 test "the longest lead-in is exact, even before the earliest time of a marker" with scenarios {
   (earliest, length) = (-999_999_999_999_999_999, 1 << 60)
-  scenarios.run(main, autostart: false, () => {
+  on_machine(() => {
     write_file("in/markers.txt", "a start t {earliest}\nb stop t 0\nx absent w 0\n")
     append("markers.txt", "c clock w {earliest} {-earliest}\n")
     first = -earliest - length
     write_file("in/w.log", "{first - 1},a\n{first},b\n")
-    expect cut_w("--lead-in {length}us") == printed("t: cut, incomplete\n")
+    expect cut(just_w, "--lead-in {length}us") == printed("t: cut, incomplete\n")
     expect lead_in_of("t") == "{earliest - length},{first},b\n"
     expect note_of("t") is some(note) and note.contains("\"lead_in\": {length},")
-    expect cut_w("--lead-in {length}us") == printed("t: unchanged, incomplete\n")
+    expect cut(just_w, "--lead-in {length}us") == printed("t: unchanged, incomplete\n")
   })
 }
 
 test "the watcher sees a late sample in a lead-in, and a clash there come and go" with scenarios {
   with_back_to_back(() => {
     write_file("in/w.log", "1050,z\n{resting_run}")
-    watcher = start_command("in out --sensor w --lead-in 60us")
+    watcher = start_watching(just_w, "--lead-in 60us")
     expect_after(watcher, both_are_cut, () => wait(1s))
     expect_after(watcher, "", () => append("w.log.1", "1039,x\n"))
     expect_after(watcher, t_is_cut.stdout, () => append("w.log.1", "1040,y\n"))
@@ -1249,13 +1257,13 @@ test "the watcher sees a late sample in a lead-in, and a clash there come and go
 test "a stray line in a lead-in hides no clash in its trial" with scenarios {
   after_first_run(() => {
     write_file("in/w.log.1", "105,b\n125,b\n90,stray\n145,b\n")
-    expect cut_w("--lead-in 60us").stdout == "t: moved to outdated/\n{t_clashes}"
+    expect cut(just_w, "--lead-in 60us").stdout == "t: moved to outdated/\n{t_clashes}"
   })
 }
 
 fn with_only_saved_lead_ins(scene: fn()) {
   with_back_to_back(() => {
-    expect cut_w("--lead-in 60us") == printed(both_are_cut)
+    expect cut(just_w, "--lead-in 60us") == printed(both_are_cut)
     remove_file("in/w.log")
     scene()
   })
@@ -1264,21 +1272,22 @@ fn with_only_saved_lead_ins(scene: fn()) {
 test "deleting the logs changes no lead-in, and a shorter or dropped one leaves spares"
     with scenarios {
   with_only_saved_lead_ins(() => {
-    original = other_files()
-    expect cut_w("--lead-in 60us") == printed(neither_is_cut)
-    expect cut_w(each("", "--lead-in 20us")) == printed(both_are_cut)
+    original = files_of("t")
+    expect cut(just_w, "--lead-in 60us") == printed(neither_is_cut)
+    expect cut(just_w, each("", "--lead-in 20us")) == printed(both_are_cut)
     expect read_file("out/trials/t/w.spare") is some(spares) and spares.contains("\n1060,a\n")
-    expect cut_w("--lead-in 60us") == printed(both_are_cut) and other_files() == original
+    expect cut(just_w, "--lead-in 60us") == printed(both_are_cut) and files_of("t") == original
   })
 }
 
 test "with the logs gone, a corrected start moves samples to and from the lead-in" with scenarios {
   with_only_saved_lead_ins(() => {
     append("markers.txt", "a start t 80\n")
-    expect cut_w("--lead-in 60us") == printed(just_t_is_cut) and lead_in_of("t") == "60,1060,a\n"
+    expect cut(just_w, "--lead-in 60us") == printed(just_t_is_cut)
+      and lead_in_of("t") == "60,1060,a\n"
     expect read_file("out/trials/t/w.csv") == "80,1080,b\n100,1100,c\n180,1180,d\n"
     append("markers.txt", "a start t 101\n")
-    expect cut_w("--lead-in 60us") == printed(just_t_is_cut)
+    expect cut(just_w, "--lead-in 60us") == printed(just_t_is_cut)
     expect lead_in_of("t") == "{resting_rows}100,1100,c\n"
   })
 }
@@ -1286,26 +1295,26 @@ test "with the logs gone, a corrected start moves samples to and from the lead-i
 test "a reboot that logs only a lead-in's times clashes with what was saved" with scenarios {
   with_only_saved_lead_ins(() => {
     write_file("in/w.log", "1070,late\n")
-    expect cut_w("--lead-in 60us") == printed(just_t_is_cut)
-    original = other_files()
+    expect cut(just_w, "--lead-in 60us") == printed(just_t_is_cut)
+    original = files_of("t")
     write_file("in/w.log", "1045,r\n1065,r\n1085,r\n")
     stdout = "t: moved to outdated/\n{t_clashes}u: unchanged, complete\n"
-    expect cut_w("--lead-in 60us") == CommandResult { exit_code: 3, stdout }
-    expect cut_w("") == printed(both_are_cut)
+    expect cut(just_w, "--lead-in 60us") == printed(stdout, exit_code: 3)
+    expect cut(just_w) == printed(both_are_cut)
     remove_file("in/w.log")
-    expect cut_w("--lead-in 60us") == printed(both_are_cut) and other_files() == original
+    expect cut(just_w, "--lead-in 60us") == printed(both_are_cut) and files_of("t") == original
   })
 }
 
 test "a trial whose lead-in is edited or missing is set aside" with scenarios {
   with_back_to_back(() => {
-    _ = cut_w("--lead-in 60us")
+    _ = cut(just_w, "--lead-in 60us")
     remove_file("out/trials/t/w.lead-in.csv")
     if each(false, true) {
       write_file("out/trials/t/w.lead-in.csv", "70,1070,invented\n")
     }
 
-    result = cut_w("--lead-in 60us")
+    result = cut(just_w, "--lead-in 60us")
     expect result.stdout == just_t_is_cut and result.stderr.contains("moved to damaged/t.1")
     expect lead_in_of("t") == resting_rows
   })
@@ -1315,13 +1324,14 @@ test "a lead-in's samples aren't dropped for want of their sensor's name or cloc
   after_first_run(() => {
     append("markers.txt", "d clock h 0 0\nx absent h 0\n")
     write_file("in/h.log", "90,only\n")
-    expect cut_both("--lead-in 60us") == printed("t: cut, incomplete\n")
+    expect cut(w_and_h, "--lead-in 60us") == printed("t: cut, incomplete\n")
     remove_file("in/h.log")
     option = each("", "--lead-in 60us")
-    refused = cut_w(option)
+    refused = cut(just_w, option)
     expect refused.exit_code == 1 and refused.stderr.contains("h, which no --sensor names")
     append("markers.txt", "d retract\n")
-    expect cut_both(option).stdout == "t: moved to outdated/\nt: waiting for a clock marker for h\n"
+    expect cut(w_and_h, option).stdout
+      == "t: moved to outdated/\nt: waiting for a clock marker for h\n"
     expect read_file("out/outdated/t/h.lead-in.csv") == "90,90,only\n"
   })
 }
@@ -1332,42 +1342,41 @@ test "whatever fails as a lead-in is shortened or dropped, none of its samples i
   later = each("", "--lead-in 20us")
   after_first_run(() => {
     write_file("in/w.log", "60,a\n80,b\n")
-    expect cut_w("--lead-in 60us") == t_is_cut
-    old_folder = other_files()
+    expect cut(just_w, "--lead-in 60us") == t_is_cut
+    old_folder = files_of("t")
     remove_file("in/w.log")
     io.sync_tree("in")
-    is_done = simulate(() => cut_w(later).exit_code == 0)
+    is_done = simulate(() => cut(just_w, later).exit_code == 0)
     power_loss()
-    after_failure = other_files()
+    after_failure = files_of("t")
 
-    expect cut_w(later).exit_code == 0 and other_files() != old_folder
-    expect after_failure == other_files() or (after_failure == old_folder and not is_done)
-    expect cut_w("--lead-in 60us") == t_is_cut and other_files() == old_folder
+    expect cut(just_w, later).exit_code == 0 and files_of("t") != old_folder
+    expect after_failure == files_of("t") or (after_failure == old_folder and not is_done)
+    expect cut(just_w, "--lead-in 60us") == t_is_cut and files_of("t") == old_folder
   })
 }
 
 const neighbors = "{one_trial}d start u 200\ne stop u 290\n"
-
-fn cut_neighbors() -> CommandResult { cut_w("--max-gap 30us --lead-in 80us") }
+const neighbor_options = "--max-gap 30us --lead-in 80us"
 
 test "a rotated log needs no \"log\" in its name, and its date can have a time zone"
     with scenarios {
-  scenarios.run(main, autostart: false, () => {
+  on_machine(() => {
     write_file("in/markers.txt", neighbors)
     write_file("in/w.1", log(20, 130))
     write_file("in/w.20270107", log(140, 180))
     write_file("in/w.log.2027-01-07T10:00:00+01:00", log(190, 240))
     write_file("in/w.log", log(250, 300))
-    expect cut_neighbors() == printed(both_are_cut)
+    expect cut(just_w, neighbor_options) == printed(both_are_cut)
   })
 }
 
 // Both trials are complete, and w has been seen to reach 300. Its logs are then gone.
 fn after_neighbors(scene: fn()) {
-  scenarios.run(main, autostart: false, () => {
+  on_machine(() => {
     write_file("in/markers.txt", neighbors)
     write_file("in/w.log", log(20, 300))
-    expect cut_neighbors() == printed(both_are_cut)
+    expect cut(just_w, neighbor_options) == printed(both_are_cut)
     write_file("in/w.log", "")
     scene()
   })
@@ -1378,7 +1387,7 @@ test "a log of scattered samples that a trial and a lead-in already have is no c
   after_neighbors(() => {
     write_file("in/w.log.1", log(130, 140) + log(170, 180))
     write_file("in/w.log", log(300, 300))
-    expect cut_neighbors() == printed(neither_is_cut)
+    expect cut(just_w, neighbor_options) == printed(neither_is_cut)
   })
 }
 
@@ -1387,60 +1396,61 @@ fn sample_count(trial: Str) -> Int? { read_file("out/trials/{trial}/w.csv")?.lin
 test "with its logs gone, a sensor is where it was last seen" with scenarios {
   after_neighbors(() => {
     append("markers.txt", "b stop t 150\n")
-    expect cut_neighbors() == printed(just_t_is_cut)
+    expect cut(just_w, neighbor_options) == printed(just_t_is_cut)
     append("markers.txt", "b stop t 200\n")
-    if each(false, true) { expect cut_neighbors() == printed(just_t_is_cut) }
+    if each(false, true) {
+      expect cut(just_w, neighbor_options) == printed(just_t_is_cut)
+    }
+
     append("markers.txt", "k clock w 300 303\n")
-    expect cut_neighbors() == printed(both_are_cut)
+    expect cut(just_w, neighbor_options) == printed(both_are_cut)
     expect sample_count("t") == 9 and sample_count("u") == 8
 
     append("markers.txt", "e stop u 298\n")  // That's 301 on w's clock.
-    expect cut_neighbors().stdout.ends_with("u: waiting for w to pass its end\n")
+    expect cut(just_w, neighbor_options).stdout.ends_with("u: waiting for w to pass its end\n")
   })
 }
+
+// By this limit, t has no gap if its last sample is at 170.
+const loose_limit = "--max-gap 50us"
 
 const garbled_run = "100,a\n120,b\n130140,c\n"
 const good_lines = "150,d\n170,e\n"
 const t_lags = "t: waiting for w to pass its end\n"
 
-// Writes these files and runs once, with a limit by which t has no gap if it ends at 170.
-fn cut_loosely(files: [(Str, Str)]) -> (Int, Text) {
-  for (name, contents) in files { write_file("in/{name}", contents) }
-  result = cut_w("--max-gap 50us")
-  (result.exit_code, result.stdout)
-}
-
 test "a rotation doesn't bring back a garbled time that good lines followed" with scenarios {
-  scenarios.run(main, autostart: false, () => {
-    expect cut_loosely([("markers.txt", one_trial), ("w.log", garbled_run)])
-      == (0, "t: cut, incomplete\n")
+  on_machine(() => {
+    expect without_warnings(cut(just_w, loose_limit, [
+      ("markers.txt", one_trial),
+      ("w.log", garbled_run),
+    ])) == printed("t: cut, incomplete\n")
     var stdout = "t: moved to outdated/\n{t_lags}"
     lines = garbled_run + good_lines
     if each(true, false) {
-      expect cut_loosely([("w.log", lines)]) == (3, stdout)
+      expect without_warnings(cut(just_w, loose_limit, [("w.log", lines)]))
+        == printed(stdout, exit_code: 3)
       stdout = t_lags
     }
 
-    expect cut_loosely([("w.log.1", lines), ("w.log", "")]) == (3, stdout)
+    expect without_warnings(cut(just_w, loose_limit, [("w.log.1", lines), ("w.log", "")]))
+      == printed(stdout, exit_code: 3)
   })
 }
 
 test "a garbled time that ends an older log passes no trial that the newest ends in"
     with scenarios {
-  scenarios.run(main, autostart: false, () => {
-    expect cut_loosely([
+  on_machine(() => {
+    expect without_warnings(cut(just_w, loose_limit, [
       ("markers.txt", one_trial),
       ("w.log.2", "20,a\n40,b\n5060,c\n"),
       ("w.log.1", "80,d\n100,e\n120,f\n150,g\n170,h\n"),
       ("w.log", ""),
-    ]) == (3, t_lags)
+    ])) == printed(t_lags, exit_code: 3)
   })
 }
 
 type Tidying = rename | copy_and_empty | empty | delete(u8) | restart
 type Tidyings = List<Tidying> where it.size <= 6
-
-const watching_w = "in out --sensor w --max-gap 50us"
 
 // The rotated logs get names in no order.
 fn tidy(edit watcher: HostProcess, how: Tidying) {
@@ -1459,7 +1469,7 @@ fn tidy(edit watcher: HostProcess, how: Tidying) {
     :restart => {
       watcher.signal(:kill)
       _ = watcher.wait_for_exit(1s)
-      watcher = start_command(watching_w)
+      watcher = start_watching(just_w, loose_limit)
     }
   }
 
@@ -1474,8 +1484,9 @@ test "however the logs are tidied, a trial waits while its sensor's last good li
   afterward: Tidyings,
 ) with scenarios {
   set_time_limit(120s)
-  scenarios.run(main, autostart: false, files: [("in/markers.txt", one_trial)], () => {
-    var watcher = start_command(watching_w)
+  on_machine(() => {
+    write_file("in/markers.txt", one_trial)
+    var watcher = start_watching(just_w, loose_limit)
     for at, line in lines {
       append("w.log", "{90 + 10 * at}{if line.is_garbled { "999" } else { "" }},v\n")
       if line.then is some(how) { tidy(edit watcher, how) } else { wait(1s) }
@@ -1499,10 +1510,11 @@ test "an OUT that remembers no places still takes late samples, and sees a garbl
   after_first_run(() => {
     remove_file("out/last-seen.json")
     if each(false, true) {
-      expect cut_with([("w.log", ""), ("w.log.1", "150,late\n")]) == t_is_cut
-      expect cut_with([]) == t_is_unchanged
+      expect cut(just_w, files: [("w.log", ""), ("w.log.1", "150,late\n")]) == t_is_cut
+      expect cut(just_w) == t_is_unchanged
     } else {
-      expect cut_with([("w.log", ""), ("w.log.1", "{first_run}190,a\n")]).stdout.ends_with(t_lags)
+      expect cut(just_w, files: [("w.log", ""), ("w.log.1", "{first_run}190,a\n")]).stdout
+        .ends_with(t_lags)
     }
   })
 }
@@ -1511,7 +1523,7 @@ test "a damaged last-seen.json is reported, and made again" with scenarios {
   after_first_run(() => {
     saved = read_file("out/last-seen.json")
     write_file("out/last-seen.json", "edited")
-    result = cut_with([])
+    result = cut(just_w)
     expect result.exit_code == 0 and result.stderr.contains("last-seen.json is damaged")
     expect read_file("out/last-seen.json") == saved
   })
@@ -1560,10 +1572,10 @@ test "whatever fails, a trial that good lines have withdrawn stays so without th
   after_first_run(() => {
     append("w.log", "190,a\n")
     io.sync_tree("in")
-    is_done = simulate(() => cut_with([]).exit_code == 3)
+    is_done = simulate(() => cut(just_w).exit_code == 3)
     power_loss()
-    if not is_done { expect cut_with([]).exit_code == 3 }
-    expect cut_with([("w.log", "")]) == CommandResult { exit_code: 3, stdout: t_lags }
+    if not is_done { expect cut(just_w).exit_code == 3 }
+    expect cut(just_w, files: [("w.log", "")]) == printed(t_lags, exit_code: 3)
   })
 }
 
@@ -1767,7 +1779,8 @@ const opening: List<Step> = [
 // After each step, the output has to be the model's, and a trial that's the same as before mustn't
 // have been written again.
 fn compare_with_model(steps: [Step]) {
-  scenarios.run(main, autostart: false, files: [("in/markers.txt", "")], () => {
+  on_machine(() => {
+    write_file("in/markers.txt", "")
     var session = Session { streams: Map.of(Sensor.all, sensor => (sensor, Stream {})) }
     for step in opening { take_step(edit session, step) }
     session.catch_up()
@@ -1964,24 +1977,21 @@ test "the watcher's lead-ins follow the model through corrections, reboots and n
   compare_with_model(steps)
 }
 
-fn files_of(trial: Str) -> List<Text?> {
-  ["note.json", "ankle.csv", "wrist.csv"].map(name => read_file("out/trials/{trial}/{name}"))
-}
-
 // With the logs deleted, a sample that the rebuild lost would be gone for good.
 test "whatever fails during a rebuild, the trial is the old one or the new one" with scenarios {
   in_session(() => {
-    _ = run_command(once)
+    _ = cut(limbs)
     (old_walk, old_run) = (files_of("walk"), files_of("run"))
     delete_logs()
     append("markers.txt", "m1 start walk 15\n")
     io.sync_tree("in")
-    is_done = simulate(() => run_command(once).exit_code == 0)
+    is_done = simulate(() => cut(limbs).exit_code == 0)
     after_failure = files_of("walk")
 
-    expect run_command(once).exit_code == 0
+    expect cut(limbs).exit_code == 0
     new_walk = files_of("walk")
-    expect new_walk[1..] == ["30,30,v\n", "30,1030,v\n"] and new_walk[0] != old_walk[0]
+    expect new_walk["ankle.csv"] == "30,30,v\n" and new_walk["wrist.csv"] == "30,1030,v\n"
+    expect new_walk["note.json"] != old_walk["note.json"]
     expect after_failure == new_walk or (after_failure == old_walk and not is_done)
     power_loss()
     expect files_of("walk") == new_walk and files_of("run") == old_run
@@ -1990,7 +2000,7 @@ test "whatever fails during a rebuild, the trial is the old one or the new one" 
     expect_once(0, "walk: unchanged, complete\nrun: unchanged, complete\n")
     expect io.list_names("out/trials") == ["run", "walk"]
     append("markers.txt", "m1 start walk 10\n")
-    expect run_command(once).exit_code == 0 and files_of("walk") == old_walk
+    expect cut(limbs).exit_code == 0 and files_of("walk") == old_walk
   })
 }
 
@@ -1999,17 +2009,17 @@ test "whatever fails as a table is added, changed or dropped, it goes with the r
   set_time_limit(120s)
   (earlier, later) = each(("", "--join 20us"), ("--join 20us", "--join 20us"), ("--join 20us", ""))
   with_two_rates(() => {
-    _ = cut_both(earlier)
-    old_folder = (other_files(), read_file(table_path))
+    _ = cut(w_and_h, earlier)
+    old_folder = (files_of("t", apart_from: table_file), read_file(table_path))
     for name in ["w", "h"] { remove_file("in/{name}.log") }
     append("markers.txt", "a start t 110\n")
     io.sync_tree("in")
-    is_done = simulate(() => cut_both(later).exit_code == 0)
+    is_done = simulate(() => cut(w_and_h, later).exit_code == 0)
     power_loss()
-    after_failure = (other_files(), read_file(table_path))
+    after_failure = (files_of("t", apart_from: table_file), read_file(table_path))
 
-    expect cut_both(later).exit_code == 0 and not io.exists("out/damaged")
-    new_folder = (other_files(), read_file(table_path))
+    expect cut(w_and_h, later).exit_code == 0 and not io.exists("out/damaged")
+    new_folder = (files_of("t", apart_from: table_file), read_file(table_path))
     expect new_folder.0 != old_folder.0 and new_folder.1 != old_folder.1
     expect after_failure == new_folder or (after_failure == old_folder and not is_done)
   })
@@ -2018,21 +2028,21 @@ test "whatever fails as a table is added, changed or dropped, it goes with the r
 test "whatever fails while a trial is withdrawn and cut again, it keeps its samples"
     with scenarios {
   in_session(() => {
-    _ = run_command(once)
+    _ = cut(limbs)
     old_walk = files_of("walk")
     delete_logs()
     append("markers.txt", "m4 retract\n")
     io.sync_tree("in")
     restored = "{two_trials}m4 retract\nm4 stop walk 40\n"
     simulate(() => {
-      _ = run_command(once)
+      _ = cut(limbs)
       write_file("in/markers.txt", restored)
-      _ = run_command(once)
+      _ = cut(limbs)
     })
 
-    expect files_of("walk") == old_walk or files_of("walk") == [none, none, none]
+    expect files_of("walk") == old_walk or files_of("walk").is_empty()
     write_file("in/markers.txt", restored)
-    expect run_command(once).exit_code == 0 and files_of("walk") == old_walk
+    expect cut(limbs).exit_code == 0 and files_of("walk") == old_walk
     expect io.list_names("out/outdated").is_empty()
   })
 }
@@ -2072,7 +2082,7 @@ test "a rotation between any two file operations shortens no trial" with scenari
     (result, rotation) = sim.pause_at_file_operation(
       operation,
       1m,
-      () => run_command(once),
+      () => cut(limbs),
       _ => {
         rotate_wrist(how) catch e { panic("can't rotate: {e}") }
       },
@@ -2090,9 +2100,9 @@ test "a rotation between any two file operations shortens no trial" with scenari
 }
 
 test "a trial is cut, completed, mended, withdrawn and retracted" with scenarios {
-  scenarios.run(main, autostart: false, () => {
+  on_machine(() => {
     rows = "100,100,a\n150,150,b\n"
-    absent = cut_with([
+    absent = cut(just_w, files: [
       ("markers.txt", "{one_trial}x absent w 150\n"),
       ("w.log", "100,a\n150,b\n"),
       ("w.1.txt", "170,z\n"),
@@ -2103,23 +2113,23 @@ test "a trial is cut, completed, mended, withdrawn and retracted" with scenarios
     expect read_file("out/trials/t/w.csv") == rows
 
     append("markers.txt", "x retract\n")
-    expect cut_with([("w.log.1", "100,a\n150,b\n"), ("w.log", "200,c\n300,d\n")])
+    expect cut(just_w, files: [("w.log.1", "100,a\n150,b\n"), ("w.log", "200,c\n300,d\n")])
       == CommandResult { ..t_is_cut, stderr }
     expect read_file("out/trials/t/w.csv") == rows
 
     write_file("out/trials/t/w.csv", "100,100,edited\n")
     moved = "trialcut: t: its files have been changed, so they were moved to damaged/t.1\n"
-    expect cut_with([]) == CommandResult { ..t_is_cut, stderr: stderr + moved }
+    expect cut(just_w) == CommandResult { ..t_is_cut, stderr: stderr + moved }
     expect read_file("out/trials/t/w.csv") == rows
 
     // w was last seen at 300, but the only log that's left ends before the new stop.
     append("markers.txt", "b stop t 250\n")
-    expect cut_with([("w.log", "")])
+    expect cut(just_w, files: [("w.log", "")])
       == CommandResult { exit_code: 3, stdout: "t: moved to outdated/\n{t_lags}", stderr }
     expect note_of("t") is none
 
     append("markers.txt", "a retract\nb retract\n")
-    expect cut_with([]) == CommandResult { exit_code: 0, stdout: "t: retracted\n", stderr }
+    expect cut(just_w) == CommandResult { exit_code: 0, stdout: "t: retracted\n", stderr }
     expect note_of("t") is none and read_file("out/outdated/t/w.csv") == rows
     expect read_file("out/damaged/t.1/w.csv") == "100,100,edited\n"
   })
@@ -2127,8 +2137,8 @@ test "a trial is cut, completed, mended, withdrawn and retracted" with scenarios
 
 test "deleting a rebooted sensor's log doesn't free a trial that it was last seen during"
     with scenarios {
-  scenarios.run(main, autostart: false, () => {
-    rebooted = cut_with([
+  on_machine(() => {
+    rebooted = cut(just_w, files: [
       ("markers.txt", one_trial),
       ("w.log.1", "100,a\n150,a\n200,a\n"),
       ("w.log", "5,b\n105,b\n125,b\n"),
@@ -2136,13 +2146,13 @@ test "deleting a rebooted sensor's log doesn't free a trial that it was last see
 
     stderr = "trialcut: w.log: the time goes back, from 200 in another log to 5\n"
     expect rebooted == CommandResult { exit_code: 3, stdout: t_lags, stderr }
-    expect cut_with([("w.log", "")]) == CommandResult { exit_code: 3, stdout: t_lags }
+    expect cut(just_w, files: [("w.log", "")]) == printed(t_lags, exit_code: 3)
   })
 }
 
 test "a damaged marker decides the exit code, even while a trial waits" with scenarios {
-  scenarios.run(main, autostart: false, () => {
-    result = cut_with([
+  on_machine(() => {
+    result = cut(just_w, files: [
       ("markers.txt", "{one_trial}p pasue t 150\nd start u 0\ne start u 10\nf stop u 100\n"),
       ("w.log", "100,a\n150,b\n200,c\n"),
     ])
