@@ -1,4 +1,4 @@
-// These tests run the real main on a simulated machine.
+// These tests run the real main on a simulated machine. Those of each rule are in end_to_end/.
 import file_details
 import io
 import json
@@ -8,80 +8,22 @@ import server/scenarios {
   CommandResult, HostProcess, power_loss, read_file, remove_file, run_command, set_disk_fault,
   start_command, wait, write_file,
 }
-
 import ./cuts
 import ./model { Absence, Folder, Kind, Reading, Sensor, Session, Slot, Stream, Trial }
+import ./end_to_end/helpers {
+  after_first_run, after_neighbors, append, both_are_cut, cut, delete_logs, expect_after,
+  expect_once, files_of, first_rows, first_run, just_t_is_cut, just_w, lead_in_of, limbs, log,
+  make_a_spare, markers_refusal, neighbor_options, neighbors, neither_is_cut, note_of, one_trial,
+  output_state, printed, resting_rows, resting_run, start_watching, t_clashes, t_is_cut,
+  t_is_unchanged, t_lags, table_file, table_path, two_trials, w_and_h, watch_two_trials,
+  with_back_to_back, with_only_saved_lead_ins, with_two_rates, with_two_trials, without_warnings,
+}
 
 // Runs the scene on an empty machine that has the program.
-fn on_machine(scene: fn()) { scenarios.run(main, autostart: false, scene) }
-
-// The options that name each session's sensors.
-const limbs = "--sensor wrist --sensor ankle --max-gap 10us"
-const just_w = "--sensor w"
-const w_and_h = "--sensor w --sensor h"
-
-// Writes these files in the session's folder, and runs once.
-fn cut(sensors: Str, options: Str = "", files: [(Str, Str)] = []) -> CommandResult {
-  for (name, contents) in files { write_file("in/{name}", contents) }
-  run_command("in out {sensors} --once {options}")
-}
-
-fn start_watching(sensors: Str, options: Str = "") -> HostProcess {
-  start_command("in out {sensors} {options}")
-}
-
-fn without_warnings(result: CommandResult) -> CommandResult {
-  CommandResult { ..result, stderr: "" }
-}
-
-// The files in the trial's folder, by name. It's empty if there's no folder.
-fn files_of(trial: Str, apart_from: Str = "") -> Map<Text, Text> {
-  if not io.exists("out/trials/{trial}") { return Map() }
-  names = io.list_names("out/trials/{trial}").filter(name => name != apart_from)
-  Map.of(names, name => (name, io.read_text("out/trials/{trial}/{name}")))
-}
-
-// The ankle's clock is the game's, and the wrist's is 1000 ahead.
-const two_trials = """
-  c1 clock ankle 0 0
-  c2 clock wrist 0 1000
-  m1 start walk 10
-  m2 pause walk 20
-  m3 resume walk 30
-  m4 stop walk 40
-  m5 start run 50
-  m6 stop run 70
-
-  """
-
-// A log with a sample every 10, from one time through another.
-fn log(from: Int, through: Int) -> Text {
-  var lines = ""
-  for time in from..=through by 10 { lines.add("{time},v\n") }
-  lines
-}
-
-fn in_session(scene: fn()) {
-  on_machine(() => {
-    write_file("in/markers.txt", two_trials)
-    write_file("in/ankle.log", log(0, 70))
-    write_file("in/wrist.log", log(1000, 1070))
-    scene()
-  })
-}
-
-fn append(name: Str, lines: Str) {
-  io.open_to_write("in/{name}").add(lines) catch e { panic("can't add to {name}: {e}") }
-}
-
-fn note_of(trial: Str) -> Text? { read_file("out/trials/{trial}/note.json") }
-
-fn expect_once(exit_code: Int, stdout: Str, stderr: Str = "") {
-  expect cut(limbs) == CommandResult { exit_code, stdout, stderr }
-}
+pub fn on_machine(scene: fn()) { scenarios.run(main, autostart: false, scene) }
 
 test "each trial gets a folder of aligned samples and a note" with scenarios {
-  in_session(() => {
+  with_two_trials(() => {
     expect_once(0, "walk: cut, complete\nrun: cut, complete\n")
     expect read_file("out/trials/walk/ankle.csv") == "10,10,v\n30,30,v\n"
     expect read_file("out/trials/walk/wrist.csv") == "10,1010,v\n30,1030,v\n"
@@ -92,7 +34,7 @@ test "each trial gets a folder of aligned samples and a note" with scenarios {
 
 test "a lagging sensor holds a trial until it's declared absent, and may still catch up"
     with scenarios {
-  in_session(() => {
+  with_two_trials(() => {
     write_file("in/wrist.log", log(1000, 1050))
     expect_once(3, "walk: cut, complete\nrun: waiting for wrist to pass its end\n")
     expect note_of("run") is none
@@ -105,7 +47,7 @@ test "a lagging sensor holds a trial until it's declared absent, and may still c
 }
 
 test "a correction rebuilds only the trials that it affects" with scenarios {
-  in_session(() => {
+  with_two_trials(() => {
     _ = cut(limbs)
     append("markers.txt", "m3 resume walk 31\n")
     expect_once(0, "walk: cut, complete\nrun: unchanged, complete\n")
@@ -118,7 +60,7 @@ test "a correction rebuilds only the trials that it affects" with scenarios {
 }
 
 test "a stop that's moved past a lagging sensor withdraws the trial" with scenarios {
-  in_session(() => {
+  with_two_trials(() => {
     _ = cut(limbs)
     append("markers.txt", "m6 stop run 80\n")
     append("ankle.log", log(80, 80))
@@ -132,7 +74,7 @@ test "a stop that's moved past a lagging sensor withdraws the trial" with scenar
 }
 
 test "a retracted trial is withdrawn, and one that no marker names is left alone" with scenarios {
-  in_session(() => {
+  with_two_trials(() => {
     _ = cut(limbs)
     write_file("in/markers.txt", "m5 start run 50\nm5 retract\n")
     remove_file("out/session.txt")
@@ -142,7 +84,7 @@ test "a retracted trial is withdrawn, and one that no marker names is left alone
 }
 
 test "a damaged marker or a trial that can't be saved doesn't stop the others" with scenarios {
-  in_session(() => {
+  with_two_trials(() => {
     append("markers.txt", "m7 pasue run 55\n")
     skipped = "trialcut: markers.txt, line 9: this isn't a marker, so it's skipped\n"
     expect_once(1, "walk: cut, complete\nrun: cut, complete\n", skipped)
@@ -157,7 +99,7 @@ test "a damaged marker or a trial that can't be saved doesn't stop the others" w
 
 test "a clock that goes back in a new log gets a warning, and its samples go where they say"
     with scenarios {
-  in_session(() => {
+  with_two_trials(() => {
     io.rename("in/ankle.log", "in/ankle.log.1")
     write_file("in/ankle.log", log(5, 15))
     warning = "trialcut: ankle.log: the time goes back, from 70 in another log to 5\n"
@@ -170,7 +112,7 @@ test "a clock that goes back in a new log gets a warning, and its samples go whe
 
 // The ankle dies just after it has begun a line with "3", and carries on from 40.
 test "a torn line doesn't let a lagging sensor's short trial be complete" with scenarios {
-  in_session(() => {
+  with_two_trials(() => {
     write_file("in/ankle.log", "{log(0, 30)}3{log(40, 40)}")
     _ = cut(limbs)
     append("ankle.log", log(50, 60))
@@ -182,12 +124,8 @@ test "a torn line doesn't let a lagging sensor's short trial be complete" with s
   })
 }
 
-fn delete_logs() {
-  for name in ["ankle", "wrist"] { remove_file("in/{name}.log") }
-}
-
 test "deleting the logs changes no trial, and a correction still finds its samples" with scenarios {
-  in_session(() => {
+  with_two_trials(() => {
     _ = cut(limbs)
     delete_logs()
     expect_once(0, "walk: unchanged, complete\nrun: unchanged, complete\n")
@@ -203,7 +141,7 @@ test "deleting the logs changes no trial, and a correction still finds its sampl
 
 test "a resume that comes after its pause gets back the samples whose logs are gone"
     with scenarios {
-  in_session(() => {
+  with_two_trials(() => {
     _ = cut(limbs)
     delete_logs()
     append("markers.txt", "m7 pause run 52\n")
@@ -229,7 +167,7 @@ test "with the logs gone, taking back any two mistakes restores the trials" with
   ]
 
   made = [each(mistakes), each(mistakes)]
-  in_session(() => {
+  with_two_trials(() => {
     _ = cut(limbs)
     original = (files_of("walk"), files_of("run"))
     write_file("in/ankle.log", log(500, 500))
@@ -243,16 +181,8 @@ test "with the logs gone, taking back any two mistakes restores the trials" with
   })
 }
 
-// Leaves the run with no samples. The ankle's at 50 is the only one that no log has.
-fn make_a_spare() {
-  _ = cut(limbs)
-  write_file("in/ankle.log", log(60, 70))
-  append("markers.txt", "m7 pause run 50\n")
-  expect_once(0, "walk: unchanged, complete\nrun: cut, complete\n")
-}
-
 test "a sample is kept as a spare if no log has it, until the trial takes it back" with scenarios {
-  in_session(() => {
+  with_two_trials(() => {
     make_a_spare()
     expect read_file("out/trials/run/ankle.spare") == "# crc32 4147097760\n50,v\n"
     expect read_file("out/trials/run/wrist.spare") is none
@@ -266,7 +196,7 @@ test "a sample is kept as a spare if no log has it, until the trial takes it bac
 }
 
 test "a trial whose spares have been edited is set aside" with scenarios {
-  in_session(() => {
+  with_two_trials(() => {
     make_a_spare()
     io.append_lines("out/trials/run/ankle.spare", "55,invented\n")
     expect cut(limbs).stderr.contains("moved to damaged/run.1")
@@ -274,7 +204,7 @@ test "a trial whose spares have been edited is set aside" with scenarios {
 }
 
 test "late samples join those whose logs are gone" with scenarios {
-  in_session(() => {
+  with_two_trials(() => {
     _ = cut(limbs)
     delete_logs()
     write_file("in/ankle.log.7", "55,late\n")
@@ -284,7 +214,7 @@ test "late samples join those whose logs are gone" with scenarios {
 }
 
 test "a sensor's samples aren't dropped for want of its name or its clock" with scenarios {
-  in_session(() => {
+  with_two_trials(() => {
     _ = cut(limbs)
     refused = cut("--sensor wrist")
     expect refused.exit_code == 1 and refused.stderr.contains("ankle, which no --sensor names")
@@ -296,7 +226,7 @@ test "a sensor's samples aren't dropped for want of its name or its clock" with 
 }
 
 test "a sensor can be left out only of the trials that have none of its samples" with scenarios {
-  in_session(() => {
+  with_two_trials(() => {
     write_file("in/ankle.log", "10,v\n70,v\n")
     _ = cut(limbs)
     result = cut("--sensor wrist", "--max-gap 10us")
@@ -307,7 +237,7 @@ test "a sensor can be left out only of the trials that have none of its samples"
 }
 
 test "a sensor that's named later is added to the trials" with scenarios {
-  in_session(() => {
+  with_two_trials(() => {
     expect cut("--sensor wrist", "--max-gap 10us").exit_code == 0
     expect_once(0, "walk: cut, complete\nrun: cut, complete\n")
     expect read_file("out/trials/walk/ankle.csv") == "10,10,v\n30,30,v\n"
@@ -315,7 +245,7 @@ test "a sensor that's named later is added to the trials" with scenarios {
 }
 
 test "a trial that someone has edited is set aside, and cut again from the logs" with scenarios {
-  in_session(() => {
+  with_two_trials(() => {
     _ = cut(limbs)
     name = each("ankle.csv", "note.json")
     for number in 1..=2 {
@@ -330,7 +260,7 @@ test "a trial that someone has edited is set aside, and cut again from the logs"
 }
 
 test "one session's trials aren't mixed with another's" with scenarios {
-  in_session(() => {
+  with_two_trials(() => {
     _ = cut(limbs)
     expect run_command("./in/ out {limbs} --once").exit_code == 0
     io.rename("in", "other")
@@ -342,21 +272,7 @@ test "one session's trials aren't mixed with another's" with scenarios {
   })
 }
 
-// One trial, t, from one sensor, w.
-const one_trial = "c clock w 0 0\na start t 100\nb stop t 200\n"
-const first_run = "100,a\n120,a\n140,a\n160,a\n180,a\n200,a\n"
 const second_run = "105,b\n125,b\n145,b\n165,b\n185,b\n205,b\n"
-const first_rows = "100,100,a\n120,120,a\n140,140,a\n160,160,a\n180,180,a\n"
-const t_is_cut = CommandResult { exit_code: 0, stdout: "t: cut, complete\n" }
-const t_clashes = "t: waiting for the samples from w to agree\n"
-
-fn after_first_run(scene: fn()) {
-  on_machine(() => {
-    expect cut(just_w, files: [("markers.txt", one_trial), ("w.log", first_run)]) == t_is_cut
-    expect read_file("out/trials/t/w.csv") == first_rows
-    scene()
-  })
-}
 
 test "a restarted clock holds up a finished trial until its log is taken away" with scenarios {
   after_first_run(() => {
@@ -427,7 +343,7 @@ test "a new session at the old path is refused, and added markers aren't" with s
 }
 
 test "a wrong command line is refused" with scenarios {
-  in_session(() => {
+  with_two_trials(() => {
     expect run_command("in out").exit_code == 2
     expect run_command("in out --sensor ../wrist").exit_code == 2
     expect run_command("in out --sensor wrist --max-gap 0s").exit_code == 2
@@ -440,7 +356,7 @@ test "a wrong command line is refused" with scenarios {
 
 test "a --max-gap of any size is either refused or in the note" with scenarios {
   micros = (1 << each(1..=62)) + each(0, 1)
-  in_session(() => {
+  with_two_trials(() => {
     result = cut("--sensor ankle", "--max-gap {micros}us")
     if micros <= 1 << 56 {
       expect result.exit_code == 0
@@ -450,8 +366,6 @@ test "a --max-gap of any size is either refused or in the note" with scenarios {
     }
   })
 }
-
-fn printed(stdout: Str, exit_code: Int = 0) -> CommandResult { CommandResult { exit_code, stdout } }
 
 fn own_limits(trial: Str) -> List<Size?> {
   note = json.decode_saved<cuts.Note>(note_of(trial) else panic("{trial} has no note"))
@@ -487,32 +401,12 @@ test "a bad gap limit is refused before OUT is made" with scenarios {
     ),
   )
 
-  in_session(() => {
+  with_two_trials(() => {
     result = cut(w_and_h, "--max-gap {limits}")
     expect result.exit_code == 2 and result.stdout == "" and result.stderr.contains(complaint)
     expect not io.exists("out")
   })
 }
-
-const two_rates: List<(Text, Text)> = [
-  (
-    "markers.txt",
-    "c clock w 0 0\nd clock h 0 1000\na start t 100\nb stop t 200\np pause t 150\nr resume t 170\n",
-  ),
-  ("w.log", "98,0,0\n104,1,2\n116,3,4\n124,5,6\n169,9,9,9\n195,7\n200,8,8\n"),
-  ("h.log", "1149,60\n1210,61\n"),
-]
-
-fn with_two_rates(scene: fn()) {
-  on_machine(() => {
-    for (name, contents) in two_rates { write_file("in/{name}", contents) }
-    scene()
-  })
-}
-
-const table_file = "t.joined.csv"
-const table_path = "out/trials/t/{table_file}"
-const t_is_unchanged = CommandResult { exit_code: 0, stdout: "t: unchanged, complete\n" }
 
 const full_table = """
   time,h.time,h.1,w.time,w.1,w.2
@@ -545,7 +439,7 @@ test "--join adds a table and changes no other file, even if the logs are gone" 
 }
 
 test "a new table leaves the spares as they are, even once a log has them again" with scenarios {
-  in_session(() => {
+  with_two_trials(() => {
     make_a_spare()
     spare = read_file("out/trials/run/ankle.spare")
     if each(false, true) { write_file("in/ankle.log.1", log(50, 50)) }
@@ -661,25 +555,9 @@ test "a trial whose table grows too large keeps its old folder" with scenarios {
   })
 }
 
-// Expects the watcher to print just this within half a second of the change, which is before its
-// next poll.
-fn expect_after(watcher: HostProcess, printed: Str, change: fn() fails io.Error) {
-  before = watcher.stdout()
-  change()
-  wait(500ms)
-  expect watcher.stdout() == before + printed
-}
-
-fn start_watcher() -> HostProcess {
-  watcher = start_watching(limbs)
-  wait(1s)
-  expect watcher.stdout() == "walk: cut, complete\nrun: cut, complete\n"
-  watcher
-}
-
 test "the watcher cuts a trial as soon as its last sensor passes the end" with scenarios {
-  in_session(() => {
-    watcher = start_watcher()
+  with_two_trials(() => {
+    watcher = watch_two_trials()
     expect_after(
       watcher,
       "hop: waiting for a start marker\n",
@@ -705,8 +583,8 @@ test "the watcher cuts a trial as soon as its last sensor passes the end" with s
 }
 
 test "the watcher rebuilds a trial as its absent sensor catches up" with scenarios {
-  in_session(() => {
-    watcher = start_watcher()
+  with_two_trials(() => {
+    watcher = watch_two_trials()
     expect_after(watcher, "", () => append("ankle.log", log(80, 90)))
     hop = "a1 absent wrist 75\nm7 start hop 70\nm8 stop hop 90\n"
     expect_after(watcher, "hop: cut, incomplete\n", () => append("markers.txt", hop))
@@ -720,7 +598,7 @@ test "wherever a wild time comes, no trial is complete while its sensor is still
     with scenarios {
   set_time_limit(120s)
   (wild_before, is_rotated, is_absent) = (each(0..15) * 5, each(false, true), each(false, true))
-  in_session(() => {
+  with_two_trials(() => {
     write_file("in/ankle.log", "")
     if is_absent { append("markers.txt", "a1 absent ankle 0\n") }
     _watcher = start_watching(limbs)
@@ -743,8 +621,8 @@ test "wherever a wild time comes, no trial is complete while its sensor is still
 }
 
 test "the watcher adds a late sample at a trial's first instant" with scenarios {
-  in_session(() => {
-    watcher = start_watcher()
+  with_two_trials(() => {
+    watcher = watch_two_trials()
     expect_after(watcher, "run: cut, complete\n", () => append("wrist.log.1", "1050,late\n"))
     expect read_file("out/trials/run/wrist.csv") == "50,1050,late\n50,1050,v\n60,1060,v\n"
   })
@@ -754,12 +632,12 @@ const intruder = "52,b\n56,b\n62,b\n"
 const run_clashes = "run: moved to outdated/\nrun: waiting for the samples from ankle to agree\n"
 
 test "once two short logs are deleted, a saved intruder clashes at its next sample" with scenarios {
-  in_session(() => {
+  with_two_trials(() => {
     write_file("in/ankle.log", log(80, 80))
     write_file("in/ankle.log.1", log(0, 50) + "54,v\n")
     write_file("in/ankle.log.2", log(60, 70))
     write_file("in/ankle.log.3", intruder)
-    watcher = start_watcher()
+    watcher = watch_two_trials()
     expect_after(watcher, "", () => io.remove("in/ankle.log.1"))
     expect_after(watcher, "", () => io.remove("in/ankle.log.2"))
     expect_after(watcher, run_clashes, () => append("ankle.log.3", "66,b\n"))
@@ -773,9 +651,9 @@ type Remedy = delete_log | rename_log | empty_log | mend_log | pause_trial
 
 test "the watcher cuts a trial again as soon as its clash is gone" with scenarios {
   remedy = each(Remedy.all)
-  in_session(() => {
+  with_two_trials(() => {
     write_file("in/ankle.log", busy_ankle)
-    watcher = start_watcher()
+    watcher = watch_two_trials()
     original = files_of("run")
     expect_after(watcher, run_clashes, () => append("ankle.log.1", intruder))
     expect_after(watcher, "run: cut, complete\n", () => match remedy {
@@ -792,9 +670,9 @@ test "the watcher cuts a trial again as soon as its clash is gone" with scenario
 
 test "the watcher doesn't keep reading a trial with a clash, but sees its folder go"
     with scenarios {
-  in_session(() => {
+  with_two_trials(() => {
     write_file("in/ankle.log", busy_ankle)
-    watcher = start_watcher()
+    watcher = watch_two_trials()
     expect_after(watcher, run_clashes, () => io.save("in/ankle.log", "{intruder}70,b\n"))
 
     // It would notice this if it read the trial.
@@ -826,8 +704,8 @@ test "the watcher reports too many cells once, and waits for the trial to change
 }
 
 test "the watcher still withdraws a trial after outdated/ has been tidied away" with scenarios {
-  in_session(() => {
-    watcher = start_watcher()
+  with_two_trials(() => {
+    watcher = watch_two_trials()
     io.remove("out/outdated")
     withdrawn = "run: moved to outdated/\nrun: waiting for ankle, wrist to pass its end\n"
     expect_after(watcher, withdrawn, () => append("markers.txt", "m6 stop run 90\n"))
@@ -839,8 +717,8 @@ fn output_paths() -> List<Text> { io.walk("out", _ => true).map(entry => entry.n
 
 test "the watcher puts back whatever is removed from the top of its folder" with scenarios {
   is_removed = List.filled_by(4, _ => each(false, true))
-  in_session(() => {
-    watcher = start_watcher()
+  with_two_trials(() => {
+    watcher = watch_two_trials()
     paths = output_paths()
     for at, name in io.list_names("out") {
       if is_removed[at] { io.remove_tree("out/{name}") }
@@ -852,16 +730,16 @@ test "the watcher puts back whatever is removed from the top of its folder" with
 }
 
 test "the watcher stops if its whole output folder is removed" with scenarios {
-  in_session(() => {
-    watcher = start_watcher()
+  with_two_trials(() => {
+    watcher = watch_two_trials()
     io.remove_tree("out")
     expect watcher.wait_for_exit(5s) == 1 and watcher.stderr().contains("output folder was removed")
   })
 }
 
 test "the watcher undoes a correction that was saved by a rebuild that then failed" with scenarios {
-  in_session(() => {
-    watcher = start_watcher()
+  with_two_trials(() => {
+    watcher = watch_two_trials()
     io.make_folders("out/outdated/walk")
     file_details.set_metadata(io.Folder.open_to_edit("out"), "outdated", mode: 0o500)
     expect_after(watcher, "", () => append("markers.txt", "m4 stop walk 15\n"))
@@ -873,8 +751,8 @@ test "the watcher undoes a correction that was saved by a rebuild that then fail
 }
 
 test "the watcher waits out a full disk, and says so once" with scenarios {
-  in_session(() => {
-    watcher = start_watcher()
+  with_two_trials(() => {
+    watcher = watch_two_trials()
     watcher.signal(:stop)
     append("markers.txt", "m4 stop walk 45\n")
     set_disk_fault(:full)
@@ -894,7 +772,7 @@ test "the watcher waits out a full disk, and says so once" with scenarios {
 
 test "the watcher can start before the markers, and waits out a log that it can't read"
     with scenarios {
-  in_session(() => {
+  with_two_trials(() => {
     remove_file("in/markers.txt")
     watcher = start_watching(limbs)
     expect_after(watcher, "", () => wait(1s))
@@ -915,8 +793,8 @@ test "the watcher can start before the markers, and waits out a log that it can'
 }
 
 test "a second watcher is refused, and the first stops if the session goes away" with scenarios {
-  in_session(() => {
-    watcher = start_watcher()
+  with_two_trials(() => {
+    watcher = watch_two_trials()
     refused = cut(limbs)
     expect refused.exit_code == 1 and refused.stderr.contains("another trialcut is using")
     io.rename("in", "elsewhere") catch e { panic("can't move the session: {e}") }
@@ -975,16 +853,6 @@ test "a session that's replaced between any two file operations is never mixed w
     } else {
       expect walk == "10,10,next\n30,30,next\n" and run == "50,50,next\n"
     }
-  })
-}
-
-const markers_refusal = "trialcut: markers.txt is missing, or no longer begins with the lines that were read from it. Use a new OUT or, if the edit was meant, remove out/session.txt and run again\n"
-
-fn output_state() -> List<(Text, io.Stat, List<u8>)> {
-  out = io.Folder.open_to_read("out")
-  out.walk("", _ => true).map(entry => {
-    contents: List<u8> = if entry.stat.kind is :file { out.read(entry.name) } else { [] }
-    (entry.name, entry.stat, contents)
   })
 }
 
@@ -1057,8 +925,8 @@ test "an OUT that only has its session's path opens, and remembers from then on"
 
 test "the watcher still refuses an edit if session.txt was removed, or a log can't be read"
     with scenarios {
-  in_session(() => {
-    watcher = start_watcher()
+  with_two_trials(() => {
+    watcher = watch_two_trials()
     if each(false, true) {
       remove_file("out/session.txt")
     } else {
@@ -1074,8 +942,8 @@ test "the watcher still refuses an edit if session.txt was removed, or a log can
 }
 
 test "while session.txt can't be saved, a trial is withdrawn but not rebuilt" with scenarios {
-  in_session(() => {
-    watcher = start_watcher()
+  with_two_trials(() => {
+    watcher = watch_two_trials()
     file_details.set_metadata(io.Folder.open_to_edit("out"), "session.txt", mode: 0o400)
     expect_after(watcher, "", () => append("markers.txt", "# a comment\n"))
     expect watcher.stderr().contains("session.txt") and watcher.stderr().contains("(trying again)")
@@ -1112,8 +980,8 @@ test "whatever fails, OUT remembers the markers that it has used, and refuses no
 
 test "the watcher looks at a finished trial again only if something has changed for it"
     with scenarios {
-  in_session(() => {
-    watcher = start_watcher()
+  with_two_trials(() => {
+    watcher = watch_two_trials()
 
     // It would notice this if it read the trial.
     write_file("out/trials/walk/note.json", "edited")
@@ -1132,9 +1000,9 @@ test "the watcher looks at a finished trial again only if something has changed 
 test "a garbled time doesn't make the watcher look at the finished trials again" with scenarios {
   garbled = "{each(-5_000_000, 5_000_000)},v\n"
   writes: List<Text> = each(["80,v\n{garbled}90,v\n"], ["80,v\n{garbled}", "90,v\n"])
-  in_session(() => {
+  with_two_trials(() => {
     io.rename("in/ankle.log", "in/ankle.log.1")
-    watcher = start_watcher()
+    watcher = watch_two_trials()
     if each(false, true) { expect_after(watcher, "", () => io.remove("in/ankle.log.1")) }
 
     // It would notice this if it read the trial.
@@ -1143,25 +1011,6 @@ test "a garbled time doesn't make the watcher look at the finished trials again"
     expect_after(watcher, "", () => io.remove("in/ankle.log"))
   })
 }
-
-const back_to_back =
-  "c clock w 100 1100\na start t 100\nb stop t 200\nd start u 200\ne stop u 300\n"
-
-const resting_run = "1060,a\n1080,b\n1100,c\n1180,d\n1200,e\n1300,f\n"
-const resting_rows = "60,1060,a\n80,1080,b\n"
-const both_are_cut = "t: cut, complete\nu: cut, complete\n"
-const just_t_is_cut = "t: cut, complete\nu: unchanged, complete\n"
-const neither_is_cut = "t: unchanged, complete\nu: unchanged, complete\n"
-
-fn with_back_to_back(scene: fn()) {
-  on_machine(() => {
-    write_file("in/markers.txt", back_to_back)
-    write_file("in/w.log", resting_run)
-    scene()
-  })
-}
-
-fn lead_in_of(trial: Str) -> Text? { read_file("out/trials/{trial}/w.lead-in.csv") }
 
 test "a lead-in follows late samples and clock markers, and goes with its option" with scenarios {
   with_back_to_back(() => {
@@ -1261,14 +1110,6 @@ test "a stray line in a lead-in hides no clash in its trial" with scenarios {
   })
 }
 
-fn with_only_saved_lead_ins(scene: fn()) {
-  with_back_to_back(() => {
-    expect cut(just_w, "--lead-in 60us") == printed(both_are_cut)
-    remove_file("in/w.log")
-    scene()
-  })
-}
-
 test "deleting the logs changes no lead-in, and a shorter or dropped one leaves spares"
     with scenarios {
   with_only_saved_lead_ins(() => {
@@ -1356,9 +1197,6 @@ test "whatever fails as a lead-in is shortened or dropped, none of its samples i
   })
 }
 
-const neighbors = "{one_trial}d start u 200\ne stop u 290\n"
-const neighbor_options = "--max-gap 30us --lead-in 80us"
-
 test "a rotated log needs no \"log\" in its name, and its date can have a time zone"
     with scenarios {
   on_machine(() => {
@@ -1368,17 +1206,6 @@ test "a rotated log needs no \"log\" in its name, and its date can have a time z
     write_file("in/w.log.2027-01-07T10:00:00+01:00", log(190, 240))
     write_file("in/w.log", log(250, 300))
     expect cut(just_w, neighbor_options) == printed(both_are_cut)
-  })
-}
-
-// Both trials are complete, and w has been seen to reach 300. Its logs are then gone.
-fn after_neighbors(scene: fn()) {
-  on_machine(() => {
-    write_file("in/markers.txt", neighbors)
-    write_file("in/w.log", log(20, 300))
-    expect cut(just_w, neighbor_options) == printed(both_are_cut)
-    write_file("in/w.log", "")
-    scene()
   })
 }
 
@@ -1416,7 +1243,6 @@ const loose_limit = "--max-gap 50us"
 
 const garbled_run = "100,a\n120,b\n130140,c\n"
 const good_lines = "150,d\n170,e\n"
-const t_lags = "t: waiting for w to pass its end\n"
 
 test "a rotation doesn't bring back a garbled time that good lines followed" with scenarios {
   on_machine(() => {
@@ -1450,6 +1276,7 @@ test "a garbled time that ends an older log passes no trial that the newest ends
 }
 
 type Tidying = rename | copy_and_empty | empty | delete(u8) | restart
+
 type Tidyings = List<Tidying> where it.size <= 6
 
 // The rotated logs get names in no order.
@@ -1477,6 +1304,7 @@ fn tidy(edit watcher: HostProcess, how: Tidying) {
 }
 
 data Written { is_garbled: Bool, then: Tidying? }
+
 type Writing = List<Written> where it.size <= 8
 
 test "however the logs are tidied, a trial waits while its sensor's last good line is in it" (
@@ -1530,8 +1358,8 @@ test "a damaged last-seen.json is reported, and made again" with scenarios {
 }
 
 test "a watcher writes nothing while no sensor moves" with scenarios {
-  in_session(() => {
-    _watcher = start_watcher()
+  with_two_trials(() => {
+    _watcher = watch_two_trials()
     before = output_state()
     io.rename("in/ankle.log", "in/ankle.log.1")
     wait(10s)
@@ -1540,8 +1368,8 @@ test "a watcher writes nothing while no sensor moves" with scenarios {
 }
 
 test "while last-seen.json can't be saved, good lines still withdraw a trial" with scenarios {
-  in_session(() => {
-    watcher = start_watcher()
+  with_two_trials(() => {
+    watcher = watch_two_trials()
     file_details.set_metadata(io.Folder.open_to_edit("out"), "last-seen.json", mode: 0o400)
     lags = "run: waiting for ankle to pass its end\n"
     expect_after(watcher, "run: moved to outdated/\n{lags}", () => append("ankle.log", "65,v\n"))
@@ -1556,8 +1384,8 @@ test "while last-seen.json can't be saved, good lines still withdraw a trial" wi
 }
 
 test "good lines are remembered even while another log can't be read" with scenarios {
-  in_session(() => {
-    watcher = start_watcher()
+  with_two_trials(() => {
+    watcher = watch_two_trials()
     write_file("in/wrist.log.1", "")
     file_details.set_metadata(io.Folder.open_to_edit("in"), "wrist.log.1", mode: 0o200)
     expect_after(watcher, "", () => append("ankle.log", "65,v\n"))
@@ -1580,8 +1408,11 @@ test "whatever fails, a trial that good lines have withdrawn stays so without th
 }
 
 type Instant = Int where 0 <= it <= 30
+
 type Few = Int where 1 <= it <= 4
+
 type Shift = Int where -6 <= it <= 6
+
 type UpToThree = Int where 0 <= it <= 3
 
 table OddValues   | written: Str {
@@ -1979,7 +1810,7 @@ test "the watcher's lead-ins follow the model through corrections, reboots and n
 
 // With the logs deleted, a sample that the rebuild lost would be gone for good.
 test "whatever fails during a rebuild, the trial is the old one or the new one" with scenarios {
-  in_session(() => {
+  with_two_trials(() => {
     _ = cut(limbs)
     (old_walk, old_run) = (files_of("walk"), files_of("run"))
     delete_logs()
@@ -2027,7 +1858,7 @@ test "whatever fails as a table is added, changed or dropped, it goes with the r
 
 test "whatever fails while a trial is withdrawn and cut again, it keeps its samples"
     with scenarios {
-  in_session(() => {
+  with_two_trials(() => {
     _ = cut(limbs)
     old_walk = files_of("walk")
     delete_logs()
@@ -2070,7 +1901,7 @@ fn rotate_wrist(how: Rotation) {
 test "a rotation between any two file operations shortens no trial" with scenarios {
   set_time_limit(120s)
   (how, operation) = (each(Rotation.all), each(1..=230))
-  in_session(() => {
+  with_two_trials(() => {
     write_file("in/wrist.log.1", log(1000, 1020))
     if how is :reopened_late {
       write_file("in/wrist.1.log", log(1030, 1050))
