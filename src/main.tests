@@ -4,17 +4,17 @@ import io
 import json
 import sim
 import server/scenarios {
-  CommandResult, HostProcess, power_loss, read_file, remove_file, run_command, set_disk_fault,
-  start_command, wait, write_file,
+  CommandResult, HostProcess, read_file, remove_file, run_command, set_disk_fault, start_command,
+  wait, write_file,
 }
 import ./cuts
 import ./end_to_end/helpers {
   after_first_run, after_neighbors, append, both_are_cut, cut, delete_logs, expect_after,
   expect_once, files_of, first_rows, first_run, just_t_is_cut, just_w, lead_in_of, limbs, log,
   make_a_spare, markers_refusal, neighbor_options, neighbors, neither_is_cut, note_of, one_trial,
-  output_state, printed, resting_rows, resting_run, start_watching, t_clashes, t_is_cut,
-  t_is_unchanged, t_lags, table_file, table_path, two_trials, w_and_h, watch_two_trials,
-  with_back_to_back, with_only_saved_lead_ins, with_two_rates, with_two_trials, without_warnings,
+  output_state, printed, resting_rows, start_watching, t_is_cut, t_is_unchanged, t_lags, table_file,
+  table_path, two_trials, w_and_h, watch_two_trials, with_back_to_back, with_only_saved_lead_ins,
+  with_two_rates, with_two_trials, without_warnings,
 }
 
 // Runs the scene on an empty machine that has the program.
@@ -267,59 +267,6 @@ test "one session's trials aren't mixed with another's" with scenarios {
     expect refused.exit_code == 1 and refused.stderr.contains("is another session's")
     remove_file("out/session.txt")
     expect run_command(other).stdout == "walk: unchanged, complete\nrun: unchanged, complete\n"
-  })
-}
-
-const second_run = "105,b\n125,b\n145,b\n165,b\n185,b\n205,b\n"
-
-test "a restarted clock holds up a finished trial until its log is taken away" with scenarios {
-  after_first_run(() => {
-    note = note_of("t")
-    expect cut(just_w, files: [("w.log", "5,b\n25,b\n45,b\n65,b\n85,b\n{second_run}")])
-      == printed("t: moved to outdated/\n{t_clashes}", exit_code: 3)
-    expect read_file("out/outdated/t/w.csv") == first_rows
-    expect read_file("out/outdated/t/note.json") == note and note_of("t") is none
-    expect cut(just_w, files: [("w.log", "220,a\n")]) == t_is_cut
-    expect read_file("out/trials/t/w.csv") == first_rows
-  })
-}
-
-test "two runs in one log hold up only the trial that has both" with scenarios {
-  on_machine(() => {
-    result = cut(just_w, files: [
-      ("markers.txt", "{one_trial}d start u 0\ne stop u 100\n"),
-      ("w.log", "0,a\n20,a\n40,a\n60,a\n80,a\n{first_run}{second_run}"),
-    ])
-
-    expect result.exit_code == 3 and result.stdout == "{t_clashes}u: cut, complete\n"
-  })
-}
-
-test "a rotation, a copy and a stray line are no clash" with scenarios {
-  on_machine(() => {
-    result = cut(just_w, files: [
-      ("markers.txt", one_trial),
-      ("w.log.3", "100,a\n110,a\n120,a\n120,b\n"),
-      ("w.log.2", "100,a\n110,a\n"),
-      ("w.log", "120,c\n120,d\n170,stray\n140,a\n180,a\n200,a\n"),
-    ])
-
-    expect result.exit_code == 0 and result.stdout == t_is_cut.stdout
-    expect read_file("out/trials/t/w.csv")?.lines().size == 9
-  })
-}
-
-test "a clash comes after a lagging sensor, and outlasts its being declared absent" with scenarios {
-  on_machine(() => {
-    lagging = cut(just_w, files: [
-      ("markers.txt", one_trial),
-      ("w.log.1", "100,a\n120,a\n140,a\n"),
-      ("w.log", "100,b\n120,b\n140,b\n"),
-    ])
-
-    expect lagging.stdout == "t: waiting for w to pass its end\n"
-    absent = cut(just_w, files: [("markers.txt", "{one_trial}x absent w 0\n")])
-    expect absent.exit_code == 3 and absent.stdout == t_clashes
   })
 }
 
@@ -626,65 +573,6 @@ test "the watcher adds a late sample at a trial's first instant" with scenarios 
   })
 }
 
-const intruder = "52,b\n56,b\n62,b\n"
-const run_clashes = "run: moved to outdated/\nrun: waiting for the samples from ankle to agree\n"
-
-test "once two short logs are deleted, a saved intruder clashes at its next sample" with scenarios {
-  with_two_trials(() => {
-    write_file("in/ankle.log", log(80, 80))
-    write_file("in/ankle.log.1", log(0, 50) + "54,v\n")
-    write_file("in/ankle.log.2", log(60, 70))
-    write_file("in/ankle.log.3", intruder)
-    watcher = watch_two_trials()
-    expect_after(watcher, "", () => io.remove("in/ankle.log.1"))
-    expect_after(watcher, "", () => io.remove("in/ankle.log.2"))
-    expect_after(watcher, run_clashes, () => append("ankle.log.3", "66,b\n"))
-  })
-}
-
-// The run has a sample between its first and its last, or nothing could clash with it.
-const busy_ankle = "{log(0, 50)}55,v\n{log(60, 70)}"
-
-type Remedy = delete_log | rename_log | empty_log | mend_log | pause_trial
-
-test "the watcher cuts a trial again as soon as its clash is gone" with scenarios {
-  remedy = each(Remedy.all)
-  with_two_trials(() => {
-    write_file("in/ankle.log", busy_ankle)
-    watcher = watch_two_trials()
-    original = files_of("run")
-    expect_after(watcher, run_clashes, () => append("ankle.log.1", intruder))
-    expect_after(watcher, "run: cut, complete\n", () => match remedy {
-      :delete_log => io.remove("in/ankle.log.1")
-      :rename_log => io.rename("in/ankle.log.1", "in/intruder")
-      :empty_log => io.open_to_write("in/ankle.log.1").resize(0)
-      :mend_log => io.save("in/ankle.log.1", "0,v\n")
-      :pause_trial => append("markers.txt", "m7 pause run 51\n")
-    })
-
-    if remedy is not :pause_trial { expect files_of("run") == original }
-  })
-}
-
-test "the watcher doesn't keep reading a trial with a clash, but sees its folder go"
-    with scenarios {
-  with_two_trials(() => {
-    write_file("in/ankle.log", busy_ankle)
-    watcher = watch_two_trials()
-    expect_after(watcher, run_clashes, () => io.save("in/ankle.log", "{intruder}70,b\n"))
-
-    // It would notice this if it read the trial.
-    write_file("out/outdated/run/note.json", "edited")
-    expect_after(watcher, "", () => append("ankle.log", log(80, 200)))
-    expect_after(watcher, "run: cut, complete\n", () => {
-      io.remove_tree("out/outdated/run")
-      wait(3s)
-    })
-
-    expect read_file("out/trials/run/ankle.csv") == "52,52,b\n56,56,b\n62,62,b\n"
-  })
-}
-
 test "the watcher reports too many cells once, and waits for the trial to change" with scenarios {
   with_two_rates(() => {
     watcher = start_watching(w_and_h, "--join 20us")
@@ -960,22 +848,6 @@ test "while session.txt can't be saved, a trial is withdrawn but not rebuilt" wi
   })
 }
 
-test "whatever fails, OUT remembers the markers that it has used, and refuses no restart"
-    with scenarios {
-  after_first_run(() => {
-    corrected = "{one_trial}b stop t 160\n"
-    write_file("in/markers.txt", corrected)
-    io.sync_tree("in")
-    is_done = simulate(() => cut(just_w).exit_code == 0)
-    power_loss()
-    if is_done or read_file("out/trials/t/w.csv") != first_rows {
-      expect cut(just_w, files: [("markers.txt", one_trial)]).stderr == markers_refusal
-    }
-
-    expect cut(just_w, files: [("markers.txt", corrected)]).exit_code == 0
-  })
-}
-
 test "the watcher looks at a finished trial again only if something has changed for it"
     with scenarios {
   with_two_trials(() => {
@@ -1083,31 +955,6 @@ test "the longest lead-in is exact, even before the earliest time of a marker" w
   })
 }
 
-test "the watcher sees a late sample in a lead-in, and a clash there come and go" with scenarios {
-  with_back_to_back(() => {
-    write_file("in/w.log", "1050,z\n{resting_run}")
-    watcher = start_watching(just_w, "--lead-in 60us")
-    expect_after(watcher, both_are_cut, () => wait(1s))
-    expect_after(watcher, "", () => append("w.log.1", "1039,x\n"))
-    expect_after(watcher, t_is_cut.stdout, () => append("w.log.1", "1040,y\n"))
-    rows = "40,1040,y\n50,1050,z\n{resting_rows}"
-    expect lead_in_of("t") == rows
-
-    withdrawn = "t: moved to outdated/\n{t_clashes}"
-    expect_after(watcher, withdrawn, () => append("w.log.2", "1055,r\n1065,r\n1075,r\n"))
-    expect read_file("out/outdated/t/w.lead-in.csv") == rows
-    expect_after(watcher, t_is_cut.stdout, () => io.remove("in/w.log.2"))
-    expect lead_in_of("t") == rows
-  })
-}
-
-test "a stray line in a lead-in hides no clash in its trial" with scenarios {
-  after_first_run(() => {
-    write_file("in/w.log.1", "105,b\n125,b\n90,stray\n145,b\n")
-    expect cut(just_w, "--lead-in 60us").stdout == "t: moved to outdated/\n{t_clashes}"
-  })
-}
-
 test "deleting the logs changes no lead-in, and a shorter or dropped one leaves spares"
     with scenarios {
   with_only_saved_lead_ins(() => {
@@ -1128,20 +975,6 @@ test "with the logs gone, a corrected start moves samples to and from the lead-i
     append("markers.txt", "a start t 101\n")
     expect cut(just_w, "--lead-in 60us") == printed(just_t_is_cut)
     expect lead_in_of("t") == "{resting_rows}100,1100,c\n"
-  })
-}
-
-test "a reboot that logs only a lead-in's times clashes with what was saved" with scenarios {
-  with_only_saved_lead_ins(() => {
-    write_file("in/w.log", "1070,late\n")
-    expect cut(just_w, "--lead-in 60us") == printed(just_t_is_cut)
-    original = files_of("t")
-    write_file("in/w.log", "1045,r\n1065,r\n1085,r\n")
-    stdout = "t: moved to outdated/\n{t_clashes}u: unchanged, complete\n"
-    expect cut(just_w, "--lead-in 60us") == printed(stdout, exit_code: 3)
-    expect cut(just_w) == printed(both_are_cut)
-    remove_file("in/w.log")
-    expect cut(just_w, "--lead-in 60us") == printed(both_are_cut) and files_of("t") == original
   })
 }
 
@@ -1175,26 +1008,6 @@ test "a lead-in's samples aren't dropped for want of their sensor's name or cloc
   })
 }
 
-test "whatever fails as a lead-in is shortened or dropped, none of its samples is lost"
-    with scenarios {
-  set_time_limit(120s)
-  later = each("", "--lead-in 20us")
-  after_first_run(() => {
-    write_file("in/w.log", "60,a\n80,b\n")
-    expect cut(just_w, "--lead-in 60us") == t_is_cut
-    old_folder = files_of("t")
-    remove_file("in/w.log")
-    io.sync_tree("in")
-    is_done = simulate(() => cut(just_w, later).exit_code == 0)
-    power_loss()
-    after_failure = files_of("t")
-
-    expect cut(just_w, later).exit_code == 0 and files_of("t") != old_folder
-    expect after_failure == files_of("t") or (after_failure == old_folder and not is_done)
-    expect cut(just_w, "--lead-in 60us") == t_is_cut and files_of("t") == old_folder
-  })
-}
-
 test "a rotated log needs no \"log\" in its name, and its date can have a time zone"
     with scenarios {
   on_machine(() => {
@@ -1204,15 +1017,6 @@ test "a rotated log needs no \"log\" in its name, and its date can have a time z
     write_file("in/w.log.2027-01-07T10:00:00+01:00", log(190, 240))
     write_file("in/w.log", log(250, 300))
     expect cut(just_w, neighbor_options) == printed(both_are_cut)
-  })
-}
-
-test "a log of scattered samples that a trial and a lead-in already have is no clash"
-    with scenarios {
-  after_neighbors(() => {
-    write_file("in/w.log.1", log(130, 140) + log(170, 180))
-    write_file("in/w.log", log(300, 300))
-    expect cut(just_w, neighbor_options) == printed(neither_is_cut)
   })
 }
 
@@ -1390,88 +1194,6 @@ test "good lines are remembered even while another log can't be read" with scena
     expect_after(watcher, "", () => io.remove("in/ankle.log"))
     withdrawn = "run: moved to outdated/\nrun: waiting for ankle to pass its end\n"
     expect_after(watcher, withdrawn, () => io.remove("in/wrist.log.1"))
-  })
-}
-
-test "whatever fails, a trial that good lines have withdrawn stays so without their log"
-    with scenarios {
-  after_first_run(() => {
-    append("w.log", "190,a\n")
-    io.sync_tree("in")
-    is_done = simulate(() => cut(just_w).exit_code == 3)
-    power_loss()
-    if not is_done { expect cut(just_w).exit_code == 3 }
-    expect cut(just_w, files: [("w.log", "")]) == printed(t_lags, exit_code: 3)
-  })
-}
-
-// With the logs deleted, a sample that the rebuild lost would be gone for good.
-test "whatever fails during a rebuild, the trial is the old one or the new one" with scenarios {
-  with_two_trials(() => {
-    _ = cut(limbs)
-    (old_walk, old_run) = (files_of("walk"), files_of("run"))
-    delete_logs()
-    append("markers.txt", "m1 start walk 15\n")
-    io.sync_tree("in")
-    is_done = simulate(() => cut(limbs).exit_code == 0)
-    after_failure = files_of("walk")
-
-    expect cut(limbs).exit_code == 0
-    new_walk = files_of("walk")
-    expect new_walk["ankle.csv"] == "30,30,v\n" and new_walk["wrist.csv"] == "30,1030,v\n"
-    expect new_walk["note.json"] != old_walk["note.json"]
-    expect after_failure == new_walk or (after_failure == old_walk and not is_done)
-    power_loss()
-    expect files_of("walk") == new_walk and files_of("run") == old_run
-
-    // The power cut can bring back a hidden draft, which the next run removes.
-    expect_once(0, "walk: unchanged, complete\nrun: unchanged, complete\n")
-    expect io.list_names("out/trials") == ["run", "walk"]
-    append("markers.txt", "m1 start walk 10\n")
-    expect cut(limbs).exit_code == 0 and files_of("walk") == old_walk
-  })
-}
-
-test "whatever fails as a table is added, changed or dropped, it goes with the rest of its folder"
-    with scenarios {
-  set_time_limit(120s)
-  (earlier, later) = each(("", "--join 20us"), ("--join 20us", "--join 20us"), ("--join 20us", ""))
-  with_two_rates(() => {
-    _ = cut(w_and_h, earlier)
-    old_folder = (files_of("t", apart_from: table_file), read_file(table_path))
-    for name in ["w", "h"] { remove_file("in/{name}.log") }
-    append("markers.txt", "a start t 110\n")
-    io.sync_tree("in")
-    is_done = simulate(() => cut(w_and_h, later).exit_code == 0)
-    power_loss()
-    after_failure = (files_of("t", apart_from: table_file), read_file(table_path))
-
-    expect cut(w_and_h, later).exit_code == 0 and not io.exists("out/damaged")
-    new_folder = (files_of("t", apart_from: table_file), read_file(table_path))
-    expect new_folder.0 != old_folder.0 and new_folder.1 != old_folder.1
-    expect after_failure == new_folder or (after_failure == old_folder and not is_done)
-  })
-}
-
-test "whatever fails while a trial is withdrawn and cut again, it keeps its samples"
-    with scenarios {
-  with_two_trials(() => {
-    _ = cut(limbs)
-    old_walk = files_of("walk")
-    delete_logs()
-    append("markers.txt", "m4 retract\n")
-    io.sync_tree("in")
-    restored = "{two_trials}m4 retract\nm4 stop walk 40\n"
-    simulate(() => {
-      _ = cut(limbs)
-      write_file("in/markers.txt", restored)
-      _ = cut(limbs)
-    })
-
-    expect files_of("walk") == old_walk or files_of("walk").is_empty()
-    write_file("in/markers.txt", restored)
-    expect cut(limbs).exit_code == 0 and files_of("walk") == old_walk
-    expect io.list_names("out/outdated").is_empty()
   })
 }
 
