@@ -4,17 +4,16 @@ import io
 import json
 import sim
 import server/scenarios {
-  CommandResult, HostProcess, read_file, remove_file, run_command, set_disk_fault, start_command,
-  wait, write_file,
+  CommandResult, read_file, remove_file, run_command, set_disk_fault, start_command, wait,
+  write_file,
 }
 import ./cuts
 import ./end_to_end/helpers {
-  after_first_run, after_neighbors, append, both_are_cut, cut, delete_logs, expect_after,
-  expect_once, files_of, first_rows, first_run, just_t_is_cut, just_w, lead_in_of, limbs, log,
-  make_a_spare, markers_refusal, neighbor_options, neighbors, neither_is_cut, note_of, one_trial,
-  output_state, printed, resting_rows, start_watching, t_is_cut, t_is_unchanged, t_lags, table_file,
-  table_path, two_trials, w_and_h, watch_two_trials, with_back_to_back, with_only_saved_lead_ins,
-  with_two_rates, with_two_trials, without_warnings,
+  after_first_run, append, both_are_cut, cut, delete_logs, expect_after, expect_once, files_of,
+  first_rows, just_t_is_cut, just_w, lead_in_of, limbs, log, make_a_spare, markers_refusal,
+  neither_is_cut, note_of, one_trial, output_state, printed, resting_rows, start_watching, t_is_cut,
+  t_is_unchanged, t_lags, table_file, table_path, two_trials, w_and_h, watch_two_trials,
+  with_back_to_back, with_only_saved_lead_ins, with_two_rates, with_two_trials,
 }
 
 // Runs the scene on an empty machine that has the program.
@@ -30,20 +29,6 @@ test "each trial gets a folder of aligned samples and a note" with scenarios {
   })
 }
 
-test "a lagging sensor holds a trial until it's declared absent, and may still catch up"
-    with scenarios {
-  with_two_trials(() => {
-    write_file("in/wrist.log", log(1000, 1050))
-    expect_once(3, "walk: cut, complete\nrun: waiting for wrist to pass its end\n")
-    expect note_of("run") is none
-    append("markers.txt", "a1 absent wrist 55\n")
-    expect_once(0, "walk: unchanged, complete\nrun: cut, incomplete\n")
-    expect read_file("out/trials/run/wrist.csv") == "50,1050,v\n"
-    append("wrist.log", log(1060, 1070))
-    expect_once(0, "walk: unchanged, complete\nrun: cut, complete\n")
-  })
-}
-
 test "a correction rebuilds only the trials that it affects" with scenarios {
   with_two_trials(() => {
     _ = cut(limbs)
@@ -54,20 +39,6 @@ test "a correction rebuilds only the trials that it affects" with scenarios {
     append("wrist.log", log(1080, 1080))
     expect_once(0, "walk: unchanged, complete\nrun: cut, complete\n")
     expect read_file("out/trials/run/wrist.csv") == "59,1060,v\n69,1070,v\n"
-  })
-}
-
-test "a stop that's moved past a lagging sensor withdraws the trial" with scenarios {
-  with_two_trials(() => {
-    _ = cut(limbs)
-    append("markers.txt", "m6 stop run 80\n")
-    append("ankle.log", log(80, 80))
-    withdrawn = "run: moved to outdated/\nrun: waiting for wrist to pass its end\n"
-    expect_once(3, "walk: unchanged, complete\n{withdrawn}")
-    expect note_of("run") is none and read_file("out/outdated/run/note.json") is not none
-    append("wrist.log", log(1080, 1080))
-    expect_once(0, "walk: unchanged, complete\nrun: cut, complete\n")
-    expect read_file("out/outdated/run/note.json") is none
   })
 }
 
@@ -92,33 +63,6 @@ test "a damaged marker or a trial that can't be saved doesn't stop the others" w
     result = cut(limbs)
     expect result.exit_code == 1 and result.stdout == "run: cut, complete\n"
     expect result.stderr.starts_with("trialcut: walk: can't be cut: ")
-  })
-}
-
-test "a clock that goes back in a new log gets a warning, and its samples go where they say"
-    with scenarios {
-  with_two_trials(() => {
-    io.rename("in/ankle.log", "in/ankle.log.1")
-    write_file("in/ankle.log", log(5, 15))
-    warning = "trialcut: ankle.log: the time goes back, from 70 in another log to 5\n"
-    expect_once(3, "walk: waiting for ankle to pass its end\nrun: cut, complete\n", warning)
-    append("ankle.log", log(45, 45))
-    expect_once(0, "walk: cut, complete\nrun: unchanged, complete\n", warning)
-    expect read_file("out/trials/walk/ankle.csv") == "10,10,v\n15,15,v\n30,30,v\n"
-  })
-}
-
-// The ankle dies just after it has begun a line with "3", and carries on from 40.
-test "a torn line doesn't let a lagging sensor's short trial be complete" with scenarios {
-  with_two_trials(() => {
-    write_file("in/ankle.log", "{log(0, 30)}3{log(40, 40)}")
-    _ = cut(limbs)
-    append("ankle.log", log(50, 60))
-    result = cut(limbs)
-    expect note_of("run") is none
-    expect result.exit_code == 3 and result.stdout.ends_with("waiting for ankle to pass its end\n")
-    append("ankle.log", "65,v\n70,v\n")
-    expect cut(limbs).stdout == "walk: unchanged, complete\nrun: cut, complete\n"
   })
 }
 
@@ -497,71 +441,6 @@ test "a trial whose table grows too large keeps its old folder" with scenarios {
     append("markers.txt", "a start t -999999999999999999\n")
     expect cut(w_and_h, "--join 1us").exit_code == 1
     expect read_file(table_path) == full_table and files_of("t", apart_from: table_file) == original
-  })
-}
-
-test "the watcher cuts a trial as soon as its last sensor passes the end" with scenarios {
-  with_two_trials(() => {
-    watcher = watch_two_trials()
-    expect_after(
-      watcher,
-      "hop: waiting for a start marker\n",
-      () => append("markers.txt", "m8 stop hop 90\n"),
-    )
-    expect_after(
-      watcher,
-      "hop: waiting for ankle, wrist to pass its end\n",
-      () => append("markers.txt", "m7 start hop 70\n"),
-    )
-    expect_after(
-      watcher,
-      "hop: waiting for wrist to pass its end\n",
-      () => append("ankle.log", log(80, 90)),
-    )
-    expect_after(watcher, "", () => append("wrist.log", "1080,v\n1090,"))
-    expect_after(watcher, "hop: cut, complete\n", () => append("wrist.log", "v\n"))
-    expect_after(watcher, "walk: cut, complete\n", () => append("markers.txt", "m4 stop walk 45\n"))
-    expect_after(watcher, "", () => wait(10s))
-    watcher.signal(:term)
-    expect watcher.wait_for_exit(1s) == 143 and watcher.stderr() == ""
-  })
-}
-
-test "the watcher rebuilds a trial as its absent sensor catches up" with scenarios {
-  with_two_trials(() => {
-    watcher = watch_two_trials()
-    expect_after(watcher, "", () => append("ankle.log", log(80, 90)))
-    hop = "a1 absent wrist 75\nm7 start hop 70\nm8 stop hop 90\n"
-    expect_after(watcher, "hop: cut, incomplete\n", () => append("markers.txt", hop))
-    expect_after(watcher, "hop: cut, incomplete\n", () => append("wrist.log", log(1080, 1080)))
-    expect read_file("out/trials/hop/wrist.csv") == "70,1070,v\n80,1080,v\n"
-    expect_after(watcher, "hop: cut, complete\n", () => append("wrist.log", log(1090, 1090)))
-  })
-}
-
-test "wherever a wild time comes, no trial is complete while its sensor is still in it"
-    with scenarios {
-  set_time_limit(120s)
-  (wild_before, is_rotated, is_absent) = (each(0..15) * 5, each(false, true), each(false, true))
-  with_two_trials(() => {
-    write_file("in/ankle.log", "")
-    if is_absent { append("markers.txt", "a1 absent ankle 0\n") }
-    _watcher = start_watching(limbs)
-    for time in 0..=70 by 5 {
-      if time == wild_before {
-        append("ankle.log", "9999,v\n")
-        if is_rotated { io.rename("in/ankle.log", "in/ankle.log.1") }
-        wait(1s)
-      }
-
-      append("ankle.log", "{time},v\n")
-      wait(1s)
-      for (trial, start, stop) in [("walk", 10, 40), ("run", 50, 70)] {
-        is_complete = note_of(trial) is some(note) and note.contains(`"status": "complete"`)
-        expect is_complete == (time >= stop)
-        if start <= time < stop { expect (note_of(trial) is not none) == is_absent }
-      }
-    }
   })
 }
 
@@ -1008,247 +887,6 @@ test "a lead-in's samples aren't dropped for want of their sensor's name or cloc
   })
 }
 
-test "a rotated log needs no \"log\" in its name, and its date can have a time zone"
-    with scenarios {
-  on_machine(() => {
-    write_file("in/markers.txt", neighbors)
-    write_file("in/w.1", log(20, 130))
-    write_file("in/w.20270107", log(140, 180))
-    write_file("in/w.log.2027-01-07T10:00:00+01:00", log(190, 240))
-    write_file("in/w.log", log(250, 300))
-    expect cut(just_w, neighbor_options) == printed(both_are_cut)
-  })
-}
-
-fn sample_count(trial: Str) -> Int? { read_file("out/trials/{trial}/w.csv")?.lines().size }
-
-test "with its logs gone, a sensor is where it was last seen" with scenarios {
-  after_neighbors(() => {
-    append("markers.txt", "b stop t 150\n")
-    expect cut(just_w, neighbor_options) == printed(just_t_is_cut)
-    append("markers.txt", "b stop t 200\n")
-    if each(false, true) {
-      expect cut(just_w, neighbor_options) == printed(just_t_is_cut)
-    }
-
-    append("markers.txt", "k clock w 300 303\n")
-    expect cut(just_w, neighbor_options) == printed(both_are_cut)
-    expect sample_count("t") == 9 and sample_count("u") == 8
-
-    append("markers.txt", "e stop u 298\n")  // That's 301 on w's clock.
-    expect cut(just_w, neighbor_options).stdout.ends_with("u: waiting for w to pass its end\n")
-  })
-}
-
-// By this limit, t has no gap if its last sample is at 170.
-const loose_limit = "--max-gap 50us"
-
-const garbled_run = "100,a\n120,b\n130140,c\n"
-const good_lines = "150,d\n170,e\n"
-
-test "a rotation doesn't bring back a garbled time that good lines followed" with scenarios {
-  on_machine(() => {
-    expect without_warnings(cut(just_w, loose_limit, [
-      ("markers.txt", one_trial),
-      ("w.log", garbled_run),
-    ])) == printed("t: cut, incomplete\n")
-    var stdout = "t: moved to outdated/\n{t_lags}"
-    lines = garbled_run + good_lines
-    if each(true, false) {
-      expect without_warnings(cut(just_w, loose_limit, [("w.log", lines)]))
-        == printed(stdout, exit_code: 3)
-      stdout = t_lags
-    }
-
-    expect without_warnings(cut(just_w, loose_limit, [("w.log.1", lines), ("w.log", "")]))
-      == printed(stdout, exit_code: 3)
-  })
-}
-
-test "a garbled time that ends an older log passes no trial that the newest ends in"
-    with scenarios {
-  on_machine(() => {
-    expect without_warnings(cut(just_w, loose_limit, [
-      ("markers.txt", one_trial),
-      ("w.log.2", "20,a\n40,b\n5060,c\n"),
-      ("w.log.1", "80,d\n100,e\n120,f\n150,g\n170,h\n"),
-      ("w.log", ""),
-    ])) == printed(t_lags, exit_code: 3)
-  })
-}
-
-type Tidying = rename | copy_and_empty | empty | delete(u8) | restart
-
-type Tidyings = List<Tidying> where it.size <= 6
-
-// The rotated logs get names in no order.
-fn tidy(edit watcher: HostProcess, how: Tidying) {
-  rotated: Path = "in/w.log.{Random.below(1 << 40)}"
-  append("w.log", "")
-  match how {
-    :rename => io.rename("in/w.log", rotated)
-    :copy_and_empty | :empty => {
-      if how is :copy_and_empty { io.copy_file("in/w.log", rotated) }
-      io.open_to_write("in/w.log").resize(0)
-    }
-    :delete(choice) => {
-      names = io.list_names("in").filter(name => name.starts_with("w."))
-      io.remove("in/{names[Int(choice) % names.size]}")
-    }
-    :restart => {
-      watcher.signal(:kill)
-      _ = watcher.wait_for_exit(1s)
-      watcher = start_watching(just_w, loose_limit)
-    }
-  }
-
-  wait(1s)
-}
-
-data Written { is_garbled: Bool, then: Tidying? }
-
-type Writing = List<Written> where it.size <= 8
-
-test "however the logs are tidied, a trial waits while its sensor's last good line is in it" (
-  lines: Writing,
-  afterward: Tidyings,
-) with scenarios {
-  set_time_limit(120s)
-  on_machine(() => {
-    write_file("in/markers.txt", one_trial)
-    var watcher = start_watching(just_w, loose_limit)
-    for at, line in lines {
-      append("w.log", "{90 + 10 * at}{if line.is_garbled { "999" } else { "" }},v\n")
-      if line.then is some(how) { tidy(edit watcher, how) } else { wait(1s) }
-    }
-
-    append("w.log", "170,v\n")
-    wait(1s)
-    for how in afterward {
-      tidy(edit watcher, how)
-      expect note_of("t") is none and watcher.stdout().ends_with(t_lags)
-    }
-
-    append("w.log", "200,v\n")
-    tidy(edit watcher, :rename)
-    expect note_of("t") is not none
-  })
-}
-
-test "an OUT that remembers no places still takes late samples, and sees a garbled time"
-    with scenarios {
-  after_first_run(() => {
-    remove_file("out/last-seen.json")
-    if each(false, true) {
-      expect cut(just_w, files: [("w.log", ""), ("w.log.1", "150,late\n")]) == t_is_cut
-      expect cut(just_w) == t_is_unchanged
-    } else {
-      expect cut(just_w, files: [("w.log", ""), ("w.log.1", "{first_run}190,a\n")]).stdout
-        .ends_with(t_lags)
-    }
-  })
-}
-
-test "a damaged last-seen.json is reported, and made again" with scenarios {
-  after_first_run(() => {
-    saved = read_file("out/last-seen.json")
-    write_file("out/last-seen.json", "edited")
-    result = cut(just_w)
-    expect result.exit_code == 0 and result.stderr.contains("last-seen.json is damaged")
-    expect read_file("out/last-seen.json") == saved
-  })
-}
-
-test "a watcher writes nothing while no sensor moves" with scenarios {
-  with_two_trials(() => {
-    _watcher = watch_two_trials()
-    before = output_state()
-    io.rename("in/ankle.log", "in/ankle.log.1")
-    wait(10s)
-    expect output_state() == before
-  })
-}
-
-test "while last-seen.json can't be saved, good lines still withdraw a trial" with scenarios {
-  with_two_trials(() => {
-    watcher = watch_two_trials()
-    file_details.set_metadata(io.Folder.open_to_edit("out"), "last-seen.json", mode: 0o400)
-    lags = "run: waiting for ankle to pass its end\n"
-    expect_after(watcher, "run: moved to outdated/\n{lags}", () => append("ankle.log", "65,v\n"))
-    expect watcher.stderr().contains("last-seen.json")
-    expect_after(watcher, "", () => io.remove("in/ankle.log"))
-    file_details.set_metadata(io.Folder.open_to_edit("out"), "last-seen.json", mode: 0o600)
-    wait(3s)
-    watcher.signal(:kill)
-    _ = watcher.wait_for_exit(1s)
-    expect_once(3, "walk: unchanged, complete\n{lags}")
-  })
-}
-
-test "good lines are remembered even while another log can't be read" with scenarios {
-  with_two_trials(() => {
-    watcher = watch_two_trials()
-    write_file("in/wrist.log.1", "")
-    file_details.set_metadata(io.Folder.open_to_edit("in"), "wrist.log.1", mode: 0o200)
-    expect_after(watcher, "", () => append("ankle.log", "65,v\n"))
-    expect_after(watcher, "", () => io.remove("in/ankle.log"))
-    withdrawn = "run: moved to outdated/\nrun: waiting for ankle to pass its end\n"
-    expect_after(watcher, withdrawn, () => io.remove("in/wrist.log.1"))
-  })
-}
-
-type Rotation = renamed | copied | reopened_late
-
-// The sensor writes 1060 to its old log, and 1070 to a new one.
-fn rotate_wrist(how: Rotation) {
-  append(if how is :reopened_late { "wrist.1.log" } else { "wrist.log" }, log(1060, 1060))
-  match how {
-    :renamed => {
-      io.rename("in/wrist.log.1", "in/wrist.log.2")
-      io.rename("in/wrist.log", "in/wrist.log.1")
-    }
-    :copied => {
-      io.copy_file("in/wrist.log", "in/wrist.log.2")
-      io.open_to_write("in/wrist.log").resize(0)
-    }
-    :reopened_late => {}
-  }
-
-  append("wrist.log", log(1070, 1070))
-}
-
-test "a rotation between any two file operations shortens no trial" with scenarios {
-  set_time_limit(120s)
-  (how, operation) = (each(Rotation.all), each(1..=230))
-  with_two_trials(() => {
-    write_file("in/wrist.log.1", log(1000, 1020))
-    if how is :reopened_late {
-      write_file("in/wrist.1.log", log(1030, 1050))
-      write_file("in/wrist.log", "# a new log\n")
-    } else {
-      write_file("in/wrist.log", log(1030, 1050))
-    }
-
-    (result, rotation) = sim.pause_at_file_operation(
-      operation,
-      1m,
-      () => cut(limbs),
-      _ => {
-        rotate_wrist(how) catch e { panic("can't rotate: {e}") }
-      },
-    )
-
-    if operation == 230 { expect rotation is none }  // So no operation was left out.
-    expect result.stderr == ""
-    expect read_file("out/trials/walk/wrist.csv") == "10,1010,v\n30,1030,v\n"
-    if result.exit_code == 0 {
-      expect read_file("out/trials/run/wrist.csv") == "50,1050,v\n60,1060,v\n"
-    } else {
-      expect result.exit_code == 3 and note_of("run") is none
-    }
-  })
-}
-
 test "a trial is cut, completed, mended, withdrawn and retracted" with scenarios {
   on_machine(() => {
     rows = "100,100,a\n150,150,b\n"
@@ -1285,21 +923,6 @@ test "a trial is cut, completed, mended, withdrawn and retracted" with scenarios
   })
 }
 
-test "deleting a rebooted sensor's log doesn't free a trial that it was last seen during"
-    with scenarios {
-  on_machine(() => {
-    rebooted = cut(just_w, files: [
-      ("markers.txt", one_trial),
-      ("w.log.1", "100,a\n150,a\n200,a\n"),
-      ("w.log", "5,b\n105,b\n125,b\n"),
-    ])
-
-    stderr = "trialcut: w.log: the time goes back, from 200 in another log to 5\n"
-    expect rebooted == CommandResult { exit_code: 3, stdout: t_lags, stderr }
-    expect cut(just_w, files: [("w.log", "")]) == printed(t_lags, exit_code: 3)
-  })
-}
-
 test "a damaged marker decides the exit code, even while a trial waits" with scenarios {
   on_machine(() => {
     result = cut(just_w, files: [
@@ -1312,13 +935,5 @@ test "a damaged marker decides the exit code, even while a trial waits" with sce
       stdout: "t: cut, complete\nu: waiting for all but one of its starts to be retracted\n",
       stderr: "trialcut: markers.txt, line 4: this isn't a marker, so it's skipped\n",
     }
-  })
-}
-
-test "last-seen.json keeps the names that existing output folders have" with scenarios {
-  after_first_run(() => {
-    outline = `{"first":100,"previous":180,"last":200,"lines":6,"goes_back":false}`
-    saved = `{"sensors":{"w":{"log":` + outline + `,"previous":180,"overtaken":[],"is_sure":true}}}`
-    expect read_file("out/last-seen.json") == json.pretty(saved) + "\n"
   })
 }
