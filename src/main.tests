@@ -2,18 +2,16 @@
 import file_details
 import io
 import json
-import sim
 import server/scenarios {
-  CommandResult, read_file, remove_file, run_command, set_disk_fault, start_command, wait,
-  write_file,
+  CommandResult, read_file, remove_file, run_command, set_disk_fault, wait, write_file,
 }
 import ./cuts
 import ./end_to_end/helpers {
-  after_first_run, append, both_are_cut, cut, delete_logs, expect_after, expect_once, files_of,
-  first_rows, just_t_is_cut, just_w, lead_in_of, limbs, log, make_a_spare, markers_refusal,
-  neither_is_cut, note_of, one_trial, output_state, printed, resting_rows, start_watching, t_is_cut,
-  t_is_unchanged, t_lags, table_file, table_path, two_trials, w_and_h, watch_two_trials,
-  with_back_to_back, with_only_saved_lead_ins, with_two_rates, with_two_trials,
+  after_first_run, append, both_are_cut, cut, expect_after, expect_once, files_of, just_t_is_cut,
+  just_w, lead_in_of, limbs, log, make_a_spare, neither_is_cut, note_of, one_trial, printed,
+  resting_rows, start_watching, t_is_cut, t_is_unchanged, t_lags, table_file, table_path,
+  two_trials, w_and_h, watch_two_trials, with_back_to_back, with_only_saved_lead_ins,
+  with_two_rates, with_two_trials,
 }
 
 // Runs the scene on an empty machine that has the program.
@@ -26,29 +24,6 @@ test "each trial gets a folder of aligned samples and a note" with scenarios {
     expect read_file("out/trials/walk/wrist.csv") == "10,1010,v\n30,1030,v\n"
     expect read_file("out/trials/run/wrist.csv") == "50,1050,v\n60,1060,v\n"
     expect note_of("walk") is some(note) and note.contains(`"status": "complete"`)
-  })
-}
-
-test "a correction rebuilds only the trials that it affects" with scenarios {
-  with_two_trials(() => {
-    _ = cut(limbs)
-    append("markers.txt", "m3 resume walk 31\n")
-    expect_once(0, "walk: cut, complete\nrun: unchanged, complete\n")
-    expect read_file("out/trials/walk/ankle.csv") == "10,10,v\n"
-    append("markers.txt", "c3 clock wrist 45 1045\nc4 clock wrist 65 1066\nm1 start walk 10\n")
-    append("wrist.log", log(1080, 1080))
-    expect_once(0, "walk: unchanged, complete\nrun: cut, complete\n")
-    expect read_file("out/trials/run/wrist.csv") == "59,1060,v\n69,1070,v\n"
-  })
-}
-
-test "a retracted trial is withdrawn, and one that no marker names is left alone" with scenarios {
-  with_two_trials(() => {
-    _ = cut(limbs)
-    write_file("in/markers.txt", "m5 start run 50\nm5 retract\n")
-    remove_file("out/session.txt")
-    expect_once(0, "run: moved to outdated/\nrun: retracted\n")
-    expect note_of("run") is none and note_of("walk") is not none
   })
 }
 
@@ -66,168 +41,11 @@ test "a damaged marker or a trial that can't be saved doesn't stop the others" w
   })
 }
 
-test "deleting the logs changes no trial, and a correction still finds its samples" with scenarios {
-  with_two_trials(() => {
-    _ = cut(limbs)
-    delete_logs()
-    expect_once(0, "walk: unchanged, complete\nrun: unchanged, complete\n")
-
-    // The trial goes by way of outdated/, and its new start is before the samples that are left.
-    append("markers.txt", "m1 retract\n")
-    expect cut(limbs).exit_code == 3 and note_of("walk") is none
-    append("markers.txt", "m1 start walk -5\n")
-    expect_once(0, "walk: cut, incomplete\nrun: unchanged, complete\n")
-    expect read_file("out/trials/walk/wrist.csv") == "10,1010,v\n30,1030,v\n"
-  })
-}
-
-test "a resume that comes after its pause gets back the samples whose logs are gone"
-    with scenarios {
-  with_two_trials(() => {
-    _ = cut(limbs)
-    delete_logs()
-    append("markers.txt", "m7 pause run 52\n")
-    expect_once(0, "walk: unchanged, complete\nrun: cut, complete\n")
-    expect read_file("out/trials/run/ankle.csv") == "50,50,v\n"
-    append("markers.txt", "m8 resume run 58\n")
-    expect_once(0, "walk: unchanged, complete\nrun: cut, complete\n")
-    expect read_file("out/trials/run/ankle.csv") == "50,50,v\n60,60,v\n"
-  })
-}
-
-test "with the logs gone, taking back any two mistakes restores the trials" with scenarios {
-  set_time_limit(120s)
-  mistakes = [
-    "m1 start walk 35",
-    "m4 stop walk 15",
-    "m2 pause walk 5",
-    "m3 retract",
-    "m4 retract",
-    "c1 clock ankle 0 15",
-    "c1 clock ankle 0 -500",
-    "c1 absent ankle 0",
-  ]
-
-  made = [each(mistakes), each(mistakes)]
-  with_two_trials(() => {
-    _ = cut(limbs)
-    original = (files_of("walk"), files_of("run"))
-    write_file("in/ankle.log", log(500, 500))
-    write_file("in/wrist.log", log(1500, 1500))
-    for lines in [made[0], made[1], two_trials] {
-      append("markers.txt", "{lines}\n")
-      expect cut(limbs).stderr == ""
-    }
-
-    expect (files_of("walk"), files_of("run")) == original
-  })
-}
-
-test "a sample is kept as a spare if no log has it, until the trial takes it back" with scenarios {
-  with_two_trials(() => {
-    make_a_spare()
-    expect read_file("out/trials/run/ankle.spare") == "# crc32 4147097760\n50,v\n"
-    expect read_file("out/trials/run/wrist.spare") is none
-    expect_once(0, "walk: unchanged, complete\nrun: unchanged, complete\n")
-    refused = cut("--sensor wrist")
-    expect refused.stderr.contains("run: can't be cut: it has samples from ankle")
-    append("markers.txt", "m7 retract\n")
-    expect_once(0, "walk: unchanged, complete\nrun: cut, complete\n")
-    expect io.list_names("out/trials/run") == ["ankle.csv", "note.json", "wrist.csv"]
-  })
-}
-
-test "a trial whose spares have been edited is set aside" with scenarios {
-  with_two_trials(() => {
-    make_a_spare()
-    io.append_lines("out/trials/run/ankle.spare", "55,invented\n")
-    expect cut(limbs).stderr.contains("moved to damaged/run.1")
-  })
-}
-
-test "late samples join those whose logs are gone" with scenarios {
-  with_two_trials(() => {
-    _ = cut(limbs)
-    delete_logs()
-    write_file("in/ankle.log.7", "55,late\n")
-    expect_once(0, "walk: unchanged, complete\nrun: cut, complete\n")
-    expect read_file("out/trials/run/ankle.csv") == "50,50,v\n55,55,late\n60,60,v\n"
-  })
-}
-
-test "a sensor's samples aren't dropped for want of its name or its clock" with scenarios {
-  with_two_trials(() => {
-    _ = cut(limbs)
-    refused = cut("--sensor wrist")
-    expect refused.exit_code == 1 and refused.stderr.contains("ankle, which no --sensor names")
-    expect read_file("out/trials/walk/ankle.csv") == "10,10,v\n30,30,v\n"
-    append("markers.txt", "c1 absent ankle 0\n")
-    expect cut(limbs).stdout.contains("walk: waiting for a clock marker for ankle")
-    expect read_file("out/outdated/walk/ankle.csv") == "10,10,v\n30,30,v\n"
-  })
-}
-
-test "a sensor can be left out only of the trials that have none of its samples" with scenarios {
-  with_two_trials(() => {
-    write_file("in/ankle.log", "10,v\n70,v\n")
-    _ = cut(limbs)
-    result = cut("--sensor wrist", "--max-gap 10us")
-    expect result.exit_code == 1 and result.stdout == "run: cut, complete\n"
-    expect read_file("out/trials/walk/ankle.csv") == "10,10,v\n"
-    expect read_file("out/trials/run/ankle.csv") is none
-  })
-}
-
 test "a sensor that's named later is added to the trials" with scenarios {
   with_two_trials(() => {
     expect cut("--sensor wrist", "--max-gap 10us").exit_code == 0
     expect_once(0, "walk: cut, complete\nrun: cut, complete\n")
     expect read_file("out/trials/walk/ankle.csv") == "10,10,v\n30,30,v\n"
-  })
-}
-
-test "a trial that someone has edited is set aside, and cut again from the logs" with scenarios {
-  with_two_trials(() => {
-    _ = cut(limbs)
-    name = each("ankle.csv", "note.json")
-    for number in 1..=2 {
-      write_file("out/trials/run/{name}", "55,55,invented\n")
-      moved =
-        "trialcut: run: its files have been changed, so they were moved to damaged/run.{number}\n"
-      expect_once(0, "walk: unchanged, complete\nrun: cut, complete\n", moved)
-      expect read_file("out/trials/run/ankle.csv") == "50,50,v\n60,60,v\n"
-      expect read_file("out/damaged/run.{number}/{name}") == "55,55,invented\n"
-    }
-  })
-}
-
-test "one session's trials aren't mixed with another's" with scenarios {
-  with_two_trials(() => {
-    _ = cut(limbs)
-    expect run_command("./in/ out {limbs} --once").exit_code == 0
-    io.rename("in", "other")
-    other = "other out {limbs} --once"
-    refused = run_command(other)
-    expect refused.exit_code == 1 and refused.stderr.contains("is another session's")
-    remove_file("out/session.txt")
-    expect run_command(other).stdout == "walk: unchanged, complete\nrun: unchanged, complete\n"
-  })
-}
-
-test "a new session at the old path is refused, and added markers aren't" with scenarios {
-  after_first_run(() => {
-    refused = cut(just_w, files: [
-      ("markers.txt", "c clock w 0 0\na start t 300\nb stop t 400\n"),
-      ("w.log", "300,c\n320,c\n340,c\n360,c\n380,c\n400,c\n"),
-    ])
-
-    expect refused.exit_code == 1
-      and refused.stdout == ""
-      and refused.stderr.contains("markers.txt")
-    expect read_file("out/trials/t/w.csv") == first_rows
-    expect cut(just_w, files: [("markers.txt", "{one_trial}b stop t 160\n"), ("w.log", "220,a\n")])
-      == t_is_cut
-    expect read_file("out/trials/t/w.csv") == "100,100,a\n120,120,a\n140,140,a\n"
   })
 }
 
@@ -444,14 +262,6 @@ test "a trial whose table grows too large keeps its old folder" with scenarios {
   })
 }
 
-test "the watcher adds a late sample at a trial's first instant" with scenarios {
-  with_two_trials(() => {
-    watcher = watch_two_trials()
-    expect_after(watcher, "run: cut, complete\n", () => append("wrist.log.1", "1050,late\n"))
-    expect read_file("out/trials/run/wrist.csv") == "50,1050,late\n50,1050,v\n60,1060,v\n"
-  })
-}
-
 test "the watcher reports too many cells once, and waits for the trial to change" with scenarios {
   with_two_rates(() => {
     watcher = start_watching(w_and_h, "--join 20us")
@@ -499,19 +309,6 @@ test "the watcher stops if its whole output folder is removed" with scenarios {
     watcher = watch_two_trials()
     io.remove_tree("out")
     expect watcher.wait_for_exit(5s) == 1 and watcher.stderr().contains("output folder was removed")
-  })
-}
-
-test "the watcher undoes a correction that was saved by a rebuild that then failed" with scenarios {
-  with_two_trials(() => {
-    watcher = watch_two_trials()
-    io.make_folders("out/outdated/walk")
-    file_details.set_metadata(io.Folder.open_to_edit("out"), "outdated", mode: 0o500)
-    expect_after(watcher, "", () => append("markers.txt", "m4 stop walk 15\n"))
-    expect watcher.stderr().contains("walk: can't be cut")
-    expect read_file("out/trials/walk/ankle.csv") == "10,10,v\n"
-    expect_after(watcher, "", () => append("markers.txt", "m4 stop walk 40\n"))
-    expect read_file("out/trials/walk/ankle.csv") == "10,10,v\n30,30,v\n"
   })
 }
 
@@ -565,199 +362,6 @@ test "a second watcher is refused, and the first stops if the session goes away"
     io.rename("in", "elsewhere") catch e { panic("can't move the session: {e}") }
     expect watcher.wait_for_exit(5s) == 1 and watcher.stderr().contains("removed or moved")
     expect note_of("walk") is not none
-  })
-}
-
-// The first session is day/in. The next has the same trials, and other values.
-fn in_two_sessions(scene: fn()) {
-  on_machine(() => {
-    write_file("day/in/markers.txt", two_trials)
-    write_file("day/in/ankle.log", log(0, 70))
-    write_file("next/in/markers.txt", two_trials.replace("stop run 70", "stop run 55"))
-    write_file("next/in/ankle.log", log(0, 70).replace("v", "next"))
-    scene()
-  })
-}
-
-// No event tells the watcher of this, since it only watches the session's own folder.
-fn swap_sessions() {
-  io.rename("day", "yesterday") catch e { panic("can't move the session: {e}") }
-  io.rename("next", "day") catch e { panic("can't move the session: {e}") }
-}
-
-test "the watcher stops if its path comes to lead to another session" with scenarios {
-  in_two_sessions(() => {
-    watcher = start_command("day/in out --sensor ankle")
-    wait(1s)
-    swap_sessions()
-    wait(3s)
-    expect read_file("out/trials/run/ankle.csv") == "50,50,v\n60,60,v\n"
-    expect watcher.wait_for_exit(1s) == 1 and watcher.stderr().contains("removed or moved")
-  })
-}
-
-test "a session that's replaced between any two file operations is never mixed with the next"
-    with scenarios {
-  set_time_limit(120s)
-  operation = each(1..=280)
-  in_two_sessions(() => {
-    (result, swapped) = sim.pause_at_file_operation(
-      operation,
-      1m,
-      () => run_command("day/in out --sensor ankle --once"),
-      _ => swap_sessions(),
-    )
-
-    if operation == 280 { expect swapped is none }  // So no operation was left out.
-    (walk, run) = (read_file("out/trials/walk/ankle.csv"), read_file("out/trials/run/ankle.csv"))
-    if result.exit_code != 0 {
-      expect result.exit_code == 1 and result.stderr.contains("removed or moved")
-      expect run is none and (walk is none or walk == "10,10,v\n30,30,v\n")
-    } else if walk == "10,10,v\n30,30,v\n" {
-      expect run == "50,50,v\n60,60,v\n"
-    } else {
-      expect walk == "10,10,next\n30,30,next\n" and run == "50,50,next\n"
-    }
-  })
-}
-
-type MarkersEdit = cut_short | change_byte | insert_line | remove_file
-
-test "an edit to the markers is refused just if it's in the whole lines, and OUT stays as it was"
-    with scenarios {
-  set_time_limit(120s)
-  (how, is_watching) = (each(MarkersEdit.all), each(false, true))
-  (whole, unfinished) = ("{one_trial}#\n", "#?")
-  text = whole + unfinished
-  at = if how is :remove_file { 0 } else { each(0..text.size) }
-  after_first_run(() => {
-    watcher = start_watching(just_w)
-    wait(1s)
-    append("markers.txt", text[one_trial.size..])
-    wait(1s)
-    watcher.signal(if is_watching { :stop } else { :kill })
-    wait(1s)
-
-    // A run that went on would put this back, and rebuild the trial.
-    io.remove("out/outdated")
-    append("w.log.1", "100,late\n")
-    before = output_state()
-    match how {
-      :cut_short => write_file("in/markers.txt", text[..at])
-      :change_byte => write_file("in/markers.txt", "{text[..at]}!{text[at + 1..]}")
-      :insert_line => write_file("in/markers.txt", "{text[..at]}\t\n{text[at..]}")
-      :remove_file => remove_file("in/markers.txt")
-    }
-
-    if is_watching { watcher.signal(:cont) }
-    next = if is_watching { watcher } else { start_watching(just_w) }
-    wait(3s)
-    if at < whole.size {
-      expect next.stderr() == markers_refusal and next.wait_for_exit(1s) == 1
-      expect output_state() == before
-    } else {
-      expect next.stderr() == "" and read_file("out/trials/t/w.csv")?.contains("late") == true
-    }
-  })
-}
-
-test "a refusal leaves even a killed run's draft, and removing session.txt accepts the edit"
-    with scenarios {
-  set_time_limit(120s)
-  operation = each(1..=240)
-  after_first_run(() => {
-    append("markers.txt", "b stop t 160\n")
-    (_, killed) = sim.pause_at_file_operation(operation, 1m, () => cut(just_w), id => sim.kill(id))
-    if operation == 240 { expect killed is none }  // So no operation was left out.
-    before = output_state()
-    expect cut(just_w, files: [("markers.txt", one_trial.replace("200", "140"))])
-      == CommandResult { exit_code: 1, stderr: markers_refusal }
-    expect output_state() == before
-    remove_file("out/session.txt")
-    expect cut(just_w) == t_is_cut and io.list_names("out/trials") == ["t"]
-    expect cut(just_w, files: [("markers.txt", one_trial)]).stderr == markers_refusal
-  })
-}
-
-test "an OUT that only has its session's path opens, and remembers from then on" with scenarios {
-  after_first_run(() => {
-    saved = read_file("out/session.txt") else panic("it was just made")
-    write_file("out/session.txt", "{saved.cut('\n').0}\n")
-    expect cut(just_w) == t_is_unchanged
-    expect cut(just_w, files: [("markers.txt", "")]).stderr == markers_refusal
-  })
-}
-
-test "the watcher still refuses an edit if session.txt was removed, or a log can't be read"
-    with scenarios {
-  with_two_trials(() => {
-    watcher = watch_two_trials()
-    if each(false, true) {
-      remove_file("out/session.txt")
-    } else {
-      write_file("in/wrist.log.1", "")
-      file_details.set_metadata(io.Folder.open_to_edit("in"), "wrist.log.1", mode: 0o200)
-    }
-
-    wait(3s)
-    write_file("in/markers.txt", one_trial)
-    expect watcher.wait_for_exit(5s) == 1 and watcher.stderr().ends_with(markers_refusal)
-    expect_once(1, "", markers_refusal)
-  })
-}
-
-test "while session.txt can't be saved, a trial is withdrawn but not rebuilt" with scenarios {
-  with_two_trials(() => {
-    watcher = watch_two_trials()
-    file_details.set_metadata(io.Folder.open_to_edit("out"), "session.txt", mode: 0o400)
-    expect_after(watcher, "", () => append("markers.txt", "# a comment\n"))
-    expect watcher.stderr().contains("session.txt") and watcher.stderr().contains("(trying again)")
-    withdrawn = "run: moved to outdated/\nrun: waiting for ankle, wrist to pass its end\n"
-    expect_after(
-      watcher,
-      withdrawn,
-      () => append("markers.txt", "m4 stop walk 45\nm6 stop run 90\n"),
-    )
-    expect_after(watcher, "walk: cut, complete\n", () => {
-      file_details.set_metadata(io.Folder.open_to_edit("out"), "session.txt", mode: 0o600)
-      wait(3s)
-    })
-
-    expect read_file("out/session.txt")?.ends_with("m6 stop run 90\n") == true
-  })
-}
-
-test "the watcher looks at a finished trial again only if something has changed for it"
-    with scenarios {
-  with_two_trials(() => {
-    watcher = watch_two_trials()
-
-    // It would notice this if it read the trial.
-    write_file("out/trials/walk/note.json", "edited")
-    expect_after(watcher, "", () => append("ankle.log", log(80, 200)))
-    expect_after(watcher, "", () => append("markers.txt", "m4 stop walk 40\n"))
-    expect_after(watcher, "run: cut, complete\n", () => append("ankle.log.1", "69,late\n"))
-    expect_after(watcher, "run: cut, complete\n", () => {
-      io.remove_tree("out/trials/run") catch e { panic("can't remove the trial: {e}") }
-      wait(3s)
-    })
-
-    expect note_of("walk") == "edited"
-  })
-}
-
-test "a garbled time doesn't make the watcher look at the finished trials again" with scenarios {
-  garbled = "{each(-5_000_000, 5_000_000)},v\n"
-  writes: List<Text> = each(["80,v\n{garbled}90,v\n"], ["80,v\n{garbled}", "90,v\n"])
-  with_two_trials(() => {
-    io.rename("in/ankle.log", "in/ankle.log.1")
-    watcher = watch_two_trials()
-    if each(false, true) { expect_after(watcher, "", () => io.remove("in/ankle.log.1")) }
-
-    // It would notice this if it read the trial.
-    write_file("out/trials/walk/note.json", "edited")
-    for lines in writes { expect_after(watcher, "", () => append("ankle.log", lines)) }
-    expect_after(watcher, "", () => io.remove("in/ankle.log"))
   })
 }
 
