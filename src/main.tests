@@ -7,11 +7,8 @@ import server/scenarios {
 }
 import ./cuts
 import ./end_to_end/helpers {
-  after_first_run, append, both_are_cut, cut, expect_after, expect_once, files_of, just_t_is_cut,
-  just_w, lead_in_of, limbs, log, make_a_spare, neither_is_cut, note_of, one_trial, printed,
-  resting_rows, start_watching, t_is_cut, t_is_unchanged, t_lags, table_file, table_path,
-  two_trials, w_and_h, watch_two_trials, with_back_to_back, with_only_saved_lead_ins,
-  with_two_rates, with_two_trials,
+  append, cut, expect_after, expect_once, just_w, limbs, note_of, one_trial, printed,
+  start_watching, t_is_cut, t_lags, two_trials, w_and_h, watch_two_trials, with_two_trials,
 }
 
 // Runs the scene on an empty machine that has the program.
@@ -115,169 +112,6 @@ test "a bad gap limit is refused before OUT is made" with scenarios {
   })
 }
 
-const full_table = """
-  time,h.time,h.1,w.time,w.1,w.2
-  100,149,60,104,1,2
-  120,149,60,116,3,4
-  140,149,60,124,5,6
-  180,,,195,7,
-
-  """
-
-test "--join adds a table and changes no other file, even if the logs are gone" with scenarios {
-  with_two_rates(() => {
-    expect cut(w_and_h) == t_is_cut and read_file(table_path) is none
-    original = files_of("t", apart_from: table_file)
-    if each(false, true) {
-      for name in ["w", "h"] { remove_file("in/{name}.log") }
-    }
-
-    expect cut(w_and_h, "--join 20us") == t_is_cut
-    expect read_file(table_path) == full_table and files_of("t", apart_from: table_file) == original
-    expect cut(w_and_h, "--join 20us") == t_is_unchanged
-
-    // Both of these have just the row for the start.
-    expect cut(w_and_h, "--join 50us") == t_is_cut
-    expect cut(w_and_h, "--join 99999999h") == t_is_unchanged
-
-    expect cut(w_and_h) == t_is_cut
-    expect read_file(table_path) is none and files_of("t", apart_from: table_file) == original
-  })
-}
-
-test "a new table leaves the spares as they are, even once a log has them again" with scenarios {
-  with_two_trials(() => {
-    make_a_spare()
-    spare = read_file("out/trials/run/ankle.spare")
-    if each(false, true) { write_file("in/ankle.log.1", log(50, 50)) }
-    for option in ["--join 5us", ""] {
-      expect cut(limbs, option) == printed("walk: cut, complete\nrun: cut, complete\n")
-      expect read_file("out/trials/run/ankle.spare") == spare
-    }
-  })
-}
-
-type TableEdit = overwrite | change_byte | add_row | cut_short | remove | make_folder
-
-test "an edited or missing table is made again, and isn't damage" with scenarios {
-  with_two_rates(() => {
-    _ = cut(w_and_h, "--join 20us")
-    remove_file(table_path)
-    match each(TableEdit.all) {
-      :overwrite => write_file(table_path, "edited\n")
-      :change_byte => write_file(table_path, full_table.replace("7", "8"))
-      :add_row => write_file(table_path, "{full_table}200,,,,,\n")
-      :cut_short => write_file(table_path, full_table.trim_end())
-      :remove => {}
-      :make_folder => write_file("{table_path}/inside", "")
-    }
-
-    expect cut(w_and_h, "--join 20us") == t_is_cut
-    expect read_file(table_path) == full_table and not io.exists("out/damaged")
-  })
-}
-
-test "a step has to be a positive whole number of microseconds" with scenarios {
-  step = each("0s", "-1ms", "1.5us", "999ns", "20", "soon", "", "9999999999h")
-  with_two_rates(() => {
-    expect cut(w_and_h, "--join={step}").exit_code == 2 and not io.exists("out")
-  })
-}
-
-test "the table has named columns, leaves a gap empty, and follows the options" with scenarios {
-  joined = "--max-gap h=60us --join 20us --columns w=x,y"
-  named = full_table.replace("w.1,w.2", "w.x,w.y")
-  with_two_rates(() => {
-    expect cut(w_and_h, "--max-gap 25us {joined}") == printed("t: cut, incomplete\n")
-    expect read_file(table_path) == """
-      time,h.time,h.1,w.time,w.x,w.y
-      100,149,60,104,1,2
-      120,149,60,116,3,4
-      140,149,60,,,
-      180,,,195,7,
-
-      """
-
-    write_file("in/w.log", "220,8,8\n")
-    write_file("in/h.log", "1270,62\n")
-    reordered = "--columns w=x,y --join 20us --max-gap h=60us --max-gap w=25us --max-gap 25us"
-    expect run_command("in out {reordered} --sensor h --sensor w --once")
-      == printed("t: unchanged, incomplete\n")
-    expect cut(w_and_h, "--max-gap 26us {joined}") == t_is_cut and read_file(table_path) == named
-    write_file(table_path, "edited\n")
-    expect cut(w_and_h, "--max-gap 26us {joined}") == t_is_cut and read_file(table_path) == named
-    expect cut(w_and_h, "--max-gap 26us --max-gap h=60us") == t_is_cut
-      and read_file(table_path) is none
-  })
-}
-
-test "values past the named ones are numbered, and named columns need no samples" with scenarios {
-  with_two_rates(() => {
-    append("markers.txt", "x absent y 0\ny absent z 0\n")
-    _ = cut(w_and_h, "--sensor y --sensor z --join 1s --columns w=x --columns z=a,A,Time,b-_1")
-    expect read_file(table_path) == """
-      time,h.time,h.1,w.time,w.x,w.2,y.time,z.time,z.a,z.A,z.Time,z.b-_1
-      100,149,60,104,1,2,,,,,,
-
-      """
-  })
-}
-
-test "bad columns are refused before OUT is made" with scenarios {
-  malformed = ["w", "w=", "=x", "w=x,", "w=x,y,x", "w=time", "w=1", "w=_x", "w=x.y", "w=x=y", "w=é"]
-  (columns, complaint) = each(
-    ("w=x", "--columns needs --join"),
-    ("heart=x --join 1s", "--columns is given for heart, which no --sensor names"),
-    ("w=x --columns w=x --join 1s", "--columns is given twice for w"),
-    ("w={"x".repeat(101)} --join 1s", "--columns has to be like"),
-    ("{each(malformed)} --join 1s", "--columns has to be like"),
-  )
-
-  with_two_rates(() => {
-    result = cut(w_and_h, "--columns {columns}")
-    expect result.exit_code == 2 and result.stderr.contains(complaint) and not io.exists("out")
-  })
-}
-
-test "a table with too many cells fails its trial, and no other" with scenarios {
-  on_machine(() => {
-    write_file("in/markers.txt", "c clock w 0 0\na start t 100\nb stop t 900000000000000000\n")
-    write_file("in/w.log", "0,a\n50,b\n100,c\n")
-    expect cut(just_w, "--join 20us") == printed("t: waiting for w to pass its end\n", exit_code: 3)
-    append("markers.txt", "x absent w 1000\ne start u 0\nf stop u 100\n")
-    result = cut(just_w, "--join 20us")
-    expect result.exit_code == 1 and result.stdout == "u: cut, complete\n"
-    expect result.stderr.starts_with("trialcut: t: can't be cut")
-      and result.stderr.contains("cells")
-  })
-}
-
-test "a trial whose table grows too large keeps its old folder" with scenarios {
-  with_two_rates(() => {
-    _ = cut(w_and_h, "--join 20us")
-    original = files_of("t", apart_from: table_file)
-    append("markers.txt", "a start t -999999999999999999\n")
-    expect cut(w_and_h, "--join 1us").exit_code == 1
-    expect read_file(table_path) == full_table and files_of("t", apart_from: table_file) == original
-  })
-}
-
-test "the watcher reports too many cells once, and waits for the trial to change" with scenarios {
-  with_two_rates(() => {
-    watcher = start_watching(w_and_h, "--join 20us")
-    expect_after(watcher, t_is_cut.stdout, () => wait(1s))
-    note = note_of("t") else panic("it was just cut")
-    expect_after(watcher, "", () => append("markers.txt", "a start t -9000000000\n"))
-
-    // It would notice this if it read the trial.
-    write_file("out/trials/t/note.json", "edited")
-    expect_after(watcher, "", () => wait(10s))
-    write_file("out/trials/t/note.json", note)
-    expect_after(watcher, t_is_unchanged.stdout, () => append("markers.txt", "a start t 100\n"))
-    expect watcher.stderr().lines().size == 1 and watcher.stderr().contains("cells")
-  })
-}
-
 test "the watcher still withdraws a trial after outdated/ has been tidied away" with scenarios {
   with_two_trials(() => {
     watcher = watch_two_trials()
@@ -362,132 +196,6 @@ test "a second watcher is refused, and the first stops if the session goes away"
     io.rename("in", "elsewhere") catch e { panic("can't move the session: {e}") }
     expect watcher.wait_for_exit(5s) == 1 and watcher.stderr().contains("removed or moved")
     expect note_of("walk") is not none
-  })
-}
-
-test "a lead-in follows late samples and clock markers, and goes with its option" with scenarios {
-  with_back_to_back(() => {
-    expect cut(just_w, "--lead-in 60us") == printed(both_are_cut)
-    expect lead_in_of("t") == resting_rows and lead_in_of("u") == "180,1180,d\n"
-    expect note_of("t") is some(note) and note.contains(`"lead_in": 60,`)
-
-    write_file("in/w.log.2", "1039,y\n")
-    expect cut(just_w, "--lead-in 60us") == printed(neither_is_cut)
-    write_file("in/w.log.1", "1040,z\n")
-    expect cut(just_w, "--lead-in 60us") == printed(just_t_is_cut)
-    expect lead_in_of("t") == "40,1040,z\n{resting_rows}"
-
-    append("markers.txt", "k clock w 0 900\n")
-    expect cut(just_w, "--lead-in 60us") == printed(just_t_is_cut)
-    expect lead_in_of("t") == "69,1039,y\n70,1040,z\n80,1060,a\n90,1080,b\n"
-
-    expect cut(just_w) == printed(both_are_cut)
-    for trial in ["t", "u"] {
-      expect io.list_names("out/trials/{trial}") == ["note.json", "w.csv"]
-    }
-  })
-}
-
-test "a long, silent lead-in is empty, and adds no gap and no row to the table" with scenarios {
-  on_machine(() => {
-    write_file("in/markers.txt", one_trial)
-    write_file("in/w.log", "100,a\n150,b\n200,c\n")
-    expect cut(just_w, "--max-gap 50us --lead-in 1h --join 50us") == t_is_cut
-      and lead_in_of("t") == ""
-    expect read_file(table_path) == "time,w.time,w.1\n100,100,a\n150,150,b\n"
-  })
-}
-
-test "clock markers that disagree around a lead-in hold up its trial" with scenarios {
-  with_back_to_back(() => {
-    append("markers.txt", "k clock w 0 2000\n")
-    stdout = "t: waiting for the clock markers for w to agree\nu: cut, complete\n"
-    expect cut(just_w, "--lead-in 60us") == printed(stdout, exit_code: 3)
-  })
-}
-
-test "a lead-in has to be a positive whole number of microseconds" with scenarios {
-  length = each("0s", "-1ms", "1.5us", "999ns", "20", "w=1s", "", "9999999999h", "0s --lead-in 1s")
-  with_back_to_back(() => {
-    result = cut(just_w, "--lead-in={length}")
-    expect result.exit_code == 2 and result.stdout == "" and result.stderr.contains("lead-in")
-    expect not io.exists("out")
-  })
-}
-
-test "the last --lead-in counts, and a new length rebuilds even with the same samples"
-    with scenarios {
-  with_back_to_back(() => {
-    _ = cut(just_w, "--lead-in 60us")
-    expect cut(just_w, "--lead-in 1s --lead-in 0.06ms") == printed(neither_is_cut)
-    expect cut(just_w, "--lead-in 60us --lead-in 61us") == printed(both_are_cut)
-  })
-}
-
-test "the longest lead-in is exact, even before the earliest time of a marker" with scenarios {
-  (earliest, length) = (-999_999_999_999_999_999, 1 << 60)
-  on_machine(() => {
-    write_file("in/markers.txt", "a start t {earliest}\nb stop t 0\nx absent w 0\n")
-    append("markers.txt", "c clock w {earliest} {-earliest}\n")
-    first = -earliest - length
-    write_file("in/w.log", "{first - 1},a\n{first},b\n")
-    expect cut(just_w, "--lead-in {length}us") == printed("t: cut, incomplete\n")
-    expect lead_in_of("t") == "{earliest - length},{first},b\n"
-    expect note_of("t") is some(note) and note.contains("\"lead_in\": {length},")
-    expect cut(just_w, "--lead-in {length}us") == printed("t: unchanged, incomplete\n")
-  })
-}
-
-test "deleting the logs changes no lead-in, and a shorter or dropped one leaves spares"
-    with scenarios {
-  with_only_saved_lead_ins(() => {
-    original = files_of("t")
-    expect cut(just_w, "--lead-in 60us") == printed(neither_is_cut)
-    expect cut(just_w, each("", "--lead-in 20us")) == printed(both_are_cut)
-    expect read_file("out/trials/t/w.spare") is some(spares) and spares.contains("\n1060,a\n")
-    expect cut(just_w, "--lead-in 60us") == printed(both_are_cut) and files_of("t") == original
-  })
-}
-
-test "with the logs gone, a corrected start moves samples to and from the lead-in" with scenarios {
-  with_only_saved_lead_ins(() => {
-    append("markers.txt", "a start t 80\n")
-    expect cut(just_w, "--lead-in 60us") == printed(just_t_is_cut)
-      and lead_in_of("t") == "60,1060,a\n"
-    expect read_file("out/trials/t/w.csv") == "80,1080,b\n100,1100,c\n180,1180,d\n"
-    append("markers.txt", "a start t 101\n")
-    expect cut(just_w, "--lead-in 60us") == printed(just_t_is_cut)
-    expect lead_in_of("t") == "{resting_rows}100,1100,c\n"
-  })
-}
-
-test "a trial whose lead-in is edited or missing is set aside" with scenarios {
-  with_back_to_back(() => {
-    _ = cut(just_w, "--lead-in 60us")
-    remove_file("out/trials/t/w.lead-in.csv")
-    if each(false, true) {
-      write_file("out/trials/t/w.lead-in.csv", "70,1070,invented\n")
-    }
-
-    result = cut(just_w, "--lead-in 60us")
-    expect result.stdout == just_t_is_cut and result.stderr.contains("moved to damaged/t.1")
-    expect lead_in_of("t") == resting_rows
-  })
-}
-
-test "a lead-in's samples aren't dropped for want of their sensor's name or clock" with scenarios {
-  after_first_run(() => {
-    append("markers.txt", "d clock h 0 0\nx absent h 0\n")
-    write_file("in/h.log", "90,only\n")
-    expect cut(w_and_h, "--lead-in 60us") == printed("t: cut, incomplete\n")
-    remove_file("in/h.log")
-    option = each("", "--lead-in 60us")
-    refused = cut(just_w, option)
-    expect refused.exit_code == 1 and refused.stderr.contains("h, which no --sensor names")
-    append("markers.txt", "d retract\n")
-    expect cut(w_and_h, option).stdout
-      == "t: moved to outdated/\nt: waiting for a clock marker for h\n"
-    expect read_file("out/outdated/t/h.lead-in.csv") == "90,90,only\n"
   })
 }
 
