@@ -14,6 +14,7 @@ import ./output { Output }
 import ./places { Places }
 import ./progress { Inputs, Progress }
 import ./recipes { Recipe, Source, Wait }
+import ./reporter { Reporter }
 import ./samples { Sample }
 import ./units { Name, Time }
 import ./warnings { warn }
@@ -63,8 +64,7 @@ pub type Cutter {
   blocked: Map<Name, Blocked> = Map(),
   // The trials that had a folder, current or outdated, as this round began.
   saved_trials: Set<Text> = Set(),
-  // What was last said about each trial, so that only changes are reported.
-  states: Map<Name, Text> = Map(),
+  reporter: Reporter = Reporter.new(),
 }
   claim units.are_distinct(@sensors)
 
@@ -135,8 +135,7 @@ fn Cutter.round(edit self) -> Outcome {
     // One trial's failure doesn't hold up the others.
     updated = @update(trial, progress) catch e {
       if e is Rotating(_) or tasks.is_canceled() { fail e }
-      state = "can't be cut: {e}"
-      if @enter(trial, state) { warn("{trial}: {state}") }
+      @reporter.failed(trial, "{e}")
       :failed
     }
 
@@ -237,28 +236,29 @@ fn Cutter.cut(edit self, trial: Name, take inputs: Inputs) {
 
   @finished.swap_remove(trial)
   @blocked.swap_remove(trial)
-  loop {
-    cut = @gather(trial, inputs) catch e {
-      if e is Wait(:agreeing_samples(sensor)) {
-        @blocked[trial] = Blocked { inputs, obstacle: :clash(sensor) }
-      } else if e is TooManyCells(_) {
-        @blocked[trial] = Blocked { inputs, obstacle: :too_many_cells }
-      }
+  cut = @gather_past_damage(trial, inputs) catch e {
+    if e is Wait(:agreeing_samples(sensor)) {
+      @blocked[trial] = Blocked { inputs, obstacle: :clash(sensor) }
+    } else if e is TooManyCells(_) {
+      @blocked[trial] = Blocked { inputs, obstacle: :too_many_cells }
+    }
 
-      output.Damaged(found) = e else fail e
+    fail e
+  }
+
+  is_new = @out.publish(cut)
+  @finished[trial] = inputs
+  @reporter.saved(trial, cut.note.status, is_new)
+}
+
+// It may take several tries, since a trial can have both a current folder and an outdated one.
+fn Cutter.gather_past_damage(edit self, trial: Name, inputs: Inputs) -> Cut {
+  loop {
+    return @gather(trial, inputs) catch output.Damaged(found) {
       path = @out.set_aside(trial, found)
       warn("{trial}: its files have been changed, so they were moved to {path}")
       continue
     }
-
-    is_new = @out.publish(cut)
-    @finished[trial] = inputs
-    status = cut.note.status.name
-    if @enter(trial, status) or is_new {
-      Console.print("{trial}: {if is_new { "cut" } else { "unchanged" }}, {status}")
-    }
-
-    return
   }
 }
 
@@ -346,13 +346,6 @@ fn check_is_kept(sensor: Name, recipe: Recipe) {
 
 fn Cutter.withdraw(edit self, trial: Name, state: Str) {
   @finished.swap_remove(trial)
-  if @out.withdraw(trial) { Console.print("{trial}: moved to outdated/") }
-  if @enter(trial, state) { Console.print("{trial}: {state}") }
-}
-
-// Returns false if the trial was already in this state.
-fn Cutter.enter(edit self, trial: Name, state: Str) -> Bool {
-  if @states.get(trial) == state { return false }
-  @states[trial] = state
-  true
+  was_moved = @out.withdraw(trial)
+  @reporter.withdrawn(trial, state, was_moved)
 }
