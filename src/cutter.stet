@@ -7,7 +7,6 @@ import ./cuts { Cut }
 import ./gaps { Limits }
 import ./joins { Layout, TooManyCells }
 import ./lead_ins { LeadInLength }
-import ./log_index { Extent }
 import ./logs { Logs, Rotating }
 import ./markers { Markers }
 import ./output { Output }
@@ -17,6 +16,7 @@ import ./recipes { Recipe, Source, Wait }
 import ./reporter { Reporter }
 import ./samples { Sample }
 import ./units { Name, Time }
+import ./verdicts { Verdict, Verdicts }
 import ./warnings { warn }
 
 // How many times to start again because logs rotated while a trial was being read.
@@ -32,11 +32,6 @@ pub table Outcome | exit_code: u8 {
 fn worst(a: Outcome, b: Outcome) -> Outcome {
   if Int(a) >= Int(b) { a } else { b }
 }
-
-// Why a trial can't be cut until its inputs or its samples change.
-type Obstacle = clash(sensor: Name) | too_many_cells
-
-type Blocked { inputs: Inputs, obstacle: Obstacle }
 
 // The session's path no longer leads to the folder that it did at the start.
 pub data SessionGone {}
@@ -58,12 +53,7 @@ pub type Cutter {
   out: Output,
   marker_bytes: List<u8> = [],
   given: Markers = Markers {},
-  // The trials that are known to be up to date, which a round skips without reading them.
-  finished: Map<Name, Inputs> = Map(),
-  // These aren't read again either, since one reboot or a short step can block most trials.
-  blocked: Map<Name, Blocked> = Map(),
-  // The trials that had a folder, current or outdated, as this round began.
-  saved_trials: Set<Text> = Set(),
+  verdicts: Verdicts = Verdicts.new(),
   reporter: Reporter = Reporter.new(),
 }
   claim units.are_distinct(@sensors)
@@ -129,7 +119,7 @@ fn Cutter.round(edit self) -> Outcome {
   earlier_places = @places
   @take_stock()
   progress = Progress.new(log_ends, earlier_places, @places)
-  @reopen_trials()
+  @verdicts.expire(@out.current_trials(), @out.outdated_trials(), @logs.take_changed_times())
   var outcome: Outcome = if @given.damaged_lines.is_empty() { :all_cut } else { :failed }
   for trial in @given.trials.keys() {
     // One trial's failure doesn't hold up the others.
@@ -178,31 +168,6 @@ fn Cutter.read_markers(edit self) {
   }
 }
 
-// A trial needs another look if its folder has gone, or if the logs have gained or lost samples for
-// it. A loss can end a clash.
-fn Cutter.reopen_trials(edit self) {
-  folders = @out.current_trials()
-  had_folder = replace(edit @saved_trials, @out.outdated_trials().union(folders))
-  changes = @logs.take_changed_times()
-  @finished.retain(
-    (trial, inputs) => folders.has(trial) and not is_affected(inputs.recipe, changes)
-  )
-  @blocked.retain((trial, blocked) => {
-    @saved_trials.has(trial) == had_folder.has(trial)
-      and not is_affected(blocked.inputs.recipe, changes)
-  })
-}
-
-fn is_affected(recipe: Recipe, changes: Map<Name, List<Extent>>) -> Bool {
-  from = recipe.lead_in?.from else recipe.plan.start
-  recipe.sources.any(source => {
-    clock = source.clock else return false
-    changed = changes.get(source.sensor) else return false
-    (start, stop) = (clock.sensor_time(from), clock.sensor_time(recipe.plan.stop))
-    changed.any(times => times.overlaps(start, stop))
-  })
-}
-
 fn Cutter.update(edit self, trial: Name, progress: Progress) -> Outcome {
   // A trial that has to wait keeps no folder that could still say "complete".
   claim if succeeds and result == :waiting { Output.withdraw(_, trial) returned _ }
@@ -212,42 +177,53 @@ fn Cutter.update(edit self, trial: Name, progress: Progress) -> Outcome {
     return :all_cut
   }
 
-  @cut(trial, progress.judge(recipes.recipe(@given, trial, @sensors, @lead_in))) catch Wait(wait) {
-    @withdraw(trial, "waiting for {wait.reason()}")
-    return :waiting
+  recipe = recipes.recipe(@given, trial, @sensors, @lead_in) catch wait {
+    return @act_on(trial, :waiting(wait))
   }
 
-  :all_cut
+  inputs = progress.judge(recipe)
+  verdict = @verdicts.recall(trial, inputs) else @attempt(trial, inputs)
+  @act_on(trial, verdict)
 }
 
-fn Cutter.cut(edit self, trial: Name, take inputs: Inputs) {
+fn Cutter.act_on(edit self, trial: Name, verdict: Verdict) -> Outcome {
+  match verdict {
+    :saved => :all_cut
+    :waiting(wait) => {
+      @withdraw(trial, "waiting for {wait.reason()}")
+      :waiting
+    }
+    :too_many_cells => {
+      @reporter.failed(trial, "{TooManyCells {}}")
+      :failed
+    }
+  }
+}
+
+fn Cutter.attempt(edit self, trial: Name, take inputs: Inputs) -> Verdict {
+  // An attempt that fails may still have replaced the folder.
+  @verdicts.forget(trial)
+  var verdict = Verdict.saved
+  @cut(trial, inputs) catch e {
+    verdict = match e {
+      Wait(wait) => :waiting(wait)
+      TooManyCells(_) => :too_many_cells
+      else => fail e
+    }
+  }
+
+  @verdicts.record(trial, inputs, verdict)
+  verdict
+}
+
+fn Cutter.cut(edit self, trial: Name, inputs: Inputs) {
   // What's saved is just what `gather` made, so its claims hold of the folder.
   claim before Output.publish(_, saved) {
     saved.note.trial == trial and last Cutter.gather returned made and identical(made, saved)
   }
 
-  if @finished.get(trial) is some(earlier) and earlier.still_hold(inputs) { return }
-  if @blocked.get(trial) is some(blocked) and blocked.inputs == inputs {
-    match blocked.obstacle {
-      :clash(sensor) => fail Wait.agreeing_samples(sensor)
-      :too_many_cells => fail TooManyCells {}
-    }
-  }
-
-  @finished.swap_remove(trial)
-  @blocked.swap_remove(trial)
-  cut = @gather_past_damage(trial, inputs) catch e {
-    if e is Wait(:agreeing_samples(sensor)) {
-      @blocked[trial] = Blocked { inputs, obstacle: :clash(sensor) }
-    } else if e is TooManyCells(_) {
-      @blocked[trial] = Blocked { inputs, obstacle: :too_many_cells }
-    }
-
-    fail e
-  }
-
+  cut = @gather_past_damage(trial, inputs)
   is_new = @out.publish(cut)
-  @finished[trial] = inputs
   @reporter.saved(trial, cut.note.status, is_new)
 }
 
@@ -345,7 +321,7 @@ fn check_is_kept(sensor: Name, recipe: Recipe) {
 }
 
 fn Cutter.withdraw(edit self, trial: Name, state: Str) {
-  @finished.swap_remove(trial)
+  @verdicts.forget_if_saved(trial)
   was_moved = @out.withdraw(trial)
   @reporter.withdrawn(trial, state, was_moved)
 }

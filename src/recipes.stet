@@ -1,6 +1,7 @@
 // Decides what a trial is made from, and whether it can be cut yet.
 import ./clocks { Edge, SensorClock }
 import ./lead_ins { LeadIn, LeadInLength }
+import ./log_index { Extent }
 import ./markers { Markers }
 import ./plans { Plan, Unplanned }
 import ./units { Name, Time }
@@ -10,6 +11,7 @@ pub type Recipe {
   pub readonly plan: Plan,
   pub readonly lead_in: LeadIn?,
   pub readonly sources: List<Source>,
+  from: Edge,  // where the lead-in begins, or else the trial
 }
   // Otherwise one sensor's file would replace another's.
   claim units.are_distinct(@sources.map(each => each.sensor))
@@ -64,7 +66,12 @@ pub fn recipe(
   plan = plans.plan(given.trials[trial]) catch e { fail Wait.markers(e) }
   lead_in = lead_in_length.map(length => LeadIn.new(plan.start, length))
   from = lead_in?.from else plan.start
-  Recipe { plan, lead_in, sources: sensors.map(sensor => source(given, sensor, from, plan.stop)) }
+  Recipe {
+    plan,
+    lead_in,
+    from,
+    sources: sensors.map(sensor => source(given, sensor, from, plan.stop)),
+  }
 }
 
 spec fn is_declared_absent(given: Markers, sensor: Name, time: Int) -> Bool {
@@ -116,6 +123,16 @@ pub fn Source.has_passed(self, stop: Time, reached: Int?) -> Bool {
 // Whether this time on the sensor's clock is between the trial's start and its stop.
 pub fn Source.is_during(self, plan: Plan, time: Time?) -> Bool {
   @clock is some(clock) and time is some(own) and plan.start <= clock.game_time(own) < plan.stop
+}
+
+// Whether any of these ranges of the sensors' own times reaches into the trial or its lead-in.
+pub fn Recipe.is_affected_by(self, changes: Map<Name, List<Extent>>) -> Bool {
+  @sources.any(source => {
+    clock = source.clock else return false
+    changed = changes.get(source.sensor) else return false
+    (from, to) = (clock.sensor_time(@from), clock.sensor_time(@plan.stop))
+    changed.any(times => times.overlaps(from, to))
+  })
 }
 
 // Whether the trial or its lead-in has a place for a sample at this time on the sensor's clock.
