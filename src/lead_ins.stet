@@ -2,9 +2,9 @@
 import crc
 import ./clashes { Series }
 import ./clocks { Edge, SensorClock }
+import ./excerpts
 import ./recipes { Source, Wait }
 import ./samples { Sample }
-import ./tracks
 import ./units { Name, Time }
 
 pub fn file_name(sensor: Name) -> Text { "{sensor}.lead-in.csv" }
@@ -33,80 +33,34 @@ pub fn LeadIn.cut<E>(
 ) -> (LeadInNote, List<u8>) fails E | Wait {
   claim if succeeds { @is_file(result.0, result.1, source) }
 
-  var csv = List<u8>(), selected = List<Sample>()
-  if source.clock is some(clock) {
-    (from, to) = (clock.sensor_time(@from), clock.sensor_time(@start))
-    prove every time: Time {
-      (from <= time < to) == (@from <= clock.game_time(time) < @start)
-    } by {
-      clocks.edges_agree(clock, time, @from)
-      clocks.edges_agree(clock, time, @start)
-    }
-
-    found = tracks.search(source.sensor, from, to, find)
-    spec all_found = clashes.samples_in(found)
-    merged = clashes.merge(found) else fail Wait.agreeing_samples(source.sensor)
-    selected = @select(merged, clock)
-    prove @is_selection(selected, all_found, clock)
-    csv = samples.to_csv(selected, clock)
-  }
-
-  (LeadInNote { sensor: source.sensor, samples: selected.size, crc32: crc.crc32(0, csv) }, csv)
+  excerpt = excerpts.cut(source, :lead_in(self), find)
+  crc32 = crc.crc32(0, excerpt.csv)
+  (LeadInNote { sensor: source.sensor, samples: excerpt.samples.size, crc32 }, take excerpt.csv)
 }
 
-fn LeadIn.select(self, take found: List<Sample>, clock: SensorClock) -> List<Sample> {
-  claim @is_selection(result, old found, clock)
-
-  found.retain(sample => @includes(clock.game_time(sample.time)))
-  found.sort()
-  found.dedup()
-  found
-}
-
-// The note and the file are made from a search for this sensor's samples over the whole lead-in,
-// which found no clash.
+// The note and the file are made from a search for this sensor's samples over the whole lead-in.
 pub spec fn LeadIn.is_file(self, noted: LeadInNote, csv: [u8], source: Source) -> Bool {
   noted.sensor == source.sensor
     and if source.clock is some(clock) {
-      any tracks.search(sensor, from, to, _) returned found {
+      any excerpts.search(sensor, from, to, _) returned found {
         sensor == source.sensor
-          and @is_spanned(from, to, clock)
-          and clashes.all_agree(found)
-          and @is_made_from(noted, csv, clashes.samples_in(found), clock)
+          and excerpts.spans_window(from, to, clock, :lead_in(self))
+          and @is_made_from(noted, csv, found, clock)
       }
     } else {
       csv.is_empty() and noted.samples == 0
     }
 }
 
-spec fn LeadIn.is_spanned(self, from: Int, to: Int, clock: SensorClock) -> Bool {
-  opaque
-  every time: Time {
-    (from <= time < to) == (@from <= clock.game_time(time) < @start)
-  }
-}
-
 spec fn LeadIn.is_made_from(
   self,
   noted: LeadInNote,
   csv: [u8],
-  found: [Sample],
+  found: [Series],
   clock: SensorClock,
 ) -> Bool {
   opaque
   any kept: List<Sample> {
-    @is_selection(kept, found, clock)
-      and csv == samples.rows(kept, clock)
-      and noted.samples == kept.size
+    excerpts.is_excerpt(kept, csv, found, clock, :lead_in(self)) and noted.samples == kept.size
   }
-}
-
-spec fn LeadIn.is_selection(self, kept: [Sample], found: [Sample], clock: SensorClock) -> Bool {
-  (every each in found {
-    if @from <= clock.game_time(each.time) < @start { kept.has(each) }
-  })
-    and (every each in kept {
-      found.has(each) and @from <= clock.game_time(each.time) < @start
-    })
-    and every i in 1..kept.size { kept[i - 1] < kept[i] }
 }

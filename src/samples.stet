@@ -1,7 +1,6 @@
 // A sensor's samples: how they're written, and which of them belong to a trial.
 import ./clocks { SensorClock }
 import ./lines
-import ./plans { Plan }
 import ./units { Time }
 
 // `time` is on the sensor's clock. The values are copied as they are, whatever they mean.
@@ -17,27 +16,6 @@ pub fn parse_line(line: [u8]) -> Line {
   time = units.parse_time(digits) else return :damaged
   if values.is_empty() or values.has(0) { return :damaged }
   :sample(time, values)
-}
-
-// Returns a trial's samples in order. One that was found twice, as in a log and its copy, is kept
-// once.
-pub fn select(take found: List<Sample>, clock: SensorClock, plan: Plan) -> List<Sample> {
-  claim is_selection(result, old found, clock, plan)
-
-  found.retain(sample => plan.includes(clock.game_time(sample.time)))
-  found.sort()
-  found.dedup()
-  found
-}
-
-pub spec fn is_selection(kept: [Sample], found: [Sample], clock: SensorClock, plan: Plan) -> Bool {
-  (every each in found {
-    if plan.is_playing(clock.game_time(each.time)) { kept.has(each) }
-  })
-    and (every each in kept {
-      found.has(each) and plan.is_playing(clock.game_time(each.time))
-    })
-    and every i in 1..kept.size { kept[i - 1] < kept[i] }
 }
 
 pub fn game_times(selected: [Sample], clock: SensorClock) -> List<Int> {

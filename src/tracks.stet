@@ -2,12 +2,13 @@
 import crc
 import ./clashes { Series }
 import ./clocks { SensorClock }
+import ./excerpts
 import ./gaps { Limits }
 import ./plans { Plan }
 import ./progress { Standing }
 import ./recipes { Source, Wait }
 import ./samples { Sample }
-import ./units { Name, Span, Time }
+import ./units { Name, Span }
 
 // `passed` has the trial's stop, on the sensor's own clock.
 pub type Ending = passed(Int) | absent
@@ -42,23 +43,11 @@ pub fn cut<E>(
   claim if succeeds { result.0.has_rows_of(result.1, source) }
   claim if succeeds { is_ending(result.0.note.end, standing) }
 
-  var csv = List<u8>(), selected = List<Sample>(), times = List<Int>()
-  if source.clock is some(clock) {
-    (start, stop) = (clock.sensor_time(plan.start), clock.sensor_time(plan.stop))
-    prove every time: Time {
-      (start <= time < stop) == (plan.start <= clock.game_time(time) < plan.stop)
-    } by {
-      clocks.edges_agree(clock, time, plan.start)
-      clocks.edges_agree(clock, time, plan.stop)
-    }
-
-    found = search(source.sensor, start, stop, find)
-    spec all_found = clashes.samples_in(found)
-    merged = clashes.merge(found) else fail Wait.agreeing_samples(source.sensor)
-    selected = samples.select(merged, clock, plan)
-    prove samples.is_selection(selected, all_found, clock, plan)
-    csv = samples.to_csv(selected, clock)
-    times = samples.game_times(selected, clock)
+  excerpt = excerpts.cut(source, :play(plan), find)
+  times: List<Int> = if source.clock is some(clock) {
+    samples.game_times(excerpt.samples, clock)
+  } else {
+    []
   }
 
   max_gap = limits.for_sensor(source.sensor)
@@ -66,12 +55,12 @@ pub fn cut<E>(
     sensor: source.sensor,
     end: if standing is :passed(stop) { :passed(stop) } else { :absent },
     samples: times.size,
-    crc32: crc.crc32(0, csv),
+    crc32: crc.crc32(0, excerpt.csv),
     max_gap: if max_gap == limits.plain { none } else { max_gap },
     gaps: gaps.in_trial(times, plan, max_gap),
   }
 
-  (Track { note, samples: selected, times }, csv)
+  (Track { note, samples: take excerpt.samples, times }, take excerpt.csv)
 }
 
 // The note says that the sensor passed just if it did, and gives the same time.
@@ -86,18 +75,7 @@ pub spec fn Track.has_rows_of(self, csv: [u8], source: Source) -> Bool {
     and @times == @samples.map(each => clock.game_time(each.time))
 }
 
-// A claim can't name the calls of `find` itself.
-pub fn search<E>(
-  sensor: Name,
-  from: Int,
-  to: Int,
-  find: fn(Name, Int, Int) -> List<Series> fails E,
-) -> List<Series> {
-  find(sensor, from, to)
-}
-
-// The note and the file are made from a search for this sensor's samples over the whole trial,
-// which found no clash.
+// The note and the file are made from a search for this sensor's samples over the whole trial.
 pub spec fn is_track(
   noted: SensorNote,
   csv: [u8],
@@ -110,36 +88,27 @@ pub spec fn is_track(
     and (noted.max_gap else limits.plain) == max_gap
     and noted.max_gap != limits.plain
     and if source.clock is some(clock) {
-      any search(sensor, from, to, _) returned found {
+      any excerpts.search(sensor, from, to, _) returned found {
         sensor == source.sensor
-          and spans_trial(from, to, clock, plan)
-          and clashes.all_agree(found)
-          and is_made_from(noted, csv, clashes.samples_in(found), clock, plan, max_gap)
+          and excerpts.spans_window(from, to, clock, :play(plan))
+          and is_made_from(noted, csv, found, clock, plan, max_gap)
       }
     } else {
       csv.is_empty() and noted.samples == 0 and gaps.are_the_gaps(noted.gaps, [], plan, max_gap)
     }
 }
 
-spec fn spans_trial(from: Int, to: Int, clock: SensorClock, plan: Plan) -> Bool {
-  opaque
-  every time: Time {
-    (from <= time < to) == (plan.start <= clock.game_time(time) < plan.stop)
-  }
-}
-
 spec fn is_made_from(
   noted: SensorNote,
   csv: [u8],
-  found: [Sample],
+  found: [Series],
   clock: SensorClock,
   plan: Plan,
   max_gap: Int,
 ) -> Bool {
   opaque
   any kept: List<Sample> {
-    samples.is_selection(kept, found, clock, plan)
-      and csv == samples.rows(kept, clock)
+    excerpts.is_excerpt(kept, csv, found, clock, :play(plan))
       and noted.samples == kept.size
       and gaps.are_the_gaps(noted.gaps, kept.map(each => clock.game_time(each.time)), plan, max_gap)
   }
