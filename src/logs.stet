@@ -2,6 +2,7 @@
 // doesn't make it new.
 import io
 import ./log_index { Extent, LogIndex, News, Rewritten }
+import ./log_names
 import ./log_order { LogEnds, Setback }
 import ./places { Outlines }
 import ./samples { Sample }
@@ -82,7 +83,7 @@ pub fn Logs.outlines(self) -> Map<Name, Outlines> {
   for id, log in @files {
     outline = log.index.outline() else continue
     edit found = by_sensor.get_or_insert(id.sensor, Outlines {})
-    if log.name == live_name(id.sensor) {
+    if log_names.is_live(log.name, id.sensor) {
       found.live = outline
     } else {
       found.rotated.push(outline)
@@ -91,8 +92,6 @@ pub fn Logs.outlines(self) -> Map<Name, Outlines> {
 
   by_sensor
 }
-
-fn live_name(sensor: Name) -> Text { "{sensor}.log" }
 
 // Returns the ranges of the times that each sensor's logs have gained or lost since the last call.
 pub fn Logs.take_changed_times(edit self) -> Map<Name, List<Extent>> {
@@ -156,7 +155,7 @@ fn Logs.report_setbacks(edit self, sensor: Name, furthest_end: Time) {
   for id, log in @files {
     if id.sensor != sensor { continue }
     ends = log.ends() else continue
-    if log.name == live_name(sensor) { live = ends } else { rotated.push(ends) }
+    if log_names.is_live(log.name, sensor) { live = ends } else { rotated.push(ends) }
   }
 
   if @last_live.get(sensor) is some(earlier) {
@@ -187,42 +186,22 @@ fn have_same_names(a: Listing, b: Listing) -> Bool {
 fn Logs.list(edit self) -> Listing {
   var listing: Listing = Map()
   for entry in io.list(@folder) {
-    if @sensors.first_where(name => is_named_for(name, entry.name)) is some(sensor) {
-      if entry.stat.kind == :file and is_log_ending(entry.name.trim_prefix(sensor)) {
+    match log_names.role(entry.name, entry.stat.kind == :file, @sensors) {
+      :log(sensor) => {
         listing[FileId { sensor, device: entry.stat.device, inode: entry.stat.inode }] = entry
-      } else if @skipped.add(entry.name) {
+      }
+      :not_plain => if @skipped.add(entry.name) {
         warn("{entry.name} isn't a plain log, so it's skipped")
       }
-    } else if entry.stat.kind == :file
-        and @sensors.first_where(name => may_be_log_of(name, entry.name)) is some(sensor)
-        and @skipped.add(entry.name) {
-      warn("{entry.name} is skipped. If it's {sensor}'s, give it a name such as {sensor}.log.1")
+      :unclear(sensor) => if @skipped.add(entry.name) {
+        warn("{entry.name} is skipped. If it's {sensor}'s, give it a name such as {sensor}.log.1")
+      }
+      :unrelated => {}
     }
   }
 
   listing
 }
-
-fn is_named_for(sensor: Name, file_name: Str) -> Bool {
-  (stem, some(ending)) = file_name.cut('.') else return false
-  stem == sensor and (ending.contains("log") or ending.bytes.any(c => c.is_digit()))
-}
-
-// A name such as wrist-2.log could be a rotated log, or else another sensor's.
-fn may_be_log_of(sensor: Name, file_name: Str) -> Bool {
-  file_name.cut_text(sensor) is (start, some(end)) and is_stamped(start + end)
-}
-
-const stamp_chars = ascii_set("0123456789.-_:+TZ")
-
-// Rotation adds a number or a date, and may drop "log". Other letters mean something like .gz.
-fn is_log_ending(ending: Str) -> Bool {
-  // A Z can end a date, but NAME.1.Z is compressed.
-  is_stamped(ending) and (ending.contains("log") or not ending.contains(".Z"))
-}
-
-// Whether the text is no more than "log" and a number or a date.
-fn is_stamped(text: Str) -> Bool { text.replace("log", "").bytes.all(c => stamp_chars.has(c)) }
 
 // Returns false if a log has gone or been rewritten.
 fn Logs.read_all(edit self, listing: Listing) -> Bool {
