@@ -116,7 +116,7 @@ fn Cutter.round(edit self) -> Outcome {
     fail e
   }
 
-  earlier_places = @places
+  earlier_places = copy @places
   @take_stock()
   progress = Progress.new(log_ends, earlier_places, @places)
   @verdicts.expire(@out.current_trials(), @out.outdated_trials(), @logs.take_changed_times())
@@ -139,7 +139,7 @@ fn Cutter.round(edit self) -> Outcome {
 
 // Brings the sensors' places and the markers up to date, and has OUT remember both.
 fn Cutter.take_stock(edit self) {
-  @places.update(@logs.outlines())
+  @places.update(@logs.by_sensor())
   @read_markers()
   @out.remember(@places)
 }

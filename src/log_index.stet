@@ -4,7 +4,7 @@ import crc
 import io
 import sorted { SortedMap }
 import tasks
-import ./places { Outline }
+import ./outlines { Outline }
 import ./samples { Sample }
 import ./units { Time }
 

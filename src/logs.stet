@@ -3,9 +3,9 @@
 import io
 import ./log_index { Extent, LogIndex, News, Rewritten }
 import ./log_names
-import ./log_order { LogEnds, Setback }
-import ./places { Outlines }
+import ./outlines { NamedLog, SensorLogs }
 import ./samples { Sample }
+import ./setbacks { Setbacks }
 import ./units { Name, Time }
 import ./warnings { warn }
 
@@ -22,19 +22,16 @@ fn FileId.is_file(self, stat: io.Stat) -> Bool { @device == stat.device and @ino
 type Listing = Map<FileId, io.Entry>
 
 // `stat` is from before the index was last brought up to date.
-type SensorLog { name: Text, stat: io.Stat, index: LogIndex }
+type IndexedFile { name: Text, stat: io.Stat, index: LogIndex }
 
 pub type Logs {
   folder: Path,
   sensors: List<Name>,
-  files: Map<FileId, SensorLog> = Map(),
+  files: Map<FileId, IndexedFile> = Map(),
   changed_times: Map<Name, Set<Extent>> = Map(),
   // The files that have been warned about, because they aren't read.
   skipped: Set<Text> = Set(),
-  // Each sensor's live log as it was last seen, since it may be emptied with no copy kept.
-  last_live: Map<Name, LogEnds> = Map(),
-  // The logs whose time has been reported to go back, each by its first sample.
-  gone_back: Map<Name, Set<Sample>> = Map(),
+  setbacks: Setbacks = Setbacks.new(),
 }
 
 pub fn Logs.new(folder: Path, sensors: [Name]) -> Logs { Logs { folder, sensors } }
@@ -68,7 +65,7 @@ pub fn Logs.refresh(edit self) -> FurthestEnds {
     is_intact = @read_all(listing)
     next = @list()
     if was_intact and is_intact and have_same_names(listing, next) {
-      for sensor, end in ends { @report_setbacks(sensor, end) }
+      @report_setbacks(ends)
       return ends
     }
 
@@ -78,16 +75,14 @@ pub fn Logs.refresh(edit self) -> FurthestEnds {
   fail Rotating {}
 }
 
-pub fn Logs.outlines(self) -> Map<Name, Outlines> {
-  var by_sensor = Map<Name, Outlines>()
-  for id, log in @files {
-    outline = log.index.outline() else continue
-    edit found = by_sensor.get_or_insert(id.sensor, Outlines {})
-    if log_names.is_live(log.name, id.sensor) {
-      found.live = outline
-    } else {
-      found.rotated.push(outline)
-    }
+pub fn Logs.by_sensor(self) -> Map<Name, SensorLogs> {
+  var by_sensor = Map<Name, SensorLogs>()
+  for id, file in @files {
+    (some(first_sample), some(outline)) =
+      (file.index.first_sample, file.index.outline()) else continue
+    log = NamedLog { name: file.name, first_sample, outline }
+    edit logs = by_sensor.get_or_insert(id.sensor, SensorLogs {})
+    if log_names.is_live(log.name, id.sensor) { logs.live = log } else { logs.rotated.push(log) }
   }
 
   by_sensor
@@ -149,34 +144,11 @@ fn Logs.furthest_ends(self) -> FurthestEnds {
   ends
 }
 
-// Warns once of each log whose time goes back from another's.
-fn Logs.report_setbacks(edit self, sensor: Name, furthest_end: Time) {
-  var rotated = List<LogEnds>(), live: LogEnds? = none, reached = furthest_end
-  for id, log in @files {
-    if id.sensor != sensor { continue }
-    ends = log.ends() else continue
-    if log_names.is_live(log.name, sensor) { live = ends } else { rotated.push(ends) }
+fn Logs.report_setbacks(edit self, ends: FurthestEnds) {
+  var by_sensor = @by_sensor()
+  for sensor, end in ends {
+    @setbacks.report(sensor, by_sensor.swap_remove(sensor) else SensorLogs {}, end)
   }
-
-  if @last_live.get(sensor) is some(earlier) {
-    rotated.push(earlier)
-    reached = max(reached, earlier.last)
-  }
-
-  setbacks = log_order.find_setbacks(rotated, live, reached)
-  if live is some(ends) { @last_live[sensor] = ends }
-  edit reported = @gone_back.get_or_insert(sensor, Set())
-  for Setback { log, from } in setbacks {
-    if reported.add(log.first) {
-      warn("{log.name}: the time goes back, from {from} in another log to {log.first.time}")
-    }
-  }
-
-  reported = Set.of(setbacks.map(setback => setback.log.first))
-}
-
-fn SensorLog.ends(self) -> LogEnds? {
-  LogEnds { name: @name, first: try @index.first_sample, last: try @index.last_time }
 }
 
 fn have_same_names(a: Listing, b: Listing) -> Bool {
@@ -233,10 +205,10 @@ fn Logs.read_on(edit self, id: FileId, entry: io.Entry) -> Bool {
   }
 
   if news.first_backward_line is not none and index.first_sample is some(first) {
-    @gone_back.get_or_insert(id.sensor, Set()).add(first)
+    @setbacks.mark_reported(id.sensor, first)
   }
 
-  @files[id] = SensorLog { name: entry.name, stat: entry.stat, index }
+  @files[id] = IndexedFile { name: entry.name, stat: entry.stat, index }
   @note_change(id, news.times)
   report_damage(entry.name, news)
   true

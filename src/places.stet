@@ -1,28 +1,8 @@
 // A sensor's place is the last time that it was seen to write. It outlasts the log that had it, so
 // rotating or deleting logs never moves a sensor.
 import json { Json }
+import ./outlines { Outline, SensorLogs }
 import ./units { Name, Time }
-
-// What tells a log from the others, whatever it's called or copied to.
-pub data Outline {
-  first: Time,
-  next_to_last: Time?,  // the last time in the log that differs from `last`
-  last: Time,
-  lines: Int,
-  goes_back: Bool,
-}
-
-pub Outline is Json { next_to_last as "previous" }
-
-// Whether the log could have been finished by this time. A last time that's later doesn't rule that
-// out by itself, since it may be garbled.
-fn Outline.may_end_by(self, time: Time) -> Bool {
-  if @last <= time { return true }
-  @first <= time and (@next_to_last else @first) <= time
-}
-
-// One sensor's logs that have a sample. `live` is NAME.log.
-pub data Outlines { live: Outline? = none, rotated: List<Outline> = [] }
 
 pub data Place {
   // The sensor's newest log, which ends at its place.
@@ -54,29 +34,27 @@ fn Place.is_followed_by(self, log: Outline) -> Bool {
 }
 
 // Returns where a sensor is, given where it was and the logs that it has now.
-pub fn follow(earlier: Place?, logs: Outlines) -> Place? {
-  claim if logs.live is some(log) { result is some(place) and place.log == log and place.is_sure }
-  claim if earlier is not none or not logs.rotated.is_empty() { result is not none }
+pub fn follow(earlier: Place?, live: Outline?, rotated: [Outline]) -> Place? {
+  claim if live is some(log) { result is some(place) and place.log == log and place.is_sure }
+  claim if earlier is not none or not rotated.is_empty() { result is not none }
   claim if result is some(place) {
-    identical(result, earlier) or logs.live == place.log or logs.rotated.has(place.log)
+    identical(result, earlier) or live == place.log or rotated.has(place.log)
   }
 
   claim if result is some(place) {
-    every log in logs.rotated { not place.is_followed_by(log) }
+    every log in rotated { not place.is_followed_by(log) }
   }
 
-  log = logs.live else newest(logs.rotated, earlier) else return earlier
-  others = other_times(logs.rotated, earlier)
+  log = live else newest(rotated, earlier) else return earlier
+  others = other_times(rotated, earlier)
   place = Place {
     log,
     time_before: time_before_end(log, others),
     overtaken: Set(),
-    is_sure: logs.live is not none
-      or earlier?.is_sure == true
-      or has_gone_back(log, others, logs.rotated),
+    is_sure: live is not none or earlier?.is_sure == true or has_gone_back(log, others, rotated),
   }
 
-  place.overtaking(logs.rotated)
+  place.overtaking(rotated)
 }
 
 // Returns this place, which none of these logs can then be taken to follow.
@@ -114,15 +92,23 @@ fn has_gone_back(log: Outline, others: [Time], rotated: [Outline]) -> Bool {
 
 // Once a sensor's logs have been read, renaming, copying or deleting any of them leaves its place
 // as it is, so long as NAME.log is left with no sample.
-pub proof fn tidying_moves_nothing(earlier: Place?, read: Outlines, left: Outlines) {
-  require left.live is none
-  require every log in left.rotated { read.rotated.has(log) or read.live == log }
+pub proof fn tidying_moves_nothing(
+  earlier: Place?,
+  live: Outline?,
+  rotated: [Outline],
+  left: [Outline],
+) {
+  require every log in left { rotated.has(log) or live == log }
 
-  claim identical(follow(follow(earlier, read), left), follow(earlier, read))
+  claim identical(
+    follow(follow(earlier, live, rotated), none, left),
+    follow(earlier, live, rotated),
+  )
 }
 
-pub fn Places.update(edit self, outlines: Map<Name, Outlines>) {
-  for sensor, logs in outlines {
-    if follow(@sensors.get(sensor), logs) is some(place) { @sensors[sensor] = place }
+pub fn Places.update(edit self, by_sensor: Map<Name, SensorLogs>) {
+  for sensor, logs in by_sensor {
+    rotated = logs.rotated.map(log => log.outline)
+    @sensors[sensor] = follow(@sensors.get(sensor), logs.live?.outline, rotated) else continue
   }
 }

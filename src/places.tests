@@ -11,10 +11,7 @@ fn outline(times: [Time]) -> Outline? {
 }
 
 fn look(earlier: Place?, rotated: [List<Time>], live: [Time] = []) -> Place? {
-  follow(earlier, Outlines {
-    live: outline(live),
-    rotated: rotated.filter_map(log => outline(log)),
-  })
+  follow(earlier, outline(live), rotated.filter_map(log => outline(log)))
 }
 
 test "a sensor is at the end of its live log, whatever the others have" {

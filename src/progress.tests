@@ -1,5 +1,6 @@
 import ./markers
-import ./places { Outline, Place }
+import ./outlines { Outline }
+import ./places { Place }
 
 // These sensors' logs end at these times, and none has a place.
 pub fn having_reached(ends: [(Name, Time)]) -> Progress {
