@@ -15,6 +15,8 @@ import ./progress { Inputs, Progress }
 import ./recipes { Recipe, Source, Wait }
 import ./reporter { Reporter }
 import ./samples { Sample }
+import ./session_memory { SessionMemory }
+import ./shelves { Damaged, Shelves }
 import ./units { Name, Time }
 import ./verdicts { Verdict, Verdicts }
 import ./warnings { warn }
@@ -77,7 +79,7 @@ pub fn Cutter.new(
     join,
     lead_in,
     logs: Logs.new(session, sensors),
-    places: out.saved_places,
+    places: out.memory.saved_places,
     out,
   }
 }
@@ -104,9 +106,11 @@ fn Cutter.round(edit self) -> Outcome {
   }
 
   // No trial or saved place is touched until this round's markers have been accepted.
-  claim before Output.publish(_, _) { last Output.accept returned _ }
-  claim before Output.withdraw(_, _) { last Output.accept returned _ }
-  claim before Output.remember(_, _) { last Output.accept returned _ }
+  claim before Shelves.publish(_, _) { last Output.accept returned _ }
+  claim before Shelves.withdraw(_, _) { last Output.accept returned _ }
+  claim before SessionMemory.update(_, _, _, _) {
+    last SessionMemory.check_markers returned _ and last Output.prepare returned _
+  }
 
   log_ends = @logs.refresh() catch e {
     // A log that can't be read mustn't hide that the session has been replaced, or what the other
@@ -119,7 +123,11 @@ fn Cutter.round(edit self) -> Outcome {
   earlier_places = copy @places
   @take_stock()
   progress = Progress.new(log_ends, earlier_places, @places)
-  @verdicts.expire(@out.current_trials(), @out.outdated_trials(), @logs.take_changed_times())
+  @verdicts.expire(
+    @out.shelves().current_trials(),
+    @out.shelves().outdated_trials(),
+    @logs.take_changed_times(),
+  )
   var outcome: Outcome = if @given.damaged_lines.is_empty() { :all_cut } else { :failed }
   for trial in @given.trials.keys() {
     // One trial's failure doesn't hold up the others.
@@ -133,15 +141,21 @@ fn Cutter.round(edit self) -> Outcome {
   }
 
   // A trial that couldn't be saved has already said why.
-  if outcome != :failed { @out.check_remembered() }
+  if outcome != :failed { @out.memory.check_saved() }
   outcome
 }
 
 // Brings the sensors' places and the markers up to date, and has OUT remember both.
 fn Cutter.take_stock(edit self) {
   @places.update(@logs.by_sensor())
-  @read_markers()
-  @out.remember(@places)
+  contents = io.read("{@session}/{markers.file_name}") catch io.Error { reason: :missing, .. } {
+    []
+  }
+
+  // This comes after the reads, since they go by the path.
+  @check_session()
+  @out.accept(contents, @places)
+  if contents != @marker_bytes { @use_markers(contents) }
 }
 
 fn Cutter.check_session(self) {
@@ -149,15 +163,7 @@ fn Cutter.check_session(self) {
   if not now.is_same_file(opened) { fail SessionGone {} }
 }
 
-fn Cutter.read_markers(edit self) {
-  contents = io.read("{@session}/{markers.file_name}") catch io.Error { reason: :missing, .. } {
-    []
-  }
-
-  // This comes after the reads, since they go by the path.
-  @check_session()
-  @out.accept(contents)
-  if contents == @marker_bytes { return }
+fn Cutter.use_markers(edit self, take contents: List<u8>) {
   reported = Set.of(@given.damaged_lines)
   @given = markers.parse(contents)
   @marker_bytes = contents
@@ -170,7 +176,7 @@ fn Cutter.read_markers(edit self) {
 
 fn Cutter.update(edit self, trial: Name, progress: Progress) -> Outcome {
   // A trial that has to wait keeps no folder that could still say "complete".
-  claim if succeeds and result == :waiting { Output.withdraw(_, trial) returned _ }
+  claim if succeeds and result == :waiting { Shelves.withdraw(_, trial) returned _ }
 
   if @given.trials[trial].is_empty() {
     @withdraw(trial, "retracted")
@@ -218,20 +224,20 @@ fn Cutter.attempt(edit self, trial: Name, take inputs: Inputs) -> Verdict {
 
 fn Cutter.cut(edit self, trial: Name, inputs: Inputs) {
   // What's saved is just what `gather` made, so its claims hold of the folder.
-  claim before Output.publish(_, saved) {
+  claim before Shelves.publish(_, saved) {
     saved.note.trial == trial and last Cutter.gather returned made and identical(made, saved)
   }
 
   cut = @gather_past_damage(trial, inputs)
-  is_new = @out.publish(cut)
+  is_new = @out.shelves().publish(cut)
   @reporter.saved(trial, cut.note.status, is_new)
 }
 
 // It may take several tries, since a trial can have both a current folder and an outdated one.
 fn Cutter.gather_past_damage(edit self, trial: Name, inputs: Inputs) -> Cut {
   loop {
-    return @gather(trial, inputs) catch output.Damaged(found) {
-      path = @out.set_aside(trial, found)
+    return @gather(trial, inputs) catch Damaged(found) {
+      path = @out.shelves().set_aside(trial, found)
       warn("{trial}: its files have been changed, so they were moved to {path}")
       continue
     }
@@ -257,11 +263,11 @@ fn Cutter.gather(edit self, trial: Name, inputs: Inputs) -> Cut {
   claim if succeeds and result.note.status == :complete { not inputs.standings.has(:during) }
 
   recipe = inputs.recipe
-  last = @out.last_cut(trial)
+  last = @out.shelves().last_cut(trial)
   if last is some(earlier) {
     for noted in earlier.note.sensors {
       has_lead_in = earlier.note.lead_in_file(noted.sensor) is some(file) and file.samples > 0
-      if noted.samples > 0 or has_lead_in or @out.has_spares(earlier, noted.sensor) {
+      if noted.samples > 0 or has_lead_in or @out.shelves().has_spares(earlier, noted.sensor) {
         check_is_kept(noted.sensor, recipe)
       }
     }
@@ -273,7 +279,7 @@ fn Cutter.gather(edit self, trial: Name, inputs: Inputs) -> Cut {
     logged = @logs.find(sensor, from, to)
     var saved = List<Sample>()
     if last is some(earlier) {
-      saved = @out.saved_samples(earlier, sensor)
+      saved = @out.shelves().saved_samples(earlier, sensor)
       spares[sensor] = @find_spares(saved, sensor, recipe)
     }
 
@@ -305,7 +311,7 @@ fn Cutter.find_spares(edit self, saved: [Sample], sensor: Name, recipe: Recipe) 
 
 // The trial's last note shows that the sensor has passed the stop.
 spec fn is_noted_past(source: Source, trial: Name, stop: Time) -> Bool {
-  any Output.last_cut(_, name) returned saved {
+  any Shelves.last_cut(_, name) returned saved {
     name == trial
       and saved is some(earlier)
       and source.clock is some(clock)
@@ -322,6 +328,6 @@ fn check_is_kept(sensor: Name, recipe: Recipe) {
 
 fn Cutter.withdraw(edit self, trial: Name, state: Str) {
   @verdicts.forget_if_saved(trial)
-  was_moved = @out.withdraw(trial)
+  was_moved = @out.shelves().withdraw(trial)
   @reporter.withdrawn(trial, state, was_moved)
 }

@@ -8,12 +8,14 @@ import ./cutter { Cutter }
 import ./lead_ins { LeadInLength }
 import ./output { Output }
 import ./sensor_options { Columns, JoinStep, MaxGap }
+import ./session_memory
+import ./shelves { Shelves }
 import ./units { Name }
 import ./watch
 
 // Nothing gets around the claims on how a trial is cut and saved.
-claim never uses Output.publish except [Cutter.cut]
-claim never uses Output.replace except [Output.publish]
+claim never uses Shelves.publish except [Cutter.cut]
+claim never uses Shelves.replace except [Shelves.publish]
 
 // Cuts the sensors' logs in SESSION into trials, by SESSION/markers.txt, and saves them in OUT.
 data Options {
@@ -63,7 +65,7 @@ fn run(options: Options) -> u8 {
     place = out_path.display()
     return match e {
       output.InUse(_) => io.report(1, "trialcut: another trialcut is using {place}")
-      output.OtherSession(_) => io.report(
+      session_memory.OtherSession(_) => io.report(
         1,
         "trialcut: {place} is another session's. If this one has just moved, remove session.txt there",
       )

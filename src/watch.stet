@@ -2,7 +2,8 @@
 import file_watch
 import tasks
 import ./cutter { Cutter, SessionGone }
-import ./output { MarkersChanged, OutputGone }
+import ./output { OutputGone }
+import ./session_memory { MarkersChanged }
 import ./warnings { warn }
 
 // Sensors write all the time, so changes are left to collect for this long between rounds.
