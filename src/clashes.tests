@@ -20,17 +20,17 @@ test "a clash needs a sample on each side that's strictly inside both" {
   expect not clashes([log(:a, [1, 2, 3, 4]), log(:a, [1, 3, 4])])
 }
 
-test "only the saved samples that no log has are a series" {
+test "only the saved samples that no log has are a source" {
   expect clashes([log(:a, [1, 2, 3])], log(:b, [3, 1, 2]))
   expect not clashes([log(:a, [1, 2, 4])], log(:a, [1, 4]) + log(:b, [3]))
 }
 
-test "a sample that the trial leaves out is in no series, and ends none" {
+test "a sample that the trial leaves out is in no source, and ends none" {
   all = split([log(:a, [1, 2, 0, 3, 9, 4])], log(:b, [0, 5, 9]), time => 0 < time < 9)
-  expect all.map(series => series.samples) == [log(:a, [1, 2, 3, 4]), log(:b, [5])]
+  expect all.map(source => source.samples) == [log(:a, [1, 2, 3, 4]), log(:b, [5])]
 }
 
-test "any two series clash just when the model's do" (drawn: List<List<(Instant, Run)>>) {
+test "any two sources clash just when the model's do" (drawn: List<List<(Instant, Run)>>) {
   logs =
     drawn.map(lines => lines.map(((time, run)) => sample(time, run)).sorted_by(each => each.time))
   plain = drawn.map(lines => lines.map(((time, run)) => model.Sample { time, values: run.name }))

@@ -1,12 +1,12 @@
 // Makes the contents of a trial's folder. They depend only on the trial's recipe and its samples,
 // so comparing them with the folder shows whether a change has affected the trial.
 import json { Json }
-import ./clashes { Series }
+import ./clashes { Source }
 import ./gaps { Limits }
 import ./joins { Layout, Table }
 import ./lead_ins { LeadInNote }
 import ./progress { Inputs }
-import ./recipes { Source }
+import ./recipes { Sensor }
 import ./samples { Sample }
 import ./plans { Plan }
 import ./tracks { SensorNote, Track }
@@ -50,14 +50,14 @@ pub fn cut<E>(
   inputs: Inputs,
   limits: Limits,
   join: Layout?,
-  find: fn(Name, Int, Int) -> List<Series> fails E | recipes.Wait,
+  find: fn(Name, Int, Int) -> List<Source> fails E | recipes.Wait,
 ) -> Cut fails E | recipes.Wait | joins.TooManyCells {
   spec recipe = inputs.recipe
   claim if succeeds {
-    every i, source in recipe.sources { source.is_absent or inputs.standings[i] is :passed(_) }
+    every i, sensor in recipe.sensors { sensor.is_absent or inputs.standings[i] is :passed(_) }
   }
 
-  claim if succeeds { result.note.sensors.size == recipe.sources.size }
+  claim if succeeds { result.note.sensors.size == recipe.sensors.size }
   claim if succeeds {
     (result.note.status == :complete) == every i, noted in result.note.sensors {
       inputs.standings[i] is :passed(_)
@@ -83,9 +83,9 @@ pub fn cut<E>(
 
   // Each sensor's file, and its part of the note, are made from what `find` returned for it.
   claim if succeeds {
-    every i, source in recipe.sources {
-      result.files.get(samples_file(source.sensor)) is some(csv)
-        and tracks.is_track(result.note.sensors[i], csv, source, recipe.plan, limits)
+    every i, sensor in recipe.sensors {
+      result.files.get(samples_file(sensor.name)) is some(csv)
+        and tracks.is_track(result.note.sensors[i], csv, sensor, recipe.plan, limits)
     }
   }
 
@@ -93,9 +93,9 @@ pub fn cut<E>(
   claim if succeeds { (result.joined is none) == (join is none) }
   claim if succeeds and result.joined is some(joined) {
     joined.plan == recipe.plan
-      and joined.joined_tracks().size == recipe.sources.size
+      and joined.joined_tracks().size == recipe.sensors.size
       and every i, track in joined.joined_tracks() {
-        track.note == result.note.sensors[i] and is_in_files(track, recipe.sources[i], result.files)
+        track.note == result.note.sensors[i] and is_in_files(track, recipe.sensors[i], result.files)
       }
   }
 
@@ -105,10 +105,10 @@ pub fn cut<E>(
       result.note.lead_in is some(length)
         and length == lead_in.start - lead_in.from
         and result.note.lead_in_files is some(noted)
-        and noted.size == recipe.sources.size
-        and every i, source in recipe.sources {
-          result.files.get(lead_ins.file_name(source.sensor)) is some(csv)
-            and lead_in.is_file(noted[i], csv, source)
+        and noted.size == recipe.sensors.size
+        and every i, sensor in recipe.sensors {
+          result.files.get(lead_ins.file_name(sensor.name)) is some(csv)
+            and lead_in.is_file(noted[i], csv, sensor)
         }
     } else {
       result.note.lead_in is none and result.note.lead_in_files is none
@@ -119,34 +119,34 @@ pub fn cut<E>(
   plan = inputs.recipe.plan
   var files = Map<Text, List<u8>>(), sensors = List<SensorNote>(), to_join = List<Track>()
   var lead_in_files = List<LeadInNote>()
-  for at, source in inputs.recipe.sources {
+  for at, sensor in inputs.recipe.sensors {
     invariant sensors.size == at
     invariant every i, done in sensors { tracks.is_ending(done.end, inputs.standings[i]) }
     invariant every i, done in sensors {
-      files.get(samples_file(recipe.sources[i].sensor)) is some(saved)
-        and tracks.is_track(done, saved, recipe.sources[i], plan, limits)
+      files.get(samples_file(recipe.sensors[i].name)) is some(saved)
+        and tracks.is_track(done, saved, recipe.sensors[i], plan, limits)
     }
 
     invariant to_join.size == if join is none { 0 } else { at }
     invariant every i, done in to_join {
-      done.note == sensors[i] and is_in_files(done, recipe.sources[i], files)
+      done.note == sensors[i] and is_in_files(done, recipe.sensors[i], files)
     }
 
     invariant lead_in_files.size == if recipe.lead_in is none { 0 } else { at }
     invariant every i, done in lead_in_files {
-      files.get(lead_ins.file_name(recipe.sources[i].sensor)) is some(saved)
+      files.get(lead_ins.file_name(recipe.sensors[i].name)) is some(saved)
         and recipe.lead_in is some(lead_in)
-        and lead_in.is_file(done, saved, recipe.sources[i])
+        and lead_in.is_file(done, saved, recipe.sensors[i])
     }
 
-    (track, csv) = tracks.cut(source, plan, inputs.standings[at], limits, find)
+    (track, csv) = tracks.cut(sensor, plan, inputs.standings[at], limits, find)
     sensors.push(track.note)
     if join is not none { to_join.push(track) }
-    files.put(samples_file(source.sensor), csv)
+    files.put(samples_file(sensor.name), csv)
     if inputs.recipe.lead_in is some(lead_in) {
-      (noted, rows) = lead_in.cut(source, find)
+      (noted, rows) = lead_in.cut(sensor, find)
       lead_in_files.push(noted)
-      files.put(lead_ins.file_name(source.sensor), rows)
+      files.put(lead_ins.file_name(sensor.name), rows)
     }
   }
 
@@ -164,8 +164,8 @@ pub fn cut<E>(
   }
 }
 
-spec fn is_in_files(track: Track, source: Source, files: Map<Text, List<u8>>) -> Bool {
-  files.get(samples_file(source.sensor)) is some(csv) and track.has_rows_of(csv, source)
+spec fn is_in_files(track: Track, sensor: Sensor, files: Map<Text, List<u8>>) -> Bool {
+  files.get(samples_file(sensor.name)) is some(csv) and track.has_rows_of(csv, sensor)
 }
 
 pub spec fn Note.shows_passed(self, sensor: Name, time: Int) -> Bool {

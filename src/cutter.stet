@@ -12,7 +12,7 @@ import ./markers { Markers }
 import ./output { Output }
 import ./places { Places }
 import ./progress { Inputs, Progress }
-import ./recipes { Recipe, Source, Wait }
+import ./recipes { Recipe, Sensor, Wait }
 import ./reporter { Reporter }
 import ./samples { Sample }
 import ./session_memory { SessionMemory }
@@ -22,7 +22,7 @@ import ./verdicts { Verdict, Verdicts }
 import ./warnings { warn }
 
 // How many times to start again because logs rotated while a trial was being read.
-const max_attempts = 20
+const max_rounds = 20
 
 // How a round went. When trials differ, the worst counts.
 pub table Outcome | exit_code: u8 {
@@ -85,7 +85,7 @@ pub fn Cutter.new(
 }
 
 pub fn Cutter.catch_up(edit self) -> Outcome {
-  for _ in 0..max_attempts {
+  for _ in 0..max_rounds {
     return @round() catch Rotating {} { continue }
   }
 
@@ -252,10 +252,10 @@ fn Cutter.gather(edit self, trial: Name, inputs: Inputs) -> Cut {
 
   // A sensor that isn't absent has passed the stop, as have all of a complete trial's.
   claim if succeeds {
-    every i, source in inputs.recipe.sources {
-      (source.is_absent and result.note.status == :incomplete)
+    every i, sensor in inputs.recipe.sensors {
+      (sensor.is_absent and result.note.status == :incomplete)
         or inputs.standings[i] is :passed(_)
-        or is_noted_past(source, trial, inputs.recipe.plan.stop)
+        or is_noted_past(sensor, trial, inputs.recipe.plan.stop)
     }
   }
 
@@ -310,20 +310,20 @@ fn Cutter.find_spares(edit self, saved: [Sample], sensor: Name, recipe: Recipe) 
 }
 
 // The trial's last note shows that the sensor has passed the stop.
-spec fn is_noted_past(source: Source, trial: Name, stop: Time) -> Bool {
+spec fn is_noted_past(sensor: Sensor, trial: Name, stop: Time) -> Bool {
   any Shelves.last_cut(_, name) returned saved {
     name == trial
       and saved is some(earlier)
-      and source.clock is some(clock)
-      and earlier.note.shows_passed(source.sensor, clock.sensor_time(stop))
+      and sensor.clock is some(clock)
+      and earlier.note.shows_passed(sensor.name, clock.sensor_time(stop))
   }
 }
 
 // Refuses a recipe that would drop all of a sensor's samples.
-fn check_is_kept(sensor: Name, recipe: Recipe) {
-  source = recipe.sources.first_where(each => each.sensor == sensor)
-    else fail error.other("it has samples from {sensor}, which no --sensor names")
-  if source.clock is none { fail Wait.clock(sensor) }
+fn check_is_kept(name: Name, recipe: Recipe) {
+  sensor = recipe.sensors.first_where(each => each.name == name)
+    else fail error.other("it has samples from {name}, which no --sensor names")
+  if sensor.clock is none { fail Wait.clock(name) }
 }
 
 fn Cutter.withdraw(edit self, trial: Name, state: Str) {

@@ -1,10 +1,10 @@
 // An excerpt is one sensor's samples in a window of game time. A trial's file and its lead-in's are
 // both cut as one.
-import ./clashes { Series }
+import ./clashes { Source }
 import ./clocks { Edge, SensorClock }
 import ./lead_ins { LeadIn }
 import ./plans { Plan }
-import ./recipes { Source, Wait }
+import ./recipes { Sensor, Wait }
 import ./samples { Sample }
 import ./units { Name, Time }
 
@@ -31,20 +31,20 @@ pub data Excerpt { samples: List<Sample>, csv: List<u8> }
 
 // `find` returns a sensor's samples from one of its own times up to another.
 pub fn cut<E>(
-  source: Source,
+  sensor: Sensor,
   window: Window,
-  find: fn(Name, Int, Int) -> List<Series> fails E | Wait,
+  find: fn(Name, Int, Int) -> List<Source> fails E | Wait,
 ) -> Excerpt fails E | Wait {
-  claim if succeeds and source.clock is none { result.samples.is_empty() and result.csv.is_empty() }
-  claim if succeeds and source.clock is some(clock) {
-    any search(sensor, from, to, _) returned found {
-      sensor == source.sensor
+  claim if succeeds and sensor.clock is none { result.samples.is_empty() and result.csv.is_empty() }
+  claim if succeeds and sensor.clock is some(clock) {
+    any search(name, from, to, _) returned found {
+      name == sensor.name
         and spans_window(from, to, clock, window)
         and is_excerpt(result.samples, result.csv, found, clock, window)
     }
   }
 
-  clock = source.clock else return Excerpt { samples: [], csv: [] }
+  clock = sensor.clock else return Excerpt { samples: [], csv: [] }
   (first, end) = window.edges()
   (from, to) = (clock.sensor_time(first), clock.sensor_time(end))
   prove every time: Time {
@@ -54,9 +54,9 @@ pub fn cut<E>(
     clocks.edges_agree(clock, time, end)
   }
 
-  found = search(source.sensor, from, to, find)
+  found = search(sensor.name, from, to, find)
   spec all_found = clashes.samples_in(found)
-  merged = clashes.merge(found) else fail Wait.agreeing_samples(source.sensor)
+  merged = clashes.merge(found) else fail Wait.agreeing_samples(sensor.name)
   selected = select(merged, clock, window)
   prove is_selection(selected, all_found, clock, window)
   csv = samples.to_csv(selected, clock)
@@ -68,8 +68,8 @@ pub fn search<E>(
   sensor: Name,
   from: Int,
   to: Int,
-  find: fn(Name, Int, Int) -> List<Series> fails E,
-) -> List<Series> {
+  find: fn(Name, Int, Int) -> List<Source> fails E,
+) -> List<Source> {
   find(sensor, from, to)
 }
 
@@ -88,7 +88,7 @@ fn select(take found: List<Sample>, clock: SensorClock, window: Window) -> List<
 pub spec fn is_excerpt(
   kept: [Sample],
   csv: [u8],
-  found: [Series],
+  found: [Source],
   clock: SensorClock,
   window: Window,
 ) -> Bool {

@@ -10,7 +10,7 @@ const longest = "a start t -{units.max_time}\nb stop t {units.max_time}\n"
 fn table_of(trial: Str, step: Step, values: [u8]) -> Table {
   recipe = recipes.recipe(markers.parse("c clock w 0 0\n{trial}"), "t", ["w"])
   limits = Limits { plain: Size.largest() }
-  (track, _) = tracks.cut(recipe.sources[0], recipe.plan, :behind, limits, (_, _, _) => {
+  (track, _) = tracks.cut(recipe.sensors[0], recipe.plan, :behind, limits, (_, _, _) => {
     clashes.split([], [Sample { time: 0, values }], _ => true)
   })
 

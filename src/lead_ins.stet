@@ -1,9 +1,9 @@
 // A lead-in is the time just before a trial starts, on which the lab zeroes its sensors.
 import crc
-import ./clashes { Series }
+import ./clashes { Source }
 import ./clocks { Edge, SensorClock }
 import ./excerpts
-import ./recipes { Source, Wait }
+import ./recipes { Sensor, Wait }
 import ./samples { Sample }
 import ./units { Name, Time }
 
@@ -28,22 +28,22 @@ pub data LeadInNote { sensor: Name, samples: Size, crc32: u32 }
 // Returns the sensor's part of the note, and its file.
 pub fn LeadIn.cut<E>(
   self,
-  source: Source,
-  find: fn(Name, Int, Int) -> List<Series> fails E | Wait,
+  sensor: Sensor,
+  find: fn(Name, Int, Int) -> List<Source> fails E | Wait,
 ) -> (LeadInNote, List<u8>) fails E | Wait {
-  claim if succeeds { @is_file(result.0, result.1, source) }
+  claim if succeeds { @is_file(result.0, result.1, sensor) }
 
-  excerpt = excerpts.cut(source, :lead_in(self), find)
+  excerpt = excerpts.cut(sensor, :lead_in(self), find)
   crc32 = crc.crc32(0, excerpt.csv)
-  (LeadInNote { sensor: source.sensor, samples: excerpt.samples.size, crc32 }, take excerpt.csv)
+  (LeadInNote { sensor: sensor.name, samples: excerpt.samples.size, crc32 }, take excerpt.csv)
 }
 
 // The note and the file are made from a search for this sensor's samples over the whole lead-in.
-pub spec fn LeadIn.is_file(self, noted: LeadInNote, csv: [u8], source: Source) -> Bool {
-  noted.sensor == source.sensor
-    and if source.clock is some(clock) {
-      any excerpts.search(sensor, from, to, _) returned found {
-        sensor == source.sensor
+pub spec fn LeadIn.is_file(self, noted: LeadInNote, csv: [u8], sensor: Sensor) -> Bool {
+  noted.sensor == sensor.name
+    and if sensor.clock is some(clock) {
+      any excerpts.search(name, from, to, _) returned found {
+        name == sensor.name
           and excerpts.spans_window(from, to, clock, :lead_in(self))
           and @is_made_from(noted, csv, found, clock)
       }
@@ -56,7 +56,7 @@ spec fn LeadIn.is_made_from(
   self,
   noted: LeadInNote,
   csv: [u8],
-  found: [Series],
+  found: [Source],
   clock: SensorClock,
 ) -> Bool {
   opaque

@@ -1,7 +1,7 @@
 // Reads the game's markers. Each line begins with an id, and a later line with the same id corrects
 // an earlier one.
 import ./lines
-import ./units { Name, Span, Time }
+import ./units { Name, Time }
 
 pub const file_name = "markers.txt"
 
@@ -12,18 +12,23 @@ pub data TrialMarker { event: Event, time: Time }
 // One instant, as the game's clock and a sensor's each read it.
 pub data ClockPoint is Ordered { game: Time, sensor: Time }
 
+// The game times at which a sensor is declared absent, including both of these.
+pub data Absence { from: Time, through: Time }
+
+pub fn Absence.has(self, time: Time) -> Bool { @from <= time <= @through }
+
 // The markers that are in force.
 pub data Markers {
   // This also has each trial whose markers were all retracted or corrected away, with an empty
   // list.
   trials: Map<Name, List<TrialMarker>> = Map(),
   clocks: Map<Name, List<ClockPoint>> = Map(),  // sorted, with no repeats
-  absences: Map<Name, List<Span>> = Map(),
+  absences: Map<Name, List<Absence>> = Map(),
   // The numbers of the lines that couldn't be read, and haven't been corrected since.
   damaged_lines: List<Int> = [],
 }
 
-type Marker = trial(Name, TrialMarker) | clock(Name, ClockPoint) | absent(Name, Span) | retracted
+type Marker = trial(Name, TrialMarker) | clock(Name, ClockPoint) | absent(Name, Absence) | retracted
 
 // Ids are compared as bytes, since the game needn't write UTF-8.
 type Id = List<u8>
@@ -78,8 +83,8 @@ fn parse_marker(words: [Str]) -> Marker? {
       :clock(try Name.of(name), point)
     }
     ["absent", name, from] => absence(name, try units.parse_time(from), units.max_time)
-    ["absent", name, from, to] =>
-      absence(name, try units.parse_time(from), try units.parse_time(to))
+    ["absent", name, from, through] =>
+      absence(name, try units.parse_time(from), try units.parse_time(through))
     [event, name, time] => {
       marker = TrialMarker { event: try Event.from_name(event), time: try units.parse_time(time) }
       :trial(try Name.of(name), marker)
@@ -88,7 +93,7 @@ fn parse_marker(words: [Str]) -> Marker? {
   }
 }
 
-fn absence(sensor: Str, from: Time, to: Time) -> Marker? {
-  if to < from { return none }
-  :absent(try Name.of(sensor), Span { from, to })
+fn absence(sensor: Str, from: Time, through: Time) -> Marker? {
+  if through < from { return none }
+  :absent(try Name.of(sensor), Absence { from, through })
 }

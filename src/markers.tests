@@ -19,7 +19,7 @@ test "each kind of marker is read" {
   markers = parse(contents)
   expect markers.clocks["wrist"] == [ClockPoint { game: 0, sensor: -7 }]
   expect markers.absences["ankle"]
-    == [Span { from: 10, to: 20 }, Span { from: 90, to: units.max_time }]
+    == [Absence { from: 10, through: 20 }, Absence { from: 90, through: units.max_time }]
   expect markers.damaged_lines.is_empty()
 }
 

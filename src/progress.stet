@@ -4,7 +4,7 @@ import ./cuts { Note }
 import ./logs { FurthestEnds }
 import ./places { Places }
 import ./plans { Plan }
-import ./recipes { Recipe, Source, Wait }
+import ./recipes { Recipe, Sensor, Wait }
 import ./units { Name, Time }
 
 // Where a sensor is, as far as one trial goes.
@@ -49,25 +49,25 @@ fn Progress.sure_place(self, sensor: Name) -> Time? {
   if place.is_sure { place.time() } else { none }
 }
 
-fn Progress.standing(self, source: Source, plan: Plan) -> Standing {
-  claim @is_standing(result, source, plan)
+fn Progress.standing(self, sensor: Sensor, plan: Plan) -> Standing {
+  claim @is_standing(result, sensor, plan)
 
-  clock = source.clock else return :behind
-  if source.is_during(plan, @sure_place(source.sensor)) { return :during }
-  if not source.has_passed(plan.stop, @reached(source.sensor)) { return :behind }
+  clock = sensor.clock else return :behind
+  if sensor.is_during(plan, @sure_place(sensor.name)) { return :during }
+  if not sensor.has_passed(plan.stop, @reached(sensor.name)) { return :behind }
   :passed(clock.sensor_time(plan.stop))
 }
 
-spec fn Progress.is_standing(self, standing: Standing, source: Source, plan: Plan) -> Bool {
-  is_during = source.is_during(plan, @sure_place(source.sensor))
-  reached = @reached(source.sensor)
+spec fn Progress.is_standing(self, standing: Standing, sensor: Sensor, plan: Plan) -> Bool {
+  is_during = sensor.is_during(plan, @sure_place(sensor.name))
+  reached = @reached(sensor.name)
   match standing {
-    :behind => not is_during and not source.has_passed(plan.stop, reached)
+    :behind => not is_during and not sensor.has_passed(plan.stop, reached)
     :during => is_during
     // The stop goes in the note, which a later cut trusts, so it mustn't be ahead of the sensor.
     :passed(stop) => not is_during
-      and source.has_passed(plan.stop, reached)
-      and source.has_passed(plan.stop, stop)
+      and sensor.has_passed(plan.stop, reached)
+      and sensor.has_passed(plan.stop, stop)
       and reached is some(time)
       and stop <= time
   }
@@ -75,25 +75,25 @@ spec fn Progress.is_standing(self, standing: Standing, source: Source, plan: Pla
 
 // All that decides a trial's contents, apart from its samples. Each sensor has a standing.
 pub type Inputs { pub readonly recipe: Recipe, pub readonly standings: List<Standing> }
-  claim @standings.size == @recipe.sources.size
+  claim @standings.size == @recipe.sensors.size
 
 pub fn Progress.judge(self, take recipe: Recipe) -> Inputs {
   claim result.recipe == old recipe
-  claim every i, source in result.recipe.sources {
-    @is_standing(result.standings[i], source, result.recipe.plan)
+  claim every i, sensor in result.recipe.sensors {
+    @is_standing(result.standings[i], sensor, result.recipe.plan)
   }
 
-  standings = recipe.sources.map(source => @standing(source, recipe.plan))
+  standings = recipe.sensors.map(sensor => @standing(sensor, recipe.plan))
   Inputs { recipe, standings }
 }
 
 // A sensor that seems to be behind has still passed if the trial's last note says so.
 pub fn Inputs.with_note(self, note: Note) -> Inputs {
   claim result.recipe == @recipe
-  claim every i, source in @recipe.sources {
+  claim every i, sensor in @recipe.sensors {
     if @standings[i] == :behind
-        and source.clock is some(clock)
-        and note.shows_passed(source.sensor, clock.sensor_time(@recipe.plan.stop)) {
+        and sensor.clock is some(clock)
+        and note.shows_passed(sensor.name, clock.sensor_time(@recipe.plan.stop)) {
       result.standings[i] is :passed(time) and time == clock.sensor_time(@recipe.plan.stop)
     } else {
       result.standings[i] == @standings[i]
@@ -101,9 +101,9 @@ pub fn Inputs.with_note(self, note: Note) -> Inputs {
   }
 
   standings = List.filled_by(@standings.size, at => {
-    (source, standing) = (@recipe.sources[at], @standings[at])
-    stop = source.clock?.sensor_time(@recipe.plan.stop) else return standing
-    if standing == :behind and note.has_passed(source.sensor, stop) {
+    (sensor, standing) = (@recipe.sensors[at], @standings[at])
+    stop = sensor.clock?.sensor_time(@recipe.plan.stop) else return standing
+    if standing == :behind and note.has_passed(sensor.name, stop) {
       :passed(stop)
     } else {
       standing
@@ -116,11 +116,11 @@ pub fn Inputs.with_note(self, note: Note) -> Inputs {
 // Fails unless every sensor has passed the trial's end or been declared absent.
 pub fn Inputs.check_ready(self) {
   claim succeeds
-    == every i, source in @recipe.sources { source.is_absent or @standings[i] is :passed(_) }
+    == every i, sensor in @recipe.sensors { sensor.is_absent or @standings[i] is :passed(_) }
 
   var lagging = List<Name>()
-  for at, source in @recipe.sources {
-    if not source.is_absent and @standings[at] is not :passed(_) { lagging.push(source.sensor) }
+  for at, sensor in @recipe.sensors {
+    if not sensor.is_absent and @standings[at] is not :passed(_) { lagging.push(sensor.name) }
   }
 
   if not lagging.is_empty() { fail Wait.lagging(lagging) }

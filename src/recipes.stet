@@ -1,4 +1,4 @@
-// Decides what a trial is made from, and whether it can be cut yet.
+// Works out from the markers what a trial is made from.
 import ./clocks { Edge, SensorClock }
 import ./lead_ins { LeadIn, LeadInLength }
 import ./log_index { Extent }
@@ -10,14 +10,14 @@ import ./units { Name, Time }
 pub type Recipe {
   pub readonly plan: Plan,
   pub readonly lead_in: LeadIn?,
-  pub readonly sources: List<Source>,
+  pub readonly sensors: List<Sensor>,
   from: Edge,  // where the lead-in begins, or else the trial
 }
   // Otherwise one sensor's file would replace another's.
-  claim units.are_distinct(@sources.map(each => each.sensor))
+  claim units.are_distinct(@sensors.map(each => each.name))
 
 // Only an absent sensor can be without a clock, and then none of its samples can be placed.
-pub data Source { sensor: Name, clock: SensorClock?, is_absent: Bool }
+pub data Sensor { name: Name, clock: SensorClock?, is_absent: Bool }
 
 // What a trial is waiting for.
 pub type Wait =
@@ -46,10 +46,10 @@ pub fn recipe(
   require given.trials.has(trial)
   proved require units.are_distinct(sensors)
 
-  claim if succeeds { result.sources.map(each => each.sensor) == sensors }
+  claim if succeeds { result.sensors.map(each => each.name) == sensors }
   claim if succeeds {
-    every each in result.sources {
-      if each.is_absent { is_declared_absent(given, each.sensor, result.plan.stop) }
+    every each in result.sensors {
+      if each.is_absent { is_declared_absent(given, each.name, result.plan.stop) }
     }
   }
 
@@ -70,31 +70,32 @@ pub fn recipe(
     plan,
     lead_in,
     from,
-    sources: sensors.map(sensor => source(given, sensor, from, plan.stop)),
+    sensors: sensors.map(sensor => sensor_for(given, sensor, from, plan.stop)),
   }
 }
 
 spec fn is_declared_absent(given: Markers, sensor: Name, time: Int) -> Bool {
-  given.absences.get(sensor) is some(spans) and any span in spans { span.from <= time <= span.to }
+  given.absences.get(sensor) is some(absences)
+    and any absence in absences { absence.from <= time <= absence.through }
 }
 
-fn source(given: Markers, sensor: Name, from: Edge, stop: Time) -> Source {
-  claim if succeeds { result.sensor == sensor }
-  claim if succeeds and result.is_absent { is_declared_absent(given, sensor, stop) }
+fn sensor_for(given: Markers, name: Name, from: Edge, stop: Time) -> Sensor {
+  claim if succeeds { result.name == name }
+  claim if succeeds and result.is_absent { is_declared_absent(given, name, stop) }
 
   // Only the stop matters. A sensor that's back by then is still expected to pass it.
   is_absent =
-    given.absences.get(sensor) is some(spans) and spans.any(span => span.from <= stop <= span.to)
-  match clocks.align(given.clocks.get(sensor) else [], from, stop) {
-    :aligned(clock) => Source { sensor, clock, is_absent }
-    :unknown if is_absent => Source { sensor, clock: none, is_absent }
-    :unknown => fail Wait.clock(sensor)
-    :conflicting => fail Wait.agreeing_clock(sensor)
+    given.absences.get(name) is some(absences) and absences.any(absence => absence.has(stop))
+  match clocks.align(given.clocks.get(name) else [], from, stop) {
+    :aligned(clock) => Sensor { name, clock, is_absent }
+    :unknown if is_absent => Sensor { name, clock: none, is_absent }
+    :unknown => fail Wait.clock(name)
+    :conflicting => fail Wait.agreeing_clock(name)
   }
 }
 
 // Whether a sensor that has reached this time on its own clock has passed the stop.
-pub fn Source.has_passed(self, stop: Time, reached: Int?) -> Bool {
+pub fn Sensor.has_passed(self, stop: Time, reached: Int?) -> Bool {
   // Nothing that the sensor goes on to write can come before the stop.
   claim if result {
     @clock is some(clock) and reached is some(time) and every later: Time {
@@ -121,15 +122,15 @@ pub fn Source.has_passed(self, stop: Time, reached: Int?) -> Bool {
 }
 
 // Whether this time on the sensor's clock is between the trial's start and its stop.
-pub fn Source.is_during(self, plan: Plan, time: Time?) -> Bool {
+pub fn Sensor.is_during(self, plan: Plan, time: Time?) -> Bool {
   @clock is some(clock) and time is some(own) and plan.start <= clock.game_time(own) < plan.stop
 }
 
 // Whether any of these ranges of the sensors' own times reaches into the trial or its lead-in.
 pub fn Recipe.is_affected_by(self, changes: Map<Name, List<Extent>>) -> Bool {
-  @sources.any(source => {
-    clock = source.clock else return false
-    changed = changes.get(source.sensor) else return false
+  @sensors.any(sensor => {
+    clock = sensor.clock else return false
+    changed = changes.get(sensor.name) else return false
     (from, to) = (clock.sensor_time(@from), clock.sensor_time(@plan.stop))
     changed.any(times => times.overlaps(from, to))
   })
@@ -137,8 +138,8 @@ pub fn Recipe.is_affected_by(self, changes: Map<Name, List<Extent>>) -> Bool {
 
 // Whether the trial or its lead-in has a place for a sample at this time on the sensor's clock.
 pub fn Recipe.includes(self, sensor: Name, time: Time) -> Bool {
-  @sources.any(each => {
-    each.sensor == sensor and each.clock is some(clock) and @has_place(clock.game_time(time))
+  @sensors.any(each => {
+    each.name == sensor and each.clock is some(clock) and @has_place(clock.game_time(time))
   })
 }
 

@@ -1,12 +1,12 @@
 // A track is one sensor's part of a trial: its file of samples, and what the note says of it.
 import crc
-import ./clashes { Series }
+import ./clashes { Source }
 import ./clocks { SensorClock }
 import ./excerpts
 import ./gaps { Limits }
 import ./plans { Plan }
 import ./progress { Standing }
-import ./recipes { Source, Wait }
+import ./recipes { Sensor, Wait }
 import ./samples { Sample }
 import ./units { Name, Span }
 
@@ -33,26 +33,26 @@ pub type Track {
 
 // Returns the sensor's track and its file.
 pub fn cut<E>(
-  source: Source,
+  sensor: Sensor,
   plan: Plan,
   standing: Standing,
   limits: Limits,
-  find: fn(Name, Int, Int) -> List<Series> fails E | Wait,
+  find: fn(Name, Int, Int) -> List<Source> fails E | Wait,
 ) -> (Track, List<u8>) fails E | Wait {
-  claim if succeeds { is_track(result.0.note, result.1, source, plan, limits) }
-  claim if succeeds { result.0.has_rows_of(result.1, source) }
+  claim if succeeds { is_track(result.0.note, result.1, sensor, plan, limits) }
+  claim if succeeds { result.0.has_rows_of(result.1, sensor) }
   claim if succeeds { is_ending(result.0.note.end, standing) }
 
-  excerpt = excerpts.cut(source, :play(plan), find)
-  times: List<Int> = if source.clock is some(clock) {
+  excerpt = excerpts.cut(sensor, :play(plan), find)
+  times: List<Int> = if sensor.clock is some(clock) {
     samples.game_times(excerpt.samples, clock)
   } else {
     []
   }
 
-  max_gap = limits.for_sensor(source.sensor)
+  max_gap = limits.for_sensor(sensor.name)
   note = SensorNote {
-    sensor: source.sensor,
+    sensor: sensor.name,
     end: if standing is :passed(stop) { :passed(stop) } else { :absent },
     samples: times.size,
     crc32: crc.crc32(0, excerpt.csv),
@@ -69,8 +69,8 @@ pub spec fn is_ending(end: Ending, standing: Standing) -> Bool {
 }
 
 // The track has just the samples and the game times that are in the sensor's file.
-pub spec fn Track.has_rows_of(self, csv: [u8], source: Source) -> Bool {
-  clock = source.clock else return @samples.is_empty()
+pub spec fn Track.has_rows_of(self, csv: [u8], sensor: Sensor) -> Bool {
+  clock = sensor.clock else return @samples.is_empty()
   csv == samples.rows(@samples, clock)
     and @times == @samples.map(each => clock.game_time(each.time))
 }
@@ -79,17 +79,17 @@ pub spec fn Track.has_rows_of(self, csv: [u8], source: Source) -> Bool {
 pub spec fn is_track(
   noted: SensorNote,
   csv: [u8],
-  source: Source,
+  sensor: Sensor,
   plan: Plan,
   limits: Limits,
 ) -> Bool {
-  max_gap = limits.own.get(source.sensor) else limits.plain
-  noted.sensor == source.sensor
+  max_gap = limits.own.get(sensor.name) else limits.plain
+  noted.sensor == sensor.name
     and (noted.max_gap else limits.plain) == max_gap
     and noted.max_gap != limits.plain
-    and if source.clock is some(clock) {
-      any excerpts.search(sensor, from, to, _) returned found {
-        sensor == source.sensor
+    and if sensor.clock is some(clock) {
+      any excerpts.search(name, from, to, _) returned found {
+        name == sensor.name
           and excerpts.spans_window(from, to, clock, :play(plan))
           and is_made_from(noted, csv, found, clock, plan, max_gap)
       }
@@ -101,7 +101,7 @@ pub spec fn is_track(
 spec fn is_made_from(
   noted: SensorNote,
   csv: [u8],
-  found: [Series],
+  found: [Source],
   clock: SensorClock,
   plan: Plan,
   max_gap: Int,
