@@ -105,6 +105,11 @@ fn Cutter.round(edit self) -> Outcome {
     identical(earlier, old @places) and last Logs.refresh returned seen and identical(seen, ends)
   }
 
+  // The places that hold up a trial are the ones that OUT has just been given to remember.
+  claim before Progress.new(_, _, current) {
+    last Output.accept(_, _, remembered) returned _ and identical(remembered, current)
+  }
+
   // No trial or saved place is touched until this round's markers have been accepted.
   claim before Shelves.publish(_, _) { last Output.accept returned _ }
   claim before Shelves.withdraw(_, _) { last Output.accept returned _ }
