@@ -1,33 +1,67 @@
 # trialcut
-Watches a folder of growing, rotating sensor logs, and cuts them into game trials by the game's markers. A trial is cut once every sensor has passed its end or been declared absent. It's rebuilt when a late marker, a correction or a late sample affects it.
+trialcut cuts the logs of motion sensors into the trials of a game. During a session, each sensor adds samples to its own log, and the game writes markers that say when each trial starts, pauses and stops. trialcut watches these files, and gives each trial a folder with its samples on the game's clock and a note of any gaps.
 
-    trialcut SESSION OUT --sensor NAME [--sensor NAME ...] [--max-gap 100ms] [--max-gap NAME=2s ...]
-      [--join STEP [--columns NAME=x,y ...]] [--lead-in DURATION] [--once]
-
-It runs until it gets a signal, and prints a line whenever a trial's state changes. With `--once` it cuts what's ready, and exits with 0, or with 3 if a trial is still waiting. 1 means a failure, a marker that can't be read or a markers.txt that's refused, and 2 a wrong command line.
+A trial is cut once every sensor has passed its end or been declared absent. It's rebuilt when a late marker, a correction or a late sample affects it.
 
 ## Try it
-Build it with `stet build`, which writes tmp/main. Then, in bash:
+Build the program on Linux with `stet build`, which writes tmp/main. Then run these commands in bash. They make a session with one sensor and one trial, and cut it. Times are in microseconds, and the wrist's clock is 5 seconds ahead of the game's.
 
 ```sh
 mkdir -p tmp/session
-seq -f '%.0f,0.1,9.8' 0 10000 3000000 > tmp/session/wrist.log
-seq -f '%.0f,0.4,9.7' 5000000 10000 6500000 > tmp/session/ankle.log
+seq -f '%.0f,0.1,9.8' 5000000 100000 8000000 > tmp/session/wrist.log
 cat > tmp/session/markers.txt <<END
-c1 clock wrist 0 0
-c2 clock ankle 0 5000000
+c1 clock wrist 0 5000000
 m1 start reach 1000000
-m2 stop reach 2000000
+m2 stop reach 1300000
 END
-tmp/main tmp/session tmp/out --sensor wrist --sensor ankle &
-sleep 1  # reach: waiting for ankle to pass its end
-seq -f '%.0f,0.4,9.7' 6800000 10000 8000000 >> tmp/session/ankle.log
-sleep 1  # reach: cut, incomplete
-cat tmp/out/trials/reach/note.json  # The ankle has a gap from 1500000 to 1800000.
-echo 'm2 stop reach 1500000' >> tmp/session/markers.txt
-sleep 1  # reach: cut, complete
+tmp/main tmp/session tmp/out --sensor wrist --once
+cat tmp/out/trials/reach/wrist.csv
+```
+
+They print the trial's state, and then each sample's game time, sensor time and values.
+
+```text
+reach: cut, complete
+1000000,6000000,0.1,9.8
+1100000,6100000,0.1,9.8
+1200000,6200000,0.1,9.8
+```
+
+Without `--once`, trialcut keeps watching. Here the game corrects the stop to a time that the wrist hasn't reached, and then the wrist catches up.
+
+```sh
+tmp/main tmp/session tmp/out --sensor wrist &
+sleep 1
+echo 'm2 stop reach 4000000' >> tmp/session/markers.txt
+sleep 1
+seq -f '%.0f,0.1,9.8' 8100000 100000 9000000 >> tmp/session/wrist.log
+sleep 1
 kill $!
 ```
+
+```text
+reach: unchanged, complete
+reach: moved to outdated/
+reach: waiting for wrist to pass its end
+reach: cut, complete
+```
+
+## What you can rely on
+**It's proved** that a trial has exactly the samples that were found from its start up to its stop, apart from its pauses, and that its note lists every gap. It's also proved that a trial is marked complete only if every sensor was seen to pass its end.
+
+**It's only tested** that the logs, markers and options are read correctly, that no sample is missed when a log rotates, that a correction rebuilds just the trials that it affects, and that a crash leaves each trial whole.
+
+The [last section](#whats-proved-and-whats-tested) has the detail. Read the [limits](#limits) before you record a real session.
+
+## Running it
+    trialcut SESSION OUT --sensor NAME [--sensor NAME ...] [--max-gap 100ms] [--max-gap NAME=2s ...]
+      [--join STEP [--columns NAME=x,y ...]] [--lead-in DURATION] [--once]
+
+SESSION is the folder with the logs and the markers, and OUT is where the trials go. Give each session a new OUT, and each sensor a `--sensor`.
+
+A gap is more than `--max-gap` of play with no sample and no pause, which is 100ms by default. `--max-gap heart=1500ms` gives one sensor its own limit, and the plain form covers the others. A sensor's own limit or columns can be given only once, and only if a `--sensor` names it.
+
+trialcut runs until it gets a signal, and prints a line whenever a trial's state changes. With `--once` it cuts what's ready, and exits with 0, or with 3 if a trial is still waiting. It exits with 1 for a failure, a marker that can't be read or a markers.txt that's refused, and with 2 for a wrong command line.
 
 ## The session's folder
 Times are whole microseconds, of up to 18 digits. A trial's or a sensor's name is up to 100 ASCII letters, digits, `-` or `_`. A line counts once its newline has been written. CR LF and a byte-order mark are fine.
@@ -59,7 +93,7 @@ Times are whole microseconds, of up to 18 digits. A trial's or a sensor's name i
 | session.txt | The session's path, and then the whole lines of markers.txt that have been read. |
 | last-seen.json | Where each sensor was last seen. It's saved whenever one has moved, so up to ten times a second. |
 
-A gap is more than `--max-gap` of play with no sample and no pause. `--max-gap heart=1500ms` gives one sensor its own limit, and the plain form covers the others. A rebuild swaps in a whole new folder, so keep your own files elsewhere. To read one version of a trial, open its folder once and read the files through that.
+A rebuild swaps in a whole new folder, so keep your own files elsewhere. To read one version of a trial, open its folder once and read the files through that.
 
 An hour of three 1 kHz sensors is cut into 600 trials in about 3 s, with 13 MB of memory. A trial is held in memory while it's cut, at about 120 bytes for a short sample.
 
@@ -77,7 +111,7 @@ An hour of three 1 kHz sensors is cut into 600 trials in about 3 s, with 13 MB o
 - **The chosen sample** is the nearest by game time in the same stretch of play. A tie goes to the first in the sensor's file, and nothing is interpolated. The sensor's cells are all empty if that stretch has no sample, or if the row is in one of its gaps, ends included, and no sample has exactly that time.
 - **Values** are split at every comma and copied, and a short sample is padded with empty cells. A cell with a double quote or a CR goes in double quotes, with its own doubled. Lines end in LF.
 
-Adding, changing or dropping these options rebuilds just the trials whose files would differ, even if their logs are gone. So a run without `--join` removes the tables. An edited or missing table isn't damage, and the next run makes it again. It's a wrong command line to give a limit or columns twice for one sensor or for one that no `--sensor` names, or `--columns` without `--join`.
+Adding, changing or dropping these options rebuilds just the trials whose files would differ, even if their logs are gone. So a run without `--join` removes the tables. An edited or missing table isn't damage, and the next run makes it again. `--columns` needs `--join`.
 
 A trial whose table would have over 50,000,000 cells below its header fails, like one that can't be saved. A table of that size takes about 4 s, and is never in memory all at once.
 
@@ -163,7 +197,7 @@ tmp/main tmp/edge tmp/edge-out --sensor w --lead-in 2s --once  # t: cut, complet
 rm "$fill"
 ```
 
-## What's proved
+## What's proved and what's tested
 The proofs say what's true of a trial that gets cut. That a good session does get its trials cut, and without a panic, is only tested. So are two jobs that several rules rest on:
 - **Finding the samples,** in the logs and in the trial's last cut. The rules below cover the samples that were *found*.
 - **Reading the options,** such as the gap limits and the lead-in's length, and passing them on to the cut.
