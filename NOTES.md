@@ -25,7 +25,7 @@
 - Pauses outside a trial are clipped, one with no resume lasts until the stop, and one that's resumed at the same instant doesn't end a stretch of play.
 - Aligned times are rounded down. Before a sensor's first clock marker and after its last, that marker's offset is used. So a new clock marker can rebuild the trials since the one before it.
 - Clock markers whose two times don't both rise hold up only the trials that they surround, or whose lead-ins they do.
-- Only a marker declares a sensor absent, and no timeout does. An absent sensor's samples are still included, if it has a clock marker.
+- Only a marker declares a sensor absent, and no timeout does. An absent sensor's samples are still included, if it has a clock marker, and the trial is rebuilt as it catches up.
 - A missing markers.txt is only refused once a whole line of it has been read, so the watcher can start before the game.
 
 ### Passing a trial's end
@@ -41,7 +41,7 @@
 ### Rebuilding
 - A rebuild takes samples from the logs and from the trial's own last cut, with its lead-in and spares. So a corrected start moves samples between a trial and its lead-in even if their logs are gone.
 - A sample that's left out while a log has it isn't kept as a spare, so it can only come back while that log exists.
-- If one of a trial's files is damaged, even a lead-in, the trial is cut again from the logs alone.
+- If one of a trial's files is damaged, even a lead-in, its whole folder is set aside, and it's cut again from the logs alone.
 - A trial that has samples from a sensor, even just in its lead-in or its spares, isn't rebuilt without that sensor's `--sensor`, or without a clock marker for it.
 - A folder in trials/ that no line of markers.txt names is left alone. One that's removed is cut again, so to get rid of samples that were wrong, mend the logs and remove the folder.
 

@@ -51,7 +51,7 @@ reach: cut, complete
 
 **It's only tested** that the logs, markers and options are read correctly, that no sample is missed when a log rotates, that a correction rebuilds just the trials that it affects, and that a crash leaves each trial whole.
 
-The [last section](#whats-proved-and-whats-tested) has the detail. Read the [limits](#limits) before you record a real session.
+The [last section](#whats-proved-and-whats-tested) has the detail, and there are some [limits](#limits).
 
 ## Running it
     trialcut SESSION OUT --sensor NAME [--sensor NAME ...] [--max-gap 100ms] [--max-gap NAME=2s ...]
@@ -61,12 +61,12 @@ SESSION is the folder with the logs and the markers, and OUT is where the trials
 
 A gap is more than `--max-gap` of play with no sample and no pause, which is 100ms by default. `--max-gap heart=1500ms` gives one sensor its own limit, and the plain form covers the others. A sensor's own limit or columns can be given only once, and only if a `--sensor` names it.
 
-trialcut runs until it gets a signal, and prints a line whenever a trial's state changes. With `--once` it cuts what's ready, and exits with 0, or with 3 if a trial is still waiting. It exits with 1 for a failure, a marker that can't be read or a markers.txt that's refused, and with 2 for a wrong command line.
+trialcut runs until it gets a signal, and prints each change in a trial's state. With `--once` it cuts what's ready, and exits with 0, or with 3 if a trial is still waiting. It exits with 1 for a failure, a marker that can't be read or a markers.txt that's refused, and with 2 for a wrong command line.
 
 ## The session's folder
 Times are whole microseconds, of up to 18 digits. A trial's or a sensor's name is up to 100 ASCII letters, digits, `-` or `_`. A line counts once its newline has been written. CR LF and a byte-order mark are fine.
 
-**NAME.log** has a sensor's samples in time order, one `TIME,VALUES` to a line, on the sensor's own clock. The values are copied as they are, and a line that begins with `#` is a comment. Rotate a log between lines, by renaming it or by copying and emptying it. Compressed logs aren't read, so keep a log as it is until its trials are cut, and no correction will make them longer.
+**NAME.log** has a sensor's samples in time order, one `TIME,VALUES` to a line, on the sensor's own clock. The values are copied as they are, and a line that begins with `#` is a comment. Rotate a log between lines, by renaming it or by copying and emptying it.
 
 **A log's name** is `NAME.` and then only the word `log`, digits and the characters `. - _ : + T Z`. If that part has no `log`, it needs a digit and can't have `.Z`. So wrist.1, wrist.log.1, wrist.1.log and wrist.log.2027-01-07T10:00:00+01:00 are read. Any other name with `log` or a digit after `NAME.`, such as wrist.1.gz, wrist.1.txt or wrist.LOG.1, is skipped with a warning. So is one such as wrist-2.log, which could be another sensor's.
 
@@ -95,8 +95,6 @@ Times are whole microseconds, of up to 18 digits. A trial's or a sensor's name i
 
 A rebuild swaps in a whole new folder, so keep your own files elsewhere. To read one version of a trial, open its folder once and read the files through that.
 
-An hour of three 1 kHz sensors is cut into 600 trials in about 3 s, with 13 MB of memory. A trial is held in memory while it's cut, at about 120 bytes for a short sample.
-
 ## The joined table
 `--join 20us --columns w=x,y` gives each trial a table like this. The trial runs from 100 to 200, and is paused from 150 to 170. w has a gap from 124 to 150, and h has no sample after the pause.
 
@@ -113,8 +111,6 @@ An hour of three 1 kHz sensors is cut into 600 trials in about 3 s, with 13 MB o
 
 Adding, changing or dropping these options rebuilds just the trials whose files would differ, even if their logs are gone. So a run without `--join` removes the tables. An edited or missing table isn't damage, and the next run makes it again. `--columns` needs `--join`.
 
-A trial whose table would have over 50,000,000 cells below its header fails, like one that can't be saved. A table of that size takes about 4 s, and is never in memory all at once.
-
 ## Lead-ins
 To zero a sensor on the rest before a trial, add `--lead-in 2s`. Each sensor's SENSOR.lead-in.csv then has the samples whose game times run from 2 s before the start up to, but not including, the start. The length is a positive whole number of microseconds.
 
@@ -125,42 +121,58 @@ To zero a sensor on the rest before a trial, add `--lead-in 2s`. Each sensor's S
 
 Adding, changing or dropping the option rebuilds the trials, so a run without it removes these files. A late sample or a marker that changes a lead-in rebuilds its trial.
 
-A lead-in is held in memory with its trial, so one of a whole hour, from three 1 kHz sensors, takes up to 1 GB and 8 s for each trial.
-
-## Where a sensor is
+## When a trial waits
+### For a sensor to pass its end
 A sensor is at the last sample of its newest log. While that's during a trial, it hasn't passed the trial's end, whatever later time it wrote before. **The newest log is NAME.log if that has a sample, and otherwise the rotated log that begins latest,** going by the earlier of its first and last times. Of two that begin together, it's the one with more lines. Their names don't count.
 
 OUT remembers this, so rotating or deleting a log that has been read doesn't move its sensor. Nor does adding a rotated log of late samples, which end no later than the last time but one that the sensor was seen to write. While none of its logs has a sample, a sensor has passed just the stops up to where it was last seen, so a finished session's markers can still be corrected. An OUT from before last-seen.json only knows that it passed the stop in each trial's note.
 
-If logs are rotated before trialcut has read them, and NAME.log has no sample, the rule can pick the wrong one:
-- **A trial can wait though its sensor has passed,** if a log of late samples begins after the newest does, or the newest's first time is garbled and too early.
-- **A trial can be complete too early,** if an older log has only garbled times, or if the last two times that were seen were both garbled, so that the good lines look late.
+### For a sensor's samples to agree
+A sensor that reboots may log a trial's times twice. Its *sources* for a trial are each longest stretch of one log in which time doesn't go back, and, as one more, the trial's saved samples and spares that no log has. Only the samples that the trial would contain count. A lead-in has sources of its own, which are compared apart from the trial's.
 
-The sensor's next line puts either right. If the session is over, add a copy of its last line to NAME.log.
-
-## When a sensor restarts its clock
-A sensor that reboots may log a trial's times twice. Its *sources* for a trial are each longest stretch of one log in which time doesn't go back, and, as one more, the trial's saved samples and spares that no log has. Only the samples that the trial would contain count. A lead-in has sources of its own, which are compared apart from the trial's. Two sources *clash* if each has a sample that the other lacks, at a time strictly after both their first times and strictly before both their last. But a source in a log doesn't clash with the saved samples if the trial has already saved all of its samples. A rotation, a copy or a restored log is no clash, nor, with no log deleted, is one stray line.
+Two sources *clash* if each has a sample that the other lacks, at a time strictly after both their first times and strictly before both their last. But a source in a log doesn't clash with the saved samples if the trial has already saved all of its samples. A rotation, a copy or a restored log is no clash, nor, with no log deleted, is one stray line.
 
 A trial with a clash waits, even if the sensor is declared absent, and its folder moves to outdated/ unchanged. Unless it has another reason to wait, the line is `reach: waiting for the samples from wrist to agree`. Take the intruding log or its lines away, and the trial is cut again, unless the sensor was last seen during it. Then it waits for a later line in NAME.log. If the samples that you don't want are already in outdated/TRIAL, move that away too.
 
-The rule misses these, and such a trial can be complete:
-- **A trial that gets only the wrong run's samples,** as when the right run's log was deleted before the first cut, or the trial was cut before the right run reached its times.
-- **Runs that don't overlap in the trial, or barely do,** as when one has its first half and the other its second, or one has samples at only two times. An absent sensor's trial is rebuilt as samples come, so it can take in a new run's first few before they clash, and it keeps them.
-- **A new run's first samples in a lead-in.** They look like late samples, so a lead-in can take in the first few before they clash, and it keeps them, even if the sensor isn't absent.
-- **Runs that can't be told apart,** because one has all of the other's lines where they overlap, or because both were already saved in the trial before their logs, or one's, were deleted.
-
-## When a session's path is used again
-Give each session a new OUT. If markers.txt no longer begins with exactly the whole lines that OUT remembers, or is now missing, trialcut exits with 1 and changes nothing in OUT, at the start or while watching. If the edit was meant, remove OUT/session.txt and run again, which accepts markers.txt as it stands. Do that too if a power cut has cost markers.txt its last lines. Added lines, a changed unfinished last line and a restart after a kill are never refused.
-
-The rule misses a new session in these cases. A trial with the same name then keeps its old samples among the new ones, unless they clash.
-- **Its markers.txt begins with all of the old one's lines,** as when a script writes the same markers every day, or only the logs were replaced.
-- **OUT remembers no lines,** because session.txt was removed, or only a trialcut from before this rule has used it.
+## When markers.txt is refused
+If markers.txt no longer begins with exactly the whole lines that OUT remembers, or is now missing, trialcut exits with 1 and changes nothing in OUT, at the start or while watching. This keeps a new session out of an old one's trials. If the edit was meant, remove OUT/session.txt and run again, which accepts markers.txt as it stands. Do that too if a power cut has cost markers.txt its last lines. Added lines, a changed unfinished last line and a restart after a kill are never refused.
 
 ## Limits
-- **Identical lines are one sample,** which is how a log and its copy are merged. So a sensor with a coarse clock loses its repeats. Lines with the same time and different values are all kept, in the order of their bytes.
-- **Silence on both sides of a pause isn't added up.** Each stretch of play is measured alone, so a complete trial can lack up to `--max-gap` of samples on each side of a pause, or all of a stretch that short.
-- **A garbled last line can make a trial complete too early,** since one sample at or after the stop is enough to pass it. While a time that jumps ahead is the last that the sensor wrote, a trial that's short by up to `--max-gap` can be complete. Such a time can also get a trial that the sensor hasn't begun cut as incomplete, until the sensor reaches it.
-- **A trial takes no samples from another's folder.** If the edge between two moves after their logs are gone, the longer one gets a gap. The next section fills it.
+### Markers
+- **A game that restarts its ids retracts its earlier trials,** since a repeated id is a correction. Keep ids unique in a session. To get those trials back from outdated/, add their markers again with new ids.
+- **A last marker with no newline, or a marker for a sensor that no `--sensor` names, gets no warning,** and has no effect. End every line, and check the sensors' names against your command.
+- **Rewriting markers.txt in an editor can stop the watcher,** which may see the file missing or half written. Add lines with `>>`, or start the watcher again afterward.
+- **A markers.txt that links to outside SESSION is refused.** Have the game write it in SESSION, or use a hard link.
+- **A new session at an old path can go unnoticed.** That happens if its markers.txt begins with all of the old one's lines, or if OUT remembers none, as when session.txt was removed or has just the path. A trial with the same name then keeps its old samples among the new ones, unless they clash. Use a new OUT.
+
+### Logs
+- **The watcher can miss a same-size edit in the middle of a log,** until it's restarted. Restart it after you edit a log, and before you delete that log.
+- **Compressed logs aren't read.** Keep a log as it is until its trials are cut, and no correction will make them longer.
+- **A trial takes no samples from another's folder.** If the edge between two moves after their logs are gone, the longer one lacks samples. The [next section](#filling-a-gap-from-a-neighboring-trial) puts them back.
+- **Identical lines are one sample,** so a sensor with a coarse clock loses its repeats. Lines with the same time and different values are all kept, in the order of their bytes, so begin the values with a counter of fixed width.
+- **Silence on both sides of a pause isn't added up.** A complete trial can lack up to `--max-gap` of samples on each side of a pause, or all of a stretch that short. If that matters, lower the limit.
+
+### Garbled times
+The sensor's next good line shows where it really is. If the session is over, add a copy of its last good line to NAME.log.
+- **A garbled last line can make a trial complete too early,** if it's short by up to `--max-gap`, since one sample at or after the stop is enough to pass it. It can also get a trial that the sensor hasn't begun cut as incomplete, which lasts until the sensor reaches that trial.
+- **The wrong log can be taken for the newest,** if logs rotate before they're read and NAME.log has no sample. A trial can then wait needlessly, if a log of late samples begins after the newest does, or the newest's first time is garbled and too early. It can be complete too early if an older log has only garbled times, or if the last two times that were seen were both garbled.
+
+### Clashes
+- **A late packet of just two samples can be a clash,** if they're logged after the next two. Once the sensor has stopped writing that log, put it in order with `sort -t, -k1,1n -o LOG LOG`, and restart trialcut.
+- **Some reboots cause no clash,** so a complete trial can have the wrong run's samples. After a reboot, start a new session. If it's too late for that, take the wrong run's lines out of the logs and remove the trial's folder, so long as the logs still have the right run. These are the cases:
+  - The trial gets only the wrong run's samples, because the right run's log was deleted before the first cut, or that run hadn't reached its times yet.
+  - The runs barely overlap in the trial, as when each has half of it, or one has samples at only two times.
+  - A lead-in, or an absent sensor's trial, takes in a new run's first few samples before they clash, and keeps them.
+  - One run has all of the other's lines where they overlap, or both were saved in the trial before their logs, or one's, were deleted.
+
+### The output folder
+- **note.json has no checksum of its own,** so an edit that leaves it well formed is believed. Edit a copy instead.
+
+### Time and memory
+An hour of three 1 kHz sensors is cut into 600 trials in about 3 s, with 13 MB of memory.
+- **Copying and emptying the log of a sensor that doesn't append is slow.** Four hours at 1 kHz, rotated each minute, took 76 s in place of 9 s. Start the sensor with `>>` and not `>`, or rotate its log by renaming it.
+- **A trial and its lead-in are held in memory** while they're cut, at about 120 bytes for a short sample. An hour's lead-in from those three sensors takes up to 1 GB and 8 s for each trial, so ask for no more than you need.
+- **A table can have 50,000,000 cells** below its header, which takes about 4 s and is never in memory all at once. A trial whose table would have more fails, so give `--join` a longer step.
 
 ## Filling a gap from a neighboring trial
 Here the edge between t and u moves after their log is gone, so t gets a gap. Run these in bash.
@@ -198,31 +210,21 @@ rm "$fill"
 ```
 
 ## What's proved and what's tested
-The proofs say what's true of a trial that gets cut. That a good session does get its trials cut, and without a panic, is only tested. So are two jobs that several rules rest on:
-- **Finding the samples,** in the logs and in the trial's last cut. The rules below cover the samples that were *found*.
-- **Reading the options,** such as the gap limits and the lead-in's length, and passing them on to the cut.
+The proofs say what's true of a trial that gets cut, given the options and the samples that were *found*. It's only tested that a good session does get its trials cut, and without a panic. So are reading the options and passing them on, finding the samples, the logs' names, the warnings, the exit codes, and keeping OUT to one watcher and one path. Samples that are read again are checked against a checksum at run time.
 
-| Proved | Where the proof stops, and only tests go on |
+| Proved | Only tested |
 |-|-|
-| **A trial's times.** It runs from its one start marker up to its one stop marker, and leaves out just the times by which more pauses than resumes have come. Its pauses are in order and inside it. | Reading and correcting markers, giving each trial its own, and refusing pauses and resumes that don't alternate. |
-| **Its samples.** A cut asks for each sensor's samples over exactly the trial's times. The sensor's CSV has a row for each one found that's in play, in order and once each, and nothing else. The note has their count. A sensor with no clock has an empty file. | Finding the samples. |
-| **Its lead-in.** It runs from the given length before the start up to the start, and a cut asks for each sensor's samples over exactly those times. The sensor's lead-in file has a row for each one found in them, in order and once each, and nothing else. It's empty with no clock, and isn't made from sources that clash. The note has the length and the counts. Using the clock markers around the lead-in too moves neither the trial's edges nor its samples' game times. | That the trial's own files, table, gaps and status are the same as without a lead-in. That the trial waits if the clock markers around its lead-in disagree. |
-| **Its gaps.** Every silence in play that's longer than the sensor's limit is inside a gap in the note, and every gap there is such a silence. They're in order, and don't overlap. The note gives a sensor's limit just if it differs from the plain one. | The checksums, and the note's JSON. |
-| **The table's cells.** The table is made from the same samples and gaps as the trial's files. Each row is in play, and a whole number of steps from the start. A sensor's cells are all empty just when the rule above says so, and otherwise are the time and values of its nearest sample in that stretch, with a tie going to the first. No value is carried across a pause, or further than the sensor's gap limit. | That no row is missing, repeated or out of order, that the step is the one given, the columns' names, that there are no more columns than needed, and the limit on cells. |
-| **The table's shape.** Every row has as many cells as the header. Whatever bytes they hold, it's written as one line with just that many cells. | That a quoted cell reads back as the same bytes, and passing the lines on to the file. |
-| **Alignment** keeps samples in order, and its rounding moves none across a trial's edge. | Which clock markers are used, and the value of an aligned time. |
-| **Waiting.** A trial is cut only if every sensor has passed its stop or has a marker that declares it absent then. It's marked complete exactly when every sensor has passed, has no gap, and has a sample if there was any play. It's never marked complete while a sensor is found to be during it. If a sensor writes in time order, nothing that it writes after it has passed belongs in the trial. | Finding where the sensor is, and whether that's during the trial. Moving a trial to outdated/ when it has to wait again. The proof only shows that the move is asked for. |
-| **Passing the stop.** A sensor counts as having passed only if the last whole sample in one of its logs says so, or the trial's last note does, or, if its logs have no sample, where it was last seen does. No note says that it got further than those do. A log's time counts only once all the logs have been read again. These times are believed even if they're garbled, so it isn't proved that the sensor really has passed. | Reading the logs' bytes, telling a sample from other lines, reading the note back, keeping track of where it was last seen, and that the second reading is enough to miss no sample in a rotation. |
-| **Where a sensor is.** The rule puts it at the end of NAME.log if that has a sample, and otherwise where it was or at the end of one of its logs. With no sample in NAME.log, renaming, copying or deleting the logs that were last read doesn't move it. | Which rotated log is newest, giving the rule each sensor's logs in every round, and saving last-seen.json and reading it back. |
-| **Spares.** A saved sample that a rebuild leaves out of both the trial and its lead-in is picked as a spare, unless it's found in a log. | Reading the saved samples back, and telling which of them are left out. That every rebuild looks for spares, and saves them. |
-| **Clashes.** No trial is cut if two of the sources found for a sensor clash, and comparing them never finds a clash that isn't there. An unbroken part of what a sensor wrote in time order clashes with no other samples that it wrote. | Dividing the logs and the saved samples into sources, and so that an orderly sensor's logs are such parts. Telling which sources are already saved, and so can't clash with the saved samples. That the folder moves unchanged, and that the watcher sees a clash come and go. |
-| **Edited markers.** The markers are refused exactly when they don't begin with the remembered lines, and the check that refuses them writes nothing. Otherwise their whole lines become the remembered ones. A round cuts or withdraws no trial before that check has passed. | Reading markers.txt, saving session.txt before any trial and reading it back, and that the rest of a refused run leaves OUT alone. |
-| **Saving.** Only a cut that was made as above is published, and it's written only by the library call that saves a whole folder. | That the folder gets all of the cut's files, that the swap survives a crash or a power cut, and that just the affected trials are rebuilt. That includes comparing a cut with its folder, and the watcher's skipping of trials that nothing has changed for. |
+| **A trial** runs from its start marker up to its stop marker, and leaves out just the paused times. | Reading and correcting markers, giving each trial its own, and refusing pauses that don't alternate with resumes. |
+| **A sensor's file, and its lead-in's,** has a row for each sample found in its times, in order and once each, and nothing else. The note has their count. | The checksums, and that a lead-in changes nothing else. |
+| **The gaps** in the note cover every silence in play that's over the sensor's limit, and each is such a silence. | The note's JSON. |
+| **The table** is made from those samples and gaps, and chooses each sample by the rule above. Every row is in play, a whole number of steps from the start, and as wide as the header. | That no row is missing, repeated or out of order. The header, the limit on cells, and that a quoted cell reads back. |
+| **Alignment** keeps samples in order, and its rounding moves none across a trial's edge. | Which clock markers are used, and the aligned times themselves. |
+| **A trial is cut** only if every sensor has passed its stop or is declared absent. It's complete exactly when all have passed, have no gap, and have a sample if there was any play. It's never complete while a sensor is found to be during it. | Finding where a sensor is, and moving a trial that has to wait to outdated/. |
+| **A sensor has passed** only if the end of a log, the trial's last note or, with no samples logged, where it was last seen says so. Those times are believed even if they're garbled. | Reading those times, and missing no sample in a rotation. |
+| **A sensor is** at the end of NAME.log if that has a sample. Otherwise renaming, copying or deleting the logs that were last read doesn't move it. | Which rotated log is newest, giving the rule each sensor's logs, and last-seen.json. |
+| **A saved sample** that a rebuild leaves out is picked as a spare, unless it's found in a log. | Telling which are left out, saving the spares and reading them back. |
+| **A clash** among the sources that were found always stops a cut, and none is found that isn't there. An unbroken part of what a sensor wrote in time order clashes with nothing else that it wrote. | Dividing samples into sources, telling which are already saved, and that the watcher sees a clash come and go. |
+| **The markers are refused** exactly when they don't begin with the remembered lines, and before any trial is cut or withdrawn. | Saving and reading session.txt, and that the rest of a refused run leaves OUT alone. |
+| **A trial is saved** only by the library call that writes a whole folder. | That it gets all of its files and survives a power cut, and that just the affected trials are rebuilt. |
 
-## What's only tested
-That's the second column, and the logs' names, the warnings, the exit codes, the output folder's lock, and telling sessions apart by their paths.
-
-src/main.tests compares the running watcher's files, lead-ins, notes and tables with a plain model's, and checks that an unchanged trial isn't written again. It does so under drift, with several pauses, absences that end, corrected markers, changed options, kills, sensors that reboot, and logs that are rotated, copied or deleted. It also rotates the logs, or replaces the session, before each file operation in turn, edits markers.txt at each byte, and injects garbled times, power cuts and disk errors. test/live.py runs the built program beside real writers, test/large.sh runs it on an hour of logs, test/strays.sh on a log with 100,000 stray lines, test/garbled.sh on two hours with garbled times, and test/table.sh on the largest table. test/fill.sh runs the commands above for filling a gap.
-
-## What's checked at run time
-Samples that are read again, from a log or an earlier cut, are checked against their checksum. note.json has no checksum of its own, so an edit that leaves it well formed is believed.
+src/end_to_end/ has a file of tests for each subject, which run the program on a simulated machine, with kills, power cuts and disk errors. Some compare the watcher with the plain model in src/model.tests. The scripts in test/ run the built program beside real writers, on the largest inputs, and on the examples in this file.
