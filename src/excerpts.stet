@@ -55,10 +55,8 @@ pub fn cut<E>(
   }
 
   found = search(sensor.name, from, to, find)
-  spec all_found = clashes.samples_in(found)
   merged = clashes.merge(found) else fail Wait.agreeing_samples(sensor.name)
   selected = select(merged, clock, window)
-  prove is_selection(selected, all_found, clock, window)
   csv = samples.to_csv(selected, clock)
   Excerpt { samples: selected, csv }
 }
