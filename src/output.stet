@@ -37,7 +37,7 @@ pub fn Output.open(path: Path, session: Str) -> Output {
   output
 }
 
-pub fn Output.shelves(self) -> Shelves { Shelves { folder: @folder, memory: @memory } }
+pub fn Output.shelves(self) -> Shelves { Shelves.new(@folder, @memory) }
 
 // Refuses the contents of markers.txt, or else gets the folder ready and remembers them, along with
 // the sensors' places.

@@ -19,7 +19,11 @@ const outdated = "outdated"
 const damaged = "damaged"
 
 // A view of the output folder.
-pub data Shelves { folder: read io.Folder, memory: read SessionMemory }
+pub type Shelves { folder: read io.Folder, memory: read SessionMemory }
+
+pub fn Shelves.new(folder: io.Folder, memory: SessionMemory) -> Shelves {
+  Shelves { folder, memory }
+}
 
 pub fn Shelves.make_missing(self) {
   for shelf in [current, outdated] {
